@@ -1,0 +1,42 @@
+// cycle-adviser [TRACE]
+//
+// Finds the cycles that leak from a reference-counted heap, and proposes fields to make weak.
+import cli
+import io
+import system
+import ./parser { Parser }
+import ./problem { InvalidTrace }
+
+// Finds the rings that leak in a trace, and proposes which fields to make weak.
+data Options {
+  trace: cli.FileOrDash?,  // type declarations and events (default: standard input)
+}
+
+Options is cli.Cli { trace as "TRACE" }
+
+fn read_trace(options: Options) -> Int {
+  var parser = Parser.new()
+  io.reader_or_stdin(options.trace?.path()).each_line(line => parser.read_line(line))
+  parser.finish().types.size
+}
+
+// Any control characters in the message are escaped.
+fn report_error(exit_code: u8, message: Str) -> u8 {
+  io.report(exit_code, "cycle-adviser: {system.unquoted_line(message)}")
+}
+
+fn main() -> u8 {
+  options = cli.read<Options>("cycle-adviser") catch e { return cli.report(e) }
+  type_count = read_trace(options) catch e {
+    return match e {
+      InvalidTrace(invalid) => report_error(1, "line {invalid.line}: {invalid.problem.message()}")
+      io.Error(reason) => report_error(2, "{reason}")
+    }
+  }
+
+  io.with_stdout(add => add("{type_count.with_noun("type", "types")}\n")) catch e {
+    return report_error(3, "the output is incomplete: {e.text()}")
+  }
+
+  0
+}

@@ -1,0 +1,71 @@
+// Reads the text of a trace, a line at a time. README.md describes the format.
+import ./problem { InvalidTrace, Problem }
+import ./schema { ByteCount, FieldDeclaration, Schema, Strength }
+
+// This lets lines, objects and references all be numbered in 32 bits.
+const max_lines = 1 << 30
+
+const field_punctuation = ascii_set("[]:")
+
+pub type Parser { schema: Schema, line: Int = 0 }
+
+pub fn Parser.new() -> Parser { Parser { schema: Schema.new() } }
+
+pub fn Parser.read_line(edit self, bytes: [u8]) {
+  @line += 1
+  @read_command(bytes) catch problem { fail InvalidTrace { line: @line, problem } }
+}
+
+pub fn Parser.finish(take self) -> Schema { take @schema }
+
+fn Parser.read_command(edit self, bytes: [u8]) {
+  if @line > max_lines { fail Problem.too_many_lines }
+  text = bytes.utf8() else fail Problem.not_utf8
+
+  var words = Words { rest: text }
+  command = words.next() else return
+  match command {
+    "type" => @read_type(edit words)
+    else => fail Problem.unknown_command(command)
+  }
+}
+
+fn Parser.read_type(edit self, edit words: Words) {
+  (some(name), some(size)) =
+    (words.next(), words.next()) else fail Problem.expected("type NAME BYTES FIELD...")
+
+  var fields = List<FieldDeclaration>()
+  while words.next() is some(word) {
+    fields.push(parse_field(word) else fail Problem.bad_field(word))
+  }
+
+  @schema.declare(name, parse_size(size), fields)
+}
+
+fn parse_size(word: Str) -> ByteCount {
+  number = word.parse_digits(10) else fail Problem.bad_size(word)
+  ByteCount.of(number) else fail Problem.bad_size(word)
+}
+
+fn parse_field(word: Str) -> FieldDeclaration? {
+  (head, modifier) = word.cut(':')
+  name = head.strip_suffix("[]") else head
+  if name.is_empty() or name.find_in(field_punctuation) is not none { return none }
+
+  strength = try Strength.from_name(modifier else "strong")
+  FieldDeclaration { name, strength, is_keyed: name != head }
+}
+
+const blanks = ascii_set(" \t")
+
+// The words that are left on a line. One that starts with # begins a comment.
+type Words { rest: Str }
+
+fn Words.next(edit self) -> Str? {
+  from_word = @rest[@rest.skip(0, blanks)..]
+  if from_word.is_empty() or from_word[0] == '#' { return none }
+
+  end = from_word.find_in(blanks) else from_word.size
+  @rest = from_word[end..]
+  from_word[..end]
+}
