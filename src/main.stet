@@ -6,6 +6,7 @@ import io
 import system
 import ./parser { Parser }
 import ./problem { InvalidTrace }
+import ./trace { Trace }
 
 // Finds the rings that leak in a trace, and proposes which fields to make weak.
 data Options {
@@ -14,10 +15,10 @@ data Options {
 
 Options is cli.Cli { trace as "TRACE" }
 
-fn read_trace(options: Options) -> Int {
+fn read_trace(options: Options) -> Trace {
   var parser = Parser.new()
   io.reader_or_stdin(options.trace?.path()).each_line(line => parser.read_line(line))
-  parser.finish().types.size
+  parser.finish()
 }
 
 // Any control characters in the message are escaped.
@@ -27,14 +28,14 @@ fn report_error(exit_code: u8, message: Str) -> u8 {
 
 fn main() -> u8 {
   options = cli.read<Options>("cycle-adviser") catch e { return cli.report(e) }
-  type_count = read_trace(options) catch e {
+  trace = read_trace(options) catch e {
     return match e {
       InvalidTrace(invalid) => report_error(1, "line {invalid.line}: {invalid.problem.message()}")
       io.Error(reason) => report_error(2, "{reason}")
     }
   }
 
-  io.with_stdout(add => add("{type_count.with_noun("type", "types")}\n")) catch e {
+  io.with_stdout(add => add("{trace.allocated_bytes()} bytes allocated\n")) catch e {
     return report_error(3, "the output is incomplete: {e.text()}")
   }
 

@@ -1,7 +1,7 @@
 // These tests run the real main on a simulated machine.
 import server/scenarios { CommandResult, run_command }
 
-const sample = "type A 8 next\n"
+const sample = "type A 8 next\nnew a A\n"
 
 fn with_tool(scene: fn()) {
   scenarios.run(main, autostart: false, files: [("sample", sample)], scene)
@@ -9,7 +9,7 @@ fn with_tool(scene: fn()) {
 
 test "reads a file or standard input" with scenarios {
   with_tool(() => {
-    expected = CommandResult { stdout: "1 type\n" }
+    expected = CommandResult { stdout: "8 bytes allocated\n" }
     expect run_command("sample") == expected
     expect run_command("", input: sample) == expected
     expect run_command("-", input: sample) == expected

@@ -1,5 +1,7 @@
+import ./trace { ObjectId }
+
 // Reads a whole trace.
-pub fn parse(text: Str) -> Schema {
+pub fn parse(text: Str) -> Trace {
   var parser = Parser.new()
   for line in text.lines() { parser.read_line(line) }
   parser.finish()
@@ -11,7 +13,7 @@ fn error_in(text: Str) -> Text {
 }
 
 test "reads each kind of field, and skips comments and blank lines" {
-  schema = parse("# types\n\n type\tView 64 a b[] c:weak d[]:fixed  # e\ntype Leaf 8")
+  schema = parse("# types\n\n type\tView 64 a b[] c:weak d[]:fixed  # e\ntype Leaf 8").schema
   expect schema.types.map(each => (each.name, each.bytes)) == [("View", 64), ("Leaf", 8)]
   expect schema.fields.map(field => "{field.title} {field.strength} {field.is_keyed}")
     == ["View.a strong false", "View.b strong true", "View.c weak false", "View.d fixed true"]
@@ -37,7 +39,76 @@ test "rejects a bad field" {
 test "rejects a line that isn't UTF-8, and one past the last that can be numbered" {
   var parser = Parser.new()
   expect parser.read_line([0xff]) fails InvalidTrace { line: 1, problem: :not_utf8 }
-  parser.line = max_lines - 1
+  parser.recorder.line = max_lines - 1
   parser.read_line("")
   expect parser.read_line("") fails InvalidTrace { problem: :too_many_lines, .. }
+}
+
+const prelude = "type A 8 next items[] back:weak\nnew a A\n"
+
+fn steps_of(events: Str) -> List<Text> {
+  trace = parse(prelude + events)
+  trace.steps.map(step => {
+    action = match step.action {
+      :hold => "hold"
+      :drop => "drop"
+      :link(_) => "link"
+      :unlink(_) => "unlink"
+    }
+
+    "{step.line} {action} {trace.describe(step.object)}"
+  })
+}
+
+test "only the first hold and the last drop are steps" {
+  expect steps_of("hold a\ndrop a\ndrop a\nhold a") == ["2 hold A a", "5 drop A a", "6 hold A a"]
+}
+
+test "a store retains its new target before it releases the old one" {
+  slot = each("next", "items[k]")
+  expect steps_of("new b A\nstore a {slot} a\nstore a {slot} b\nstore a {slot} null")[2..]
+    == ["4 link A a", "5 link A b", "5 unlink A a", "6 unlink A b"]
+}
+
+test "a store in a weak field is only a use" {
+  trace = parse(prelude + "new b A 100\nstore a back b")
+  expect trace.steps.size == 2 and trace.links.is_empty()
+  expect trace.objects.map(object => (object.bytes, object.last_use)) == [(8, 4), (100, 4)]
+}
+
+test "each object ends up with its own links" {
+  trace = parse(
+    prelude + "new b A\nstore b items[0] a\nstore a items[0] b\nstore a items[1] a\nstore a next b"
+  )
+  expect List.filled_by(2, i => trace.final_links(ObjectId(i)).map(link => Int(link.target)))
+    == [[1, 1, 0], [0]]
+}
+
+test "rejects a bad event" {
+  (event, message) = each(
+    ("new b", "expected 'new OBJECT TYPE [BYTES]'"),
+    ("new b A 8 8", "expected 'new OBJECT TYPE [BYTES]'"),
+    ("new b B", "the type B hasn't been declared"),
+    ("new b A 0", "'0' isn't a size from 1 to 2^63 - 1"),
+    ("new b A 9223372036854775800", "the allocations add up to more than 2^63 - 1 bytes"),
+    ("new null A", "an object can't be named null"),
+    ("new a A", "the name a belongs to an object that hasn't been freed"),
+    ("use", "expected 'use OBJECT'"),
+    ("hold a a", "expected 'hold OBJECT'"),
+    ("use b", "the object b hasn't been allocated"),
+    ("store a next", "expected 'store OBJECT FIELD TARGET'"),
+    ("store a next a a", "expected 'store OBJECT FIELD TARGET'"),
+    ("store a back b", "the object b hasn't been allocated"),
+    ("store a prev a", "the field A.prev hasn't been declared"),
+    ("store a items a", "A.items is a collection, so it needs a key in brackets"),
+    ("store a next[0] a", "A.next isn't a collection, so it takes no key"),
+    ("store a items[] a", "'items[]' isn't a field or an element, such as next or items[3]"),
+    ("store a items[0 a", "'items[0' isn't a field or an element, such as next or items[3]"),
+  )
+  expect error_in(prelude + event) == "3: {message}"
+}
+
+test "rejects a drop with no hold" {
+  expect error_in(prelude + "store a next a\ndrop a\ndrop a")
+    == "5: the program has no hold on a to drop"
 }

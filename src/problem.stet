@@ -9,6 +9,16 @@ pub type Problem =
   | bad_field(Text)
   | repeated_type(Text)
   | repeated_field(Text)
+  | unknown_type(Text)
+  | unknown_field(Text)
+  | unknown_object(Text)
+  | bad_slot(Text)
+  | missing_key(Text)
+  | unexpected_key(Text)
+  | reserved_name
+  | name_in_use(Text)
+  | not_held(Text)
+  | too_many_bytes
 
 pub data InvalidTrace { line: Int, problem: Problem }
 
@@ -22,5 +32,15 @@ pub fn Problem.message(self) -> Text {
     :bad_field(word) => "'{word}' isn't a field, such as next, items[], owner:weak or base:fixed"
     :repeated_type(name) => "the type {name} is already declared"
     :repeated_field(name) => "the field {name} is declared twice"
+    :unknown_type(name) => "the type {name} hasn't been declared"
+    :unknown_field(name) => "the field {name} hasn't been declared"
+    :unknown_object(name) => "the object {name} hasn't been allocated"
+    :bad_slot(word) => "'{word}' isn't a field or an element, such as next or items[3]"
+    :missing_key(field) => "{field} is a collection, so it needs a key in brackets"
+    :unexpected_key(field) => "{field} isn't a collection, so it takes no key"
+    :reserved_name => "an object can't be named null"
+    :name_in_use(name) => "the name {name} belongs to an object that hasn't been freed"
+    :not_held(name) => "the program has no hold on {name} to drop"
+    :too_many_bytes => "the allocations add up to more than 2^63 - 1 bytes"
   }
 }

@@ -38,3 +38,11 @@ pub fn Schema.declare(edit self, name: Str, bytes: ByteCount, declarations: [Fie
   @types_by_name[name] = TypeId(@types.size)
   @types.push(Type { name, bytes, fields })
 }
+
+pub fn Schema.find_type(self, name: Str) -> TypeId {
+  @types_by_name.get(name) else fail Problem.unknown_type(name)
+}
+
+pub fn Schema.find_field(self, owner: TypeId, name: Str) -> FieldId {
+  @types[owner].fields.get(name) else fail Problem.unknown_field("{@types[owner].name}.{name}")
+}

@@ -18,9 +18,9 @@ expect_text() {
   grep -qF -- "$2" "$1" || { echo "expected '$2' in $1, but got: $(cat "$1")"; exit 1; }
 }
 
-echo 'type A 8 next' > in
+printf 'type A 8 next\nnew a A\n' > in
 expect_exit 0 "$PROGRAM" in
-expect_text out '1 type'
+expect_text out '8 bytes'
 
 echo 'make A' > in
 expect_exit 1 "$PROGRAM" in

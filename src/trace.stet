@@ -1,0 +1,43 @@
+// A trace, compiled into the form that a replay needs.
+//
+// Making a field weak changes when objects are freed, but not what's stored where. So the stores
+// are resolved once, into steps that each add or remove one reference. An object can only be freed
+// safely after its last use, and by then its fields have their final values. So a replay keeps
+// nothing but reference counts, and finds what a freed object releases in its final links.
+import ./schema { ByteCount, FieldId, Schema, TypeId }
+
+pub type ObjectId = index of Trace.objects
+
+// Time is measured in lines of the input, which start at 1.
+pub type Line = u32
+
+pub data Object { type_id: TypeId, bytes: ByteCount, last_use: Line }
+
+// The program's own holds on an object count as one reference, from the first hold to the last
+// drop. A field that's declared weak takes no steps at all.
+pub type Action = hold | drop | link(FieldId) | unlink(FieldId)
+
+// The object is the one that gains or loses a reference.
+pub data Step { line: Line, object: ObjectId, action: Action }
+
+pub data Link { field: FieldId, target: ObjectId }
+
+pub data Trace {
+  schema: Schema,
+  objects: List<Object>,  // These are in order of allocation.
+  names: List<Text>,
+  steps: List<Step>,
+  links: List<Link>,  // These are the strong references that each object ends up with.
+  link_starts: List<u32>,
+}
+
+pub inline fn Trace.final_links(self, owner: ObjectId) -> [Link] {
+  @links[@link_starts[Int(owner)]..@link_starts[Int(owner) + 1]]
+}
+
+// Returns an object's type and name, as in "View v1".
+pub fn Trace.describe(self, id: ObjectId) -> Text {
+  "{@schema.types[@objects[id].type_id].name} {@names[Int(id)]}"
+}
+
+pub fn Trace.allocated_bytes(self) -> Int { @objects.sum(object => object.bytes) }
