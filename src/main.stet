@@ -6,6 +6,7 @@ import io
 import system
 import ./parser { Parser }
 import ./problem { InvalidTrace }
+import ./replay
 import ./trace { Trace }
 
 // Finds the rings that leak in a trace, and proposes which fields to make weak.
@@ -21,6 +22,11 @@ fn read_trace(options: Options) -> Trace {
   parser.finish()
 }
 
+fn summarize(trace: Trace) -> Text {
+  remaining = replay.replay_as_declared(trace).remaining_bytes(trace)
+  "{trace.allocated_bytes()} bytes allocated, {remaining} left\n"
+}
+
 // Any control characters in the message are escaped.
 fn report_error(exit_code: u8, message: Str) -> u8 {
   io.report(exit_code, "cycle-adviser: {system.unquoted_line(message)}")
@@ -28,14 +34,14 @@ fn report_error(exit_code: u8, message: Str) -> u8 {
 
 fn main() -> u8 {
   options = cli.read<Options>("cycle-adviser") catch e { return cli.report(e) }
-  trace = read_trace(options) catch e {
+  report = summarize(read_trace(options)) catch e {
     return match e {
       InvalidTrace(invalid) => report_error(1, "line {invalid.line}: {invalid.problem.message()}")
       io.Error(reason) => report_error(2, "{reason}")
     }
   }
 
-  io.with_stdout(add => add("{trace.allocated_bytes()} bytes allocated\n")) catch e {
+  io.with_stdout(add => add(report)) catch e {
     return report_error(3, "the output is incomplete: {e.text()}")
   }
 

@@ -9,7 +9,7 @@ fn with_tool(scene: fn()) {
 
 test "reads a file or standard input" with scenarios {
   with_tool(() => {
-    expected = CommandResult { stdout: "8 bytes allocated\n" }
+    expected = CommandResult { stdout: "8 bytes allocated, 8 left\n" }
     expect run_command("sample") == expected
     expect run_command("", input: sample) == expected
     expect run_command("-", input: sample) == expected

@@ -92,7 +92,6 @@ test "rejects a bad event" {
     ("new b A 0", "'0' isn't a size from 1 to 2^63 - 1"),
     ("new b A 9223372036854775800", "the allocations add up to more than 2^63 - 1 bytes"),
     ("new null A", "an object can't be named null"),
-    ("new a A", "the name a belongs to an object that hasn't been freed"),
     ("use", "expected 'use OBJECT'"),
     ("hold a a", "expected 'hold OBJECT'"),
     ("use b", "the object b hasn't been allocated"),

@@ -17,6 +17,7 @@ pub type Problem =
   | unexpected_key(Text)
   | reserved_name
   | name_in_use(Text)
+  | used_after_free(name: Text, freed_at: Int)
   | not_held(Text)
   | too_many_bytes
 
@@ -40,6 +41,7 @@ pub fn Problem.message(self) -> Text {
     :unexpected_key(field) => "{field} isn't a collection, so it takes no key"
     :reserved_name => "an object can't be named null"
     :name_in_use(name) => "the name {name} belongs to an object that hasn't been freed"
+    :used_after_free(name, line) => "the object {name} is used after it was freed at line {line}"
     :not_held(name) => "the program has no hold on {name} to drop"
     :too_many_bytes => "the allocations add up to more than 2^63 - 1 bytes"
   }

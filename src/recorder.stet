@@ -1,7 +1,7 @@
 // Compiles a program's events into a Trace.
 import ./problem { Problem }
 import ./schema { ByteCount, FieldId, Schema }
-import ./trace { Action, Line, Link, Object, ObjectId, Step, Trace }
+import ./trace { Action, Line, Link, NameReuse, Object, ObjectId, Step, Trace }
 
 // What's only needed of an object while events are still arriving.
 type State { first_slot: Int, holds: u32 }
@@ -15,6 +15,7 @@ pub type Recorder {
   objects: List<Object> = [],
   states: List<State> = [],
   names: List<Text> = [],
+  reused_names: List<NameReuse> = [],
   by_name: Map<Text, ObjectId> = Map(),
   slots: List<ObjectId?> = [],  // Each object has one for each of its fields.
   keyed_slots: Map<KeyedSlot, ObjectId> = Map(),
@@ -32,14 +33,16 @@ pub fn Recorder.allocate(edit self, name: Str, type_name: Str, size: ByteCount?)
 
   // Every later sum of sizes is a part of this one, and so can't overflow.
   @allocated_bytes = @allocated_bytes.checked_add(bytes) else fail Problem.too_many_bytes
-  if @by_name.has(name) { fail Problem.name_in_use(name) }
 
   id = ObjectId(@objects.size)
   @objects.push(Object { type_id, bytes, last_use: @line })
   @states.push(State { first_slot: @slots.size, holds: 1 })
   @slots.grow_by(declared.fields.size, none)
   @names.push(name)
-  @by_name[name] = id
+  if @by_name.put(name, id) is some(previous) {
+    @reused_names.push(NameReuse { line: @line, previous })
+  }
+
   @add_step(id, :hold)
 }
 
@@ -113,6 +116,7 @@ pub fn Recorder.finish(take self) -> Trace {
     schema: take @schema,
     objects: take @objects,
     names: take @names,
+    reused_names: take @reused_names,
     steps: take @steps,
     links,
     link_starts,

@@ -46,3 +46,10 @@ pub fn Schema.find_type(self, name: Str) -> TypeId {
 pub fn Schema.find_field(self, owner: TypeId, name: Str) -> FieldId {
   @types[owner].fields.get(name) else fail Problem.unknown_field("{@types[owner].name}.{name}")
 }
+
+// Returns a table that says which fields are in the list.
+pub fn Schema.flags(self, chosen: [FieldId]) -> SideTable<FieldId, Bool> {
+  var flags = SideTable<FieldId, Bool>.filled(@fields, false)
+  for field in chosen { flags[field] = true }
+  flags
+}

@@ -11,6 +11,9 @@ pub type ObjectId = index of Trace.objects
 // Time is measured in lines of the input, which start at 1.
 pub type Line = u32
 
+// This is later than every line.
+pub const never_line: Line = 0xffff_ffff
+
 pub data Object { type_id: TypeId, bytes: ByteCount, last_use: Line }
 
 // The program's own holds on an object count as one reference, from the first hold to the last
@@ -22,10 +25,14 @@ pub data Step { line: Line, object: ObjectId, action: Action }
 
 pub data Link { field: FieldId, target: ObjectId }
 
+// An allocation took the name of an earlier object, as one might take its address.
+pub data NameReuse { line: Line, previous: ObjectId }
+
 pub data Trace {
   schema: Schema,
   objects: List<Object>,  // These are in order of allocation.
   names: List<Text>,
+  reused_names: List<NameReuse>,
   steps: List<Step>,
   links: List<Link>,  // These are the strong references that each object ends up with.
   link_starts: List<u32>,

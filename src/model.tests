@@ -1,0 +1,172 @@
+// A slow and obvious reference-counted heap, and random programs to run on it. It shares no code
+// with the adviser. Objects and fields are numbered from 0, in the order that they appear.
+import random
+
+pub data Field { owner: Int, modifier: Text, is_keyed: Bool }
+pub data Slot { owner: Int, field: Int, key: Int }
+
+pub type Event =
+  | new(type_index: Int, bytes: Int)
+  | store(Slot, target: Int?)
+  | use(Int)
+  | hold(Int)
+  | drop(Int)
+
+pub data Program { type_count: Int, fields: List<Field>, events: List<Event> }
+
+pub data Object { type_index: Int, bytes: Int, holds: Int = 1, freed_at: Int? = none }
+
+// The slots are the strong references of the objects that haven't been freed.
+pub data Memory { objects: List<Object> = [], slots: Map<Slot, Int> = Map() }
+
+// Returns the heap at the end, or none if any event names an object that has been freed.
+pub fn Program.run(self, weakened: [Int]) -> Memory? {
+  var memory = Memory {}
+  for index, event in @events {
+    if named_by(event).any(id => memory.objects[id].freed_at is not none) { return none }
+    memory.apply(self, weakened, event, @line_of(index))
+  }
+
+  memory
+}
+
+pub fn Program.line_of(self, event_index: Int) -> Int { @type_count + event_index + 1 }
+
+pub fn named_by(event: Event) -> List<Int> {
+  match event {
+    :new(_, _) => []
+    :store(slot, some(target)) => [slot.owner, target]
+    :store(slot, none) => [slot.owner]
+    :use(id) | :hold(id) | :drop(id) => [id]
+  }
+}
+
+pub fn Memory.apply(edit self, program: Program, weakened: [Int], event: Event, line: Int) {
+  match event {
+    :new(type_index, bytes) => @objects.push(Object { type_index, bytes })
+    :store(slot, target) => {
+      @slots.swap_remove(slot)
+      is_weak = program.fields[slot.field].modifier == ":weak" or weakened.has(slot.field)
+      if target is some(id) and not is_weak { @slots[slot] = id }
+    }
+    :use(_) => {}
+    :hold(id) => @objects[id].holds += 1
+    :drop(id) => @objects[id].holds -= 1
+  }
+
+  while @survivors().first_where(id => @is_unreferenced(id)) is some(found) {
+    id = copy found
+    @objects[id].freed_at = line
+    @slots.retain((slot, _) => slot.owner != id)
+  }
+}
+
+fn Memory.is_unreferenced(self, id: Int) -> Bool {
+  @objects[id].holds == 0 and not @slots.any((_, target) => target == id)
+}
+
+pub fn Memory.survivors(self) -> List<Int> {
+  List.filled_by(@objects.size, id => id).filter(id => @objects[id].freed_at is none)
+}
+
+pub fn Memory.bytes_of(self, ids: [Int]) -> Int { ids.sum(id => @objects[id].bytes) }
+
+pub fn Program.text(self) -> Text {
+  var text = "", object_count = 0
+  for type_index in 0..@type_count {
+    text.add("type T{type_index} 1")
+    for index, field in @fields {
+      if field.owner != type_index { continue }
+      text.add(" f{index}{if field.is_keyed { "[]" } else { "" }}{field.modifier}")
+    }
+
+    text.add("\n")
+  }
+
+  for event in @events {
+    match event {
+      :new(type_index, bytes) => {
+        text.add("new o{object_count} T{type_index} {bytes}\n")
+        object_count += 1
+      }
+      :store(slot, target) => {
+        key = if @fields[slot.field].is_keyed { "[{slot.key}]" } else { "" }
+        text.add("store o{slot.owner} f{slot.field}{key} {target.map(id => "o{id}") else "null"}\n")
+      }
+      :use(id) => text.add("use o{id}\n")
+      :hold(id) => text.add("hold o{id}\n")
+      :drop(id) => text.add("drop o{id}\n")
+    }
+  }
+
+  text
+}
+
+// Returns a program that never uses a freed object. It runs in a few rounds, each of which
+// allocates some objects, links them, and mostly lets go of them.
+pub fn random_program(seed: u64) -> Program {
+  var rng = random.new(seed)
+  var program = Program { type_count: 1 + rng.below(3), fields: [], events: [] }
+  for owner in 0..program.type_count {
+    for _ in 0..1 + rng.below(3) {
+      modifier = match rng.below(10) {
+        0 => ":weak"
+        1 => ":fixed"
+        else => ""
+      }
+
+      program.fields.push(Field { owner, modifier, is_keyed: rng.chance(0.25) })
+    }
+  }
+
+  var author = Author { rng, program }
+  for _ in 0..1 + author.rng.below(3) { author.write_round() }
+  take author.program
+}
+
+type Author { rng: random.Rng, program: Program, memory: Memory = Memory {} }
+
+fn Author.write_round(edit self) {
+  // Most rounds keep to their own objects.
+  first = if @rng.chance(0.3) { 0 } else { @memory.objects.size }
+  for _ in 0..1 + @rng.below(5) {
+    @add(:new(@rng.below(@program.type_count), 1 + @rng.below(99)))
+  }
+
+  for _ in 0..@rng.below(16) {
+    id = @pick(first) else return
+    match @rng.below(12) {
+      0 => @add(:hold(id))
+      1 | 2 => if @memory.objects[id].holds > 0 { @add(:drop(id)) }
+      else => @write_store(id, if @rng.chance(0.1) { none } else { @pick(first) })
+    }
+  }
+
+  for _ in 0..12 {
+    id = @pick(first) else return
+    if @memory.objects[id].holds > 0 { @add(:drop(id)) } else if @rng.chance(0.1) { @add(:use(id)) }
+  }
+}
+
+fn Author.write_store(edit self, owner: Int, target: Int?) {
+  fields = List
+    .filled_by(@program.fields.size, field => field)
+    .filter(field => @program.fields[field].owner == @memory.objects[owner].type_index)
+  field = fields[@rng.below(fields.size)]
+  key = if @program.fields[field].is_keyed { @rng.below(3) } else { 0 }
+  @add(:store(Slot { owner, field, key }, target))
+}
+
+fn Author.pick(edit self, first: Int) -> Int? {
+  @rng.choice(@memory.survivors().filter(id => id >= first))
+}
+
+fn Author.add(edit self, event: Event) {
+  @memory.apply(@program, [], event, @program.line_of(@program.events.size))
+  @program.events.push(event)
+}
+
+// Returns the fields whose bits are set.
+pub fn Program.subset(self, bits: u64) -> List<Int> {
+  List.filled_by(@fields.size, field => field).filter(field => (bits >> field) & 1 == 1)
+}
