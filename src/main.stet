@@ -7,6 +7,8 @@ import system
 import ./parser { Parser }
 import ./problem { InvalidTrace }
 import ./replay
+import ./report
+import ./rings
 import ./trace { Trace }
 
 // Finds the rings that leak in a trace, and proposes which fields to make weak.
@@ -22,9 +24,15 @@ fn read_trace(options: Options) -> Trace {
   parser.finish()
 }
 
-fn summarize(trace: Trace) -> Text {
-  remaining = replay.replay_as_declared(trace).remaining_bytes(trace)
-  "{trace.allocated_bytes()} bytes allocated, {remaining} left\n"
+fn run(options: Options) -> u8 {
+  trace = read_trace(options)
+  outcome = replay.replay_as_declared(trace)
+  leaks = rings.find_leaks(trace, outcome, [])
+  io.with_stdout(add => report.write(trace, outcome.remaining_bytes(trace), leaks, add)) catch e {
+    return report_error(3, "the output is incomplete: {e.text()}")
+  }
+
+  0
 }
 
 // Any control characters in the message are escaped.
@@ -34,16 +42,10 @@ fn report_error(exit_code: u8, message: Str) -> u8 {
 
 fn main() -> u8 {
   options = cli.read<Options>("cycle-adviser") catch e { return cli.report(e) }
-  report = summarize(read_trace(options)) catch e {
-    return match e {
+  run(options) catch e {
+    match e {
       InvalidTrace(invalid) => report_error(1, "line {invalid.line}: {invalid.problem.message()}")
       io.Error(reason) => report_error(2, "{reason}")
     }
   }
-
-  io.with_stdout(add => add(report)) catch e {
-    return report_error(3, "the output is incomplete: {e.text()}")
-  }
-
-  0
 }

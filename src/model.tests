@@ -170,3 +170,42 @@ fn Author.add(edit self, event: Event) {
 pub fn Program.subset(self, bits: u64) -> List<Int> {
   List.filled_by(@fields.size, field => field).filter(field => (bits >> field) & 1 == 1)
 }
+
+// Returns all that these objects lead to, in one step or more.
+pub fn Memory.led_to(self, starts: [Int]) -> Set<Int> {
+  var found = Set<Int>()
+  loop {
+    size_before = found.size
+    for slot, target in @slots {
+      if starts.has(slot.owner) or found.has(slot.owner) { found.add(target) }
+    }
+
+    if found.size == size_before { return found }
+  }
+}
+
+pub fn Memory.stranded(self) -> List<Int> {
+  held = @survivors().filter(id => @objects[id].holds > 0)
+  reached = @led_to(held)
+  @survivors().filter(id => not held.has(id) and not reached.has(id))
+}
+
+// The members and the fields are both in ascending order.
+pub data Ring { members: List<Int>, fields: List<Int> }
+
+pub fn Memory.rings(self) -> List<Ring> {
+  var rings = List<Ring>()
+  for id in @stranded() {
+    members = @led_to([id]).keys().filter(other => @led_to([other]).has(id)).sorted()
+    if members.is_empty() { continue }
+
+    var fields = List<Int>()
+    for slot, target in @slots {
+      if members.has(slot.owner) and members.has(target) { fields.push_unique(slot.field) }
+    }
+
+    rings.push_unique(Ring { members, fields: fields.sorted() })
+  }
+
+  rings
+}

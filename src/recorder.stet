@@ -98,7 +98,9 @@ pub fn Recorder.finish(take self) -> Trace {
   elements.sort_by_int(((owner, _)) => Int(owner))
 
   var links = List<Link>(), link_starts: List<u32> = [0], next_element = 0
+  var held_at_end = List<ObjectId>()
   for index, object in @objects {
+    if @states[index].holds > 0 { held_at_end.push(ObjectId(index)) }
     for _, field in @schema.types[object.type_id].fields {
       slot = @states[index].first_slot + @schema.fields[field].position
       if @slots[slot] is some(target) { links.push(Link { field, target }) }
@@ -118,6 +120,7 @@ pub fn Recorder.finish(take self) -> Trace {
     names: take @names,
     reused_names: take @reused_names,
     steps: take @steps,
+    held_at_end,
     links,
     link_starts,
   }

@@ -56,16 +56,13 @@ pub fn replay(trace: Trace, weakened: [FieldId]) -> Outcome {
 // Replays the trace as it's declared, and rejects one that no real program could have made.
 pub fn replay_as_declared(trace: Trace) -> Outcome {
   outcome = replay(trace, []) catch free {
-    problem = Problem.used_after_free(trace.names[Int(free.object)], free.line)
+    problem = Problem.used_after_free(trace.name(free.object), free.line)
     fail InvalidTrace { line: trace.objects[free.object].last_use, problem }
   }
 
   for reuse in trace.reused_names {
     if outcome.freed_at[Int(reuse.previous)] > reuse.line {
-      fail InvalidTrace {
-        line: reuse.line,
-        problem: :name_in_use(trace.names[Int(reuse.previous)]),
-      }
+      fail InvalidTrace { line: reuse.line, problem: :name_in_use(trace.name(reuse.previous)) }
     }
   }
 

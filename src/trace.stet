@@ -34,6 +34,7 @@ pub data Trace {
   names: List<Text>,
   reused_names: List<NameReuse>,
   steps: List<Step>,
+  held_at_end: List<ObjectId>,
   links: List<Link>,  // These are the strong references that each object ends up with.
   link_starts: List<u32>,
 }
@@ -42,9 +43,15 @@ pub inline fn Trace.final_links(self, owner: ObjectId) -> [Link] {
   @links[@link_starts[Int(owner)]..@link_starts[Int(owner) + 1]]
 }
 
+pub spec fn Trace.holds(self, owner: ObjectId, field: FieldId, target: ObjectId) -> Bool {
+  any link in @final_links(owner) { link.field == field and link.target == target }
+}
+
+pub fn Trace.name(self, id: ObjectId) -> Str { @names[Int(id)] }
+
 // Returns an object's type and name, as in "View v1".
 pub fn Trace.describe(self, id: ObjectId) -> Text {
-  "{@schema.types[@objects[id].type_id].name} {@names[Int(id)]}"
+  "{@schema.types[@objects[id].type_id].name} {@name(id)}"
 }
 
 pub fn Trace.allocated_bytes(self) -> Int { @objects.sum(object => object.bytes) }
