@@ -209,3 +209,22 @@ pub fn Memory.rings(self) -> List<Ring> {
 
   rings
 }
+
+// Returns the first line after which each object is never again in reach, or none if it stays so.
+// It's in reach if the program holds it or will use it, or does either to one that leads to it.
+pub fn Program.out_of_reach_at(self) -> List<Int?> {
+  var memory = Memory {}, lines = List<Int?>()
+  for index, event in @events {
+    memory.apply(self, [], event, @line_of(index))
+    used_later = @events[index + 1..].flat_map(later => named_by(later))
+    roots = memory.survivors().filter(id => memory.objects[id].holds > 0 or used_later.has(id))
+    reached = memory.led_to(roots)
+
+    lines.grow_to(memory.objects.size, none)
+    for id, edit line in lines {
+      line = if roots.has(id) or reached.has(id) { none } else { line else @line_of(index) }
+    }
+  }
+
+  lines
+}
