@@ -25,6 +25,13 @@ pub data Group { fields: List<FieldId>, members: Amount = Amount {}, paths: List
 // size, largest first.
 pub data Leaks { stranded: Amount, groups: List<Group> }
 
+// Returns the fields of all the rings, in the order that they were declared.
+pub fn Leaks.fields(self) -> List<FieldId> {
+  var fields = @groups.flat_map(group => copy group.fields).sorted()
+  fields.dedup()
+  fields
+}
+
 // The outcome has to be that of a replay with these fields weakened.
 pub fn find_leaks(trace: Trace, outcome: Outcome, weakened: [FieldId]) -> Leaks {
   is_weak = trace.schema.flags(weakened)

@@ -1,0 +1,92 @@
+// Chooses which fields to make weak.
+//
+// A weak field never makes an object live longer. So adding to a proposal never recovers less, and
+// never makes an unsafe one safe. The search therefore takes as many fields as are safe together,
+// and then gives back those that it can do without. It doesn't go by what each field recovers
+// alone, since a ring may only come apart when two or more are weak.
+import ./counters { lane_count }
+import ./rings { Leaks }
+import ./schema { FieldId }
+import ./trials { Proposal, Savings, Trials, Verdict }
+
+// Returns a safe proposal, which would recover fewer leaked bytes without any one of its fields.
+pub fn choose(trials: Trials, leaks: Leaks) -> Proposal {
+  ranked = rank_candidates(trials, leaks)
+  shrink(trials, grow(trials, ranked), ranked)
+}
+
+// Returns the rings' fields that are safe to change, best first. The best frees the fewest objects
+// that the program could still reach, which favors a pointer back to an owner over one from it.
+fn rank_candidates(trials: Trials, leaks: Leaks) -> List<FieldId> {
+  fields = leaks.fields().filter(field => trials.trace.schema.fields[field].strength is :strong)
+
+  var candidates = List<(FieldId, Savings)>()
+  for index, verdict in trials.judge(fields.map(field => [field])) {
+    if verdict is :safe(savings) { candidates.push((fields[index], savings)) }
+  }
+
+  candidates.sort_by(((_, savings)) => (savings.early_frees, -savings.leaked_bytes))
+  candidates.map(((field, _)) => field)
+}
+
+// A safe proposal, and what it recovers.
+data Plan { fields: Proposal, leaked_bytes: Int }
+
+// Takes each field in turn, if it's safe along with those already taken.
+fn grow(trials: Trials, order: [FieldId]) -> Plan {
+  toggle_in_turn(trials, Plan { fields: [], leaked_bytes: 0 }, order)
+}
+
+// Gives back each field in turn, worst first, if that loses nothing.
+fn shrink(trials: Trials, plan: Plan, ranked: [FieldId]) -> Proposal {
+  taken = Set.of(plan.fields)
+  toggle_in_turn(trials, plan, ranked.filter(field => taken.has(field)).reversed()).fields
+}
+
+// Adds or removes each field in turn, unless that's unsafe or recovers less. Either all the fields
+// have to be in the plan, or none, so that a toggle that's refused now would be refused later too.
+fn toggle_in_turn(trials: Trials, take start: Plan, fields: [FieldId]) -> Plan {
+  var plan = start
+  for window in fields.chunks(lane_count) {
+    var pending = copy window
+    while not pending.is_empty() {
+      // One replay finds how long a run of toggles is accepted.
+      var runs = List.filled_by(pending.size, last => toggled(plan.fields, pending[..=last]))
+      var accepted = 0
+      for verdict in trials.judge(runs) {
+        leaked_bytes = plan.at_least_as_good(verdict) else break
+        plan = Plan { fields: runs[accepted].take(), leaked_bytes }
+        accepted += 1
+      }
+
+      if accepted == pending.size { break }
+
+      // Another drops all the later toggles that are already sure to be refused.
+      later = pending[accepted + 1..]
+      verdicts = trials.judge(later.map(field => toggled(plan.fields, [field])))
+      var hopeful = List<FieldId>()
+      for index, verdict in verdicts {
+        if plan.at_least_as_good(verdict) is not none { hopeful.push(later[index]) }
+      }
+
+      pending = hopeful
+    }
+  }
+
+  plan
+}
+
+// Returns the leaked bytes that a verdict recovers, if it's safe and no worse than this plan.
+fn Plan.at_least_as_good(self, verdict: Verdict) -> Int? {
+  :safe(savings) = verdict else return none
+  if savings.leaked_bytes >= @leaked_bytes { savings.leaked_bytes } else { none }
+}
+
+fn toggled(proposal: [FieldId], fields: [FieldId]) -> Proposal {
+  var result = copy proposal
+  for field in fields {
+    if result.find(field) is some(at) { result.swap_remove(at) } else { result.push(field) }
+  }
+
+  result
+}
