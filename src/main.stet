@@ -4,11 +4,10 @@
 import cli
 import io
 import system
+import ./advice { advise }
 import ./parser { Parser }
 import ./problem { InvalidTrace }
-import ./replay
 import ./report
-import ./rings
 import ./trace { Trace }
 
 // Finds the rings that leak in a trace, and proposes which fields to make weak.
@@ -26,9 +25,8 @@ fn read_trace(options: Options) -> Trace {
 
 fn run(options: Options) -> u8 {
   trace = read_trace(options)
-  outcome = replay.replay_as_declared(trace)
-  leaks = rings.find_leaks(trace, outcome, [])
-  io.with_stdout(add => report.write(trace, outcome.remaining_bytes(trace), leaks, add)) catch e {
+  advice = advise(trace)
+  io.with_stdout(add => report.write(trace, advice, add)) catch e {
     return report_error(3, "the output is incomplete: {e.text()}")
   }
 

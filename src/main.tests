@@ -38,7 +38,7 @@ test "a reader that goes away ends the tool with 141" with scenarios {
 
 test "lists each ring, with no control characters" with scenarios {
   with_tool(() => {
-    input = "type A 8 next\nnew \u{1b}a A\nstore \u{1b}a next \u{1b}a\ndrop \u{1b}a\n"
+    input = "type A 8 next:fixed\nnew \u{1b}a A\nstore \u{1b}a next \u{1b}a\ndrop \u{1b}a\n"
     expect run_command("", input: input).stdout.ends_with("\n    \u{fffd}a -A.next-> \u{fffd}a\n")
   })
 }

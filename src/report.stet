@@ -1,16 +1,57 @@
 // Writes the findings as text.
 import printf
-import ./rings { Amount, Group, Hop, Leaks }
+import ./advice { Advice }
+import ./rings { Amount, Group, Hop }
 import ./schema { FieldId }
 import ./trace { Trace }
 
-pub fn write<E>(trace: Trace, remaining_bytes: Int, leaks: Leaks, add: fn([u8]) fails E) {
+pub fn write<E>(trace: Trace, advice: Advice, add: fn([u8]) fails E) {
   allocated = Amount { objects: trace.objects.size, bytes: trace.allocated_bytes() }
-  print(add, "Allocated {amount(allocated)}. Left at the end: {bytes(remaining_bytes)}.")
-  if leaks.groups.is_empty() { return print(add, "No rings leak.") }
+  print(add, "Allocated {amount(allocated)}. Left at the end: {bytes(advice.remaining_bytes)}.")
+  if advice.leaks.groups.is_empty() { return print(add, "No rings leak.") }
 
-  print(add, "\nLeaked {amount(leaks.stranded)}, in or held by these rings:")
-  for group in leaks.groups {
+  print(add, "\nLeaked {amount(advice.leaks.stranded)}, in or held by these rings:")
+  for group in advice.leaks.groups { print(add, "  {heading(trace, group)}") }
+
+  write_changes(trace, advice, add)
+  write_unfixed(trace, advice, add)
+}
+
+fn write_changes<E>(trace: Trace, advice: Advice, add: fn([u8]) fails E) {
+  if advice.changes.is_empty() {
+    return print(add, "\nFound no safe change that recovers any of it.")
+  }
+
+  print(add, "\nMake these fields weak:")
+  for index, change in advice.changes {
+    print(add, "  {index + 1}. {titles(trace, change.fields)}: recovers {bytes(change.bytes)}")
+  }
+
+  savings = advice.savings
+  left = advice.remaining_bytes - savings.bytes
+  print(add, "Recovered in all: {bytes(savings.bytes)}. Left at the end: {bytes(left)}.")
+  if savings.early_frees > 0 {
+    objects = counted(savings.early_frees, "object")
+    print(
+      add,
+      "Caution: this frees {objects} that the program could still reach, but never uses again.",
+    )
+  }
+
+  if savings.bytes > savings.leaked_bytes {
+    reachable = bytes(savings.bytes - savings.leaked_bytes)
+    print(
+      add,
+      "Caution: the total includes {reachable} that hadn't leaked, but was in reach at the end.",
+    )
+  }
+}
+
+fn write_unfixed<E>(trace: Trace, advice: Advice, add: fn([u8]) fails E) {
+  if advice.unfixed.groups.is_empty() { return print(add, "\nNo rings are left.") }
+
+  print(add, "\nLeft unfixed: {amount(advice.unfixed.stranded)}, in or held by these rings:")
+  for group in advice.unfixed.groups {
     print(add, "  {heading(trace, group)}")
     for hops in group.paths { print(add, "    {path(trace, hops)}") }
   }

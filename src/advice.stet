@@ -1,0 +1,81 @@
+// Turns a trace into advice: what leaks, what to change, and what that leaves.
+import ./replay
+import ./rings { Leaks }
+import ./schema { FieldId }
+import ./search
+import ./trace { Trace }
+import ./trials { Proposal, Savings, Trials }
+
+// Fields to make weak, and the bytes that they recover once the earlier changes have been made.
+// There's more than one field only if those before the last recover no leaked bytes without it.
+pub data Change { fields: List<FieldId>, bytes: Int }
+
+pub data Advice {
+  remaining_bytes: Int,  // This is what's left at the end with no changes.
+  leaks: Leaks,
+  changes: List<Change>,
+  savings: Savings,  // This is for all the changes together.
+  unfixed: Leaks,
+}
+
+pub fn advise(trace: Trace) -> Advice {
+  // The plain replay accepts the changes, and recovers just what they promise.
+  claim if succeeds {
+    bytes_left(trace, []) == result.remaining_bytes
+      and bytes_left(trace, all_fields(result.changes))
+        == result.remaining_bytes - result.savings.bytes
+      and promised_bytes(result.changes) == result.savings.bytes
+  }
+
+  before = replay.replay_as_declared(trace)
+  remaining_bytes = before.remaining_bytes(trace)
+  leaks = rings.find_leaks(trace, before, [])
+  trials = Trials.new(trace, before)
+  (changes, savings) = itemize(trials, search.choose(trials, leaks))
+
+  // The search is only trusted to propose.
+  weakened = all_fields(changes)
+  after = replay.replay(trace, weakened) catch _ { panic("the changes are safe") }
+  recovered = remaining_bytes - after.remaining_bytes(trace)
+  if savings.bytes != recovered or promised_bytes(changes) != recovered {
+    panic("the changes recover what they promise")
+  }
+
+  unfixed = rings.find_leaks(trace, after, weakened)
+  Advice { remaining_bytes, leaks, changes, savings, unfixed }
+}
+
+fn all_fields(changes: [Change]) -> Proposal { changes.flat_map(change => copy change.fields) }
+
+fn promised_bytes(changes: [Change]) -> Int { changes.sum(change => change.bytes) }
+
+// Returns none if the replay frees an object before its last use.
+fn bytes_left(trace: Trace, weakened: [FieldId]) -> Int? {
+  outcome = replay.replay(trace, weakened) catch _ { return none }
+  outcome.remaining_bytes(trace)
+}
+
+// Lists the fields with the most important first, and shares out the savings among them.
+fn itemize(trials: Trials, chosen: Proposal) -> (List<Change>, Savings) {
+  without = savings_of(trials, chosen.map(field => chosen.filter(other => other != field)))
+  order = List
+    .filled_by(chosen.size, index => (without[index].leaked_bytes, chosen[index]))
+    .sorted()
+    .map(((_, field)) => field)
+
+  var changes = List<Change>(), listed = 0, total = Savings {}
+  for last, savings in savings_of(trials, List.filled_by(order.size, last => copy order[..=last])) {
+    if savings.leaked_bytes == total.leaked_bytes { continue }
+    changes.push(Change { fields: order[listed..=last], bytes: savings.bytes - total.bytes })
+    (listed, total) = (last + 1, savings)
+  }
+
+  (changes, total)
+}
+
+fn savings_of(trials: Trials, parts: [Proposal]) -> List<Savings> {
+  trials.judge(parts).map(verdict => {
+    :safe(savings) = verdict else panic("any part of a safe proposal is safe")
+    savings
+  })
+}

@@ -1,0 +1,45 @@
+import ./model { Program }
+import ./parser { parse }
+import ./rings { expect_same_leaks }
+import ./trials { model_savings }
+
+fn model_fields(changes: [Change]) -> List<Int> { all_fields(changes).map(field => Int(field)) }
+
+fn expect_true_in_model(advice: Advice, program: Program) {
+  before = program.run([]) else panic("the program is valid")
+  expect advice.remaining_bytes == before.bytes_of(before.survivors())
+  expect_same_leaks(advice.leaks, before)
+
+  // Someone may stop after any of the changes, and must get what was promised up to there.
+  for count in 0..=advice.changes.size {
+    made = advice.changes[..count]
+    expect model_savings(program, model_fields(made)) is some(savings)
+      and savings.bytes == made.sum(change => change.bytes)
+  }
+
+  weakened = model_fields(advice.changes)
+  expect advice.changes.all(change => change.bytes > 0)
+  expect model_savings(program, weakened) == advice.savings
+  expect_same_leaks(advice.unfixed, program.run(weakened) else panic("the changes are safe"))
+}
+
+test "all of the advice is true in the model" (seed: u64) {
+  program = model.random_program(seed)
+  expect_true_in_model(advise(parse(program.text())), program)
+}
+
+test "the same holds on fixed programs, which reach every kind of advice" {
+  var all = List<Advice>()
+  for seed in 0..400 {
+    program = model.random_program(u64(seed))
+    advice = advise(parse(program.text()))
+    expect_true_in_model(advice, program)
+    all.push(advice)
+  }
+
+  expect all.count(advice => advice.changes.size >= 1) >= 100
+  expect all.count(advice => advice.changes.size >= 2) >= 10
+  expect all.count(advice => not advice.unfixed.groups.is_empty()) >= 50
+  expect all.any(advice => advice.changes.any(change => change.fields.size >= 2))
+  expect all.any(advice => advice.savings.bytes > advice.savings.leaked_bytes)
+}
