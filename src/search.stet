@@ -5,6 +5,7 @@
 // and then gives back those that it can do without. It doesn't go by what each field recovers
 // alone, since a ring may only come apart when two or more are weak.
 import ./counters { lane_count }
+import ./replay
 import ./rings { Leaks }
 import ./schema { FieldId }
 import ./trials { Proposal, Savings, Trials, Verdict }
@@ -12,7 +13,42 @@ import ./trials { Proposal, Savings, Trials, Verdict }
 // Returns a safe proposal, which would recover fewer leaked bytes without any one of its fields.
 pub fn choose(trials: Trials, leaks: Leaks) -> Proposal {
   ranked = rank_candidates(trials, leaks)
-  shrink(trials, grow(trials, ranked), ranked)
+  var plan = grow(trials, ranked)
+  loop {
+    chosen = shrink(trials, plan, ranked)
+    if plan.fields.size == ranked.size or plan.leaked_bytes == leaks.stranded.bytes {
+      return chosen
+    }
+
+    plan = improve(trials, plan, chosen, ranked) else return chosen
+  }
+}
+
+// A field that was taken early may have crowded out one that's worth more. So this gives first
+// place to each field that was refused and is still on a ring. It returns none if none does better.
+fn improve(trials: Trials, plan: Plan, chosen: Proposal, ranked: [FieldId]) -> Plan? {
+  outcome = replay.replay(trials.trace, chosen) catch _ { panic("the chosen fields are safe") }
+  var best = copy plan, needed = copy chosen
+  for group in rings.find_leaks(trials.trace, outcome, chosen).groups {
+    on_ring = ranked.filter(field => group.fields.has(field))
+    for field in on_ring {
+      if best.fields.has(field) { continue }
+
+      // What was needed comes next, so that it's all kept if none of it conflicts with this field.
+      var order = Set.of([field])
+      order.extend(needed)
+      order.extend(on_ring)
+      order.extend(ranked)
+
+      attempt = grow(trials, order.keys())
+      if attempt.leaked_bytes > best.leaked_bytes {
+        best = attempt
+        needed = shrink(trials, best, ranked)
+      }
+    }
+  }
+
+  if best.leaked_bytes > plan.leaked_bytes { best } else { none }
 }
 
 // Returns the rings' fields that are safe to change, best first. The best frees the fewest objects

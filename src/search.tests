@@ -1,7 +1,5 @@
 import ./model
 import ./parser { parse }
-import ./replay
-import ./rings
 import ./trials { model_savings }
 import ./trace { Trace }
 
@@ -56,4 +54,43 @@ test "handles more fields than there are lanes" {
   }
 
   expect chosen_titles(text) == List.filled_by(70, i => "C{i}.parent").sorted()
+}
+
+// Returns how many leaked bytes the choice recovers, and the most that any choice could.
+fn chosen_and_best(seed: u64) -> (Int, Int) {
+  program = model.random_program(seed)
+  trace = parse(program.text())
+  outcome = replay.replay_as_declared(trace)
+  on_rings = rings.find_leaks(trace, outcome, []).fields()
+  every_choice = List
+    .filled_by(1 << program.fields.size, bits => program.subset(u64(bits)))
+    .map(subset => subset.map(field => FieldId(field)))
+    .filter(
+      subset => subset.all(
+        field => on_rings.has(field) and program.fields[Int(field)].modifier == ""
+      )
+    )
+
+  recovered = Trials.new(trace, outcome)
+    .judge([choose_for(trace)] + every_choice)
+    .map(verdict => if verdict is :safe(savings) { savings.leaked_bytes } else { 0 })
+  (recovered[0], recovered.max() else 0)
+}
+
+// The search is a heuristic. It misses where a better choice differs in several fields at once.
+test "of 5,000 small programs, a better choice exists for just three" {
+  missed = List.filled_by(5000, seed => u64(seed)).filter(seed => {
+    (chosen, best) = chosen_and_best(seed)
+    chosen != best
+  })
+
+  expect missed == [202, 3616, 4569]
+}
+
+test "a field that recovers little gives way to a conflicting one that recovers more" {
+  two_rings =
+    "type S 8 a; type L 900 b; new s S; store s a s; drop s; new l L; store l b l; drop l; "
+  needs_one = "new p S; new q L; new x S; store p a x; store q b x; drop x; use x; "
+  ranks_small_first = "new y S; store q b y; drop y"
+  expect chosen_titles(two_rings + needs_one + ranks_small_first) == ["L.b"]
 }
