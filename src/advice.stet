@@ -1,5 +1,5 @@
 // Turns a trace into advice: what leaks, what to change, and what that leaves.
-import ./replay
+import ./replay { UnsafeFree }
 import ./rings { Leaks }
 import ./schema { FieldId }
 import ./search
@@ -10,12 +10,20 @@ import ./trials { Proposal, Savings, Trials }
 // There's more than one field only if those before the last recover no leaked bytes without it.
 pub data Change { fields: List<FieldId>, bytes: Int }
 
+// Why a field of a ring that's left wasn't made weak, on top of the changes.
+pub type Obstacle =
+  | fixed
+  | unsafe(UnsafeFree)
+  | no_gain   // It would recover no more of the leaked bytes.
+  | new_ring  // It's only on rings that were in reach until the changes stranded them.
+
 pub data Advice {
   remaining_bytes: Int,  // This is what's left at the end with no changes.
   leaks: Leaks,
   changes: List<Change>,
   savings: Savings,  // This is for all the changes together.
   unfixed: Leaks,
+  obstacles: Map<FieldId, Obstacle>,
 }
 
 pub fn advise(trace: Trace) -> Advice {
@@ -42,7 +50,8 @@ pub fn advise(trace: Trace) -> Advice {
   }
 
   unfixed = rings.find_leaks(trace, after, weakened)
-  Advice { remaining_bytes, leaks, changes, savings, unfixed }
+  obstacles = find_obstacles(trials, weakened, leaks, unfixed)
+  Advice { remaining_bytes, leaks, changes, savings, unfixed, obstacles }
 }
 
 fn all_fields(changes: [Change]) -> Proposal { changes.flat_map(change => copy change.fields) }
@@ -78,4 +87,26 @@ fn savings_of(trials: Trials, parts: [Proposal]) -> List<Savings> {
     :safe(savings) = verdict else panic("any part of a safe proposal is safe")
     savings
   })
+}
+
+fn find_obstacles(
+  trials: Trials,
+  weakened: Proposal,
+  leaks: Leaks,
+  unfixed: Leaks,
+) -> Map<FieldId, Obstacle> {
+  fields = unfixed.fields()
+  was_on_ring = trials.trace.schema.flags(leaks.fields())
+
+  var obstacles = Map<FieldId, Obstacle>()
+  for index, verdict in trials.judge(fields.map(field => copy weakened + [field])) {
+    field = fields[index]
+    obstacles[field] = match verdict {
+      _ if trials.trace.schema.fields[field].strength is :fixed => :fixed
+      :unsafe(free) => :unsafe(free)
+      :safe(_) => if was_on_ring[field] { :no_gain } else { :new_ring }
+    }
+  }
+
+  obstacles
 }

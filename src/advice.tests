@@ -21,6 +21,20 @@ fn expect_true_in_model(advice: Advice, program: Program) {
   expect advice.changes.all(change => change.bytes > 0)
   expect model_savings(program, weakened) == advice.savings
   expect_same_leaks(advice.unfixed, program.run(weakened) else panic("the changes are safe"))
+
+  expect advice.obstacles.keys() == advice.unfixed.fields()
+  for id, obstacle in advice.obstacles {
+    field = Int(id)
+    with_field = model_savings(program, copy weakened + [field])
+    expect (obstacle is :fixed) == (program.fields[field].modifier == ":fixed")
+    match obstacle {
+      :fixed => {}
+      :unsafe(_) => expect with_field is none
+      :no_gain => expect with_field?.leaked_bytes == advice.savings.leaked_bytes
+      :new_ring =>
+        expect with_field is not none and not before.rings().any(ring => ring.fields.has(field))
+    }
+  }
 }
 
 test "all of the advice is true in the model" (seed: u64) {

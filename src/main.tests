@@ -1,5 +1,5 @@
 // These tests run the real main on a simulated machine.
-import server/scenarios { CommandResult, run_command, start_command }
+import server/scenarios { CommandResult, run_command, start_command, write_file }
 
 const sample = "type A 8 next\nnew a A\n"
 
@@ -36,9 +36,27 @@ test "a reader that goes away ends the tool with 141" with scenarios {
   })
 }
 
-test "lists each ring, with no control characters" with scenarios {
+const editor: [u8] = embed "../examples/editor.trace"
+const editor_report: [u8] = embed "../examples/editor.report"
+
+test "the example in README.md" with scenarios {
   with_tool(() => {
-    input = "type A 8 next:fixed\nnew \u{1b}a A\nstore \u{1b}a next \u{1b}a\ndrop \u{1b}a\n"
-    expect run_command("", input: input).stdout.ends_with("\n    \u{fffd}a -A.next-> \u{fffd}a\n")
+    write_file("editor.trace", editor)
+    expect run_command("editor.trace") == CommandResult { stdout: editor_report.utf8_lossy() }
   })
+}
+
+// Changes one byte of a valid trace, or cuts the trace short there.
+test "a damaged trace gets advice or an error, and never a panic" (position: u16, new_byte: u8?) {
+  var input = copy editor
+  index = Int(position) % input.size
+  if new_byte is some(byte) { input[index] = byte } else { input.truncate(index) }
+
+  var parser = Parser.new()
+  {
+    for line in input.split('\n') { parser.read_line(line) }
+    _ = advise(parser.finish())
+  } catch InvalidTrace(invalid) {
+    expect 1 <= invalid.line <= input.count(byte => byte == '\n') + 1
+  }
 }

@@ -1,6 +1,6 @@
 // Writes the findings as text.
 import printf
-import ./advice { Advice }
+import ./advice { Advice, Obstacle }
 import ./rings { Amount, Group, Hop }
 import ./schema { FieldId }
 import ./trace { Trace }
@@ -40,10 +40,7 @@ fn write_changes<E>(trace: Trace, advice: Advice, add: fn([u8]) fails E) {
 
   if savings.bytes > savings.leaked_bytes {
     reachable = bytes(savings.bytes - savings.leaked_bytes)
-    print(
-      add,
-      "Caution: the total includes {reachable} that hadn't leaked, but was in reach at the end.",
-    )
+    print(add, "Caution: the total includes {reachable} still in reach at the end, and not leaked.")
   }
 }
 
@@ -53,7 +50,23 @@ fn write_unfixed<E>(trace: Trace, advice: Advice, add: fn([u8]) fails E) {
   print(add, "\nLeft unfixed: {amount(advice.unfixed.stranded)}, in or held by these rings:")
   for group in advice.unfixed.groups {
     print(add, "  {heading(trace, group)}")
+    for field in group.fields {
+      print(add, "    {trace.schema.fields[field].title} {reason(trace, advice.obstacles[field])}.")
+    }
+
     for hops in group.paths { print(add, "    {path(trace, hops)}") }
+  }
+}
+
+fn reason(trace: Trace, obstacle: Obstacle) -> Text {
+  match obstacle {
+    :fixed => "is declared fixed"
+    :unsafe(free) => {
+      freed = "{trace.describe(free.object)} would be freed at line {free.line}"
+      "can't be weak: {freed}, but is used at line {trace.objects[free.object].last_use}"
+    }
+    :no_gain => "could be weak, but that recovers no more of the leak"
+    :new_ring => "is only on rings that the changes strand, so make them and run this again"
   }
 }
 

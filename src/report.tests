@@ -1,0 +1,82 @@
+import ./advice { advise }
+import ./parser { parse }
+
+// Each "; " stands for a line break.
+fn report_on(text: Str) -> Text {
+  trace = parse(text.replace("; ", "\n"))
+  var output = List<u8>()
+  write(trace, advise(trace), piece => output.extend(piece))
+  output.into_text_lossy()
+}
+
+test "an empty trace" {
+  expect report_on("")
+    == "Allocated 0 bytes in 0 objects. Left at the end: 0 bytes.\nNo rings leak.\n"
+}
+
+test "lists every ring that's left, and why its fields stay strong" {
+  rings = "new a A; store a x a; new b A; store b x b; new c B; store c y c; store b keep c; "
+  expect report_on("type A 8 x keep; type B 1 y; {rings}drop a; drop b; drop c; use b; use c")
+    == """
+      Allocated 17 bytes in 3 objects. Left at the end: 17 bytes.
+
+      Leaked 17 bytes in 3 objects, in or held by these rings:
+        2 rings of A.x: 16 bytes in 2 objects
+        1 ring of B.y: 1 byte in 1 object
+
+      Found no safe change that recovers any of it.
+
+      Left unfixed: 17 bytes in 3 objects, in or held by these rings:
+        2 rings of A.x: 16 bytes in 2 objects
+          A.x can't be weak: A b would be freed at line 11, but is used at line 13.
+          a -A.x-> a
+          b -A.x-> b
+        1 ring of B.y: 1 byte in 1 object
+          B.y could be weak, but that recovers no more of the leak.
+          c -B.y-> c
+
+      """
+}
+
+test "fields that only work together are one change" {
+  expect report_on("type A 8 x y; new a A; store a x a; store a y a; drop a").ends_with("""
+    Make these fields weak:
+      1. A.x + A.y: recovers 8 bytes
+    Recovered in all: 8 bytes. Left at the end: 0 bytes.
+
+    No rings are left.
+
+    """)
+}
+
+const leak_and_root =
+  "type A 8 x; type B 100 y; new a A; store a x a; drop a; new root A; new b B; "
+
+test "warns when a change frees what's still in reach" {
+  expect report_on("{leak_and_root}store root x b; drop b").contains("""
+    Recovered in all: 108 bytes. Left at the end: 8 bytes.
+    Caution: this frees 1 object that the program could still reach, but never uses again.
+    Caution: the total includes 100 bytes still in reach at the end, and not leaked.
+    """)
+}
+
+test "lists a ring that the changes themselves strand" {
+  expect report_on("{leak_and_root}store root x b; store b y b; drop b").ends_with("""
+    Left unfixed: 100 bytes in 1 object, in or held by these rings:
+      1 ring of B.y: 100 bytes in 1 object
+        B.y is only on rings that the changes strand, so make them and run this again.
+        b -B.y-> b
+
+    """)
+}
+
+test "a name can't put control characters in the report" {
+  name = "\u{1b}a"
+  expect report_on("type A 8 x:fixed; new {name} A; store {name} x {name}; drop {name}")
+    .ends_with("    \u{fffd}a -A.x-> \u{fffd}a\n")
+}
+
+test "the largest total that a trace can have" {
+  expect report_on("type A 9223372036854775807 x; new a A; store a x a; drop a")
+    .contains("A.x: recovers 9,223,372,036,854,775,807 bytes")
+}
