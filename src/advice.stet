@@ -4,7 +4,7 @@ import ./rings { Leaks }
 import ./schema { FieldId }
 import ./search
 import ./trace { Trace }
-import ./trials { Proposal, Savings, Trials }
+import ./trials { Proposal, Savings, Trials, Verdict }
 
 // Fields to make weak, and the bytes that they recover once the earlier changes have been made.
 // There's more than one field only if those before the last recover no leaked bytes without it.
@@ -66,14 +66,16 @@ fn bytes_left(trace: Trace, weakened: [FieldId]) -> Int? {
 
 // Lists the fields with the most important first, and shares out the savings among them.
 fn itemize(trials: Trials, chosen: Proposal) -> (List<Change>, Savings) {
-  without = savings_of(trials, chosen.map(field => chosen.filter(other => other != field)))
+  without = savings_of(
+    trials.judge_by(chosen.size, index => chosen.filter(other => other != chosen[index]))
+  )
   order = List
     .filled_by(chosen.size, index => (without[index].leaked_bytes, chosen[index]))
     .sorted()
     .map(((_, field)) => field)
 
   var changes = List<Change>(), listed = 0, total = Savings {}
-  for last, savings in savings_of(trials, List.filled_by(order.size, last => copy order[..=last])) {
+  for last, savings in savings_of(trials.judge_by(order.size, index => copy order[..=index])) {
     if savings.leaked_bytes == total.leaked_bytes { continue }
     changes.push(Change { fields: order[listed..=last], bytes: savings.bytes - total.bytes })
     (listed, total) = (last + 1, savings)
@@ -82,8 +84,8 @@ fn itemize(trials: Trials, chosen: Proposal) -> (List<Change>, Savings) {
   (changes, total)
 }
 
-fn savings_of(trials: Trials, parts: [Proposal]) -> List<Savings> {
-  trials.judge(parts).map(verdict => {
+fn savings_of(verdicts: [Verdict]) -> List<Savings> {
+  verdicts.map(verdict => {
     :safe(savings) = verdict else panic("any part of a safe proposal is safe")
     savings
   })
@@ -98,8 +100,9 @@ fn find_obstacles(
   fields = unfixed.fields()
   was_on_ring = trials.trace.schema.flags(leaks.fields())
 
+  verdicts = trials.judge_by(fields.size, index => copy weakened + [fields[index]])
   var obstacles = Map<FieldId, Obstacle>()
-  for index, verdict in trials.judge(fields.map(field => copy weakened + [field])) {
+  for index, verdict in verdicts {
     field = fields[index]
     obstacles[field] = match verdict {
       _ if trials.trace.schema.fields[field].strength is :fixed => :fixed

@@ -58,8 +58,14 @@ fn lay_out_planes(trace: Trace) -> List<u32> {
 }
 
 pub fn Trials.judge(self, proposals: [Proposal]) -> List<Verdict> {
-  batches = parallel.filled_by(proposals.size.ceil_div(lane_count), batch => {
-    @judge_batch(proposals[batch * lane_count..].first_items(lane_count))
+  @judge_by(proposals.size, index => copy proposals[index])
+}
+
+// Makes each proposal only when its batch is replayed, for when there are many long ones.
+pub fn Trials.judge_by(self, count: Int, proposal_at: pure fn(Int) -> Proposal) -> List<Verdict> {
+  batches = parallel.filled_by(count.ceil_div(lane_count), batch => {
+    first = batch * lane_count
+    @judge_batch(List.filled_by(min(count - first, lane_count), lane => proposal_at(first + lane)))
   })
 
   batches.flat_map(verdicts => copy verdicts)
