@@ -19,3 +19,20 @@
 5. I'm never asked for a change that I could leave out and recover the same leaked bytes.
 6. A trace that's malformed, or already uses a freed object, gets an error with its line, and no
    advice.
+
+## Other rules
+- An object is freed as soon as nothing holds it, and a store retains its new target before it
+  releases the old one. Being freed by the very line that last uses it is safe.
+- An object has leaked if it's left at the end, and no strong fields lead to it from one that the
+  program still holds. A ring that the program can reach isn't reported.
+- Only fields that are on a leaked ring are proposed, and each is weak for every object of its type.
+- The search goes by leaked bytes, but the savings that it reports are all that a replay recovers.
+- Fields that only recover bytes together are listed as one change. The change that the rest could
+  least do without comes first.
+- Groups are listed by the bytes in their rings, largest first. A ring's path is a shortest cycle
+  through its oldest object, so it may not visit every member, or use every field of its group.
+- A change can strand a ring that was in reach before. That ring is listed as unfixed.
+- A use after a free is reported at the object's last use, along with the line that freed it. A
+  malformed line is reported first, even if it comes later.
+- A size is at least 1 byte, and all the allocations add up to at most 2^63 - 1. A trace has at most
+  2^30 lines, so that everything in it can be numbered in 32 bits.
