@@ -69,7 +69,7 @@ then tries 64 proposals at once, with each one's reference counts in a different
 words (src/trials.stet). The search takes as many of the rings' fields as are safe together, gives
 back those that it doesn't need, and reconsiders any that were crowded out (src/search.stet).
 
-A trace of ten million lines, with a million rings of 100 kinds, takes about 2 seconds and 430 MB.
+A trace of ten million lines, with a million rings of 100 kinds, takes 2 to 3 seconds and 430 MB.
 Time grows with both the trace and the number of fields that are on rings.
 
 ## What's proved, and what isn't
