@@ -1,0 +1,8 @@
+#!/bin/sh
+# Runs the built program, $PROGRAM, on a large app's long session. The report has to be just the one
+# that it gave before it was tuned.
+set -eu
+
+python3 "$(dirname "$0")/session.py" > session.trace
+"$PROGRAM" session.trace > out
+[ "$(cksum < out)" = '41588655 975533' ] || { echo 'the report has changed:'; head -n 20 out; exit 1; }
