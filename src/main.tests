@@ -1,5 +1,8 @@
 // These tests run the real main on a simulated machine.
 import server/scenarios { CommandResult, run_command, start_command, write_file }
+import ./apps
+import ./model
+import ./plain/adviser as plain
 
 const sample = "type A 8 next\nnew a A\n"
 
@@ -58,5 +61,46 @@ test "a damaged trace gets advice or an error, and never a panic" (position: u16
     _ = advise(parser.finish())
   } catch InvalidTrace(invalid) {
     expect 1 <= invalid.line <= input.count(byte => byte == '\n') + 1
+  }
+}
+
+// Returns the report on a trace, or its error.
+fn answer(input: [u8]) -> Text {
+  var parser = Parser.new(), output = List<u8>()
+  {
+    for line in input.lines() { parser.read_line(line) }
+    trace = parser.finish()
+    report.write(trace, advise(trace), piece => output.extend(piece))
+  } catch invalid {
+    return "line {invalid.line}: {invalid.problem.message()}"
+  }
+
+  output.into_text_lossy()
+}
+
+test "answers as the plain adviser does" (seed: u64) {
+  app = apps.random_app(seed)
+  for input in [
+    copy app.bytes,
+    apps.damaged(app, seed),
+    model.random_program(seed).text().into_bytes(),
+  ] {
+    expect answer(input) == plain.answer(input)
+  }
+}
+
+test "answers as the plain adviser does on fixed apps, which reach every kind of advice" {
+  var answers = List<Text>()
+  for seed in 0..1200 {
+    app = apps.random_app(u64(seed))
+    answers.push(answer(app))
+    expect answers[seed] == plain.answer(app) and answers[seed].starts_with("Allocated")
+
+    damaged = apps.damaged(app, u64(seed))
+    expect answer(damaged) == plain.answer(damaged)
+  }
+
+  for phrase in ["  5. ", "Caution", "can't be weak", "could be weak", "fixed.", "changes strand"] {
+    expect answers.count(text => text.contains(phrase)) >= 5
   }
 }

@@ -1,0 +1,93 @@
+// Turns a trace into advice: what leaks, what to change, and what that leaves.
+import ./replay { UnsafeFree }
+import ./rings { Leaks }
+import ./schema { FieldId }
+import ./search
+import ./trace { Trace }
+import ./trials { Proposal, Savings, Trials, Verdict }
+
+// Fields to make weak, and the bytes that they recover once the earlier changes have been made.
+// There's more than one field only if those before the last recover no leaked bytes without it.
+pub data Change { fields: List<FieldId>, bytes: Int }
+
+// Why a field of a ring that's left wasn't made weak, on top of the changes.
+pub type Obstacle =
+  | fixed
+  | unsafe(UnsafeFree)
+  | no_gain   // It would recover no more of the leaked bytes.
+  | new_ring  // It's only on rings that were in reach until the changes stranded them.
+
+pub data Advice {
+  remaining_bytes: Int,  // This is what's left at the end with no changes.
+  leaks: Leaks,
+  changes: List<Change>,
+  savings: Savings,  // This is for all the changes together.
+  unfixed: Leaks,
+  obstacles: Map<FieldId, Obstacle>,
+}
+
+pub fn advise(trace: Trace) -> Advice {
+  before = replay.replay_as_declared(trace)
+  remaining_bytes = before.remaining_bytes(trace)
+  leaks = rings.find_leaks(trace, before, [])
+  trials = Trials.new(trace, before)
+  (changes, savings) = itemize(trials, search.choose(trials, leaks))
+
+  weakened = all_fields(changes)
+  after = replay.replay(trace, weakened) catch _ { panic("the changes are safe") }
+  unfixed = rings.find_leaks(trace, after, weakened)
+  obstacles = find_obstacles(trials, weakened, leaks, unfixed)
+  Advice { remaining_bytes, leaks, changes, savings, unfixed, obstacles }
+}
+
+fn all_fields(changes: [Change]) -> Proposal { changes.flat_map(change => copy change.fields) }
+
+// Lists the fields with the most important first, and shares out the savings among them.
+fn itemize(trials: Trials, chosen: Proposal) -> (List<Change>, Savings) {
+  without = savings_of(
+    trials.judge_by(chosen.size, index => chosen.filter(other => other != chosen[index]))
+  )
+  order = List
+    .filled_by(chosen.size, index => (without[index].leaked_bytes, chosen[index]))
+    .sorted()
+    .map(((_, field)) => field)
+
+  var changes = List<Change>(), listed = 0, total = Savings {}
+  for last, savings in savings_of(trials.judge_by(order.size, index => copy order[..=index])) {
+    if savings.leaked_bytes == total.leaked_bytes { continue }
+    changes.push(Change { fields: order[listed..=last], bytes: savings.bytes - total.bytes })
+    (listed, total) = (last + 1, savings)
+  }
+
+  (changes, total)
+}
+
+fn savings_of(verdicts: [Verdict]) -> List<Savings> {
+  verdicts.map(verdict => {
+    :safe(savings) = verdict else panic("any part of a safe proposal is safe")
+    savings
+  })
+}
+
+fn find_obstacles(
+  trials: Trials,
+  weakened: Proposal,
+  leaks: Leaks,
+  unfixed: Leaks,
+) -> Map<FieldId, Obstacle> {
+  fields = unfixed.fields()
+  was_on_ring = trials.trace.schema.flags(leaks.fields())
+
+  verdicts = trials.judge_by(fields.size, index => copy weakened + [fields[index]])
+  var obstacles = Map<FieldId, Obstacle>()
+  for index, verdict in verdicts {
+    field = fields[index]
+    obstacles[field] = match verdict {
+      _ if trials.trace.schema.fields[field].strength is :fixed => :fixed
+      :unsafe(free) => :unsafe(free)
+      :safe(_) => if was_on_ring[field] { :no_gain } else { :new_ring }
+    }
+  }
+
+  obstacles
+}

@@ -1,0 +1,105 @@
+// Writes the findings as text.
+import printf
+import ./advice { Advice, Obstacle }
+import ./rings { Amount, Group, Hop }
+import ./schema { FieldId }
+import ./trace { Trace }
+
+pub fn write<E>(trace: Trace, advice: Advice, add: fn([u8]) fails E) {
+  allocated = Amount { objects: trace.objects.size, bytes: trace.allocated_bytes() }
+  print(add, "Allocated {amount(allocated)}. Left at the end: {bytes(advice.remaining_bytes)}.")
+  if advice.leaks.groups.is_empty() { return print(add, "No rings leak.") }
+
+  print(add, "\nLeaked {amount(advice.leaks.stranded)}, in or held by these rings:")
+  for group in advice.leaks.groups { print(add, "  {heading(trace, group)}") }
+
+  write_changes(trace, advice, add)
+  write_unfixed(trace, advice, add)
+}
+
+fn write_changes<E>(trace: Trace, advice: Advice, add: fn([u8]) fails E) {
+  if advice.changes.is_empty() {
+    return print(add, "\nFound no safe change that recovers any of it.")
+  }
+
+  print(add, "\nMake these fields weak:")
+  for index, change in advice.changes {
+    print(add, "  {index + 1}. {titles(trace, change.fields)}: recovers {bytes(change.bytes)}")
+  }
+
+  savings = advice.savings
+  left = advice.remaining_bytes - savings.bytes
+  print(add, "Recovered in all: {bytes(savings.bytes)}. Left at the end: {bytes(left)}.")
+  if savings.early_frees > 0 {
+    objects = counted(savings.early_frees, "object")
+    print(
+      add,
+      "Caution: this frees {objects} that the program could still reach, but never uses again.",
+    )
+  }
+
+  if savings.bytes > savings.leaked_bytes {
+    reachable = bytes(savings.bytes - savings.leaked_bytes)
+    print(add, "Caution: the total includes {reachable} still in reach at the end, and not leaked.")
+  }
+}
+
+fn write_unfixed<E>(trace: Trace, advice: Advice, add: fn([u8]) fails E) {
+  if advice.unfixed.groups.is_empty() { return print(add, "\nNo rings are left.") }
+
+  print(add, "\nLeft unfixed: {amount(advice.unfixed.stranded)}, in or held by these rings:")
+  for group in advice.unfixed.groups {
+    print(add, "  {heading(trace, group)}")
+    for field in group.fields {
+      print(add, "    {trace.schema.fields[field].title} {reason(trace, advice.obstacles[field])}.")
+    }
+
+    for hops in group.paths { print(add, "    {path(trace, hops)}") }
+  }
+}
+
+fn reason(trace: Trace, obstacle: Obstacle) -> Text {
+  match obstacle {
+    :fixed => "is declared fixed"
+    :unsafe(free) => {
+      freed = "{trace.describe(free.object)} would be freed at line {free.line}"
+      "can't be weak: {freed}, but is used at line {trace.objects[free.object].last_use}"
+    }
+    :no_gain => "could be weak, but that recovers no more of the leak"
+    :new_ring => "is only on rings that the changes strand, so make them and run this again"
+  }
+}
+
+// The names come from the trace, and so might have a terminal's control characters in them.
+fn print<E>(add: fn([u8]) fails E, lines: Str) {
+  for line in lines.split('\n') {
+    add(printf.replace_control_chars(line))
+    add("\n")
+  }
+}
+
+fn heading(trace: Trace, group: Group) -> Text {
+  "{counted(group.paths.size, "ring")} of {titles(trace, group.fields)}: {amount(group.members)}"
+}
+
+fn path(trace: Trace, hops: [Hop]) -> Text {
+  var text = ""
+  for hop in hops {
+    text.add("{trace.name(hop.owner)} -{trace.schema.fields[hop.field].title}-> ")
+  }
+
+  text.add(trace.name(hops[0].owner))
+  text
+}
+
+fn titles(trace: Trace, fields: [FieldId]) -> Text {
+  fields.map(field => trace.schema.fields[field].title).join(" + ")
+}
+
+fn amount(of: Amount) -> Text { "{bytes(of.bytes)} in {counted(of.objects, "object")}" }
+
+fn bytes(count: Int) -> Text { counted(count, "byte") }
+
+fn counted(count: Int, noun: Str) -> Text {
+  "{count.with_commas()} {noun}{if count == 1 { "" } else { "s" }}"
+}

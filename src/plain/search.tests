@@ -1,0 +1,98 @@
+// Chooses which fields to make weak, with one list for the whole trace.
+import ./replay
+import ./rings { Leaks }
+import ./schema { FieldId }
+import ./trials { Proposal, Savings, Trials, Verdict }
+
+// Returns a safe proposal, which would recover fewer leaked bytes without any one of its fields.
+pub fn choose(trials: Trials, leaks: Leaks) -> Proposal {
+  ranked = rank_candidates(trials, leaks)
+  var plan = grow(trials, ranked)
+  loop {
+    chosen = shrink(trials, plan, ranked)
+    if plan.fields.size == ranked.size or plan.leaked_bytes == leaks.stranded.bytes {
+      return chosen
+    }
+
+    plan = improve(trials, plan, chosen, ranked) else return chosen
+  }
+}
+
+// A field that was taken early may have crowded out one that's worth more. So this gives first
+// place to each field that was refused and is still on a ring. It returns none if none does better.
+fn improve(trials: Trials, plan: Plan, chosen: Proposal, ranked: [FieldId]) -> Plan? {
+  outcome = replay.replay(trials.trace, chosen) catch _ { panic("the chosen fields are safe") }
+  var best = copy plan, needed = copy chosen
+  for group in rings.find_leaks(trials.trace, outcome, chosen).groups {
+    on_ring = ranked.filter(field => group.fields.has(field))
+    for field in on_ring {
+      if best.fields.has(field) { continue }
+
+      // What was needed comes next, so that it's all kept if none of it conflicts with this field.
+      var order = Set.of([field])
+      order.extend(needed)
+      order.extend(on_ring)
+      order.extend(ranked)
+
+      attempt = grow(trials, order.keys())
+      if attempt.leaked_bytes > best.leaked_bytes {
+        best = attempt
+        needed = shrink(trials, best, ranked)
+      }
+    }
+  }
+
+  if best.leaked_bytes > plan.leaked_bytes { best } else { none }
+}
+
+// Returns the rings' fields that are safe to change, best first. The best frees the fewest objects
+// that the program could still reach, which favors a pointer back to an owner over one from it.
+fn rank_candidates(trials: Trials, leaks: Leaks) -> List<FieldId> {
+  fields = leaks.fields().filter(field => trials.trace.schema.fields[field].strength is :strong)
+
+  var candidates = List<(FieldId, Savings)>()
+  for index, verdict in trials.judge(fields.map(field => [field])) {
+    if verdict is :safe(savings) { candidates.push((fields[index], savings)) }
+  }
+
+  candidates.sort_by(((_, savings)) => (savings.early_frees, -savings.leaked_bytes))
+  candidates.map(((field, _)) => field)
+}
+
+// A safe proposal, and what it recovers.
+data Plan { fields: Proposal, leaked_bytes: Int }
+
+// Takes each field in turn, if it's safe along with those already taken.
+fn grow(trials: Trials, order: [FieldId]) -> Plan {
+  toggle_in_turn(trials, Plan { fields: [], leaked_bytes: 0 }, order)
+}
+
+// Gives back each field in turn, worst first, if that loses nothing.
+fn shrink(trials: Trials, plan: Plan, ranked: [FieldId]) -> Proposal {
+  taken = Set.of(plan.fields)
+  toggle_in_turn(trials, plan, ranked.filter(field => taken.has(field)).reversed()).fields
+}
+
+// Adds or removes each field in turn, unless that's unsafe or recovers less.
+fn toggle_in_turn(trials: Trials, take start: Plan, fields: [FieldId]) -> Plan {
+  var plan = start
+  for field in fields {
+    proposal = toggled(plan.fields, field)
+    leaked_bytes = plan.at_least_as_good(trials.verdict(proposal)) else continue
+    plan = Plan { fields: proposal, leaked_bytes }
+  }
+
+  plan
+}
+
+// Returns the leaked bytes that a verdict recovers, if it's safe and no worse than this plan.
+fn Plan.at_least_as_good(self, verdict: Verdict) -> Int? {
+  :safe(savings) = verdict else return none
+  if savings.leaked_bytes >= @leaked_bytes { savings.leaked_bytes } else { none }
+}
+
+fn toggled(proposal: [FieldId], field: FieldId) -> Proposal {
+  var result = copy proposal
+  if result.find(field) is some(at) { result.swap_remove(at) } else { result.push(field) }
+  result
+}
