@@ -49,31 +49,37 @@ const prelude = "type A 8 next items[] back:weak\nnew a A\n"
 fn steps_of(events: Str) -> List<Text> {
   trace = parse(prelude + events)
   trace.steps.map(step => {
-    action = match step.action {
+    action = match step.action() {
       :hold => "hold"
-      :drop => "drop"
+      :drop(line) => "{line} drop"
       :link(_) => "link"
-      :unlink(_) => "unlink"
+      :unlink(id) => "{trace.unlinks[id].line} unlink"
     }
 
-    "{step.line} {action} {trace.describe(step.object)}"
+    "{action} {trace.describe(step.object())}"
   })
 }
 
-test "only the first hold and the last drop are steps" {
-  expect steps_of("hold a\ndrop a\ndrop a\nhold a") == ["2 hold A a", "5 drop A a", "6 hold A a"]
+test "only the last drop, and the first hold after it, are steps" {
+  expect steps_of("hold a\ndrop a\ndrop a\nhold a\nhold a") == ["5 drop A a", "hold A a"]
 }
 
 test "a store retains its new target before it releases the old one" {
   slot = each("next", "items[k]")
-  expect steps_of("new b A\nstore a {slot} a\nstore a {slot} b\nstore a {slot} null")[2..]
-    == ["4 link A a", "5 link A b", "5 unlink A a", "6 unlink A b"]
+  stores = "store a {slot} a\nstore a {slot} b\nstore a {slot} null"
+  expect steps_of("new b A\ndrop a\ndrop b\n{stores}")[2..]
+    == ["link A a", "link A b", "7 unlink A a", "8 unlink A b"]
+}
+
+test "a link to an object that has never been let go of is early, and takes no step" {
+  trace = parse(prelude + "store a next a\ndrop a\nhold a\nstore a items[0] a")
+  expect trace.links.map(link => link.is_early()) == [true, false] and trace.steps.size == 3
 }
 
 test "a store in a weak field is only a use" {
   trace = parse(prelude + "new b A 100\nstore a back b")
-  expect trace.steps.size == 2 and trace.links.is_empty()
-  expect trace.objects.map(object => (object.bytes, object.last_use)) == [(8, 4), (100, 4)]
+  expect trace.steps.is_empty() and trace.links.is_empty()
+  expect trace.objects.map(object => (object.size, object.last_use)) == [(8, 4), (100, 4)]
 }
 
 test "each object ends up with its own links" {

@@ -9,7 +9,7 @@ pub fn reachable_at_end(trace: Trace, weakened: [FieldId]) -> List<Bool> {
   while pending.pop() is some(id) {
     if replace(edit is_reached[Int(id)], true) { continue }
     for link in trace.final_links(id) {
-      if not is_weak[link.field] { pending.push(link.target) }
+      if not is_weak[link.field()] { pending.push(link.target) }
     }
   }
 
@@ -21,11 +21,10 @@ pub fn reachable_at_end(trace: Trace, weakened: [FieldId]) -> List<Bool> {
 // when a tracing collector could first free it.
 pub fn reachable_until(trace: Trace) -> List<Line> {
   var last_touched = trace.objects.map(object => object.last_use)
-  for step in trace.steps {
+  for unlink in trace.unlinks {
     // Up to here, the object was in a field of one that this line uses.
-    if step.action is :unlink(_) {
-      last_touched[Int(step.object)] = max(last_touched[Int(step.object)], step.line)
-    }
+    edit line = last_touched[Int(unlink.link.target)]
+    line = max(line, unlink.line)
   }
 
   for id in trace.held_at_end { last_touched[Int(id)] = never_line }

@@ -13,8 +13,8 @@ pub fn Outcome.survives(self, id: ObjectId) -> Bool { @freed_at[Int(id)] == neve
 
 pub fn Outcome.remaining_bytes(self, trace: Trace) -> Int {
   var bytes = 0
-  for id: ObjectId, object in trace.objects {
-    if @survives(id) { bytes += object.bytes }
+  for id: ObjectId, _ in trace.objects {
+    if @survives(id) { bytes += trace.bytes_of(id) }
   }
 
   bytes
@@ -28,29 +28,53 @@ pub fn replay(trace: Trace, weakened: [FieldId]) -> Outcome {
   }
 
   is_weak = trace.schema.flags(weakened)
-  var counts = List.filled(trace.objects.size, u32(0))
+  var counts = starting_counts(trace, is_weak)
   var freed_at = List.filled(trace.objects.size, never_line)
   var released = List<ObjectId>()  // A long chain is freed from this stack, and not by recursion.
   for step in trace.steps {
-    match step.action {
-      :link(field) | :unlink(field) if is_weak[field] => {}
-      :hold | :link(_) => counts[Int(step.object)] += 1
-      :drop | :unlink(_) => released.push(step.object)
+    line = match step.action() {
+      :hold => {
+        counts[Int(step.object())] += 1
+        continue
+      }
+      :link(field) => {
+        counts[Int(step.object())] += u32(Int(not is_weak[field]))
+        continue
+      }
+      :drop(at) => at
+      :unlink(id) => {
+        if is_weak[trace.unlinks[id].link.field()] { continue }
+        trace.unlinks[id].line
+      }
     }
 
-    while released.pop() is some(id) {
+    var id = step.object()
+    loop {
       counts[Int(id)] -= 1
-      if counts[Int(id)] > 0 { continue }
-      if step.line < trace.objects[id].last_use { fail UnsafeFree { object: id, line: step.line } }
+      if counts[Int(id)] == 0 {
+        if line < trace.objects[id].last_use { fail UnsafeFree { object: id, line } }
 
-      freed_at[Int(id)] = step.line
-      for link in trace.final_links(id) {
-        if not is_weak[link.field] { released.push(link.target) }
+        freed_at[Int(id)] = line
+        for link in trace.final_links(id) {
+          if not is_weak[link.field()] { released.push(link.target) }
+        }
       }
+
+      id = released.pop() else break
     }
   }
 
   Outcome { freed_at }
+}
+
+// Each object starts with the program's hold, and with all of its early links.
+fn starting_counts(trace: Trace, is_weak: SideTable<FieldId, Bool>) -> List<u32> {
+  var counts = List.filled(trace.objects.size, u32(1))
+  trace.each_link(link => {
+    counts[Int(link.target)] += u32(Int(link.is_early() & (not is_weak[link.field()])))
+  })
+
+  counts
 }
 
 // Replays the trace as it's declared, and rejects one that no real program could have made.

@@ -38,11 +38,11 @@ pub fn find_leaks(trace: Trace, outcome: Outcome, weakened: [FieldId]) -> Leaks 
   is_reachable = reach.reachable_at_end(trace, weakened)
 
   var stranded = Amount {}, heap = Graph.new()
-  for id: ObjectId, object in trace.objects {
+  for id: ObjectId, _ in trace.objects {
     if outcome.survives(id) and not is_reachable[Int(id)] {
-      stranded.add(object.bytes)
+      stranded.add(trace.bytes_of(id))
       for link in trace.final_links(id) {
-        if not is_weak[link.field] { heap.add(Int(link.target)) }
+        if not is_weak[link.field()] { heap.add(Int(link.target)) }
       }
     }
 
@@ -64,7 +64,7 @@ fn group_rings(trace: Trace, is_weak: SideTable<FieldId, Bool>, heap: Graph) -> 
     for member in components.members(label) {
       for link in trace.final_links(ObjectId(member)) {
         is_inside = components.labels[Int(link.target)] == label
-        if is_inside and not is_weak[link.field] { fields.push(link.field) }
+        if is_inside and not is_weak[link.field()] { fields.push(link.field()) }
       }
     }
 
@@ -72,7 +72,7 @@ fn group_rings(trace: Trace, is_weak: SideTable<FieldId, Bool>, heap: Graph) -> 
     fields.dedup()
 
     edit group = groups.get_or_insert_by(fields, () => Group { fields })
-    for member in components.members(label) { group.members.add(trace.objects[member].bytes) }
+    for member in components.members(label) { group.members.add(trace.bytes_of(ObjectId(member))) }
     cycle = shortest_cycle(heap, components.labels, u32(oldest), edit reached_from)
     group.paths.push(path_through(trace, is_weak, cycle))
   }
@@ -126,9 +126,9 @@ fn path_through(trace: Trace, is_weak: SideTable<FieldId, Bool>, cycle: [ObjectI
   for i, owner in cycle {
     next = cycle[if i + 1 == cycle.size { 0 } else { i + 1 }]
     link = trace.final_links(owner)
-        .first_where(each => each.target == next and not is_weak[each.field])
+        .first_where(each => each.target == next and not is_weak[each.field()])
       else panic("each object on a cycle holds the next")
-    path.push(Hop { owner, field: link.field })
+    path.push(Hop { owner, field: link.field() })
   }
 
   path

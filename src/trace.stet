@@ -14,16 +14,57 @@ pub type Line = u32
 // This is later than every line.
 pub const never_line: Line = 0xffff_ffff
 
-pub data Object { type_id: TypeId, bytes: ByteCount, last_use: Line }
+// A size that's less than `large_size` is the object's bytes. The rest count into
+// Trace.large_sizes.
+pub data Object { type_id: TypeId, size: u32, last_use: Line }
+
+pub const large_size: u32 = 1 << 31
+
+// A strong reference in a field. It's early if it was stored before the program first let go of its
+// target. The target can't be freed until then, so a replay counts an early link from the start.
+pub data Link { target: ObjectId, field_and_timing: u32 }
+
+pub inline fn Link.new(field: FieldId, target: ObjectId, is_early: Bool) -> Link {
+  Link { target, field_and_timing: u32(Int(field) * 2 + Int(is_early)) }
+}
+
+pub inline fn Link.field(self) -> FieldId { FieldId(Int(@field_and_timing >> 1)) }
+
+pub inline fn Link.is_early(self) -> Bool { @field_and_timing & 1 == 1 }
+
+// A store replaced this link.
+pub data Unlink { line: Line, link: Link }
+
+pub type UnlinkId = index of Trace.unlinks
 
 // The program's own holds on an object count as one reference, from the first hold to the last
-// drop. A field that's declared weak takes no steps at all.
-pub type Action = hold | drop | link(FieldId) | unlink(FieldId)
+// drop. An allocation takes no step, and nor does an early link or a field that's declared weak.
+pub type Action = hold | link(FieldId) | drop(Line) | unlink(UnlinkId)
 
-// The object is the one that gains or loses a reference.
-pub data Step { line: Line, object: ObjectId, action: Action }
+// An action, and the object that gains or loses a reference by it, packed into eight bytes.
+pub type Step { object_and_kind: u32, operand: u32 }
 
-pub data Link { field: FieldId, target: ObjectId }
+pub inline fn Step.new(object: ObjectId, action: Action) -> Step {
+  (kind, operand) = match action {
+    :hold => (0, 0)
+    :link(field) => (1, Int(field))
+    :drop(line) => (2, Int(line))
+    :unlink(id) => (3, Int(id))
+  }
+
+  Step { object_and_kind: u32(Int(object) * 4 + kind), operand: u32(operand) }
+}
+
+pub inline fn Step.object(self) -> ObjectId { ObjectId(Int(@object_and_kind >> 2)) }
+
+pub inline fn Step.action(self) -> Action {
+  match @object_and_kind & 3 {
+    0 => :hold
+    1 => :link(FieldId(Int(@operand)))
+    2 => :drop(@operand)
+    else => :unlink(UnlinkId(Int(@operand)))
+  }
+}
 
 // An allocation took the name of an earlier object, as one might take its address.
 pub data NameReuse { line: Line, previous: ObjectId }
@@ -31,11 +72,15 @@ pub data NameReuse { line: Line, previous: ObjectId }
 pub data Trace {
   schema: Schema,
   objects: List<Object>,  // These are in order of allocation.
+  large_sizes: List<ByteCount>,
+  allocated_bytes: Int,
   names: List<Text>,
   reused_names: List<NameReuse>,
   steps: List<Step>,
+  unlinks: List<Unlink>,
   held_at_end: List<ObjectId>,
-  links: List<Link>,  // These are the strong references that each object ends up with.
+  never_dropped: List<ObjectId>,  // These are held from their allocation to the end.
+  links: List<Link>,              // These are the strong references that each object ends up with.
   link_starts: List<u32>,
 }
 
@@ -43,8 +88,14 @@ pub inline fn Trace.final_links(self, owner: ObjectId) -> [Link] {
   @links[@link_starts[Int(owner)]..@link_starts[Int(owner) + 1]]
 }
 
+// Visits every link that was ever stored, in no useful order.
+pub inline fn Trace.each_link(self, visit: fn(Link)) {
+  for link in @links { visit(link) }
+  for unlink in @unlinks { visit(unlink.link) }
+}
+
 pub spec fn Trace.holds(self, owner: ObjectId, field: FieldId, target: ObjectId) -> Bool {
-  any link in @final_links(owner) { link.field == field and link.target == target }
+  any link in @final_links(owner) { link.field() == field and link.target == target }
 }
 
 pub fn Trace.name(self, id: ObjectId) -> Str { @names[Int(id)] }
@@ -54,4 +105,7 @@ pub fn Trace.describe(self, id: ObjectId) -> Text {
   "{@schema.types[@objects[id].type_id].name} {@name(id)}"
 }
 
-pub fn Trace.allocated_bytes(self) -> Int { @objects.sum(object => object.bytes) }
+pub inline fn Trace.bytes_of(self, id: ObjectId) -> Int {
+  size = @objects[id].size
+  if size < large_size { Int(size) } else { @large_sizes[size - large_size] }
+}

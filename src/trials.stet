@@ -38,19 +38,10 @@ pub fn Trials.new(trace: Trace, as_declared: Outcome) -> Trials {
   Trials { trace, plane_starts: lay_out_planes(trace), reachable_until, fates }
 }
 
-// Gives each object enough planes for the count that it would reach if nothing were ever freed.
+// Gives each object enough planes to count its hold and all the links that it ever has.
 fn lay_out_planes(trace: Trace) -> List<u32> {
-  var counts = List.filled(trace.objects.size, u32(0))
-  var highest = List.filled(trace.objects.size, u32(0))
-  for step in trace.steps {
-    index = Int(step.object)
-    match step.action {
-      :hold | :link(_) => counts[index] += 1
-      :drop | :unlink(_) => counts[index] -= 1
-    }
-
-    highest[index] = max(highest[index], counts[index])
-  }
+  var highest = List.filled(trace.objects.size, u32(1))
+  trace.each_link(link => { highest[Int(link.target)] += 1 })
 
   var starts: List<u32> = [0]
   for index, count in highest { starts.push(starts[index] + u32(count.bit_width())) }
@@ -96,12 +87,22 @@ fn Trials.judge_batch(self, proposals: [Proposal]) -> List<Verdict> {
     for field in proposal { batch.strong_in[field] &= ~(u64(1) << lane) }
   }
 
+  for id: ObjectId, _ in @trace.objects { batch.retain(self, id, all_lanes) }
+  @trace.each_link(link => {
+    if link.is_early() {
+      batch.retain(self, link.target, batch.strong_in[link.field()])
+    }
+  })
+
   for step in @trace.steps {
-    match step.action {
-      :hold => batch.retain(self, step.object, all_lanes)
-      :link(field) => batch.retain(self, step.object, batch.strong_in[field])
-      :drop => batch.release(self, step.object, all_lanes, step.line)
-      :unlink(field) => batch.release(self, step.object, batch.strong_in[field], step.line)
+    match step.action() {
+      :hold => batch.retain(self, step.object(), all_lanes)
+      :link(field) => batch.retain(self, step.object(), batch.strong_in[field])
+      :drop(line) => batch.release(self, step.object(), all_lanes, line)
+      :unlink(id) => {
+        unlink = @trace.unlinks[id]
+        batch.release(self, step.object(), batch.strong_in[unlink.link.field()], unlink.line)
+      }
     }
 
     if batch.running == 0 { break }
@@ -140,13 +141,13 @@ inline fn Batch.free(edit self, trials: Trials, id: ObjectId, lanes: Lanes, line
   is_early = line < trials.reachable_until[Int(id)]
   if is_early or fate is not :freed {
     edit savings = @savings.get_or_insert(lanes, Savings {})
-    if fate is not :freed { savings.bytes += object.bytes }
-    if fate is :leaked { savings.leaked_bytes += object.bytes }
+    if fate is not :freed { savings.bytes += trials.trace.bytes_of(id) }
+    if fate is :leaked { savings.leaked_bytes += trials.trace.bytes_of(id) }
     if is_early { savings.early_frees += 1 }
   }
 
   for link in trials.trace.final_links(id) {
-    strong = lanes & @strong_in[link.field]
+    strong = lanes & @strong_in[link.field()]
     if strong != 0 { @released.push((link.target, strong)) }
   }
 }
