@@ -1,14 +1,14 @@
 // Turns a trace into advice: what leaks, what to change, and what that leaves.
-import ./replay { UnsafeFree }
+import ./influence { find_influence }
+import ./parts { Parts }
+import ./reach
+import ./replay { History, UnsafeFree }
+import ./review { Change, Review }
 import ./rings { Leaks }
 import ./schema { FieldId }
-import ./search
-import ./trace { Trace }
-import ./trials { Proposal, Savings, Trials, Verdict }
-
-// Fields to make weak, and the bytes that they recover once the earlier changes have been made.
-// There's more than one field only if those before the last recover no leaked bytes without it.
-pub data Change { fields: List<FieldId>, bytes: Int }
+import ./search { Search }
+import ./trace { Line, Trace }
+import ./trials { Proposal, Savings, Verdict }
 
 // Why a field of a ring that's left wasn't made weak, on top of the changes.
 pub type Obstacle =
@@ -28,30 +28,45 @@ pub data Advice {
 
 pub fn advise(trace: Trace) -> Advice {
   // The plain replay accepts the changes, and recovers just what they promise.
-  claim if succeeds {
+  tested claim if succeeds {
     bytes_left(trace, []) == result.remaining_bytes
       and bytes_left(trace, all_fields(result.changes))
         == result.remaining_bytes - result.savings.bytes
       and promised_bytes(result.changes) == result.savings.bytes
   }
 
-  before = replay.replay_as_declared(trace)
-  remaining_bytes = before.remaining_bytes(trace)
-  leaks = rings.find_leaks(trace, before, [])
-  trials = Trials.new(trace, before)
-  (changes, savings) = itemize(trials, search.choose(trials, leaks))
+  history = replay.replay_as_declared(trace)
+  remaining_bytes = history.outcome.remaining_bytes(trace)
+  leaks = rings.find_leaks(trace, history.outcome, [])
+  reachable_until = reach.reachable_until(trace)
+  candidates = changeable(trace, leaks.fields())
+  parts = Parts.new(trace, history, reachable_until, find_influence(trace, candidates))
 
-  // The search is only trusted to propose.
-  weakened = all_fields(changes)
-  after = replay.replay(trace, weakened) catch _ { panic("the changes are safe") }
-  recovered = remaining_bytes - after.remaining_bytes(trace)
-  if savings.bytes != recovered or promised_bytes(changes) != recovered {
-    panic("the changes recover what they promise")
+  var search = Search.start(parts)
+  loop {
+    // The search is only trusted to propose.
+    after = replay.replay(trace, search.chosen) catch _ { panic("the changes are safe") }
+    unfixed = rings.find_leaks(trace, after, search.chosen)
+    if search.improve(parts, leaks, unfixed) { continue }
+
+    Review { changes, savings, additions } = review.review(parts, search.chosen)
+    recovered = remaining_bytes - after.remaining_bytes(trace)
+    is_same_choice = all_fields(changes).sorted() == search.chosen.sorted()
+    if not is_same_choice or savings.bytes != recovered or promised_bytes(changes) != recovered {
+      panic("the changes recover what they promise")
+    }
+
+    fields = unfixed.fields()
+    new_fields = changeable(trace, fields).filter(field => not additions.has(field))
+    new_additions = judge_additions(trace, history, reachable_until, search.chosen, new_fields)
+    obstacles =
+      Map.of(fields, field => (field, obstacle(additions.get(field), new_additions.get(field))))
+    return Advice { remaining_bytes, leaks, changes, savings, unfixed, obstacles }
   }
+}
 
-  unfixed = rings.find_leaks(trace, after, weakened)
-  obstacles = find_obstacles(trials, weakened, leaks, unfixed)
-  Advice { remaining_bytes, leaks, changes, savings, unfixed, obstacles }
+fn changeable(trace: Trace, fields: [FieldId]) -> List<FieldId> {
+  fields.filter(field => trace.schema.fields[field].strength is :strong)
 }
 
 fn all_fields(changes: [Change]) -> Proposal { changes.flat_map(change => copy change.fields) }
@@ -64,52 +79,26 @@ fn bytes_left(trace: Trace, weakened: [FieldId]) -> Int? {
   outcome.remaining_bytes(trace)
 }
 
-// Lists the fields with the most important first, and shares out the savings among them.
-fn itemize(trials: Trials, chosen: Proposal) -> (List<Change>, Savings) {
-  without = savings_of(
-    trials.judge_by(chosen.size, index => chosen.filter(other => other != chosen[index]))
-  )
-  order = List
-    .filled_by(chosen.size, index => (without[index].leaked_bytes, chosen[index]))
-    .sorted()
-    .map(((_, field)) => field)
-
-  var changes = List<Change>(), listed = 0, total = Savings {}
-  for last, savings in savings_of(trials.judge_by(order.size, index => copy order[..=index])) {
-    if savings.leaked_bytes == total.leaked_bytes { continue }
-    changes.push(Change { fields: order[listed..=last], bytes: savings.bytes - total.bytes })
-    (listed, total) = (last + 1, savings)
-  }
-
-  (changes, total)
+// Judges fields that weren't candidates, each on top of the chosen ones. They may join parts that
+// were separate, so the trace is cut up afresh.
+fn judge_additions(
+  trace: Trace,
+  history: History,
+  reachable_until: [Line],
+  chosen: Proposal,
+  fields: [FieldId],
+) -> Map<FieldId, Verdict> {
+  if fields.is_empty() { return Map() }
+  influence = find_influence(trace, (copy chosen + fields).sorted())
+  review.judge_additions(Parts.new(trace, history, reachable_until, influence), chosen, fields)
 }
 
-fn savings_of(verdicts: [Verdict]) -> List<Savings> {
-  verdicts.map(verdict => {
-    :safe(savings) = verdict else panic("any part of a safe proposal is safe")
-    savings
-  })
-}
-
-fn find_obstacles(
-  trials: Trials,
-  weakened: Proposal,
-  leaks: Leaks,
-  unfixed: Leaks,
-) -> Map<FieldId, Obstacle> {
-  fields = unfixed.fields()
-  was_on_ring = trials.trace.schema.flags(leaks.fields())
-
-  verdicts = trials.judge_by(fields.size, index => copy weakened + [fields[index]])
-  var obstacles = Map<FieldId, Obstacle>()
-  for index, verdict in verdicts {
-    field = fields[index]
-    obstacles[field] = match verdict {
-      _ if trials.trace.schema.fields[field].strength is :fixed => :fixed
-      :unsafe(free) => :unsafe(free)
-      :safe(_) => if was_on_ring[field] { :no_gain } else { :new_ring }
-    }
+// A field of a ring that's left has a verdict as a candidate, or as a new field, unless it's fixed.
+fn obstacle(as_candidate: Verdict?, as_new: Verdict?) -> Obstacle {
+  match (as_candidate, as_new) {
+    (some(:unsafe(free)), _) | (_, some(:unsafe(free))) => :unsafe(free)
+    (some(:safe(_)), _) => :no_gain
+    (_, some(:safe(_))) => :new_ring
+    (none, none) => :fixed
   }
-
-  obstacles
 }

@@ -1,30 +1,71 @@
-// Sixty-four counters side by side, one in each bit position, or lane, of a few words.
+// Reference counts for 64 replays side by side, one in each bit position, or lane, of a few words.
 //
-// Word k, called a plane, has bit k of every counter. Most objects have very few references, so
-// one or two words hold an object's count in all 64 replays, and a few instructions update them.
+// Word k, called a plane, has bit k of every lane's count. Most objects have very few references,
+// so four planes hold an object's count in all 64 replays, and are updated with no branches.
+import hint
 
 // A set of lanes.
 pub type Lanes = u64
 
 pub const lane_count = 64
 
+const low_planes = 4
+
+// The few counts that pass 15 have more planes in `high`.
+pub type Counters {
+  low: List<[u64; low_planes]>,
+  high_places: List<u32>,  // Each is an index in `high`, or 0 for none.
+  high: List<List<u64>> = [[]],
+}
+
+// Each count starts at 1 in these lanes.
+pub fn Counters.new(size: Size, lanes: Lanes) -> Counters {
+  Counters { low: List.filled(size, [lanes, 0, 0, 0]), high_places: List.filled(size, u32(0)) }
+}
+
 // Adds 1 in each of these lanes.
-pub inline fn increment(edit planes: [u64], lanes: Lanes) {
+pub inline fn Counters.increment(edit self, index: Int, lanes: Lanes) {
   var carry = lanes
-  for edit plane in planes { (plane, carry) = (plane ^ carry, plane & carry) }
-  if carry != 0 { panic("a counter has enough planes for its highest count") }
+  for edit plane in @low[index] { (plane, carry) = (plane ^ carry, plane & carry) }
+  if carry != 0 { @carry(index, carry) }
 }
 
 // Subtracts 1 in each of these lanes, and returns those of them that reach 0.
-pub inline fn decrement(edit planes: [u64], lanes: Lanes) -> Lanes {
+pub inline fn Counters.decrement(edit self, index: Int, lanes: Lanes) -> Lanes {
   var borrow = lanes, nonzero: Lanes = 0
-  for edit plane in planes {
+  for edit plane in @low[index] {
+    (plane, borrow) = (plane ^ borrow, ~plane & borrow)
+    nonzero |= plane
+  }
+
+  if borrow | u64(@high_places[index]) != 0 { nonzero |= @borrow(index, borrow) }
+  lanes & ~nonzero
+}
+
+fn Counters.carry(edit self, index: Int, lanes: Lanes) {
+  hint.no_inline()
+  if @high_places[index] == 0 {
+    @high_places[index] = u32(@high.size)
+    @high.push([])
+  }
+
+  edit planes = @high[@high_places[index]]
+  var carry = lanes
+  for edit plane in planes { (plane, carry) = (plane ^ carry, plane & carry) }
+  if carry != 0 { planes.push(carry) }
+}
+
+// Returns the lanes whose high planes aren't all 0 afterward.
+fn Counters.borrow(edit self, index: Int, lanes: Lanes) -> Lanes {
+  hint.no_inline()
+  var borrow = lanes, nonzero: Lanes = 0
+  for edit plane in @high[@high_places[index]] {
     (plane, borrow) = (plane ^ borrow, ~plane & borrow)
     nonzero |= plane
   }
 
   if borrow != 0 { panic("only a reference that was counted is released") }
-  lanes & ~nonzero
+  nonzero
 }
 
 pub inline fn each_lane(lanes: Lanes, visit: fn(Int)) {

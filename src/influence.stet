@@ -19,6 +19,7 @@ pub data Influence {
 const unlabeled: u32 = 0
 const permanent: u32 = 0xffff_ffff
 
+// The candidates have to be in ascending order, and so are each part's.
 pub fn find_influence(trace: Trace, candidates: [FieldId]) -> Influence {
   var field_labels = List.filled(trace.schema.fields.size, unlabeled)
   for index, field in candidates { field_labels[Int(field)] = u32(index + 1) }

@@ -1,7 +1,7 @@
 // Replays a trace in the plain way, with one count for each object.
 import ./problem { InvalidTrace, Problem }
 import ./schema { FieldId }
-import ./trace { Line, ObjectId, Trace, never_line }
+import ./trace { Line, Link, ObjectId, Trace, never_line }
 
 // The object would be freed at this line, which is before its last use.
 pub data UnsafeFree { object: ObjectId, line: Line }
@@ -27,11 +27,23 @@ pub fn replay(trace: Trace, weakened: [FieldId]) -> Outcome {
       and every i, object in trace.objects { object.last_use <= result.freed_at[i] }
   }
 
+  replay_watching(trace, weakened, _ => {})
+}
+
+// A freed object gave up one of its links, as a result of the step at this index.
+pub data Release { step: u32, owner: ObjectId, link: Link }
+
+inline fn replay_watching(trace: Trace, weakened: [FieldId], watch: fn(Release)) -> Outcome {
+  claim if succeeds {
+    result.freed_at.size == trace.objects.size
+      and every i, object in trace.objects { object.last_use <= result.freed_at[i] }
+  }
+
   is_weak = trace.schema.flags(weakened)
   var counts = starting_counts(trace, is_weak)
   var freed_at = List.filled(trace.objects.size, never_line)
-  var released = List<ObjectId>()  // A long chain is freed from this stack, and not by recursion.
-  for step in trace.steps {
+  var released = List<(ObjectId, Link)>()  // A long chain is freed from here, and not by recursion.
+  for index, step in trace.steps {
     line = match step.action() {
       :hold => {
         counts[Int(step.object())] += 1
@@ -56,11 +68,13 @@ pub fn replay(trace: Trace, weakened: [FieldId]) -> Outcome {
 
         freed_at[Int(id)] = line
         for link in trace.final_links(id) {
-          if not is_weak[link.field()] { released.push(link.target) }
+          if not is_weak[link.field()] { released.push((id, link)) }
         }
       }
 
-      id = released.pop() else break
+      (owner, link) = released.pop() else break
+      watch(Release { step: u32(index), owner, link })
+      id = link.target
     }
   }
 
@@ -77,9 +91,17 @@ fn starting_counts(trace: Trace, is_weak: SideTable<FieldId, Bool>) -> List<u32>
   counts
 }
 
+// What happens with no changes. The releases are in order.
+pub data History { outcome: Outcome, releases: List<Release> }
+
+pub inline fn History.line_of(self, release: Release) -> Line {
+  @outcome.freed_at[Int(release.owner)]
+}
+
 // Replays the trace as it's declared, and rejects one that no real program could have made.
-pub fn replay_as_declared(trace: Trace) -> Outcome {
-  outcome = replay(trace, []) catch free {
+pub fn replay_as_declared(trace: Trace) -> History {
+  var releases = List<Release>()
+  outcome = replay_watching(trace, [], release => releases.push(release)) catch free {
     problem = Problem.used_after_free(trace.name(free.object), free.line)
     fail InvalidTrace { line: trace.objects[free.object].last_use, problem }
   }
@@ -90,5 +112,5 @@ pub fn replay_as_declared(trace: Trace) -> Outcome {
     }
   }
 
-  outcome
+  History { outcome, releases }
 }

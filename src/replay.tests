@@ -17,7 +17,7 @@ test "frees each object when the model does, and is unsafe when it is" (seed: u6
 }
 
 fn replay_events(events: Str) -> List<Line> {
-  replay_as_declared(parse("type A 8 next back:weak\nnew a A\n{events}")).freed_at
+  replay_as_declared(parse("type A 8 next back:weak\nnew a A\n{events}")).outcome.freed_at
 }
 
 test "an object can be freed by the line that last uses it" {

@@ -1,11 +1,12 @@
+import ./advice { advise }
 import ./model
 import ./parser { parse }
-import ./trials { model_savings }
+import ./trials { judge_in_parts, model_savings }
+import ./replay
 import ./trace { Trace }
 
 fn choose_for(trace: Trace) -> Proposal {
-  outcome = replay.replay_as_declared(trace)
-  choose(Trials.new(trace, outcome), rings.find_leaks(trace, outcome, []))
+  advise(trace).changes.flat_map(change => copy change.fields)
 }
 
 fn chosen_titles(text: Str) -> List<Text> {
@@ -60,7 +61,7 @@ test "handles more fields than there are lanes" {
 fn chosen_and_best(seed: u64) -> (Int, Int) {
   program = model.random_program(seed)
   trace = parse(program.text())
-  outcome = replay.replay_as_declared(trace)
+  outcome = replay.replay_as_declared(trace).outcome
   on_rings = rings.find_leaks(trace, outcome, []).fields()
   every_choice = List
     .filled_by(1 << program.fields.size, bits => program.subset(u64(bits)))
@@ -71,8 +72,7 @@ fn chosen_and_best(seed: u64) -> (Int, Int) {
       )
     )
 
-  recovered = Trials.new(trace, outcome)
-    .judge([choose_for(trace)] + every_choice)
+  recovered = judge_in_parts(trace, [choose_for(trace)] + every_choice)
     .map(verdict => if verdict is :safe(savings) { savings.leaked_bytes } else { 0 })
   (recovered[0], recovered.max() else 0)
 }

@@ -1,10 +1,11 @@
-// Tries proposals against the whole trace, 64 in each replay, and several replays at once.
+// Tries proposals against all that happens to one part's objects, 64 in each replay.
+import hint
 import parallel
-import ./counters { Lanes, lane_count }
-import ./reach
-import ./replay { Outcome, UnsafeFree }
+import ./counters { Counters, Lanes, lane_count }
+import ./parts { Excerpt, Node }
+import ./replay { UnsafeFree }
 import ./schema { FieldId }
-import ./trace { Line, ObjectId, Trace, never_line }
+import ./trace { Line, never_line }
 
 // The fields to make weak.
 pub type Proposal = List<FieldId>
@@ -15,157 +16,145 @@ pub data Savings {
   early_frees: Int = 0,   // These objects are freed while still in reach, but never used again.
 }
 
+pub inline fn Savings.add(edit self, more: Savings) {
+  @bytes += more.bytes
+  @leaked_bytes += more.leaked_bytes
+  @early_frees += more.early_frees
+}
+
+pub fn Savings.minus(self, less: Savings) -> Savings {
+  Savings {
+    bytes: @bytes - less.bytes,
+    leaked_bytes: @leaked_bytes - less.leaked_bytes,
+    early_frees: @early_frees - less.early_frees,
+  }
+}
+
 pub type Verdict = safe(Savings) | unsafe(UnsafeFree)
 
-// What becomes of an object if nothing is changed.
-type Fate = freed | leaked | kept
-
-// All that the replays of one trace share.
-pub type Trials {
-  pub readonly trace: read Trace,
-  plane_starts: List<u32>,
-  reachable_until: List<Line>,
-  fates: List<Fate>,
-}
-
-pub fn Trials.new(trace: Trace, as_declared: Outcome) -> Trials {
-  reachable_until = reach.reachable_until(trace)
-  fates: List<Fate> = List.filled_by(trace.objects.size, index => {
-    if not as_declared.survives(ObjectId(index)) { return Fate.freed }
-    if reachable_until[index] == never_line { Fate.kept } else { Fate.leaked }
-  })
-
-  Trials { trace, plane_starts: lay_out_planes(trace), reachable_until, fates }
-}
-
-// Gives each object enough planes to count its hold and all the links that it ever has.
-fn lay_out_planes(trace: Trace) -> List<u32> {
-  var highest = List.filled(trace.objects.size, u32(1))
-  trace.each_link(link => { highest[Int(link.target)] += 1 })
-
-  var starts: List<u32> = [0]
-  for index, count in highest { starts.push(starts[index] + u32(count.bit_width())) }
-  starts
-}
-
-pub fn Trials.judge(self, proposals: [Proposal]) -> List<Verdict> {
-  @judge_by(proposals.size, index => copy proposals[index])
-}
-
-// Makes each proposal only when its batch is replayed, for when there are many long ones.
-pub fn Trials.judge_by(self, count: Int, proposal_at: pure fn(Int) -> Proposal) -> List<Verdict> {
-  batches = parallel.filled_by(count.ceil_div(lane_count), batch => {
-    first = batch * lane_count
-    @judge_batch(List.filled_by(min(count - first, lane_count), lane => proposal_at(first + lane)))
-  })
-
-  batches.flat_map(verdicts => copy verdicts)
+// Returns a verdict on each of `count` proposals, whose fields all have to be in this part. Each is
+// only made when its batch is replayed, since there may be many long ones.
+pub fn judge(excerpt: Excerpt, count: Int, proposal_at: pure fn(Int) -> Proposal) -> List<Verdict> {
+  parallel
+    .filled_by(count.ceil_div(lane_count), batch => {
+      first = batch * lane_count
+      size = min(count - first, lane_count)
+      judge_batch(excerpt, List.filled_by(size, lane => proposal_at(first + lane)))
+    })
+    .flatten()
 }
 
 // The state of one replay, in which each lane has its own proposal.
 type Batch {
-  strong_in: SideTable<FieldId, Lanes>,
-  running: Lanes,  // A lane stops at its first unsafe free.
-  planes: List<u64>,
-  released: List<(ObjectId, Lanes)> = [],
+  strong_in: List<Lanes>,  // This is indexed by FieldNumber.
+  running: Lanes,          // A lane stops at its first unsafe free.
+  counts: Counters,
+  released: List<(Node, Lanes)> = [],
   unsafe_frees: List<(Lanes, UnsafeFree)> = [],
-  // Many objects are freed in just the same lanes, so they're added up by set, and not by lane.
-  savings: Map<Lanes, Savings> = Map(),
+  tally: Tally,
 }
 
-fn Trials.judge_batch(self, proposals: [Proposal]) -> List<Verdict> {
+fn judge_batch(excerpt: Excerpt, proposals: [Proposal]) -> List<Verdict> {
   require 1 <= proposals.size <= lane_count
 
   all_lanes = u64.max_value() >> (lane_count - proposals.size)
   var batch = Batch {
-    strong_in: SideTable.filled(@trace.schema.fields, all_lanes),
+    strong_in: List.filled(excerpt.field_count + 1, all_lanes),
     running: all_lanes,
-    planes: List.filled(@plane_starts[@trace.objects.size], u64(0)),
+    counts: Counters.new(excerpt.members.size, all_lanes),
+    tally: Tally.new(proposals.size),
   }
 
   for lane, proposal in proposals {
-    for field in proposal { batch.strong_in[field] &= ~(u64(1) << lane) }
-  }
-
-  for id: ObjectId, _ in @trace.objects { batch.retain(self, id, all_lanes) }
-  @trace.each_link(link => {
-    if link.is_early() {
-      batch.retain(self, link.target, batch.strong_in[link.field()])
+    for field in proposal {
+      batch.strong_in[excerpt.field_numbers[Int(field)]] &= ~(u64(1) << lane)
     }
-  })
-
-  for step in @trace.steps {
-    match step.action() {
-      :hold => batch.retain(self, step.object(), all_lanes)
-      :link(field) => batch.retain(self, step.object(), batch.strong_in[field])
-      :drop(line) => batch.release(self, step.object(), all_lanes, line)
-      :unlink(id) => {
-        unlink = @trace.unlinks[id]
-        batch.release(self, step.object(), batch.strong_in[unlink.link.field()], unlink.line)
-      }
-    }
-
-    if batch.running == 0 { break }
   }
 
-  batch.verdicts(proposals.size)
-}
+  batch.run(excerpt)
 
-inline fn Batch.planes_of(self, trials: Trials, id: ObjectId) -> edit [u64] {
-  @planes[trials.plane_starts[Int(id)]..trials.plane_starts[Int(id) + 1]]
-}
-
-inline fn Batch.retain(edit self, trials: Trials, id: ObjectId, lanes: Lanes) {
-  counted = lanes & @running
-  counters.increment(edit @planes_of(trials, id), counted)
-}
-
-inline fn Batch.release(edit self, trials: Trials, first: ObjectId, lanes: Lanes, line: Line) {
-  @released.push((first, lanes))
-  while @released.pop() is some((id, released_in)) {
-    counted = released_in & @running
-    freed_in = counters.decrement(edit @planes_of(trials, id), counted)
-    if freed_in != 0 { @free(trials, id, freed_in, line) }
-  }
-}
-
-inline fn Batch.free(edit self, trials: Trials, id: ObjectId, lanes: Lanes, line: Line) {
-  object = trials.trace.objects[id]
-  if line < object.last_use {
-    @unsafe_frees.push((lanes, UnsafeFree { object: id, line }))
-    @running &= ~lanes
-    return
-  }
-
-  fate = trials.fates[Int(id)]
-  is_early = line < trials.reachable_until[Int(id)]
-  if is_early or fate is not :freed {
-    edit savings = @savings.get_or_insert(lanes, Savings {})
-    if fate is not :freed { savings.bytes += trials.trace.bytes_of(id) }
-    if fate is :leaked { savings.leaked_bytes += trials.trace.bytes_of(id) }
-    if is_early { savings.early_frees += 1 }
-  }
-
-  for link in trials.trace.final_links(id) {
-    strong = lanes & @strong_in[link.field()]
-    if strong != 0 { @released.push((link.target, strong)) }
-  }
-}
-
-fn Batch.verdicts(self, count: Int) -> List<Verdict> {
-  var totals = List.filled(count, Savings {})
-  for lanes, part in @savings {
-    counters.each_lane(lanes, lane => {
-      totals[lane].bytes += part.bytes
-      totals[lane].leaked_bytes += part.leaked_bytes
-      totals[lane].early_frees += part.early_frees
-    })
-  }
-
-  var verdicts = totals.map(total => Verdict.safe(total))
-  for (lanes, free) in @unsafe_frees {
+  var verdicts = (take batch.tally).finish().map(total => Verdict.safe(total))
+  for (lanes, free) in batch.unsafe_frees {
     counters.each_lane(lanes, lane => { verdicts[lane] = :unsafe(free) })
   }
 
   verdicts
+}
+
+fn Batch.run(edit self, excerpt: Excerpt) {
+  for reference in excerpt.early {
+    @counts.increment(reference.target, @strong_in[reference.field])
+  }
+
+  for event in excerpt.events {
+    lanes = @strong_in[event.reference.field] & @running
+    if event.line == 0 {
+      @counts.increment(event.reference.target, lanes)
+      continue
+    }
+
+    freed_in = @counts.decrement(event.reference.target, lanes)
+    if freed_in == 0 { continue }
+    @free(excerpt, event.reference.target, freed_in, event.line)
+    if @running == 0 { return }
+  }
+}
+
+// Frees an object in these lanes, and then whatever only it held.
+fn Batch.free(edit self, excerpt: Excerpt, first: Node, first_lanes: Lanes, line: Line) {
+  var node = first, lanes = first_lanes
+  loop {
+    member = excerpt.members[node]
+    if line < member.last_use {
+      @unsafe_frees.push((lanes, UnsafeFree { object: excerpt.ids[node], line }))
+      @running &= ~lanes
+    } else {
+      @tally.add(lanes, Savings {
+        bytes: member.bytes_left,
+        leaked_bytes: if member.reachable_until == never_line { 0 } else { member.bytes_left },
+        early_frees: Int(line < member.reachable_until),
+      })
+
+      for link in excerpt.links[member.first_link..member.end_link] {
+        strong = lanes & @strong_in[link.field]
+        if strong != 0 { @released.push((link.target, strong)) }
+      }
+    }
+
+    loop {
+      (target, released_in) = @released.pop() else return
+      (node, lanes) = (target, @counts.decrement(target, released_in & @running))
+      if lanes != 0 { break }
+    }
+  }
+}
+
+// Many objects are freed in just the same lanes, so they're added up by set, in a small cache. A
+// set's sum is only shared out among its lanes when it leaves the cache.
+type Tally { sets: List<(Lanes, Savings)>, totals: List<Savings> }
+
+const tally_bits = 7
+
+fn Tally.new(lanes: Size) -> Tally {
+  Tally {
+    sets: List.filled(1 << tally_bits, (Lanes(0), Savings {})),
+    totals: List.filled(lanes, Savings {}),
+  }
+}
+
+inline fn Tally.add(edit self, lanes: Lanes, savings: Savings) {
+  place = Int((lanes *% 0x9e37_79b9_7f4a_7c15) >> (64 - tally_bits))
+  if @sets[place].0 != lanes { @evict(place, lanes) }
+  @sets[place].1.add(savings)
+}
+
+fn Tally.evict(edit self, place: Int, next: Lanes) {
+  hint.no_inline()
+  (lanes, sum) = replace(edit @sets[place], (next, Savings {}))
+  counters.each_lane(lanes, lane => @totals[lane].add(sum))
+}
+
+fn Tally.finish(take self) -> List<Savings> {
+  for place in 0..@sets.size { @evict(place, 0) }
+  take @totals
 }

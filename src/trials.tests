@@ -1,7 +1,11 @@
 import random
 import ./model { Program }
 import ./parser { parse }
+import ./parts { Parts }
+import ./influence { find_influence }
+import ./reach
 import ./replay
+import ./trace { ObjectId, Trace }
 
 // Returns what the model saves with these fields weak, or none if that's unsafe.
 pub fn model_savings(program: Program, weakened: [Int]) -> Savings? {
@@ -23,6 +27,38 @@ pub fn model_savings(program: Program, weakened: [Int]) -> Savings? {
   }
 }
 
+// Judges each proposal in every part, and adds up the verdicts. An unsafe one has to be just what a
+// plain replay makes of that part's fields.
+pub fn judge_in_parts(trace: Trace, proposals: [Proposal]) -> List<Verdict> {
+  (history, reachable_until) = (replay.replay_as_declared(trace), reach.reachable_until(trace))
+  candidates = Set.of(proposals.flatten()).keys().sorted()
+  parts = Parts.new(trace, history, reachable_until, find_influence(trace, candidates))
+  shares = proposals.map(proposal => parts.split(proposal))
+
+  var totals = List.filled(proposals.size, Verdict.safe(Savings {}))
+  for part in 0..parts.fields.size {
+    for lane, verdict in judge(
+      parts.excerpt(part),
+      shares.size,
+      index => copy shares[index][part],
+    ) {
+      match verdict {
+        :safe(savings) => if edit totals[lane] is :safe(total) { total.add(savings) }
+        :unsafe(free) => {
+          expect replay.replay(trace, shares[lane][part]) fails UnsafeFree {
+            object: free.object,
+            line: free.line,
+          }
+
+          totals[lane] = verdict
+        }
+      }
+    }
+  }
+
+  totals
+}
+
 test "every lane gets the model's verdict, whatever is in the other lanes" (seed: u64) {
   program = model.random_program(seed)
   trace = parse(program.text())
@@ -33,19 +69,13 @@ test "every lane gets the model's verdict, whatever is in the other lanes" (seed
   // This fills from none to a little over two batches.
   choices = List.filled_by(rng.below(140), _ => rng.below(subsets.size))
   proposals = choices.map(choice => subsets[choice].map(field => FieldId(field)))
-  verdicts = Trials.new(trace, replay.replay(trace, [])).judge(proposals)
+  verdicts = judge_in_parts(trace, proposals)
 
   expect verdicts.size == proposals.size
   for lane, verdict in verdicts {
     match verdict {
       :safe(savings) => expect expected[choices[lane]] == savings
-      :unsafe(free) => {
-        expect expected[choices[lane]] is none
-        expect replay.replay(trace, proposals[lane]) fails UnsafeFree {
-          object: free.object,
-          line: free.line,
-        }
-      }
+      :unsafe(_) => expect expected[choices[lane]] is none
     }
   }
 }
@@ -57,9 +87,8 @@ test "a count that needs many planes is kept exactly" {
   for i in 0..1024 { text.add("use hub\ndrop o{i}\n") }
 
   trace = parse(text)
-  expect Trials.new(trace, replay.replay(trace, [])).judge([[FieldId(1)], [FieldId(0), FieldId(1)]])
-    == [
-      Verdict.safe(Savings { bytes: 8, leaked_bytes: 8 }),
-      Verdict.unsafe(UnsafeFree { object: ObjectId(0), line: 2052 }),
-    ]
+  expect judge_in_parts(trace, [[FieldId(1)], [FieldId(0), FieldId(1)]]) == [
+    Verdict.safe(Savings { bytes: 8, leaked_bytes: 8 }),
+    Verdict.unsafe(UnsafeFree { object: ObjectId(0), line: 2052 }),
+  ]
 }

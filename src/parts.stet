@@ -1,0 +1,194 @@
+// Cuts a trace into parts that can be replayed by themselves. influence.stet says where.
+import ./buckets { Buckets, no_bucket }
+import ./influence { Influence }
+import ./replay { History }
+import ./schema { FieldId }
+import ./trace { Line, Link, ObjectId, Trace, never_line }
+
+// The parts are numbered from 0 here.
+pub type Parts {
+  trace: read Trace,
+  history: read History,
+  reachable_until: [Line],
+  pub readonly fields: List<List<FieldId>>,  // Each part's are in ascending order.
+  field_parts: List<u32>,
+  field_numbers: List<FieldNumber>,
+  nodes: List<Node>,  // This has each object's number within its part, or no_node.
+  objects: Buckets,
+  steps: Buckets,
+  releases: Buckets,       // These are the history's, from an object outside the part.
+  lasting_links: Buckets,  // These are early links from objects outside it that are never freed.
+  lasting: List<Link>,
+}
+
+pub fn Parts.new(
+  trace: Trace,
+  history: History,
+  reachable_until: [Line],
+  take influence: Influence,
+) -> Parts {
+  Influence { fields, field_parts, object_parts } = take influence
+  var field_numbers = List.filled(field_parts.size, always_strong)
+  for candidates in fields {
+    for index, field in candidates { field_numbers[Int(field)] = u32(index + 1) }
+  }
+
+  var lasting = List<Link>()
+  for index, part in object_parts {
+    if (part == no_bucket) & history.outcome.survives(ObjectId(index)) {
+      for link in trace.final_links(ObjectId(index)) {
+        if link.is_early() and object_parts[Int(link.target)] != no_bucket { lasting.push(link) }
+      }
+    }
+  }
+
+  count = fields.size
+  objects = Buckets.of(object_parts.size, count, index => object_parts[index])
+  steps =
+    Buckets.of(trace.steps.size, count, index => object_parts[Int(trace.steps[index].object())])
+  lasting_links = Buckets.of(lasting.size, count, index => object_parts[Int(lasting[index].target)])
+  releases = Buckets.of(history.releases.size, count, index => {
+    release = history.releases[index]
+    if object_parts[Int(release.owner)] != no_bucket { return no_bucket }
+    object_parts[Int(release.link.target)]
+  })
+
+  nodes = number_within_parts(object_parts, count)
+  Parts {
+    trace,
+    history,
+    reachable_until,
+    fields,
+    field_parts,
+    field_numbers,
+    nodes,
+    objects,
+    steps,
+    releases,
+    lasting_links,
+    lasting,
+  }
+}
+
+fn number_within_parts(take object_parts: List<u32>, count: Size) -> List<Node> {
+  var numbers = object_parts, next = List.filled(count + 1, Node(0))
+  next[no_bucket] = no_node
+  for edit entry in numbers {
+    part = copy entry
+    entry = next[part]
+    next[part] += u32(Int(part != no_bucket))
+  }
+
+  numbers
+}
+
+// Shares out some candidates among their parts, and keeps their order.
+pub fn Parts.split(self, fields: [FieldId]) -> List<List<FieldId>> {
+  var shares = List.filled(@fields.size, List<FieldId>())
+  for field in fields { shares[@field_parts[Int(field)] - 1].push(field) }
+  shares
+}
+
+// An excerpt numbers its own objects from 0, and its own candidates from 1.
+pub type Node = u32
+pub type FieldNumber = u32
+
+const no_node: Node = 0xffff_ffff
+
+// This stands for the program's hold, and for every field that isn't a candidate.
+pub const always_strong: FieldNumber = 0
+
+pub data Reference { target: Node, field: FieldNumber }
+
+// The reference is released at this line, or else it's added, if the line is 0.
+pub data Event { reference: Reference, line: Line }
+
+pub data Member {
+  last_use: Line,
+  reachable_until: Line,
+  first_link: u32,
+  end_link: u32,
+  bytes_left: Int,  // This is 0 if it's freed even with no changes.
+}
+
+// All that happens to one part's objects. It's usually small enough to stay in a core's cache.
+pub data Excerpt {
+  field_count: Size,
+  field_numbers: [FieldNumber],
+  ids: List<ObjectId>,
+  members: List<Member> = [],
+  links: List<Reference> = [],
+  early: List<Reference> = [],  // These are counted from the start, as is a hold on each member.
+  events: List<Event> = [],
+}
+
+pub fn Parts.excerpt(self, part: Int) -> Excerpt {
+  var excerpt = Excerpt {
+    field_count: @fields[part].size,
+    field_numbers: @field_numbers,
+    ids: @objects.list(part + 1).map(index => ObjectId(index)),
+  }
+
+  @add_members(edit excerpt)
+  @add_events(edit excerpt, part + 1)
+  for index in @lasting_links.list(part + 1) { excerpt.early.push(@reference(@lasting[index])) }
+  excerpt
+}
+
+inline fn Parts.reference(self, link: Link) -> Reference {
+  Reference { target: @nodes[Int(link.target)], field: @field_numbers[Int(link.field())] }
+}
+
+fn Parts.add_members(self, edit excerpt: Excerpt) {
+  for id in excerpt.ids {
+    first_link = u32(excerpt.links.size)
+    for link in @trace.final_links(id) {
+      reference = @reference(link)
+      if reference.target == no_node { continue }
+      excerpt.links.push(reference)
+      if link.is_early() { excerpt.early.push(reference) }
+    }
+
+    excerpt.members.push(Member {
+      last_use: @trace.objects[id].last_use,
+      reachable_until: @reachable_until[Int(id)],
+      first_link,
+      end_link: u32(excerpt.links.size),
+      bytes_left: if @history.outcome.survives(id) { @trace.bytes_of(id) } else { 0 },
+    })
+  }
+}
+
+// No candidate changes when an object outside the part is freed, so its releases are events too.
+fn Parts.add_events(self, edit excerpt: Excerpt, bucket: Int) {
+  releases = @releases.list(bucket).map(index => @history.releases[index])
+  var next = 0
+  for index in @steps.list(bucket) {
+    while next < releases.size and releases[next].step < index {
+      @add_release(edit excerpt, releases[next].link, @history.line_of(releases[next]))
+      next += 1
+    }
+
+    step = @trace.steps[index]
+    hold = Reference { target: @nodes[Int(step.object())], field: always_strong }
+    match step.action() {
+      :hold => excerpt.events.push(Event { reference: hold, line: 0 })
+      :drop(line) => excerpt.events.push(Event { reference: hold, line })
+      :link(field) => {
+        reference = Reference { ..hold, field: @field_numbers[Int(field)] }
+        excerpt.events.push(Event { reference, line: 0 })
+      }
+      :unlink(id) => @add_release(edit excerpt, @trace.unlinks[id].link, @trace.unlinks[id].line)
+    }
+  }
+
+  for release in releases[next..] {
+    @add_release(edit excerpt, release.link, @history.line_of(release))
+  }
+}
+
+inline fn Parts.add_release(self, edit excerpt: Excerpt, link: Link, line: Line) {
+  reference = @reference(link)
+  if link.is_early() { excerpt.early.push(reference) }
+  excerpt.events.push(Event { reference, line })
+}
