@@ -46,6 +46,10 @@ fn sort_stretch(first: Int, buckets: [u32], count: Size) -> Stretch {
   Stretch { starts, numbers }
 }
 
+pub fn Buckets.size_of(self, bucket: Int) -> Int {
+  @stretches.sum(stretch => Int(stretch.starts[bucket] - stretch.starts[bucket - 1]))
+}
+
 // Returns a bucket's numbers, in ascending order.
 pub fn Buckets.list(self, bucket: Int) -> List<u32> {
   var numbers = List<u32>()

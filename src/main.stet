@@ -5,10 +5,9 @@ import cli
 import io
 import system
 import ./advice { advise }
-import ./parser { Parser }
+import ./input { read_trace }
 import ./problem { InvalidTrace }
 import ./report
-import ./trace { Trace }
 
 // Finds the rings that leak in a trace, and proposes which fields to make weak.
 data Options {
@@ -17,14 +16,8 @@ data Options {
 
 Options is cli.Cli { trace as "TRACE" }
 
-fn read_trace(options: Options) -> Trace {
-  var parser = Parser.new()
-  io.reader_or_stdin(options.trace?.path()).each_line(line => parser.read_line(line))
-  parser.finish()
-}
-
 fn run(options: Options) -> u8 {
-  trace = read_trace(options)
+  trace = read_trace(options.trace?.path())
   advice = advise(trace)
   io.with_stdout(add => report.write(trace, advice, add)) catch e {
     return report_error(3, "the output is incomplete: {e.text()}")

@@ -2,6 +2,7 @@
 import server/scenarios { CommandResult, run_command, start_command, write_file }
 import ./apps
 import ./model
+import ./parser { parse }
 import ./plain/adviser as plain
 
 const sample = "type A 8 next\nnew a A\n"
@@ -55,21 +56,17 @@ test "a damaged trace gets advice or an error, and never a panic" (position: u16
   index = Int(position) % input.size
   if new_byte is some(byte) { input[index] = byte } else { input.truncate(index) }
 
-  var parser = Parser.new()
-  {
-    for line in input.split('\n') { parser.read_line(line) }
-    _ = advise(parser.finish())
-  } catch InvalidTrace(invalid) {
+  _ = advise(parse(input)) catch InvalidTrace(invalid) {
     expect 1 <= invalid.line <= input.count(byte => byte == '\n') + 1
+    return
   }
 }
 
 // Returns the report on a trace, or its error.
-fn answer(input: [u8]) -> Text {
-  var parser = Parser.new(), output = List<u8>()
+fn answer(input: [u8], chunk_lines: Int) -> Text {
+  var output = List<u8>()
   {
-    for line in input.lines() { parser.read_line(line) }
-    trace = parser.finish()
+    trace = parse(input, chunk_lines)
     report.write(trace, advise(trace), piece => output.extend(piece))
   } catch invalid {
     return "line {invalid.line}: {invalid.problem.message()}"
@@ -78,14 +75,14 @@ fn answer(input: [u8]) -> Text {
   output.into_text_lossy()
 }
 
-test "answers as the plain adviser does" (seed: u64) {
+test "answers as the plain adviser does, however the trace is cut up" (seed: u64, cut: u8) {
   app = apps.random_app(seed)
   for input in [
     copy app.bytes,
     apps.damaged(app, seed),
     model.random_program(seed).text().into_bytes(),
   ] {
-    expect answer(input) == plain.answer(input)
+    expect answer(input, Int(cut) + 1) == plain.answer(input)
   }
 }
 
@@ -93,11 +90,11 @@ test "answers as the plain adviser does on fixed apps, which reach every kind of
   var answers = List<Text>()
   for seed in 0..1200 {
     app = apps.random_app(u64(seed))
-    answers.push(answer(app))
+    answers.push(answer(app, 1 + seed))
     expect answers[seed] == plain.answer(app) and answers[seed].starts_with("Allocated")
 
     damaged = apps.damaged(app, u64(seed))
-    expect answer(damaged) == plain.answer(damaged)
+    expect answer(damaged, 1 + seed % 200) == plain.answer(damaged)
   }
 
   for phrase in ["  5. ", "Caution", "can't be weak", "could be weak", "fixed.", "changes strand"] {

@@ -1,94 +1,264 @@
-// Reads the text of a trace, a line at a time. README.md describes the format.
+// Reads a chunk of a trace's text. README.md describes the format.
+import hint
+import masks
+import ./batch { Batch, Event, Mention, NameUse, Slot, absent }
+import ./names { no_name }
 import ./problem { InvalidTrace, Problem }
-import ./recorder { Recorder }
-import ./schema { ByteCount, FieldDeclaration, Strength }
-import ./trace { Trace }
+import ./schema { ByteCount, Declaration, FieldDeclaration, Strength }
+import ./words { Span, Words }
 
-// This lets lines, objects and references all be numbered in 32 bits.
-const max_lines = 1 << 30
-
-const field_punctuation = ascii_set("[]:")
-
-pub type Parser { recorder: Recorder }
-
-pub fn Parser.new() -> Parser { Parser { recorder: Recorder.new() } }
-
-pub fn Parser.read_line(edit self, bytes: [u8]) {
-  @recorder.line += 1
-  @read_command(bytes) catch problem { fail InvalidTrace { line: @recorder.line, problem } }
+// Each word is looked up once in the chunk, so that the recorder only sees numbers.
+type Parser {
+  batch: Batch = Batch {},
+  names: Words,
+  type_names: Words,
+  field_names: Words,
+  slots: Words,
 }
 
-pub fn Parser.finish(take self) -> Trace { (take @recorder).finish() }
+// The text has to start at the start of a line, and end at the end of one.
+pub fn parse_chunk(text: [u8]) -> Batch {
+  // These are only guesses, from a typical trace, at how much room is needed.
+  lines = min(text.size, 1 << 20) / 20
+  var parser = Parser {
+    names: Words.new(lines / 4),
+    type_names: Words.new(lines / 16),
+    field_names: Words.new(lines / 128),
+    slots: Words.new(lines / 32),
+  }
 
-fn Parser.read_command(edit self, bytes: [u8]) {
-  if @recorder.line > max_lines { fail Problem.too_many_lines }
-  text = bytes.utf8() else fail Problem.not_utf8
+  parser.batch.mentions.reserve(lines / 4)
+  parser.batch.names.reserve(lines / 4)
+  parser.batch.events.reserve(lines / 2)
+  parser.read_lines(text) catch problem {
+    parser.batch.malformed = InvalidTrace { line: parser.batch.line_count, problem }
+  }
 
-  var words = Words { rest: text }
-  command = words.next() else return
-  match command {
-    "use" => _ = @recorder.use_object(only_word(edit words, "use OBJECT"))
-    "store" => @read_store(edit words)
-    "new" => @read_new(edit words)
-    "drop" => @recorder.drop(only_word(edit words, "drop OBJECT"))
-    "hold" => @recorder.hold(only_word(edit words, "hold OBJECT"))
-    "type" => @read_type(edit words)
-    else => fail Problem.unknown_command(command)
+  take parser.batch
+}
+
+// A line of up to 63 bytes may be followed by CR LF, and its last word is read 16 bytes at a time.
+const lookahead = 80
+
+simd fn Parser.read_lines(edit self, text: [u8]) {
+  var at: Size = 0
+  while at < text.size {
+    @batch.line_count += 1
+    if at + lookahead <= text.size {
+      // This finds the first tab, #, control character or byte that isn't ASCII, or nearly so.
+      block = text[at..at + lookahead]
+      spaces = masks.bitmask_x64(k => block[k] == ' ')
+      size = (masks.bitmask_x64(k => i8.wrap(block[k]) <= '#') & ~spaces).trailing_zeros()
+      if size < 64 {
+        end = size + Int(block[size] == '\r')
+        gaps = (spaces & ((u64(1) << size) - 1)) | (u64(1) << size)
+        if block[end] == '\n' and @read_usual_line(text, at, gaps) {
+          at += end + 1
+          continue
+        }
+      }
+    }
+
+    at = @read_any_line(text, at)
   }
 }
 
-fn Parser.read_type(edit self, edit words: Words) {
-  (some(name), some(size)) =
-    (words.next(), words.next()) else fail Problem.expected("type NAME BYTES FIELD...")
+// Reads an event whose words have single spaces between them, or else returns false. `gaps` has a
+// bit for the byte after each word.
+inline fn Parser.read_usual_line(edit self, text: [u8], at: Size, gaps: u64) -> Bool {
+  if gaps & (gaps >> 1) != 0 { return false }
 
-  var fields = List<FieldDeclaration>()
-  while words.next() is some(word) {
-    fields.push(parse_field(word) else fail Problem.bad_field(word))
+  // Each of these has the gaps from the end of that operand on.
+  first = masks.clear_first_set_bit(gaps)
+  second = masks.clear_first_set_bit(first)
+  third = masks.clear_first_set_bit(second)
+  count = first.count_ones()
+  head = text.load_be64(at)
+  object = word_between(at, gaps, first)
+
+  if head >> 16 == store_command and count == 3 {
+    @store(text, object, word_between(at, first, second), word_between(at, second, third))
+  } else if head >> 32 == use_command and count == 1 {
+    _ = @mention(text, object)
+  } else if head >> 24 == drop_command and count == 1 {
+    @add_event(text, batch.drop, object)
+  } else if head >> 32 == new_command and 2 <= count <= 3 {
+    size = if count == 3 { word_between(at, second, third) } else { none }
+    @allocate(text, object, word_between(at, first, second), size)
+  } else if head >> 24 == hold_command and count == 1 {
+    @add_event(text, batch.hold, object)
+  } else {
+    return false
   }
 
-  @recorder.schema.declare(name, parse_size(size), fields)
+  true
 }
 
-fn Parser.read_new(edit self, edit words: Words) {
-  (some(name), some(type_name), size, none) = (
-    words.next(),
-    words.next(),
-    words.next(),
-    words.next(),
-  ) else fail Problem.expected("new OBJECT TYPE [BYTES]")
-  if name == "null" { fail Problem.reserved_name }
+const store_command = big_endian("store ")
+const use_command = big_endian("use ")
+const drop_command = big_endian("drop ")
+const new_command = big_endian("new ")
+const hold_command = big_endian("hold ")
 
-  @recorder.allocate(name, type_name, size.map(word => parse_size(word)))
+fn big_endian(bytes: [u8]) -> u64 {
+  var number: u64 = 0
+  for byte in bytes { number = number * 256 + u64(byte) }
+  number
 }
 
-fn Parser.read_store(edit self, edit words: Words) {
-  (some(owner), some(slot), some(target), none) = (
-    words.next(),
-    words.next(),
-    words.next(),
-    words.next(),
-  ) else fail Problem.expected("store OBJECT FIELD TARGET")
-  (field, key) = parse_slot(slot) else fail Problem.bad_slot(slot)
-
-  @recorder.store(owner, field, key, if target == "null" { none } else { target })
+inline fn word_between(at: Size, before: u64, after: u64) -> Span {
+  Span { start: at + before.trailing_zeros() + 1, end: at + after.trailing_zeros() }
 }
 
-fn only_word(edit words: Words, usage: Str) -> Str {
+// Returns where the next line starts.
+fn Parser.read_any_line(edit self, text: [u8], start: Size) -> Size {
+  hint.no_inline()
+  line_feed = start + text[start..].find_or_end('\n')
+  has_return = start < line_feed < text.size and text[line_feed - 1] == '\r'
+  end = line_feed - Int(has_return)
+  if text[start..end].find_invalid_utf8() is not none { fail Problem.not_utf8 }
+
+  var words = Line { text: text[..end], at: start }
+  if words.next() is some(command) { @read_command(text, command, edit words) }
+  min(line_feed + 1, text.size)
+}
+
+fn Parser.read_command(edit self, text: [u8], command: Span, edit words: Line) {
+  match text[command.start..command.end] {
+    "use" => _ = @mention(text, only_word(edit words, "use OBJECT"))
+    "drop" => @add_event(text, batch.drop, only_word(edit words, "drop OBJECT"))
+    "hold" => @add_event(text, batch.hold, only_word(edit words, "hold OBJECT"))
+    "store" => {
+      (some(owner), some(slot), some(target), none) = (
+        words.next(),
+        words.next(),
+        words.next(),
+        words.next(),
+      ) else fail Problem.expected("store OBJECT FIELD TARGET")
+      @store(text, owner, slot, target)
+    }
+    "new" => {
+      (some(name), some(type_name), size, none) = (
+        words.next(),
+        words.next(),
+        words.next(),
+        words.next(),
+      ) else fail Problem.expected("new OBJECT TYPE [BYTES]")
+      @allocate(text, name, type_name, size)
+    }
+    "type" => @batch.declarations.push((@batch.line_count, parse_declaration(text, edit words)))
+    else => fail Problem.unknown_command(word_at(text, command))
+  }
+}
+
+// Every event that names an object finds it here, and so counts as a use.
+inline fn Parser.mention(edit self, text: [u8], word: Span) -> u32 {
+  number = @names.number(text, word)
+  if number == @batch.names.size { @add_earlier_object(text, word) }
+  mention = copy @batch.names[number].last
+  @batch.mentions[mention].last_use = @batch.line_count
+  mention
+}
+
+fn Parser.add_earlier_object(edit self, text: [u8], word: Span) {
+  hint.no_inline()
+  name = @batch.spellings.name_of(text[word.start..word.end])
+  (mention, line) = (u32(@batch.mentions.size), @batch.line_count)
+  @batch.names.push(NameUse { name, first: mention, last: mention })
+  @batch.mentions.push(Mention { name, first_line: line, last_use: line })
+}
+
+inline fn Parser.add_event(edit self, text: [u8], action: u32, word: Span) {
+  object = @mention(text, word)
+  @batch.events.push(Event { line: @batch.line_count, action, object })
+}
+
+inline fn Parser.allocate(edit self, text: [u8], word: Span, type_word: Span, size: Span?) {
+  if is_null(text, word) { fail Problem.reserved_name }
+  bytes = if size is some(digits) { parse_size(text[digits.start..digits.end]) } else { 0 }
+
+  type_name = u32(@type_names.number(text, type_word))
+  if type_name == @batch.type_names.size {
+    @batch.type_names.push(@batch.spellings.name_of(text[type_word.start..type_word.end]))
+  }
+
+  (mention, line) = (u32(@batch.mentions.size), @batch.line_count)
+  number = @names.number(text, word)
+  if number == @batch.names.size {
+    name = @batch.spellings.name_of(text[word.start..word.end])
+    @batch.names.push(NameUse { name, first: mention, last: absent })
+  }
+
+  previous = replace(edit @batch.names[number].last, mention)
+  name = @batch.names[number].name
+  @batch.mentions.push(Mention {
+    name,
+    first_line: line,
+    last_use: line,
+    type_name,
+    previous,
+    bytes,
+  })
+}
+
+inline fn Parser.store(edit self, text: [u8], owner: Span, slot: Span, target_word: Span) {
+  action = u32(@slots.number(text, slot))
+  if action == @batch.slots.size { @add_slot(text, slot) }
+  object = @mention(text, owner)
+  target = if is_null(text, target_word) { absent } else { @mention(text, target_word) }
+  @batch.events.push(Event { line: @batch.line_count, action, object, target })
+}
+
+// Splits "items[3]" into a field's name and a key.
+fn Parser.add_slot(edit self, text: [u8], word: Span) {
+  hint.no_inline()
+  (field, rest) = text[word.start..word.end].cut('[')
+  var key = no_name
+  if rest is some(bracketed) {
+    if bracketed.size < 2 or not bracketed.ends_with("]") {
+      fail Problem.bad_slot(word_at(text, word))
+    }
+
+    key = @batch.spellings.name_of(bracketed[..bracketed.size - 1])
+  }
+
+  field_name = u32(@field_names.number(text, Span { ..word, end: word.start + field.size }))
+  if field_name == @batch.field_names.size {
+    @batch.field_names.push(@batch.spellings.name_of(field))
+  }
+
+  @batch.slots.push(Slot { field_name, key })
+}
+
+inline fn is_null(text: [u8], word: Span) -> Bool {
+  word.end - word.start == 4 and text[word.start..word.end] == "null"
+}
+
+fn word_at(text: [u8], word: Span) -> Text { text[word.start..word.end].utf8_lossy() }
+
+fn only_word(edit words: Line, usage: Str) -> Span {
   (some(word), none) = (words.next(), words.next()) else fail Problem.expected(usage)
   word
 }
 
-// Splits "items[3]" into a field's name and a key.
-fn parse_slot(word: Str) -> (Str, Str?)? {
-  (field, some(rest)) = word.cut('[') else return (word, none)
-  key = try rest.strip_suffix("]")
-  if key.is_empty() { none } else { (field, key) }
+fn parse_declaration(text: [u8], edit words: Line) -> Declaration {
+  (some(name), some(size)) =
+    (words.next(), words.next()) else fail Problem.expected("type NAME BYTES FIELD...")
+
+  var fields = List<FieldDeclaration>()
+  while words.next() is some(span) {
+    word = word_at(text, span)
+    fields.push(parse_field(word) else fail Problem.bad_field(word))
+  }
+
+  Declaration { name: word_at(text, name), bytes: parse_size(text[size.start..size.end]), fields }
 }
 
-fn parse_size(word: Str) -> ByteCount {
-  number = word.parse_digits(10) else fail Problem.bad_size(word)
-  ByteCount.of(number) else fail Problem.bad_size(word)
+inline fn parse_size(word: [u8]) -> ByteCount {
+  ByteCount.of(word.parse_digits(10) else 0) else fail Problem.bad_size(word.utf8_lossy())
 }
+
+const field_punctuation = ascii_set("[]:")
 
 fn parse_field(word: Str) -> FieldDeclaration? {
   (head, modifier) = word.cut(':')
@@ -101,14 +271,14 @@ fn parse_field(word: Str) -> FieldDeclaration? {
 
 const blanks = ascii_set(" \t")
 
-// The words that are left on a line. One that starts with # begins a comment.
-type Words { rest: Str }
+// The words that are left on a line, which ends where the text does. One that starts with # begins
+// a comment.
+type Line { text: [u8], at: Size }
 
-fn Words.next(edit self) -> Str? {
-  from_word = @rest[@rest.skip(0, blanks)..]
-  if from_word.is_empty() or from_word[0] == '#' { return none }
+fn Line.next(edit self) -> Span? {
+  start = @text.skip(@at, blanks)
+  if start == @text.size or @text[start] == '#' { return none }
 
-  end = from_word.find_in(blanks) else from_word.size
-  @rest = from_word[end..]
-  from_word[..end]
+  @at = start + @text[start..].find_in_or_end(blanks)
+  Span { start, end: @at }
 }

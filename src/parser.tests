@@ -1,10 +1,14 @@
-import ./trace { ObjectId }
+import ./recorder { Recorder }
+import ./trace { ObjectId, Trace }
 
-// Reads a whole trace.
-pub fn parse(text: Str) -> Trace {
-  var parser = Parser.new()
-  for line in text.lines() { parser.read_line(line) }
-  parser.finish()
+// Reads a whole trace, in chunks of this many lines.
+pub fn parse(text: [u8], chunk_lines: Int = 1 << 20) -> Trace {
+  var recorder = Recorder.new()
+  for lines in text.split_inclusive('\n').chunks(chunk_lines) {
+    recorder.add(parse_chunk(concat(lines)))
+  }
+
+  recorder.finish()
 }
 
 fn error_in(text: Str) -> Text {
@@ -36,12 +40,8 @@ test "rejects a bad field" {
   expect parse("type A 8 {field}") fails InvalidTrace { line: 1, problem: :bad_field(_) }
 }
 
-test "rejects a line that isn't UTF-8, and one past the last that can be numbered" {
-  var parser = Parser.new()
-  expect parser.read_line([0xff]) fails InvalidTrace { line: 1, problem: :not_utf8 }
-  parser.recorder.line = max_lines - 1
-  parser.read_line("")
-  expect parser.read_line("") fails InvalidTrace { problem: :too_many_lines, .. }
+test "rejects a line that isn't UTF-8" {
+  expect parse([0xff]) fails InvalidTrace { line: 1, problem: :not_utf8 }
 }
 
 const prelude = "type A 8 next items[] back:weak\nnew a A\n"
@@ -104,6 +104,11 @@ test "rejects a bad event" {
     ("store a next", "expected 'store OBJECT FIELD TARGET'"),
     ("store a next a a", "expected 'store OBJECT FIELD TARGET'"),
     ("store a back b", "the object b hasn't been allocated"),
+    ("store a prev b", "the field A.prev hasn't been declared"),
+    ("store b prev c", "the object b hasn't been allocated"),
+    ("store a items b", "the object b hasn't been allocated"),
+    ("store a [0] a", "the field A. hasn't been declared"),
+    ("new b B\ntype B 8", "the type B hasn't been declared"),
     ("store a prev a", "the field A.prev hasn't been declared"),
     ("store a items a", "A.items is a collection, so it needs a key in brackets"),
     ("store a next[0] a", "A.next isn't a collection, so it takes no key"),
@@ -111,6 +116,9 @@ test "rejects a bad event" {
     ("store a items[0 a", "'items[0' isn't a field or an element, such as next or items[3]"),
   )
   expect error_in(prelude + event) == "3: {message}"
+
+  // A line is read another way when plenty of text follows it. A later error doesn't hide it.
+  expect error_in("{prelude}{event}\n{"use z\n".repeat(20)}type A 8\nmake") == "3: {message}"
 }
 
 test "rejects a drop with no hold" {

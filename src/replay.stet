@@ -106,10 +106,9 @@ pub fn replay_as_declared(trace: Trace) -> History {
     fail InvalidTrace { line: trace.objects[free.object].last_use, problem }
   }
 
-  for reuse in trace.reused_names {
-    if outcome.freed_at[Int(reuse.previous)] > reuse.line {
-      fail InvalidTrace { line: reuse.line, problem: :name_in_use(trace.name(reuse.previous)) }
-    }
+  too_soon = trace.reused_names.filter(reuse => outcome.freed_at[Int(reuse.previous)] > reuse.line)
+  if too_soon.min_by(reuse => reuse.line) is some(reuse) {
+    fail InvalidTrace { line: reuse.line, problem: :name_in_use(trace.name(reuse.previous)) }
   }
 
   History { outcome, releases }

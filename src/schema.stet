@@ -9,42 +9,37 @@ pub type ByteCount = Int where it >= 1
 pub type Strength = strong | weak | fixed
 
 // A keyed field is a collection, which holds one reference for each key.
-pub data FieldDeclaration { name: Str, strength: Strength, is_keyed: Bool }
+pub data FieldDeclaration { name: Text, strength: Strength, is_keyed: Bool }
 
-// The title includes the type's name, as in View.parent. The position is among that type's fields.
-pub data Field { title: Text, position: Size, strength: Strength, is_keyed: Bool }
+pub data Declaration { name: Text, bytes: ByteCount, fields: List<FieldDeclaration> }
 
-pub data Type { name: Text, bytes: ByteCount, fields: Map<Text, FieldId> }
+// The title includes the type's name, as in View.parent.
+pub data Field { title: Text, strength: Strength, is_keyed: Bool }
+
+pub data Type { name: Text, bytes: ByteCount }
 
 pub type Schema {
   pub readonly types: List<Type> = [],
   pub readonly fields: List<Field> = [],
-  types_by_name: Map<Text, TypeId> = Map(),
+  type_names: Set<Text> = Set(),
 }
 
 pub fn Schema.new() -> Schema { Schema {} }
 
-pub fn Schema.declare(edit self, name: Str, bytes: ByteCount, declarations: [FieldDeclaration]) {
-  if @types_by_name.has(name) { fail Problem.repeated_type(name) }
+pub fn Schema.declare(edit self, declaration: Declaration) {
+  name = declaration.name
+  if @type_names.has(name) { fail Problem.repeated_type(name) }
 
-  var fields = Map<Text, FieldId>()
-  for position, field in declarations {
+  var field_names = Set<Text>()
+  for field in declaration.fields {
     title = "{name}.{field.name}"
-    if fields.has(field.name) { fail Problem.repeated_field(title) }
-    fields[field.name] = FieldId(@fields.size)
-    @fields.push(Field { title, position, strength: field.strength, is_keyed: field.is_keyed })
+    if field_names.has(field.name) { fail Problem.repeated_field(title) }
+    field_names.add(field.name)
+    @fields.push(Field { title, strength: field.strength, is_keyed: field.is_keyed })
   }
 
-  @types_by_name[name] = TypeId(@types.size)
-  @types.push(Type { name, bytes, fields })
-}
-
-pub fn Schema.find_type(self, name: Str) -> TypeId {
-  @types_by_name.get(name) else fail Problem.unknown_type(name)
-}
-
-pub fn Schema.find_field(self, owner: TypeId, name: Str) -> FieldId {
-  @types[owner].fields.get(name) else fail Problem.unknown_field("{@types[owner].name}.{name}")
+  @type_names.add(name)
+  @types.push(Type { name, bytes: declaration.bytes })
 }
 
 // Returns a table that says which fields are in the list.

@@ -4,6 +4,7 @@
 // are resolved once, into steps that each add or remove one reference. An object can only be freed
 // safely after its last use, and by then its fields have their final values. So a replay keeps
 // nothing but reference counts, and finds what a freed object releases in its final links.
+import ./names { Name, Spellings }
 import ./schema { ByteCount, FieldId, Schema, TypeId }
 
 pub type ObjectId = index of Trace.objects
@@ -70,18 +71,19 @@ pub inline fn Step.action(self) -> Action {
 pub data NameReuse { line: Line, previous: ObjectId }
 
 pub data Trace {
-  schema: Schema,
-  objects: List<Object>,  // These are in order of allocation.
-  large_sizes: List<ByteCount>,
-  allocated_bytes: Int,
-  names: List<Text>,
-  reused_names: List<NameReuse>,
-  steps: List<Step>,
-  unlinks: List<Unlink>,
-  held_at_end: List<ObjectId>,
-  never_dropped: List<ObjectId>,  // These are held from their allocation to the end.
-  links: List<Link>,              // These are the strong references that each object ends up with.
-  link_starts: List<u32>,
+  schema: Schema = Schema.new(),
+  objects: List<Object> = [],  // These are in order of allocation.
+  large_sizes: List<ByteCount> = [],
+  allocated_bytes: Int = 0,
+  names: List<Name> = [],
+  spellings: Spellings = Spellings.new(),
+  reused_names: List<NameReuse> = [],  // These are in no useful order.
+  steps: List<Step> = [],
+  unlinks: List<Unlink> = [],
+  held_at_end: List<ObjectId> = [],
+  never_dropped: List<ObjectId> = [],  // These are held from their allocation to the end.
+  links: List<Link> = [],  // These are the strong references that each object ends up with.
+  link_starts: List<u32> = [],
 }
 
 pub inline fn Trace.final_links(self, owner: ObjectId) -> [Link] {
@@ -98,7 +100,7 @@ pub spec fn Trace.holds(self, owner: ObjectId, field: FieldId, target: ObjectId)
   any link in @final_links(owner) { link.field() == field and link.target == target }
 }
 
-pub fn Trace.name(self, id: ObjectId) -> Str { @names[Int(id)] }
+pub fn Trace.name(self, id: ObjectId) -> Text { @spellings.text(@names[Int(id)]) }
 
 // Returns an object's type and name, as in "View v1".
 pub fn Trace.describe(self, id: ObjectId) -> Text {

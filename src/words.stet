@@ -14,12 +14,7 @@ const longest_in_key = 16
 const long_word_mark: u64 = 0xfe << 56
 
 // Each slot has a word's number plus 1, or 0. Most are kept empty, so the first try seldom misses.
-pub type Words {
-  slots: List<u32>,
-  shift: Shift,
-  keys: List<Key> = [],
-  pub readonly spans: List<Span> = [],
-}
+pub type Words { slots: List<u32>, shift: Shift, keys: List<Key> = [], spans: List<Span> = [] }
 
 type Shift = Int where 0 < it < 64
 
@@ -30,8 +25,8 @@ pub fn Words.new(expected_count: Size) -> Words {
   Words { slots: List.filled(1 << bits, u32(0)), shift: 64 - bits }
 }
 
-// Returns a word's number. The word has to be UTF-8, and is first passed to `on_new` if it's new.
-pub inline fn Words.number<E>(edit self, text: [u8], span: Span, on_new: fn() fails E) -> Int {
+// Returns a word's number, which is the next one if the word is new. It has to be UTF-8.
+pub inline fn Words.number(edit self, text: [u8], span: Span) -> Int {
   is_long = span.end - span.start > longest_in_key
   key = if not is_long and span.start + longest_in_key <= text.size {
     (low, high) = paddings[span.end - span.start]
@@ -50,7 +45,6 @@ pub inline fn Words.number<E>(edit self, text: [u8], span: Span, on_new: fn() fa
     place = (place + 1) & (@slots.size - 1)
   }
 
-  on_new()
   @keys.push(key)
   @spans.push(span)
   @slots[place] = u32(@keys.size)

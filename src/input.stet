@@ -1,0 +1,108 @@
+// Reads a trace. Its chunks are parsed on all cores, and recorded in order.
+import cores
+import io
+import ./parser { parse_chunk }
+import ./recorder { Recorder }
+import ./trace { Trace }
+
+// A chunk and the parser's tables should fit in a core's cache together.
+const usual_chunk_size = 1 << 19
+
+const byte_order_mark = "\u{feff}"
+
+// Reads standard input if there's no path.
+pub fn read_trace(path: Path?, chunk_size: Size = usual_chunk_size) -> Trace {
+  require chunk_size > 0
+
+  reader = io.reader_or_stdin(path)
+  size = reader.size() else 0
+  if path is some(name) and size > chunk_size { return read_file(io.open(name), size, chunk_size) }
+  read_stream(reader, chunk_size)
+}
+
+// Each core reads its own chunks.
+fn read_file(file: io.File, size: Size, chunk_size: Size) -> Trace {
+  starts = List.filled_by(size.ceil_div(chunk_size), index => index * chunk_size)
+  cores
+    .fold(
+      starts,
+      :in_order,
+      Recorder.new(),
+      start => {
+        (text, skipped) = read_lines_starting_in(file, size, start, min(size, start + chunk_size))
+        parse_chunk(
+          if start == 0 {
+            text.strip_prefix(byte_order_mark) else text[..]
+          } else {
+            text[skipped..]
+          }
+        )
+      },
+      (edit recorder, take batch) => recorder.add(batch),
+    )
+    .finish()
+}
+
+// Returns the whole of each line that starts in start..end, after some bytes that are to be
+// skipped.
+fn read_lines_starting_in(file: io.File, size: Size, start: Size, end: Size) -> (List<u8>, Size) {
+  from = max(start - 1, 0)
+  var text = read_range(file, from, min(size, end + 256))
+  skipped = if start == 0 { 0 } else { text.find_or_end('\n') + 1 }
+  if from + skipped >= end { return ([], 0) }
+
+  var searched = end - 1 - from
+  loop {
+    if text[searched..].find('\n') is some(at) {
+      text.truncate(searched + at + 1)
+      break
+    }
+
+    searched = text.size
+    if from + searched == size { break }
+    text.append(read_range(file, from + searched, min(size, from + 2 * searched)))
+  }
+
+  (text, skipped)
+}
+
+// It fails as a Reader does if the file has become shorter.
+fn read_range(file: io.File, start: Size, end: Size) -> List<u8> {
+  file.read_exact(start, end - start) else fail file.error(:busy)
+}
+
+type Stream { reader: io.Reader, chunk_size: Size, is_at_start: Bool = true }
+
+fn Stream.next(edit self) -> List<u8>? {
+  var text = List<u8>()
+  while @reader.fill(1) > 0 {
+    ready = @reader.buffered()
+
+    // A chunk also ends when the writer pauses, so that a bad line is reported at once.
+    size = (ready.find_last('\n') else ready.size - 1) + 1
+    is_last = text.size + size >= @chunk_size or ready.size < 1 << 12
+    text.extend(ready[..if is_last { size } else { ready.size }])
+    @reader.skip(if is_last { size } else { ready.size })
+    if is_last and text.last() == '\n' { break }
+  }
+
+  if text.is_empty() { return none }
+  if replace(edit @is_at_start, false) and text.starts_with(byte_order_mark) {
+    text.remove_range(0, byte_order_mark.size)
+  }
+
+  text
+}
+
+fn read_stream(take reader: io.Reader, chunk_size: Size) -> Trace {
+  (recorder, _) = cores.fold_stream(
+    Stream { reader, chunk_size },
+    Stream.next,
+    :in_order,
+    Recorder.new(),
+    text => parse_chunk(text),
+    (edit recorder, take batch) => recorder.add(batch),
+  )
+
+  recorder.finish()
+}
