@@ -1,10 +1,11 @@
 // Turns a trace into advice: what leaks, what to change, and what that leaves.
+import ./components { find_rings }
 import ./influence { find_influence }
 import ./parts { Parts }
 import ./reach
 import ./replay { History, UnsafeFree }
 import ./review { Change, Review }
-import ./rings { Leaks }
+import ./rings { Leaks, Unfixed, fields_of }
 import ./schema { FieldId }
 import ./search { Search }
 import ./trace { Line, Trace }
@@ -22,7 +23,7 @@ pub data Advice {
   leaks: Leaks,
   changes: List<Change>,
   savings: Savings,  // This is for all the changes together.
-  unfixed: Leaks,
+  unfixed: Unfixed,
   obstacles: Map<FieldId, Obstacle>,
 }
 
@@ -37,9 +38,13 @@ pub fn advise(trace: Trace) -> Advice {
 
   history = replay.replay_as_declared(trace)
   remaining_bytes = history.outcome.remaining_bytes(trace)
-  leaks = rings.find_leaks(trace, history.outcome, [])
-  reachable_until = reach.reachable_until(trace)
-  candidates = changeable(trace, leaks.fields())
+  nothing_weak = trace.schema.flags([])
+  var is_stranded = reach.unreachable_at_end(trace, nothing_weak)
+  stranded = rings.keep_survivors(trace, history.outcome, edit is_stranded)
+  (groups, marks) = find_rings(trace, nothing_weak, is_stranded)
+  leaks = Leaks { stranded, groups }
+  reachable_until = reach.reachable_until(trace, marks)
+  candidates = changeable(trace, fields_of(leaks.groups))
   parts = Parts.new(trace, history, reachable_until, find_influence(trace, candidates))
 
   var search = Search.start(parts)
@@ -47,7 +52,7 @@ pub fn advise(trace: Trace) -> Advice {
     // The search is only trusted to propose.
     after = replay.replay(trace, search.chosen) catch _ { panic("the changes are safe") }
     unfixed = rings.find_leaks(trace, after, search.chosen)
-    if search.improve(parts, leaks, unfixed) { continue }
+    if search.improve(parts, leaks, unfixed.leaks) { continue }
 
     Review { changes, savings, additions } = review.review(parts, search.chosen)
     recovered = remaining_bytes - after.remaining_bytes(trace)
@@ -56,7 +61,7 @@ pub fn advise(trace: Trace) -> Advice {
       panic("the changes recover what they promise")
     }
 
-    fields = unfixed.fields()
+    fields = fields_of(unfixed.leaks.groups)
     new_fields = changeable(trace, fields).filter(field => not additions.has(field))
     new_additions = judge_additions(trace, history, reachable_until, search.chosen, new_fields)
     obstacles =

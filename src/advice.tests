@@ -1,6 +1,6 @@
 import ./model { Program }
 import ./parser { parse }
-import ./rings { expect_same_leaks }
+import ./rings { expect_same_leaks, expect_same_unfixed }
 import ./trials { model_savings }
 
 fn model_fields(changes: [Change]) -> List<Int> { all_fields(changes).map(field => Int(field)) }
@@ -20,9 +20,9 @@ fn expect_true_in_model(advice: Advice, program: Program) {
   weakened = model_fields(advice.changes)
   expect advice.changes.all(change => change.bytes > 0)
   expect model_savings(program, weakened) == advice.savings
-  expect_same_leaks(advice.unfixed, program.run(weakened) else panic("the changes are safe"))
+  expect_same_unfixed(advice.unfixed, program.run(weakened) else panic("the changes are safe"))
 
-  expect advice.obstacles.keys() == advice.unfixed.fields()
+  expect advice.obstacles.keys() == fields_of(advice.unfixed.leaks.groups)
   for id, obstacle in advice.obstacles {
     field = Int(id)
     with_field = model_savings(program, copy weakened + [field])
@@ -53,7 +53,7 @@ test "the same holds on fixed programs, which reach every kind of advice" {
 
   expect all.count(advice => advice.changes.size >= 1) >= 100
   expect all.count(advice => advice.changes.size >= 2) >= 10
-  expect all.count(advice => not advice.unfixed.groups.is_empty()) >= 50
+  expect all.count(advice => not advice.unfixed.leaks.groups.is_empty()) >= 50
   expect all.any(advice => advice.changes.any(change => change.fields.size >= 2))
   expect all.any(advice => advice.savings.bytes > advice.savings.leaked_bytes)
 }

@@ -1,46 +1,63 @@
 // Works out which objects the program can still reach.
-import ./schema { FieldId }
+import ./components { Mark, oldest_with }
 import ./trace { Line, ObjectId, Trace, never_line }
 
-// Says which objects are held at the end, directly or through fields other than these.
-pub fn reachable_at_end(trace: Trace, weakened: [FieldId]) -> List<Bool> {
-  is_weak = trace.schema.flags(weakened)
-  var is_reached = List.filled(trace.objects.size, false), pending = copy trace.held_at_end
+// Says which objects aren't held at the end, either directly or through strong fields.
+pub fn unreachable_at_end(trace: Trace, is_weak: [Bool]) -> List<Bool> {
+  var is_unreached = List.filled(trace.objects.size, true), pending = copy trace.held_at_end
   while pending.pop() is some(id) {
-    if replace(edit is_reached[Int(id)], true) { continue }
+    if not replace(edit is_unreached[Int(id)], false) { continue }
     for link in trace.final_links(id) {
-      if not is_weak[link.field()] { pending.push(link.target) }
+      if not is_weak[Int(link.field())] { pending.push(link.target) }
     }
   }
 
-  is_reached
+  is_unreached
 }
 
 // Returns the line at which each object goes out of the program's reach for good, or never_line.
 // Until then, fields lead to it from an object that the program holds, or is yet to use. This is
-// when a tracing collector could first free it.
-pub fn reachable_until(trace: Trace) -> List<Line> {
-  var last_touched = trace.objects.map(object => object.last_use)
+// when a tracing collector could first free it. The marks of any known rings make it quicker.
+pub fn reachable_until(trace: Trace, marks: [Mark]) -> List<Line> {
+  var until = trace.objects.map(object => object.last_use)
   for unlink in trace.unlinks {
     // Up to here, the object was in a field of one that this line uses.
-    edit line = last_touched[Int(unlink.link.target)]
+    edit line = until[Int(unlink.link.target)]
     line = max(line, unlink.line)
   }
 
-  for id in trace.held_at_end { last_touched[Int(id)] = never_line }
+  for id in trace.held_at_end { until[Int(id)] = never_line }
 
-  // An object is also in reach for as long as any that ends up holding it. Starting from the latest
-  // gives each object its final answer when it's first visited.
-  var order = List.filled_by(trace.objects.size, index => ObjectId(index))
-  order.sort_by_int(id => last_touched[Int(id)])
+  // A ring's members all go out of reach together.
+  for index, mark in marks {
+    oldest = oldest_with(index, mark)
+    until[oldest] = max(until[oldest], until[index])
+  }
 
-  var until = List.filled(trace.objects.size, Line(0)), pending = List<ObjectId>()
-  for start in reverse order {
-    pending.push(start)
+  for index, mark in marks { until[index] = until[oldest_with(index, mark)] }
+
+  // An object is also in reach for as long as any that ends up holding it. One sweep settles nearly
+  // all of them, apart from what's held by those that it raises after passing them.
+  var raised = List<ObjectId>()
+  trace.each_final_link((owner, link) => {
+    (line, had) = (copy until[Int(owner)], copy until[Int(link.target)])
+    until[Int(link.target)] = max(line, had)
+    if (line > had) & (link.target < owner) { raised.push(link.target) }
+  })
+
+  // Starting from the latest gives each object its final answer when it's next raised.
+  raised.sort_by_int(id => Int(id))
+  raised.dedup()
+  var starts = raised.map(id => (id, until[Int(id)])), pending = List<ObjectId>()
+  starts.sort_by_int(((_, line)) => line)
+  for (start, line) in reverse starts {
+    if until[Int(start)] == line { pending.push(start) }
     while pending.pop() is some(id) {
-      if until[Int(id)] != 0 { continue }
-      until[Int(id)] = last_touched[Int(start)]
-      for link in trace.final_links(id) { pending.push(link.target) }
+      for link in trace.final_links(id) {
+        if until[Int(link.target)] >= line { continue }
+        until[Int(link.target)] = line
+        pending.push(link.target)
+      }
     }
   }
 

@@ -13,9 +13,7 @@ pub fn Outcome.survives(self, id: ObjectId) -> Bool { @freed_at[Int(id)] == neve
 
 pub fn Outcome.remaining_bytes(self, trace: Trace) -> Int {
   var bytes = 0
-  for id: ObjectId, _ in trace.objects {
-    if @survives(id) { bytes += trace.bytes_of(id) }
-  }
+  for id: ObjectId, _ in trace.objects { bytes += Int(@survives(id)) * trace.bytes_of(id) }
 
   bytes
 }
@@ -50,12 +48,12 @@ inline fn replay_watching(trace: Trace, weakened: [FieldId], watch: fn(Release))
         continue
       }
       :link(field) => {
-        counts[Int(step.object())] += u32(Int(not is_weak[field]))
+        counts[Int(step.object())] += u32(Int(not is_weak[Int(field)]))
         continue
       }
       :drop(at) => at
       :unlink(id) => {
-        if is_weak[trace.unlinks[id].link.field()] { continue }
+        if is_weak[Int(trace.unlinks[id].link.field())] { continue }
         trace.unlinks[id].line
       }
     }
@@ -68,7 +66,7 @@ inline fn replay_watching(trace: Trace, weakened: [FieldId], watch: fn(Release))
 
         freed_at[Int(id)] = line
         for link in trace.final_links(id) {
-          if not is_weak[link.field()] { released.push((id, link)) }
+          if not is_weak[Int(link.field())] { released.push((id, link)) }
         }
       }
 
@@ -82,10 +80,10 @@ inline fn replay_watching(trace: Trace, weakened: [FieldId], watch: fn(Release))
 }
 
 // Each object starts with the program's hold, and with all of its early links.
-fn starting_counts(trace: Trace, is_weak: SideTable<FieldId, Bool>) -> List<u32> {
+fn starting_counts(trace: Trace, is_weak: [Bool]) -> List<u32> {
   var counts = List.filled(trace.objects.size, u32(1))
   trace.each_link(link => {
-    counts[Int(link.target)] += u32(Int(link.is_early() & (not is_weak[link.field()])))
+    counts[Int(link.target)] += u32(Int(link.is_early() & (not is_weak[Int(link.field())])))
   })
 
   counts

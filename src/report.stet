@@ -1,7 +1,8 @@
 // Writes the findings as text.
 import printf
 import ./advice { Advice, Obstacle }
-import ./rings { Amount, Group, Hop }
+import ./components { Amount, Group }
+import ./rings { Hop }
 import ./schema { FieldId }
 import ./trace { Trace }
 
@@ -45,16 +46,16 @@ fn write_changes<E>(trace: Trace, advice: Advice, add: fn([u8]) fails E) {
 }
 
 fn write_unfixed<E>(trace: Trace, advice: Advice, add: fn([u8]) fails E) {
-  if advice.unfixed.groups.is_empty() { return print(add, "\nNo rings are left.") }
+  if advice.unfixed.leaks.groups.is_empty() { return print(add, "\nNo rings are left.") }
 
-  print(add, "\nLeft unfixed: {amount(advice.unfixed.stranded)}, in or held by these rings:")
-  for group in advice.unfixed.groups {
+  print(add, "\nLeft unfixed: {amount(advice.unfixed.leaks.stranded)}, in or held by these rings:")
+  for index, group in advice.unfixed.leaks.groups {
     print(add, "  {heading(trace, group)}")
     for field in group.fields {
       print(add, "    {trace.schema.fields[field].title} {reason(trace, advice.obstacles[field])}.")
     }
 
-    for hops in group.paths { print(add, "    {path(trace, hops)}") }
+    for hops in advice.unfixed.paths[index] { print(add, "    {path(trace, hops)}") }
   }
 }
 
@@ -79,7 +80,7 @@ fn print<E>(add: fn([u8]) fails E, lines: Str) {
 }
 
 fn heading(trace: Trace, group: Group) -> Text {
-  "{counted(group.paths.size, "ring")} of {titles(trace, group.fields)}: {amount(group.members)}"
+  "{counted(group.rings.size, "ring")} of {titles(trace, group.fields)}: {amount(group.members)}"
 }
 
 fn path(trace: Trace, hops: [Hop]) -> Text {

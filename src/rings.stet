@@ -2,7 +2,7 @@
 //
 // A ring is a largest set of stranded objects that all hold one another: a strongly connected
 // component that has a cycle.
-import graph { Graph }
+import ./components { Amount, Group, Mark, find_rings, usual_stretch_size }
 import ./reach
 import ./replay { Outcome }
 import ./schema { FieldId }
@@ -11,101 +11,79 @@ import ./trace { ObjectId, Trace }
 // The owner's field refers to the next hop's owner, and the last hop leads back to the first.
 pub data Hop { owner: ObjectId, field: FieldId }
 
-pub data Amount { objects: Int = 0, bytes: Int = 0 }
-
-pub fn Amount.add(edit self, bytes: Int) {
-  @objects += 1
-  @bytes += bytes
-}
-
-// The rings whose members hold one another by the same set of fields, with a path around each.
-pub data Group { fields: List<FieldId>, members: Amount = Amount {}, paths: List<List<Hop>> = [] }
-
 // What's stranded includes both the rings and all that only they hold. The groups are in order of
 // size, largest first.
 pub data Leaks { stranded: Amount, groups: List<Group> }
 
 // Returns the fields of all the rings, in the order that they were declared.
-pub fn Leaks.fields(self) -> List<FieldId> {
-  var fields = @groups.flat_map(group => copy group.fields).sorted()
-  fields.dedup()
-  fields
+pub fn fields_of(groups: [Group]) -> List<FieldId> {
+  var fields = Set<FieldId>()
+  for group in groups { fields.extend(group.fields) }
+  fields.keys().sorted()
 }
+
+// There's a path for each ring of each group, in the same order.
+pub data Unfixed { leaks: Leaks, paths: List<List<List<Hop>>> }
 
 // The outcome has to be that of a replay with these fields weakened.
-pub fn find_leaks(trace: Trace, outcome: Outcome, weakened: [FieldId]) -> Leaks {
+pub fn find_leaks(
+  trace: Trace,
+  outcome: Outcome,
+  weakened: [FieldId],
+  stretch_size: Size = usual_stretch_size,
+) -> Unfixed {
   is_weak = trace.schema.flags(weakened)
-  is_reachable = reach.reachable_at_end(trace, weakened)
+  var is_stranded = reach.unreachable_at_end(trace, is_weak)
+  stranded = keep_survivors(trace, outcome, edit is_stranded)
 
-  var stranded = Amount {}, heap = Graph.new()
-  for id: ObjectId, _ in trace.objects {
-    if outcome.survives(id) and not is_reachable[Int(id)] {
-      stranded.add(trace.bytes_of(id))
-      for link in trace.final_links(id) {
-        if not is_weak[link.field()] { heap.add(Int(link.target)) }
-      }
-    }
+  (groups, found_marks) = find_rings(trace, is_weak, is_stranded, stretch_size)
+  var marks = found_marks, queue = List<ObjectId>()
+  paths = groups.map(group => group.rings.map(oldest => {
+    path_through(trace, is_weak, shortest_cycle(trace, is_weak, oldest, edit marks, edit queue))
+  }))
 
-    heap.end_node()
-  }
-
-  Leaks { stranded, groups: group_rings(trace, is_weak, heap) }
+  Unfixed { leaks: Leaks { stranded, groups }, paths }
 }
 
-fn group_rings(trace: Trace, is_weak: SideTable<FieldId, Bool>, heap: Graph) -> List<Group> {
-  components = heap.strongly_connected_components()
-  var groups = Map<List<FieldId>, Group>(), fields = List<FieldId>()
-  var reached_from = List.filled(heap.node_count, unreached)
-  var is_done = List.filled(components.count, false)
-  for oldest, label in components.labels {
-    if replace(edit is_done[label], true) or not heap.is_on_cycle(components, oldest) { continue }
-
-    fields.clear()
-    for member in components.members(label) {
-      for link in trace.final_links(ObjectId(member)) {
-        is_inside = components.labels[Int(link.target)] == label
-        if is_inside and not is_weak[link.field()] { fields.push(link.field()) }
-      }
-    }
-
-    fields.sort()
-    fields.dedup()
-
-    edit group = groups.get_or_insert_by(fields, () => Group { fields })
-    for member in components.members(label) { group.members.add(trace.bytes_of(ObjectId(member))) }
-    cycle = shortest_cycle(heap, components.labels, u32(oldest), edit reached_from)
-    group.paths.push(path_through(trace, is_weak, cycle))
+// Clears the flags of the objects that were freed, and adds up those that are still flagged.
+pub fn keep_survivors(trace: Trace, outcome: Outcome, edit flags: [Bool]) -> Amount {
+  var amount = Amount {}
+  for index, edit flag in flags {
+    flag = flag & outcome.survives(ObjectId(index))
+    amount.add(Amount { objects: Int(flag), bytes: Int(flag) * trace.bytes_of(ObjectId(index)) })
   }
 
-  groups.into_list().map(((_, group)) => group).sorted_by(group => -group.members.bytes)
+  amount
 }
 
-const unreached: u32 = 0xffff_ffff
-
-// Searches breadth first, inside the start's component. Each component is searched once, so they
-// can all share reached_from without clearing it.
+// Searches breadth first, inside the start's ring. As it reaches a member, it replaces that one's
+// mark with the member that it came from.
 fn shortest_cycle(
-  heap: Graph,
-  labels: [u32],
-  start: u32,
-  edit reached_from: [u32],
+  trace: Trace,
+  is_weak: [Bool],
+  start: ObjectId,
+  edit marks: [Mark],
+  edit queue: List<ObjectId>,
 ) -> List<ObjectId> {
-  var queue = Deque<u32>()
-  queue.push_back(start)
-  while reached_from[start] == unreached {
-    node = queue.pop_front() else panic("the start is on a cycle")
-    for next in heap.successors(node) {
-      if labels[next] == labels[start] and reached_from[next] == unreached {
-        reached_from[next] = node
-        queue.push_back(next)
+  unreached = copy marks[Int(start)]
+  queue.clear()
+  queue.push(start)
+  var next = 0
+  while marks[Int(start)] == unreached {
+    owner = copy (queue.get(next) else panic("the start is on a cycle"))
+    next += 1
+    for link in trace.final_links(owner) {
+      if marks[Int(link.target)] == unreached and not is_weak[Int(link.field())] {
+        marks[Int(link.target)] = u32(Int(owner))
+        queue.push(link.target)
       }
     }
   }
 
   var cycle = List<ObjectId>(), at = start
   loop {
-    at = reached_from[at]
-    cycle.push(ObjectId(at))
+    at = ObjectId(marks[Int(at)])
+    cycle.push(at)
     if at == start { break }
   }
 
@@ -114,19 +92,19 @@ fn shortest_cycle(
 }
 
 // Names the field that leads from each object to the next.
-fn path_through(trace: Trace, is_weak: SideTable<FieldId, Bool>, cycle: [ObjectId]) -> List<Hop> {
+fn path_through(trace: Trace, is_weak: [Bool], cycle: [ObjectId]) -> List<Hop> {
   // Every hop is a strong reference in the final heap, and the last one closes the ring.
   claim result.size == cycle.size
   claim every i, hop in result {
     next = result[if i + 1 == result.size { 0 } else { i + 1 }].owner
-    not is_weak[hop.field] and trace.holds(hop.owner, hop.field, next)
+    not is_weak[Int(hop.field)] and trace.holds(hop.owner, hop.field, next)
   }
 
   var path = List<Hop>()
   for i, owner in cycle {
     next = cycle[if i + 1 == cycle.size { 0 } else { i + 1 }]
     link = trace.final_links(owner)
-        .first_where(each => each.target == next and not is_weak[each.field()])
+        .first_where(each => each.target == next and not is_weak[Int(each.field())])
       else panic("each object on a cycle holds the next")
     path.push(Hop { owner, field: link.field() })
   }

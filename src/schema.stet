@@ -42,9 +42,9 @@ pub fn Schema.declare(edit self, declaration: Declaration) {
   @types.push(Type { name, bytes: declaration.bytes })
 }
 
-// Returns a table that says which fields are in the list.
-pub fn Schema.flags(self, chosen: [FieldId]) -> SideTable<FieldId, Bool> {
-  var flags = SideTable<FieldId, Bool>.filled(@fields, false)
-  for field in chosen { flags[field] = true }
+// Returns a flag for each field, which says if it's among these.
+pub fn Schema.flags(self, chosen: [FieldId]) -> List<Bool> {
+  var flags = List.filled(@fields.size, false)
+  for field in chosen { flags[Int(field)] = true }
   flags
 }

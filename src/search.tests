@@ -62,7 +62,7 @@ fn chosen_and_best(seed: u64) -> (Int, Int) {
   program = model.random_program(seed)
   trace = parse(program.text())
   outcome = replay.replay_as_declared(trace).outcome
-  on_rings = rings.find_leaks(trace, outcome, []).fields()
+  on_rings = rings.fields_of(rings.find_leaks(trace, outcome, []).leaks.groups)
   every_choice = List
     .filled_by(1 << program.fields.size, bits => program.subset(u64(bits)))
     .map(subset => subset.map(field => FieldId(field)))

@@ -90,6 +90,25 @@ pub inline fn Trace.final_links(self, owner: ObjectId) -> [Link] {
   @links[@link_starts[Int(owner)]..@link_starts[Int(owner) + 1]]
 }
 
+// Visits the final links in order, with their owners. Objects have a few links each, so a loop for
+// each object would end at points that a processor can't predict. This has one for each block.
+pub inline fn Trace.each_final_link(self, visit: fn(ObjectId, Link)) {
+  var first_owners = List<u32>()
+  for first in 0..@objects.size by 1024 {
+    starts = @link_starts[first..=min(first + 1024, @objects.size)]
+    links = @links[starts[0]..starts[starts.size - 1]]
+    first_owners.clear()
+    first_owners.grow_to(links.size + 1, 0)
+    for at, start in starts { first_owners[start - starts[0]] = u32(first + at) }
+
+    var owner: u32 = 0
+    for at, link in links {
+      owner = max(owner, first_owners[at])
+      visit(ObjectId(owner), link)
+    }
+  }
+}
+
 // Visits every link that was ever stored, in no useful order.
 pub inline fn Trace.each_link(self, visit: fn(Link)) {
   for link in @links { visit(link) }
