@@ -1,6 +1,7 @@
 // Turns a trace into advice: what leaks, what to change, and what that leaves.
-import ./components { find_rings }
-import ./influence { find_influence }
+import parallel
+import ./components { Group, find_rings }
+import ./influence { Influence, find_influence }
 import ./parts { Parts }
 import ./reach
 import ./replay { History, UnsafeFree }
@@ -8,7 +9,7 @@ import ./review { Change, Review }
 import ./rings { Leaks, Unfixed, fields_of }
 import ./schema { FieldId }
 import ./search { Search }
-import ./trace { Line, Trace }
+import ./trace { Amount, Line, Trace }
 import ./trials { Proposal, Savings, Verdict }
 
 // Why a field of a ring that's left wasn't made weak, on top of the changes.
@@ -36,26 +37,24 @@ pub fn advise(trace: Trace) -> Advice {
       and promised_bytes(result.changes) == result.savings.bytes
   }
 
-  history = replay.replay_as_declared(trace)
-  remaining_bytes = history.outcome.remaining_bytes(trace)
-  nothing_weak = trace.schema.flags([])
-  var is_stranded = reach.unreachable_at_end(trace, nothing_weak)
-  stranded = rings.keep_survivors(trace, history.outcome, edit is_stranded)
-  (groups, marks) = find_rings(trace, nothing_weak, is_stranded)
-  leaks = Leaks { stranded, groups }
-  reachable_until = reach.reachable_until(trace, marks)
-  candidates = changeable(trace, fields_of(leaks.groups))
-  parts = Parts.new(trace, history, reachable_until, find_influence(trace, candidates))
+  (history, surveyed) =
+    parallel.both_complete(() => replay.replay_as_declared(trace), () => survey(trace))
+  Survey { groups, reached, reachable_until, influence } = take surveyed
+  remaining_bytes = history.survivors.bytes
+  leaks = Leaks { stranded: history.survivors.minus(reached), groups }
+  parts = Parts.new(trace, history, reachable_until, influence)
 
   var search = Search.start(parts)
   loop {
-    // The search is only trusted to propose.
-    after = replay.replay(trace, search.chosen) catch _ { panic("the changes are safe") }
-    unfixed = rings.find_leaks(trace, after, search.chosen)
+    // The search can seldom be improved on, so the review doesn't wait to find out.
+    (unfixed, reviewed) = parallel.both_complete(
+      () => confirm(trace, search.chosen),
+      () => review.review(parts, search.chosen),
+    )
     if search.improve(parts, leaks, unfixed.leaks) { continue }
 
-    Review { changes, savings, additions } = review.review(parts, search.chosen)
-    recovered = remaining_bytes - after.remaining_bytes(trace)
+    Review { changes, savings, additions } = take reviewed
+    recovered = remaining_bytes - unfixed.bytes_left
     is_same_choice = all_fields(changes).sorted() == search.chosen.sorted()
     if not is_same_choice or savings.bytes != recovered or promised_bytes(changes) != recovered {
       panic("the changes recover what they promise")
@@ -70,6 +69,34 @@ pub fn advise(trace: Trace) -> Advice {
   }
 }
 
+// What can be learned from the final links, with no replay.
+data Survey {
+  groups: List<Group>,
+  reached: Amount,
+  reachable_until: List<Line>,
+  influence: Influence,
+}
+
+// Nothing on a cycle is ever freed, so a cycle that's out of reach at the end has leaked.
+fn survey(trace: Trace) -> Survey {
+  nothing_weak = trace.schema.flags([])
+  (is_unreached, reached) = reach.unreachable_at_end(trace, nothing_weak)
+  (groups, marks) = find_rings(trace, nothing_weak, is_unreached)
+  (reachable_until, influence) = parallel.both_complete(
+    () => reach.reachable_until(trace, marks),
+    () => find_influence(trace, changeable(trace, fields_of(groups)), groups, marks),
+  )
+
+  Survey { groups, reached, reachable_until, influence }
+}
+
+// The search is only trusted to propose, so this replays its choice against the whole trace in the
+// plain way.
+fn confirm(trace: Trace, chosen: Proposal) -> Unfixed {
+  after = replay.replay(trace, chosen) catch _ { panic("the changes are safe") }
+  rings.find_leaks(trace, after, chosen)
+}
+
 fn changeable(trace: Trace, fields: [FieldId]) -> List<FieldId> {
   fields.filter(field => trace.schema.fields[field].strength is :strong)
 }
@@ -81,7 +108,7 @@ fn promised_bytes(changes: [Change]) -> Int { changes.sum(change => change.bytes
 // Returns none if the replay frees an object before its last use.
 fn bytes_left(trace: Trace, weakened: [FieldId]) -> Int? {
   outcome = replay.replay(trace, weakened) catch _ { return none }
-  outcome.remaining_bytes(trace)
+  outcome.survivors(trace).bytes
 }
 
 // Judges fields that weren't candidates, each on top of the chosen ones. They may join parts that

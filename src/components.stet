@@ -5,14 +5,7 @@
 // search.
 import parallel
 import ./schema { FieldId }
-import ./trace { ObjectId, Trace }
-
-pub data Amount { objects: Int = 0, bytes: Int = 0 }
-
-pub fn Amount.add(edit self, more: Amount) {
-  @objects += more.objects
-  @bytes += more.bytes
-}
+import ./trace { Amount, ObjectId, Trace }
 
 // The rings whose members hold one another by the same set of fields, which are in ascending order.
 // Each ring is known by its oldest member.

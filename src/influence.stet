@@ -5,8 +5,9 @@
 // part can affect another, so each can be replayed and searched by itself.
 import hint
 import ./buckets { no_bucket }
+import ./components { Group, Mark, oldest_with }
 import ./schema { FieldId }
-import ./trace { ObjectId, Trace }
+import ./trace { Link, ObjectId, Trace }
 
 // The parts are numbered from 1, and no_bucket stands for none of them.
 pub data Influence {
@@ -19,12 +20,19 @@ pub data Influence {
 const unlabeled: u32 = 0
 const permanent: u32 = 0xffff_ffff
 
-// The candidates have to be in ascending order, and so are each part's.
-pub fn find_influence(trace: Trace, candidates: [FieldId]) -> Influence {
+// The candidates have to be in ascending order, and so are each part's. It's quicker if it's given
+// the rings that leak with no changes, and their marks.
+pub fn find_influence(
+  trace: Trace,
+  candidates: [FieldId],
+  groups: [Group] = [],
+  marks: [Mark] = [],
+) -> Influence {
   var field_labels = List.filled(trace.schema.fields.size, unlabeled)
   for index, field in candidates { field_labels[Int(field)] = u32(index + 1) }
 
   var labels = label_permanent_objects(trace, field_labels)
+  label_rings(groups, marks, field_labels, edit labels)
   var sets = LabelSets { parents: List.filled_by(candidates.size + 1, label => u32(label)) }
   spread_labels(trace, field_labels, edit labels, edit sets)
 
@@ -65,6 +73,16 @@ fn label_permanent_objects(trace: Trace, field_labels: [u32]) -> List<u32> {
   labels
 }
 
+// A candidate that's on a ring can affect all of its members.
+fn label_rings(groups: [Group], marks: [Mark], field_labels: [u32], edit labels: [u32]) {
+  for group in groups {
+    label = group.fields.map(field => field_labels[Int(field)]).max() else unlabeled
+    for oldest in group.rings { labels[Int(oldest)] = label }
+  }
+
+  for index, mark in marks { labels[index] = labels[oldest_with(index, mark)] }
+}
+
 // Gives each object the label of a field that can affect it, and joins the labels that meet.
 fn spread_labels(trace: Trace, field_labels: [u32], edit labels: [u32], edit sets: LabelSets) {
   for unlink in trace.unlinks {
@@ -75,28 +93,38 @@ fn spread_labels(trace: Trace, field_labels: [u32], edit labels: [u32], edit set
   }
 
   var revisit = List<ObjectId>()  // These got their labels after the sweep had passed them.
-  for index in 0..labels.size {
-    var owner = ObjectId(index)
-    loop {
-      own = if labels[Int(owner)] == permanent { unlabeled } else { labels[Int(owner)] }
-      for link in trace.final_links(owner) {
-        had = labels[Int(link.target)]
-        if had == permanent { continue }
+  trace.each_final_link((owner, link) => {
+    if pass_on(owner, link, field_labels, edit labels, edit sets) & (link.target <= owner) {
+      revisit.push(link.target)
+    }
+  })
 
-        // Whichever of the three labels is missing is filled in from another, to save branches.
-        of_field = field_labels[Int(link.field())]
-        passed = if own == unlabeled { of_field } else { own }
-        if passed == unlabeled { continue }
-        label = if had == unlabeled { passed } else { had }
-        labels[Int(link.target)] = label
-        sets.join(passed, label)
-        sets.join(passed, if of_field == unlabeled { passed } else { of_field })
-        if (had == unlabeled) & (Int(link.target) <= index) { revisit.push(link.target) }
-      }
-
-      owner = revisit.pop() else break
+  while revisit.pop() is some(owner) {
+    for link in trace.final_links(owner) {
+      if pass_on(owner, link, field_labels, edit labels, edit sets) { revisit.push(link.target) }
     }
   }
+}
+
+// Passes the labels of a link's owner and field to its target. Returns true if that had none.
+inline fn pass_on(
+  owner: ObjectId,
+  link: Link,
+  field_labels: [u32],
+  edit labels: [u32],
+  edit sets: LabelSets,
+) -> Bool {
+  // A label that's missing is filled in from another, which saves branches.
+  (own, had) = (copy labels[Int(owner)], copy labels[Int(link.target)])
+  of_field = field_labels[Int(link.field())]
+  passed = if (own == unlabeled) | (own == permanent) { of_field } else { own }
+  if (passed == unlabeled) | (had == permanent) { return false }
+
+  label = if had == unlabeled { passed } else { had }
+  labels[Int(link.target)] = label
+  sets.join(passed, label)
+  sets.join(passed, if of_field == unlabeled { passed } else { of_field })
+  had == unlabeled
 }
 
 // A union-find, which is asked millions of times to join labels that already share a parent.

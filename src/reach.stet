@@ -1,18 +1,21 @@
 // Works out which objects the program can still reach.
 import ./components { Mark, oldest_with }
-import ./trace { Line, ObjectId, Trace, never_line }
+import ./trace { Amount, Line, ObjectId, Trace, never_line }
 
-// Says which objects aren't held at the end, either directly or through strong fields.
-pub fn unreachable_at_end(trace: Trace, is_weak: [Bool]) -> List<Bool> {
+// Says which objects aren't held at the end, either directly or through strong fields, and
+// adds up those that are.
+pub fn unreachable_at_end(trace: Trace, is_weak: [Bool]) -> (List<Bool>, Amount) {
   var is_unreached = List.filled(trace.objects.size, true), pending = copy trace.held_at_end
+  var reached = Amount {}
   while pending.pop() is some(id) {
     if not replace(edit is_unreached[Int(id)], false) { continue }
+    reached.add(Amount { objects: 1, bytes: trace.bytes_of(id) })
     for link in trace.final_links(id) {
       if not is_weak[Int(link.field())] { pending.push(link.target) }
     }
   }
 
-  is_unreached
+  (is_unreached, reached)
 }
 
 // Returns the line at which each object goes out of the program's reach for good, or never_line.

@@ -1,7 +1,7 @@
 // Replays a trace in the plain way, with one count for each object.
 import ./problem { InvalidTrace, Problem }
 import ./schema { FieldId }
-import ./trace { Line, Link, ObjectId, Trace, never_line }
+import ./trace { Amount, Line, Link, ObjectId, Trace, never_line }
 
 // The object would be freed at this line, which is before its last use.
 pub data UnsafeFree { object: ObjectId, line: Line }
@@ -11,11 +11,14 @@ pub type Outcome { pub readonly freed_at: List<Line> }
 
 pub fn Outcome.survives(self, id: ObjectId) -> Bool { @freed_at[Int(id)] == never_line }
 
-pub fn Outcome.remaining_bytes(self, trace: Trace) -> Int {
-  var bytes = 0
-  for id: ObjectId, _ in trace.objects { bytes += Int(@survives(id)) * trace.bytes_of(id) }
+pub fn Outcome.survivors(self, trace: Trace) -> Amount {
+  var amount = Amount {}
+  for id: ObjectId, _ in trace.objects {
+    count = Int(@survives(id))
+    amount.add(Amount { objects: count, bytes: count * trace.bytes_of(id) })
+  }
 
-  bytes
+  amount
 }
 
 // Replays the whole trace as if these fields had been declared weak.
@@ -90,7 +93,7 @@ fn starting_counts(trace: Trace, is_weak: [Bool]) -> List<u32> {
 }
 
 // What happens with no changes. The releases are in order.
-pub data History { outcome: Outcome, releases: List<Release> }
+pub data History { outcome: Outcome, survivors: Amount, releases: List<Release> }
 
 pub inline fn History.line_of(self, release: Release) -> Line {
   @outcome.freed_at[Int(release.owner)]
@@ -109,5 +112,5 @@ pub fn replay_as_declared(trace: Trace) -> History {
     fail InvalidTrace { line: reuse.line, problem: :name_in_use(trace.name(reuse.previous)) }
   }
 
-  History { outcome, releases }
+  History { survivors: outcome.survivors(trace), outcome, releases }
 }

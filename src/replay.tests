@@ -9,7 +9,7 @@ test "frees each object when the model does, and is unsafe when it is" (seed: u6
     if program.run(weakened) is some(memory) {
       outcome = replay(trace, fields)
       expect outcome.freed_at == memory.objects.map(each => u32(each.freed_at else never_line))
-      expect outcome.remaining_bytes(trace) == memory.bytes_of(memory.survivors())
+      expect outcome.survivors(trace).bytes == memory.bytes_of(memory.survivors())
     } else {
       expect replay(trace, fields) fails UnsafeFree { .. }
     }

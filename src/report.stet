@@ -1,10 +1,10 @@
 // Writes the findings as text.
 import printf
 import ./advice { Advice, Obstacle }
-import ./components { Amount, Group }
+import ./components { Group }
 import ./rings { Hop }
 import ./schema { FieldId }
-import ./trace { Trace }
+import ./trace { Amount, Trace }
 
 pub fn write<E>(trace: Trace, advice: Advice, add: fn([u8]) fails E) {
   allocated = Amount { objects: trace.objects.size, bytes: trace.allocated_bytes }

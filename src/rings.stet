@@ -2,11 +2,11 @@
 //
 // A ring is a largest set of stranded objects that all hold one another: a strongly connected
 // component that has a cycle.
-import ./components { Amount, Group, Mark, find_rings, usual_stretch_size }
+import ./components { Group, Mark, find_rings, usual_stretch_size }
 import ./reach
 import ./replay { Outcome }
 import ./schema { FieldId }
-import ./trace { ObjectId, Trace }
+import ./trace { Amount, ObjectId, Trace }
 
 // The owner's field refers to the next hop's owner, and the last hop leads back to the first.
 pub data Hop { owner: ObjectId, field: FieldId }
@@ -22,8 +22,9 @@ pub fn fields_of(groups: [Group]) -> List<FieldId> {
   fields.keys().sorted()
 }
 
-// There's a path for each ring of each group, in the same order.
-pub data Unfixed { leaks: Leaks, paths: List<List<List<Hop>>> }
+// There's a path for each ring of each group, in the same order. The bytes that are left
+// include those in reach.
+pub data Unfixed { leaks: Leaks, paths: List<List<List<Hop>>>, bytes_left: Int }
 
 // The outcome has to be that of a replay with these fields weakened.
 pub fn find_leaks(
@@ -33,27 +34,21 @@ pub fn find_leaks(
   stretch_size: Size = usual_stretch_size,
 ) -> Unfixed {
   is_weak = trace.schema.flags(weakened)
-  var is_stranded = reach.unreachable_at_end(trace, is_weak)
-  stranded = keep_survivors(trace, outcome, edit is_stranded)
-
+  (is_unreached, reached) = reach.unreachable_at_end(trace, is_weak)
+  is_stranded =
+    List.filled_by(is_unreached.size, at => is_unreached[at] & outcome.survives(ObjectId(at)))
   (groups, found_marks) = find_rings(trace, is_weak, is_stranded, stretch_size)
   var marks = found_marks, queue = List<ObjectId>()
   paths = groups.map(group => group.rings.map(oldest => {
     path_through(trace, is_weak, shortest_cycle(trace, is_weak, oldest, edit marks, edit queue))
   }))
 
-  Unfixed { leaks: Leaks { stranded, groups }, paths }
-}
-
-// Clears the flags of the objects that were freed, and adds up those that are still flagged.
-pub fn keep_survivors(trace: Trace, outcome: Outcome, edit flags: [Bool]) -> Amount {
-  var amount = Amount {}
-  for index, edit flag in flags {
-    flag = flag & outcome.survives(ObjectId(index))
-    amount.add(Amount { objects: Int(flag), bytes: Int(flag) * trace.bytes_of(ObjectId(index)) })
+  survivors = outcome.survivors(trace)
+  Unfixed {
+    leaks: Leaks { stranded: survivors.minus(reached), groups },
+    paths,
+    bytes_left: survivors.bytes,
   }
-
-  amount
 }
 
 // Searches breadth first, inside the start's ring. As it reaches a member, it replaces that one's

@@ -66,7 +66,7 @@ test "what a ring holds is stranded, but isn't a part of it" {
 }
 
 test "overlapping cycles are one ring, whose path is the shortest through its oldest object" {
-  Unfixed { leaks, paths } =
+  Unfixed { leaks, paths, .. } =
     leaks_in("store a x b\nstore b x c\nstore c x a\nstore a y c\ndrop a\ndrop b\ndrop c")
   expect leaks.groups.size == 1 and leaks.groups[0].members.objects == 3
   expect paths[0].map(path => path.map(hop => Int(hop.owner))) == [[0, 2]]

@@ -21,6 +21,17 @@ pub data Object { type_id: TypeId, size: u32, last_use: Line }
 
 pub const large_size: u32 = 1 << 31
 
+pub data Amount { objects: Int = 0, bytes: Int = 0 }
+
+pub fn Amount.add(edit self, more: Amount) {
+  @objects += more.objects
+  @bytes += more.bytes
+}
+
+pub fn Amount.minus(self, less: Amount) -> Amount {
+  Amount { objects: @objects - less.objects, bytes: @bytes - less.bytes }
+}
+
 // A strong reference in a field. It's early if it was stored before the program first let go of its
 // target. The target can't be freed until then, so a replay counts an early link from the start.
 pub data Link { target: ObjectId, field_and_timing: u32 }
