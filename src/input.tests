@@ -23,7 +23,18 @@ test "a line can be longer than many chunks" {
   expect summary(read_stream(io.reader("trace"), 1000)) == summary(parse(text))
 }
 
+// This leaves out the objects that are in no link, since a chunk may find them to be transient.
 fn summary(trace: Trace) -> Text {
-  names = trace.names.map(name => trace.spellings.text(name))
-  "{names} {trace.objects} {trace.links} {trace.unlinks} {trace.steps.size}"
+  var text = "{trace.allocated}"
+  var is_linked = trace.objects.map(_ => false)
+  trace.each_link(link => {
+    is_linked[Int(link.target)] = true
+    text.add(" {trace.describe(link.target)} {trace.objects[link.target]} {link.field_and_timing}")
+  })
+
+  for step in trace.steps {
+    if is_linked[Int(step.object())] { text.add(" {trace.name(step.object())} {step.action()}") }
+  }
+
+  text
 }

@@ -1,10 +1,11 @@
 // Reads a chunk of a trace's text. README.md describes the format.
 import hint
 import masks
-import ./batch { Batch, Event, Mention, NameUse, Slot, absent }
+import ./batch { Batch, HoldChange, Mention, NameUse, Slot, Store, absent, nobody }
 import ./names { no_name }
 import ./problem { InvalidTrace, Problem }
 import ./schema { ByteCount, Declaration, FieldDeclaration, Strength }
+import ./trace { ObjectId, Step }
 import ./words { Span, Words }
 
 // Each word is looked up once in the chunk, so that the recorder only sees numbers.
@@ -29,7 +30,9 @@ pub fn parse_chunk(text: [u8]) -> Batch {
 
   parser.batch.mentions.reserve(lines / 4)
   parser.batch.names.reserve(lines / 4)
-  parser.batch.events.reserve(lines / 2)
+  parser.batch.steps.reserve(lines / 2)
+  parser.batch.stores[0].reserve(lines / 4)
+  parser.batch.stores[1].reserve(lines / 8)
   parser.read_lines(text) catch problem {
     parser.batch.malformed = InvalidTrace { line: parser.batch.line_count, problem }
   }
@@ -81,12 +84,12 @@ inline fn Parser.read_usual_line(edit self, text: [u8], at: Size, gaps: u64) -> 
   } else if head >> 32 == use_command and count == 1 {
     _ = @mention(text, object)
   } else if head >> 24 == drop_command and count == 1 {
-    @add_event(text, batch.drop, object)
+    @drop(text, object)
   } else if head >> 32 == new_command and 2 <= count <= 3 {
     size = if count == 3 { word_between(at, second, third) } else { none }
     @allocate(text, object, word_between(at, first, second), size)
   } else if head >> 24 == hold_command and count == 1 {
-    @add_event(text, batch.hold, object)
+    @hold(text, object)
   } else {
     return false
   }
@@ -126,8 +129,8 @@ fn Parser.read_any_line(edit self, text: [u8], start: Size) -> Size {
 fn Parser.read_command(edit self, text: [u8], command: Span, edit words: Line) {
   match text[command.start..command.end] {
     "use" => _ = @mention(text, only_word(edit words, "use OBJECT"))
-    "drop" => @add_event(text, batch.drop, only_word(edit words, "drop OBJECT"))
-    "hold" => @add_event(text, batch.hold, only_word(edit words, "hold OBJECT"))
+    "drop" => @drop(text, only_word(edit words, "drop OBJECT"))
+    "hold" => @hold(text, only_word(edit words, "hold OBJECT"))
     "store" => {
       (some(owner), some(slot), some(target), none) = (
         words.next(),
@@ -168,9 +171,35 @@ fn Parser.add_earlier_object(edit self, text: [u8], word: Span) {
   @batch.mentions.push(Mention { name, first_line: line, last_use: line })
 }
 
-inline fn Parser.add_event(edit self, text: [u8], action: u32, word: Span) {
+fn Parser.hold(edit self, text: [u8], word: Span) {
   object = @mention(text, word)
-  @batch.events.push(Event { line: @batch.line_count, action, object })
+  if @batch.mentions[object].type_name == absent { return @defer_hold_change(object, false) }
+
+  @batch.mentions[object].holds += 1
+  if @batch.mentions[object].holds == 1 { @batch.steps.push(Step.new(ObjectId(object), :hold)) }
+}
+
+inline fn Parser.drop(edit self, text: [u8], word: Span) {
+  object = @mention(text, word)
+  if @batch.mentions[object].type_name == absent { return @defer_hold_change(object, true) }
+
+  edit mention = @batch.mentions[object]
+  if mention.holds == 0 { fail Problem.not_held(word_at(text, word)) }
+  mention.holds -= 1
+  if mention.holds > 0 { return }
+  mention.first_drop = min(mention.first_drop, mention.last_use)
+  @batch.steps.push(Step.new(ObjectId(object), :drop(@batch.line_count)))
+}
+
+fn Parser.defer_hold_change(edit self, object: u32, is_drop: Bool) {
+  hint.no_inline()
+  step = @reserve_step()
+  @batch.hold_changes.push(HoldChange { line: @batch.line_count, object, step, is_drop })
+}
+
+inline fn Parser.reserve_step(edit self) -> u32 {
+  @batch.steps.push(Step.new(ObjectId(nobody), :hold))
+  u32(@batch.steps.size - 1)
 }
 
 inline fn Parser.allocate(edit self, text: [u8], word: Span, type_word: Span, size: Span?) {
@@ -186,27 +215,39 @@ inline fn Parser.allocate(edit self, text: [u8], word: Span, type_word: Span, si
   number = @names.number(text, word)
   if number == @batch.names.size {
     name = @batch.spellings.name_of(text[word.start..word.end])
-    @batch.names.push(NameUse { name, first: mention, last: absent })
+    @batch.names.push(NameUse { name, first: mention, last: mention })
+  } else {
+    @retire(replace(edit @batch.names[number].last, mention))
   }
 
-  previous = replace(edit @batch.names[number].last, mention)
   name = @batch.names[number].name
-  @batch.mentions.push(Mention {
-    name,
-    first_line: line,
-    last_use: line,
-    type_name,
-    previous,
-    bytes,
-  })
+  @batch.mentions.push(Mention { name, first_line: line, last_use: line, type_name, bytes })
 }
 
-inline fn Parser.store(edit self, text: [u8], owner: Span, slot: Span, target_word: Span) {
-  action = u32(@slots.number(text, slot))
-  if action == @batch.slots.size { @add_slot(text, slot) }
-  object = @mention(text, owner)
-  target = if is_null(text, target_word) { absent } else { @mention(text, target_word) }
-  @batch.events.push(Event { line: @batch.line_count, action, object, target })
+// An allocation has taken this mention's name.
+inline fn Parser.retire(edit self, previous: u32) {
+  edit mention = @batch.mentions[previous]
+  is_transient = (mention.first_drop == mention.last_use) & (not mention.is_in_store)
+  mention.is_transient = is_transient
+  if not is_transient { @batch.reuses.push((@batch.line_count, previous)) }
+}
+
+inline fn Parser.store(
+  edit self,
+  text: [u8],
+  owner_word: Span,
+  slot_word: Span,
+  target_word: Span,
+) {
+  slot = u32(@slots.number(text, slot_word))
+  if slot == @batch.slots.size { @add_slot(text, slot_word) }
+  owner = @mention(text, owner_word)
+  target = if is_null(text, target_word) { nobody } else { @mention(text, target_word) }
+  @batch.mentions[owner].is_in_store = true
+  @batch.mentions[target].is_in_store = true
+
+  store = Store { line: @batch.line_count, owner, slot, target, step: @reserve_step() }
+  @batch.stores[Int(@batch.slots[slot].key != no_name)].push(store)
 }
 
 // Splits "items[3]" into a field's name and a key.

@@ -82,6 +82,21 @@ test "a store in a weak field is only a use" {
   expect trace.objects.map(object => (object.size, object.last_use)) == [(8, 4), (100, 4)]
 }
 
+test "an object that's in no store, and whose name has been taken, is only counted" {
+  trace = parse(prelude + "use a\ndrop a\nnew a A 100")
+  expect trace.objects.map(object => object.size) == [100] and trace.steps.is_empty()
+  expect (trace.allocated.objects, trace.allocated.bytes) == (2, 108)
+
+  events = each(
+    "",
+    "hold a\ndrop a",
+    "drop a\nuse a",
+    "drop a\nhold a\ndrop a",
+    "store a next null\ndrop a",
+  )
+  expect parse("{prelude}{events}\nnew a A").objects.size == 2
+}
+
 test "each object ends up with its own links" {
   trace = parse(
     prelude + "new b A\nstore b items[0] a\nstore a items[0] b\nstore a items[1] a\nstore a next b"

@@ -1,158 +1,172 @@
 // Compiles a trace's batches, in order, into a Trace.
+//
+// Only one core can do this at a time. So it takes a batch in stages, each a short loop whose
+// branches are easy to predict.
 import hint
-import parallel
-import ./batch { Batch, Event, absent }
-import ./buckets { Buckets }
-import ./collections { Collections, Element }
+import ./batch { Batch, Store, absent, nobody }
+import ./collections { Collections }
 import ./index_table { IndexTable, hash_of }
-import ./names { Name, Spellings, no_name }
+import ./layouts { FieldEntry, Layout, Layouts }
+import ./names { Name, no_name }
 import ./problem { InvalidTrace, Problem }
-import ./schema { ByteCount, Declaration, FieldId, Schema, TypeId }
+import ./schema { ByteCount, TypeId }
+import ./slots { Slots }
 import ./trace {
-  Line, Link, NameReuse, Object, ObjectId, Step, Trace, Unlink, UnlinkId, large_size,
+  Line, Link, NameReuse, Object, ObjectId, Step, Trace, Unlink, UnlinkId, large_size, never_line,
 }
 
 // This lets lines, objects and references all be numbered in 32 bits.
 const max_lines = 1 << 30
 
-// An object has a slot for each of these fields, which are those that aren't weak or keyed.
-data Layout { declared_at: Line, bytes: ByteCount, slot_fields: List<FieldId> }
+// The big tables are read at random, so a loop asks for its memory this many items ahead.
+const prefetch_distance = 16
 
-data FieldEntry { name: Name, owner: TypeId, slot: u32, is_keyed: Bool, is_weak: Bool }
-
-// A slot holds 0 for null, or else its target plus 1, above a bit that says if the link is early.
-type Slot = u32
+pub type Recorder {
+  trace: Trace,
+  line_count: Line = 0,
+  layouts: Layouts = Layouts.new(),
+  objects_by_name: IndexTable = IndexTable.new(3),
+  holds: List<Holds> = [],
+  slots: Slots = Slots.new(),
+  collections: Collections = Collections.new(),
+}
 
 // The lowest bit says if the program has ever let go of the object. The rest count its holds.
 type Holds = u32
 
 const one_hold: Holds = 2
 
-pub type Recorder {
-  trace: Trace,
-  line_count: Line = 0,
-  types_by_name: Map<Name, TypeId> = Map(),
-  layouts: List<Layout> = [],
-  field_entries: List<FieldEntry> = [],
-  fields_by_name: IndexTable = IndexTable.new(16),
-  objects_by_name: IndexTable = IndexTable.new(3),
-  holds: List<Holds> = [],
-  first_slots: List<Int> = [],
-  slots: List<Slot> = [],
-  collections: Collections = Collections.new(),
-}
-
 pub fn Recorder.new() -> Recorder { Recorder { trace: Trace {} } }
 
-// A batch is added a stage at a time. A stage stops at the first error that's been found so far,
-// and can replace it with an earlier one.
+// What's known of one of a batch's mentions. The id is `absent` if there's no object for it.
+data Known { id: u32, type_id: TypeId, first_drop: Line, first_slot: Int }
+
+// The work on one batch, whose own lines these are. A stage stops at the first error that's been
+// found so far, and can replace it with an earlier one.
 data Progress {
-  base: Line,      // This is how many lines came before the batch.
-  ids: List<u32>,  // Each mention's object is here once it's known.
+  base: Line,  // This is how many lines came before the batch.
+  known: List<Known>,
+  steps: List<Step>,
+  unlinks: List<(u32, Unlink)> = [],  // Each goes after the step at that index.
   error: InvalidTrace? = none,
 }
 
 fn Progress.end(self) -> Int { @error?.line else Int.max_value() }
 
 fn Progress.note(edit self, line: Int, take problem: Problem) {
+  hint.no_inline()
   if line < @end() { @error = InvalidTrace { line, problem } }
 }
 
-pub fn Recorder.add(edit self, batch: Batch) {
-  var progress = Progress { base: @line_count, ids: List.filled(batch.mentions.size, absent) }
+pub fn Recorder.add(edit self, take parsed: Batch) {
+  var batch = parsed
+  unknown = Known { id: absent, type_id: TypeId(0), first_drop: never_line, first_slot: 0 }
+  var progress = Progress {
+    base: @line_count,
+    known: List.filled(batch.mentions.size, unknown),
+    steps: batch.steps.take(),
+  }
+
   if Int(@line_count) + batch.line_count > max_lines {
     progress.note(max_lines + 1 - @line_count, :too_many_lines)
   }
 
   if batch.malformed is some(invalid) { progress.note(invalid.line, invalid.problem) }
-  for (line, declaration) in batch.declarations {
-    if line >= progress.end() { break }
-    @declare(progress.base + line, declaration) catch problem { progress.note(line, problem) }
-  }
-
+  @declare(batch, edit progress)
   @allocate(batch, edit progress)
   @look_up_names(batch, edit progress)
-  @apply_events(batch, edit progress)
+  @count_holds(batch, edit progress)
+  @apply_stores(batch, edit progress)
   if progress.error is some(invalid) {
     fail InvalidTrace { ..invalid, line: progress.base + invalid.line }
   }
 
-  for mention in batch.mentions {
-    if mention.previous == absent { continue }
-    @note_reuse(progress.base + mention.first_line, progress.ids[mention.previous])
+  @add_steps(edit progress)
+  for (line, previous) in batch.reuses {
+    @note_reuse(progress.base + line, progress.known[previous].id)
   }
 
   @line_count += batch.line_count
 }
 
-fn Recorder.declare(edit self, line: Line, declaration: Declaration) {
-  owner = TypeId(@trace.schema.types.size)
-  @trace.schema.declare(declaration)
-  @types_by_name[@trace.spellings.name_of(declaration.name)] = owner
+fn Recorder.declare(edit self, batch: Batch, edit progress: Progress) {
+  for (line, declaration) in batch.declarations {
+    if line >= progress.end() { return }
+    @trace.schema.declare(declaration) catch problem { return progress.note(line, problem) }
+    @layouts.add(progress.base + line, declaration, edit @trace.spellings)
+  }
+}
 
-  var slot_fields = List<FieldId>()
-  for field in declaration.fields {
-    (index, name) = (@field_entries.size, @trace.spellings.name_of(field.name))
-    hash = hash_field(owner, name)
-    @fields_by_name.set(@fields_by_name.find(hash, _ => false), hash, index)
-
-    is_weak = field.strength is :weak
-    @field_entries.push(FieldEntry {
-      name,
-      owner,
-      slot: u32(slot_fields.size),
-      is_keyed: field.is_keyed,
-      is_weak,
-    })
-
-    if not is_weak and not field.is_keyed { slot_fields.push(FieldId(index)) }
+fn Recorder.allocate(edit self, batch: Batch, edit progress: Progress) {
+  undeclared = Layout {
+    id: TypeId(0),
+    declared_at: never_line,
+    bytes: 1,
+    first_slot: 0,
+    slot_count: 0,
   }
 
-  @layouts.push(Layout { declared_at: line, bytes: declaration.bytes, slot_fields })
-}
+  types = batch.type_names.map(name => @layouts.find_type(@adopt(name, batch)) else undeclared)
 
-inline fn hash_field(owner: TypeId, name: Name) -> u64 {
-  hash_of(name +% u64(Int(owner)).rotate_left(40))
-}
+  // Each object is written, and then written over if it's transient.
+  first = @trace.objects.size
+  size = first + batch.mentions.size
+  @trace.objects.grow_to(size, Object { type_id: TypeId(0), size: 0, last_use: 0 })
+  @trace.names.grow_to(size, 0)
+  @holds.grow_to(size, 0)
+  var slot_starts = List.filled(batch.mentions.size, 0), slot_count = @slots.size(), id = first
+  var allocated = copy @trace.allocated
 
-// The program starts with one hold on each new object.
-fn Recorder.allocate(edit self, batch: Batch, edit progress: Progress) {
-  types = batch.type_names.map(name => {
-    copy @types_by_name.get(@trace.spellings.adopt(name, batch.spellings))
-  })
-
-  var slot_count = @slots.size
-  end = progress.end()
+  (base, end) = (copy progress.base, progress.end())
   for index, mention in batch.mentions {
     if mention.type_name == absent { continue }
     if mention.first_line >= end { break }
 
-    line = progress.base + mention.first_line
-    type_id = types[mention.type_name] else TypeId(@layouts.size)
-    if Int(type_id) == @layouts.size or @layouts[Int(type_id)].declared_at > line {
+    layout = types[mention.type_name]
+    if layout.declared_at > base + mention.first_line {
       name = batch.spellings.text(batch.type_names[mention.type_name])
       progress.note(mention.first_line, :unknown_type(name))
       break
     }
 
     // Every later sum of sizes is a part of this one, and so can't overflow.
-    layout = @layouts[Int(type_id)]
     bytes = if mention.bytes == 0 { layout.bytes } else { mention.bytes }
-    @trace.allocated_bytes = @trace.allocated_bytes.checked_add(bytes) else {
+    allocated.objects += 1
+    allocated.bytes = allocated.bytes.checked_add(bytes) else {
       progress.note(mention.first_line, :too_many_bytes)
       break
     }
 
-    progress.ids[index] = u32(@trace.objects.size)
-    @first_slots.push(slot_count)
-    slot_count += layout.slot_fields.size
-    size = pack_size(edit @trace.large_sizes, bytes)
-    @trace.objects.push(Object { type_id, size, last_use: progress.base + mention.last_use })
-    @trace.names.push(@trace.spellings.adopt(mention.name, batch.spellings))
+    packed = pack_size(edit @trace.large_sizes, bytes)
+    @trace.objects[id] = Object {
+      type_id: layout.id,
+      size: packed,
+      last_use: base + mention.last_use,
+    }
+
+    @trace.names[id] = @adopt(mention.name, batch)
+    @holds[id] = mention.holds * one_hold + u32(Int(mention.first_drop != never_line))
+    slot_starts[id - first] = slot_count
+    progress.known[index] = Known {
+      id: if mention.is_transient { absent } else { u32(id) },
+      type_id: layout.id,
+      first_drop: mention.first_drop,
+      first_slot: slot_count,
+    }
+
+    slot_count += layout.slot_count * Int(not mention.is_transient)
+    id += Int(not mention.is_transient)
   }
 
-  @slots.grow_to(slot_count, 0)
-  @holds.grow_to(@trace.objects.size, one_hold)
+  @trace.allocated = allocated
+  @trace.objects.truncate(id)
+  @trace.names.truncate(id)
+  @holds.truncate(id)
+  @slots.add(first, slot_starts[..id - first], slot_count)
+}
+
+inline fn Recorder.adopt(edit self, name: Name, batch: Batch) -> Name {
+  @trace.spellings.adopt(name, batch.spellings)
 }
 
 inline fn pack_size(edit large_sizes: List<ByteCount>, bytes: ByteCount) -> u32 {
@@ -161,32 +175,37 @@ inline fn pack_size(edit large_sizes: List<ByteCount>, bytes: ByteCount) -> u32 
   large_size + u32(large_sizes.size - 1)
 }
 
-// The big tables are read at random, so each loop asks for its memory this many items ahead.
-const prefetch_distance = 16
-
 // Finds the object that had each name before the batch, and records the one that has it after.
 fn Recorder.look_up_names(edit self, batch: Batch, edit progress: Progress) {
-  names = batch.names.map(used => @trace.spellings.adopt(used.name, batch.spellings))
+  names = batch.names.map(used => @adopt(used.name, batch))
+  hashes = names.map(name => hash_of(name))
   for index, used in batch.names {
-    if names.get(index + prefetch_distance) is some(next) {
-      @objects_by_name.prefetch(hash_of(next))
-    }
+    if hashes.get(index + prefetch_distance) is some(next) { @objects_by_name.prefetch(next) }
 
     (name, first) = (names[index], batch.mentions[used.first])
-    place = @objects_by_name.find(hash_of(name), id => @trace.names[id] == name)
+    place = @objects_by_name.find(hashes[index], id => @trace.names[id] == name)
     match (@objects_by_name.at(place), first.type_name != absent) {
       (none, true) => {}
       (some(id), true) => @note_reuse(progress.base + first.first_line, u32(id))
       (some(id), false) => {
-        progress.ids[used.first] = u32(id)
         @trace.objects[id].last_use = progress.base + first.last_use
+        progress.known[used.first] = @recall(id)
       }
       (none, false) =>
         return progress.note(first.first_line, :unknown_object(@trace.spellings.text(name)))
     }
 
-    last = progress.ids[used.last]
-    if last != absent { @objects_by_name.set(place, hash_of(name), last) }
+    last = progress.known[used.last].id
+    if last != absent { @objects_by_name.set(place, hashes[index], last) }
+  }
+}
+
+fn Recorder.recall(self, id: Int) -> Known {
+  Known {
+    id: u32(id),
+    type_id: @trace.objects[id].type_id,
+    first_drop: if @holds[id] & 1 == 1 { 0 } else { never_line },
+    first_slot: @slots.start_of(id, @trace.objects, @layouts),
   }
 }
 
@@ -194,194 +213,162 @@ inline fn Recorder.note_reuse(edit self, line: Line, previous: u32) {
   @trace.reused_names.push(NameReuse { line, previous: ObjectId(previous) })
 }
 
+// The parser has already counted the holds on the objects that the batch allocates.
+fn Recorder.count_holds(edit self, batch: Batch, edit progress: Progress) {
+  end = progress.end()
+  for change in batch.hold_changes {
+    if change.line >= end { return }
+    id = copy progress.known[change.object].id
+    had = copy @holds[id]
+    if not change.is_drop {
+      @holds[id] += one_hold
+      if had < one_hold {
+        progress.steps[change.step] = Step.new(ObjectId(change.object), :hold)
+      }
+    } else if had >= 2 * one_hold {
+      @holds[id] -= one_hold
+    } else if had >= one_hold {
+      @holds[id] = 1
+      progress.steps[change.step] = Step.new(ObjectId(change.object), :drop(change.line))
+      edit first_drop = progress.known[change.object].first_drop
+      first_drop = min(first_drop, change.line)
+    } else {
+      return progress.note(change.line, :not_held(@trace.name(ObjectId(id))))
+    }
+  }
+}
+
 // One of a batch's slots, with the trace's Names.
 data SlotName { field: Name, key: Name }
 
-fn Recorder.apply_events(edit self, batch: Batch, edit progress: Progress) {
-  field_names = batch.field_names.map(name => @trace.spellings.adopt(name, batch.spellings))
+fn Recorder.apply_stores(edit self, batch: Batch, edit progress: Progress) {
+  field_names = batch.field_names.map(name => @adopt(name, batch))
   slots = batch.slots.map(slot => SlotName {
     field: field_names[slot.field_name],
-    key: @trace.spellings.adopt(slot.key, batch.spellings),
+    key: @adopt(slot.key, batch),
   })
 
+  // A store's field is looked up before its target, so it may have an error to put first.
   end = progress.end()
-  events = batch.events[..batch.events.partition_point(event => event.line < end)]
-  for index, event in events {
-    if events.get(index + prefetch_distance) is some(next) {
-      key = slots.get(next.action)?.key else no_name
-      if key != no_name {
-        @collections.prefetch(ObjectId(progress.ids[next.object]), key)
+  if progress.error?.problem is some(:unknown_object(_)) {
+    for stores in batch.stores {
+      store = stores.first_where(each => each.line == end) else continue
+      owner = copy progress.known[store.owner]
+      if owner.id != absent
+          and @layouts.find_field(owner.type_id, slots[store.slot].field) is none {
+        progress.error = InvalidTrace { line: end, problem: @bad_store(owner, slots[store.slot]) }
       }
     }
-
-    @apply(event, progress.base + event.line, progress.ids, slots) catch problem {
-      return progress.note(event.line, problem)
-    }
   }
 
-  // A store's field is looked up before its target.
-  if progress.error?.problem is some(:unknown_object(_))
-      and batch.events.get(events.size) is some(event)
-      and event.line == end
-      and progress.ids[event.object] != absent {
-    _ = @find_field(ObjectId(progress.ids[event.object]), slots[event.action].field) catch problem {
-      progress.error = InvalidTrace { line: end, problem }
-      return
-    }
-  }
+  [plain, keyed] = batch.stores[..].map(
+    stores => stores[..stores.partition_point(each => each.line < end)]
+  ) else panic("there are two kinds of store")
+  @store_in_fields(plain, slots, edit progress)
+  @store_in_collections(keyed, slots, edit progress)
 }
 
-inline fn Recorder.apply(edit self, event: Event, line: Line, ids: [u32], slots: [SlotName]) {
-  id = ObjectId(ids[event.object])
-  if event.action == batch.drop {
-    edit holds = @holds[Int(id)]
-    if holds < one_hold { fail Problem.not_held(@trace.name(id)) }
-    holds -= one_hold
-    if holds < one_hold {
-      holds = 1
-      @trace.steps.push(Step.new(id, :drop(line)))
-    }
-  } else if event.action == batch.hold {
-    if @holds[Int(id)] < one_hold { @trace.steps.push(Step.new(id, :hold)) }
-    @holds[Int(id)] += one_hold
-  } else {
-    target = if event.target == absent { none } else { ObjectId(ids[event.target]) }
-    @store(line, id, slots[event.action], target)
-  }
-}
-
-inline fn Recorder.find_field(self, id: ObjectId, name: Name) -> FieldId {
-  owner = @trace.objects[id].type_id
-  place = @fields_by_name.find(hash_field(owner, name), index => {
-    (@field_entries[index].name == name) & (@field_entries[index].owner == owner)
-  })
-
-  FieldId(@fields_by_name.at(place) else fail @unknown_field(owner, name))
-}
-
-fn Recorder.unknown_field(self, owner: TypeId, name: Name) -> Problem {
-  hint.no_inline()
-  :unknown_field("{@trace.schema.types[owner].name}.{@trace.spellings.text(name)}")
-}
-
-inline fn Recorder.store(
+fn Recorder.store_in_fields(
   edit self,
-  line: Line,
-  owner: ObjectId,
-  name: SlotName,
-  target: ObjectId?,
+  stores: [Store],
+  slots: [SlotName],
+  edit progress: Progress,
 ) {
-  field = @find_field(owner, name.field)
-  entry = copy @field_entries[Int(field)]
-  if entry.is_keyed != (name.key != no_name) {
-    title = @trace.schema.fields[field].title
-    fail if entry.is_keyed { Problem.missing_key(title) } else { Problem.unexpected_key(title) }
-  }
-
-  if entry.is_weak { return }
-
-  link = target.map(id => Link.new(field, id, @holds[Int(id)] & 1 == 0))
-  replaced = if name.key != no_name {
-    @collections.store(owner, field, name.key, link)
-  } else {
-    slot = link.map(new => u32((Int(new.target) + 1) * 2 + Int(new.is_early()))) else 0
-    link_in(replace(edit @slots[@first_slots[Int(owner)] + entry.slot], slot), field)
-  }
-
-  // The new target is retained first, since the old one may be all that holds it.
-  if link is some(new) and not new.is_early() {
-    @trace.steps.push(Step.new(new.target, :link(field)))
-  }
-
-  if replaced is some(previous) {
-    @trace.steps.push(Step.new(previous.target, :unlink(UnlinkId(@trace.unlinks.size))))
-    @trace.unlinks.push(Unlink { line, link: previous })
+  for store in stores {
+    (owner, name) = (copy progress.known[store.owner], slots[store.slot])
+    if @layouts.find_field(owner.type_id, name.field) is some(field) and not field.is_keyed {
+      if field.is_weak { continue }
+      link = progress.add_link(store, field)
+      progress.add_unlink(store, @slots.store(owner.first_slot + field.slot, field.id, link))
+    } else {
+      return progress.note(store.line, @bad_store(owner, name))
+    }
   }
 }
 
-inline fn link_in(slot: Slot, field: FieldId) -> Link? {
-  if slot == 0 { none } else { Link.new(field, ObjectId(Int(slot >> 1) - 1), slot & 1 == 1) }
+fn Recorder.store_in_collections(
+  edit self,
+  stores: [Store],
+  slots: [SlotName],
+  edit progress: Progress,
+) {
+  for index, store in stores {
+    if stores.get(index + prefetch_distance) is some(next) {
+      @collections.prefetch(ObjectId(progress.known[next.owner].id), slots[next.slot].key)
+    }
+
+    (owner, name) = (copy progress.known[store.owner], slots[store.slot])
+    if @layouts.find_field(owner.type_id, name.field) is some(field) and field.is_keyed {
+      if field.is_weak { continue }
+      link = progress.add_link(store, field)
+      progress.add_unlink(store, @collections.store(ObjectId(owner.id), field.id, name.key, link))
+    } else {
+      return progress.note(store.line, @bad_store(owner, name))
+    }
+  }
 }
 
-// The objects' final links are gathered in stretches of this many objects, on all cores.
-const stretch_size = 1 << 14
+fn Recorder.bad_store(self, owner: Known, name: SlotName) -> Problem {
+  hint.no_inline()
+  title = "{@trace.schema.types[owner.type_id].name}.{@trace.spellings.text(name.field)}"
+  if @layouts.find_field(owner.type_id, name.field) is none { return :unknown_field(title) }
+  if name.key == no_name { :missing_key(title) } else { :unexpected_key(title) }
+}
+
+inline fn Progress.add_link(edit self, store: Store, field: FieldEntry) -> Link? {
+  if store.target == nobody { return none }
+  target = copy @known[store.target]
+  is_early = store.line < target.first_drop
+  @steps[store.step] =
+    Step.new(ObjectId(if is_early { nobody } else { store.target }), :link(field.id))
+  Link.new(field.id, ObjectId(target.id), is_early)
+}
+
+// The new target is retained first, since the old one may be all that holds it.
+inline fn Progress.add_unlink(edit self, store: Store, replaced: Link?) {
+  if replaced is some(link) {
+    @unlinks.push((store.step, Unlink { line: @base + store.line, link }))
+  }
+}
+
+fn Recorder.add_steps(edit self, edit progress: Progress) {
+  progress.unlinks.sort_by_int(((step, _)) => step)
+  var size = @trace.steps.size, next = 0
+  @trace.steps.grow_by(progress.steps.size + progress.unlinks.size, Step.new(ObjectId(0), :hold))
+  for (after, unlink) in progress.unlinks {
+    size += progress.copy_steps(next, after + 1, edit @trace.steps[size..])
+    @trace.steps[size] = Step.new(unlink.link.target, :unlink(UnlinkId(@trace.unlinks.size)))
+    @trace.unlinks.push(unlink)
+    (size, next) = (size + 1, after + 1)
+  }
+
+  size += progress.copy_steps(next, progress.steps.size, edit @trace.steps[size..])
+  @trace.steps.truncate(size)
+}
+
+// Copies those of these steps that have an object, and returns how many that is.
+inline fn Progress.copy_steps(self, start: Int, end: Int, edit into: [Step]) -> Int {
+  var count = 0
+  for step in @steps[start..end] {
+    id = @known[Int(step.object())].id
+    into[count] = step.moved(ObjectId(if id == absent { 0 } else { id }), @base)
+    count += Int(id != absent)
+  }
+
+  count
+}
 
 pub fn Recorder.finish(take self) -> Trace {
   var recorder = self
   recorder.objects_by_name = IndexTable.new(3)
-  for index, holds in recorder.holds {
+  for index, holds in recorder.holds.take() {
     if holds < one_hold { continue }
     recorder.trace.held_at_end.push(ObjectId(index))
     if holds & 1 == 0 { recorder.trace.never_dropped.push(ObjectId(index)) }
   }
 
-  recorder.holds = []
-  recorder.first_slots.push(recorder.slots.size)
   elements = replace(edit recorder.collections, Collections.new()).into_elements()
-  (recorder.trace.links, recorder.trace.link_starts) = recorder.gather_links(elements)
+  (recorder.trace.links, recorder.trace.link_starts) =
+    recorder.slots.gather_links(recorder.trace.objects, recorder.layouts, elements)
   take recorder.trace
-}
-
-fn Recorder.gather_links(self, elements: [Element]) -> (List<Link>, List<u32>) {
-  count = @trace.objects.size
-  stretches = count.ceil_div(stretch_size)
-  buckets = Buckets.of(
-    elements.size,
-    stretches,
-    index => u32(Int(elements[index].owner) / stretch_size + 1),
-  )
-
-  var bounds: List<Int> = [0]
-  for size in parallel.filled_by(stretches, stretch => {
-    (first, end) = (stretch * stretch_size, min(count, (stretch + 1) * stretch_size))
-    @slots[@first_slots[first]..@first_slots[end]].count(slot => slot != 0)
-      + buckets.size_of(stretch + 1)
-  }) {
-    bounds.push(bounds[bounds.size - 1] + size)
-  }
-
-  var links = List.filled(bounds[stretches], Link.new(FieldId(0), ObjectId(0), false))
-  starts = parallel.map_parts(edit links, bounds, (stretch, edit part) => {
-    own = buckets.list(stretch + 1).map(index => elements[index])
-    @fill_stretch(stretch * stretch_size, own, bounds[stretch], edit part)
-  })
-
-  var link_starts = starts.flatten()
-  link_starts.push(u32(links.size))
-  (links, link_starts)
-}
-
-// Each object's fields come first, and then its elements. Returns where each object's links start.
-fn Recorder.fill_stretch(
-  self,
-  first: Int,
-  elements: [Element],
-  offset: Int,
-  edit links: [Link],
-) -> List<u32> {
-  size = min(stretch_size, @trace.objects.size - first)
-  var places = List.filled(size, u32(0))
-  for element in elements { places[Int(element.owner) - first] += 1 }
-
-  var starts = List.filled(size, u32(0)), at = 0
-  for index in 0..size {
-    starts[index] = u32(offset + at)
-    first_slot = @first_slots[first + index]
-    for position, field in @layouts[Int(@trace.objects[first + index].type_id)].slot_fields {
-      if link_in(@slots[first_slot + position], field) is some(link) {
-        links[at] = link
-        at += 1
-      }
-    }
-
-    at += replace(edit places[index], u32(at))
-  }
-
-  for element in elements {
-    edit place = places[Int(element.owner) - first]
-    links[place] = element.link
-    place += 1
-  }
-
-  starts
 }

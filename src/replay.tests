@@ -16,8 +16,10 @@ test "frees each object when the model does, and is unsafe when it is" (seed: u6
   }
 }
 
-fn replay_events(events: Str) -> List<Line> {
-  replay_as_declared(parse("type A 8 next back:weak\nnew a A\n{events}")).outcome.freed_at
+fn replay_events(events: Str, chunk_lines: Int = 100) -> List<Line> {
+  replay_as_declared(
+    parse("type A 8 next back:weak\nnew a A\n{events}", chunk_lines)
+  ).outcome.freed_at
 }
 
 test "an object can be freed by the line that last uses it" {
@@ -38,7 +40,8 @@ test "rejects every kind of use of a freed object" {
 }
 
 test "a name can be used again once its object is freed, like an address" {
-  expect replay_events("drop a\nnew a A\nuse a\ndrop a") == [3, 6]
+  expect replay_events("drop a\nnew a A\nuse a\ndrop a", chunk_lines: 1) == [3, 6]
+  expect replay_events("drop a\nnew a A\nuse a\ndrop a") == [6]  // Here the first a is transient.
   expect replay_events("new a A") fails InvalidTrace { line: 3, problem: :name_in_use("a") }
   expect replay_events("new b A\nstore b next a\ndrop a\nnew a A\ndrop b") fails InvalidTrace {
     line: 6,

@@ -7,8 +7,10 @@ import ./schema { FieldId }
 import ./trace { Amount, Trace }
 
 pub fn write<E>(trace: Trace, advice: Advice, add: fn([u8]) fails E) {
-  allocated = Amount { objects: trace.objects.size, bytes: trace.allocated_bytes }
-  print(add, "Allocated {amount(allocated)}. Left at the end: {bytes(advice.remaining_bytes)}.")
+  print(
+    add,
+    "Allocated {amount(trace.allocated)}. Left at the end: {bytes(advice.remaining_bytes)}.",
+  )
   if advice.leaks.groups.is_empty() { return print(add, "No rings leak.") }
 
   print(add, "\nLeaked {amount(advice.leaks.stranded)}, in or held by these rings:")

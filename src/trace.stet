@@ -67,6 +67,15 @@ pub inline fn Step.new(object: ObjectId, action: Action) -> Step {
   Step { object_and_kind: u32(Int(object) * 4 + kind), operand: u32(operand) }
 }
 
+// Returns the same action on another object, this many lines later.
+pub inline fn Step.moved(self, object: ObjectId, lines: Line) -> Step {
+  kind = @object_and_kind & 3
+  Step {
+    object_and_kind: u32(Int(object) * 4 + kind),
+    operand: @operand + lines * u32(Int(kind == 2)),
+  }
+}
+
 pub inline fn Step.object(self) -> ObjectId { ObjectId(Int(@object_and_kind >> 2)) }
 
 pub inline fn Step.action(self) -> Action {
@@ -85,7 +94,7 @@ pub data Trace {
   schema: Schema = Schema.new(),
   objects: List<Object> = [],  // These are in order of allocation.
   large_sizes: List<ByteCount> = [],
-  allocated_bytes: Int = 0,
+  allocated: Amount = Amount {},  // This includes any transient objects, which are left out above.
   names: List<Name> = [],
   spellings: Spellings = Spellings.new(),
   reused_names: List<NameReuse> = [],  // These are in no useful order.

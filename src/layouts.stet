@@ -1,0 +1,67 @@
+// Finds a type or a field by its Name, and says where an object keeps each field.
+import ./index_table { IndexTable, hash_of }
+import ./names { Name, Spellings }
+import ./schema { ByteCount, Declaration, FieldId, TypeId }
+import ./trace { Line }
+
+// An object has a slot for each of its fields that isn't weak or keyed. The type's entries in
+// Layouts.slot_fields say which those are.
+pub data Layout {
+  id: TypeId,
+  declared_at: Line,
+  bytes: ByteCount,
+  first_slot: u32,
+  slot_count: u32,
+}
+
+pub data FieldEntry {
+  name: Name,
+  owner: TypeId,
+  id: FieldId,
+  slot: u32,
+  is_keyed: Bool,
+  is_weak: Bool,
+}
+
+pub type Layouts {
+  pub readonly types: List<Layout> = [],
+  pub readonly slot_fields: List<FieldId> = [],
+  types_by_name: Map<Name, Layout> = Map(),
+  fields: List<FieldEntry> = [],
+  fields_by_name: IndexTable = IndexTable.new(16),
+}
+
+pub fn Layouts.new() -> Layouts { Layouts {} }
+
+// The types have to come in the Schema's order, so that they and their fields get its ids.
+pub fn Layouts.add(edit self, line: Line, declaration: Declaration, edit spellings: Spellings) {
+  (owner, first_slot) = (TypeId(@types.size), u32(@slot_fields.size))
+  for field in declaration.fields {
+    (id, name) = (FieldId(@fields.size), spellings.name_of(field.name))
+    hash = hash_field(owner, name)
+    @fields_by_name.set(@fields_by_name.find(hash, _ => false), hash, Int(id))
+
+    (slot, is_weak) = (u32(@slot_fields.size) - first_slot, field.strength is :weak)
+    @fields.push(FieldEntry { name, owner, id, slot, is_keyed: field.is_keyed, is_weak })
+    if not is_weak and not field.is_keyed { @slot_fields.push(id) }
+  }
+
+  slot_count = u32(@slot_fields.size) - first_slot
+  layout = Layout { id: owner, declared_at: line, bytes: declaration.bytes, first_slot, slot_count }
+  @types.push(layout)
+  @types_by_name[spellings.name_of(declaration.name)] = layout
+}
+
+pub inline fn Layouts.find_type(self, name: Name) -> Layout? { copy @types_by_name.get(name) }
+
+pub inline fn Layouts.find_field(self, owner: TypeId, name: Name) -> FieldEntry? {
+  place = @fields_by_name.find(hash_field(owner, name), index => {
+    (@fields[index].name == name) & (@fields[index].owner == owner)
+  })
+
+  @fields[try @fields_by_name.at(place)]
+}
+
+inline fn hash_field(owner: TypeId, name: Name) -> u64 {
+  hash_of(name +% u64(Int(owner)).rotate_left(40))
+}
