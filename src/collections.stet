@@ -15,6 +15,8 @@ pub type Collections {
 
 pub fn Collections.new() -> Collections { Collections {} }
 
+pub fn Collections.expect_growth(edit self, factor: F64) { @indexes.expected_growth = factor }
+
 // This leaves out the field, so that it's known before the field has been looked up.
 inline fn hash_element(owner: ObjectId, key: Name) -> u64 {
   hash_of(key ^ (u64(Int(owner)) *% 0xd6e8_feb8_6659_fd93))

@@ -3,7 +3,13 @@ import hint
 
 // A slot is 0, or else has the top half of a key's hash above its index plus 1. The top bits of the
 // hash choose the first slot to try, so growing the table doesn't need the keys.
-pub type IndexTable { slots: List<u64>, shift: Shift, room: Int, sparseness: Int }
+pub type IndexTable {
+  slots: List<u64>,
+  shift: Shift,
+  room: Int,  // This is how many more indexes fit.
+  sparseness: Int,
+  pub expected_growth: F64 = 1.0,  // This is a guess at how many times as many there will be.
+}
 
 type Shift = Int where 32 <= it < 64
 
@@ -67,9 +73,10 @@ pub fn IndexTable.remove(edit self, place: Int) {
 fn IndexTable.grow(edit self) {
   hint.no_inline()
   size = @slots.size
-  before = replace(edit @slots, List.filled(2 * size, u64(0)))
-  @shift -= 1
-  @room += 4 * size / @sparseness - 2 * size / @sparseness
+  doublings = if @expected_growth > 4.0 { 3 } else if @expected_growth > 2.0 { 2 } else { 1 }
+  before = replace(edit @slots, List.filled(size << doublings, u64(0)))
+  @shift -= doublings
+  @room += 2 * @slots.size / @sparseness - 2 * size / @sparseness
   for slot in before {
     if slot == 0 { continue }
     var place = Int(slot >> @shift)

@@ -23,24 +23,24 @@ pub fn read_trace(path: Path?, chunk_size: Size = usual_chunk_size) -> Trace {
 // Each core reads its own chunks.
 fn read_file(file: io.File, size: Size, chunk_size: Size) -> Trace {
   starts = List.filled_by(size.ceil_div(chunk_size), index => index * chunk_size)
-  cores
-    .fold(
-      starts,
-      :in_order,
-      Recorder.new(),
-      start => {
-        (text, skipped) = read_lines_starting_in(file, size, start, min(size, start + chunk_size))
-        parse_chunk(
-          if start == 0 {
-            text.strip_prefix(byte_order_mark) else text[..]
-          } else {
-            text[skipped..]
-          }
-        )
-      },
-      (edit recorder, take batch) => recorder.add(batch),
-    )
-    .finish()
+  recorder = cores.fold(
+    starts,
+    :in_order,
+    Recorder.new(),
+    start => {
+      end = min(size, start + chunk_size)
+      (text, skipped) = read_lines_starting_in(file, size, start, end)
+      is_marked = start == 0 and text.starts_with(byte_order_mark)
+      (end, parse_chunk(text[if is_marked { byte_order_mark.size } else { skipped }..]))
+    },
+    (edit so_far, take parsed) => {
+      (end, batch) = take parsed
+      so_far.expect_growth(F64(size) / F64(end))
+      so_far.add(batch)
+    },
+  )
+
+  recorder.finish()
 }
 
 // Returns the whole of each line that starts in start..end, after some bytes that are to be

@@ -206,7 +206,7 @@ inline fn Parser.allocate(edit self, text: [u8], word: Span, type_word: Span, si
   if is_null(text, word) { fail Problem.reserved_name }
   bytes = if size is some(digits) { parse_size(text[digits.start..digits.end]) } else { 0 }
 
-  type_name = u32(@type_names.number(text, type_word))
+  type_name = @type_names.number(text, type_word)
   if type_name == @batch.type_names.size {
     @batch.type_names.push(@batch.spellings.name_of(text[type_word.start..type_word.end]))
   }
@@ -239,7 +239,7 @@ inline fn Parser.store(
   slot_word: Span,
   target_word: Span,
 ) {
-  slot = u32(@slots.number(text, slot_word))
+  slot = @slots.number(text, slot_word)
   if slot == @batch.slots.size { @add_slot(text, slot_word) }
   owner = @mention(text, owner_word)
   target = if is_null(text, target_word) { nobody } else { @mention(text, target_word) }
@@ -263,7 +263,7 @@ fn Parser.add_slot(edit self, text: [u8], word: Span) {
     key = @batch.spellings.name_of(bracketed[..bracketed.size - 1])
   }
 
-  field_name = u32(@field_names.number(text, Span { ..word, end: word.start + field.size }))
+  field_name = @field_names.number(text, Span { ..word, end: word.start + field.size })
   if field_name == @batch.field_names.size {
     @batch.field_names.push(@batch.spellings.name_of(field))
   }

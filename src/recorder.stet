@@ -38,6 +38,13 @@ const one_hold: Holds = 2
 
 pub fn Recorder.new() -> Recorder { Recorder { trace: Trace {} } }
 
+// Says how many times as long as it is so far the trace will be, which lets its tables grow less
+// often.
+pub fn Recorder.expect_growth(edit self, factor: F64) {
+  @objects_by_name.expected_growth = factor
+  @collections.expect_growth(factor)
+}
+
 // What's known of one of a batch's mentions. The id is `absent` if there's no object for it.
 data Known { id: u32, type_id: TypeId, first_drop: Line, first_slot: Int }
 

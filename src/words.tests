@@ -10,6 +10,6 @@ test "numbers words as a Map does, whatever their length, and wherever they are"
     span = Span { start, end: min(text.size, start + 1 + rng.below(26)) }
     next = expected.size
     number = words.number(text, span)
-    expect number == expected.get_or_insert(text[span.start..span.end], next)
+    expect Int(number) == expected.get_or_insert(text[span.start..span.end], next)
   }
 }
