@@ -38,8 +38,32 @@ pub inline fn Counters.decrement(edit self, index: Int, lanes: Lanes) -> Lanes {
     nonzero |= plane
   }
 
-  if borrow | u64(@high_places[index]) != 0 { nonzero |= @borrow(index, borrow) }
-  lanes & ~nonzero
+  if borrow != 0 { @borrow(index, borrow) }
+  @confirm_zero(index, lanes & ~nonzero)
+}
+
+// Does either of the above, with no branch on which.
+pub inline fn Counters.change(edit self, index: Int, lanes: Lanes, is_decrement: Bool) -> Lanes {
+  flip = u64.max_value() * u64(Int(is_decrement))
+  var carry = lanes, nonzero: Lanes = 0
+  for edit plane in @low[index] {
+    (plane, carry) = (plane ^ carry, (plane ^ flip) & carry)
+    nonzero |= plane
+  }
+
+  if carry != 0 {
+    if is_decrement { @borrow(index, carry) } else { @carry(index, carry) }
+  }
+
+  @confirm_zero(index, lanes & ~nonzero)
+}
+
+// The low planes are 0 in these lanes. Returns those in which the high ones are too.
+inline fn Counters.confirm_zero(self, index: Int, lanes: Lanes) -> Lanes {
+  if lanes == 0 or @high_places[index] == 0 { return lanes }
+  var zero = lanes
+  for plane in @high[@high_places[index]] { zero &= ~plane }
+  zero
 }
 
 fn Counters.carry(edit self, index: Int, lanes: Lanes) {
@@ -55,17 +79,14 @@ fn Counters.carry(edit self, index: Int, lanes: Lanes) {
   if carry != 0 { planes.push(carry) }
 }
 
-// Returns the lanes whose high planes aren't all 0 afterward.
-fn Counters.borrow(edit self, index: Int, lanes: Lanes) -> Lanes {
+fn Counters.borrow(edit self, index: Int, lanes: Lanes) {
   hint.no_inline()
-  var borrow = lanes, nonzero: Lanes = 0
+  var borrow = lanes
   for edit plane in @high[@high_places[index]] {
     (plane, borrow) = (plane ^ borrow, ~plane & borrow)
-    nonzero |= plane
   }
 
   if borrow != 0 { panic("only a reference that was counted is released") }
-  nonzero
 }
 
 pub inline fn each_lane(lanes: Lanes, visit: fn(Int)) {

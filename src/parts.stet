@@ -30,7 +30,7 @@ pub fn Parts.new(
   Influence { fields, field_parts, object_parts } = take influence
   var field_numbers = List.filled(field_parts.size, always_strong)
   for candidates in fields {
-    for index, field in candidates { field_numbers[Int(field)] = u32(index + 1) }
+    for index, field in candidates { field_numbers[Int(field)] = u32(index + 2) }
   }
 
   var lasting = List<Link>()
@@ -89,7 +89,7 @@ pub fn Parts.split(self, fields: [FieldId]) -> List<List<FieldId>> {
   shares
 }
 
-// An excerpt numbers its own objects from 0, and its own candidates from 1.
+// An excerpt numbers its own objects from 0, and its own candidates from 2.
 pub type Node = u32
 pub type FieldNumber = u32
 
@@ -97,6 +97,9 @@ const no_node: Node = 0xffff_ffff
 
 // This stands for the program's hold, and for every field that isn't a candidate.
 pub const always_strong: FieldNumber = 0
+
+// This stands for a link to a permanent object, which is as good as weak.
+pub const never_counted: FieldNumber = 1
 
 pub data Reference { target: Node, field: FieldNumber }
 
@@ -124,7 +127,7 @@ pub data Excerpt {
 
 pub fn Parts.excerpt(self, part: Int) -> Excerpt {
   var excerpt = Excerpt {
-    field_count: @fields[part].size,
+    field_count: @fields[part].size + 2,
     field_numbers: @field_numbers,
     ids: @objects.list(part + 1).map(index => ObjectId(index)),
   }
@@ -136,55 +139,87 @@ pub fn Parts.excerpt(self, part: Int) -> Excerpt {
 }
 
 inline fn Parts.reference(self, link: Link) -> Reference {
-  Reference { target: @nodes[Int(link.target)], field: @field_numbers[Int(link.field())] }
+  (node, field) = (@nodes[Int(link.target)], @field_numbers[Int(link.field())])
+  is_outside = node == no_node
+  Reference {
+    target: if is_outside { 0 } else { node },
+    field: if is_outside { never_counted } else { field },
+  }
 }
 
+// A part's objects and steps are scattered through the trace, so each loop asks for its memory this
+// many items ahead.
+const prefetch_distance = 32
+
 fn Parts.add_members(self, edit excerpt: Excerpt) {
-  for id in excerpt.ids {
-    first_link = u32(excerpt.links.size)
-    for link in @trace.final_links(id) {
-      reference = @reference(link)
-      if reference.target == no_node { continue }
-      excerpt.links.push(reference)
-      if link.is_early() { excerpt.early.push(reference) }
+  var links = List<Link>()
+  excerpt.members.reserve(excerpt.ids.size)
+  for index, id in excerpt.ids {
+    if excerpt.ids.get(index + 2 * prefetch_distance) is some(next) { @prefetch_object(Int(next)) }
+    if excerpt.ids.get(index + prefetch_distance) is some(next) {
+      @trace.links.prefetch(@trace.link_starts[Int(next)])
     }
 
+    first_link = u32(links.size)
+    @trace.copy_final_links(id, edit links)
     excerpt.members.push(Member {
       last_use: @trace.objects[id].last_use,
       reachable_until: @reachable_until[Int(id)],
       first_link,
-      end_link: u32(excerpt.links.size),
-      bytes_left: if @history.outcome.survives(id) { @trace.bytes_of(id) } else { 0 },
+      end_link: u32(links.size),
+      bytes_left: Int(@history.outcome.survives(id)) * @trace.bytes_of(id),
     })
   }
+
+  excerpt.links = links.map(link => @reference(link))
+  excerpt.early = List.filled(links.size, Reference { target: 0, field: 0 })
+  var count = 0
+  for index, reference in excerpt.links {
+    excerpt.early[count] = reference
+    count += Int(links[index].is_early() & (reference.field != never_counted))
+  }
+
+  excerpt.early.truncate(count)
+}
+
+inline fn Parts.prefetch_object(self, index: Int) {
+  @trace.link_starts.prefetch(index)
+  @trace.objects.prefetch(index)
+  @reachable_until.prefetch(index)
+  @history.outcome.freed_at.prefetch(index)
+  @nodes.prefetch(index)
 }
 
 // No candidate changes when an object outside the part is freed, so its releases are events too.
 fn Parts.add_events(self, edit excerpt: Excerpt, bucket: Int) {
   releases = @releases.list(bucket).map(index => @history.releases[index])
+  lines = releases.map(release => @history.line_of(release))
+  indexes = @steps.list(bucket)
+  steps = List.filled_by(indexes.size, at => {
+    if indexes.get(at + 2 * prefetch_distance) is some(next) { @trace.steps.prefetch(next) }
+    @trace.steps[indexes[at]]
+  })
+
+  excerpt.events.reserve(steps.size + releases.size)
   var next = 0
-  for index in @steps.list(bucket) {
-    while next < releases.size and releases[next].step < index {
-      @add_release(edit excerpt, releases[next].link, @history.line_of(releases[next]))
+  for at, step in steps {
+    while next < releases.size and releases[next].step < indexes[at] {
+      @add_release(edit excerpt, releases[next].link, lines[next])
       next += 1
     }
 
-    step = @trace.steps[index]
-    hold = Reference { target: @nodes[Int(step.object())], field: always_strong }
-    match step.action() {
-      :hold => excerpt.events.push(Event { reference: hold, line: 0 })
-      :drop(line) => excerpt.events.push(Event { reference: hold, line })
-      :link(field) => {
-        reference = Reference { ..hold, field: @field_numbers[Int(field)] }
-        excerpt.events.push(Event { reference, line: 0 })
-      }
-      :unlink(id) => @add_release(edit excerpt, @trace.unlinks[id].link, @trace.unlinks[id].line)
+    if step.unlink() is some(id) {
+      @add_release(edit excerpt, @trace.unlinks[id].link, @trace.unlinks[id].line)
+      continue
     }
+
+    // Drops and links come in no set order, so this doesn't branch on which it is.
+    field = @field_numbers[Int(step.field_or_first())] * u32(Int(step.is_link()))
+    reference = Reference { target: @nodes[Int(step.object())], field }
+    excerpt.events.push(Event { reference, line: step.drop_line_or_zero() })
   }
 
-  for release in releases[next..] {
-    @add_release(edit excerpt, release.link, @history.line_of(release))
-  }
+  for at in next..releases.size { @add_release(edit excerpt, releases[at].link, lines[at]) }
 }
 
 inline fn Parts.add_release(self, edit excerpt: Excerpt, link: Link, line: Line) {

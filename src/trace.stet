@@ -78,6 +78,19 @@ pub inline fn Step.moved(self, object: ObjectId, lines: Line) -> Step {
 
 pub inline fn Step.object(self) -> ObjectId { ObjectId(Int(@object_and_kind >> 2)) }
 
+// These four read a step with no branch on what kind it is.
+pub inline fn Step.is_link(self) -> Bool { @object_and_kind & 3 == 1 }
+
+pub inline fn Step.field_or_first(self) -> FieldId { FieldId(Int(@operand) * Int(@is_link())) }
+
+pub inline fn Step.drop_line_or_zero(self) -> Line {
+  @operand * u32(Int(@object_and_kind & 3 == 2))
+}
+
+pub inline fn Step.unlink(self) -> UnlinkId? {
+  if @object_and_kind & 3 == 3 { UnlinkId(Int(@operand)) } else { none }
+}
+
 pub inline fn Step.action(self) -> Action {
   match @object_and_kind & 3 {
     0 => :hold
@@ -108,6 +121,16 @@ pub data Trace {
 
 pub inline fn Trace.final_links(self, owner: ObjectId) -> [Link] {
   @links[@link_starts[Int(owner)]..@link_starts[Int(owner) + 1]]
+}
+
+// Most objects have only a few links, and copying a fixed number of them saves a branch.
+pub inline fn Trace.copy_final_links(self, owner: ObjectId, edit into: List<Link>) {
+  (start, end) = (@link_starts[Int(owner)], @link_starts[Int(owner) + 1])
+  if end - start > 8 or Int(start) + 8 > @links.size { return into.extend(@links[start..end]) }
+
+  size = into.size + (end - start)
+  into.extend(@links[start..Int(start) + 8])
+  into.truncate(size)
 }
 
 // Visits the final links in order, with their owners. Objects have a few links each, so a loop for

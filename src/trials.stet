@@ -2,7 +2,7 @@
 import hint
 import parallel
 import ./counters { Counters, Lanes, lane_count }
-import ./parts { Excerpt, Node }
+import ./parts { Excerpt, Node, never_counted }
 import ./replay { UnsafeFree }
 import ./schema { FieldId }
 import ./trace { Line, never_line }
@@ -59,18 +59,20 @@ fn judge_batch(excerpt: Excerpt, proposals: [Proposal]) -> List<Verdict> {
 
   all_lanes = u64.max_value() >> (lane_count - proposals.size)
   var batch = Batch {
-    strong_in: List.filled(excerpt.field_count + 1, all_lanes),
+    strong_in: List.filled(excerpt.field_count, all_lanes),
     running: all_lanes,
     counts: Counters.new(excerpt.members.size, all_lanes),
     tally: Tally.new(proposals.size),
   }
 
+  batch.strong_in[never_counted] = 0
   for lane, proposal in proposals {
     for field in proposal {
       batch.strong_in[excerpt.field_numbers[Int(field)]] &= ~(u64(1) << lane)
     }
   }
 
+  batch.count_early(excerpt)
   batch.run(excerpt)
 
   var verdicts = (take batch.tally).finish().map(total => Verdict.safe(total))
@@ -81,19 +83,18 @@ fn judge_batch(excerpt: Excerpt, proposals: [Proposal]) -> List<Verdict> {
   verdicts
 }
 
-fn Batch.run(edit self, excerpt: Excerpt) {
+fn Batch.count_early(edit self, excerpt: Excerpt) {
+  hint.no_inline()
   for reference in excerpt.early {
     @counts.increment(reference.target, @strong_in[reference.field])
   }
+}
 
+fn Batch.run(edit self, excerpt: Excerpt) {
+  hint.no_inline()
   for event in excerpt.events {
     lanes = @strong_in[event.reference.field] & @running
-    if event.line == 0 {
-      @counts.increment(event.reference.target, lanes)
-      continue
-    }
-
-    freed_in = @counts.decrement(event.reference.target, lanes)
+    freed_in = @counts.change(event.reference.target, lanes, event.line != 0)
     if freed_in == 0 { continue }
     @free(excerpt, event.reference.target, freed_in, event.line)
     if @running == 0 { return }
@@ -102,6 +103,7 @@ fn Batch.run(edit self, excerpt: Excerpt) {
 
 // Frees an object in these lanes, and then whatever only it held.
 fn Batch.free(edit self, excerpt: Excerpt, first: Node, first_lanes: Lanes, line: Line) {
+  hint.no_inline()
   var node = first, lanes = first_lanes
   loop {
     member = excerpt.members[node]
