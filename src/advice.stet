@@ -1,7 +1,8 @@
 // Turns a trace into advice: what leaks, what to change, and what that leaves.
 import parallel
-import ./components { Group, find_rings }
+import ./components { Group }
 import ./influence { Influence, find_influence }
+import ./outline { Outline }
 import ./parts { Parts }
 import ./reach
 import ./replay { History, UnsafeFree }
@@ -77,17 +78,14 @@ data Survey {
   influence: Influence,
 }
 
-// Nothing on a cycle is ever freed, so a cycle that's out of reach at the end has leaked.
 fn survey(trace: Trace) -> Survey {
-  nothing_weak = trace.schema.flags([])
-  (is_unreached, reached) = reach.unreachable_at_end(trace, nothing_weak)
-  (groups, marks) = find_rings(trace, nothing_weak, is_unreached)
+  outline = Outline.of(trace)
   (reachable_until, influence) = parallel.both_complete(
-    () => reach.reachable_until(trace, marks),
-    () => find_influence(trace, changeable(trace, fields_of(groups)), groups, marks),
+    () => reach.reachable_until(trace, outline),
+    () => find_influence(trace, outline, changeable(trace, fields_of(outline.groups))),
   )
 
-  Survey { groups, reached, reachable_until, influence }
+  Survey { groups: take outline.groups, reached: outline.reached, reachable_until, influence }
 }
 
 // The search is only trusted to propose, so this replays its choice against the whole trace in the
@@ -121,7 +119,7 @@ fn judge_additions(
   fields: [FieldId],
 ) -> Map<FieldId, Verdict> {
   if fields.is_empty() { return Map() }
-  influence = find_influence(trace, (copy chosen + fields).sorted())
+  influence = find_influence(trace, Outline.of(trace), (copy chosen + fields).sorted())
   review.judge_additions(Parts.new(trace, history, reachable_until, influence), chosen, fields)
 }
 

@@ -5,7 +5,7 @@ import parallel
 pub const no_bucket = 0
 
 // The range is cut into stretches, which are sorted separately.
-pub type Buckets { stretches: List<Stretch> }
+pub type Buckets { stretch_size: Int, stretches: List<Stretch> }
 
 type Stretch { starts: List<u32>, numbers: List<u32> }
 
@@ -23,7 +23,7 @@ pub inline fn Buckets.of(size: Size, count: Size, bucket_of: pure fn(Int) -> u32
     )
   })
 
-  Buckets { stretches }
+  Buckets { stretch_size: length, stretches }
 }
 
 fn sort_stretch(first: Int, buckets: [u32], count: Size) -> Stretch {
@@ -44,6 +44,29 @@ fn sort_stretch(first: Int, buckets: [u32], count: Size) -> Stretch {
   // Each bucket's entry has moved on to where the next one starts.
   starts[no_bucket] = 0
   Stretch { starts, numbers }
+}
+
+// Sets each number's entry to its place in its bucket's list, or to `absent` if it was left out.
+pub fn Buckets.write_places(self, absent: u32, edit places: [u32]) {
+  var sizes = List.filled(@stretches.first()?.starts.size else 0, u32(0))
+  offsets = @stretches.map(stretch => {
+    before = copy sizes
+    for bucket in 1..sizes.size {
+      sizes[bucket] += stretch.starts[bucket] - stretch.starts[bucket - 1]
+    }
+
+    before
+  })
+
+  places.parallel_chunks(@stretch_size, (first, edit chunk) => {
+    (stretch, own) = (@stretches[first / @stretch_size], offsets[first / @stretch_size])
+    chunk.fill(absent)
+    for bucket in 1..own.size {
+      for at, number in stretch.numbers[stretch.starts[bucket - 1]..stretch.starts[bucket]] {
+        chunk[number - first] = own[bucket] + u32(at)
+      }
+    }
+  })
 }
 
 pub fn Buckets.size_of(self, bucket: Int) -> Int {

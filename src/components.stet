@@ -22,6 +22,8 @@ const on_ring: Mark = 1 << 31
 const deferred: Mark = 0xffff_fffe
 const on_no_ring: Mark = 0xffff_ffff
 
+pub inline fn is_on_ring(mark: Mark) -> Bool { mark != on_no_ring }
+
 // Returns the oldest member of an object's ring, or the object itself if it's on none.
 pub inline fn oldest_with(index: Int, mark: Mark) -> Int {
   if mark == on_no_ring { index } else { Int(mark) - on_ring }

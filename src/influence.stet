@@ -5,7 +5,8 @@
 // part can affect another, so each can be replayed and searched by itself.
 import hint
 import ./buckets { no_bucket }
-import ./components { Group, Mark, oldest_with }
+import ./components { oldest_with }
+import ./outline { Outline }
 import ./schema { FieldId }
 import ./trace { Link, ObjectId, Trace }
 
@@ -20,21 +21,15 @@ pub data Influence {
 const unlabeled: u32 = 0
 const permanent: u32 = 0xffff_ffff
 
-// The candidates have to be in ascending order, and so are each part's. It's quicker if it's given
-// the rings that leak with no changes, and their marks.
-pub fn find_influence(
-  trace: Trace,
-  candidates: [FieldId],
-  groups: [Group] = [],
-  marks: [Mark] = [],
-) -> Influence {
+// The candidates have to be in ascending order, and so are each part's.
+pub fn find_influence(trace: Trace, outline: Outline, candidates: [FieldId]) -> Influence {
   var field_labels = List.filled(trace.schema.fields.size, unlabeled)
   for index, field in candidates { field_labels[Int(field)] = u32(index + 1) }
 
   var labels = label_permanent_objects(trace, field_labels)
-  label_rings(groups, marks, field_labels, edit labels)
   var sets = LabelSets { parents: List.filled_by(candidates.size + 1, label => u32(label)) }
-  spread_labels(trace, field_labels, edit labels, edit sets)
+  label_rings(outline, field_labels, edit labels, edit sets)
+  spread_labels(trace, outline, field_labels, edit labels, edit sets)
 
   var fields = List<List<FieldId>>(), parts = List.filled(candidates.size + 1, u32(no_bucket))
   for index, field in candidates {
@@ -74,17 +69,26 @@ fn label_permanent_objects(trace: Trace, field_labels: [u32]) -> List<u32> {
 }
 
 // A candidate that's on a ring can affect all of its members.
-fn label_rings(groups: [Group], marks: [Mark], field_labels: [u32], edit labels: [u32]) {
-  for group in groups {
-    label = group.fields.map(field => field_labels[Int(field)]).max() else unlabeled
-    for oldest in group.rings { labels[Int(oldest)] = label }
+fn label_rings(outline: Outline, field_labels: [u32], edit labels: [u32], edit sets: LabelSets) {
+  for group in outline.groups {
+    on_ring =
+      group.fields.map(field => field_labels[Int(field)]).filter(label => label != unlabeled)
+    [first, ..] = on_ring else continue
+    for label in on_ring { sets.join(first, label) }
+    for oldest in group.rings { labels[Int(oldest)] = first }
   }
 
-  for index, mark in marks { labels[index] = labels[oldest_with(index, mark)] }
+  for index, mark in outline.marks { labels[index] = labels[oldest_with(index, mark)] }
 }
 
 // Gives each object the label of a field that can affect it, and joins the labels that meet.
-fn spread_labels(trace: Trace, field_labels: [u32], edit labels: [u32], edit sets: LabelSets) {
+fn spread_labels(
+  trace: Trace,
+  outline: Outline,
+  field_labels: [u32],
+  edit labels: [u32],
+  edit sets: LabelSets,
+) {
   for unlink in trace.unlinks {
     label = field_labels[Int(unlink.link.field())]
     edit target = labels[Int(unlink.link.target)]
@@ -92,13 +96,8 @@ fn spread_labels(trace: Trace, field_labels: [u32], edit labels: [u32], edit set
     if target == unlabeled { target = label } else { sets.join(target, label) }
   }
 
-  var revisit = List<ObjectId>()  // These got their labels after the sweep had passed them.
-  trace.each_final_link((owner, link) => {
-    if pass_on(owner, link, field_labels, edit labels, edit sets) & (link.target <= owner) {
-      revisit.push(link.target)
-    }
-  })
-
+  var revisit =
+    outline.sweep((owner, link) => pass_on(owner, link, field_labels, edit labels, edit sets))
   while revisit.pop() is some(owner) {
     for link in trace.final_links(owner) {
       if pass_on(owner, link, field_labels, edit labels, edit sets) { revisit.push(link.target) }

@@ -3,7 +3,7 @@ import ./parser { parse }
 // Returns the fields of each part, where x, y and z are candidates, and each object's part.
 fn parts_of(events: Str) -> (List<List<Int>>, List<u32>) {
   trace = parse("type A 8 x y z other; new a A; new b A; new c A; {events}".replace("; ", "\n"))
-  influence = find_influence(trace, [FieldId(0), FieldId(1), FieldId(2)])
+  influence = find_influence(trace, Outline.of(trace), [FieldId(0), FieldId(1), FieldId(2)])
   (influence.fields.map(fields => fields.map(field => Int(field))), influence.object_parts)
 }
 

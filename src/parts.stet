@@ -1,4 +1,5 @@
 // Cuts a trace into parts that can be replayed by themselves. influence.stet says where.
+import parallel
 import ./buckets { Buckets, no_bucket }
 import ./influence { Influence }
 import ./replay { History }
@@ -12,8 +13,8 @@ pub type Parts {
   reachable_until: [Line],
   pub readonly fields: List<List<FieldId>>,  // Each part's are in ascending order.
   field_parts: List<u32>,
-  field_numbers: List<FieldNumber>,
-  nodes: List<Node>,  // This has each object's number within its part, or no_node.
+  field_numbers: List<FieldNumber>,  // The last is for a hold.
+  nodes: List<Node>,                 // This has each object's number within its part, or no_node.
   objects: Buckets,
   steps: Buckets,
   releases: Buckets,       // These are the history's, from an object outside the part.
@@ -28,20 +29,12 @@ pub fn Parts.new(
   take influence: Influence,
 ) -> Parts {
   Influence { fields, field_parts, object_parts } = take influence
-  var field_numbers = List.filled(field_parts.size, always_strong)
+  var field_numbers = List.filled(field_parts.size + 1, always_strong)
   for candidates in fields {
     for index, field in candidates { field_numbers[Int(field)] = u32(index + 2) }
   }
 
-  var lasting = List<Link>()
-  for index, part in object_parts {
-    if (part == no_bucket) & history.outcome.survives(ObjectId(index)) {
-      for link in trace.final_links(ObjectId(index)) {
-        if link.is_early() and object_parts[Int(link.target)] != no_bucket { lasting.push(link) }
-      }
-    }
-  }
-
+  lasting = find_lasting_links(trace, history, object_parts)
   count = fields.size
   objects = Buckets.of(object_parts.size, count, index => object_parts[index])
   steps =
@@ -53,7 +46,8 @@ pub fn Parts.new(
     object_parts[Int(release.link.target)]
   })
 
-  nodes = number_within_parts(object_parts, count)
+  var nodes = object_parts
+  objects.write_places(no_node, edit nodes)
   Parts {
     trace,
     history,
@@ -70,16 +64,22 @@ pub fn Parts.new(
   }
 }
 
-fn number_within_parts(take object_parts: List<u32>, count: Size) -> List<Node> {
-  var numbers = object_parts, next = List.filled(count + 1, Node(0))
-  next[no_bucket] = no_node
-  for edit entry in numbers {
-    part = copy entry
-    entry = next[part]
-    next[part] += u32(Int(part != no_bucket))
-  }
+fn find_lasting_links(trace: Trace, history: History, object_parts: [u32]) -> List<Link> {
+  size = 1 << 16
+  parallel
+    .filled_by(object_parts.size.ceil_div(size), stretch => {
+      var links = List<Link>()
+      for at, part in object_parts.chunk_up_to(stretch, size) {
+        id = ObjectId(stretch * size + at)
+        if (part != no_bucket) | (not history.outcome.survives(id)) { continue }
+        for link in trace.final_links(id) {
+          if link.is_early() and object_parts[Int(link.target)] != no_bucket { links.push(link) }
+        }
+      }
 
-  numbers
+      links
+    })
+    .flatten()
 }
 
 // Shares out some candidates among their parts, and keeps their order.
@@ -213,8 +213,7 @@ fn Parts.add_events(self, edit excerpt: Excerpt, bucket: Int) {
       continue
     }
 
-    // Drops and links come in no set order, so this doesn't branch on which it is.
-    field = @field_numbers[Int(step.field_or_first())] * u32(Int(step.is_link()))
+    field = @field_numbers[step.link_field_or(@field_numbers.size - 1)]
     reference = Reference { target: @nodes[Int(step.object())], field }
     excerpt.events.push(Event { reference, line: step.drop_line_or_zero() })
   }

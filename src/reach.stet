@@ -1,5 +1,6 @@
 // Works out which objects the program can still reach.
-import ./components { Mark, oldest_with }
+import ./components { oldest_with }
+import ./outline { Outline }
 import ./trace { Amount, Line, ObjectId, Trace, never_line }
 
 // Says which objects aren't held at the end, either directly or through strong fields, and
@@ -20,8 +21,8 @@ pub fn unreachable_at_end(trace: Trace, is_weak: [Bool]) -> (List<Bool>, Amount)
 
 // Returns the line at which each object goes out of the program's reach for good, or never_line.
 // Until then, fields lead to it from an object that the program holds, or is yet to use. This is
-// when a tracing collector could first free it. The marks of any known rings make it quicker.
-pub fn reachable_until(trace: Trace, marks: [Mark]) -> List<Line> {
+// when a tracing collector could first free it.
+pub fn reachable_until(trace: Trace, outline: Outline) -> List<Line> {
   var until = trace.objects.map(object => object.last_use)
   for unlink in trace.unlinks {
     // Up to here, the object was in a field of one that this line uses.
@@ -32,20 +33,19 @@ pub fn reachable_until(trace: Trace, marks: [Mark]) -> List<Line> {
   for id in trace.held_at_end { until[Int(id)] = never_line }
 
   // A ring's members all go out of reach together.
-  for index, mark in marks {
+  for index, mark in outline.marks {
     oldest = oldest_with(index, mark)
     until[oldest] = max(until[oldest], until[index])
   }
 
-  for index, mark in marks { until[index] = until[oldest_with(index, mark)] }
+  for index, mark in outline.marks { until[index] = until[oldest_with(index, mark)] }
 
   // An object is also in reach for as long as any that ends up holding it. One sweep settles nearly
-  // all of them, apart from what's held by those that it raises after passing them.
-  var raised = List<ObjectId>()
-  trace.each_final_link((owner, link) => {
+  // all of them.
+  var raised = outline.sweep((owner, link) => {
     (line, had) = (copy until[Int(owner)], copy until[Int(link.target)])
     until[Int(link.target)] = max(line, had)
-    if (line > had) & (link.target < owner) { raised.push(link.target) }
+    line > had
   })
 
   // Starting from the latest gives each object its final answer when it's next raised.

@@ -13,9 +13,10 @@ pub fn Outcome.survives(self, id: ObjectId) -> Bool { @freed_at[Int(id)] == neve
 
 pub fn Outcome.survivors(self, trace: Trace) -> Amount {
   var amount = Amount {}
-  for id: ObjectId, _ in trace.objects {
-    count = Int(@survives(id))
-    amount.add(Amount { objects: count, bytes: count * trace.bytes_of(id) })
+  for index, line in @freed_at {
+    if line == never_line {
+      amount.add(Amount { objects: 1, bytes: trace.bytes_of(ObjectId(index)) })
+    }
   }
 
   amount
@@ -69,7 +70,8 @@ inline fn replay_watching(trace: Trace, weakened: [FieldId], watch: fn(Release))
 
         freed_at[Int(id)] = line
         for link in trace.final_links(id) {
-          if not is_weak[Int(link.field())] { released.push((id, link)) }
+          released.push((id, link))  // Taking a weak link off again is quicker than a branch.
+          released.truncate(released.size - Int(is_weak[Int(link.field())]))
         }
       }
 

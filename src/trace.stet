@@ -78,10 +78,11 @@ pub inline fn Step.moved(self, object: ObjectId, lines: Line) -> Step {
 
 pub inline fn Step.object(self) -> ObjectId { ObjectId(Int(@object_and_kind >> 2)) }
 
-// These four read a step with no branch on what kind it is.
-pub inline fn Step.is_link(self) -> Bool { @object_and_kind & 3 == 1 }
-
-pub inline fn Step.field_or_first(self) -> FieldId { FieldId(Int(@operand) * Int(@is_link())) }
+// Drops and links come in no set order, so hot loops read a step by these, which don't branch on
+// it.
+pub inline fn Step.link_field_or(self, otherwise: Int) -> Int {
+  if @object_and_kind & 3 == 1 { Int(@operand) } else { otherwise }
+}
 
 pub inline fn Step.drop_line_or_zero(self) -> Line {
   @operand * u32(Int(@object_and_kind & 3 == 2))
@@ -131,25 +132,6 @@ pub inline fn Trace.copy_final_links(self, owner: ObjectId, edit into: List<Link
   size = into.size + (end - start)
   into.extend(@links[start..Int(start) + 8])
   into.truncate(size)
-}
-
-// Visits the final links in order, with their owners. Objects have a few links each, so a loop for
-// each object would end at points that a processor can't predict. This has one for each block.
-pub inline fn Trace.each_final_link(self, visit: fn(ObjectId, Link)) {
-  var first_owners = List<u32>()
-  for first in 0..@objects.size by 1024 {
-    starts = @link_starts[first..=min(first + 1024, @objects.size)]
-    links = @links[starts[0]..starts[starts.size - 1]]
-    first_owners.clear()
-    first_owners.grow_to(links.size + 1, 0)
-    for at, start in starts { first_owners[start - starts[0]] = u32(first + at) }
-
-    var owner: u32 = 0
-    for at, link in links {
-      owner = max(owner, first_owners[at])
-      visit(ObjectId(owner), link)
-    }
-  }
 }
 
 // Visits every link that was ever stored, in no useful order.

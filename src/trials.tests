@@ -1,6 +1,7 @@
 import random
 import ./model { Program }
 import ./parser { parse }
+import ./outline { Outline }
 import ./parts { Parts }
 import ./influence { find_influence }
 import ./reach
@@ -30,9 +31,11 @@ pub fn model_savings(program: Program, weakened: [Int]) -> Savings? {
 // Judges each proposal in every part, and adds up the verdicts. An unsafe one has to be just what a
 // plain replay makes of that part's fields.
 pub fn judge_in_parts(trace: Trace, proposals: [Proposal]) -> List<Verdict> {
-  (history, reachable_until) = (replay.replay_as_declared(trace), reach.reachable_until(trace, []))
+  (history, reachable_until) =
+    (replay.replay_as_declared(trace), reach.reachable_until(trace, Outline.of(trace)))
   candidates = Set.of(proposals.flatten()).keys().sorted()
-  parts = Parts.new(trace, history, reachable_until, find_influence(trace, candidates))
+  parts =
+    Parts.new(trace, history, reachable_until, find_influence(trace, Outline.of(trace), candidates))
   shares = proposals.map(proposal => parts.split(proposal))
 
   var totals = List.filled(proposals.size, Verdict.safe(Savings {}))
