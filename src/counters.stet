@@ -1,92 +1,70 @@
-// Reference counts for 64 replays side by side, one in each bit position, or lane, of a few words.
-//
-// Word k, called a plane, has bit k of every lane's count. Most objects have very few references,
-// so four planes hold an object's count in all 64 replays, and are updated with no branches.
+// Reference counts for 32 replays side by side, one in each byte, or lane, of a vector.
 import hint
+import masks
 
 // A set of lanes.
-pub type Lanes = u64
+pub type Lanes = u32
 
-pub const lane_count = 64
+pub const lane_count = 32
 
-const low_planes = 4
+pub type Row = [u8; lane_count]
 
-// The few counts that pass 15 have more planes in `high`.
+// A count that reaches 256 moves half of that to `spilled`, and takes it back if it then runs out.
+// So the one test, for a byte that's 0, finds both an overflow and an object to free.
 pub type Counters {
-  low: List<[u64; low_planes]>,
-  high_places: List<u32>,  // Each is an index in `high`, or 0 for none.
-  high: List<List<u64>> = [[]],
+  rows: List<Row>,
+  has_spilled: List<Bool>,
+  spilled: Map<Int, [u32; lane_count]> = Map(),
 }
 
-// Each count starts at 1 in these lanes.
-pub fn Counters.new(size: Size, lanes: Lanes) -> Counters {
-  Counters { low: List.filled(size, [lanes, 0, 0, 0]), high_places: List.filled(size, u32(0)) }
+const spill_size: u8 = 128
+
+// Each count starts at 1.
+pub fn Counters.new(size: Size) -> Counters {
+  Counters { rows: List.filled(size, [u8(1); lane_count]), has_spilled: List.filled(size, false) }
 }
 
-// Adds 1 in each of these lanes.
-pub inline fn Counters.increment(edit self, index: Int, lanes: Lanes) {
-  var carry = lanes
-  for edit plane in @low[index] { (plane, carry) = (plane ^ carry, plane & carry) }
-  if carry != 0 { @carry(index, carry) }
-}
+// What adding a reference or releasing one does to a row, in some of its lanes.
+pub data Change { row: Row, lanes: Lanes, is_release: Bool }
 
-// Subtracts 1 in each of these lanes, and returns those of them that reach 0.
-pub inline fn Counters.decrement(edit self, index: Int, lanes: Lanes) -> Lanes {
-  var borrow = lanes, nonzero: Lanes = 0
-  for edit plane in @low[index] {
-    (plane, borrow) = (plane ^ borrow, ~plane & borrow)
-    nonzero |= plane
+pub inline fn Change.new(lanes: Lanes, is_release: Bool) -> Change {
+  step: u8 = if is_release { 255 } else { 1 }
+  var row = [u8(0); lane_count]
+  for k in 0..lane_count {
+    row[k] = if (lanes >> k) & 1 == 1 { step } else { 0 }
   }
 
-  if borrow != 0 { @borrow(index, borrow) }
-  @confirm_zero(index, lanes & ~nonzero)
+  Change { row, lanes, is_release }
 }
 
-// Does either of the above, with no branch on which.
-pub inline fn Counters.change(edit self, index: Int, lanes: Lanes, is_decrement: Bool) -> Lanes {
-  flip = u64.max_value() * u64(Int(is_decrement))
-  var carry = lanes, nonzero: Lanes = 0
-  for edit plane in @low[index] {
-    (plane, carry) = (plane ^ carry, (plane ^ flip) & carry)
-    nonzero |= plane
-  }
+// Returns the lanes whose counts reach 0. Lanes that aren't `running` may be left with any count.
+pub inline fn Counters.apply(edit self, index: Int, change: Change, running: Lanes) -> Lanes {
+  var row = @rows[index]
+  for k in 0..lane_count { row[k] = row[k] +% change.row[k] }
+  @rows[index] = row
 
-  if carry != 0 {
-    if is_decrement { @borrow(index, carry) } else { @carry(index, carry) }
-  }
-
-  @confirm_zero(index, lanes & ~nonzero)
+  zero = masks.bitmask_x32(k => row[k] == 0) & change.lanes & running
+  if zero == 0 or (change.is_release & (not @has_spilled[index])) { return zero }
+  @rebalance(index, zero, change.is_release)
 }
 
-// The low planes are 0 in these lanes. Returns those in which the high ones are too.
-inline fn Counters.confirm_zero(self, index: Int, lanes: Lanes) -> Lanes {
-  if lanes == 0 or @high_places[index] == 0 { return lanes }
-  var zero = lanes
-  for plane in @high[@high_places[index]] { zero &= ~plane }
-  zero
-}
-
-fn Counters.carry(edit self, index: Int, lanes: Lanes) {
+// Returns those of these lanes, whose bytes are 0, that really have run out.
+fn Counters.rebalance(edit self, index: Int, lanes: Lanes, is_release: Bool) -> Lanes {
   hint.no_inline()
-  if @high_places[index] == 0 {
-    @high_places[index] = u32(@high.size)
-    @high.push([])
+  @has_spilled[index] = true
+  edit spilled = @spilled.get_or_insert(index, [u32(0); lane_count])
+  var empty: Lanes = 0
+  for lane in 0..lane_count {
+    if (lanes >> lane) & 1 == 0 { continue }
+    if is_release and spilled[lane] == 0 {
+      empty |= u32(1) << lane
+    } else {
+      spilled[lane] = if is_release { spilled[lane] - 1 } else { spilled[lane] + 1 }
+      @rows[index][lane] = spill_size
+    }
   }
 
-  edit planes = @high[@high_places[index]]
-  var carry = lanes
-  for edit plane in planes { (plane, carry) = (plane ^ carry, plane & carry) }
-  if carry != 0 { planes.push(carry) }
-}
-
-fn Counters.borrow(edit self, index: Int, lanes: Lanes) {
-  hint.no_inline()
-  var borrow = lanes
-  for edit plane in @high[@high_places[index]] {
-    (plane, borrow) = (plane ^ borrow, ~plane & borrow)
-  }
-
-  if borrow != 0 { panic("only a reference that was counted is released") }
+  empty
 }
 
 pub inline fn each_lane(lanes: Lanes, visit: fn(Int)) {

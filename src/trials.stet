@@ -1,7 +1,7 @@
-// Tries proposals against all that happens to one part's objects, 64 in each replay.
+// Tries proposals against all that happens to one part's objects, 32 in each replay.
 import hint
 import parallel
-import ./counters { Counters, Lanes, lane_count }
+import ./counters { Change, Counters, Lanes, lane_count }
 import ./parts { Excerpt, Node, never_counted }
 import ./replay { UnsafeFree }
 import ./schema { FieldId }
@@ -57,22 +57,21 @@ type Batch {
 fn judge_batch(excerpt: Excerpt, proposals: [Proposal]) -> List<Verdict> {
   require 1 <= proposals.size <= lane_count
 
-  all_lanes = u64.max_value() >> (lane_count - proposals.size)
+  all_lanes = u32.max_value() >> (lane_count - proposals.size)
   var batch = Batch {
     strong_in: List.filled(excerpt.field_count, all_lanes),
     running: all_lanes,
-    counts: Counters.new(excerpt.members.size, all_lanes),
+    counts: Counters.new(excerpt.members.size),
     tally: Tally.new(proposals.size),
   }
 
   batch.strong_in[never_counted] = 0
   for lane, proposal in proposals {
     for field in proposal {
-      batch.strong_in[excerpt.field_numbers[Int(field)]] &= ~(u64(1) << lane)
+      batch.strong_in[excerpt.field_numbers[Int(field)]] &= ~(u32(1) << lane)
     }
   }
 
-  batch.count_early(excerpt)
   batch.run(excerpt)
 
   var verdicts = (take batch.tally).finish().map(total => Verdict.safe(total))
@@ -83,18 +82,17 @@ fn judge_batch(excerpt: Excerpt, proposals: [Proposal]) -> List<Verdict> {
   verdicts
 }
 
-fn Batch.count_early(edit self, excerpt: Excerpt) {
-  hint.no_inline()
+simd fn Batch.run(edit self, excerpt: Excerpt) {
+  // Each field has the change for adding a reference, and then the one for releasing it.
+  changes = List.filled_by(2 * @strong_in.size, at => Change.new(@strong_in[at / 2], at % 2 == 1))
+  running = copy @running
   for reference in excerpt.early {
-    @counts.increment(reference.target, @strong_in[reference.field])
+    _ = @counts.apply(reference.target, changes[2 * Int(reference.field)], running)
   }
-}
 
-fn Batch.run(edit self, excerpt: Excerpt) {
-  hint.no_inline()
   for event in excerpt.events {
-    lanes = @strong_in[event.reference.field] & @running
-    freed_in = @counts.change(event.reference.target, lanes, event.line != 0)
+    change = changes[2 * Int(event.reference.field) + Int(event.line != 0)]
+    freed_in = @counts.apply(event.reference.target, change, @running)
     if freed_in == 0 { continue }
     @free(excerpt, event.reference.target, freed_in, event.line)
     if @running == 0 { return }
@@ -102,7 +100,7 @@ fn Batch.run(edit self, excerpt: Excerpt) {
 }
 
 // Frees an object in these lanes, and then whatever only it held.
-fn Batch.free(edit self, excerpt: Excerpt, first: Node, first_lanes: Lanes, line: Line) {
+simd fn Batch.free(edit self, excerpt: Excerpt, first: Node, first_lanes: Lanes, line: Line) {
   hint.no_inline()
   var node = first, lanes = first_lanes
   loop {
@@ -119,13 +117,14 @@ fn Batch.free(edit self, excerpt: Excerpt, first: Node, first_lanes: Lanes, line
 
       for link in excerpt.links[member.first_link..member.end_link] {
         strong = lanes & @strong_in[link.field]
-        if strong != 0 { @released.push((link.target, strong)) }
+        @released.push((link.target, strong))  // Taking it off again is quicker than a branch.
+        @released.truncate(@released.size - Int(strong == 0))
       }
     }
 
     loop {
       (target, released_in) = @released.pop() else return
-      (node, lanes) = (target, @counts.decrement(target, released_in & @running))
+      (node, lanes) = (target, @counts.apply(target, Change.new(released_in, true), @running))
       if lanes != 0 { break }
     }
   }
@@ -145,7 +144,7 @@ fn Tally.new(lanes: Size) -> Tally {
 }
 
 inline fn Tally.add(edit self, lanes: Lanes, savings: Savings) {
-  place = Int((lanes *% 0x9e37_79b9_7f4a_7c15) >> (64 - tally_bits))
+  place = Int((lanes *% 0x9e37_79b9) >> (32 - tally_bits))
   if @sets[place].0 != lanes { @evict(place, lanes) }
   @sets[place].1.add(savings)
 }
