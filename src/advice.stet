@@ -10,6 +10,7 @@ import ./review { Change, Review }
 import ./rings { Leaks, Unfixed, fields_of }
 import ./schema { FieldId }
 import ./search { Search }
+import ./sections { usual_field_limit }
 import ./trace { Amount, Line, Trace }
 import ./trials { Proposal, Savings, Verdict }
 
@@ -29,7 +30,8 @@ pub data Advice {
   obstacles: Map<FieldId, Obstacle>,
 }
 
-pub fn advise(trace: Trace) -> Advice {
+// The limit only changes how the work is divided.
+pub fn advise(trace: Trace, field_limit: Int = usual_field_limit) -> Advice {
   // The plain replay accepts the changes, and recovers just what they promise.
   tested claim if succeeds {
     bytes_left(trace, []) == result.remaining_bytes
@@ -43,7 +45,7 @@ pub fn advise(trace: Trace) -> Advice {
   Survey { groups, reached, reachable_until, influence } = take surveyed
   remaining_bytes = history.survivors.bytes
   leaks = Leaks { stranded: history.survivors.minus(reached), groups }
-  parts = Parts.new(trace, history, reachable_until, influence)
+  parts = Parts.new(trace, history, reachable_until, influence, field_limit)
 
   var search = Search.start(parts)
   loop {
@@ -120,13 +122,13 @@ fn judge_additions(
 ) -> Map<FieldId, Verdict> {
   if fields.is_empty() { return Map() }
   influence = find_influence(trace, Outline.of(trace), (copy chosen + fields).sorted())
-  review.judge_additions(Parts.new(trace, history, reachable_until, influence), chosen, fields)
+  review.review(Parts.new(trace, history, reachable_until, influence), chosen).additions
 }
 
 // A field of a ring that's left has a verdict as a candidate, or as a new field, unless it's fixed.
 fn obstacle(as_candidate: Verdict?, as_new: Verdict?) -> Obstacle {
   match (as_candidate, as_new) {
-    (some(:unsafe(free)), _) | (_, some(:unsafe(free))) => :unsafe(free)
+    (some(:unsafe(free, _)), _) | (_, some(:unsafe(free, _))) => :unsafe(free)
     (some(:safe(_)), _) => :no_gain
     (_, some(:safe(_))) => :new_ring
     (none, none) => :fixed

@@ -63,11 +63,11 @@ test "a damaged trace gets advice or an error, and never a panic" (position: u16
 }
 
 // Returns the report on a trace, or its error.
-fn answer(input: [u8], chunk_lines: Int) -> Text {
+fn answer(input: [u8], chunk_lines: Int, field_limit: Int) -> Text {
   var output = List<u8>()
   {
     trace = parse(input, chunk_lines)
-    report.write(trace, advise(trace), piece => output.extend(piece))
+    report.write(trace, advise(trace, field_limit), piece => output.extend(piece))
   } catch invalid {
     return "line {invalid.line}: {invalid.problem.message()}"
   }
@@ -82,7 +82,7 @@ test "answers as the plain adviser does, however the trace is cut up" (seed: u64
     apps.damaged(app, seed),
     model.random_program(seed).text().into_bytes(),
   ] {
-    expect answer(input, Int(cut) + 1) == plain.answer(input)
+    expect answer(input, Int(cut) + 1, cut % 8) == plain.answer(input)
   }
 }
 
@@ -90,11 +90,11 @@ test "answers as the plain adviser does on fixed apps, which reach every kind of
   var answers = List<Text>()
   for seed in 0..1200 {
     app = apps.random_app(u64(seed))
-    answers.push(answer(app, 1 + seed))
+    answers.push(answer(app, 1 + seed, seed % 8))
     expect answers[seed] == plain.answer(app) and answers[seed].starts_with("Allocated")
 
     damaged = apps.damaged(app, u64(seed))
-    expect answer(damaged, 1 + seed % 200) == plain.answer(damaged)
+    expect answer(damaged, 1 + seed % 200, 32) == plain.answer(damaged)
   }
 
   for phrase in ["  5. ", "Caution", "can't be weak", "could be weak", "fixed.", "changes strand"] {

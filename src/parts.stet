@@ -1,9 +1,14 @@
 // Cuts a trace into parts that can be replayed by themselves. influence.stet says where.
 import parallel
 import ./buckets { Buckets, no_bucket }
+import ./excerpt {
+  Event, Excerpt, FieldNumber, Member, Node, Reference, always_strong, first_candidate,
+  never_counted,
+}
 import ./influence { Influence }
 import ./replay { History }
 import ./schema { FieldId }
+import ./sections { Sections, usual_field_limit }
 import ./trace { Line, Link, ObjectId, Trace, never_line }
 
 // The parts are numbered from 0 here.
@@ -20,6 +25,7 @@ pub type Parts {
   releases: Buckets,       // These are the history's, from an object outside the part.
   lasting_links: Buckets,  // These are early links from objects outside it that are never freed.
   lasting: List<Link>,
+  large_parts: Map<Int, Sections> = Map(),
 }
 
 pub fn Parts.new(
@@ -27,11 +33,12 @@ pub fn Parts.new(
   history: History,
   reachable_until: [Line],
   take influence: Influence,
+  field_limit: Int = usual_field_limit,
 ) -> Parts {
   Influence { fields, field_parts, object_parts } = take influence
   var field_numbers = List.filled(field_parts.size + 1, always_strong)
   for candidates in fields {
-    for index, field in candidates { field_numbers[Int(field)] = u32(index + 2) }
+    for index, field in candidates { field_numbers[Int(field)] = first_candidate + u32(index) }
   }
 
   lasting = find_lasting_links(trace, history, object_parts)
@@ -48,7 +55,7 @@ pub fn Parts.new(
 
   var nodes = object_parts
   objects.write_places(no_node, edit nodes)
-  Parts {
+  var parts = Parts {
     trace,
     history,
     reachable_until,
@@ -62,6 +69,12 @@ pub fn Parts.new(
     lasting_links,
     lasting,
   }
+
+  large = List.filled_by(count, part => part).filter(part => parts.fields[part].size > field_limit)
+  parts.large_parts = Map.of_pairs(
+    parallel.map(large, part => (part, Sections.cut(parts.excerpt(part), field_limit)))
+  )
+  parts
 }
 
 fn find_lasting_links(trace: Trace, history: History, object_parts: [u32]) -> List<Link> {
@@ -89,46 +102,21 @@ pub fn Parts.split(self, fields: [FieldId]) -> List<List<FieldId>> {
   shares
 }
 
-// An excerpt numbers its own objects from 0, and its own candidates from 2.
-pub type Node = u32
-pub type FieldNumber = u32
-
 const no_node: Node = 0xffff_ffff
 
-// This stands for the program's hold, and for every field that isn't a candidate.
-pub const always_strong: FieldNumber = 0
-
-// This stands for a link to a permanent object, which is as good as weak.
-pub const never_counted: FieldNumber = 1
-
-pub data Reference { target: Node, field: FieldNumber }
-
-// The reference is released at this line, or else it's added, if the line is 0.
-pub data Event { reference: Reference, line: Line }
-
-pub data Member {
-  last_use: Line,
-  reachable_until: Line,
-  first_link: u32,
-  end_link: u32,
-  bytes_left: Int,  // This is 0 if it's freed even with no changes.
-}
-
-// All that happens to one part's objects. It's usually small enough to stay in a core's cache.
-pub data Excerpt {
-  field_count: Size,
-  field_numbers: [FieldNumber],
-  ids: List<ObjectId>,
-  members: List<Member> = [],
-  links: List<Reference> = [],
-  early: List<Reference> = [],  // These are counted from the start, as is a hold on each member.
-  events: List<Event> = [],
+// A part with many fields is cut up once, and kept. Any other is copied out of the trace each time
+// that it's needed, which is quick and saves memory.
+pub inline fn Parts.with_sections<R: Owned>(self, part: Int, work: fn(Sections) -> R) -> R {
+  if @large_parts.get(part) is some(kept) {
+    work(kept)
+  } else {
+    work(Sections.whole(@excerpt(part)))
+  }
 }
 
 pub fn Parts.excerpt(self, part: Int) -> Excerpt {
   var excerpt = Excerpt {
-    field_count: @fields[part].size + 2,
-    field_numbers: @field_numbers,
+    fields: @fields[part],
     ids: @objects.list(part + 1).map(index => ObjectId(index)),
   }
 

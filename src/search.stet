@@ -9,16 +9,18 @@
 // searched by itself, and their results are then put in one order.
 import parallel
 import ./counters { lane_count }
-import ./parts { Excerpt, Parts }
+import ./excerpt { Excerpt }
+import ./parts { Parts }
 import ./rings { Leaks }
 import ./schema { FieldId }
-import ./trials { Proposal, Savings, Verdict, judge }
+import ./sections { Sections }
+import ./trials { Proposal, Savings, Verdict, judge, judge_toggles, toggled }
 
 // A safe proposal, and what it recovers.
 data Plan { fields: Proposal, leaked_bytes: Int }
 
-// One part's plan, and the fields of it that are needed.
-data Share { plan: Plan, needed: Proposal }
+// The plan for each of a part's sections, and the fields of those that are needed.
+data Share { plans: List<Plan>, needed: Proposal }
 
 pub type Search {
   // This is safe, and would recover fewer leaked bytes without any one of its fields.
@@ -26,22 +28,22 @@ pub type Search {
   ranked: List<FieldId>,
   plan: Plan,
   shares: List<Share>,
-  grown: Map<List<FieldId>, Plan> = Map(),  // This remembers what `grow` made of a part's order.
+  // This remembers what `grow` made of a part's order.
+  grown: Map<List<FieldId>, List<Plan>> = Map(),
 }
 
 pub fn Search.start(parts: Parts) -> Search {
-  results = parallel.filled_by(parts.fields.size, part => {
-    excerpt = parts.excerpt(part)
-    candidates = rank(safe_alone(excerpt, parts.fields[part]))
+  results = parallel.filled_by(parts.fields.size, part => parts.with_sections(part, sections => {
+    candidates = rank(safe_alone(sections))
     ranked = candidates.map(((field, _)) => field)
-    plan = grow(excerpt, ranked)
-    needed = shrink(excerpt, plan, ranked)
-    (candidates, Share { plan, needed })
-  })
+    plans = grow(sections, ranked)
+    needed = shrink(sections, plans, ranked)
+    (candidates, Share { plans, needed })
+  }))
 
   ranked = rank(results.flat_map(((candidates, _)) => copy candidates)).map(((field, _)) => field)
   shares = results.map(((_, share)) => share)
-  plan = merge(shares.map(share => share.plan), ranked)
+  plan = merge(shares.flat_map(share => copy share.plans), ranked)
   Search { chosen: give_back(plan, shares, ranked), ranked, plan, shares }
 }
 
@@ -75,26 +77,28 @@ fn Search.attempt(edit self, parts: Parts, order: [FieldId]) {
   orders = parts.split(order)
   plans = parallel.filled_by(orders.size, part => {
     if @grown.get(orders[part]) is some(known) { return copy known }
-    grow(parts.excerpt(part), orders[part])
+    parts.with_sections(part, sections => grow(sections, orders[part]))
   })
 
-  for part, plan in plans { _ = @grown.get_or_insert_by(orders[part], () => copy plan) }
-  if plans.sum(plan => plan.leaked_bytes) <= @plan.leaked_bytes { return }
+  for part, own in plans { _ = @grown.get_or_insert_by(orders[part], () => copy own) }
+  if plans.sum(own => own.sum(plan => plan.leaked_bytes)) <= @plan.leaked_bytes { return }
 
   ranked = parts.split(@ranked)
   @shares = parallel.filled_by(plans.size, part => {
-    plan = plans[part]
-    if plan.fields.sorted() == @shares[part].plan.fields.sorted() { return copy @shares[part] }
-    Share { plan, needed: shrink(parts.excerpt(part), plan, ranked[part]) }
+    if fields_in(plans[part]) == fields_in(@shares[part].plans) { return copy @shares[part] }
+    needed = parts.with_sections(part, sections => shrink(sections, plans[part], ranked[part]))
+    Share { plans: plans[part], needed }
   })
 
-  @plan = merge(plans, order)
+  @plan = merge(plans.flatten(), order)
   @chosen = give_back(@plan, @shares, @ranked)
 }
 
-// Puts the parts' plans together, with their fields in this order.
+fn fields_in(plans: [Plan]) -> Set<FieldId> { Set.of(plans.flat_map(plan => copy plan.fields)) }
+
+// Puts the sections' plans together, with their fields in this order.
 fn merge(plans: [Plan], order: [FieldId]) -> Plan {
-  taken = Set.of(plans.flat_map(plan => copy plan.fields))
+  taken = fields_in(plans)
   Plan {
     fields: order.filter(field => taken.has(field)),
     leaked_bytes: plans.sum(plan => plan.leaked_bytes),
@@ -113,13 +117,10 @@ fn give_back(plan: Plan, shares: [Share], ranked: [FieldId]) -> Proposal {
   kept.keys()
 }
 
-fn safe_alone(excerpt: Excerpt, fields: [FieldId]) -> List<(FieldId, Savings)> {
-  var candidates = List<(FieldId, Savings)>()
-  for index, verdict in judge(excerpt, fields.size, at => [fields[at]]) {
-    if verdict is :safe(savings) { candidates.push((fields[index], savings)) }
-  }
-
-  candidates
+fn safe_alone(sections: Sections) -> List<(FieldId, Savings)> {
+  judge_toggles(sections, []).filter_map((field, verdict) => {
+    if verdict is :safe(savings) { (field, savings) } else { none }
+  })
 }
 
 // The best field frees the fewest objects that the program could still reach, which favors a
@@ -129,25 +130,59 @@ fn rank(take candidates: List<(FieldId, Savings)>) -> List<(FieldId, Savings)> {
 }
 
 // Takes each field in turn, if it's safe along with those already taken.
-fn grow(excerpt: Excerpt, order: [FieldId]) -> Plan {
-  toggle_in_turn(excerpt, Plan { fields: [], leaked_bytes: 0 }, order)
+fn grow(sections: Sections, order: [FieldId]) -> List<Plan> {
+  toggle_everywhere(
+    sections,
+    sections.excerpts.map(_ => Plan { fields: [], leaked_bytes: 0 }),
+    order,
+  )
 }
 
 // Gives back each field in turn, worst first, if that loses nothing.
-fn shrink(excerpt: Excerpt, plan: Plan, ranked: [FieldId]) -> Proposal {
-  taken = Set.of(plan.fields)
+fn shrink(sections: Sections, plans: [Plan], ranked: [FieldId]) -> Proposal {
+  taken = fields_in(plans)
   worst_first = ranked.filter(field => taken.has(field)).reversed()
-  toggle_in_turn(excerpt, plan, hopeful(excerpt, plan, worst_first)).fields
+  fields_in(toggle_everywhere(sections, copy plans, worst_first)).keys()
+}
+
+// Each section toggles its own fields, up to the next one that's shared. All that share it have to
+// accept that one.
+fn toggle_everywhere(sections: Sections, take start: List<Plan>, fields: [FieldId]) -> List<Plan> {
+  var plans = start, rest = fields
+  loop {
+    count = rest.find_where(field => sections.homes_of(field).size > 1) else rest.size
+    own = sections.split(rest[..count])
+    plans.parallel_each(
+      (index, edit plan) => toggle_in_turn(sections.excerpts[index], edit plan, own[index])
+    )
+
+    field = rest.get(count) else return plans
+    rest = rest[count + 1..]
+    homes = sections.homes_of(field)
+    accepted = parallel
+      .map(homes, home => {
+        proposal = toggled(plans[home].fields, [field])
+        verdict = judge(sections.excerpts[home], 1, _ => copy proposal)[0]
+        plans[home].at_least_as_good(verdict)
+          .map(leaked_bytes => Plan { fields: proposal, leaked_bytes })
+      })
+      .filter_map(plan => copy plan)
+
+    if accepted.size < homes.size { continue }
+    for at, home in homes { plans[home] = accepted[at] }
+  }
 }
 
 // Adds or removes each field in turn, unless that's unsafe or recovers less. Either all the fields
 // have to be in the plan, or none, so that a toggle that's refused now would be refused later too.
-fn toggle_in_turn(excerpt: Excerpt, take start: Plan, fields: [FieldId]) -> Plan {
-  var plan = start
-  for window in fields.chunks(lane_count) {
+fn toggle_in_turn(excerpt: Excerpt, edit plan: Plan, fields: [FieldId]) {
+  // Most of a plan's fields are needed, so it's quicker to rule those out first.
+  is_giving_back = plan.fields.has(fields.first() else return)
+  likely = if is_giving_back { hopeful(excerpt, plan, fields) } else { copy fields }
+  for window in likely.chunks(4 * lane_count) {
     var pending = copy window
     while not pending.is_empty() {
-      // One replay finds how long a run of toggles is accepted.
+      // One round of replays finds how long a run of toggles is accepted.
       var accepted = 0
       for verdict in judge(excerpt, pending.size, last => toggled(plan.fields, pending[..=last])) {
         plan.leaked_bytes = plan.at_least_as_good(verdict) else break
@@ -159,8 +194,6 @@ fn toggle_in_turn(excerpt: Excerpt, take start: Plan, fields: [FieldId]) -> Plan
       pending = hopeful(excerpt, plan, pending[accepted + 1..])
     }
   }
-
-  plan
 }
 
 // Leaves out the toggles that are already sure to be refused.
@@ -177,13 +210,4 @@ fn hopeful(excerpt: Excerpt, plan: Plan, fields: [FieldId]) -> List<FieldId> {
 fn Plan.at_least_as_good(self, verdict: Verdict) -> Int? {
   :safe(savings) = verdict else return none
   if savings.leaked_bytes >= @leaked_bytes { savings.leaked_bytes } else { none }
-}
-
-pub fn toggled(proposal: [FieldId], fields: [FieldId]) -> Proposal {
-  var result = copy proposal
-  for field in fields {
-    if result.find(field) is some(at) { result.swap_remove(at) } else { result.push(field) }
-  }
-
-  result
 }

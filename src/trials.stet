@@ -1,11 +1,12 @@
-// Tries proposals against all that happens to one part's objects, 32 in each replay.
+// Tries proposals against all that happens to an excerpt's objects, 32 in each replay.
 import hint
 import parallel
 import ./counters { Change, Counters, Lanes, lane_count }
-import ./parts { Excerpt, Node, never_counted }
+import ./excerpt { Excerpt, Node, first_candidate, never_counted }
 import ./replay { UnsafeFree }
 import ./schema { FieldId }
-import ./trace { Line, never_line }
+import ./sections { Sections }
+import ./trace { never_line }
 
 // The fields to make weak.
 pub type Proposal = List<FieldId>
@@ -22,7 +23,13 @@ pub inline fn Savings.add(edit self, more: Savings) {
   @early_frees += more.early_frees
 }
 
-pub fn Savings.minus(self, less: Savings) -> Savings {
+fn Savings.plus(self, more: Savings) -> Savings {
+  var sum = copy self
+  sum.add(more)
+  sum
+}
+
+fn Savings.minus(self, less: Savings) -> Savings {
   Savings {
     bytes: @bytes - less.bytes,
     leaked_bytes: @leaked_bytes - less.leaked_bytes,
@@ -30,10 +37,11 @@ pub fn Savings.minus(self, less: Savings) -> Savings {
   }
 }
 
-pub type Verdict = safe(Savings) | unsafe(UnsafeFree)
+// The event is the index of the one that leads to the unsafe free.
+pub type Verdict = safe(Savings) | unsafe(UnsafeFree, event: Int)
 
-// Returns a verdict on each of `count` proposals, whose fields all have to be in this part. Each is
-// only made when its batch is replayed, since there may be many long ones.
+// Returns a verdict on each of `count` proposals, whose fields all have to be the excerpt's. Each
+// is only made when its batch is replayed, since there may be many long ones.
 pub fn judge(excerpt: Excerpt, count: Int, proposal_at: pure fn(Int) -> Proposal) -> List<Verdict> {
   parallel
     .filled_by(count.ceil_div(lane_count), batch => {
@@ -44,13 +52,85 @@ pub fn judge(excerpt: Excerpt, count: Int, proposal_at: pure fn(Int) -> Proposal
     .flatten()
 }
 
+// Judges each of a part's fields as one change to a safe proposal, which either adds the field or
+// takes it away. A safe verdict has the difference that this makes.
+pub fn judge_toggles(sections: Sections, base: Proposal) -> Map<FieldId, Verdict> {
+  bases = sections.split(base)
+  results = parallel.filled_by(bases.size, index => {
+    fields = sections.excerpts[index].fields
+
+    // The last proposal is the base itself.
+    judge(
+      sections.excerpts[index],
+      fields.size + 1,
+      at => toggled(bases[index], fields[at..].first_items(1)),
+    )
+  })
+
+  var totals = Map<FieldId, Verdict>()
+  for index, verdicts in results {
+    for at, field in sections.excerpts[index].fields {
+      verdict = match verdicts[at] {
+        :safe(savings) => Verdict.safe(savings.minus(savings_in(verdicts[verdicts.size - 1])))
+        :unsafe(free, event) => Verdict.unsafe(free, sections.place_of(index, event))
+      }
+
+      totals[field] = combined(totals.get(field) else Verdict.safe(Savings {}), verdict)
+    }
+  }
+
+  totals
+}
+
+fn combined(first: Verdict, second: Verdict) -> Verdict {
+  match (first, second) {
+    (:safe(some_savings), :safe(more)) => :safe(some_savings.plus(more))
+    (:unsafe(_, event), :unsafe(_, other)) => if event < other { first } else { second }
+    (:unsafe(_, _), _) => first
+    (_, :unsafe(_, _)) => second
+  }
+}
+
+// Returns what each field of a safe proposal adds to those before it.
+pub fn judge_in_turn(sections: Sections, order: Proposal) -> Map<FieldId, Savings> {
+  orders = sections.split(order)
+  results = parallel.filled_by(orders.size, index => {
+    judge(sections.excerpts[index], orders[index].size, last => copy orders[index][..=last])
+  })
+
+  var gains = Map<FieldId, Savings>()
+  for index, verdicts in results {
+    var so_far = Savings {}
+    for at, verdict in verdicts {
+      gains.get_or_insert(orders[index][at], Savings {}).add(savings_in(verdict).minus(so_far))
+      so_far = savings_in(verdict)
+    }
+  }
+
+  gains
+}
+
+pub fn savings_in(verdict: Verdict) -> Savings {
+  :safe(savings) = verdict else panic("any part of a safe proposal is safe")
+  savings
+}
+
+pub fn toggled(proposal: [FieldId], fields: [FieldId]) -> Proposal {
+  var result = copy proposal
+  for field in fields {
+    if result.find(field) is some(at) { result.swap_remove(at) } else { result.push(field) }
+  }
+
+  result
+}
+
 // The state of one replay, in which each lane has its own proposal.
 type Batch {
   strong_in: List<Lanes>,  // This is indexed by FieldNumber.
   running: Lanes,          // A lane stops at its first unsafe free.
   counts: Counters,
   released: List<(Node, Lanes)> = [],
-  unsafe_frees: List<(Lanes, UnsafeFree)> = [],
+  unsafe_frees: List<(Lanes, Verdict)> = [],
   tally: Tally,
 }
 
@@ -59,7 +139,7 @@ fn judge_batch(excerpt: Excerpt, proposals: [Proposal]) -> List<Verdict> {
 
   all_lanes = u32.max_value() >> (lane_count - proposals.size)
   var batch = Batch {
-    strong_in: List.filled(excerpt.field_count, all_lanes),
+    strong_in: List.filled(first_candidate + excerpt.fields.size, all_lanes),
     running: all_lanes,
     counts: Counters.new(excerpt.members.size),
     tally: Tally.new(proposals.size),
@@ -68,15 +148,15 @@ fn judge_batch(excerpt: Excerpt, proposals: [Proposal]) -> List<Verdict> {
   batch.strong_in[never_counted] = 0
   for lane, proposal in proposals {
     for field in proposal {
-      batch.strong_in[excerpt.field_numbers[Int(field)]] &= ~(u32(1) << lane)
+      batch.strong_in[excerpt.number_of(field)] &= ~(u32(1) << lane)
     }
   }
 
   batch.run(excerpt)
 
   var verdicts = (take batch.tally).finish().map(total => Verdict.safe(total))
-  for (lanes, free) in batch.unsafe_frees {
-    counters.each_lane(lanes, lane => { verdicts[lane] = :unsafe(free) })
+  for (lanes, verdict) in batch.unsafe_frees {
+    counters.each_lane(lanes, lane => { verdicts[lane] = verdict })
   }
 
   verdicts
@@ -90,23 +170,26 @@ simd fn Batch.run(edit self, excerpt: Excerpt) {
     _ = @counts.apply(reference.target, changes[2 * Int(reference.field)], running)
   }
 
-  for event in excerpt.events {
+  for index, event in excerpt.events {
     change = changes[2 * Int(event.reference.field) + Int(event.line != 0)]
     freed_in = @counts.apply(event.reference.target, change, @running)
     if freed_in == 0 { continue }
-    @free(excerpt, event.reference.target, freed_in, event.line)
+    @free(excerpt, index, freed_in)
     if @running == 0 { return }
   }
 }
 
-// Frees an object in these lanes, and then whatever only it held.
-simd fn Batch.free(edit self, excerpt: Excerpt, first: Node, first_lanes: Lanes, line: Line) {
+// Frees an event's object in these lanes, and then whatever only it held.
+simd fn Batch.free(edit self, excerpt: Excerpt, event: Int, first_lanes: Lanes) {
   hint.no_inline()
-  var node = first, lanes = first_lanes
+  line = excerpt.events[event].line
+  var node = excerpt.events[event].reference.target, lanes = first_lanes
   loop {
     member = excerpt.members[node]
     if line < member.last_use {
-      @unsafe_frees.push((lanes, UnsafeFree { object: excerpt.ids[node], line }))
+      @unsafe_frees.push(
+        (lanes, Verdict.unsafe(UnsafeFree { object: excerpt.ids[node], line }, event))
+      )
       @running &= ~lanes
     } else {
       @tally.add(lanes, Savings {

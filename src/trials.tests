@@ -47,7 +47,7 @@ pub fn judge_in_parts(trace: Trace, proposals: [Proposal]) -> List<Verdict> {
     ) {
       match verdict {
         :safe(savings) => if edit totals[lane] is :safe(total) { total.add(savings) }
-        :unsafe(free) => {
+        :unsafe(free, _) => {
           expect replay.replay(trace, shares[lane][part]) fails UnsafeFree {
             object: free.object,
             line: free.line,
@@ -78,7 +78,7 @@ test "every lane gets the model's verdict, whatever is in the other lanes" (seed
   for lane, verdict in verdicts {
     match verdict {
       :safe(savings) => expect expected[choices[lane]] == savings
-      :unsafe(_) => expect expected[choices[lane]] is none
+      :unsafe(_, _) => expect expected[choices[lane]] is none
     }
   }
 }
@@ -92,6 +92,6 @@ test "a count that needs many planes is kept exactly" {
   trace = parse(text)
   expect judge_in_parts(trace, [[FieldId(1)], [FieldId(0), FieldId(1)]]) == [
     Verdict.safe(Savings { bytes: 8, leaked_bytes: 8 }),
-    Verdict.unsafe(UnsafeFree { object: ObjectId(0), line: 2052 }),
+    Verdict.unsafe(UnsafeFree { object: ObjectId(0), line: 2052 }, 0),
   ]
 }

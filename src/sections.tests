@@ -1,0 +1,43 @@
+import ./influence { find_influence }
+import ./outline { Outline }
+import ./parser { parse }
+import ./parts { Parts }
+import ./reach
+import ./replay
+import ./trials { judge_toggles }
+
+// Makes the sections of a trace that has one part, in which every field is a candidate.
+fn sections_in(text: Str, field_limit: Int) -> Sections {
+  trace = parse(text.replace("; ", "\n"))
+  (history, outline) = (replay.replay_as_declared(trace), Outline.of(trace))
+  influence =
+    find_influence(trace, outline, List.filled_by(trace.schema.fields.size, at => FieldId(at)))
+  expect influence.fields.size == 1
+  until = reach.reachable_until(trace, outline)
+  Parts.new(trace, history, until, influence, field_limit)
+    .with_sections(0, sections => copy sections)
+}
+
+test "modules that only share a field get a section each" {
+  var text = "type Closure 8 captured; type A 8 action; type B 8 action; "
+  for type_name in ["A", "B", "A"] {
+    id = text.size
+    text.add("new o{id} {type_name}; new c{id} Closure; store o{id} action c{id}; ")
+    text.add("store c{id} captured o{id}; drop c{id}; drop o{id}; ")
+  }
+
+  expect sections_in(text, 3).excerpts.map(each => each.members.size) == [6]
+  expect sections_in(text, 2).excerpts.map(each => (each.fields, each.members.size))
+    == [([FieldId(0), FieldId(1)].list(), 4), ([FieldId(0), FieldId(2)].list(), 2)]
+}
+
+test "of two sections that are unsafe at the same line, the one that's freed first is blamed" {
+  (first, second) = each(("a", "b"), ("b", "a"))
+  text = "type Box 8 x[]; type T 8 me y z; new box Box; new a T; new b T; "
+    + "store a me a; store a y a; store a y null; store b me b; store b z b; store b z null; "
+    + "store box x[1] {first}; store box x[2] {second}; drop a; drop b; drop box; use a; use b"
+  sections = sections_in(text, 1)
+  expect sections.excerpts.size == 2
+  expect judge_toggles(sections, [])[FieldId(1)] is :unsafe(free, _)
+    and Int(free.object) == if second == "a" { 1 } else { 2 }
+}
