@@ -3,7 +3,7 @@
 import ./names { Name, Spellings, no_name }
 import ./problem { InvalidTrace }
 import ./schema { Declaration }
-import ./trace { Line, Step, never_line }
+import ./trace { Line, ObjectId, Step, never_line }
 
 pub data Batch {
   line_count: Line = 0,
@@ -18,9 +18,9 @@ pub data Batch {
   reuses: List<(Line, u32)> = [],  // The allocation at this line took this mention's name.
   hold_changes: List<HoldChange> = [],
   stores: [List<Store>; 2] = [[], []],  // Those with no key are first, and then those with one.
-  // Their objects are mentions. Each store and each HoldChange has a step that's nobody's, for the
-  // recorder to fill in if it needs to.
-  steps: List<Step> = [],
+  // Their objects are mentions. The first is a spare. Each HoldChange, and each store that may be
+  // late, has one that's nobody's until the recorder fills it in.
+  steps: List<Step> = [Step.new(ObjectId(nobody), :hold)],
 }
 
 // What a store names: one of the batch's field_names, and a key or no_name.
@@ -53,4 +53,5 @@ pub const absent: u32 = 0xffff_ffff
 // A hold or a drop of an object from an earlier chunk.
 pub data HoldChange { line: Line, object: u32, step: u32, is_drop: Bool }
 
+// The step is the store's own, or else the last one before it.
 pub data Store { line: Line, owner: u32, slot: u32, target: u32, step: u32 }

@@ -22,6 +22,7 @@ pub fn read_trace(path: Path?, chunk_size: Size = usual_chunk_size) -> Trace {
 
 // Each core reads its own chunks.
 fn read_file(file: io.File, size: Size, chunk_size: Size) -> Trace {
+  cores.use_huge_pages()
   starts = List.filled_by(size.ceil_div(chunk_size), index => index * chunk_size)
   recorder = cores.fold(
     starts,
@@ -71,14 +72,14 @@ fn read_range(file: io.File, start: Size, end: Size) -> List<u8> {
   file.read_exact(start, end - start) else fail file.error(:busy)
 }
 
-type Stream { reader: io.Reader, chunk_size: Size, is_at_start: Bool = true }
+type Stream { reader: io.Reader, chunk_size: Size }
 
 fn Stream.next(edit self) -> List<u8>? {
   var text = List<u8>()
   while @reader.fill(1) > 0 {
     ready = @reader.buffered()
 
-    // A chunk also ends when the writer pauses, so that a bad line is reported at once.
+    // A chunk also ends after a short read, so that a slow writer's bad line is reported soon.
     size = (ready.find_last('\n') else ready.size - 1) + 1
     is_last = text.size + size >= @chunk_size or ready.size < 1 << 12
     text.extend(ready[..if is_last { size } else { ready.size }])
@@ -86,23 +87,26 @@ fn Stream.next(edit self) -> List<u8>? {
     if is_last and text.last() == '\n' { break }
   }
 
-  if text.is_empty() { return none }
-  if replace(edit @is_at_start, false) and text.starts_with(byte_order_mark) {
-    text.remove_range(0, byte_order_mark.size)
-  }
-
-  text
+  if text.is_empty() { none } else { text }
 }
 
 fn read_stream(take reader: io.Reader, chunk_size: Size) -> Trace {
-  (recorder, _) = cores.fold_stream(
-    Stream { reader, chunk_size },
+  var stream = Stream { reader, chunk_size }, recorder = Recorder.new()
+
+  // A short trace isn't worth starting threads for.
+  first = stream.next() else []
+  recorder.add(parse_chunk(first.strip_prefix(byte_order_mark) else first[..]))
+  if stream.reader.fill(1) == 0 { return recorder.finish() }
+
+  cores.use_huge_pages()
+  (whole, _) = cores.fold_stream(
+    stream,
     Stream.next,
     :in_order,
-    Recorder.new(),
+    recorder,
     text => parse_chunk(text),
-    (edit recorder, take batch) => recorder.add(batch),
+    (edit so_far, take batch) => so_far.add(batch),
   )
 
-  recorder.finish()
+  whole.finish()
 }

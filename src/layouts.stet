@@ -1,6 +1,7 @@
 // Finds a type or a field by its Name, and says where an object keeps each field.
+import hint
 import ./index_table { IndexTable, hash_of }
-import ./names { Name, Spellings }
+import ./names { Name, Spellings, no_name }
 import ./schema { ByteCount, Declaration, FieldId, TypeId }
 import ./trace { Line }
 
@@ -23,12 +24,25 @@ pub data FieldEntry {
   is_weak: Bool,
 }
 
+const no_field = FieldEntry {
+  name: no_name,
+  owner: TypeId(0),
+  id: FieldId(0),
+  slot: 0,
+  is_keyed: false,
+  is_weak: false,
+}
+
+type Shift = Int where 0 < it < 64
+
 pub type Layouts {
   pub readonly types: List<Layout> = [],
   pub readonly slot_fields: List<FieldId> = [],
   types_by_name: Map<Name, Layout> = Map(),
   fields: List<FieldEntry> = [],
-  fields_by_name: IndexTable = IndexTable.new(16),
+  fields_by_name: IndexTable = IndexTable.new(4),
+  recent_fields: List<FieldEntry> = [no_field, no_field],  // This is a cache of those.
+  recent_shift: Shift = 63,
 }
 
 pub fn Layouts.new() -> Layouts { Layouts {} }
@@ -50,11 +64,28 @@ pub fn Layouts.add(edit self, line: Line, declaration: Declaration, edit spellin
   layout = Layout { id: owner, declared_at: line, bytes: declaration.bytes, first_slot, slot_count }
   @types.push(layout)
   @types_by_name[spellings.name_of(declaration.name)] = layout
+
+  if @recent_fields.size < 4 * @fields.size {
+    bits = (4 * @fields.size).bit_width()
+    (@recent_fields, @recent_shift) = (List.filled(1 << bits, no_field), 64 - bits)
+  }
 }
 
 pub inline fn Layouts.find_type(self, name: Name) -> Layout? { copy @types_by_name.get(name) }
 
-pub inline fn Layouts.find_field(self, owner: TypeId, name: Name) -> FieldEntry? {
+// Does what `find_field` does, but is quicker for a field that has been seen before.
+pub inline fn Layouts.recall_field(edit self, owner: TypeId, name: Name) -> FieldEntry? {
+  hash = (name *% 0x9e37_79b9_7f4a_7c15) +% (u64(Int(owner)) *% 0xd6e8_feb8_6659_fd93)
+  place = Int(hash >> @recent_shift)
+  if @recent_fields[place].name != name or @recent_fields[place].owner != owner {
+    @recent_fields[place] = try @find_field(owner, name)
+  }
+
+  @recent_fields[place]
+}
+
+pub fn Layouts.find_field(self, owner: TypeId, name: Name) -> FieldEntry? {
+  hint.no_inline()
   place = @fields_by_name.find(hash_field(owner, name), index => {
     (@fields[index].name == name) & (@fields[index].owner == owner)
   })

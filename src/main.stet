@@ -2,7 +2,6 @@
 //
 // Finds the cycles that leak from a reference-counted heap, and proposes fields to make weak.
 import cli
-import cores
 import io
 import system
 import ./advice { advise }
@@ -33,7 +32,6 @@ fn report_error(exit_code: u8, message: Str) -> u8 {
 }
 
 fn main() -> u8 {
-  cores.use_huge_pages()
   options = cli.read<Options>("cycle-adviser") catch e { return cli.report(e) }
   run(options) catch e {
     match e {

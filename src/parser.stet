@@ -5,7 +5,7 @@ import ./batch { Batch, HoldChange, Mention, NameUse, Slot, Store, absent, nobod
 import ./names { no_name }
 import ./problem { InvalidTrace, Problem }
 import ./schema { ByteCount, Declaration, FieldDeclaration, Strength }
-import ./trace { ObjectId, Step }
+import ./trace { ObjectId, Step, never_line }
 import ./words { Span, Words }
 
 // Each word is looked up once in the chunk, so that the recorder only sees numbers.
@@ -246,7 +246,13 @@ inline fn Parser.store(
   @batch.mentions[owner].is_in_store = true
   @batch.mentions[target].is_in_store = true
 
-  store = Store { line: @batch.line_count, owner, slot, target, step: @reserve_step() }
+  // A link that's sure to be early needs no step.
+  mention = @batch.mentions[target]
+  is_early = (mention.type_name != absent) & (mention.first_drop == never_line)
+  step = @reserve_step() - u32(Int(is_early))
+  @batch.steps.truncate(step + 1)
+
+  store = Store { line: @batch.line_count, owner, slot, target, step }
   @batch.stores[Int(@batch.slots[slot].key != no_name)].push(store)
 }
 

@@ -283,7 +283,7 @@ fn Recorder.store_in_fields(
 ) {
   for store in stores {
     (owner, name) = (copy progress.known[store.owner], slots[store.slot])
-    if @layouts.find_field(owner.type_id, name.field) is some(field) and not field.is_keyed {
+    if @layouts.recall_field(owner.type_id, name.field) is some(field) and not field.is_keyed {
       if field.is_weak { continue }
       link = progress.add_link(store, field)
       progress.add_unlink(store, @slots.store(owner.first_slot + field.slot, field.id, link))
@@ -305,7 +305,7 @@ fn Recorder.store_in_collections(
     }
 
     (owner, name) = (copy progress.known[store.owner], slots[store.slot])
-    if @layouts.find_field(owner.type_id, name.field) is some(field) and field.is_keyed {
+    if @layouts.recall_field(owner.type_id, name.field) is some(field) and field.is_keyed {
       if field.is_weak { continue }
       link = progress.add_link(store, field)
       progress.add_unlink(store, @collections.store(ObjectId(owner.id), field.id, name.key, link))
@@ -326,8 +326,9 @@ inline fn Progress.add_link(edit self, store: Store, field: FieldEntry) -> Link?
   if store.target == nobody { return none }
   target = copy @known[store.target]
   is_early = store.line < target.first_drop
-  @steps[store.step] =
-    Step.new(ObjectId(if is_early { nobody } else { store.target }), :link(field.id))
+
+  // An early link's step goes to the first place, which is ignored, to save a branch.
+  @steps[if is_early { 0 } else { store.step }] = Step.new(ObjectId(store.target), :link(field.id))
   Link.new(field.id, ObjectId(target.id), is_early)
 }
 
@@ -339,8 +340,8 @@ inline fn Progress.add_unlink(edit self, store: Store, replaced: Link?) {
 }
 
 fn Recorder.add_steps(edit self, edit progress: Progress) {
-  progress.unlinks.sort_by_int(((step, _)) => step)
-  var size = @trace.steps.size, next = 0
+  progress.unlinks.sort_by_int(((_, unlink)) => unlink.line)
+  var size = @trace.steps.size, next = 1
   @trace.steps.grow_by(progress.steps.size + progress.unlinks.size, Step.new(ObjectId(0), :hold))
   for (after, unlink) in progress.unlinks {
     size += progress.copy_steps(next, after + 1, edit @trace.steps[size..])
