@@ -1,5 +1,5 @@
 test "each bucket has just its own numbers, in order" {
-  size = each(0, 1, 100, 2 * shortest_stretch + 1)
+  size = each(0, 1, 100, 2 * stretch_size + 1)
   buckets = Buckets.of(size, 7, number => u32(number * number % 7))
   var places = List.filled(size, u32(0))
   buckets.write_places(u32.max_value(), edit places)
