@@ -1,5 +1,6 @@
 import ./advice { advise }
 import ./model
+import ./plain/adviser as plain
 import ./parser { parse }
 import ./trials { judge_in_parts, model_savings }
 import ./replay
@@ -93,4 +94,25 @@ test "a field that recovers little gives way to a conflicting one that recovers 
   needs_one = "new p S; new q L; new x S; store p a x; store q b x; drop x; use x; "
   ranks_small_first = "new y S; store q b y; drop y"
   expect chosen_titles(two_rings + needs_one + ranks_small_first) == ["L.b"]
+}
+
+test "giving a field back moves the last one into its place, which decides a later conflict" {
+  // T.x ranks first, and then T.a, T.b and T.c, since each frees more that's still in reach.
+  var text = "type T 8 x a b c; new p T; new q T; store p x q; store q a p; drop q; drop p; "
+  for rank, field in ["a", "b", "c"] {
+    text.add(
+      "new {field} T {if field == "c" { 900 } else { 8 }}; store {field} {field} {field}; drop {field}; "
+    )
+    for i in 0..rank + 2 {
+      (owner, held) = ("owner_{field}{i}", "held_{field}{i}")
+      text.add(
+        "new {owner} T; new {held} T; store {owner} {field} {held}; drop {held}; drop {owner}; "
+      )
+    }
+  }
+
+  // One of the last three has to stay strong.
+  text.add("new root T; new z T; store root a z; store root b z; store root c z; drop z; use z")
+  expect chosen_titles(text) == ["T.b", "T.c", "T.x"]
+  expect plain.answer(text.replace("; ", "\n")).contains("T.a can't be weak")
 }
