@@ -1,5 +1,4 @@
 // Reference counts for 32 replays side by side, one in each byte, or lane, of a vector.
-import hint
 import masks
 
 // A set of lanes.
@@ -50,7 +49,6 @@ pub inline fn Counters.apply(edit self, index: Int, change: Change, running: Lan
 
 // Returns those of these lanes, whose bytes are 0, that really have run out.
 fn Counters.rebalance(edit self, index: Int, lanes: Lanes, is_release: Bool) -> Lanes {
-  hint.no_inline()
   @has_spilled[index] = true
   edit spilled = @spilled.get_or_insert(index, [u32(0); lane_count])
   var empty: Lanes = 0

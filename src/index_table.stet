@@ -1,5 +1,4 @@
 // A hash table of indexes into a list that its user keeps, and which has the keys.
-import hint
 
 // A slot is 0, or else has the top half of a key's hash above its index plus 1. The top bits of the
 // hash choose the first slot to try, so growing the table doesn't need the keys.
@@ -71,7 +70,6 @@ pub fn IndexTable.remove(edit self, place: Int) {
 }
 
 fn IndexTable.grow(edit self) {
-  hint.no_inline()
   size = @slots.size
   doublings = if @expected_growth > 4.0 { 3 } else if @expected_growth > 2.0 { 2 } else { 1 }
   before = replace(edit @slots, List.filled(size << doublings, u64(0)))

@@ -3,7 +3,6 @@
 // Making a field weak can only hasten the end of the objects that are stored in it, and of all that
 // they lead to. Fields that can affect the same object belong to the same part of the trace. No
 // part can affect another, so each can be replayed and searched by itself.
-import hint
 import ./buckets { no_bucket }
 import ./components { oldest_with }
 import ./outline { Outline }
@@ -134,7 +133,6 @@ inline fn LabelSets.join(edit self, first: u32, second: u32) {
 }
 
 fn LabelSets.join_roots(edit self, first: u32, second: u32) {
-  hint.no_inline()
   roots = (@root(first), @root(second))
   for label in [first, second, roots.0, roots.1] { @parents[label] = min(roots.0, roots.1) }
 }

@@ -1,5 +1,4 @@
 // Finds a type or a field by its Name, and says where an object keeps each field.
-import hint
 import ./index_table { IndexTable, hash_of }
 import ./names { Name, Spellings, no_name }
 import ./schema { ByteCount, Declaration, FieldId, TypeId }
@@ -85,7 +84,6 @@ pub inline fn Layouts.recall_field(edit self, owner: TypeId, name: Name) -> Fiel
 }
 
 pub fn Layouts.find_field(self, owner: TypeId, name: Name) -> FieldEntry? {
-  hint.no_inline()
   place = @fields_by_name.find(hash_field(owner, name), index => {
     (@fields[index].name == name) & (@fields[index].owner == owner)
   })

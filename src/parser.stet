@@ -1,5 +1,4 @@
 // Reads a chunk of a trace's text. README.md describes the format.
-import hint
 import masks
 import ./batch { Batch, HoldChange, Mention, NameUse, Slot, Store, absent, nobody }
 import ./names { no_name }
@@ -115,7 +114,6 @@ inline fn word_between(at: Size, before: u64, after: u64) -> Span {
 
 // Returns where the next line starts.
 fn Parser.read_any_line(edit self, text: [u8], start: Size) -> Size {
-  hint.no_inline()
   line_feed = start + text[start..].find_or_end('\n')
   has_return = start < line_feed < text.size and text[line_feed - 1] == '\r'
   end = line_feed - Int(has_return)
@@ -164,7 +162,6 @@ inline fn Parser.mention(edit self, text: [u8], word: Span) -> u32 {
 }
 
 fn Parser.add_earlier_object(edit self, text: [u8], word: Span) {
-  hint.no_inline()
   name = @batch.spellings.name_of(text[word.start..word.end])
   (mention, line) = (u32(@batch.mentions.size), @batch.line_count)
   @batch.names.push(NameUse { name, first: mention, last: mention })
@@ -192,7 +189,6 @@ inline fn Parser.drop(edit self, text: [u8], word: Span) {
 }
 
 fn Parser.defer_hold_change(edit self, object: u32, is_drop: Bool) {
-  hint.no_inline()
   step = @reserve_step()
   @batch.hold_changes.push(HoldChange { line: @batch.line_count, object, step, is_drop })
 }
@@ -258,7 +254,6 @@ inline fn Parser.store(
 
 // Splits "items[3]" into a field's name and a key.
 fn Parser.add_slot(edit self, text: [u8], word: Span) {
-  hint.no_inline()
   (field, rest) = text[word.start..word.end].cut('[')
   var key = no_name
   if rest is some(bracketed) {

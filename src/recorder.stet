@@ -2,7 +2,6 @@
 //
 // Only one core can do this at a time. So it takes a batch in stages, each a short loop whose
 // branches are easy to predict.
-import hint
 import ./batch { Batch, Store, absent, nobody }
 import ./collections { Collections }
 import ./index_table { IndexTable, hash_of }
@@ -61,7 +60,6 @@ data Progress {
 fn Progress.end(self) -> Int { @error?.line else Int.max_value() }
 
 fn Progress.note(edit self, line: Int, take problem: Problem) {
-  hint.no_inline()
   if line < @end() { @error = InvalidTrace { line, problem } }
 }
 
@@ -316,7 +314,6 @@ fn Recorder.store_in_collections(
 }
 
 fn Recorder.bad_store(self, owner: Known, name: SlotName) -> Problem {
-  hint.no_inline()
   title = "{@trace.schema.types[owner.type_id].name}.{@trace.spellings.text(name.field)}"
   if @layouts.find_field(owner.type_id, name.field) is none { return :unknown_field(title) }
   if name.key == no_name { :missing_key(title) } else { :unexpected_key(title) }

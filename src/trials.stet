@@ -1,5 +1,4 @@
 // Tries proposals against all that happens to an excerpt's objects, 32 in each replay.
-import hint
 import parallel
 import ./counters { Change, Counters, Lanes, lane_count }
 import ./excerpt { Excerpt, Node, first_candidate, never_counted }
@@ -181,7 +180,6 @@ simd fn Batch.run(edit self, excerpt: Excerpt) {
 
 // Frees an event's object in these lanes, and then whatever only it held.
 simd fn Batch.free(edit self, excerpt: Excerpt, event: Int, first_lanes: Lanes) {
-  hint.no_inline()
   line = excerpt.events[event].line
   var node = excerpt.events[event].reference.target, lanes = first_lanes
   loop {
@@ -233,7 +231,6 @@ inline fn Tally.add(edit self, lanes: Lanes, savings: Savings) {
 }
 
 fn Tally.evict(edit self, place: Int, next: Lanes) {
-  hint.no_inline()
   (lanes, sum) = replace(edit @sets[place], (next, Savings {}))
   counters.each_lane(lanes, lane => @totals[lane].add(sum))
 }

@@ -1,6 +1,4 @@
 // Numbers the different words in one chunk of text, in the order that they first appear.
-import arrays
-import hint
 import ./names { hash_bytes }
 
 // Where a word is in the text.
@@ -52,7 +50,6 @@ pub inline fn Words.number(edit self, text: [u8], span: Span) -> u32 {
 }
 
 fn Words.search(edit self, text: [u8], span: Span, key: Key) -> u32 {
-  hint.no_inline()
   var place = @home(key)
   while @slots[place] != 0 {
     index = copy @slots[place]
@@ -74,15 +71,14 @@ fn Words.search(edit self, text: [u8], span: Span, key: Key) -> u32 {
   index - 1
 }
 
-const paddings: [(u64, u64); longest_in_key + 1] =
-  arrays.filled_by(size => (padding(size), padding(size - 8)))
+const paddings: List<(u64, u64)> =
+  List.filled_by(longest_in_key + 1, size => (padding(size), padding(size - 8)))
 
 fn padding(size: Int) -> u64 {
   if size >= 8 { 0 } else { u64.max_value() <<% (8 * max(size, 0)) }
 }
 
 fn key_of(word: [u8]) -> Key {
-  hint.no_inline()
   if word.size > longest_in_key {
     return Key { low: hash_bytes(word), high: long_word_mark | u64(word.size) }
   }
@@ -99,7 +95,6 @@ inline fn Words.home(self, key: Key) -> Int {
 }
 
 fn Words.grow(edit self) {
-  hint.no_inline()
   @slots = List.filled(2 * @slots.size, u32(0))
   @shift -= 1
   for index in 1..@keys.size {
