@@ -64,28 +64,44 @@ make good names.
 
 ## How it works
 
-The trace is compiled into steps that each add or remove one reference (src/trace.stet). One replay
-then tries 64 proposals at once, with each one's reference counts in a different bit of the same
-words (src/trials.stet). The search takes as many of the rings' fields as are safe together, gives
-back those that it doesn't need, and reconsiders any that were crowded out (src/search.stet).
+1. **Reading.** The text is parsed in chunks on all cores (src/parser.stet), and compiled into steps
+   that each add or remove one reference (src/recorder.stet, src/trace.stet).
+2. **Dividing.** Once the rings are found (src/components.stet), the trace is cut into parts, so that
+   no field on a ring can affect an object outside its own part (src/influence.stet). A part with
+   many fields is cut again, into sections that may share a few (src/sections.stet).
+3. **Trying.** One replay of a part tries 32 proposals at once, with each one's reference counts in
+   a different byte of a vector (src/trials.stet).
+4. **Searching.** The search takes as many of the rings' fields as are safe together, gives back
+   those that it doesn't need, and reconsiders any that were crowded out (src/search.stet). A plain
+   replay of the whole trace then confirms its choice (src/replay.stet).
 
-A trace of ten million lines, with a million rings of 100 kinds, takes 2 to 3 seconds and 430 MB.
-Time grows with both the trace and the number of fields that are on rings.
+test/session.py writes the trace of a large app's session, with 10.7 million lines and 2,800 fields
+on rings. On four cores that takes 0.35 to 0.8 seconds, depending on how busy the machine is, and
+200 MB. It takes longer if the trace doesn't divide so well:
+
+| If | It takes about | And |
+|-|-|-|
+| every module uses the same closure type | twice as long | 460 MB |
+| every screen holds one object, which the program lets go of | ten times as long | 470 MB |
 
 ## What's proved, and what isn't
 
-**Checked on every run.** Before anything is printed, a second, plain replay confirms that the
-changes together free no object before its last use, and that they recover exactly the promised
-total, which the changes' own figures add up to. Each hop of a path is looked up among the strong
-references that are left at the end, and the last hop has to close the ring. If a check failed, the
-program would panic and give no advice. It's proved that no advice gets past the replay's check, and
-that the function which labels a path returns only such hops.
+**Checked on every run.** Before anything is printed, a second, plain replay of the whole trace
+confirms that the changes together free no object before its last use, and that they recover exactly
+the promised total, which the changes' own figures add up to. Each hop of a path is looked up among
+the strong references that are left at the end, and the last hop has to close the ring. If a check
+failed, the program would panic and give no advice. It's proved that the plain replay never accepts
+a free before the last use that was recorded, and that the function which labels a path returns only
+such hops.
 
-**Only tested.** That includes all that those checks rest on: reading the trace, finding each last
-use, and the plain replay's counting. It also includes the 64-way replay, each change's own bytes,
-finding and grouping all the rings, that no change is needless, and the reasons and cautions. These
-are compared with a slow model of the heap (src/model.tests) on random programs. The report's text
-and the errors are tested by example, and test/large.sh runs the largest traces.
+**Only tested.** That no advice gets past the replay's check is only tested, and so is all that
+those checks rest on: reading the trace, finding each last use, leaving out the objects that
+nothing can depend on, and the plain replay's counting. Also only tested are cutting the trace into
+parts, the 32-way replay, each change's own bytes, finding and grouping all the rings, that no change
+is needless, and the reasons and cautions. These are compared with a slow model of the heap
+(src/model.tests) on random programs. The whole report, or the error, is also compared with that of
+an untuned adviser (src/plain) on random and damaged traces. The scripts in test/ run the largest
+traces.
 
 **Not promised.** The search is a heuristic, so another set of changes may be shorter, or recover
 more. In a test against every possible choice, it recovers the most on 4,997 of 5,000 small programs.

@@ -83,7 +83,7 @@ test "every lane gets the model's verdict, whatever is in the other lanes" (seed
   }
 }
 
-test "a count that needs many planes is kept exactly" {
+test "a count that a byte cannot hold is kept exactly" {
   var text = "type A 8 x y\nnew hub A\nstore hub y hub\n"
   for i in 0..1024 { text.add("new o{i} A\nstore o{i} x hub\n") }
   text.add("drop hub\n")
