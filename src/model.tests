@@ -12,7 +12,13 @@ pub type Event =
   | hold(Int)
   | drop(Int)
 
-pub data Program { type_count: Int, fields: List<Field>, events: List<Event> }
+// There's a name for each object.
+pub data Program {
+  type_count: Int,
+  fields: List<Field> = [],
+  events: List<Event> = [],
+  names: List<Text> = [],
+}
 
 pub data Object { type_index: Int, bytes: Int, holds: Int = 1, freed_at: Int? = none }
 
@@ -31,6 +37,17 @@ pub fn Program.run(self, weakened: [Int]) -> Memory? {
 }
 
 pub fn Program.line_of(self, event_index: Int) -> Int { @type_count + event_index + 1 }
+
+// Returns the last line that allocates or names each object.
+pub fn Program.last_uses(self) -> List<Int> {
+  var lines = List<Int>()
+  for index, event in @events {
+    if event is :new(_, _) { lines.push(@line_of(index)) }
+    for id in named_by(event) { lines[id] = @line_of(index) }
+  }
+
+  lines
+}
 
 pub fn named_by(event: Event) -> List<Int> {
   match event {
@@ -86,16 +103,18 @@ pub fn Program.text(self) -> Text {
   for event in @events {
     match event {
       :new(type_index, bytes) => {
-        text.add("new o{object_count} T{type_index} {bytes}\n")
+        text.add("new {@names[object_count]} T{type_index} {bytes}\n")
         object_count += 1
       }
       :store(slot, target) => {
         key = if @fields[slot.field].is_keyed { "[{slot.key}]" } else { "" }
-        text.add("store o{slot.owner} f{slot.field}{key} {target.map(id => "o{id}") else "null"}\n")
+        text.add(
+          "store {@names[slot.owner]} f{slot.field}{key} {target.map(id => @names[id]) else "null"}\n"
+        )
       }
-      :use(id) => text.add("use o{id}\n")
-      :hold(id) => text.add("hold o{id}\n")
-      :drop(id) => text.add("drop o{id}\n")
+      :use(id) => text.add("use {@names[id]}\n")
+      :hold(id) => text.add("hold {@names[id]}\n")
+      :drop(id) => text.add("drop {@names[id]}\n")
     }
   }
 
@@ -104,9 +123,14 @@ pub fn Program.text(self) -> Text {
 
 // Returns a program that never uses a freed object. It runs in a few rounds, each of which
 // allocates some objects, links them, and mostly lets go of them.
-pub fn random_program(seed: u64) -> Program {
+pub fn random_program(seed: u64) -> Program { write_program(seed, false) }
+
+// This one also allocates in the middle of a round, and mostly takes the name of a freed object.
+pub fn program_reusing_names(seed: u64) -> Program { write_program(seed, true) }
+
+fn write_program(seed: u64, reuses_names: Bool) -> Program {
   var rng = random.new(seed)
-  var program = Program { type_count: 1 + rng.below(3), fields: [], events: [] }
+  var program = Program { type_count: 1 + rng.below(3) }
   for owner in 0..program.type_count {
     for _ in 0..1 + rng.below(3) {
       modifier = match rng.below(10) {
@@ -119,21 +143,20 @@ pub fn random_program(seed: u64) -> Program {
     }
   }
 
-  var author = Author { rng, program }
+  var author = Author { rng, reuses_names, program }
   for _ in 0..1 + author.rng.below(3) { author.write_round() }
   take author.program
 }
 
-type Author { rng: random.Rng, program: Program, memory: Memory = Memory {} }
+type Author { rng: random.Rng, reuses_names: Bool, program: Program, memory: Memory = Memory {} }
 
 fn Author.write_round(edit self) {
   // Most rounds keep to their own objects.
   first = if @rng.chance(0.3) { 0 } else { @memory.objects.size }
-  for _ in 0..1 + @rng.below(5) {
-    @add(:new(@rng.below(@program.type_count), 1 + @rng.below(99)))
-  }
+  for _ in 0..1 + @rng.below(5) { @write_new() }
 
   for _ in 0..@rng.below(16) {
+    if @reuses_names and @rng.chance(0.25) { @write_temporary(first) }
     id = @pick(first) else return
     match @rng.below(12) {
       0 => @add(:hold(id))
@@ -146,6 +169,30 @@ fn Author.write_round(edit self) {
     id = @pick(first) else return
     if @memory.objects[id].holds > 0 { @add(:drop(id)) } else if @rng.chance(0.1) { @add(:use(id)) }
   }
+}
+
+fn Author.write_new(edit self) {
+  taken = @memory.survivors().map(id => @program.names[id])
+  free = @program.names.filter(name => not taken.has(name))
+  reused = if @reuses_names and @rng.chance(0.9) { @rng.choice(free) } else { none }
+  name = reused else "o{@program.names.size}"
+  @program.names.push(name)
+  @add(:new(@rng.below(@program.type_count), 1 + @rng.below(99)))
+}
+
+// Allocates an object and drops it. Some are first stored, or stored into.
+fn Author.write_temporary(edit self, first: Int) {
+  id = @memory.objects.size
+  @write_new()
+  other = @pick(first) else id
+  match @rng.below(6) {
+    0 => @write_store(id, other)
+    1 => @write_store(other, id)
+    2 => @add(:use(id))
+    else => {}
+  }
+
+  @add(:drop(id))
 }
 
 fn Author.write_store(edit self, owner: Int, target: Int?) {

@@ -1,4 +1,5 @@
-import ./parser { parse_chunk }
+import ./model { Program }
+import ./parser { parse, parse_chunk }
 
 test "rejects a line past the last that can be numbered" {
   var recorder = Recorder { ..Recorder.new(), line_count: max_lines - 1 }
@@ -7,4 +8,22 @@ test "rejects a line past the last that can be numbered" {
     line: max_lines + 1,
     problem: :too_many_lines,
   }
+}
+
+// Returns the model's number for each of the trace's objects. It expects them to be in the model's
+// order, with the model's names, sizes and last uses.
+pub fn model_ids(trace: Trace, program: Program) -> List<Int> {
+  memory = program.run([]) else panic("the program is valid")
+  var ids = List<Int>()
+  for id, last_use in program.last_uses() {
+    if ids.size == trace.objects.size { break }
+    next = ObjectId(ids.size)
+    if trace.name(next) == program.names[id] and trace.objects[next].last_use == last_use {
+      expect trace.bytes_of(next) == memory.objects[id].bytes
+      ids.push(id)
+    }
+  }
+
+  expect ids.size == trace.objects.size
+  ids
 }
