@@ -4,6 +4,7 @@ import ./apps
 import ./model
 import ./parser { parse }
 import ./plain/adviser as plain
+import ./proofreader { expect_true_report }
 
 const sample = "type A 8 next\nnew a A\n"
 
@@ -99,5 +100,36 @@ test "answers as the plain adviser does on fixed apps, which reach every kind of
 
   for phrase in ["  5. ", "Caution", "can't be weak", "could be weak", "fixed.", "changes strand"] {
     expect answers.count(text => text.contains(phrase)) >= 5
+  }
+}
+
+test "every line of the report is true in the model" (seed: u64, cut: u8) {
+  for program in [model.random_program(seed), model.program_reusing_names(seed)] {
+    expect_true_report(answer(program.text(), Int(cut) + 1, cut % 8), program)
+  }
+}
+
+test "that holds on fixed programs that reuse names, and reach every kind of line" {
+  var answers = List<Text>()
+  for seed in 0..1500 {
+    program = model.program_reusing_names(u64(seed))
+    answers.push(answer(program.text(), 1 + seed % 100, seed % 8))
+    expect_true_report(answers[seed], program)
+  }
+
+  for phrase in [
+    "No rings leak",
+    "Found no safe change",
+    "  2. ",
+    "Caution: this",
+    "Caution: the",
+    "2 rings of",
+    "No rings are left",
+    "can't be weak",
+    "could be weak",
+    "fixed.",
+    "changes strand",
+  ] {
+    expect answers.any(text => text.contains(phrase))
   }
 }

@@ -36,6 +36,16 @@ pub fn Program.run(self, weakened: [Int]) -> Memory? {
   memory
 }
 
+// Returns the heap just after this line, whether or not freed objects were named on the way.
+pub fn Program.run_to(self, weakened: [Int], line: Int) -> Memory {
+  var memory = Memory {}
+  for index, event in @events[..line - @type_count] {
+    memory.apply(self, weakened, event, @line_of(index))
+  }
+
+  memory
+}
+
 pub fn Program.line_of(self, event_index: Int) -> Int { @type_count + event_index + 1 }
 
 // Returns the last line that allocates or names each object.
@@ -125,7 +135,8 @@ pub fn Program.text(self) -> Text {
 // allocates some objects, links them, and mostly lets go of them.
 pub fn random_program(seed: u64) -> Program { write_program(seed, false) }
 
-// This one also allocates in the middle of a round, and mostly takes the name of a freed object.
+// This one also allocates in the middle of a round, mostly takes the name of a freed object, and
+// may leave a ring in reach.
 pub fn program_reusing_names(seed: u64) -> Program { write_program(seed, true) }
 
 fn write_program(seed: u64, reuses_names: Bool) -> Program {
@@ -145,6 +156,7 @@ fn write_program(seed: u64, reuses_names: Bool) -> Program {
 
   var author = Author { rng, reuses_names, program }
   for _ in 0..1 + author.rng.below(3) { author.write_round() }
+  if reuses_names and author.rng.chance(0.5) { author.write_root() }
   take author.program
 }
 
@@ -193,6 +205,16 @@ fn Author.write_temporary(edit self, first: Int) {
   }
 
   @add(:drop(id))
+}
+
+// Ends with an object that's still held, and has a small ring in one of its fields.
+fn Author.write_root(edit self) {
+  root = @memory.objects.size
+  @write_new()
+  @write_new()
+  @write_store(root + 1, root + 1)
+  @write_store(root, root + 1)
+  @add(:drop(root + 1))
 }
 
 fn Author.write_store(edit self, owner: Int, target: Int?) {
@@ -255,6 +277,22 @@ pub fn Memory.rings(self) -> List<Ring> {
   }
 
   rings
+}
+
+// Returns how many hops the shortest cycle through an object has. It has to be on one.
+pub fn Memory.shortest_cycle(self, start: Int) -> Int {
+  var ends: List<Int> = [start]
+  for hops in 1..=@objects.size {
+    owners = copy ends
+    ends = []
+    for slot, target in @slots {
+      if owners.has(slot.owner) { ends.push_unique(target) }
+    }
+
+    if ends.has(start) { return hops }
+  }
+
+  panic("the object is on a cycle")
 }
 
 // Returns the first line after which each object is never again in reach, or none if it stays so.

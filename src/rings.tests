@@ -17,7 +17,7 @@ pub fn expect_same_leaks(leaks: Leaks, memory: Memory) {
   }
 }
 
-// Expects the model's rings, and a real path around each.
+// Expects the model's rings, and a real and shortest path around each.
 pub fn expect_same_unfixed(unfixed: Unfixed, memory: Memory) {
   expect_same_leaks(unfixed.leaks, memory)
   expect unfixed.paths.size == unfixed.leaks.groups.size
@@ -25,6 +25,7 @@ pub fn expect_same_unfixed(unfixed: Unfixed, memory: Memory) {
     expect paths.map(path => path[0].owner) == unfixed.leaks.groups[index].rings
     for path in paths {
       expect Set.of(path.map(hop => hop.owner)).size == path.size
+      expect path.size == memory.shortest_cycle(Int(path[0].owner))
       for i, hop in path {
         next = Int(path[(i + 1) % path.size].owner)
         expect memory.slots.any(

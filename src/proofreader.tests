@@ -1,0 +1,189 @@
+// Checks each line of a printed report against the slow model. It shares no code with the adviser,
+// and takes only the adviser's choices from the report: the fields, the object to blame, and which
+// of the shortest paths to show.
+import ./model { Memory, Program, Ring }
+
+// The lines that are left to read are last first, and the fields are those made weak so far.
+type Proofreader { program: Program, lines: List<Text>, weakened: List<Int> = [] }
+
+pub fn expect_true_report(report: Str, program: Program) {
+  var reader = Proofreader { program, lines: report.lines().map(line => "{line}").reversed() }
+  reader.read_report()
+  expect reader.lines == []
+}
+
+fn Proofreader.next(edit self) -> Text { @lines.pop() else "the report ends too soon" }
+
+fn Proofreader.heap(self) -> Memory { @program.run(@weakened) else panic("a change is unsafe") }
+
+fn Proofreader.read_report(edit self) {
+  heap = @heap()
+  allocated = amount(heap, List.filled_by(heap.objects.size, id => id))
+  expect @next() == "Allocated {allocated}. Left at the end: {bytes(bytes_left(heap))}."
+  if heap.rings().is_empty() {
+    expect @next() == "No rings leak."
+    return
+  }
+
+  expect @next() == ""
+  expect @next() == "Leaked {amount(heap, heap.stranded())}, in or held by these rings:"
+  for group in groups(heap) { expect @next() == "  {@heading(heap, group)}" }
+
+  expect @next() == ""
+  if @lines.last() == "Found no safe change that recovers any of it." {
+    _ = @next()
+  } else {
+    @read_changes(heap)
+    @read_cautions(heap)
+  }
+
+  expect @next() == ""
+  @read_unfixed(heap)
+}
+
+fn Proofreader.read_changes(edit self, before: Memory) {
+  expect @next() == "Make these fields weak:"
+  var left = bytes_left(before), number = 0
+  while @lines.last() is some(peeked) and peeked.starts_with("  ") {
+    line = @next()
+    fields = line.words().filter_map(word => @field_titled(word.trim_suffix(":")))
+    @weakened.extend(fields)
+    number += 1
+    expect line == "  {number}. {@titles(fields)}: recovers {bytes(left - bytes_left(@heap()))}"
+    left = bytes_left(@heap())
+  }
+
+  expect number > 0
+  expect @next()
+    == "Recovered in all: {bytes(bytes_left(before) - left)}. Left at the end: {bytes(left)}."
+
+  for field in @weakened {
+    expect @program.fields[field].modifier == "" and is_on_ring(before, field)
+    expect @leak_recovered(@weakened.filter(other => other != field)) < @leak_recovered(@weakened)
+  }
+}
+
+fn Proofreader.leak_recovered(self, weakened: [Int]) -> Int {
+  before = @program.run([]) else panic("the program is valid")
+  after = @program.run(weakened) else panic("the fields are safe")
+  before.bytes_of(before.stranded().filter(id => not after.survivors().has(id)))
+}
+
+fn Proofreader.read_cautions(edit self, before: Memory) {
+  after = @heap()
+  var early = 0
+  for id, out_of_reach_at in @program.out_of_reach_at() {
+    freed_at = after.objects[id].freed_at else continue
+    if freed_at < (out_of_reach_at else Int.max_value()) { early += 1 }
+  }
+
+  if early > 0 {
+    expect @next()
+      == "Caution: this frees {early.with_noun("object", "objects")} that the program could "
+        + "still reach, but never uses again."
+  }
+
+  in_reach = bytes_left(before) - bytes_left(after) - @leak_recovered(@weakened)
+  if in_reach > 0 {
+    expect @next()
+      == "Caution: the total includes {bytes(in_reach)} still in reach at the end, and not leaked."
+  }
+}
+
+fn Proofreader.read_unfixed(edit self, before: Memory) {
+  heap = @heap()
+  if heap.rings().is_empty() {
+    expect @next() == "No rings are left."
+    return
+  }
+
+  expect @next() == "Left unfixed: {amount(heap, heap.stranded())}, in or held by these rings:"
+  for group in groups(heap) {
+    expect @next() == "  {@heading(heap, group)}"
+    for field in group[0].fields { @read_reason(before, field) }
+    for ring in group { @read_path(heap, ring) }
+  }
+}
+
+fn Proofreader.read_reason(edit self, before: Memory, field: Int) {
+  line = @next()
+  reason = line.strip_prefix("    {@title(field)} ") else line[..]
+  with_field = copy @weakened + [field]
+  if @program.fields[field].modifier == ":fixed" {
+    expect reason == "is declared fixed."
+  } else if @program.run(with_field) is none {
+    expect @first_unsafe_frees(with_field).any(free => reason == "can't be weak: {free}.")
+  } else if is_on_ring(before, field) {
+    expect reason == "could be weak, but that recovers no more of the leak."
+    expect @leak_recovered(with_field) == @leak_recovered(@weakened)
+  } else {
+    expect reason == "is only on rings that the changes strand, so make them and run this again."
+  }
+}
+
+// Describes each object that's freed too soon, at the first line where any is.
+fn Proofreader.first_unsafe_frees(self, weakened: [Int]) -> List<Text> {
+  last_uses = @program.last_uses()
+  var frees = List<Text>(), line = @program.line_of(0)
+  while frees.is_empty() {
+    for id, object in @program.run_to(weakened, line).objects {
+      if object.freed_at != line or last_uses[id] <= line { continue }
+      name = "T{object.type_index} {@program.names[id]}"
+      frees.push("{name} would be freed at line {line}, but is used at line {last_uses[id]}")
+    }
+
+    line += 1
+  }
+
+  frees
+}
+
+// A path goes from the ring's oldest object back to it, by strong references, in the fewest hops.
+fn Proofreader.read_path(edit self, heap: Memory, ring: Ring) {
+  line = @next()
+  words = line.words().list()
+  expect words.size == 2 * heap.shortest_cycle(ring.members[0]) + 1
+  expect words[0] == @program.names[ring.members[0]] and words[words.size - 1] == words[0]
+  for at in 0..words.size - 1 by 2 {
+    expect heap.slots.any((slot, target) => {
+      ring.members.has(slot.owner)
+        and words[at] == @program.names[slot.owner]
+        and words[at + 1] == "-{@title(slot.field)}->"
+        and words[at + 2] == @program.names[target]
+    })
+  }
+}
+
+// The largest group comes first, and of two that tie, the one with the older ring.
+fn groups(heap: Memory) -> List<List<Ring>> {
+  var by_fields = Map<List<Int>, List<Ring>>()
+  for ring in heap.rings() { by_fields.get_or_insert(ring.fields, []).push(ring) }
+  by_fields.values().sorted_by(group => -heap.bytes_of(members(group)))
+}
+
+fn members(group: [Ring]) -> List<Int> { group.flat_map(ring => copy ring.members) }
+
+fn is_on_ring(heap: Memory, field: Int) -> Bool { heap.rings().any(ring => ring.fields.has(field)) }
+
+fn Proofreader.heading(self, heap: Memory, group: [Ring]) -> Text {
+  rings = group.size.with_noun("ring", "rings")
+  "{rings} of {@titles(group[0].fields)}: {amount(heap, members(group))}"
+}
+
+fn Proofreader.title(self, field: Int) -> Text { "T{@program.fields[field].owner}.f{field}" }
+
+fn Proofreader.titles(self, fields: [Int]) -> Text {
+  fields.map(field => @title(field)).join(" + ")
+}
+
+fn Proofreader.field_titled(self, word: Str) -> Int? {
+  List.filled_by(@program.fields.size, field => @title(field)).find_where(title => title == word)
+}
+
+fn bytes_left(heap: Memory) -> Int { heap.bytes_of(heap.survivors()) }
+
+fn amount(heap: Memory, ids: [Int]) -> Text {
+  "{bytes(heap.bytes_of(ids))} in {ids.size.with_noun("object", "objects")}"
+}
+
+fn bytes(count: Int) -> Text { count.with_noun("byte", "bytes") }
