@@ -27,10 +27,10 @@ test "a line can be longer than many chunks" {
 fn summary(trace: Trace) -> Text {
   var text = "{trace.allocated}"
   var is_linked = trace.objects.map(_ => false)
-  trace.each_link(link => {
+  for link in copy trace.links + trace.unlinks.map(unlink => unlink.link) {
     is_linked[Int(link.target)] = true
     text.add(" {trace.describe(link.target)} {trace.objects[link.target]} {link.field_and_timing}")
-  })
+  }
 
   for step in trace.steps {
     if is_linked[Int(step.object())] { text.add(" {trace.name(step.object())} {step.action()}") }

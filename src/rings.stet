@@ -97,6 +97,13 @@ fn path_through(trace: Trace, is_weak: [Bool], cycle: [ObjectId]) -> List<Hop> {
 
   var path = List<Hop>()
   for i, owner in cycle {
+    invariant path.size == i
+    invariant every at, hop in path {
+      hop.owner == cycle[at]
+        and not is_weak[Int(hop.field)]
+        and trace.holds(hop.owner, hop.field, cycle[if at + 1 == cycle.size { 0 } else { at + 1 }])
+    }
+
     next = cycle[if i + 1 == cycle.size { 0 } else { i + 1 }]
     link = trace.final_links(owner)
         .first_where(each => each.target == next and not is_weak[Int(each.field())])

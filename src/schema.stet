@@ -44,6 +44,9 @@ pub fn Schema.declare(edit self, declaration: Declaration) {
 
 // Returns a flag for each field, which says if it's among these.
 pub fn Schema.flags(self, chosen: [FieldId]) -> List<Bool> {
+  claim result.size == @fields.size
+  claim every at in 0..result.size { result[at] == chosen.any(field => Int(field) == at) }
+
   var flags = List.filled(@fields.size, false)
   for field in chosen { flags[Int(field)] = true }
   flags

@@ -120,7 +120,17 @@ pub data Trace {
   link_starts: List<u32> = [],
 }
 
+// The same as `final_links`, for claims, which need an answer for any number.
+pub spec fn Trace.links_of(self, owner: Int) -> [Link] {
+  opaque
+  if not 0 <= owner < @link_starts.size - 1 { return [] }
+  (start, end) = (@link_starts[owner], @link_starts[owner + 1])
+  if start <= end <= @links.size { @links[start..end] } else { [] }
+}
+
 pub inline fn Trace.final_links(self, owner: ObjectId) -> [Link] {
+  claim result == @links_of(Int(owner))
+
   @links[@link_starts[Int(owner)]..@link_starts[Int(owner) + 1]]
 }
 
@@ -134,14 +144,8 @@ pub inline fn Trace.copy_final_links(self, owner: ObjectId, edit into: List<Link
   into.truncate(size)
 }
 
-// Visits every link that was ever stored, in no useful order.
-pub inline fn Trace.each_link(self, visit: fn(Link)) {
-  for link in @links { visit(link) }
-  for unlink in @unlinks { visit(unlink.link) }
-}
-
 pub spec fn Trace.holds(self, owner: ObjectId, field: FieldId, target: ObjectId) -> Bool {
-  any link in @final_links(owner) { link.field() == field and link.target == target }
+  any link in @links_of(Int(owner)) { link.field() == field and link.target == target }
 }
 
 pub fn Trace.name(self, id: ObjectId) -> Text { @spellings.text(@names[Int(id)]) }
@@ -151,7 +155,17 @@ pub fn Trace.describe(self, id: ObjectId) -> Text {
   "{@schema.types[@objects[id].type_id].name} {@name(id)}"
 }
 
+// The same as `bytes_of`, for claims.
+pub spec fn Trace.size_of(self, id: Int) -> Int {
+  opaque
+  object = @objects.get(id) else return 0
+  size = object.size
+  if size < large_size { Int(size) } else { @large_sizes.get(size - large_size) else 0 }
+}
+
 pub inline fn Trace.bytes_of(self, id: ObjectId) -> Int {
+  claim result == @size_of(Int(id))
+
   size = @objects[id].size
   if size < large_size { Int(size) } else { @large_sizes[size - large_size] }
 }
