@@ -1,6 +1,7 @@
 // Turns a trace into advice: what leaks, what to change, and what that leaves.
 import parallel
 import ./components { Group }
+import ./counting { bytes_at_end, is_safe }
 import ./influence { Influence, find_influence }
 import ./outline { Outline }
 import ./parts { Parts }
@@ -8,7 +9,7 @@ import ./reach
 import ./replay { History, UnsafeFree }
 import ./review { Change, Review }
 import ./rings { Leaks, Unfixed, fields_of }
-import ./schema { FieldId }
+import ./schema { FieldId, order_is_ignored }
 import ./search { Search }
 import ./sections { usual_field_limit }
 import ./trace { Amount, Line, Trace }
@@ -33,12 +34,29 @@ pub data Advice {
 // The limit only changes how the work is divided.
 pub fn advise(trace: Trace, field_limit: Int = usual_field_limit) -> Advice {
   // The plain replay accepts the changes, and recovers just what they promise.
-  tested claim if succeeds {
-    bytes_left(trace, []) == result.remaining_bytes
-      and bytes_left(trace, all_fields(result.changes))
-        == result.remaining_bytes - result.savings.bytes
-      and promised_bytes(result.changes) == result.savings.bytes
+  claim if succeeds {
+    if bytes_left(trace, []) returns left { left == result.remaining_bytes }
   }
+
+  claim if succeeds {
+    if bytes_left(trace, all_fields(result.changes)) returns left {
+      left == result.remaining_bytes - result.savings.bytes
+    }
+  }
+
+  claim if succeeds { promised_bytes(result.changes) == result.savings.bytes }
+
+  // The same in terms of reference counting itself: no object is freed before its last use, and
+  // the savings are the bytes that are no longer left at the end.
+  claim if succeeds {
+    is_weak = trace.schema.flags_for(all_fields(result.changes))
+    is_safe(trace, is_weak)
+      and result.remaining_bytes == bytes_at_end(trace, trace.schema.flags_for([]))
+      and result.savings.bytes == result.remaining_bytes - bytes_at_end(trace, is_weak)
+  }
+
+  // A trace that already uses a freed object gets no advice.
+  claim if succeeds { is_safe(trace, trace.schema.flags_for([])) }
 
   (history, surveyed) =
     parallel.both_complete(() => replay.replay_as_declared(trace), () => survey(trace))
@@ -49,23 +67,26 @@ pub fn advise(trace: Trace, field_limit: Int = usual_field_limit) -> Advice {
 
   var search = Search.start(parts)
   loop {
+    // `improve` may edit the search, so the changes are held to the choice that was confirmed.
+    chosen = copy search.chosen
+
     // The search can seldom be improved on, so the review doesn't wait to find out.
-    (unfixed, reviewed) = parallel.both_complete(
-      () => confirm(trace, search.chosen),
-      () => review.review(parts, search.chosen),
-    )
+    (unfixed, reviewed) =
+      parallel.both_complete(() => confirm(trace, chosen), () => review.review(parts, chosen))
     if search.improve(parts, leaks, unfixed.leaks) { continue }
 
     Review { changes, savings, additions } = take reviewed
     recovered = remaining_bytes - unfixed.bytes_left
-    is_same_choice = all_fields(changes).sorted() == search.chosen.sorted()
+    is_same_choice = all_fields(changes).sorted() == chosen.sorted()
     if not is_same_choice or savings.bytes != recovered or promised_bytes(changes) != recovered {
       panic("the changes recover what they promise")
     }
 
+    proof order_is_ignored(trace.schema, all_fields(changes), chosen)
+
     fields = fields_of(unfixed.leaks.groups)
     new_fields = changeable(trace, fields).filter(field => not additions.has(field))
-    new_additions = judge_additions(trace, history, reachable_until, search.chosen, new_fields)
+    new_additions = judge_additions(trace, history, reachable_until, chosen, new_fields)
     obstacles =
       Map.of(fields, field => (field, obstacle(additions.get(field), new_additions.get(field))))
     return Advice { remaining_bytes, leaks, changes, savings, unfixed, obstacles }
@@ -93,7 +114,11 @@ fn survey(trace: Trace) -> Survey {
 // The search is only trusted to propose, so this replays its choice against the whole trace in the
 // plain way.
 fn confirm(trace: Trace, chosen: Proposal) -> Unfixed {
+  claim is_safe(trace, trace.schema.flags_for(chosen))
+  claim result.bytes_left == bytes_at_end(trace, trace.schema.flags_for(chosen))
+
   after = replay.replay(trace, chosen) catch _ { panic("the changes are safe") }
+  proof replay.timeline_bytes(trace, trace.schema.flags_for(chosen), after.freed_at)
   rings.find_leaks(trace, after, chosen)
 }
 
@@ -107,7 +132,13 @@ fn promised_bytes(changes: [Change]) -> Int { changes.sum(change => change.bytes
 
 // Returns none if the replay frees an object before its last use.
 fn bytes_left(trace: Trace, weakened: [FieldId]) -> Int? {
+  claim (result is not none) == is_safe(trace, trace.schema.flags_for(weakened))
+  claim if result is some(bytes) {
+    bytes == bytes_at_end(trace, trace.schema.flags_for(weakened))
+  }
+
   outcome = replay.replay(trace, weakened) catch _ { return none }
+  proof replay.timeline_bytes(trace, trace.schema.flags_for(weakened), outcome.freed_at)
   outcome.survivors(trace).bytes
 }
 

@@ -88,6 +88,12 @@ pub spec fn frees(trace: Trace, is_weak: [Bool], index: Int, id: Int) -> Bool {
   is_freed(trace, is_weak, index + 1, id) and not is_freed(trace, is_weak, index, id)
 }
 
+pub spec fn is_freed_by(trace: Trace, is_weak: [Bool], line: Int, id: Int) -> Bool {
+  not is_left(trace, is_weak, id) and any index in 0..trace.steps.size {
+    frees(trace, is_weak, index, id) and line_of(trace, trace.steps[index]) <= line
+  }
+}
+
 // No object is freed before its last use.
 pub spec fn is_safe(trace: Trace, is_weak: [Bool]) -> Bool {
   opaque

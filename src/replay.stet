@@ -2,8 +2,8 @@
 part proofs/replay
 
 import ./counting {
-  early_links, effect, frees, given_up, is_freed, is_left, is_safe, is_settled, is_strong_link_to,
-  line_of, links_between, references,
+  bytes_at_end, is_freed_by, early_links, effect, frees, given_up, is_freed, is_left, is_safe,
+  is_settled, is_strong_link_to, line_of, links_between, references,
 }
 import ./problem { InvalidTrace, Problem }
 import ./schema { FieldId }
@@ -53,6 +53,11 @@ pub spec fn is_timeline(trace: Trace, is_weak: [Bool], freed_at: [Line]) -> Bool
     }
 }
 
+pub proof fn timeline_bytes(trace: Trace, is_weak: [Bool], freed_at: [Line]) {
+  require is_timeline(trace, is_weak, freed_at)
+  claim bytes_never_freed(trace, freed_at) == bytes_at_end(trace, is_weak)
+}
+
 // Reference counting really frees that object at that line, and it's really used later.
 pub spec fn is_unsafe_free(trace: Trace, is_weak: [Bool], free: UnsafeFree) -> Bool {
   Int(free.object) < trace.objects.size
@@ -72,11 +77,13 @@ pub fn replay(trace: Trace, weakened: [FieldId]) -> Outcome {
 
   // It frees each object just when reference counting does, and fails just if that's too soon.
   claim if succeeds {
-    is_timeline(trace, trace.schema.flags(weakened), result.freed_at)
+    is_timeline(trace, trace.schema.flags_for(weakened), result.freed_at)
   }
 
-  claim succeeds == is_safe(trace, trace.schema.flags(weakened))
-  claim if fails UnsafeFree(free) { is_unsafe_free(trace, trace.schema.flags(weakened), free) }
+  claim succeeds == is_safe(trace, trace.schema.flags_for(weakened))
+  claim if fails UnsafeFree(free) {
+    is_unsafe_free(trace, trace.schema.flags_for(weakened), free)
+  }
 
   replay_watching(trace, trace.schema.flags(weakened), _ => {})
 }
@@ -248,6 +255,26 @@ pub inline fn History.line_of(self, release: Release) -> Line {
 
 // Replays the trace as it's declared, and rejects one that no real program could have made.
 pub fn replay_as_declared(trace: Trace) -> History {
+  // In a trace that it accepts, no object is used once it's freed, or loses its name before that.
+  claim if succeeds {
+    is_safe(trace, trace.schema.flags_for([]))
+      and is_timeline(trace, trace.schema.flags_for([]), result.outcome.freed_at)
+      and every reuse in trace.reused_names {
+        result.outcome.freed_at[Int(reuse.previous)] <= reuse.line
+      }
+  }
+
+  // One that it rejects does one of those.
+  claim if fails and is_safe(trace, trace.schema.flags_for([])) {
+    any reuse in trace.reused_names {
+      not is_freed_by(trace, trace.schema.flags_for([]), reuse.line, Int(reuse.previous))
+    }
+  }
+
+  claim if succeeds {
+    result.survivors.bytes == bytes_at_end(trace, trace.schema.flags_for([]))
+  }
+
   var releases = List<Release>()
   outcome = replay_watching(
     trace,
@@ -263,5 +290,6 @@ pub fn replay_as_declared(trace: Trace) -> History {
     fail InvalidTrace { line: reuse.line, problem: :name_in_use(trace.name(reuse.previous)) }
   }
 
+  proof timeline_bytes(trace, trace.schema.flags_for([]), outcome.freed_at)
   History { survivors: outcome.survivors(trace), outcome, releases }
 }

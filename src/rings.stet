@@ -4,7 +4,7 @@
 // component that has a cycle.
 import ./components { Group, Mark, find_rings, usual_stretch_size }
 import ./reach
-import ./replay { Outcome }
+import ./replay { Outcome, bytes_never_freed }
 import ./schema { FieldId }
 import ./trace { Amount, ObjectId, Trace }
 
@@ -33,6 +33,8 @@ pub fn find_leaks(
   weakened: [FieldId],
   stretch_size: Size = usual_stretch_size,
 ) -> Unfixed {
+  claim result.bytes_left == bytes_never_freed(trace, outcome.freed_at)
+
   is_weak = trace.schema.flags(weakened)
   (is_unreached, reached) = reach.unreachable_at_end(trace, is_weak)
   is_stranded =

@@ -44,10 +44,20 @@ pub fn Schema.declare(edit self, declaration: Declaration) {
 
 // Returns a flag for each field, which says if it's among these.
 pub fn Schema.flags(self, chosen: [FieldId]) -> List<Bool> {
-  claim result.size == @fields.size
-  claim every at in 0..result.size { result[at] == chosen.any(field => Int(field) == at) }
+  claim result == @flags_for(chosen)
 
   var flags = List.filled(@fields.size, false)
   for field in chosen { flags[Int(field)] = true }
   flags
+}
+
+// The same as `flags`, for claims.
+pub spec fn Schema.flags_for(self, chosen: [FieldId]) -> [Bool] {
+  opaque
+  range_list(0, @fields.size).map(at => chosen.any(field => Int(field) == at))
+}
+
+pub proof fn order_is_ignored(schema: Schema, chosen: [FieldId], shuffled: [FieldId]) {
+  require is_permutation(chosen, shuffled)
+  claim schema.flags_for(chosen) == schema.flags_for(shuffled)
 }
