@@ -1,22 +1,67 @@
 // Works out which objects the program can still reach.
 import ./components { oldest_with }
+import ./counting { is_strong }
+import ./leaking { closed_covers_reach, held_is_in_reach, is_in_reach, reach_spreads }
 import ./outline { Outline }
 import ./trace { Amount, Line, ObjectId, Trace, never_line }
 
 // Says which objects aren't held at the end, either directly or through strong fields, and
 // adds up those that are.
 pub fn unreachable_at_end(trace: Trace, is_weak: [Bool]) -> (List<Bool>, Amount) {
+  claim result.0.size == trace.objects.size
+  claim every id in 0..result.0.size { result.0[id] != is_in_reach(trace, is_weak, id) }
+
   var is_unreached = List.filled(trace.objects.size, true), pending = copy trace.held_at_end
   var reached = Amount {}
+  proof held_is_in_reach(trace, is_weak)
   while pending.pop() is some(id) {
+    invariant is_unreached.size == trace.objects.size
+    invariant every each in pending { is_in_reach(trace, is_weak, Int(each)) }
+    invariant every at in 0..is_unreached.size {
+      is_unreached[at] or is_in_reach(trace, is_weak, at)
+    }
+
+    invariant every held in trace.held_at_end { is_found(is_unreached, pending, held) }
+    invariant every owner in 0..is_unreached.size {
+      every link in trace.links_of(owner) {
+        if not is_unreached[owner] and is_strong(is_weak, link.field()) {
+          is_found(is_unreached, pending, link.target)
+        }
+      }
+    }
+
     if not replace(edit is_unreached[Int(id)], false) { continue }
     reached.add(Amount { objects: 1, bytes: trace.bytes_of(id) })
-    for link in trace.final_links(id) {
-      if not is_weak[Int(link.field())] { pending.push(link.target) }
-    }
+    push_targets(trace, is_weak, id, edit pending)
   }
 
+  proof closed_covers_reach(trace, is_weak, is_unreached.map(flag => not flag))
   (is_unreached, reached)
+}
+
+spec fn is_found(is_unreached: [Bool], pending: [ObjectId], id: ObjectId) -> Bool {
+  is_unreached.get(Int(id)) == false or pending.has(id)
+}
+
+inline fn push_targets(
+  trace: Trace,
+  is_weak: [Bool],
+  owner: ObjectId,
+  edit pending: List<ObjectId>,
+) {
+  proved require is_in_reach(trace, is_weak, Int(owner))
+  proved require every id in pending { is_in_reach(trace, is_weak, Int(id)) }
+  claim every id in pending { is_in_reach(trace, is_weak, Int(id)) }
+  claim every id in old pending { pending.has(id) }
+  claim every link in trace.links_of(Int(owner)) {
+    if is_strong(is_weak, link.field()) { pending.has(link.target) }
+  }
+
+  for link in trace.final_links(owner) {
+    if is_weak[Int(link.field())] { continue }
+    proof reach_spreads(trace, is_weak, Int(owner), Int(link.target))
+    pending.push(link.target)
+  }
 }
 
 // Returns the line at which each object goes out of the program's reach for good, or never_line.
