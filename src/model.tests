@@ -160,6 +160,25 @@ fn write_program(seed: u64, reuses_names: Bool) -> Program {
   take author.program
 }
 
+// Returns a program that links up to 24 objects at random, and drops nearly all of them. Its rings
+// are longer than the others', overlap more, and often hold one another.
+pub fn random_tangle(seed: u64) -> Program {
+  fields = [false, false, true].map(is_keyed => Field { owner: 0, modifier: "", is_keyed })
+  program = Program { type_count: 1, fields }
+  var author = Author { rng: random.new(seed), reuses_names: false, program }
+  count = 1 + author.rng.below(24)
+  for _ in 0..count { author.write_new() }
+  for _ in 0..count + author.rng.below(2 * count) {
+    author.write_store(author.rng.below(count), author.rng.below(count))
+  }
+
+  for id in 0..count {
+    if author.rng.chance(0.97) { author.add(:drop(id)) }
+  }
+
+  take author.program
+}
+
 type Author { rng: random.Rng, reuses_names: Bool, program: Program, memory: Memory = Memory {} }
 
 fn Author.write_round(edit self) {

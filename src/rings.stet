@@ -3,6 +3,8 @@
 // A ring is a largest set of stranded objects that all hold one another: a strongly connected
 // component that has a cycle.
 import ./components { Group, Mark, find_rings, usual_stretch_size }
+import ./coverage { is_covered }
+import ./evidence { gather }
 import ./reach
 import ./replay { Outcome, bytes_never_freed }
 import ./schema { FieldId }
@@ -22,9 +24,11 @@ pub fn fields_of(groups: [Group]) -> List<FieldId> {
   fields.keys().sorted()
 }
 
-// There's a path for each ring of each group, in the same order. The bytes that are left
-// include those in reach.
-pub data Unfixed { leaks: Leaks, paths: List<List<List<Hop>>>, bytes_left: Int }
+// There's a path for each ring of each group, in the same order.
+pub type Paths = List<List<List<Hop>>>
+
+// The bytes that are left include those in reach.
+pub data Unfixed { leaks: Leaks, paths: Paths, bytes_left: Int }
 
 // The outcome has to be that of a replay with these fields weakened.
 pub fn find_leaks(
@@ -40,10 +44,15 @@ pub fn find_leaks(
   is_stranded =
     List.filled_by(is_unreached.size, at => is_unreached[at] & outcome.survives(ObjectId(at)))
   (groups, found_marks) = find_rings(trace, is_weak, is_stranded, stretch_size)
+  evidence = gather(trace, is_weak, is_stranded, groups, found_marks)
   var marks = found_marks, queue = List<ObjectId>()
   paths = groups.map(group => group.rings.map(oldest => {
     path_through(trace, is_weak, shortest_cycle(trace, is_weak, oldest, edit marks, edit queue))
   }))
+
+  if not is_covered(trace, is_weak, is_stranded, paths, evidence) {
+    panic("every ring has a shortest path")
+  }
 
   survivors = outcome.survivors(trace)
   Unfixed {

@@ -50,6 +50,13 @@ test "finds and groups the model's rings" (seed: u64, bits: u64) {
   }
 }
 
+test "does so in a tangle, with a shortest path around each" (seed: u64, cut: u8) {
+  program = model.random_tangle(seed)
+  trace = parse(program.text())
+  unfixed = find_leaks(trace, replay.replay(trace, []), [], 1 + cut % 32)
+  expect_same_unfixed(unfixed, program.run([]) else panic("the program is valid"))
+}
+
 fn leaks_in(events: Str) -> Unfixed {
   trace = parse("type A 8 x y\nnew a A\nnew b A\nnew c A\n{events}")
   find_leaks(trace, replay.replay(trace, []), [])
