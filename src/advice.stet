@@ -8,7 +8,7 @@ import ./parts { Parts }
 import ./reach
 import ./replay { History, UnsafeFree }
 import ./review { Change, Review }
-import ./rings { Leaks, Unfixed, fields_of }
+import ./rings { Leaks, Unfixed, fields_of, shows_rings }
 import ./schema { FieldId, order_is_ignored }
 import ./search { Search }
 import ./sections { usual_field_limit }
@@ -53,6 +53,11 @@ pub fn advise(trace: Trace, field_limit: Int = usual_field_limit) -> Advice {
     is_safe(trace, is_weak)
       and result.remaining_bytes == bytes_at_end(trace, trace.schema.flags_for([]))
       and result.savings.bytes == result.remaining_bytes - bytes_at_end(trace, is_weak)
+  }
+
+  // Every ring that still leaks after the changes has a real path around it.
+  claim if succeeds {
+    shows_rings(trace, trace.schema.flags_for(all_fields(result.changes)), result.unfixed)
   }
 
   // A trace that already uses a freed object gets no advice.
@@ -115,6 +120,7 @@ fn survey(trace: Trace) -> Survey {
 // plain way.
 fn confirm(trace: Trace, chosen: Proposal) -> Unfixed {
   claim is_safe(trace, trace.schema.flags_for(chosen))
+  claim shows_rings(trace, trace.schema.flags_for(chosen), result)
   claim result.bytes_left == bytes_at_end(trace, trace.schema.flags_for(chosen))
 
   after = replay.replay(trace, chosen) catch _ { panic("the changes are safe") }

@@ -3,10 +3,11 @@
 // A ring is a largest set of stranded objects that all hold one another: a strongly connected
 // component that has a cycle.
 import ./components { Group, Mark, find_rings, usual_stretch_size }
-import ./coverage { is_covered }
+import ./coverage { is_covered, is_cycle, is_shortest, lists_every_ring }
 import ./evidence { gather }
+import ./leaking { has_leaked }
 import ./reach
-import ./replay { Outcome, bytes_never_freed }
+import ./replay { Outcome, bytes_never_freed, is_timeline }
 import ./schema { FieldId }
 import ./trace { Amount, ObjectId, Trace }
 
@@ -30,26 +31,43 @@ pub type Paths = List<List<List<Hop>>>
 // The bytes that are left include those in reach.
 pub data Unfixed { leaks: Leaks, paths: Paths, bytes_left: Int }
 
-// The outcome has to be that of a replay with these fields weakened.
+// Every ring that has leaked has a path, under one of the groups. Each path is a real cycle of
+// leaked objects, and none from the same start is shorter.
+pub spec fn shows_rings(trace: Trace, is_weak: [Bool], unfixed: Unfixed) -> Bool {
+  opaque
+  (leaked, groups) = (leaked_flags(trace, is_weak), unfixed.leaks.groups)
+  lists_every_ring(trace, is_weak, leaked, unfixed.paths)
+    and unfixed.paths.size == groups.size
+    and every index, paths in unfixed.paths {
+      paths.size == groups[index].rings.size and every path in paths {
+        is_cycle(trace, is_weak, leaked, path) and is_shortest(trace, is_weak, leaked, path)
+      }
+    }
+}
+
+spec fn leaked_flags(trace: Trace, is_weak: [Bool]) -> [Bool] {
+  range_list(0, trace.objects.size).map(id => has_leaked(trace, is_weak, id))
+}
+
 pub fn find_leaks(
   trace: Trace,
   outcome: Outcome,
   weakened: [FieldId],
   stretch_size: Size = usual_stretch_size,
 ) -> Unfixed {
+  proved require is_timeline(trace, trace.schema.flags_for(weakened), outcome.freed_at)
+  claim shows_rings(trace, trace.schema.flags_for(weakened), result)
   claim result.bytes_left == bytes_never_freed(trace, outcome.freed_at)
 
   is_weak = trace.schema.flags(weakened)
   (is_unreached, reached) = reach.unreachable_at_end(trace, is_weak)
   is_stranded =
     List.filled_by(is_unreached.size, at => is_unreached[at] & outcome.survives(ObjectId(at)))
-  (groups, found_marks) = find_rings(trace, is_weak, is_stranded, stretch_size)
-  evidence = gather(trace, is_weak, is_stranded, groups, found_marks)
-  var marks = found_marks, queue = List<ObjectId>()
-  paths = groups.map(group => group.rings.map(oldest => {
-    path_through(trace, is_weak, shortest_cycle(trace, is_weak, oldest, edit marks, edit queue))
-  }))
+  prove is_stranded == leaked_flags(trace, is_weak)
 
+  (groups, marks) = find_rings(trace, is_weak, is_stranded, stretch_size)
+  evidence = gather(trace, is_weak, is_stranded, groups, marks)
+  paths = find_paths(trace, is_weak, is_stranded, groups, marks)
   if not is_covered(trace, is_weak, is_stranded, paths, evidence) {
     panic("every ring has a shortest path")
   }
@@ -60,6 +78,26 @@ pub fn find_leaks(
     paths,
     bytes_left: survivors.bytes,
   }
+}
+
+fn find_paths(
+  trace: Trace,
+  is_weak: [Bool],
+  is_stranded: [Bool],
+  groups: [Group],
+  take marks: List<Mark>,
+) -> Paths {
+  claim result.size == groups.size
+  claim every index, paths in result {
+    paths.size == groups[index].rings.size
+      and every path in paths { is_cycle(trace, is_weak, is_stranded, path) }
+  }
+
+  var queue = List<ObjectId>()
+  groups.map(group => group.rings.map(oldest => {
+    cycle = shortest_cycle(trace, is_weak, oldest, edit marks, edit queue)
+    path_through(trace, is_weak, is_stranded, cycle)
+  }))
 }
 
 // Searches breadth first, inside the start's ring. As it reaches a member, it replaces that one's
@@ -98,7 +136,15 @@ fn shortest_cycle(
 }
 
 // Names the field that leads from each object to the next.
-fn path_through(trace: Trace, is_weak: [Bool], cycle: [ObjectId]) -> List<Hop> {
+fn path_through(
+  trace: Trace,
+  is_weak: [Bool],
+  is_stranded: [Bool],
+  cycle: [ObjectId],
+) -> List<Hop> {
+  require not cycle.is_empty()
+  claim is_cycle(trace, is_weak, is_stranded, result)
+
   // Every hop is a strong reference in the final heap, and the last one closes the ring.
   claim result.size == cycle.size
   claim every i, hop in result {
@@ -111,10 +157,12 @@ fn path_through(trace: Trace, is_weak: [Bool], cycle: [ObjectId]) -> List<Hop> {
     invariant path.size == i
     invariant every at, hop in path {
       hop.owner == cycle[at]
+        and is_stranded[Int(hop.owner)]
         and not is_weak[Int(hop.field)]
         and trace.holds(hop.owner, hop.field, cycle[if at + 1 == cycle.size { 0 } else { at + 1 }])
     }
 
+    if not is_stranded[Int(owner)] { panic("each object on a ring has leaked") }
     next = cycle[if i + 1 == cycle.size { 0 } else { i + 1 }]
     link = trace.final_links(owner)
         .first_where(each => each.target == next and not is_weak[Int(each.field())])
