@@ -3,6 +3,7 @@
 // It's proved that the check only passes if that's so. So the search for rings needs no proof.
 part proofs/coverage
 
+import parallel
 import ./counting { is_strong, is_strong_link_to }
 import ./evidence { Evidence, Note, no_group }
 import ./leaking { holds, leads_in_one_hop, leads_on, leads_to, leads_to_itself }
@@ -75,18 +76,46 @@ pub fn is_covered(
   }
 
   if not starts_are_noted(paths, evidence) { return false }
-  for index, flag in is_stranded {
-    invariant every id in 0..index {
-      if is_stranded[id] { is_noted(trace, is_weak, is_stranded, paths, evidence, id) }
-    }
+  verdicts = parallel.filled_by(is_stranded.size.ceil_div(stretch_size), stretch => {
+    notes_are_right(trace, is_weak, is_stranded, paths, evidence, stretch)
+  })
 
-    if flag and not note_is_right(trace, is_weak, is_stranded, paths, evidence, ObjectId(index)) {
-      return false
-    }
+  if verdicts.has(false) { return false }
+  prove every id in 0..is_stranded.size {
+    if is_stranded[id] { is_noted(trace, is_weak, is_stranded, paths, evidence, id) }
+  } by {
+    prove verdicts[id / stretch_size]
   }
 
   proof every_ring_is_listed(trace, is_weak, is_stranded, paths, evidence)
   proof every_path_is_shortest(trace, is_weak, is_stranded, paths, evidence)
+  true
+}
+
+// The notes are checked on all cores, in stretches of this many objects.
+const stretch_size = 1 << 15
+
+fn notes_are_right(
+  trace: Trace,
+  is_weak: [Bool],
+  is_stranded: [Bool],
+  paths: Paths,
+  evidence: Evidence,
+  stretch: Size,
+) -> Bool {
+  claim if result {
+    every id in stretch * stretch_size..min(is_stranded.size, (stretch + 1) * stretch_size) {
+      if is_stranded[id] { is_noted(trace, is_weak, is_stranded, paths, evidence, id) }
+    }
+  }
+
+  for id in stretch * stretch_size..min(is_stranded.size, (stretch + 1) * stretch_size) {
+    if is_stranded[id]
+        and not note_is_right(trace, is_weak, is_stranded, paths, evidence, ObjectId(id)) {
+      return false
+    }
+  }
+
   true
 }
 

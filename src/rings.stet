@@ -2,6 +2,7 @@
 //
 // A ring is a largest set of stranded objects that all hold one another: a strongly connected
 // component that has a cycle.
+import parallel
 import ./components { Group, Mark, find_rings, usual_stretch_size }
 import ./coverage { is_covered, is_cycle, is_shortest, lists_every_ring }
 import ./evidence { gather }
@@ -60,19 +61,24 @@ pub fn find_leaks(
   claim result.bytes_left == bytes_never_freed(trace, outcome.freed_at)
 
   is_weak = trace.schema.flags(weakened)
-  (is_unreached, reached) = reach.unreachable_at_end(trace, is_weak)
+  ((is_unreached, reached), survivors) = parallel.both_complete(
+    () => reach.unreachable_at_end(trace, is_weak),
+    () => outcome.survivors(trace),
+  )
   is_stranded =
     List.filled_by(is_unreached.size, at => is_unreached[at] & outcome.survives(ObjectId(at)))
   prove is_stranded == leaked_flags(trace, is_weak)
 
   (groups, marks) = find_rings(trace, is_weak, is_stranded, stretch_size)
-  evidence = gather(trace, is_weak, is_stranded, groups, marks)
-  paths = find_paths(trace, is_weak, is_stranded, groups, marks)
+  (paths, evidence) = parallel.both_complete(
+    () => find_paths(trace, is_weak, is_stranded, groups, marks),
+    () => gather(trace, is_weak, is_stranded, groups, marks),
+  )
+
   if not is_covered(trace, is_weak, is_stranded, paths, evidence) {
     panic("every ring has a shortest path")
   }
 
-  survivors = outcome.survivors(trace)
   Unfixed {
     leaks: Leaks { stranded: survivors.minus(reached), groups },
     paths,
