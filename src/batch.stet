@@ -23,6 +23,15 @@ pub data Batch {
   steps: List<Step> = [Step.new(ObjectId(nobody), :hold)],
 }
 
+// An allocation has taken this mention's name.
+pub inline fn Batch.retire(edit self, previous: u32) {
+  edit mention = @mentions[previous]
+  is_transient =
+    (mention.first_drop == mention.last_use) & (mention.holds == 0) & (not mention.is_in_store)
+  mention.is_transient = is_transient
+  if not is_transient { @reuses.push((@line_count, previous)) }
+}
+
 // What a store names: one of the batch's field_names, and a key or no_name.
 pub data Slot { field_name: u32, key: Name }
 
@@ -55,3 +64,65 @@ pub data HoldChange { line: Line, object: u32, step: u32, is_drop: Bool }
 
 // The step is the store's own, or else the last one before it.
 pub data Store { line: Line, owner: u32, slot: u32, target: u32, step: u32 }
+
+// What the recorder's shortcuts rely on.
+pub spec fn Batch.is_sound(self) -> Bool {
+  stores_are_uses(@mentions, @stores[0])
+    and stores_are_uses(@mentions, @stores[1])
+    and hold_changes_are_uses(@mentions, @hold_changes)
+    and drops_are_bounded(@mentions, @steps)
+    and transients_are_idle(@mentions)
+    and earlier_objects_are_named(@mentions, @names)
+}
+
+// A store is no later than the last uses of its owner and its target, and neither is left out.
+pub spec fn stores_are_uses(mentions: [Mention], stores: [Store]) -> Bool {
+  every store in stores {
+    is_in_store(mentions, store.owner, store.line)
+      and (store.target == nobody or is_in_store(mentions, store.target, store.line))
+  }
+}
+
+spec fn is_in_store(mentions: [Mention], index: Int, line: Int) -> Bool {
+  nobody < index < mentions.size
+    and mentions[index].is_in_store
+    and line <= mentions[index].last_use
+}
+
+pub spec fn hold_changes_are_uses(mentions: [Mention], changes: [HoldChange]) -> Bool {
+  every change in changes {
+    nobody < change.object < mentions.size
+      and mentions[change.object].type_name == absent
+      and change.line <= mentions[change.object].last_use
+  }
+}
+
+// Each drop is between its object's first drop and its last use.
+pub spec fn drops_are_bounded(mentions: [Mention], steps: [Step]) -> Bool {
+  every step in steps {
+    if step.action() is :drop(line) {
+      mentions.get(Int(step.object())) is some(mention)
+        and mention.type_name != absent
+        and mention.first_drop <= line <= mention.last_use
+    }
+  }
+}
+
+// No field ever refers to or belongs to a transient object, and the program holds it up to its last
+// use and no longer. So that's where it's freed, whichever fields are weak.
+pub spec fn transients_are_idle(mentions: [Mention]) -> Bool {
+  every mention in mentions {
+    if mention.is_transient {
+      not mention.is_in_store and mention.holds == 0 and mention.first_drop == mention.last_use
+    }
+  }
+}
+
+// The recorder finds an earlier chunk's object by its name, and so brings its last use up to date.
+pub spec fn earlier_objects_are_named(mentions: [Mention], names: [NameUse]) -> Bool {
+  every index in 1..mentions.size {
+    if mentions[index].type_name == absent {
+      any used in names { used.first == index }
+    }
+  }
+}

@@ -15,9 +15,29 @@ type Parser {
   field_names: Words,
   slots: Words,
 }
+  claim can_go_on(@batch)
+
+// The batch is sound so far, and no last use is in the future. Each name stands for an object of
+// its own, and no later line can name one that's been left out.
+spec fn can_go_on(batch: Batch) -> Bool {
+  opaque
+  (mentions, names) = (batch.mentions, batch.names)
+  batch.is_sound()
+    and mentions.size > nobody
+    and not mentions[nobody].is_transient
+    and (every mention in mentions { mention.last_use <= batch.line_count })
+    and (every used in names {
+      nobody < used.last < mentions.size and not mentions[used.last].is_transient
+    })
+    and every later in 0..names.size {
+      every earlier in 0..later { names[earlier].last != names[later].last }
+    }
+}
 
 // The text has to start at the start of a line, and end at the end of one.
 pub fn parse_chunk(text: [u8]) -> Batch {
+  claim result.is_sound()
+
   // These are only guesses, from a typical trace, at how much room is needed.
   lines = min(text.size, 1 << 20) / 20
   var parser = Parser {
@@ -45,7 +65,9 @@ const lookahead = 80
 simd fn Parser.read_lines(edit self, text: [u8]) {
   var at: Size = 0
   while at < text.size {
-    @batch.line_count += 1
+    invariant can_go_on(@batch)
+
+    @start_line()
     if at + lookahead <= text.size {
       // This finds the first tab, #, control character or byte that isn't ASCII, or nearly so.
       block = text[at..at + lookahead]
@@ -65,9 +87,17 @@ simd fn Parser.read_lines(edit self, text: [u8]) {
   }
 }
 
+inline fn Parser.start_line(edit self) {
+  claim can_go_on(@batch)
+
+  @batch.line_count += 1
+}
+
 // Reads an event whose words have single spaces between them, or else returns false. `gaps` has a
 // bit for the byte after each word.
 inline fn Parser.read_usual_line(edit self, text: [u8], at: Size, gaps: u64) -> Bool {
+  claim can_go_on(@batch)
+
   if gaps & (gaps >> 1) != 0 { return false }
 
   // Each of these has the gaps from the end of that operand on.
@@ -154,6 +184,15 @@ fn Parser.read_command(edit self, text: [u8], command: Span, edit words: Line) {
 
 // Every event that names an object finds it here, and so counts as a use.
 inline fn Parser.mention(edit self, text: [u8], word: Span) -> u32 {
+  claim can_go_on(@batch)
+  claim nobody < result < @batch.mentions.size and not @batch.mentions[result].is_transient
+  claim @batch.mentions[result].last_use == @batch.line_count
+  claim @batch.line_count == old @batch.line_count
+  claim @batch.mentions.size >= old @batch.mentions.size
+  claim every index in 0..old @batch.mentions.size {
+    index == result or @batch.mentions[index] == (old @batch.mentions)[index]
+  }
+
   number = @names.number(text, word)
   if number == @batch.names.size { @add_earlier_object(text, word) }
   mention = copy @batch.names[number].last
@@ -177,6 +216,8 @@ fn Parser.hold(edit self, text: [u8], word: Span) {
 }
 
 inline fn Parser.drop(edit self, text: [u8], word: Span) {
+  claim can_go_on(@batch)
+
   object = @mention(text, word)
   if @batch.mentions[object].type_name == absent { return @defer_hold_change(object, true) }
 
@@ -189,6 +230,10 @@ inline fn Parser.drop(edit self, text: [u8], word: Span) {
 }
 
 fn Parser.defer_hold_change(edit self, object: u32, is_drop: Bool) {
+  proved require nobody < object < @batch.mentions.size
+  proved require @batch.mentions[object].type_name == absent
+  proved require @batch.mentions[object].last_use == @batch.line_count
+
   step = @reserve_step()
   @batch.hold_changes.push(HoldChange { line: @batch.line_count, object, step, is_drop })
 }
@@ -199,6 +244,8 @@ inline fn Parser.reserve_step(edit self) -> u32 {
 }
 
 inline fn Parser.allocate(edit self, text: [u8], word: Span, type_word: Span, size: Span?) {
+  claim can_go_on(@batch)
+
   if is_null(text, word) { fail Problem.reserved_name }
   bytes = if size is some(digits) { parse_size(text[digits.start..digits.end]) } else { 0 }
 
@@ -213,19 +260,12 @@ inline fn Parser.allocate(edit self, text: [u8], word: Span, type_word: Span, si
     name = @batch.spellings.name_of(text[word.start..word.end])
     @batch.names.push(NameUse { name, first: mention, last: mention })
   } else {
-    @retire(replace(edit @batch.names[number].last, mention))
+    previous = replace(edit @batch.names[number].last, mention)
+    @batch.retire(previous)
   }
 
   name = @batch.names[number].name
   @batch.mentions.push(Mention { name, first_line: line, last_use: line, type_name, bytes })
-}
-
-// An allocation has taken this mention's name.
-inline fn Parser.retire(edit self, previous: u32) {
-  edit mention = @batch.mentions[previous]
-  is_transient = (mention.first_drop == mention.last_use) & (not mention.is_in_store)
-  mention.is_transient = is_transient
-  if not is_transient { @batch.reuses.push((@batch.line_count, previous)) }
 }
 
 inline fn Parser.store(
@@ -235,6 +275,8 @@ inline fn Parser.store(
   slot_word: Span,
   target_word: Span,
 ) {
+  claim can_go_on(@batch)
+
   slot = @slots.number(text, slot_word)
   if slot == @batch.slots.size { @add_slot(text, slot_word) }
   owner = @mention(text, owner_word)

@@ -37,6 +37,8 @@ pub fn Amount.minus(self, less: Amount) -> Amount {
 pub data Link { target: ObjectId, field_and_timing: u32 }
 
 pub inline fn Link.new(field: FieldId, target: ObjectId, is_early: Bool) -> Link {
+  claim result.field() == field and result.target == target and result.is_early() == is_early
+
   Link { target, field_and_timing: u32(Int(field) * 2 + Int(is_early)) }
 }
 
@@ -57,6 +59,8 @@ pub type Action = hold | link(FieldId) | drop(Line) | unlink(UnlinkId)
 pub type Step { object_and_kind: u32, operand: u32 }
 
 pub inline fn Step.new(object: ObjectId, action: Action) -> Step {
+  claim result.object() == object and result.action() == action
+
   (kind, operand) = match action {
     :hold => (0, 0)
     :link(field) => (1, Int(field))
@@ -69,6 +73,13 @@ pub inline fn Step.new(object: ObjectId, action: Action) -> Step {
 
 // Returns the same action on another object, this many lines later.
 pub inline fn Step.moved(self, object: ObjectId, lines: Line) -> Step {
+  claim result.object() == object
+  claim if @action() is :drop(line) {
+    result.action() is :drop(later) and later == line + lines
+  } else {
+    result.action() == @action()
+  }
+
   kind = @object_and_kind & 3
   Step {
     object_and_kind: u32(Int(object) * 4 + kind),
