@@ -65,6 +65,22 @@ pub data HoldChange { line: Line, object: u32, step: u32, is_drop: Bool }
 // The step is the store's own, or else the last one before it.
 pub data Store { line: Line, owner: u32, slot: u32, target: u32, step: u32 }
 
+// A proof can't follow a batch from one core to another, so this type carries what's known of it.
+pub type SoundBatch { batch: Batch }
+  claim @batch.is_sound()
+
+pub fn SoundBatch.of(take batch: Batch) -> SoundBatch {
+  proved require batch.is_sound()
+
+  SoundBatch { batch }
+}
+
+pub fn SoundBatch.into_batch(take self) -> Batch {
+  claim result.is_sound()
+
+  take @batch
+}
+
 // What the recorder's shortcuts rely on.
 pub spec fn Batch.is_sound(self) -> Bool {
   stores_are_uses(@mentions, @stores[0])

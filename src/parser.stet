@@ -1,6 +1,6 @@
 // Reads a chunk of a trace's text. README.md describes the format.
 import masks
-import ./batch { Batch, HoldChange, Mention, NameUse, Slot, Store, absent, nobody }
+import ./batch { Batch, HoldChange, Mention, NameUse, Slot, SoundBatch, Store, absent, nobody }
 import ./names { no_name }
 import ./problem { InvalidTrace, Problem }
 import ./schema { ByteCount, Declaration, FieldDeclaration, Strength }
@@ -35,9 +35,7 @@ spec fn can_go_on(batch: Batch) -> Bool {
 }
 
 // The text has to start at the start of a line, and end at the end of one.
-pub fn parse_chunk(text: [u8]) -> Batch {
-  claim result.is_sound()
-
+pub fn parse_chunk(text: [u8]) -> SoundBatch {
   // These are only guesses, from a typical trace, at how much room is needed.
   lines = min(text.size, 1 << 20) / 20
   var parser = Parser {
@@ -56,7 +54,7 @@ pub fn parse_chunk(text: [u8]) -> Batch {
     parser.batch.malformed = InvalidTrace { line: parser.batch.line_count, problem }
   }
 
-  take parser.batch
+  SoundBatch.of(take parser.batch)
 }
 
 // A line of up to 63 bytes may be followed by CR LF, and its last word is read 16 bytes at a time.

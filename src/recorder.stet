@@ -2,7 +2,9 @@
 //
 // Only one core can do this at a time. So it takes a batch in stages, each a short loop whose
 // branches are easy to predict.
-import ./batch { Batch, Store, absent, nobody }
+part proofs/recorder
+
+import ./batch { Batch, Mention, SoundBatch, Store, absent, nobody }
 import ./collections { Collections }
 import ./index_table { IndexTable, hash_of }
 import ./layouts { FieldEntry, Layout, Layouts }
@@ -63,8 +65,11 @@ fn Progress.note(edit self, line: Int, take problem: Problem) {
   if line < @end() { @error = InvalidTrace { line, problem } }
 }
 
-pub fn Recorder.add(edit self, take parsed: Batch) {
-  var batch = parsed
+pub fn Recorder.add(edit self, take parsed: SoundBatch) {
+  // A later batch never moves a last use back.
+  claim keeps_last_uses(old @trace.objects, @trace.objects)
+
+  var batch = parsed.into_batch()
   unknown = Known { id: absent, type_id: TypeId(0), first_drop: never_line, first_slot: 0 }
   var progress = Progress {
     base: @line_count,
@@ -103,6 +108,14 @@ fn Recorder.declare(edit self, batch: Batch, edit progress: Progress) {
 }
 
 fn Recorder.allocate(edit self, batch: Batch, edit progress: Progress) {
+  claim keeps_last_uses(old @trace.objects, @trace.objects)
+  claim progress.base == old progress.base and progress.steps == old progress.steps
+  claim if progress.error is none {
+    every index in 0..batch.mentions.size {
+      is_allocated(@trace.objects, progress.known, progress.base, batch.mentions, index)
+    }
+  }
+
   undeclared = Layout {
     id: TypeId(0),
     declared_at: never_line,
@@ -124,6 +137,13 @@ fn Recorder.allocate(edit self, batch: Batch, edit progress: Progress) {
 
   (base, end) = (copy progress.base, progress.end())
   for index, mention in batch.mentions {
+    invariant first <= id <= first + index and @trace.objects.size == size
+    invariant keeps_last_uses(old @trace.objects, @trace.objects[..first])
+    invariant progress.error == old progress.error
+    invariant every done in 0..index {
+      is_allocated(@trace.objects[..id], progress.known, base, batch.mentions, done)
+    }
+
     if mention.type_name == absent { continue }
     if mention.first_line >= end { break }
 
@@ -182,9 +202,35 @@ inline fn pack_size(edit large_sizes: List<ByteCount>, bytes: ByteCount) -> u32 
 
 // Finds the object that had each name before the batch, and records the one that has it after.
 fn Recorder.look_up_names(edit self, batch: Batch, edit progress: Progress) {
+  claim keeps_last_uses(old @trace.objects, @trace.objects)
+  claim progress.base == old progress.base and progress.steps == old progress.steps
+  claim if progress.error is none { old progress.error is none }
+  claim progress.known.size == old progress.known.size
+  claim every index in 0..min(batch.mentions.size, progress.known.size) {
+    batch.mentions[index].type_name == absent
+      or progress.known[index] == (old progress.known)[index]
+  }
+
+  claim if progress.error is none {
+    every used in batch.names {
+      is_recalled(@trace.objects, progress.known, progress.base, batch.mentions, used.first)
+    }
+  }
+
   names = batch.names.map(used => @adopt(used.name, batch))
   hashes = names.map(name => hash_of(name))
   for index, used in batch.names {
+    invariant keeps_last_uses(old @trace.objects, @trace.objects)
+    invariant progress.known.size == old progress.known.size
+    invariant every other in 0..min(batch.mentions.size, progress.known.size) {
+      batch.mentions[other].type_name == absent
+        or progress.known[other] == (old progress.known)[other]
+    }
+
+    invariant every done in batch.names[..index] {
+      is_recalled(@trace.objects, progress.known, progress.base, batch.mentions, done.first)
+    }
+
     if hashes.get(index + prefetch_distance) is some(next) { @objects_by_name.prefetch(next) }
 
     (name, first) = (names[index], batch.mentions[used.first])
@@ -193,7 +239,8 @@ fn Recorder.look_up_names(edit self, batch: Batch, edit progress: Progress) {
       (none, true) => {}
       (some(id), true) => @note_reuse(progress.base + first.first_line, u32(id))
       (some(id), false) => {
-        @trace.objects[id].last_use = progress.base + first.last_use
+        edit last_use = @trace.objects[id].last_use
+        last_use = max(last_use, progress.base + first.last_use)
         progress.known[used.first] = @recall(id)
       }
       (none, false) =>
@@ -220,8 +267,19 @@ inline fn Recorder.note_reuse(edit self, line: Line, previous: u32) {
 
 // The parser has already counted the holds on the objects that the batch allocates.
 fn Recorder.count_holds(edit self, batch: Batch, edit progress: Progress) {
+  claim if progress.error is none { old progress.error is none }
+  claim same_objects(old progress.known, progress.known)
+  claim if drops_are_noted(old progress.known, old progress.steps) {
+    drops_are_noted(progress.known, progress.steps)
+  }
+
   end = progress.end()
   for change in batch.hold_changes {
+    invariant same_objects(old progress.known, progress.known)
+    invariant if drops_are_noted(old progress.known, old progress.steps) {
+      drops_are_noted(progress.known, progress.steps)
+    }
+
     if change.line >= end { return }
     id = copy progress.known[change.object].id
     had = copy @holds[id]
@@ -247,6 +305,13 @@ fn Recorder.count_holds(edit self, batch: Batch, edit progress: Progress) {
 data SlotName { field: Name, key: Name }
 
 fn Recorder.apply_stores(edit self, batch: Batch, edit progress: Progress) {
+  // Each object that the batch names has a last use at least as late as the batch's, unless it's
+  // transient. And none is let go of before the first drop that decides which links are early.
+  proved require if progress.error is none {
+    has_last_uses(@trace.objects, progress.known, progress.base, batch.mentions)
+      and drops_are_noted(progress.known, progress.steps)
+  }
+
   field_names = batch.field_names.map(name => @adopt(name, batch))
   slots = batch.slots.map(slot => SlotName {
     field: field_names[slot.field_name],
@@ -320,6 +385,18 @@ fn Recorder.bad_store(self, owner: Known, name: SlotName) -> Problem {
 }
 
 inline fn Progress.add_link(edit self, store: Store, field: FieldEntry) -> Link? {
+  // A link is counted from the start only if it comes before its target's first drop. Any other
+  // gets a step.
+  claim (result is none) == (store.target == nobody)
+  claim if result is some(link) {
+    link.field() == field.id
+      and Int(link.target) == @known[store.target].id
+      and link.is_early() == (store.line < @known[store.target].first_drop)
+      and (link.is_early()
+        or (Int(@steps[store.step].object()) == store.target
+          and @steps[store.step].action() == :link(field.id)))
+  }
+
   if store.target == nobody { return none }
   target = copy @known[store.target]
   is_early = store.line < target.first_drop
