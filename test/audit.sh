@@ -1,0 +1,9 @@
+#!/bin/sh
+# Runs the built program, $PROGRAM, on a session of some 80 chunks, and checks its report on a heap
+# that knows nothing of the packed steps. For the full load, pass 50000.
+set -eu
+
+here=$(dirname "$0")
+python3 "$here/session.py" "${1:-8000}" > session.trace
+"$PROGRAM" session.trace > out
+python3 "$here/audit.py" session.trace out
