@@ -124,7 +124,6 @@ fn confirm(trace: Trace, chosen: Proposal) -> Unfixed {
   claim result.bytes_left == bytes_at_end(trace, trace.schema.flags_for(chosen))
 
   after = replay.replay(trace, chosen) catch _ { panic("the changes are safe") }
-  proof replay.timeline_bytes(trace, trace.schema.flags_for(chosen), after.freed_at)
   rings.find_leaks(trace, after, chosen)
 }
 
@@ -144,7 +143,6 @@ fn bytes_left(trace: Trace, weakened: [FieldId]) -> Int? {
   }
 
   outcome = replay.replay(trace, weakened) catch _ { return none }
-  proof replay.timeline_bytes(trace, trace.schema.flags_for(weakened), outcome.freed_at)
   outcome.survivors(trace).bytes
 }
 

@@ -6,7 +6,7 @@ part proofs/coverage
 import parallel
 import ./counting { is_strong, is_strong_link_to }
 import ./evidence { Evidence, Note, no_group }
-import ./leaking { holds, leads_in_one_hop, leads_on, leads_to, leads_to_itself }
+import ./leaking { holds, leads_to }
 import ./rings { Hop, Paths }
 import ./trace { Link, ObjectId, Trace }
 

@@ -36,6 +36,7 @@ pub spec fn has_leaked(trace: Trace, is_weak: [Bool], id: Int) -> Bool {
     and not is_in_reach(trace, is_weak, id)
 }
 
+// These three show that `leads_to` is true wherever there's a chain of links.
 pub proof fn leads_to_itself(trace: Trace, is_weak: [Bool], id: Int) {
   claim leads_to(trace, is_weak, id, id)
 }
@@ -48,24 +49,6 @@ pub proof fn leads_in_one_hop(trace: Trace, is_weak: [Bool], owner: Int, target:
 pub proof fn leads_on(trace: Trace, is_weak: [Bool], from: Int, via: Int, to: Int) {
   require leads_to(trace, is_weak, from, via), leads_to(trace, is_weak, via, to)
   claim leads_to(trace, is_weak, from, to)
-}
-
-pub proof fn held_is_in_reach(trace: Trace, is_weak: [Bool]) {
-  claim every held in trace.held_at_end { is_in_reach(trace, is_weak, Int(held)) } by {
-    leads_to_itself(trace, is_weak, Int(held))
-  }
-}
-
-pub proof fn reach_spreads(trace: Trace, is_weak: [Bool], owner: Int, target: Int) {
-  require is_in_reach(trace, is_weak, owner), holds(trace, is_weak, owner, target)
-  claim is_in_reach(trace, is_weak, target)
-
-  leads_in_one_hop(trace, is_weak, owner, target)
-  prove every held in trace.held_at_end {
-    if leads_to(trace, is_weak, Int(held), owner) { leads_to(trace, is_weak, Int(held), target) }
-  } by {
-    leads_on(trace, is_weak, Int(held), owner, target)
-  }
 }
 
 pub proof fn closed_covers_reach(trace: Trace, is_weak: [Bool], flags: [Bool]) {

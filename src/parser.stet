@@ -63,8 +63,6 @@ const lookahead = 80
 simd fn Parser.read_lines(edit self, text: [u8]) {
   var at: Size = 0
   while at < text.size {
-    invariant can_go_on(@batch)
-
     @start_line()
     if at + lookahead <= text.size {
       // This finds the first tab, #, control character or byte that isn't ASCII, or nearly so.

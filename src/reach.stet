@@ -1,7 +1,7 @@
 // Works out which objects the program can still reach.
 import ./components { oldest_with }
 import ./counting { is_strong }
-import ./leaking { closed_covers_reach, held_is_in_reach, is_in_reach, reach_spreads }
+import ./leaking { closed_covers_reach, is_in_reach }
 import ./outline { Outline }
 import ./trace { Amount, Line, ObjectId, Trace, never_line }
 
@@ -13,9 +13,7 @@ pub fn unreachable_at_end(trace: Trace, is_weak: [Bool]) -> (List<Bool>, Amount)
 
   var is_unreached = List.filled(trace.objects.size, true), pending = copy trace.held_at_end
   var reached = Amount {}
-  proof held_is_in_reach(trace, is_weak)
   while pending.pop() is some(id) {
-    invariant is_unreached.size == trace.objects.size
     invariant every each in pending { is_in_reach(trace, is_weak, Int(each)) }
     invariant every at in 0..is_unreached.size {
       is_unreached[at] or is_in_reach(trace, is_weak, at)
@@ -58,9 +56,7 @@ inline fn push_targets(
   }
 
   for link in trace.final_links(owner) {
-    if is_weak[Int(link.field())] { continue }
-    proof reach_spreads(trace, is_weak, Int(owner), Int(link.target))
-    pending.push(link.target)
+    if not is_weak[Int(link.field())] { pending.push(link.target) }
   }
 }
 

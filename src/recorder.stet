@@ -137,12 +137,7 @@ fn Recorder.allocate(edit self, batch: Batch, edit progress: Progress) {
 
   (base, end) = (copy progress.base, progress.end())
   for index, mention in batch.mentions {
-    invariant first <= id <= first + index and @trace.objects.size == size
     invariant keeps_last_uses(old @trace.objects, @trace.objects[..first])
-    invariant progress.error == old progress.error
-    invariant every done in 0..index {
-      is_allocated(@trace.objects[..id], progress.known, base, batch.mentions, done)
-    }
 
     if mention.type_name == absent { continue }
     if mention.first_line >= end { break }
@@ -220,13 +215,6 @@ fn Recorder.look_up_names(edit self, batch: Batch, edit progress: Progress) {
   names = batch.names.map(used => @adopt(used.name, batch))
   hashes = names.map(name => hash_of(name))
   for index, used in batch.names {
-    invariant keeps_last_uses(old @trace.objects, @trace.objects)
-    invariant progress.known.size == old progress.known.size
-    invariant every other in 0..min(batch.mentions.size, progress.known.size) {
-      batch.mentions[other].type_name == absent
-        or progress.known[other] == (old progress.known)[other]
-    }
-
     invariant every done in batch.names[..index] {
       is_recalled(@trace.objects, progress.known, progress.base, batch.mentions, done.first)
     }
@@ -275,11 +263,6 @@ fn Recorder.count_holds(edit self, batch: Batch, edit progress: Progress) {
 
   end = progress.end()
   for change in batch.hold_changes {
-    invariant same_objects(old progress.known, progress.known)
-    invariant if drops_are_noted(old progress.known, old progress.steps) {
-      drops_are_noted(progress.known, progress.steps)
-    }
-
     if change.line >= end { return }
     id = copy progress.known[change.object].id
     had = copy @holds[id]

@@ -23,9 +23,6 @@ pub fn Outcome.survivors(self, trace: Trace) -> Amount {
 
   var amount = Amount {}
   for index, line in @freed_at {
-    invariant amount.bytes == range_list(0, index)
-      .sum(id => if @freed_at[id] == never_line { trace.size_of(id) } else { 0 })
-
     if line == never_line {
       amount.add(Amount { objects: 1, bytes: trace.bytes_of(ObjectId(index)) })
     }
@@ -51,11 +48,6 @@ pub spec fn is_timeline(trace: Trace, is_weak: [Bool], freed_at: [Line]) -> Bool
         if frees(trace, is_weak, index, id) { freed_at[id] == line_of(trace, trace.steps[index]) }
       }
     }
-}
-
-pub proof fn timeline_bytes(trace: Trace, is_weak: [Bool], freed_at: [Line]) {
-  require is_timeline(trace, is_weak, freed_at)
-  claim bytes_never_freed(trace, freed_at) == bytes_at_end(trace, is_weak)
 }
 
 // Reference counting really frees that object at that line, and it's really used later.
@@ -110,7 +102,7 @@ inline fn replay_watching(trace: Trace, is_weak: [Bool], watch: fn(Release)) -> 
   for index, step in trace.steps {
     invariant released.is_empty() and is_between_steps(trace, is_weak, index, counts, freed_at)
 
-    spec (counts_before, freed_before) = (counts, freed_at)
+    spec counts_before = counts
     line = match step.action() {
       :hold => {
         retain(edit counts[Int(step.object())], true)
@@ -138,6 +130,7 @@ inline fn replay_watching(trace: Trace, is_weak: [Bool], watch: fn(Release)) -> 
     var id = step.object()
     proof release_begins(trace, is_weak, index, counts, freed_at)
     loop {
+      // The counts still include this reference to `id`, and those that are waiting.
       invariant is_releasing(trace, is_weak, index, counts, freed_at, released, Int(id))
 
       spec (had_counts, had_freed, had_released) = (counts, freed_at, released)
@@ -174,7 +167,6 @@ inline fn replay_watching(trace: Trace, is_weak: [Bool], watch: fn(Release)) -> 
     proof release_ends(trace, is_weak, index, counts, freed_at, released)
   }
 
-  proof replay_ends(trace, is_weak, counts, freed_at)
   Outcome { freed_at }
 }
 
@@ -215,7 +207,6 @@ fn starting_counts(trace: Trace, is_weak: [Bool]) -> List<u32> {
 
   var counts = List.filled(trace.objects.size, u32(1))
   for at, link in trace.links {
-    invariant counts.size == trace.objects.size
     invariant every id in 0..counts.size {
       counts[id]
         == 1 + trace.links[..at].count(
@@ -228,7 +219,6 @@ fn starting_counts(trace: Trace, is_weak: [Bool]) -> List<u32> {
 
   spec linked = counts
   for at, unlink in trace.unlinks {
-    invariant counts.size == trace.objects.size
     invariant every id in 0..counts.size {
       counts[id]
         == linked[id] + trace.unlinks[..at].count(
@@ -290,6 +280,5 @@ pub fn replay_as_declared(trace: Trace) -> History {
     fail InvalidTrace { line: reuse.line, problem: :name_in_use(trace.name(reuse.previous)) }
   }
 
-  proof timeline_bytes(trace, trace.schema.flags_for([]), outcome.freed_at)
   History { survivors: outcome.survivors(trace), outcome, releases }
 }

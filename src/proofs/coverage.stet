@@ -129,12 +129,8 @@ proof fn start_leads_to_member(
   claim leads_to(trace, is_weak, start_of(paths, note_of(evidence, id)), id)
 
   note = note_of(evidence, id)
-  if id == start_of(paths, note) {
-    leads_to_itself(trace, is_weak, id)
-  } else {
+  if id != start_of(paths, note) {
     start_leads_to_member(trace, is_weak, is_stranded, paths, evidence, Int(note.parent))
-    leads_in_one_hop(trace, is_weak, Int(note.parent), id)
-    leads_on(trace, is_weak, start_of(paths, note), Int(note.parent), id)
   }
 }
 
@@ -152,14 +148,11 @@ proof fn member_leads_to_start(
   claim leads_to(trace, is_weak, id, start_of(paths, note_of(evidence, id)))
 
   note = note_of(evidence, id)
-  if id == start_of(paths, note) {
-    leads_to_itself(trace, is_weak, id)
-  } else if trace.links_of(id)
-        .first_where(each => is_way_back(is_weak, is_stranded, evidence, note, each))
-      is some(link) {
+  if id != start_of(paths, note)
+      and trace.links_of(id)
+          .first_where(each => is_way_back(is_weak, is_stranded, evidence, note, each))
+        is some(link) {
     member_leads_to_start(trace, is_weak, is_stranded, paths, evidence, Int(link.target))
-    leads_in_one_hop(trace, is_weak, id, Int(link.target))
-    leads_on(trace, is_weak, id, Int(link.target), start_of(paths, note))
   }
 }
 
@@ -170,34 +163,6 @@ spec fn reached(cycle: [Hop], hops: Int) -> Int {
   } else {
     -1
   }
-}
-
-proof fn hop_is_orderly(
-  trace: Trace,
-  is_weak: [Bool],
-  is_stranded: [Bool],
-  paths: Paths,
-  evidence: Evidence,
-  cycle: [Hop],
-  at: Int,
-) {
-  require all_noted(trace, is_weak, is_stranded, paths, evidence)
-  require is_cycle(trace, is_weak, is_stranded, cycle), 0 <= at < cycle.size
-  claim any link in trace.links_of(reached(cycle, at)) {
-    Int(link.target) == reached(cycle, at + 1)
-      and is_among_stranded(is_weak, is_stranded, link)
-      and is_orderly(
-        is_weak,
-        is_stranded,
-        paths,
-        evidence,
-        note_of(evidence, reached(cycle, at)),
-        link,
-      )
-  }
-
-  prove is_noted(trace, is_weak, is_stranded, paths, evidence, reached(cycle, at))
-  prove is_stranded.get(reached(cycle, at + 1)) == true
 }
 
 // Until a cycle first leads down, it's in the ring that it started in, and no further from the
@@ -227,7 +192,6 @@ proof fn stays_on_track(
   decreases hops
   claim is_on_track(paths, evidence, cycle, hops)
 
-  hop_is_orderly(trace, is_weak, is_stranded, paths, evidence, cycle, hops - 1)
   if hops > 1 {
     stays_on_track(trace, is_weak, is_stranded, paths, evidence, cycle, hops - 1)
   }
@@ -249,7 +213,6 @@ proof fn cycle_is_listed(
   stays_on_track(trace, is_weak, is_stranded, paths, evidence, cycle, cycle.size)
   start_leads_to_member(trace, is_weak, is_stranded, paths, evidence, id)
   member_leads_to_start(trace, is_weak, is_stranded, paths, evidence, id)
-  prove path_of(paths, note_of(evidence, id)).size > 0
 }
 
 proof fn every_ring_is_listed(

@@ -1,4 +1,8 @@
 // Why a replay's counts free just what reference counting does.
+//
+// An object is only freed once those freed before it have given up all its references, so each free
+// is forced. When no release is waiting, every other object has a reference, so the heap is
+// settled. A set that's both forced and settled is exactly what `is_freed` describes.
 part of replay
 
 // The flagged objects are just those that have been freed after this many steps.
@@ -18,17 +22,6 @@ spec fn waiting(released: [(ObjectId, Link)], id: Int) -> Int {
   released.count(each => Int(each.1.target) == id)
 }
 
-proof fn nothing_given_up(trace: Trace, is_weak: [Bool], freed: [Bool], id: Int) {
-  require every at in 0..freed.size { not freed[at] }
-  claim given_up(trace, is_weak, freed, id) == 0
-}
-
-proof fn one_more_given_up(trace: Trace, is_weak: [Bool], freed: [Bool], owner: Int, id: Int) {
-  require 0 <= owner < freed.size, not freed[owner]
-  claim given_up(trace, is_weak, freed.with_item_at(owner, true), id)
-    == given_up(trace, is_weak, freed, id) + links_between(trace, is_weak, owner, id)
-}
-
 proof fn more_given_up(trace: Trace, is_weak: [Bool], few: [Bool], many: [Bool], id: Int) {
   require few.size == many.size,
     every at in 0..few.size {
@@ -46,8 +39,6 @@ proof fn forced_in_turn(trace: Trace, is_weak: [Bool], done: Int, freed: [Bool],
 
   prove every other: List<Bool> {
     if is_settled(trace, is_weak, done, other) { other.get(id) == true }
-  } by {
-    more_given_up(trace, is_weak, freed, other, id)
   }
 }
 
@@ -81,8 +72,6 @@ proof fn stays_forced(trace: Trace, is_weak: [Bool], done: Int, freed: [Bool]) {
       more_given_up(trace, is_weak, both, freed, id)
       more_given_up(trace, is_weak, both, later, id)
     }
-
-    prove is_settled(trace, is_weak, done, both)
   }
 }
 
@@ -172,26 +161,7 @@ proof fn nothing_is_freed_at_first(trace: Trace, is_weak: [Bool], counts: [u32],
   require every id in 0..counts.size { freed_at[id] == never_line }
   claim is_between_steps(trace, is_weak, 0, counts, freed_at)
 
-  prove every id in 0..counts.size { given_up(trace, is_weak, flags_of(freed_at), id) == 0 } by {
-    nothing_given_up(trace, is_weak, flags_of(freed_at), id)
-  }
-
-  prove every id in 0..counts.size { references(trace, is_weak, 0, id) == counts[id] }
-
-  exact_once_settled(trace, is_weak, 0, flags_of(freed_at))
-}
-
-proof fn one_more_step(trace: Trace, is_weak: [Bool], index: Int) {
-  require 0 <= index < trace.steps.size
-  claim every id in 0..trace.objects.size {
-    references(trace, is_weak, index + 1, id)
-      == references(trace, is_weak, index, id)
-        + if Int(trace.steps[index].object()) == id {
-          effect(trace, is_weak, trace.steps[index])
-        } else {
-          0
-        }
-  }
+  prove every id in 0..counts.size { given_up(trace, is_weak, flags_of(freed_at), id) == 0 }
 }
 
 proof fn step_frees_nothing(
@@ -220,10 +190,7 @@ proof fn step_frees_nothing(
 
   claim is_between_steps(trace, is_weak, index + 1, counts, freed_at)
 
-  one_more_step(trace, is_weak, index)
   stays_forced(trace, is_weak, index, flags_of(freed_at))
-  exact_once_settled(trace, is_weak, index + 1, flags_of(freed_at))
-  prove has_lines(trace, is_weak, index + 1, freed_at)
 }
 
 proof fn release_begins(
@@ -237,7 +204,6 @@ proof fn release_begins(
   require effect(trace, is_weak, trace.steps[index]) == -1
   claim is_releasing(trace, is_weak, index, counts, freed_at, [], Int(trace.steps[index].object()))
 
-  one_more_step(trace, is_weak, index)
   stays_forced(trace, is_weak, index, flags_of(freed_at))
 }
 
@@ -315,11 +281,7 @@ proof fn after_free(
     given_up(trace, is_weak, flags_of(now), other)
       == given_up(trace, is_weak, flags_of(freed_at), other)
         + links_between(trace, is_weak, id, other)
-  } by {
-    one_more_given_up(trace, is_weak, flags_of(freed_at), id, other)
   }
-
-  prove has_lines(trace, is_weak, index, now)
 }
 
 proof fn next_release(
@@ -354,12 +316,4 @@ proof fn release_ends(
   claim is_between_steps(trace, is_weak, index + 1, counts, freed_at)
 
   exact_once_settled(trace, is_weak, index + 1, flags_of(freed_at))
-  prove has_lines(trace, is_weak, index + 1, freed_at)
-}
-
-proof fn replay_ends(trace: Trace, is_weak: [Bool], counts: [u32], freed_at: [Line]) {
-  require is_between_steps(trace, is_weak, trace.steps.size, counts, freed_at)
-  claim is_timeline(trace, is_weak, freed_at) and is_safe(trace, is_weak)
-  claim every i, object in trace.objects { object.last_use <= freed_at[i] }
-  claim freed_at.size == trace.objects.size
 }
