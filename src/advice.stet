@@ -60,6 +60,9 @@ pub fn advise(trace: Trace, field_limit: Int = usual_field_limit) -> Advice {
     shows_rings(trace, trace.schema.flags_for(all_fields(result.changes)), result.unfixed)
   }
 
+  // The report stops at "No rings leak" if the first list is empty, so that mustn't hide a ring.
+  claim if succeeds and result.leaks.groups.is_empty() { result.unfixed.leaks.groups.is_empty() }
+
   // A trace that already uses a freed object gets no advice.
   claim if succeeds { is_safe(trace, trace.schema.flags_for([])) }
 
@@ -85,6 +88,10 @@ pub fn advise(trace: Trace, field_limit: Int = usual_field_limit) -> Advice {
     is_same_choice = all_fields(changes).sorted() == chosen.sorted()
     if not is_same_choice or savings.bytes != recovered or promised_bytes(changes) != recovered {
       panic("the changes recover what they promise")
+    }
+
+    if leaks.groups.is_empty() and not unfixed.leaks.groups.is_empty() {
+      panic("a ring is only left if one leaked")
     }
 
     proof order_is_ignored(trace.schema, all_fields(changes), chosen)
