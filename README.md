@@ -74,34 +74,61 @@ make good names.
 4. **Searching.** The search takes as many of the rings' fields as are safe together, gives back
    those that it doesn't need, and reconsiders any that were crowded out (src/search.stet). A plain
    replay of the whole trace then confirms its choice (src/replay.stet).
+5. **Listing.** The rings that are left each get a path (src/rings.stet), and a check confirms that
+   none was missed (src/evidence.stet, src/coverage.stet).
 
 test/session.py writes the trace of a large app's session, with 10.7 million lines and 2,800 fields
 on rings. On four cores that takes 0.35 to 0.8 seconds, depending on how busy the machine is, and
-200 MB. It takes longer if the trace doesn't divide so well:
+215 MB. It takes longer if the trace doesn't divide so well:
 
 | If | It takes about | And |
 |-|-|-|
-| every module uses the same closure type | twice as long | 460 MB |
+| every module uses the same closure type | twice as long | 470 MB |
 | every screen holds one object, which the program lets go of | ten times as long | 470 MB |
 
 ## What's proved, and what isn't
 
-**Checked on every run.** Before anything is printed, a second, plain replay of the whole trace
-confirms that the changes together free no object before its last use, and that they recover exactly
-the promised total, which the changes' own figures add up to. Each hop of a path is looked up among
-the strong references that are left at the end, and the last hop has to close the ring. If a check
-failed, the program would panic and give no advice. It's proved that the plain replay never accepts
-a free before the last use that was recorded, and that the function which labels a path returns only
-such hops.
+The proofs are about runs that finish. None shows that the program never panics. They start from the
+steps and links that the text is compiled into, and end at the advice, before it's printed.
+src/counting.stet and src/leaking.stet define their terms.
 
-**Only tested.** That no advice gets past the replay's check is only tested, and so is all that
-those checks rest on: reading the trace, finding each last use, leaving out the objects that
-nothing can depend on, and the plain replay's counting. Also only tested are cutting the trace into
-parts, the 32-way replay, each change's own bytes, finding and grouping all the rings, that no change
-is needless, and the reasons and cautions. These are compared with a slow model of the heap
-(src/model.tests) on random programs. The whole report, or the error, is also compared with that of
-an untuned adviser (src/plain) on random and damaged traces. The scripts in test/ run the largest
-traces.
+**Proved.**
+- The plain replay frees each object at the line where reference counting would, and leaves all the
+  others. It fails exactly when that frees an object before the last use that was recorded. The
+  bytes that it says are left are those of the objects that it leaves.
+- A trace whose steps already free an object before its recorded last use gets no advice. Which line
+  the error names is only tested.
+- An object counts as in reach exactly when strong fields lead to it from one that's still held.
+
+**Checked on every run.** The search for changes and the search for rings aren't proved. Their
+answers are checked before anything is printed, and if a check failed, the program would panic and
+give no advice. It's proved that all advice which gets past the checks is true in these ways:
+- The changes together free no object before its recorded last use.
+- The total that's promised is exactly what they recover, and their own figures add up to it.
+- Every ring that still leaks after the changes has a path.
+- Each path has at least one hop, and goes by strong fields through leaked objects and back to its
+  start. No such path from the same start is shorter.
+
+**Proved of the reading, in part.** The checks above can't see a slip in how the text is compiled.
+These are proved of each chunk, but aren't joined into a proof that the steps mean what the text does:
+- An object's last use is no earlier than any store or drop that the parser noted for it. The trace
+  gets a last use at least that late, and no later chunk moves it back.
+- An object is only left out if it's in no store, and the program lets go of it at its last use.
+- A link is only counted from the start if it's stored before its target's first drop. Remembering a
+  drop from an earlier chunk is only tested.
+
+**Only tested.** The rest of the reading: splitting lines into words, telling which object a name
+means, keeping track of holds and fields, putting the steps in order, and rejecting a malformed line.
+Also that the checks pass, each change's own bytes, that no change is needless, the first list of
+rings, how rings are grouped and that none is listed twice, the amounts that are allocated and
+leaked, the reasons and cautions, and the printing.
+- On random programs, some of which reuse names, a slow model of the heap (src/model.tests) checks
+  each last use and each free, in chunks of many sizes. It also checks every line of the printed
+  report (src/proofreader.tests).
+- The whole report, or the error, is compared with that of an untuned adviser (src/plain) on random
+  and damaged traces.
+- test/audit.sh runs the text of a 1.7-million-line session on a plain heap, with and without the
+  changes, to check the report's totals and paths. The other scripts run the largest traces.
 
 **Not promised.** The search is a heuristic, so another set of changes may be shorter, or recover
 more. In a test against every possible choice, it recovers the most on 4,997 of 5,000 small programs.
