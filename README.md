@@ -110,7 +110,7 @@ give no advice. It's proved that all advice which gets past the checks is true i
   start. No such path from the same start is shorter.
 
 **Proved of the reading, in part.** The checks above can't see a slip in how the text is compiled.
-These are proved of each chunk, but aren't joined into a proof that the steps mean what the text does:
+These are proved of each chunk, but aren't joined into a proof that the steps match the text:
 - An object's last use is no earlier than any store or drop that the parser noted for it. The trace
   gets a last use at least that late, and no later chunk moves it back.
 - An object is only left out if it's in no store, and the program lets go of it at its last use.
@@ -118,9 +118,9 @@ These are proved of each chunk, but aren't joined into a proof that the steps me
   drop from an earlier chunk is only tested.
 
 **Only tested.** The rest of the reading: splitting lines into words, telling which object a name
-means, keeping track of holds and fields, putting the steps in order, and rejecting a malformed line.
-Also that the checks pass, each change's own bytes, that no change is needless, the first list of
-rings, how rings are grouped and that none is listed twice, the amounts that are allocated and
+means, keeping track of holds and fields, putting the steps in order, and rejecting a malformed
+line. Also that the checks pass, each change's own bytes, that no change is needless, the first list
+of rings, how rings are grouped and that none is listed twice, the amounts that are allocated and
 leaked, the reasons and cautions, and the printing.
 - On random programs, some of which reuse names, a slow model of the heap (src/model.tests) checks
   each last use and each free, in chunks of many sizes. It also checks every line of the printed
