@@ -1,5 +1,6 @@
 // These tests run the real main on a simulated machine.
-import server/scenarios { CommandResult, run_command, start_command, write_file }
+import sim
+import server/scenarios { CommandResult, main_host, run_command, start_command, write_file }
 import ./apps
 import ./model
 import ./parser { parse }
@@ -38,6 +39,28 @@ test "a reader that goes away ends the tool with 141" with scenarios {
     process = start_command("sample")
     process.close_output()
     expect process.wait_for_exit(1m) == 141
+  })
+}
+
+test "a trace that's replaced during a run gets one version's report" with scenarios {
+  // Both take more than one chunk, and only the last line of the new one makes A.x unsafe.
+  ring = "new a A\nstore a x a\ndrop a\n" + "#{" ".repeat(999)}\n".repeat(600)
+  versions: List<Text> = ["type A 8 x\n{ring}", "type A 9 x\n{ring}use a\n"]
+  with_tool(() => {
+    write_file("trace", versions[0])
+    write_file("next", versions[1])
+    operation = each(1..=12)
+    (result, replaced) = sim.pause_at_file_operation(
+      operation,
+      1m,
+      () => run_command("trace"),
+      _ => main_host().edit_disk(disk => {
+        with Fs = edit disk { Fs.rename(:path("next"), :path("trace")) }
+      }),
+    )
+
+    if operation == 12 { expect replaced is none }  // So no operation was left out.
+    expect versions.any(text => result == CommandResult { stdout: plain.answer(text) })
   })
 }
 
