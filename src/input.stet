@@ -14,9 +14,10 @@ const byte_order_mark = "\u{feff}"
 pub fn read_trace(path: Path?, chunk_size: Size = usual_chunk_size) -> Trace {
   require chunk_size > 0
 
-  reader = io.reader_or_stdin(path)
-  size = reader.size() else 0
-  if path is some(name) and size > chunk_size { return read_file(io.open(name), size, chunk_size) }
+  // It's opened just once, since the name could mean another file the next time.
+  file = io.open(path else return read_stream(io.stdin(), chunk_size))
+  reader = file.reader()
+  if reader.size() is some(size) and size > chunk_size { return read_file(file, size, chunk_size) }
   read_stream(reader, chunk_size)
 }
 
