@@ -70,6 +70,18 @@ test "lists a ring that the changes themselves strand" {
     """)
 }
 
+test "a field that would free a ring that the changes strand isn't said to recover no more" {
+  // B.y is also on a ring that had leaked, which A.x breaks.
+  leaked = "new p A; new q B; store p x q; store q y p; drop q; drop p; "
+  expect report_on("{leak_and_root}{leaked}store root x b; store b y b; drop b").ends_with("""
+    Left unfixed: 100 bytes in 1 object, in or held by these rings:
+      1 ring of B.y: 100 bytes in 1 object
+        B.y could be weak, but only recovers 100 bytes that hadn't leaked before the changes.
+        b -B.y-> b
+
+    """)
+}
+
 test "a name can't put control characters in the report" {
   name = "\u{1b}a"
   expect report_on("type A 8 x:fixed; new {name} A; store {name} x {name}; drop {name}")
