@@ -149,7 +149,8 @@ test "that holds on fixed programs that reuse names, and reach every kind of lin
     "2 rings of",
     "No rings are left",
     "can't be weak",
-    "could be weak",
+    "recovers no more",
+    "only recovers",
     "fixed.",
     "changes strand",
   ] {
