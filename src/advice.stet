@@ -19,7 +19,8 @@ import ./trials { Proposal, Savings, Verdict }
 pub type Obstacle =
   | fixed
   | unsafe(UnsafeFree)
-  | no_gain   // It would recover no more of the leaked bytes.
+  | no_gain  // It would recover nothing more.
+  | other_gain(bytes: Int)  // All that it would recover was in reach with no changes.
   | new_ring  // It's only on rings that were in reach until the changes stranded them.
 
 pub data Advice {
@@ -171,7 +172,7 @@ fn judge_additions(
 fn obstacle(as_candidate: Verdict?, as_new: Verdict?) -> Obstacle {
   match (as_candidate, as_new) {
     (some(:unsafe(free, _)), _) | (_, some(:unsafe(free, _))) => :unsafe(free)
-    (some(:safe(_)), _) => :no_gain
+    (some(:safe(gain)), _) => if gain.bytes == 0 { :no_gain } else { :other_gain(gain.bytes) }
     (_, some(:safe(_))) => :new_ring
     (none, none) => :fixed
   }

@@ -30,7 +30,11 @@ fn expect_true_in_model(advice: Advice, program: Program) {
     match obstacle {
       :fixed => {}
       :unsafe(_) => expect with_field is none
-      :no_gain => expect with_field?.leaked_bytes == advice.savings.leaked_bytes
+      :no_gain => expect with_field?.bytes == advice.savings.bytes
+      :other_gain(bytes) => {
+        expect with_field?.leaked_bytes == advice.savings.leaked_bytes
+        expect bytes > 0 and with_field?.bytes == advice.savings.bytes + bytes
+      }
       :new_ring =>
         expect with_field is not none and not before.rings().any(ring => ring.fields.has(field))
     }

@@ -118,11 +118,12 @@ fn Proofreader.read_reason(edit self, before: Memory, field: Int) {
 
     // Whatever a safe field would recover, the reason mustn't deny it.
     gain = bytes_left(@heap()) - bytes_left(@program.run(with_field) else panic("it's safe"))
-    expect reason == if gain == 0 {
-      "could be weak, but that recovers no more of the leak."
-    } else {
-      "could be weak, but only recovers {bytes(gain)} that hadn't leaked before the changes."
-    }
+    expect reason
+      == if gain == 0 {
+        "could be weak, but that recovers no more of the leak."
+      } else {
+        "could be weak, but only recovers {bytes(gain)} that hadn't leaked before the changes."
+      }
   } else {
     expect reason == "is only on rings that the changes strand, so make them and run this again."
   }

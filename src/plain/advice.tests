@@ -14,7 +14,8 @@ pub data Change { fields: List<FieldId>, bytes: Int }
 pub type Obstacle =
   | fixed
   | unsafe(UnsafeFree)
-  | no_gain   // It would recover no more of the leaked bytes.
+  | no_gain  // It would recover nothing more.
+  | other_gain(bytes: Int)  // All that it would recover was in reach with no changes.
   | new_ring  // It's only on rings that were in reach until the changes stranded them.
 
 pub data Advice {
@@ -78,6 +79,7 @@ fn find_obstacles(
   fields = unfixed.fields()
   was_on_ring = trials.trace.schema.flags(leaks.fields())
 
+  recovered = savings_of(trials.judge([weakened]))[0].bytes
   verdicts = trials.judge_by(fields.size, index => copy weakened + [fields[index]])
   var obstacles = Map<FieldId, Obstacle>()
   for index, verdict in verdicts {
@@ -85,7 +87,9 @@ fn find_obstacles(
     obstacles[field] = match verdict {
       _ if trials.trace.schema.fields[field].strength is :fixed => :fixed
       :unsafe(free) => :unsafe(free)
-      :safe(_) => if was_on_ring[field] { :no_gain } else { :new_ring }
+      :safe(_) if not was_on_ring[field] => :new_ring
+      :safe(more) if more.bytes == recovered => :no_gain
+      :safe(more) => :other_gain(more.bytes - recovered)
     }
   }
 

@@ -66,6 +66,8 @@ fn reason(trace: Trace, obstacle: Obstacle) -> Text {
       "can't be weak: {freed}, but is used at line {trace.objects[free.object].last_use}"
     }
     :no_gain => "could be weak, but that recovers no more of the leak"
+    :other_gain(count) =>
+      "could be weak, but only recovers {bytes(count)} that hadn't leaked before the changes"
     :new_ring => "is only on rings that the changes strand, so make them and run this again"
   }
 }
