@@ -49,6 +49,17 @@ test "fields that only work together are one change" {
     """)
 }
 
+test "a field that's declared between two that only work together isn't listed with them" {
+  types = "type Win 50 views[]; type View 50 win; type Timer 150 me; type Button 50 win; "
+  window = "new w Win; new v View; new b Button; store w views[0] v; store w views[1] b; "
+    + "store v win w; store b win w; drop v; drop b; drop w; "
+  expect report_on("{types}{window}new t Timer; store t me t; drop t").contains("""
+    Make these fields weak:
+      1. Timer.me: recovers 150 bytes
+      2. View.win + Button.win: recovers 150 bytes
+    """)
+}
+
 const leak_and_root =
   "type A 8 x; type B 100 y; new a A; store a x a; drop a; new root A; new b B; "
 
