@@ -127,9 +127,26 @@ test "answers as the plain adviser does on fixed apps, which reach every kind of
 }
 
 test "every line of the report is true in the model" (seed: u64, cut: u8) {
-  for program in [model.random_program(seed), model.program_reusing_names(seed)] {
+  for program in [
+    model.random_program(seed),
+    model.program_reusing_names(seed),
+    model.random_knots(seed),
+  ] {
     expect_true_report(answer(program.text(), Int(cut) + 1, cut % 8), program)
   }
+}
+
+test "that holds on fixed knots, whose changes often need several fields" {
+  var joined = 0
+  for seed in 0..300 {
+    program = model.random_knots(u64(seed))
+    report = answer(program.text(), 1 + seed % 100, seed % 8)
+    expect_true_report(report, program)
+    expect report == plain.answer(program.text())
+    joined += report.lines().count(line => line.contains(" + ") and line.contains(": recovers"))
+  }
+
+  expect joined >= 200
 }
 
 test "that holds on fixed programs that reuse names, and reach every kind of line" {

@@ -179,7 +179,34 @@ pub fn random_tangle(seed: u64) -> Program {
   take author.program
 }
 
-type Author { rng: random.Rng, reuses_names: Bool, program: Program, memory: Memory = Memory {} }
+// Returns a program that leaks many small knots of objects. It takes several changes to undo them,
+// many of which need more than one field, and many recover just as much as others.
+pub fn random_knots(seed: u64) -> Program {
+  fields = List.filled_by(16, at => Field { owner: at / 2, modifier: "", is_keyed: false })
+  program = Program { type_count: 8, fields }
+  var author = Author { rng: random.new(seed), reuses_names: false, program }
+  author.largest_size = 1 + author.rng.below(3)
+  for _ in 0..2 + author.rng.below(7) {
+    (first, count) = (author.memory.objects.size, 1 + author.rng.below(3))
+    for _ in 0..count { author.write_new() }
+    for _ in 0..3 * count {
+      author.write_store(first + author.rng.below(count), first + author.rng.below(count))
+    }
+
+    for id in first..first + count { author.add(:drop(id)) }
+    if author.pick(first) is some(id) and author.rng.chance(0.1) { author.add(:use(id)) }
+  }
+
+  take author.program
+}
+
+type Author {
+  rng: random.Rng,
+  reuses_names: Bool,
+  program: Program,
+  memory: Memory = Memory {},
+  largest_size: Int = 99,
+}
 
 fn Author.write_round(edit self) {
   // Most rounds keep to their own objects.
@@ -208,7 +235,7 @@ fn Author.write_new(edit self) {
   reused = if @reuses_names and @rng.chance(0.9) { @rng.choice(free) } else { none }
   name = reused else "o{@program.names.size}"
   @program.names.push(name)
-  @add(:new(@rng.below(@program.type_count), 1 + @rng.below(99)))
+  @add(:new(@rng.below(@program.type_count), 1 + @rng.below(@largest_size)))
 }
 
 // Allocates an object and drops it. Some are first stored, or stored into.

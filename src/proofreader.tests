@@ -47,6 +47,7 @@ fn Proofreader.read_changes(edit self, before: Memory) {
   while @lines.last() is some(peeked) and peeked.starts_with("  ") {
     line = @next()
     fields = line.words().filter_map(word => @field_titled(word.trim_suffix(":")))
+    @expect_inseparable(fields)
     @weakened.extend(fields)
     number += 1
     expect line == "  {number}. {@titles(fields)}: recovers {bytes(left - bytes_left(@heap()))}"
@@ -60,6 +61,15 @@ fn Proofreader.read_changes(edit self, before: Memory) {
   for field in @weakened {
     expect @program.fields[field].modifier == "" and is_on_ring(before, field)
     expect @leak_recovered(@weakened.filter(other => other != field)) < @leak_recovered(@weakened)
+  }
+}
+
+// On top of the changes above it, a change recovers some of the leak, and no part of it does.
+fn Proofreader.expect_inseparable(self, fields: [Int]) {
+  so_far = @leak_recovered(@weakened)
+  expect @leak_recovered(copy @weakened + fields) > so_far
+  for field in fields {
+    expect @leak_recovered(copy @weakened + fields.filter(other => other != field)) == so_far
   }
 }
 
