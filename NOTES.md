@@ -27,11 +27,13 @@
   program still holds. A ring that the program can reach isn't reported.
 - Only fields that are on a leaked ring are proposed, and each is weak for every object of its type.
 - The search goes by leaked bytes, but the savings that it reports are all that a replay recovers.
-- Fields that only recover bytes together are listed as one change. The change that the rest could
-  least do without comes first.
+- A change has several fields only if it would recover none of the leak without any one of them.
+- The fields that the rest could least do without are taken first. A change is listed as soon as the
+  fields taken so far are enough for it.
 - Groups are listed by the bytes in their rings, largest first. A ring's path is a shortest cycle
   through its oldest object, so it may not visit every member, or use every field of its group.
 - A change can strand a ring that was in reach before. That ring is listed as unfixed.
+- A field that's left is only said to recover no more if making it weak would free nothing.
 - A use after a free is reported at the object's last use, along with the line that freed it. A
   malformed line is reported first, even if it comes later.
 - A size is at least 1 byte, and all the allocations add up to at most 2^63 - 1. A trace has at most

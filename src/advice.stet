@@ -1,5 +1,6 @@
 // Turns a trace into advice: what leaks, what to change, and what that leaves.
 import parallel
+import ./changes { Change }
 import ./components { Group }
 import ./counting { bytes_at_end, is_safe }
 import ./influence { Influence, find_influence }
@@ -7,7 +8,7 @@ import ./outline { Outline }
 import ./parts { Parts }
 import ./reach
 import ./replay { History, UnsafeFree }
-import ./review { Change, Review }
+import ./review { Review }
 import ./rings { Leaks, Unfixed, fields_of, shows_rings }
 import ./schema { FieldId, order_is_ignored }
 import ./search { Search }

@@ -35,6 +35,7 @@ pub data Excerpt {
   links: List<Reference> = [],
   early: List<Reference> = [],  // These are counted from the start, as is a hold on each member.
   events: List<Event> = [],
+  lasting: List<Reference> = [],  // These are the holds and the links from outside at the end.
 }
 
 pub fn Excerpt.number_of(self, field: FieldId) -> Int {

@@ -23,8 +23,9 @@ pub type Parts {
   objects: Buckets,
   steps: Buckets,
   releases: Buckets,       // These are the history's, from an object outside the part.
-  lasting_links: Buckets,  // These are early links from objects outside it that are never freed.
+  lasting_links: Buckets,  // These are links from objects outside it that are never freed.
   lasting: List<Link>,
+  held: Buckets,  // These are places in the trace's `held_at_end`.
   large_parts: Map<Int, Sections> = Map(),
 }
 
@@ -47,6 +48,8 @@ pub fn Parts.new(
   steps =
     Buckets.of(trace.steps.size, count, index => object_parts[Int(trace.steps[index].object())])
   lasting_links = Buckets.of(lasting.size, count, index => object_parts[Int(lasting[index].target)])
+  held =
+    Buckets.of(trace.held_at_end.size, count, index => object_parts[Int(trace.held_at_end[index])])
   releases = Buckets.of(history.releases.size, count, index => {
     release = history.releases[index]
     if object_parts[Int(release.owner)] != no_bucket { return no_bucket }
@@ -68,6 +71,7 @@ pub fn Parts.new(
     releases,
     lasting_links,
     lasting,
+    held,
   }
 
   large = List.filled_by(count, part => part).filter(part => parts.fields[part].size > field_limit)
@@ -86,7 +90,7 @@ fn find_lasting_links(trace: Trace, history: History, object_parts: [u32]) -> Li
         id = ObjectId(stretch * size + at)
         if (part != no_bucket) | (not history.outcome.survives(id)) { continue }
         for link in trace.final_links(id) {
-          if link.is_early() and object_parts[Int(link.target)] != no_bucket { links.push(link) }
+          if object_parts[Int(link.target)] != no_bucket { links.push(link) }
         }
       }
 
@@ -122,8 +126,21 @@ pub fn Parts.excerpt(self, part: Int) -> Excerpt {
 
   @add_members(edit excerpt)
   @add_events(edit excerpt, part + 1)
-  for index in @lasting_links.list(part + 1) { excerpt.early.push(@reference(@lasting[index])) }
+  @add_lasting(edit excerpt, part + 1)
   excerpt
+}
+
+fn Parts.add_lasting(self, edit excerpt: Excerpt, bucket: Int) {
+  for index in @lasting_links.list(bucket) {
+    reference = @reference(@lasting[index])
+    excerpt.lasting.push(reference)
+    if @lasting[index].is_early() { excerpt.early.push(reference) }
+  }
+
+  for index in @held.list(bucket) {
+    target = @nodes[Int(@trace.held_at_end[index])]
+    excerpt.lasting.push(Reference { target, field: always_strong })
+  }
 }
 
 inline fn Parts.reference(self, link: Link) -> Reference {

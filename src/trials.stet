@@ -90,23 +90,16 @@ fn combined(first: Verdict, second: Verdict) -> Verdict {
   }
 }
 
-// Returns what each field of a safe proposal adds to those before it.
-pub fn judge_in_turn(sections: Sections, order: Proposal) -> Map<FieldId, Savings> {
-  orders = sections.split(order)
-  results = parallel.filled_by(orders.size, index => {
-    judge(sections.excerpts[index], orders[index].size, last => copy orders[index][..=last])
+// Returns what a safe proposal saves.
+pub fn savings_of(sections: Sections, proposal: Proposal) -> Savings {
+  shares = sections.split(proposal)
+  verdicts = parallel.filled_by(shares.size, index => {
+    judge(sections.excerpts[index], 1, _ => copy shares[index])[0]
   })
 
-  var gains = Map<FieldId, Savings>()
-  for index, verdicts in results {
-    var so_far = Savings {}
-    for at, verdict in verdicts {
-      gains.get_or_insert(orders[index][at], Savings {}).add(savings_in(verdict).minus(so_far))
-      so_far = savings_in(verdict)
-    }
-  }
-
-  gains
+  var total = Savings {}
+  for verdict in verdicts { total.add(savings_in(verdict)) }
+  total
 }
 
 pub fn savings_in(verdict: Verdict) -> Savings {

@@ -7,7 +7,6 @@ import ./trace { Trace }
 import ./trials { Proposal, Savings, Trials, Verdict }
 
 // Fields to make weak, and the bytes that they recover once the earlier changes have been made.
-// There's more than one field only if those before the last recover no leaked bytes without it.
 pub data Change { fields: List<FieldId>, bytes: Int }
 
 // Why a field of a ring that's left wasn't made weak, on top of the changes.
@@ -53,14 +52,28 @@ fn itemize(trials: Trials, chosen: Proposal) -> (List<Change>, Savings) {
     .sorted()
     .map(((_, field)) => field)
 
-  var changes = List<Change>(), listed = 0, total = Savings {}
-  for last, savings in savings_of(trials.judge_by(order.size, index => copy order[..=index])) {
-    if savings.leaked_bytes == total.leaked_bytes { continue }
-    changes.push(Change { fields: order[listed..=last], bytes: savings.bytes - total.bytes })
-    (listed, total) = (last + 1, savings)
+  var changes = List<Change>(), total = Savings {}, waiting = List<FieldId>()
+  for field in order {
+    waiting.push(field)
+    while savings_with(trials, changes, waiting).leaked_bytes > total.leaked_bytes {
+      var fields = copy waiting
+      for spare in reverse waiting {
+        fewer = fields.filter(other => other != spare)
+        if savings_with(trials, changes, fewer).leaked_bytes > total.leaked_bytes { fields = fewer }
+      }
+
+      savings = savings_with(trials, changes, fields)
+      waiting.retain(other => not fields.has(other))
+      changes.push(Change { fields, bytes: savings.bytes - total.bytes })
+      total = savings
+    }
   }
 
   (changes, total)
+}
+
+fn savings_with(trials: Trials, changes: [Change], more: [FieldId]) -> Savings {
+  savings_of(trials.judge([all_fields(changes) + more]))[0]
 }
 
 fn savings_of(verdicts: [Verdict]) -> List<Savings> {
@@ -79,7 +92,7 @@ fn find_obstacles(
   fields = unfixed.fields()
   was_on_ring = trials.trace.schema.flags(leaks.fields())
 
-  recovered = savings_of(trials.judge([weakened]))[0].bytes
+  recovered = savings_with(trials, [], weakened).bytes
   verdicts = trials.judge_by(fields.size, index => copy weakened + [fields[index]])
   var obstacles = Map<FieldId, Obstacle>()
   for index, verdict in verdicts {
