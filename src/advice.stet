@@ -83,7 +83,7 @@ pub fn advise(trace: Trace, field_limit: Int = usual_field_limit) -> Advice {
     // The search can seldom be improved on, so the review doesn't wait to find out.
     (unfixed, reviewed) =
       parallel.both_complete(() => confirm(trace, chosen), () => review.review(parts, chosen))
-    if search.improve(parts, leaks, unfixed.leaks) { continue }
+    if search.improve(parts, unfixed.leaks) { continue }
 
     Review { changes, savings, additions } = take reviewed
     recovered = remaining_bytes - unfixed.bytes_left

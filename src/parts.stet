@@ -99,6 +99,11 @@ fn find_lasting_links(trace: Trace, history: History, object_parts: [u32]) -> Li
     .flatten()
 }
 
+// Returns none if the field isn't a candidate.
+pub fn Parts.part_of(self, field: FieldId) -> Int? {
+  if @field_parts[Int(field)] == no_bucket { none } else { Int(@field_parts[Int(field)]) - 1 }
+}
+
 // Shares out some candidates among their parts, and keeps their order.
 pub fn Parts.split(self, fields: [FieldId]) -> List<List<FieldId>> {
   var shares = List.filled(@fields.size, List<FieldId>())

@@ -4,7 +4,7 @@ import ./changes { Change, list_changes }
 import ./parts { Parts }
 import ./schema { FieldId }
 import ./sections { Sections }
-import ./trials { Proposal, Savings, Verdict, judge_toggles, savings_in, savings_of }
+import ./trials { Proposal, Savings, Verdict, judge_toggles, judge_whole, savings_in }
 
 pub data Review {
   changes: List<Change>,
@@ -51,7 +51,7 @@ fn review_part(sections: Sections, chosen: Proposal) -> Share {
   changes = list_changes(sections, items.map(item => item.field))
   Share {
     changes: changes.map(((place, change)) => (items[place], change)),
-    savings: savings_of(sections, chosen),
+    savings: judge_whole(sections, [chosen])[0] else panic("the chosen fields are safe"),
     additions: verdicts.into_list(),
   }
 }

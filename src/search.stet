@@ -6,92 +6,189 @@
 // alone, since a ring may only come apart when two or more are weak.
 //
 // Whether a field is taken or given back only depends on its own part of the trace. So each part is
-// searched by itself, and their results are then put in one order.
+// searched by itself.
 import parallel
+import ./conflicts { Conflicts }
 import ./counters { lane_count }
 import ./excerpt { Excerpt }
 import ./parts { Parts }
 import ./rings { Leaks }
 import ./schema { FieldId }
 import ./sections { Sections }
-import ./trials { Proposal, Savings, Verdict, judge, judge_toggles, toggled }
+import ./trials { Proposal, Savings, Verdict, judge, judge_toggles, judge_whole, toggled }
 
 // A safe proposal, and what it recovers.
 data Plan { fields: Proposal, leaked_bytes: Int }
 
-// The plan for each of a part's sections, and the fields of those that are needed.
-data Share { plans: List<Plan>, needed: Proposal }
+// A part's fields that are safe alone, best first. Its plan is what `grow` makes of the fields that
+// the plan needs, and then the rest. Both are in the order of their ranks.
+data Share { ranked: List<FieldId>, plan: Plan, needed: Proposal }
 
 pub type Search {
   // This is safe, and would recover fewer leaked bytes without any one of its fields.
   pub readonly chosen: Proposal,
-  ranked: List<FieldId>,
-  plan: Plan,
   shares: List<Share>,
-  // This remembers what `grow` made of a part's order.
-  grown: Map<List<FieldId>, List<Plan>> = Map(),
 }
 
 pub fn Search.start(parts: Parts) -> Search {
-  results = parallel.filled_by(parts.fields.size, part => parts.with_sections(part, sections => {
-    candidates = rank(safe_alone(sections))
-    ranked = candidates.map(((field, _)) => field)
-    plans = grow(sections, ranked)
-    needed = shrink(sections, plans, ranked)
-    (candidates, Share { plans, needed })
-  }))
-
-  ranked = rank(results.flat_map(((candidates, _)) => copy candidates)).map(((field, _)) => field)
-  shares = results.map(((_, share)) => share)
-  plan = merge(shares.flat_map(share => copy share.plans), ranked)
-  Search { chosen: give_back(plan, shares, ranked), ranked, plan, shares }
+  Search.of(parallel.filled_by(parts.fields.size, part => parts.with_sections(part, sections => {
+    ranked = rank(safe_alone(sections))
+    Share.of(sections, ranked, grow(sections, ranked))
+  })))
 }
+
+fn Search.of(take shares: List<Share>) -> Search {
+  Search { chosen: shares.flat_map(share => copy share.needed), shares }
+}
+
+fn Share.of(sections: Sections, ranked: [FieldId], plans: [Plan]) -> Share {
+  Share { ranked, plan: merge(plans, ranked), needed: shrink(sections, plans, ranked) }
+}
+
+// A field that was refused, and the ranked fields of a ring that it's still on.
+data Contender { field: FieldId, on_ring: List<FieldId> }
 
 // A field that was taken early may have crowded out one that's worth more. So this gives first
 // place to each field that was refused and is still on a ring. It returns false if none does
-// better. `leaks` is what leaks with no changes, and `unfixed` is what does with the chosen ones.
-pub fn Search.improve(edit self, parts: Parts, leaks: Leaks, unfixed: Leaks) -> Bool {
-  before = copy @plan.leaked_bytes
-  if @plan.fields.size == @ranked.size or before == leaks.stranded.bytes { return false }
-
-  ranks = Map.of_pairs(List.filled_by(@ranked.size, index => (@ranked[index], index)))
+// better. `unfixed` is what leaks with the chosen fields.
+pub fn Search.improve(edit self, parts: Parts, unfixed: Leaks) -> Bool {
+  // A ring's candidates can all affect its members, so they're in one part.
+  var rings = List.filled(@shares.size, List<List<FieldId>>())
   for group in unfixed.groups {
-    on_ring = group.fields.filter(field => ranks.has(field)).sorted_by(field => ranks[field])
-    for field in on_ring {
-      if @plan.fields.has(field) { continue }
-
-      // What was needed comes next, so that it's all kept if none of it conflicts with this field.
-      var order = Set.of([field])
-      order.extend(@chosen)
-      order.extend(on_ring)
-      order.extend(@ranked)
-      @attempt(parts, order.keys())
+    if group.fields.filter_map(field => parts.part_of(field)).first() is some(part) {
+      rings[part].push(group.fields)
     }
   }
 
-  @plan.leaked_bytes > before
+  improved = parallel.filled_by(@shares.size, part => {
+    contenders = @shares[part].contenders_on(rings[part])
+    if contenders.is_empty() { return none }
+    parts.with_sections(part, sections => @shares[part].improved(sections, contenders))
+  })
+
+  if improved.all(share => share is none) { return false }
+  self = Search.of(List.filled_by(improved.size, part => improved[part] else @shares[part]))
+  true
 }
 
-// Grows a new plan in this order, and adopts it if it recovers more.
-fn Search.attempt(edit self, parts: Parts, order: [FieldId]) {
-  orders = parts.split(order)
-  plans = parallel.filled_by(orders.size, part => {
-    if @grown.get(orders[part]) is some(known) { return copy known }
-    parts.with_sections(part, sections => grow(sections, orders[part]))
+fn Share.contenders_on(self, rings: [List<FieldId>]) -> List<Contender> {
+  taken = Set.of(@plan.fields)
+  ranks = Map.of_pairs(List.filled_by(@ranked.size, index => (@ranked[index], index)))
+  rings.flat_map(fields => {
+    on_ring = fields.filter(field => ranks.has(field)).sorted_by(field => ranks[field])
+    on_ring.filter(field => not taken.has(field)).map(field => Contender { field, on_ring })
   })
+}
 
-  for part, own in plans { _ = @grown.get_or_insert_by(orders[part], () => copy own) }
-  if plans.sum(own => own.sum(plan => plan.leaked_bytes)) <= @plan.leaked_bytes { return }
+// What a contender's plan has that the part's own doesn't, and the other way round.
+data Swap { added: Proposal, removed: Proposal }
 
-  ranked = parts.split(@ranked)
-  @shares = parallel.filled_by(plans.size, part => {
-    if fields_in(plans[part]) == fields_in(@shares[part].plans) { return copy @shares[part] }
-    needed = parts.with_sections(part, sections => shrink(sections, plans[part], ranked[part]))
-    Share { plans: plans[part], needed }
+// The contenders are all tried side by side against the same plan. The swaps that do better are
+// then made in turn, if they still do.
+fn Share.improved(self, sections: Sections, contenders: [Contender]) -> Share? {
+  taken = Set.of(@plan.fields)
+  var conflicts = Conflicts.new()
+  if is_worth_learning(contenders.size, @ranked.size) {
+    for refused in @ranked.filter(field => not taken.has(field)).chunks(batch_size) {
+      conflicts.learn(sections, refused.map(field => [field] + @plan.fields), learning_steps)
+    }
+  }
+
+  var swaps = List<Swap>()
+  for batch in contenders.chunks(batch_size) {
+    orders = batch.flat_map(contender => @orders_for(contender))
+    for plan in grow_each(sections, edit conflicts, orders) {
+      if plan.leaked_bytes <= @plan.leaked_bytes { continue }
+      own = Set.of(plan.fields)
+      swaps.push_unique(Swap {
+        added: own.difference(taken).keys(),
+        removed: taken.difference(own).keys(),
+      })
+    }
+  }
+
+  if swaps.is_empty() { return none }
+
+  var best = copy @plan
+  for swap in swaps {
+    fields = Set.of(copy best.fields + swap.added).difference(Set.of(swap.removed)).keys()
+    savings = judge_whole(sections, [fields])[0] else continue
+    if savings.leaked_bytes > best.leaked_bytes {
+      best = Plan { fields, leaked_bytes: savings.leaked_bytes }
+    }
+  }
+
+  Share.around(sections, @ranked, best.fields)
+}
+
+// What was needed comes second, so that it's all kept if none of it conflicts. If some has to give
+// way, that's the worst ranked in one order, and the best in the other.
+fn Share.orders_for(self, contender: Contender) -> List<List<FieldId>> {
+  [copy @needed, @needed.reversed()].map(needed => {
+    var order = Set.of([contender.field])
+    order.extend(needed)
+    order.extend(contender.on_ring)
+    order.extend(@ranked)
+    order.keys()
   })
+}
 
-  @plan = merge(plans.flatten(), order)
-  @chosen = give_back(@plan, @shares, @ranked)
+// Returns a share that recovers at least as much as these fields.
+fn Share.around(sections: Sections, ranked: [FieldId], fields: Proposal) -> Share {
+  var share = Share.of(sections, ranked, grow(sections, fields))
+  loop {
+    plans = grow(sections, Set.of(copy share.needed + ranked).keys())
+    if merge(plans, ranked) == share.plan { return share }
+    share = Share.of(sections, ranked, plans)
+  }
+}
+
+// This many long proposals are kept at once.
+const batch_size = 8 * lane_count
+
+// This is enough replays to find a conflict of ten fields among thousands.
+const learning_steps = 128
+
+// Growing a plan takes a lane for each field.
+fn is_worth_learning(order_count: Int, field_count: Int, steps: Int = learning_steps) -> Bool {
+  order_count * field_count > steps * lane_count
+}
+
+// Returns the plan that `grow` makes of each order. Once the conflicts that it meets are known, an
+// order takes just one lane.
+fn grow_each(
+  sections: Sections,
+  edit conflicts: Conflicts,
+  orders: [List<FieldId>],
+  steps: Int = learning_steps,
+) -> List<Plan> {
+  var plans: List<Plan?> = List.filled(orders.size, none)
+  var pending = List.filled_by(orders.size, at => at)
+  for rounds_left in reverse 0..4 {
+    guesses = pending.map(at => conflicts.admit(orders[at]))
+    var unsafe = List<Proposal>()
+    for index, verdict in judge_whole(sections, guesses) {
+      match verdict {
+        some(savings) => plans[pending[index]] = Plan {
+          fields: guesses[index],
+          leaked_bytes: savings.leaked_bytes,
+        }
+        none => unsafe.push(guesses[index])
+      }
+    }
+
+    pending.retain(at => plans[at] is none)
+    if rounds_left == 0 or not is_worth_learning(pending.size, unsafe.first()?.size else 0, steps) {
+      break
+    }
+
+    conflicts.learn(sections, unsafe, steps)
+  }
+
+  parallel.filled_by(
+    orders.size,
+    at => plans[at] else merge(grow(sections, orders[at]), orders[at]),
+  )
 }
 
 fn fields_in(plans: [Plan]) -> Set<FieldId> { Set.of(plans.flat_map(plan => copy plan.fields)) }
@@ -105,18 +202,6 @@ fn merge(plans: [Plan], order: [FieldId]) -> Plan {
   }
 }
 
-// Removes the fields that no part needs, worst first. The order that this leaves decides which of
-// two fields gives way in `improve`.
-fn give_back(plan: Plan, shares: [Share], ranked: [FieldId]) -> Proposal {
-  needed = Set.of(shares.flat_map(share => copy share.needed))
-  var kept = Set.of(plan.fields)
-  for field in reverse ranked {
-    if not needed.has(field) { _ = kept.swap_remove(field) }
-  }
-
-  kept.keys()
-}
-
 fn safe_alone(sections: Sections) -> List<(FieldId, Savings)> {
   judge_toggles(sections, []).filter_map((field, verdict) => {
     if verdict is :safe(savings) { (field, savings) } else { none }
@@ -125,8 +210,10 @@ fn safe_alone(sections: Sections) -> List<(FieldId, Savings)> {
 
 // The best field frees the fewest objects that the program could still reach, which favors a
 // pointer back to an owner over one from it.
-fn rank(take candidates: List<(FieldId, Savings)>) -> List<(FieldId, Savings)> {
-  candidates.sorted_by(((field, savings)) => (savings.early_frees, -savings.leaked_bytes, field))
+fn rank(take candidates: List<(FieldId, Savings)>) -> List<FieldId> {
+  candidates
+    .sorted_by(((field, savings)) => (savings.early_frees, -savings.leaked_bytes, field))
+    .map(((field, _)) => field)
 }
 
 // Takes each field in turn, if it's safe along with those already taken.
@@ -142,7 +229,7 @@ fn grow(sections: Sections, order: [FieldId]) -> List<Plan> {
 fn shrink(sections: Sections, plans: [Plan], ranked: [FieldId]) -> Proposal {
   taken = fields_in(plans)
   worst_first = ranked.filter(field => taken.has(field)).reversed()
-  fields_in(toggle_everywhere(sections, copy plans, worst_first)).keys()
+  merge(toggle_everywhere(sections, copy plans, worst_first), ranked).fields
 }
 
 // Each section toggles its own fields, up to the next one that's shared. All that share it have to

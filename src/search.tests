@@ -1,4 +1,9 @@
+import random
 import ./advice { advise }
+import ./influence { find_influence }
+import ./outline { Outline }
+import ./reach
+import ./report
 import ./model
 import ./plain/adviser as plain
 import ./parser { parse }
@@ -96,7 +101,7 @@ test "a field that recovers little gives way to a conflicting one that recovers 
   expect chosen_titles(two_rings + needs_one + ranks_small_first) == ["L.b"]
 }
 
-test "giving a field back moves the last one into its place, which decides a later conflict" {
+test "of two needed fields that could give way to a third, the one that ranks lower does" {
   // T.x ranks first, and then T.a, T.b and T.c, since each frees more that's still in reach.
   var text = "type T 8 x a b c; new p T; new q T; store p x q; store q a p; drop q; drop p; "
   for rank, field in ["a", "b", "c"] {
@@ -113,6 +118,62 @@ test "giving a field back moves the last one into its place, which decides a lat
 
   // One of the last three has to stay strong.
   text.add("new root T; new z T; store root a z; store root b z; store root c z; drop z; use z")
-  expect chosen_titles(text) == ["T.b", "T.c", "T.x"]
-  expect plain.answer(text.replace("; ", "\n")).contains("T.a can't be weak")
+  expect chosen_titles(text) == ["T.a", "T.c"]
+  expect plain.answer(text.replace("; ", "\n")).contains("T.b can't be weak")
+}
+
+// Each field is on a ring of its own, which may hold one object that they all share. Other objects
+// are each kept alive by just a few of the fields, which therefore conflict.
+fn conflicting_fields(seed: u64, count: Int) -> Text {
+  var rng = random.new(seed), text = "type Leaf 1; new theme Leaf; "
+  has_theme = rng.chance(0.7)
+  for i in 0..count {
+    text.add("type T{i} {1 + rng.below(9)} me theme; new r{i} T{i}; store r{i} me r{i}; ")
+    text.add("store r{i} theme {if has_theme { "theme" } else { "null" }}; drop r{i}; ")
+    for _ in 0..rng.below(3) {
+      text.add("new a T{i}; new b Leaf; store a me b; drop b; drop a; ")
+    }
+  }
+
+  for _ in 0..2 * count {
+    owners = 2 + rng.below(3)
+    text.add("new x Leaf; ")
+    for i in 0..owners { text.add("new o{i} T{rng.below(count)}; store o{i} me x; ") }
+    text.add("drop x; use x; ")
+    for i in 0..owners { text.add("drop o{i}; ") }
+  }
+
+  "{text}drop theme".replace("; ", "\n")
+}
+
+test "what's been learned of the conflicts never changes a plan" (seed: u64, steps: u8, cut: u8) {
+  trace = parse(conflicting_fields(seed, 12))
+  (history, outline) = (replay.replay_as_declared(trace), Outline.of(trace))
+  influence = find_influence(trace, outline, rings.fields_of(outline.groups))
+  until = reach.reachable_until(trace, outline)
+  parts = Parts.new(trace, history, until, influence, cut % 16)
+
+  var rng = random.new(seed)
+  orders = List.filled_by(60, _ => {
+    var order = copy parts.fields[0]
+    rng.shuffle(edit order)
+    order
+  })
+
+  parts.with_sections(0, sections => {
+    var conflicts = Conflicts.new()
+    expect grow_each(sections, edit conflicts, orders, steps % 20)
+      == orders.map(order => merge(grow(sections, order), order))
+  })
+}
+
+test "with enough conflicts to be worth learning, the advice is still the plain adviser's" {
+  set_time_limit(120s)
+  text = conflicting_fields(0, 120)
+  trace = parse(text)
+  var output = List<u8>()
+  report.write(trace, advise(trace), piece => output.extend(piece))
+  answer = output.into_text_lossy()
+  expect answer == plain.answer(text)
+  expect is_worth_learning(answer.count("can't be weak"), 120)
 }

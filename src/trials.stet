@@ -90,16 +90,31 @@ fn combined(first: Verdict, second: Verdict) -> Verdict {
   }
 }
 
-// Returns what a safe proposal saves.
-pub fn savings_of(sections: Sections, proposal: Proposal) -> Savings {
-  shares = sections.split(proposal)
-  verdicts = parallel.filled_by(shares.size, index => {
-    judge(sections.excerpts[index], 1, _ => copy shares[index])[0]
+// Returns what each proposal saves in the whole part, or none if it's unsafe. Proposals that are
+// the same in a section share a lane there.
+pub fn judge_whole(sections: Sections, proposals: [Proposal]) -> List<Savings?> {
+  shares = parallel.map(proposals, proposal => sections.split(proposal.sorted()))
+  results = parallel.filled_by(sections.excerpts.size, index => {
+    var lanes = Map<Proposal, Int>()
+    lane_of = shares.map(share => {
+      next = lanes.size
+      copy lanes.get_or_insert(share[index], next)
+    })
+
+    distinct = lanes.keys()
+    verdicts = judge(sections.excerpts[index], distinct.size, lane => copy distinct[lane])
+    lane_of.map(lane => verdicts[lane])
   })
 
-  var total = Savings {}
-  for verdict in verdicts { total.add(savings_in(verdict)) }
-  total
+  List.filled_by(proposals.size, at => {
+    var total = Savings {}
+    for verdicts in results {
+      :safe(savings) = verdicts[at] else return none
+      total.add(savings)
+    }
+
+    some(total)
+  })
 }
 
 pub fn savings_in(verdict: Verdict) -> Savings {

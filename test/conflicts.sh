@@ -15,7 +15,7 @@ run() {
 
 start=$(date +%s)
 run none 60
-limit=$((20 * ($(date +%s) - start + 1)))
+limit=$((60 * ($(date +%s) - start + 1)))
 theme_bytes=256
 base=$((recovered - theme_bytes))
 

@@ -22,27 +22,46 @@ pub fn choose(trials: Trials, leaks: Leaks) -> Proposal {
 // place to each field that was refused and is still on a ring. It returns none if none does better.
 fn improve(trials: Trials, plan: Plan, chosen: Proposal, ranked: [FieldId]) -> Plan? {
   outcome = replay.replay(trials.trace, chosen) catch _ { panic("the chosen fields are safe") }
-  var best = copy plan, needed = copy chosen
+  needed = ranked.filter(field => chosen.has(field))
+  var best = copy plan
   for group in rings.find_leaks(trials.trace, outcome, chosen).groups {
     on_ring = ranked.filter(field => group.fields.has(field))
     for field in on_ring {
-      if best.fields.has(field) { continue }
+      if plan.fields.has(field) { continue }
 
       // What was needed comes next, so that it's all kept if none of it conflicts with this field.
-      var order = Set.of([field])
-      order.extend(needed)
-      order.extend(on_ring)
-      order.extend(ranked)
-
-      attempt = grow(trials, order.keys())
-      if attempt.leaked_bytes > best.leaked_bytes {
-        best = attempt
-        needed = shrink(trials, best, ranked)
+      for second in [copy needed, needed.reversed()] {
+        attempt = grow(trials, Set.of([field] + second + on_ring + ranked).keys())
+        if attempt.leaked_bytes > plan.leaked_bytes {
+          best = adopt(trials, best, plan, attempt, ranked)
+        }
       }
     }
   }
 
-  if best.leaked_bytes > plan.leaked_bytes { best } else { none }
+  if best.leaked_bytes == plan.leaked_bytes { return none }
+
+  // This goes on until the plan is the one that grows from the fields that it needs.
+  loop {
+    next = grow(trials, Set.of(shrink(trials, best, ranked) + ranked).keys())
+    if next.fields.sorted() == best.fields.sorted() { return best }
+    best = next
+  }
+}
+
+// The best so far takes on whatever the attempt does that the plan doesn't, if that's better still.
+fn adopt(trials: Trials, best: Plan, plan: Plan, attempt: Plan, ranked: [FieldId]) -> Plan {
+  fields = ranked.filter(field => {
+    is_taken = attempt.fields.has(field)
+    if is_taken == plan.fields.has(field) { best.fields.has(field) } else { is_taken }
+  })
+
+  :safe(savings) = trials.verdict(fields) else return best
+  if savings.leaked_bytes > best.leaked_bytes {
+    Plan { fields, leaked_bytes: savings.leaked_bytes }
+  } else {
+    best
+  }
 }
 
 // Returns the rings' fields that are safe to change, best first. The best frees the fewest objects

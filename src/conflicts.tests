@@ -1,0 +1,37 @@
+import ./influence { find_influence }
+import ./outline { Outline }
+import ./parser { parse }
+import ./parts { Parts }
+import ./reach
+import ./replay
+
+fn fields(numbers: [Int]) -> Proposal { numbers.map(number => FieldId(number)) }
+
+// Learns from a proposal of six fields, in which 1, 3 and 4 can't all be weak.
+fn learn_in(steps: Int) -> Conflicts {
+  var text = "type T 8 f0 f1 f2 f3 f4 f5\nnew root T\nnew x T\n"
+  for i in 0..6 { text.add("store root f{i} x\n") }
+  for i in [0, 2, 5] { text.add("store root f{i} null\n") }
+
+  trace = parse("{text}drop x\nuse x")
+  (history, outline) = (replay.replay_as_declared(trace), Outline.of(trace))
+  all = fields([0, 1, 2, 3, 4, 5])
+  until = reach.reachable_until(trace, outline)
+  Parts.new(trace, history, until, find_influence(trace, outline, all))
+    .with_sections(0, sections => {
+      var conflicts = Conflicts.new()
+      conflicts.learn(sections, [all], steps)
+      conflicts
+    })
+}
+
+test "a conflict is narrowed to its own fields, and then refuses the last of them in any order" {
+  conflicts = learn_in(20)
+  expect conflicts.sets.keys() == [fields([1, 3, 4])]
+  expect conflicts.admit(fields([4, 5, 3, 2, 1, 0])) == fields([4, 5, 3, 2, 0])
+}
+
+test "one that's cut short still has all of its own fields" {
+  [found] = learn_in(each(0..20)).sets.keys() else panic("there's one conflict")
+  expect Set.of(found).has_all(Set.of(fields([1, 3, 4])))
+}
