@@ -36,7 +36,8 @@ objects that the program could still reach.
 
 With no file, or with `-`, it reads standard input. If the types are in a file of their own, `cat`
 it before the trace. The exit code is 0 for a report, whether or not anything leaks, 1 for an
-invalid trace, 2 for a bad option or a file that can't be read, and 3 if output was lost.
+invalid trace, 2 for a bad option or a file that can't be read, 3 if output was lost, and 141 if the
+reader of a pipe went away.
 
 ## The trace
 
@@ -66,16 +67,18 @@ make good names.
 
 1. **Reading.** The text is parsed in chunks on all cores (src/parser.stet), and compiled into steps
    that each add or remove one reference (src/recorder.stet, src/trace.stet).
-2. **Dividing.** Once the rings are found (src/components.stet), the trace is cut into parts, so that
-   no field on a ring can affect an object outside its own part (src/influence.stet). A part with
-   many fields is cut again, into sections that may share a few (src/sections.stet).
+2. **Dividing.** Once the rings are found (src/components.stet), the trace is cut into parts, so
+   that no field on a ring can affect an object outside its own part (src/influence.stet). A part
+   with many fields is cut again, into sections that may share a few (src/sections.stet).
 3. **Trying.** One replay of a part tries 32 proposals at once, with each one's reference counts in
    a different byte of a vector (src/trials.stet).
 4. **Searching.** The search takes as many of the rings' fields as are safe together, gives back
-   those that it doesn't need, and reconsiders any that were crowded out (src/search.stet). A plain
-   replay of the whole trace then confirms its choice (src/replay.stet).
-5. **Listing.** The rings that are left each get a path (src/rings.stet), and a check confirms that
-   none was missed (src/evidence.stet, src/coverage.stet).
+   those that it doesn't need, and reconsiders any that were crowded out (src/search.stet,
+   src/conflicts.stet). A plain replay of the whole trace then confirms its choice
+   (src/replay.stet).
+5. **Listing.** The chosen fields are sorted into changes (src/changes.stet). The rings that are
+   left each get a path (src/rings.stet), and a check confirms that none was missed
+   (src/evidence.stet, src/coverage.stet).
 
 test/session.py writes the trace of a large app's session, with 10.7 million lines and 2,800 fields
 on rings. On four cores that takes 0.35 to 0.8 seconds, depending on how busy the machine is, and
@@ -85,6 +88,7 @@ on rings. On four cores that takes 0.35 to 0.8 seconds, depending on how busy th
 |-|-|-|
 | every module uses the same closure type | twice as long | 470 MB |
 | every screen holds one object, which the program lets go of | ten times as long | 470 MB |
+| as well as that, each module has two fields that can't both be weak | fifty times as long | 470 MB |
 
 ## What's proved, and what isn't
 
@@ -119,16 +123,18 @@ These are proved of each chunk, but aren't joined into a proof that the steps ma
 
 **Only tested.** The rest of the reading: splitting lines into words, telling which object a name
 means, keeping track of holds and fields, putting the steps in order, and rejecting a malformed
-line. Also that the checks pass, each change's own bytes, that no change is needless, the first list
-of rings, how rings are grouped and that none is listed twice, the amounts that are allocated and
-leaked, the reasons and cautions, and the printing.
+line. Also that the checks pass, which fields go in one change, each change's own bytes, that no
+change is needless, the first list of rings, how rings are grouped and that none is listed twice,
+the amounts that are allocated and leaked, the reasons and cautions, and the printing.
 - On random programs, some of which reuse names, a slow model of the heap (src/model.tests) checks
   each last use and each free, in chunks of many sizes. It also checks every line of the printed
   report (src/proofreader.tests).
 - The whole report, or the error, is compared with that of an untuned adviser (src/plain) on random
   and damaged traces.
 - test/audit.sh runs the text of a 1.7-million-line session on a plain heap, with and without the
-  changes, to check the report's totals and paths. The other scripts run the largest traces.
+  changes, to check the report's totals and paths. The other scripts run the largest traces, and
+  ones whose fields conflict.
 
 **Not promised.** The search is a heuristic, so another set of changes may be shorter, or recover
-more. In a test against every possible choice, it recovers the most on 4,997 of 5,000 small programs.
+more. In a test against every possible choice, it recovers the most on 4,997 of 5,000 small
+programs. It misses more often where many fields can't be weak together.
