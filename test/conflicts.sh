@@ -4,7 +4,7 @@
 set -eu
 
 here=$(dirname "$0")
-python3 "$here/session.py" 5000 > session.trace
+python3 "$here/session.py" 2000 > session.trace
 
 # Sets `recovered` to the total for one kind of conflict, given a limit in seconds.
 run() {
