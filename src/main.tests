@@ -174,3 +174,24 @@ test "that holds on fixed programs that reuse names, and reach every kind of lin
     expect answers.any(text => text.contains(phrase))
   }
 }
+
+const ring_report = """
+  Allocated 8 bytes in 1 object. Left at the end: 8 bytes.
+
+  Leaked 8 bytes in 1 object, in or held by these rings:
+    1 ring of A.me: 8 bytes in 1 object
+
+  Make these fields weak:
+    1. A.me: recovers 8 bytes
+  Recovered in all: 8 bytes. Left at the end: 0 bytes.
+
+  No rings are left.
+
+  """
+
+test "two files that each begin with a byte-order mark can be joined" with scenarios {
+  joined = "\u{feff}type A 8 me\r\n\u{feff}new a A\r\nstore a me a\r\ndrop a\r\n"
+  with_tool(() => {
+    expect run_command("", input: joined) == CommandResult { stdout: ring_report }
+  })
+}
