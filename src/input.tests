@@ -1,6 +1,8 @@
+import random
 import system { FakeDisk }
 import ./apps
 import ./parser { parse }
+import ./problem { InvalidTrace }
 
 with Fs, Disk, FileInfo, FileControl = FakeDisk.new()
 
@@ -37,4 +39,37 @@ fn summary(trace: Trace) -> Text {
   }
 
   text
+}
+
+// Returns the summary of the trace, or its error, as a file and as a stream.
+fn readings(text: [u8], chunk_size: Size) -> List<Text> {
+  Fs.files["trace"] = copy text
+  [true, false].map(is_file => {
+    {
+      summary(
+        if is_file {
+          read_trace("trace", chunk_size)
+        } else {
+          read_stream(io.reader("trace"), chunk_size)
+        }
+      )
+    } catch InvalidTrace(invalid) {
+      "{invalid.line}: {invalid.problem.message()}"
+    }
+  })
+}
+
+test "any line may begin with one byte-order mark, and no more" (seed: u64, cut: u8) {
+  app = apps.random_app(seed)
+  var rng = random.new(seed), lines = app.bytes.split_inclusive('\n').map(line => copy line)
+  lines.push([])  // The last file may have nothing but its mark.
+  var marked = lines.map(line => concat([if rng.chance(0.3) { "\u{feff}" } else { "" }, line]))
+  expected = summary(parse(app))
+  expect readings(marked.flatten(), Int(cut) + 1) == [expected, expected]
+
+  at = if rng.chance(0.3) { 0 } else { rng.below(lines.size) }
+  marked[at] = concat(["\u{feff}\u{feff}", lines[at]])
+  for error in readings(marked.flatten(), Int(cut) + 1) {
+    expect error.starts_with("{at + 1}: '\u{feff}") and error.ends_with("' isn't a command")
+  }
 }
