@@ -42,7 +42,7 @@ reader of a pipe went away.
 ## The trace
 
 A trace is UTF-8, with one command on each line. Spaces or tabs separate words, and a word that
-starts with `#` begins a comment.
+starts with `#` begins a comment. One byte-order mark at the start of any line is ignored.
 
 | Line | Meaning |
 |-|-|

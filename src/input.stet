@@ -8,8 +8,6 @@ import ./trace { Trace }
 // A chunk and the parser's tables should fit in a core's cache together.
 const usual_chunk_size = 1 << 19
 
-const byte_order_mark = "\u{feff}"
-
 // Reads standard input if there's no path.
 pub fn read_trace(path: Path?, chunk_size: Size = usual_chunk_size) -> Trace {
   require chunk_size > 0
@@ -32,8 +30,7 @@ fn read_file(file: io.File, size: Size, chunk_size: Size) -> Trace {
     start => {
       end = min(size, start + chunk_size)
       (text, skipped) = read_lines_starting_in(file, size, start, end)
-      is_marked = start == 0 and text.starts_with(byte_order_mark)
-      (end, parse_chunk(text[if is_marked { byte_order_mark.size } else { skipped }..]))
+      (end, parse_chunk(text[skipped..]))
     },
     (edit so_far, take parsed) => {
       (end, batch) = take parsed
@@ -96,7 +93,7 @@ fn read_stream(take reader: io.Reader, chunk_size: Size) -> Trace {
 
   // A short trace isn't worth starting threads for.
   first = stream.next() else []
-  recorder.add(parse_chunk(first.strip_prefix(byte_order_mark) else first[..]))
+  recorder.add(parse_chunk(first))
   if stream.reader.fill(1) == 0 { return recorder.finish() }
 
   cores.use_huge_pages()

@@ -9,7 +9,7 @@ with Fs, Disk, FileInfo, FileControl = FakeDisk.new()
 test "a file gives the same trace, whatever the size of a chunk" (seed: u64, cut: u8) {
   app = apps.random_app(seed)
   text = if seed % 3 == 0 { app.trim_end() } else { app[..] }
-  Fs.files["trace"] = concat([if seed % 2 == 0 { byte_order_mark } else { "" }, text])
+  Fs.files["trace"] = concat([if seed % 2 == 0 { "\u{feff}" } else { "" }, text])
 
   chunk_size = Int(cut) + 1
   expected = summary(parse(text))

@@ -138,6 +138,9 @@ inline fn word_between(at: Size, before: u64, after: u64) -> Span {
   Span { start: at + before.trailing_zeros() + 1, end: at + after.trailing_zeros() }
 }
 
+// Any line may have been the first of a file, before that was joined to another.
+const byte_order_mark = "\u{feff}"
+
 // Returns where the next line starts.
 fn Parser.read_any_line(edit self, text: [u8], start: Size) -> Size {
   line_feed = start + text[start..].find_or_end('\n')
@@ -145,7 +148,8 @@ fn Parser.read_any_line(edit self, text: [u8], start: Size) -> Size {
   end = line_feed - Int(has_return)
   if text[start..end].find_invalid_utf8() is not none { fail Problem.not_utf8 }
 
-  var words = Line { text: text[..end], at: start }
+  mark_size = if text[start..end].starts_with(byte_order_mark) { byte_order_mark.size } else { 0 }
+  var words = Line { text: text[..end], at: start + mark_size }
   if words.next() is some(command) { @read_command(text, command, edit words) }
   min(line_feed + 1, text.size)
 }

@@ -24,7 +24,7 @@ fn Parser.read_command(edit self, bytes: [u8]) {
   if @recorder.line > max_lines { fail Problem.too_many_lines }
   text = bytes.utf8() else fail Problem.not_utf8
 
-  var words = Words { rest: text }
+  var words = Words { rest: text.trim_prefix("\u{feff}") }
   command = words.next() else return
   match command {
     "use" => _ = @recorder.use_object(only_word(edit words, "use OBJECT"))
