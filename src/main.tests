@@ -195,3 +195,15 @@ test "two files that each begin with a byte-order mark can be joined" with scena
     expect run_command("", input: joined) == CommandResult { stdout: ring_report }
   })
 }
+
+test "a carriage return can't hide the lines after a comment" with scenarios {
+  (input, line) = each(
+    ("# one run\rtype A 8 me\rnew a A\rstore a me a\rdrop a\r", 1),
+    ("type A 8 me\r\nnew a A\r\nstore a me a\r\ndrop a  # done\ruse a\r\n", 4),
+  )
+  problem = "the line has a carriage return with no line feed after it"
+  with_tool(() => {
+    expect run_command("", input: input)
+      == CommandResult { exit_code: 1, stderr: "cycle-adviser: line {line}: {problem}\n" }
+  })
+}
