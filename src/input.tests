@@ -73,3 +73,22 @@ test "any line may begin with one byte-order mark, and no more" (seed: u64, cut:
     expect error.starts_with("{at + 1}: '\u{feff}") and error.ends_with("' isn't a command")
   }
 }
+
+test "a carriage return either ends its line, or is that line's error" (seed: u64, cut: u8) {
+  app = apps.random_app(seed)
+  var rng = random.new(seed)
+  for _ in 0..8 {
+    at = if rng.chance(0.1) { app.size } else { rng.below(app.size) }
+    (before, after) = (app.bytes[..at], app.bytes[at..])
+    line = before.count(byte => byte == '\n') + 1
+    expected = if before.utf8() is none {
+      "{line}: the line isn't UTF-8"
+    } else if after.starts_with("\n") and not before.ends_with("\r") {
+      summary(parse(app))
+    } else {
+      "{line}: the line has a carriage return with no line feed after it"
+    }
+
+    expect readings(concat([before, "\r", after]), Int(cut) + 1) == [expected, expected]
+  }
+}
