@@ -25,6 +25,7 @@
 5. I'm never asked for a change that I could leave out and recover the same leaked bytes.
 6. A trace that's malformed, or already uses a freed object, gets an error with its line, and no
    advice.
+7. No part of my trace is skipped because of how its lines end.
 
 ## Other rules
 - An object is freed as soon as nothing holds it, and a store retains its new target before it
@@ -42,5 +43,7 @@
 - A field that's left is only said to recover no more if making it weak would free nothing.
 - A use after a free is reported at the object's last use, along with the line that freed it. A
   malformed line is reported first, even if it comes later.
+- Line feeds alone number the lines. On one line, text that isn't UTF-8 is reported first, then a
+  carriage return with no line feed after it, and then any other problem.
 - A size is at least 1 byte, and all the allocations add up to at most 2^63 - 1. A trace has at most
   2^30 lines, so that everything in it can be numbered in 32 bits.

@@ -34,15 +34,16 @@ reasons for an unfixed ring assume that all the changes have been made. A change
 safe for the run that was traced, so heed any `Caution:` line, which says that the changes free
 objects that the program could still reach.
 
-With no file, or with `-`, it reads standard input. If the types are in a file of their own, `cat`
-it before the trace. The exit code is 0 for a report, whether or not anything leaks, 1 for an
-invalid trace, 2 for a bad option or a file that can't be read, 3 if output was lost, and 141 if the
-reader of a pipe went away.
+With no file, or with `-`, it reads standard input. If the types are in a file of their own, see
+that it ends in a line feed, and `cat` it before the trace. The exit code is 0 for a report, whether
+or not anything leaks, 1 for an invalid trace, 2 for a bad option or a file that can't be read, 3 if
+output was lost, and 141 if the reader of a pipe went away.
 
 ## The trace
 
 A trace is UTF-8, with one command on each line. Spaces or tabs separate words, and a word that
-starts with `#` begins a comment. One byte-order mark at the start of any line is ignored.
+starts with `#` begins a comment. One byte-order mark at the start of any line is ignored. Lines
+end in LF or CR LF, and a carriage return anywhere else, even in a comment, is an error.
 
 | Line | Meaning |
 |-|-|

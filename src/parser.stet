@@ -147,6 +147,7 @@ fn Parser.read_any_line(edit self, text: [u8], start: Size) -> Size {
   has_return = start < line_feed < text.size and text[line_feed - 1] == '\r'
   end = line_feed - Int(has_return)
   if text[start..end].find_invalid_utf8() is not none { fail Problem.not_utf8 }
+  if text[start..end].has('\r') { fail Problem.lone_return }
 
   mark_size = if text[start..end].starts_with(byte_order_mark) { byte_order_mark.size } else { 0 }
   var words = Line { text: text[..end], at: start + mark_size }

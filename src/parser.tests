@@ -44,6 +44,12 @@ test "rejects a line that isn't UTF-8" {
   expect parse([0xff]) fails InvalidTrace { line: 1, problem: :not_utf8 }
 }
 
+test "a lone carriage return is the first problem on its line, and starts no new one" {
+  line = each("make\r A\n", "use \rz\n", "type B 0 # \r \n", "use z\r\r\n", "\r")
+  expect parse("\r\n{line}") fails InvalidTrace { line: 2, problem: :lone_return }
+  expect parse("make\n{line}") fails InvalidTrace { line: 1, problem: :unknown_command(_) }
+}
+
 const prelude = "type A 8 next items[] back:weak\nnew a A\n"
 
 fn steps_of(events: Str) -> List<Text> {

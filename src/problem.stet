@@ -2,6 +2,7 @@
 
 pub type Problem =
   | not_utf8
+  | lone_return
   | too_many_lines
   | unknown_command(Text)
   | expected(usage: Text)
@@ -26,6 +27,7 @@ pub data InvalidTrace { line: Int, problem: Problem }
 pub fn Problem.message(self) -> Text {
   match self {
     :not_utf8 => "the line isn't UTF-8"
+    :lone_return => "the line has a carriage return with no line feed after it"
     :too_many_lines => "a trace can have at most 2^30 lines"
     :unknown_command(word) => "'{word}' isn't a command"
     :expected(usage) => "expected '{usage}'"

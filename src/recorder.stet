@@ -77,6 +77,11 @@ pub fn Recorder.add(edit self, take parsed: SoundBatch) {
     steps: batch.steps.take(),
   }
 
+  // Of the problems on one line, the first that's noted is kept.
+  if batch.malformed is some(invalid) and invalid.problem is :not_utf8 | :lone_return {
+    progress.note(invalid.line, invalid.problem)
+  }
+
   if Int(@line_count) + batch.line_count > max_lines {
     progress.note(max_lines + 1 - @line_count, :too_many_lines)
   }

@@ -10,6 +10,12 @@ test "rejects a line past the last that can be numbered" {
   }
 }
 
+test "on that line too, a lone carriage return comes before all but text that isn't UTF-8" {
+  var recorder = Recorder { ..Recorder.new(), line_count: max_lines }
+  expect recorder.add(parse_chunk("\r")) fails InvalidTrace { problem: :lone_return, .. }
+  expect recorder.add(parse_chunk(['\r', 0xff])) fails InvalidTrace { problem: :not_utf8, .. }
+}
+
 // Returns the model's number for each of the trace's objects. It expects them to be in the model's
 // order, with the model's names, sizes and last uses.
 pub fn model_ids(trace: Trace, program: Program) -> List<Int> {

@@ -8,7 +8,7 @@ import ./report
 pub fn answer(input: [u8]) -> Text {
   var parser = Parser.new(), output = List<u8>()
   {
-    for line in input.lines() { parser.read_line(line) }
+    for line in input.split_inclusive('\n') { parser.read_line(line) }
     trace = parser.finish()
     report.write(trace, advise(trace), piece => output.extend(piece))
   } catch invalid {

@@ -13,6 +13,7 @@ pub type Parser { recorder: Recorder }
 
 pub fn Parser.new() -> Parser { Parser { recorder: Recorder.new() } }
 
+// The bytes include the line feed, if there is one.
 pub fn Parser.read_line(edit self, bytes: [u8]) {
   @recorder.line += 1
   @read_command(bytes) catch problem { fail InvalidTrace { line: @recorder.line, problem } }
@@ -21,8 +22,10 @@ pub fn Parser.read_line(edit self, bytes: [u8]) {
 pub fn Parser.finish(take self) -> Trace { (take @recorder).finish() }
 
 fn Parser.read_command(edit self, bytes: [u8]) {
+  line = bytes.utf8() else fail Problem.not_utf8
+  text = line.strip_suffix("\r\n") else line.trim_suffix("\n")
+  if text.contains("\r") { fail Problem.lone_return }
   if @recorder.line > max_lines { fail Problem.too_many_lines }
-  text = bytes.utf8() else fail Problem.not_utf8
 
   var words = Words { rest: text.trim_prefix("\u{feff}") }
   command = words.next() else return
