@@ -8,14 +8,9 @@
   the drop of a hold. The program must have had a valid pointer for each of those.
 - **What's one ring, where cycles overlap?** A largest set of stranded objects that all hold one
   another, directly or not. Listing every cycle through such a set could take forever.
-- **Must the advice be the best possible?** The spec asks for a short list, and finding the best one
-  is NP-hard, so the search is a heuristic.
 - **May a change leak more than it recovers?** It may today. To recover 8 bytes, the advice can
   strand a ring of a million that was in reach. That ring is listed as unfixed, but there's no
   caution, and the search doesn't count it against the change. It could refuse such changes instead.
-- **Should a trace say where it ends?** It doesn't today. So one that was cut short, or is still
-  being written, is taken for the whole run, and the advice may be unsafe for what's missing. A last
-  line such as `end` would catch that, but every tracer would have to write it.
 
 ## Rules that must always hold
 1. If I make all the proposed changes, no object is freed before its last use in the trace.

@@ -64,6 +64,9 @@ end in LF or CR LF, and a carriage return anywhere else, even in a comment, is a
 An object's name is any word but `null`. It can be reused once its object is freed, so addresses
 make good names.
 
+A trace has no end marker. One that's cut short, or still being written, is taken for the whole run,
+so the advice may be unsafe for the rest.
+
 ## How it works
 
 1. **Reading.** The text is parsed in chunks on all cores (src/parser.stet), and compiled into steps
