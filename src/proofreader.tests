@@ -30,7 +30,7 @@ fn Proofreader.read_report(edit self) {
   for group in groups(heap) { expect @next() == "  {@heading(heap, group)}" }
 
   expect @next() == ""
-  if @lines.last() == "Found no safe change that recovers any of it." {
+  if @lines.last() == "Found no safe change that makes the leak smaller." {
     _ = @next()
   } else {
     @read_changes(heap)

@@ -24,7 +24,7 @@ test "lists every ring that's left, and why its fields stay strong" {
         2 rings of A.x: 16 bytes in 2 objects
         1 ring of B.y: 1 byte in 1 object
 
-      Found no safe change that recovers any of it.
+      Found no safe change that makes the leak smaller.
 
       Left unfixed: 17 bytes in 3 objects, in or held by these rings:
         2 rings of A.x: 16 bytes in 2 objects

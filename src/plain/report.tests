@@ -19,7 +19,7 @@ pub fn write<E>(trace: Trace, advice: Advice, add: fn([u8]) fails E) {
 
 fn write_changes<E>(trace: Trace, advice: Advice, add: fn([u8]) fails E) {
   if advice.changes.is_empty() {
-    return print(add, "\nFound no safe change that recovers any of it.")
+    return print(add, "\nFound no safe change that makes the leak smaller.")
   }
 
   print(add, "\nMake these fields weak:")
