@@ -103,3 +103,31 @@ test "the largest total that a trace can have" {
   expect report_on("type A 9223372036854775807 x; new a A; store a x a; drop a")
     .contains("A.x: recovers 9,223,372,036,854,775,807 bytes")
 }
+
+// The root holds a cache by Owner.item, and the cache holds itself.
+fn with_cache(bytes: Int) -> Text {
+  "type Owner 8 item; type Cache {bytes} self:fixed; new root Owner; new cache Cache; "
+    + "store cache self cache; store root item cache; drop cache; "
+}
+
+const leaked_owner = "new x Owner; store x item x; drop x; "
+
+test "a field that strands less than it recovers is proposed, with a caution" {
+  expect report_on(with_cache(7) + leaked_owner) == """
+    Allocated 23 bytes in 3 objects. Left at the end: 23 bytes.
+
+    Leaked 8 bytes in 1 object, in or held by these rings:
+      1 ring of Owner.item: 8 bytes in 1 object
+
+    Make these fields weak:
+      1. Owner.item: recovers 8 bytes
+    Recovered in all: 8 bytes. Left at the end: 15 bytes.
+    Caution: this strands 7 bytes in 1 object that the program could still reach.
+
+    Left unfixed: 7 bytes in 1 object, in or held by these rings:
+      1 ring of Cache.self: 7 bytes in 1 object
+        Cache.self is declared fixed.
+        cache -Cache.self-> cache
+
+    """
+}
