@@ -131,6 +131,7 @@ test "every line of the report is true in the model" (seed: u64, cut: u8) {
     model.random_program(seed),
     model.program_reusing_names(seed),
     model.random_knots(seed),
+    model.random_caches(seed),
   ] {
     expect_true_report(answer(program.text(), Int(cut) + 1, cut % 8), program)
   }
@@ -173,6 +174,18 @@ test "that holds on fixed programs that reuse names, and reach every kind of lin
   ] {
     expect answers.any(text => text.contains(phrase))
   }
+}
+
+test "that holds on fixed programs with caches, where most changes strand something" {
+  var answers = List<Text>()
+  for seed in 0..1000 {
+    program = model.random_caches(u64(seed))
+    answers.push(answer(program.text(), 1 + seed % 100, seed % 8))
+    expect_true_report(answers[seed], program)
+    expect answers[seed] == plain.answer(program.text())
+  }
+
+  expect answers.count(text => text.contains("Caution: this strands")) >= 100
 }
 
 const ring_report = """

@@ -200,6 +200,40 @@ pub fn random_knots(seed: u64) -> Program {
   take author.program
 }
 
+// Returns a program that leaks a few rings, and still holds a root. The same fields lead from that
+// to objects that hold themselves, or that a ring holds, so that most changes strand something. A
+// few of the fields may conflict.
+pub fn random_caches(seed: u64) -> Program {
+  var rng = random.new(seed)
+  fields = List.filled_by(4 + rng.below(5), at => Field {
+    owner: 0,
+    modifier: if at == 0 { ":fixed" } else { "" },
+    is_keyed: true,
+  })
+
+  var author = Author { rng, reuses_names: false, program: Program { type_count: 1, fields } }
+  author.largest_size = [2, 99][author.rng.below(2)]
+  in_reach = 2 + author.rng.below(6)
+  author.write_new()
+  for id in 1..in_reach {
+    author.write_new()
+    author.write_store(author.rng.below(id), id)
+    if author.rng.chance(0.3) { author.write_store(author.rng.below(id + 1), id) }
+    if author.rng.chance(0.5) { author.add(:store(Slot { owner: id, field: 0, key: 3 }, id)) }
+  }
+
+  for _ in 0..1 + author.rng.below(5) {
+    (first, count) = (author.memory.objects.size, 1 + author.rng.below(2))
+    for _ in 0..count { author.write_new() }
+    for at in 0..count { author.write_store(first + at, first + (at + 1) % count) }
+    for _ in 0..author.rng.below(2) { author.write_store(first, author.rng.below(first + count)) }
+  }
+
+  for id in 1..author.memory.objects.size { author.add(:drop(id)) }
+  for _ in 0..author.rng.below(3) { author.write_conflict() }
+  take author.program
+}
+
 type Author {
   rng: random.Rng,
   reuses_names: Bool,
@@ -263,6 +297,14 @@ fn Author.write_root(edit self) {
   @add(:drop(root + 1))
 }
 
+// Uses an object that just two fields hold.
+fn Author.write_conflict(edit self) {
+  owner = @memory.objects.size
+  for _ in 0..2 { @write_new() }
+  for _ in 0..2 { @write_store(owner, owner + 1) }
+  for event in [Event.drop(owner + 1), Event.use(owner + 1), Event.drop(owner)] { @add(event) }
+}
+
 fn Author.write_store(edit self, owner: Int, target: Int?) {
   fields = List
     .filled_by(@program.fields.size, field => field)
@@ -303,6 +345,12 @@ pub fn Memory.stranded(self) -> List<Int> {
   held = @survivors().filter(id => @objects[id].holds > 0)
   reached = @led_to(held)
   @survivors().filter(id => not held.has(id) and not reached.has(id))
+}
+
+// Returns the objects that have leaked here, and are in reach in the other heap.
+pub fn Memory.stranded_since(self, other: Memory) -> List<Int> {
+  had_leaked = other.stranded()
+  @stranded().filter(id => other.objects[id].freed_at is none and not had_leaked.has(id))
 }
 
 // The members and the fields are both in ascending order.

@@ -98,6 +98,12 @@ fn Proofreader.read_cautions(edit self, before: Memory) {
     expect @next()
       == "Caution: the total includes {bytes(in_reach)} still in reach at the end, and not leaked."
   }
+
+  stranded = after.stranded_since(before)
+  if not stranded.is_empty() {
+    expect @next()
+      == "Caution: this strands {amount(after, stranded)} that the program could still reach."
+  }
 }
 
 fn Proofreader.read_unfixed(edit self, before: Memory) {
