@@ -21,6 +21,8 @@
 6. A trace that's malformed, or already uses a freed object, gets an error with its line, and no
    advice.
 7. No part of my trace is skipped because of how its lines end.
+8. If the changes strand anything, I'm told exactly how much. They strand an object if it's in reach
+   at the end without them, and leaked with them.
 
 ## Other rules
 - An object is freed as soon as nothing holds it, and a store retains its new target before it

@@ -28,7 +28,8 @@ pub data Advice {
   remaining_bytes: Int,  // This is what's left at the end with no changes.
   leaks: Leaks,
   changes: List<Change>,
-  savings: Savings,  // This is for all the changes together.
+  savings: Savings,        // This is for all the changes together.
+  newly_stranded: Amount,  // This is in reach with no changes, and leaks with them.
   unfixed: Unfixed,
   obstacles: Map<FieldId, Obstacle>,
 }
@@ -70,7 +71,7 @@ pub fn advise(trace: Trace, field_limit: Int = usual_field_limit) -> Advice {
 
   (history, surveyed) =
     parallel.both_complete(() => replay.replay_as_declared(trace), () => survey(trace))
-  Survey { groups, reached, reachable_until, influence } = take surveyed
+  Survey { groups, reached, is_unreached, reachable_until, influence } = take surveyed
   remaining_bytes = history.survivors.bytes
   leaks = Leaks { stranded: history.survivors.minus(reached), groups }
   parts = Parts.new(trace, history, reachable_until, influence, field_limit)
@@ -83,6 +84,9 @@ pub fn advise(trace: Trace, field_limit: Int = usual_field_limit) -> Advice {
     // The search can seldom be improved on, so the review doesn't wait to find out.
     (unfixed, reviewed) =
       parallel.both_complete(() => confirm(trace, chosen), () => review.review(parts, chosen))
+    newly_stranded = trace.amount_of(
+      List.filled_by(is_unreached.size, id => unfixed.has_leaked[id] & (not is_unreached[id]))
+    )
     if search.improve(parts, unfixed.leaks) { continue }
 
     Review { changes, savings, additions } = take reviewed
@@ -103,7 +107,7 @@ pub fn advise(trace: Trace, field_limit: Int = usual_field_limit) -> Advice {
     new_additions = judge_additions(trace, history, reachable_until, chosen, new_fields)
     obstacles =
       Map.of(fields, field => (field, obstacle(additions.get(field), new_additions.get(field))))
-    return Advice { remaining_bytes, leaks, changes, savings, unfixed, obstacles }
+    return Advice { remaining_bytes, leaks, changes, savings, newly_stranded, unfixed, obstacles }
   }
 }
 
@@ -111,6 +115,7 @@ pub fn advise(trace: Trace, field_limit: Int = usual_field_limit) -> Advice {
 data Survey {
   groups: List<Group>,
   reached: Amount,
+  is_unreached: List<Bool>,
   reachable_until: List<Line>,
   influence: Influence,
 }
@@ -122,7 +127,13 @@ fn survey(trace: Trace) -> Survey {
     () => find_influence(trace, outline, changeable(trace, fields_of(outline.groups))),
   )
 
-  Survey { groups: take outline.groups, reached: outline.reached, reachable_until, influence }
+  Survey {
+    groups: take outline.groups,
+    reached: outline.reached,
+    is_unreached: take outline.is_unreached,
+    reachable_until,
+    influence,
+  }
 }
 
 // The search is only trusted to propose, so this replays its choice against the whole trace in the

@@ -10,6 +10,7 @@ pub data Crossing { owner: ObjectId, link: Link }
 
 pub data Outline {
   reached: Amount,  // This is what the program can still reach.
+  is_unreached: List<Bool>,
   groups: List<Group>,
   marks: List<Mark>,
   crossings: List<List<Crossing>>,  // These are in order of their owners.
@@ -27,7 +28,7 @@ pub fn Outline.of(trace: Trace) -> Outline {
     find_crossings(trace, marks, index * stretch_size, min(marks.size, (index + 1) * stretch_size))
   })
 
-  Outline { reached, groups, marks, crossings }
+  Outline { reached, is_unreached, groups, marks, crossings }
 }
 
 // Objects have a few links each, so a loop for each object would end at points that a processor

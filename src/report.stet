@@ -45,6 +45,11 @@ fn write_changes<E>(trace: Trace, advice: Advice, add: fn([u8]) fails E) {
     reachable = bytes(savings.bytes - savings.leaked_bytes)
     print(add, "Caution: the total includes {reachable} still in reach at the end, and not leaked.")
   }
+
+  if advice.newly_stranded.objects > 0 {
+    stranded = amount(advice.newly_stranded)
+    print(add, "Caution: this strands {stranded} that the program could still reach.")
+  }
 }
 
 fn write_unfixed<E>(trace: Trace, advice: Advice, add: fn([u8]) fails E) {

@@ -30,7 +30,7 @@ pub fn fields_of(groups: [Group]) -> List<FieldId> {
 pub type Paths = List<List<List<Hop>>>
 
 // The bytes that are left include those in reach.
-pub data Unfixed { leaks: Leaks, paths: Paths, bytes_left: Int }
+pub data Unfixed { leaks: Leaks, paths: Paths, bytes_left: Int, has_leaked: List<Bool> }
 
 // Every ring that has leaked has a path, under one of the groups. Each path is a real cycle of
 // leaked objects, and none from the same start is shorter.
@@ -83,6 +83,7 @@ pub fn find_leaks(
     leaks: Leaks { stranded: survivors.minus(reached), groups },
     paths,
     bytes_left: survivors.bytes,
+    has_leaked: is_stranded,
   }
 }
 

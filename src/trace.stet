@@ -174,6 +174,18 @@ pub spec fn Trace.size_of(self, id: Int) -> Int {
   if size < large_size { Int(size) } else { @large_sizes.get(size - large_size) else 0 }
 }
 
+// Adds up the objects whose flags are set.
+pub fn Trace.amount_of(self, flags: [Bool]) -> Amount {
+  var amount = Amount {}
+  for index, flag in flags {
+    if flag {
+      amount.add(Amount { objects: 1, bytes: @bytes_of(ObjectId(index)) })
+    }
+  }
+
+  amount
+}
+
 pub inline fn Trace.bytes_of(self, id: ObjectId) -> Int {
   claim result == @size_of(Int(id))
 

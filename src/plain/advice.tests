@@ -1,6 +1,6 @@
 // Turns a trace into advice: what leaks, what to change, and what that leaves.
 import ./replay { UnsafeFree }
-import ./rings { Leaks }
+import ./rings { Amount, Leaks }
 import ./schema { FieldId }
 import ./search
 import ./trace { Trace }
@@ -22,6 +22,7 @@ pub data Advice {
   leaks: Leaks,
   changes: List<Change>,
   savings: Savings,  // This is for all the changes together.
+  newly_stranded: Amount,
   unfixed: Leaks,
   obstacles: Map<FieldId, Obstacle>,
 }
@@ -37,7 +38,8 @@ pub fn advise(trace: Trace) -> Advice {
   after = replay.replay(trace, weakened) catch _ { panic("the changes are safe") }
   unfixed = rings.find_leaks(trace, after, weakened)
   obstacles = find_obstacles(trials, weakened, leaks, unfixed)
-  Advice { remaining_bytes, leaks, changes, savings, unfixed, obstacles }
+  newly_stranded = trials.stranded_between([], weakened)
+  Advice { remaining_bytes, leaks, changes, savings, newly_stranded, unfixed, obstacles }
 }
 
 fn all_fields(changes: [Change]) -> Proposal { changes.flat_map(change => copy change.fields) }

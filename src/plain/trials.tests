@@ -1,6 +1,7 @@
 // Tries each proposal by a replay of the whole trace.
 import ./reach
 import ./replay { Outcome, UnsafeFree }
+import ./rings { Amount }
 import ./schema { FieldId }
 import ./trace { Line, ObjectId, Trace, never_line }
 
@@ -39,4 +40,31 @@ pub fn Trials.judge(self, proposals: [Proposal]) -> List<Verdict> {
 
 pub fn Trials.judge_by(self, count: Int, proposal_at: fn(Int) -> Proposal) -> List<Verdict> {
   List.filled_by(count, index => @verdict(proposal_at(index)))
+}
+
+pub type Fate = in_reach | leaked | freed
+
+// Returns how each object ends up. The proposal has to be safe.
+pub fn Trials.fates(self, proposal: Proposal) -> List<Fate> {
+  outcome = replay.replay(@trace, proposal) catch _ { panic("the proposal is safe") }
+  is_reached = reach.reachable_at_end(@trace, proposal)
+  List.filled_by(is_reached.size, id => {
+    if is_reached[id] {
+      :in_reach
+    } else if outcome.survives(ObjectId(id)) {
+      :leaked
+    } else {
+      :freed
+    }
+  })
+}
+
+pub fn Trials.stranded_between(self, first: Proposal, second: Proposal) -> Amount {
+  (before, after) = (@fates(first), @fates(second))
+  var amount = Amount {}
+  for id, fate in after {
+    if before[id] is :in_reach and fate is :leaked { amount.add(@trace.objects[id].bytes) }
+  }
+
+  amount
 }
