@@ -65,6 +65,11 @@ fn Counters.rebalance(edit self, index: Int, lanes: Lanes, is_release: Bool) -> 
   empty
 }
 
+pub inline fn Counters.empty_lanes(self, index: Int) -> Lanes {
+  row = @rows[index]
+  masks.bitmask_x32(k => row[k] == 0)
+}
+
 pub inline fn each_lane(lanes: Lanes, visit: fn(Int)) {
   var remaining = lanes
   while remaining != 0 {

@@ -36,12 +36,17 @@ pub data Excerpt {
   early: List<Reference> = [],  // These are counted from the start, as is a hold on each member.
   events: List<Event> = [],
   lasting: List<Reference> = [],  // These are the holds and the links from outside at the end.
+  roots: List<Reference> = [],    // These are the lasting ones that are in the program's reach.
 }
 
 pub fn Excerpt.number_of(self, field: FieldId) -> Int {
   index = @fields.partition_point(other => other < field)
   if @fields.get(index) != field { panic("a proposal only has the excerpt's own fields") }
   first_candidate + index
+}
+
+pub inline fn Excerpt.links_of(self, node: Int) -> [Reference] {
+  @links[@members[node].first_link..@members[node].end_link]
 }
 
 pub inline fn Excerpt.each_reference(self, visit: fn(Reference)) {

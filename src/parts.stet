@@ -6,6 +6,7 @@ import ./excerpt {
   never_counted,
 }
 import ./influence { Influence }
+import ./outline { Crossing }
 import ./replay { History }
 import ./schema { FieldId }
 import ./sections { Sections, usual_field_limit }
@@ -24,7 +25,7 @@ pub type Parts {
   steps: Buckets,
   releases: Buckets,       // These are the history's, from an object outside the part.
   lasting_links: Buckets,  // These are links from objects outside it that are never freed.
-  lasting: List<Link>,
+  lasting: List<Crossing>,
   held: Buckets,  // These are places in the trace's `held_at_end`.
   large_parts: Map<Int, Sections> = Map(),
 }
@@ -47,7 +48,8 @@ pub fn Parts.new(
   objects = Buckets.of(object_parts.size, count, index => object_parts[index])
   steps =
     Buckets.of(trace.steps.size, count, index => object_parts[Int(trace.steps[index].object())])
-  lasting_links = Buckets.of(lasting.size, count, index => object_parts[Int(lasting[index].target)])
+  lasting_links =
+    Buckets.of(lasting.size, count, index => object_parts[Int(lasting[index].link.target)])
   held =
     Buckets.of(trace.held_at_end.size, count, index => object_parts[Int(trace.held_at_end[index])])
   releases = Buckets.of(history.releases.size, count, index => {
@@ -81,16 +83,18 @@ pub fn Parts.new(
   parts
 }
 
-fn find_lasting_links(trace: Trace, history: History, object_parts: [u32]) -> List<Link> {
+fn find_lasting_links(trace: Trace, history: History, object_parts: [u32]) -> List<Crossing> {
   size = 1 << 16
   parallel
     .filled_by(object_parts.size.ceil_div(size), stretch => {
-      var links = List<Link>()
+      var links = List<Crossing>()
       for at, part in object_parts.chunk_up_to(stretch, size) {
         id = ObjectId(stretch * size + at)
         if (part != no_bucket) | (not history.outcome.survives(id)) { continue }
         for link in trace.final_links(id) {
-          if object_parts[Int(link.target)] != no_bucket { links.push(link) }
+          if object_parts[Int(link.target)] != no_bucket {
+            links.push(Crossing { owner: id, link })
+          }
         }
       }
 
@@ -137,14 +141,17 @@ pub fn Parts.excerpt(self, part: Int) -> Excerpt {
 
 fn Parts.add_lasting(self, edit excerpt: Excerpt, bucket: Int) {
   for index in @lasting_links.list(bucket) {
-    reference = @reference(@lasting[index])
+    Crossing { owner, link } = @lasting[index]
+    reference = @reference(link)
     excerpt.lasting.push(reference)
-    if @lasting[index].is_early() { excerpt.early.push(reference) }
+    if link.is_early() { excerpt.early.push(reference) }
+    if @reachable_until[Int(owner)] == never_line { excerpt.roots.push(reference) }
   }
 
   for index in @held.list(bucket) {
-    target = @nodes[Int(@trace.held_at_end[index])]
-    excerpt.lasting.push(Reference { target, field: always_strong })
+    hold = Reference { target: @nodes[Int(@trace.held_at_end[index])], field: always_strong }
+    excerpt.lasting.push(hold)
+    excerpt.roots.push(hold)
   }
 }
 

@@ -117,6 +117,10 @@ fn distribute(take whole: Excerpt, section_of: [u32]) -> (List<Excerpt>, List<Li
     sections[section_of[reference.target]].lasting.push(moved(reference, nodes))
   }
 
+  for reference in whole.roots {
+    sections[section_of[reference.target]].roots.push(moved(reference, nodes))
+  }
+
   var event_places = List.filled(count, List<u32>())
   for place, event in whole.events {
     section = section_of[event.reference.target]
@@ -147,5 +151,6 @@ fn renumber_fields(edit section: Excerpt, fields: [FieldId]) {
   for edit reference in section.links { reference.field = numbers[reference.field] }
   for edit reference in section.early { reference.field = numbers[reference.field] }
   for edit reference in section.lasting { reference.field = numbers[reference.field] }
+  for edit reference in section.roots { reference.field = numbers[reference.field] }
   for edit event in section.events { event.reference.field = numbers[event.reference.field] }
 }

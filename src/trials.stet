@@ -46,7 +46,7 @@ pub fn judge(excerpt: Excerpt, count: Int, proposal_at: pure fn(Int) -> Proposal
     .filled_by(count.ceil_div(lane_count), batch => {
       first = batch * lane_count
       size = min(count - first, lane_count)
-      judge_batch(excerpt, List.filled_by(size, lane => proposal_at(first + lane)))
+      replay_batch(excerpt, List.filled_by(size, lane => proposal_at(first + lane))).verdicts()
     })
     .flatten()
 }
@@ -131,6 +131,18 @@ pub fn toggled(proposal: [FieldId], fields: [FieldId]) -> Proposal {
   result
 }
 
+// How an object ends up in each lane that's safe.
+pub data Fate { in_reach: Lanes = 0, freed: Lanes }
+
+pub inline fn Fate.leaked(self) -> Lanes { ~(@in_reach | @freed) }
+
+// Judges one batch of proposals, and also returns each member's fate.
+pub fn judge_with_fates(excerpt: Excerpt, proposals: [Proposal]) -> (List<Verdict>, List<Fate>) {
+  batch = replay_batch(excerpt, proposals)
+  fates = batch.fates(excerpt)
+  (batch.verdicts(), fates)
+}
+
 // The state of one replay, in which each lane has its own proposal.
 type Batch {
   strong_in: List<Lanes>,  // This is indexed by FieldNumber.
@@ -141,7 +153,7 @@ type Batch {
   tally: Tally,
 }
 
-fn judge_batch(excerpt: Excerpt, proposals: [Proposal]) -> List<Verdict> {
+fn replay_batch(excerpt: Excerpt, proposals: [Proposal]) -> Batch {
   require 1 <= proposals.size <= lane_count
 
   all_lanes = u32.max_value() >> (lane_count - proposals.size)
@@ -160,9 +172,12 @@ fn judge_batch(excerpt: Excerpt, proposals: [Proposal]) -> List<Verdict> {
   }
 
   batch.run(excerpt)
+  batch
+}
 
-  var verdicts = (take batch.tally).finish().map(total => Verdict.safe(total))
-  for (lanes, verdict) in batch.unsafe_frees {
+fn Batch.verdicts(take self) -> List<Verdict> {
+  var verdicts = (take @tally).finish().map(total => Verdict.safe(total))
+  for (lanes, verdict) in @unsafe_frees {
     counters.each_lane(lanes, lane => { verdicts[lane] = verdict })
   }
 
@@ -217,6 +232,22 @@ simd fn Batch.free(edit self, excerpt: Excerpt, event: Int, first_lanes: Lanes) 
       if lanes != 0 { break }
     }
   }
+}
+
+simd fn Batch.fates(self, excerpt: Excerpt) -> List<Fate> {
+  var fates =
+    List.filled_by(excerpt.members.size, node => Fate { freed: @counts.empty_lanes(node) })
+  var pending = excerpt.roots.map(root => (root.target, @strong_in[root.field]))
+  while pending.pop() is some((node, lanes)) {
+    fresh = lanes & ~fates[node].in_reach
+    if fresh == 0 { continue }
+    fates[node].in_reach |= fresh
+    for link in excerpt.links_of(node) {
+      pending.push((link.target, fresh & @strong_in[link.field]))
+    }
+  }
+
+  fates
 }
 
 // Many objects are freed in just the same lanes, so they're added up by set, in a small cache. A
