@@ -131,3 +131,66 @@ test "a field that strands less than it recovers is proposed, with a caution" {
 
     """
 }
+
+test "a field that strands more than it recovers isn't proposed" {
+  expect report_on(with_cache(1_000_000) + leaked_owner) == """
+    Allocated 1,000,016 bytes in 3 objects. Left at the end: 1,000,016 bytes.
+
+    Leaked 8 bytes in 1 object, in or held by these rings:
+      1 ring of Owner.item: 8 bytes in 1 object
+
+    Found no safe change that makes the leak smaller.
+
+    Left unfixed: 8 bytes in 1 object, in or held by these rings:
+      1 ring of Owner.item: 8 bytes in 1 object
+        Owner.item could be weak, but that recovers 8 bytes of the leak and strands 1,000,000 bytes.
+        x -Owner.item-> x
+
+    """
+}
+
+test "nor is one that strands just as much, though another ring's field is" {
+  big = "type Big 5000 me; new big Big; store big me big; drop big"
+  expect report_on(with_cache(8) + leaked_owner + big) == """
+    Allocated 5,024 bytes in 4 objects. Left at the end: 5,024 bytes.
+
+    Leaked 5,008 bytes in 2 objects, in or held by these rings:
+      1 ring of Big.me: 5,000 bytes in 1 object
+      1 ring of Owner.item: 8 bytes in 1 object
+
+    Make these fields weak:
+      1. Big.me: recovers 5,000 bytes
+    Recovered in all: 5,000 bytes. Left at the end: 24 bytes.
+
+    Left unfixed: 8 bytes in 1 object, in or held by these rings:
+      1 ring of Owner.item: 8 bytes in 1 object
+        Owner.item could be weak, but that recovers 8 bytes of the leak and strands 8 bytes.
+        x -Owner.item-> x
+
+    """
+}
+
+test "nor are two that strand the same cache, though leaving out either would be worse" {
+  types = "type A 16 next; type B 8 next; type Cache 900 self:fixed; "
+  chain = "new root A; new middle B; new cache Cache; store cache self cache; "
+    + "store middle next cache; store root next middle; drop cache; drop middle; "
+  rings = "new a A; store a next a; drop a; new b B; store b next b; drop b"
+  expect report_on(types + chain + rings) == """
+    Allocated 948 bytes in 5 objects. Left at the end: 948 bytes.
+
+    Leaked 24 bytes in 2 objects, in or held by these rings:
+      1 ring of A.next: 16 bytes in 1 object
+      1 ring of B.next: 8 bytes in 1 object
+
+    Found no safe change that makes the leak smaller.
+
+    Left unfixed: 24 bytes in 2 objects, in or held by these rings:
+      1 ring of A.next: 16 bytes in 1 object
+        A.next could be weak, but that recovers 16 bytes of the leak and strands 900 bytes.
+        a -A.next-> a
+      1 ring of B.next: 8 bytes in 1 object
+        B.next could be weak, but that recovers 8 bytes of the leak and strands 900 bytes.
+        b -B.next-> b
+
+    """
+}
