@@ -58,9 +58,12 @@ fn Proofreader.read_changes(edit self, before: Memory) {
   expect @next()
     == "Recovered in all: {bytes(bytes_left(before) - left)}. Left at the end: {bytes(left)}."
 
+  expect bytes_leaked(@heap()) < bytes_leaked(before)
   for field in @weakened {
     expect @program.fields[field].modifier == "" and is_on_ring(before, field)
-    expect @leak_recovered(@weakened.filter(other => other != field)) < @leak_recovered(@weakened)
+    others = @weakened.filter(other => other != field)
+    expect @leak_recovered(others) < @leak_recovered(@weakened)
+    expect bytes_leaked(@program.run(others) else panic("it's safe")) > bytes_leaked(@heap())
   }
 }
 
@@ -130,12 +133,16 @@ fn Proofreader.read_reason(edit self, before: Memory, field: Int) {
   } else if @program.run(with_field) is none {
     expect @first_unsafe_frees(with_field).any(free => reason == "can't be weak: {free}.")
   } else if is_on_ring(before, field) {
-    expect @leak_recovered(with_field) == @leak_recovered(@weakened)
+    after = @program.run(with_field) else panic("it's safe")
+    recovered = @leak_recovered(with_field) - @leak_recovered(@weakened)
 
     // Whatever a safe field would recover, the reason mustn't deny it.
-    gain = bytes_left(@heap()) - bytes_left(@program.run(with_field) else panic("it's safe"))
+    gain = bytes_left(@heap()) - bytes_left(after)
     expect reason
-      == if gain == 0 {
+      == if recovered > 0 {
+        stranded = bytes(after.bytes_of(after.stranded_since(@heap())))
+        "could be weak, but that recovers {bytes(recovered)} of the leak and strands {stranded}."
+      } else if gain == 0 {
         "could be weak, but that recovers no more of the leak."
       } else {
         "could be weak, but only recovers {bytes(gain)} that hadn't leaked before the changes."
@@ -205,6 +212,8 @@ fn Proofreader.field_titled(self, word: Str) -> Int? {
 }
 
 fn bytes_left(heap: Memory) -> Int { heap.bytes_of(heap.survivors()) }
+
+fn bytes_leaked(heap: Memory) -> Int { heap.bytes_of(heap.stranded()) }
 
 fn amount(heap: Memory, ids: [Int]) -> Text {
   "{bytes(heap.bytes_of(ids))} in {ids.size.with_noun("object", "objects")}"
