@@ -8,9 +8,9 @@
   the drop of a hold. The program must have had a valid pointer for each of those.
 - **What's one ring, where cycles overlap?** A largest set of stranded objects that all hold one
   another, directly or not. Listing every cycle through such a set could take forever.
-- **May a change leak more than it recovers?** It may today. To recover 8 bytes, the advice can
-  strand a ring of a million that was in reach. That ring is listed as unfixed, but there's no
-  caution, and the search doesn't count it against the change. It could refuse such changes instead.
+- **May a field be proposed just to free what another strands?** Not today, since rule 5 only counts
+  what leaked with no changes. So two fields that would end the leak together may not both be
+  proposed, and the one that's left may be said to strand less than it recovers, or 0 bytes.
 
 ## Rules that must always hold
 1. If I make all the proposed changes, no object is freed before its last use in the trace.
@@ -23,6 +23,8 @@
 7. No part of my trace is skipped because of how its lines end.
 8. If the changes strand anything, I'm told exactly how much. They strand an object if it's in reach
    at the end without them, and leaked with them.
+9. If I make all the proposed changes, fewer bytes leak than before, and fewer than if I left out
+   any one field.
 
 ## Other rules
 - An object is freed as soon as nothing holds it, and a store retains its new target before it
@@ -30,13 +32,18 @@
 - An object has leaked if it's left at the end, and no strong fields lead to it from one that the
   program still holds. A ring that the program can reach isn't reported.
 - Only fields that are on a leaked ring are proposed, and each is weak for every object of its type.
-- The search goes by leaked bytes, but the savings that it reports are all that a replay recovers.
+- The search goes by the size of the leak, but the savings that it reports are all that a replay
+  recovers.
 - A change has several fields only if it would recover none of the leak without any one of them.
 - The fields that the rest could least do without are taken first. A change is listed as soon as the
   fields taken so far are enough for it.
 - Groups are listed by the bytes in their rings, largest first. A ring's path is a shortest cycle
   through its oldest object, so it may not visit every member, or use every field of its group.
-- A change can strand a ring that was in reach before. That ring is listed as unfixed.
+- The changes can strand a ring, if they recover more than that. The ring is listed as unfixed, and
+  the caution comes after any others.
+- A safe field that's left, and was on a leaked ring at first, is given two figures if it would
+  recover some of that leak. Both are on top of the changes. What it recovers only counts what
+  leaked with no changes. What it strands is in reach with the changes, and leaks with it as well.
 - A field that's left is only said to recover no more if making it weak would free nothing.
 - A use after a free is reported at the object's last use, along with the line that freed it. A
   malformed line is reported first, even if it comes later.

@@ -8,18 +8,19 @@ import ./outline { Outline }
 import ./parts { Parts }
 import ./reach
 import ./replay { History, UnsafeFree }
-import ./review { Review }
+import ./review { Addition, Review }
 import ./rings { Leaks, Unfixed, fields_of, shows_rings }
 import ./schema { FieldId, order_is_ignored }
 import ./search { Search }
 import ./sections { usual_field_limit }
 import ./trace { Amount, Line, Trace }
-import ./trials { Proposal, Savings, Verdict }
+import ./trials { Proposal, Savings }
 
 // Why a field of a ring that's left wasn't made weak, on top of the changes.
 pub type Obstacle =
   | fixed
   | unsafe(UnsafeFree)
+  | strands(recovered: Int, stranded: Int)  // It would recover some of what leaked at first.
   | no_gain  // It would recover nothing more.
   | other_gain(bytes: Int)  // All that it would recover was in reach with no changes.
   | new_ring  // It's only on rings that were in reach until the changes stranded them.
@@ -88,6 +89,7 @@ pub fn advise(trace: Trace, field_limit: Int = usual_field_limit) -> Advice {
       List.filled_by(is_unreached.size, id => unfixed.has_leaked[id] & (not is_unreached[id]))
     )
     if search.improve(parts, unfixed.leaks) { continue }
+    if newly_stranded.objects > 0 and search.settle(parts) { continue }
 
     Review { changes, savings, additions } = take reviewed
     recovered = remaining_bytes - unfixed.bytes_left
@@ -174,18 +176,19 @@ fn judge_additions(
   reachable_until: [Line],
   chosen: Proposal,
   fields: [FieldId],
-) -> Map<FieldId, Verdict> {
+) -> Map<FieldId, Addition> {
   if fields.is_empty() { return Map() }
   influence = find_influence(trace, Outline.of(trace), (copy chosen + fields).sorted())
   review.review(Parts.new(trace, history, reachable_until, influence), chosen).additions
 }
 
-// A field of a ring that's left has a verdict as a candidate, or as a new field, unless it's fixed.
-fn obstacle(as_candidate: Verdict?, as_new: Verdict?) -> Obstacle {
+// A field of a ring that's left is judged as a candidate, or as a new field, unless it's fixed.
+fn obstacle(as_candidate: Addition?, as_new: Addition?) -> Obstacle {
   match (as_candidate, as_new) {
-    (some(:unsafe(free, _)), _) | (_, some(:unsafe(free, _))) => :unsafe(free)
-    (some(:safe(gain)), _) => if gain.bytes == 0 { :no_gain } else { :other_gain(gain.bytes) }
-    (_, some(:safe(_))) => :new_ring
+    (some(:unsafe(free)), _) | (_, some(:unsafe(free))) => :unsafe(free)
+    (some(:recovers_leak(effect)), _) => :strands(effect.recovered, effect.stranded)
+    (some(:recovers_other(bytes)), _) => if bytes == 0 { :no_gain } else { :other_gain(bytes) }
+    (_, some(_)) => :new_ring
     (none, none) => :fixed
   }
 }

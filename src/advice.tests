@@ -30,6 +30,12 @@ fn expect_true_in_model(advice: Advice, program: Program) {
     match obstacle {
       :fixed => {}
       :unsafe(_) => expect with_field is none
+      :strands(recovered, stranded) => {
+        expect recovered > 0 and with_field?.leaked_bytes == advice.savings.leaked_bytes + recovered
+        expect program.run(weakened) is some(made)
+          and program.run(copy weakened + [field]) is some(after)
+          and after.bytes_of(after.stranded_since(made)) == stranded
+      }
       :no_gain => expect with_field?.bytes == advice.savings.bytes
       :other_gain(bytes) => {
         expect with_field?.leaked_bytes == advice.savings.leaked_bytes

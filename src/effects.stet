@@ -64,7 +64,7 @@ pub fn weigh(sections: Sections, base: Proposal, toggles: [List<FieldId>]) -> Li
 }
 
 // The first lane is for the base.
-const toggles_per_batch = lane_count - 1
+pub const toggles_per_batch = lane_count - 1
 
 fn weigh_batch(excerpt: Excerpt, base: Proposal, toggles: [List<FieldId>]) -> List<Effect?> {
   (verdicts, fates) =

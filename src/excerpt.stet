@@ -54,3 +54,14 @@ pub inline fn Excerpt.each_reference(self, visit: fn(Reference)) {
   for reference in @early { visit(reference) }
   for event in @events { visit(event.reference) }
 }
+
+// Visits the references that there are at the end if nothing is freed. An owner is none if it's
+// outside the excerpt, and so is never freed.
+pub inline fn Excerpt.each_final_reference(self, visit: fn(Node?, Reference)) {
+  for reference in @lasting { visit(none, reference) }
+  for node in 0..@members.size {
+    for link in @links_of(node) {
+      if link.field != never_counted { visit(Node(node), link) }
+    }
+  }
+}

@@ -72,7 +72,8 @@ test "warns when a change frees what's still in reach" {
 }
 
 test "lists a ring that the changes themselves strand" {
-  expect report_on("{leak_and_root}store root x b; store b y b; drop b").ends_with("""
+  larger = "new c A 100; store c x c; drop c; "
+  expect report_on("{leak_and_root}{larger}store root x b; store b y b; drop b").ends_with("""
     Left unfixed: 100 bytes in 1 object, in or held by these rings:
       1 ring of B.y: 100 bytes in 1 object
         B.y is only on rings that the changes strand, so make them and run this again.

@@ -1,17 +1,24 @@
 // Works out what each chosen field recovers, and what would happen if another were weak as well.
 import parallel
 import ./changes { Change, list_changes }
+import ./effects { Effect, weigh }
 import ./parts { Parts }
+import ./replay { UnsafeFree }
 import ./schema { FieldId }
 import ./sections { Sections }
 import ./trials { Proposal, Savings, Verdict, judge_toggles, judge_whole, savings_in }
 
 pub data Review {
   changes: List<Change>,
-  savings: Savings,  // This is for all the changes together.
-  // For each candidate that wasn't chosen, this says whether it's safe on top of the changes.
-  additions: Map<FieldId, Verdict>,
+  savings: Savings,                   // This is for all the changes together.
+  additions: Map<FieldId, Addition>,  // This has each candidate that wasn't chosen.
 }
+
+// What another weak field would do, on top of the changes.
+pub type Addition =
+  | unsafe(UnsafeFree)
+  | recovers_leak(Effect)
+  | recovers_other(bytes: Int)  // None of these leaked with no changes.
 
 // The loss is the leaked bytes that the other chosen fields wouldn't recover without this one.
 data Item { field: FieldId, loss: Int }
@@ -19,7 +26,7 @@ data Item { field: FieldId, loss: Int }
 fn Item.rank(self) -> (Int, FieldId) { (-@loss, @field) }
 
 // A part's review. Each change has the item that was taken last before it.
-data Share { changes: List<(Item, Change)>, savings: Savings, additions: List<(FieldId, Verdict)> }
+data Share { changes: List<(Item, Change)>, savings: Savings, additions: List<(FieldId, Addition)> }
 
 // Takes the fields with the most important first, and shares out the savings among them.
 pub fn review(parts: Parts, chosen: Proposal) -> Review {
@@ -52,6 +59,27 @@ fn review_part(sections: Sections, chosen: Proposal) -> Share {
   Share {
     changes: changes.map(((place, change)) => (items[place], change)),
     savings: judge_whole(sections, [chosen])[0] else panic("the chosen fields are safe"),
-    additions: verdicts.into_list(),
+    additions: additions(sections, chosen, verdicts),
   }
+}
+
+fn additions(
+  sections: Sections,
+  chosen: Proposal,
+  verdicts: Map<FieldId, Verdict>,
+) -> List<(FieldId, Addition)> {
+  var found = List<(FieldId, Addition)>(), recovering = List<List<FieldId>>()
+  for field, verdict in verdicts {
+    match verdict {
+      :unsafe(free, _) => found.push((field, :unsafe(free)))
+      :safe(more) if more.leaked_bytes == 0 => found.push((field, :recovers_other(more.bytes)))
+      :safe(_) => recovering.push([field])
+    }
+  }
+
+  for at, effect in weigh(sections, chosen, recovering) {
+    found.push((recovering[at][0], :recovers_leak(effect else panic("it was safe"))))
+  }
+
+  found
 }

@@ -5,6 +5,9 @@
 // and then gives back those that it can do without. It doesn't go by what each field recovers
 // alone, since a ring may only come apart when two or more are weak.
 //
+// That only counts what's recovered. If the choice strands anything, it's then settled by the size
+// of the leak.
+//
 // Whether a field is taken or given back only depends on its own part of the trace. So each part is
 // searched by itself.
 import parallel
@@ -12,6 +15,7 @@ import ./conflicts { Conflicts }
 import ./counters { lane_count }
 import ./excerpt { Excerpt }
 import ./parts { Parts }
+import ./pruning { prune }
 import ./rings { Leaks }
 import ./schema { FieldId }
 import ./sections { Sections }
@@ -28,6 +32,7 @@ pub type Search {
   // This is safe, and would recover fewer leaked bytes without any one of its fields.
   pub readonly chosen: Proposal,
   shares: List<Share>,
+  is_settled: Bool = false,
 }
 
 pub fn Search.start(parts: Parts) -> Search {
@@ -52,6 +57,8 @@ data Contender { field: FieldId, on_ring: List<FieldId> }
 // place to each field that was refused and is still on a ring. It returns false if none does
 // better. `unfixed` is what leaks with the chosen fields.
 pub fn Search.improve(edit self, parts: Parts, unfixed: Leaks) -> Bool {
+  if @is_settled { return false }
+
   // A ring's candidates can all affect its members, so they're in one part.
   var rings = List.filled(@shares.size, List<List<FieldId>>())
   for group in unfixed.groups {
@@ -68,6 +75,19 @@ pub fn Search.improve(edit self, parts: Parts, unfixed: Leaks) -> Bool {
 
   if improved.all(share => share is none) { return false }
   self = Search.of(List.filled_by(improved.size, part => improved[part] else @shares[part]))
+  true
+}
+
+// This is for a choice that can't be improved, and strands something. It returns false if that's
+// been dealt with already.
+pub fn Search.settle(edit self, parts: Parts) -> Bool {
+  if @is_settled { return false }
+  @chosen = parallel
+    .filled_by(@shares.size, part => {
+      parts.with_sections(part, sections => prune(sections, @shares[part].needed).kept)
+    })
+    .flatten()
+  @is_settled = true
   true
 }
 

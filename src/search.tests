@@ -4,7 +4,7 @@ import ./influence { find_influence }
 import ./outline { Outline }
 import ./reach
 import ./report
-import ./model
+import ./model { Program }
 import ./plain/adviser as plain
 import ./parser { parse }
 import ./trials { judge_in_parts, model_savings }
@@ -63,9 +63,8 @@ test "handles more fields than there are lanes" {
   expect chosen_titles(text) == List.filled_by(70, i => "C{i}.parent").sorted()
 }
 
-// Returns how many leaked bytes the choice recovers, and the most that any choice could.
-fn chosen_and_best(seed: u64) -> (Int, Int) {
-  program = model.random_program(seed)
+// Returns how many bytes leak with the choice, and the fewest with any that has no needless field.
+fn chosen_and_best(program: Program) -> (Int, Int) {
   trace = parse(program.text())
   outcome = replay.replay_as_declared(trace).outcome
   on_rings = rings.fields_of(rings.find_leaks(trace, outcome, []).leaks.groups)
@@ -78,15 +77,25 @@ fn chosen_and_best(seed: u64) -> (Int, Int) {
       )
     )
 
-  recovered = judge_in_parts(trace, [choose_for(trace)] + every_choice)
-    .map(verdict => if verdict is :safe(savings) { savings.leaked_bytes } else { 0 })
-  (recovered[0], recovered.max() else 0)
+  var recovered = Map<Proposal, Int>()
+  for at, verdict in judge_in_parts(trace, every_choice) {
+    if verdict is :safe(savings) { recovered[every_choice[at]] = savings.leaked_bytes }
+  }
+
+  allowed = recovered.keys().filter(choice => {
+    choice.all(field => recovered[choice.filter(other => other != field)] < recovered[choice])
+  })
+
+  leaked = ([choose_for(trace)] + allowed).map(
+    choice => rings.find_leaks(trace, replay.replay(trace, choice), choice).leaks.stranded.bytes
+  )
+  (leaked[0], leaked.min() else panic("there's a choice"))
 }
 
 // The search is a heuristic. It misses where a better choice differs in several fields at once.
 test "of 5,000 small programs, a better choice exists for just three" {
   missed = List.filled_by(5000, seed => u64(seed)).filter(seed => {
-    (chosen, best) = chosen_and_best(seed)
+    (chosen, best) = chosen_and_best(model.random_program(seed))
     chosen != best
   })
 

@@ -13,6 +13,7 @@ pub data Change { fields: List<FieldId>, bytes: Int }
 pub type Obstacle =
   | fixed
   | unsafe(UnsafeFree)
+  | strands(recovered: Int, stranded: Int)
   | no_gain  // It would recover nothing more.
   | other_gain(bytes: Int)  // All that it would recover was in reach with no changes.
   | new_ring  // It's only on rings that were in reach until the changes stranded them.
@@ -94,7 +95,7 @@ fn find_obstacles(
   fields = unfixed.fields()
   was_on_ring = trials.trace.schema.flags(leaks.fields())
 
-  recovered = savings_with(trials, [], weakened).bytes
+  Savings { bytes: recovered, leaked_bytes, .. } = savings_with(trials, [], weakened)
   verdicts = trials.judge_by(fields.size, index => copy weakened + [fields[index]])
   var obstacles = Map<FieldId, Obstacle>()
   for index, verdict in verdicts {
@@ -103,6 +104,10 @@ fn find_obstacles(
       _ if trials.trace.schema.fields[field].strength is :fixed => :fixed
       :unsafe(free) => :unsafe(free)
       :safe(_) if not was_on_ring[field] => :new_ring
+      :safe(more) if more.leaked_bytes > leaked_bytes => :strands(
+        more.leaked_bytes - leaked_bytes,
+        trials.stranded_between(weakened, copy weakened + [field]).bytes,
+      )
       :safe(more) if more.bytes == recovered => :no_gain
       :safe(more) => :other_gain(more.bytes - recovered)
     }

@@ -70,6 +70,10 @@ fn reason(trace: Trace, obstacle: Obstacle) -> Text {
       freed = "{trace.describe(free.object)} would be freed at line {free.line}"
       "can't be weak: {freed}, but is used at line {trace.objects[free.object].last_use}"
     }
+    :strands(recovered, stranded) => {
+      effect = "recovers {bytes(recovered)} of the leak and strands {bytes(stranded)}"
+      "could be weak, but that {effect}"
+    }
     :no_gain => "could be weak, but that recovers no more of the leak"
     :other_gain(count) =>
       "could be weak, but only recovers {bytes(count)} that hadn't leaked before the changes"

@@ -1,15 +1,24 @@
 // Chooses which fields to make weak, with one list for the whole trace.
+import ./pruning { prune }
 import ./replay
 import ./rings { Leaks }
 import ./schema { FieldId }
 import ./trials { Proposal, Savings, Trials, Verdict }
 
-// Returns a safe proposal, which would recover fewer leaked bytes without any one of its fields.
+// Returns a safe proposal that makes the leak smaller, and needs every one of its fields.
 pub fn choose(trials: Trials, leaks: Leaks) -> Proposal {
   ranked = rank_candidates(trials, leaks)
+  first = recover_most(trials, leaks, ranked)
+  if trials.stranded_between([], first).objects == 0 { return first }
+  prune(trials, first).kept
+}
+
+// Returns a safe proposal, which would recover fewer leaked bytes without any one of its fields.
+fn recover_most(trials: Trials, leaks: Leaks, ranked: [FieldId]) -> Proposal {
   var plan = grow(trials, ranked)
   loop {
-    chosen = shrink(trials, plan, ranked)
+    needed = shrink(trials, plan, ranked)
+    chosen = ranked.filter(field => needed.has(field))
     if plan.fields.size == ranked.size or plan.leaked_bytes == leaks.stranded.bytes {
       return chosen
     }
@@ -22,7 +31,6 @@ pub fn choose(trials: Trials, leaks: Leaks) -> Proposal {
 // place to each field that was refused and is still on a ring. It returns none if none does better.
 fn improve(trials: Trials, plan: Plan, chosen: Proposal, ranked: [FieldId]) -> Plan? {
   outcome = replay.replay(trials.trace, chosen) catch _ { panic("the chosen fields are safe") }
-  needed = ranked.filter(field => chosen.has(field))
   var best = copy plan
   for group in rings.find_leaks(trials.trace, outcome, chosen).groups {
     on_ring = ranked.filter(field => group.fields.has(field))
@@ -30,7 +38,7 @@ fn improve(trials: Trials, plan: Plan, chosen: Proposal, ranked: [FieldId]) -> P
       if plan.fields.has(field) { continue }
 
       // What was needed comes next, so that it's all kept if none of it conflicts with this field.
-      for second in [copy needed, needed.reversed()] {
+      for second in [copy chosen, chosen.reversed()] {
         attempt = grow(trials, Set.of([field] + second + on_ring + ranked).keys())
         if attempt.leaked_bytes > plan.leaked_bytes {
           best = adopt(trials, best, plan, attempt, ranked)

@@ -1,0 +1,86 @@
+// Gives back the fields that don't make the leak smaller.
+//
+// A weak field can strand what was in reach, and another can then free that. So unlike the bytes
+// that are recovered, the size of the leak can go either way as a proposal grows.
+import ./cuts { losing_fields }
+import ./effects { Effect, toggles_per_batch, weigh }
+import ./schema { FieldId }
+import ./sections { Sections }
+import ./trials { Proposal, toggled }
+
+// The fields that were turned down would have recovered more of the leak.
+pub data Pruned { kept: Proposal, turned_down: List<FieldId> = [] }
+
+// The fields have to be safe together, and the best first. If any are kept, they make the leak
+// smaller. Without any one of them it would be larger, and less of it would be recovered.
+pub fn prune(sections: Sections, fields: Proposal) -> Pruned {
+  var pruned = Pruned { kept: fields }
+  loop {
+    size = pruned.kept.size
+    spare = best_first(sections, pruned.kept, pruned.kept.reversed()).filter(is_spare)
+    for toggle in toggle_in_turn(sections, pruned.kept, spare, is_spare) {
+      pruned.kept.retain(field => field != toggle.field)
+      if toggle.recovered < 0 { pruned.turned_down.push(toggle.field) }
+    }
+
+    losing = losing_fields(sections, pruned.kept)
+    pruned.kept.retain(field => not losing.has(field))
+    pruned.turned_down.append(losing.keys())
+    if pruned.kept.size == size { return pruned }
+  }
+}
+
+// The figures are those of an Effect, for adding this field or giving it back.
+pub data Toggle { field: FieldId, gain: Int, recovered: Int }
+
+fn is_spare(giving_back: Toggle) -> Bool { giving_back.gain >= 0 or giving_back.recovered == 0 }
+
+// Weighs each field by itself, and leaves out those that are unsafe. Ties keep their order.
+pub fn best_first(sections: Sections, base: Proposal, fields: [FieldId]) -> List<Toggle> {
+  var toggles = List<Toggle>()
+  for at, found in weigh(sections, base, fields.map(field => [field].list())) {
+    effect = found else continue
+    toggles.push(Toggle { field: fields[at], gain: effect.gain, recovered: effect.recovered })
+  }
+
+  toggles.sorted_by(toggle => -toggle.gain)
+}
+
+// Makes each toggle in turn, if it's accepted on top of those before it, and returns the ones that
+// were made. They all have to be safe together.
+//
+// Each lane guesses from the last figures which of the earlier toggles will be made. The lanes are
+// exact as far as the first wrong guess, and the rest give better figures for the next round.
+pub fn toggle_in_turn(
+  sections: Sections,
+  base: Proposal,
+  toggles: [Toggle],
+  accepts: fn(Toggle) -> Bool,
+) -> List<Toggle> {
+  var proposal = copy base, made = List<Toggle>()
+  for window in toggles.chunks(4 * toggles_per_batch) {
+    var pending = copy window
+    while not pending.is_empty() {
+      runs = List.filled_by(pending.size, at => {
+        pending[..at].filter(accepts).map(toggle => toggle.field) + [pending[at].field]
+      })
+
+      var before = Effect {}, exact_count = pending.size
+      for at, found in weigh(sections, proposal, runs) {
+        after = found else panic("any part of a safe proposal is safe")
+        was_expected = accepts(pending[at])
+        pending[at].gain = after.gain - before.gain
+        pending[at].recovered = after.recovered - before.recovered
+        if was_expected { before = after }
+        if accepts(pending[at]) != was_expected { exact_count = min(exact_count, at + 1) }
+      }
+
+      accepted = pending[..exact_count].filter(accepts)
+      proposal = toggled(proposal, accepted.map(toggle => toggle.field))
+      made.append(accepted)
+      pending.remove_range(0, exact_count)
+    }
+  }
+
+  made
+}
