@@ -195,3 +195,22 @@ test "nor are two that strand the same cache, though leaving out either would be
 
     """
 }
+
+test "when a field is turned down, another of its ring takes its place" {
+  ring =
+    "type Back 8 owner; new x Owner; new y Back; store x item y; store y owner x; drop x; drop y"
+  expect report_on(with_cache(1_000_000) + ring) == """
+    Allocated 1,000,024 bytes in 4 objects. Left at the end: 1,000,024 bytes.
+
+    Leaked 16 bytes in 2 objects, in or held by these rings:
+      1 ring of Owner.item + Back.owner: 16 bytes in 2 objects
+
+    Make these fields weak:
+      1. Back.owner: recovers 16 bytes
+    Recovered in all: 16 bytes. Left at the end: 1,000,008 bytes.
+    Caution: this frees 1 object that the program could still reach, but never uses again.
+
+    No rings are left.
+
+    """
+}

@@ -13,13 +13,16 @@
 import parallel
 import ./conflicts { Conflicts }
 import ./counters { lane_count }
-import ./excerpt { Excerpt }
+import ./excerpt { Excerpt, first_candidate }
 import ./parts { Parts }
 import ./pruning { prune }
 import ./rings { Leaks }
 import ./schema { FieldId }
 import ./sections { Sections }
-import ./trials { Proposal, Savings, Verdict, judge, judge_toggles, judge_whole, toggled }
+import ./trace { never_line }
+import ./trials {
+  Proposal, Savings, Verdict, judge, judge_toggles, judge_whole, judge_with_fates, toggled,
+}
 
 // A safe proposal, and what it recovers.
 data Plan { fields: Proposal, leaked_bytes: Int }
@@ -84,11 +87,73 @@ pub fn Search.settle(edit self, parts: Parts) -> Bool {
   if @is_settled { return false }
   @chosen = parallel
     .filled_by(@shares.size, part => {
-      parts.with_sections(part, sections => prune(sections, @shares[part].needed).kept)
+      parts.with_sections(
+        part,
+        sections => settled(sections, @shares[part].ranked, @shares[part].needed),
+      )
     })
     .flatten()
   @is_settled = true
   true
+}
+
+// It seldom takes more than three rounds, but nothing else says that they end.
+const settling_rounds = 16
+
+// Prunes the fields, and then gives the others a chance to make the leak smaller still.
+fn settled(sections: Sections, ranked: [FieldId], fields: Proposal) -> Proposal {
+  var chosen = prune(sections, fields).kept, barred = Set<FieldId>()
+  for _ in 0..settling_rounds {
+    (taken, holding) = (Set.of(chosen), fields_holding_leak(sections, chosen))
+    offered = pruning.best_first(
+      sections,
+      chosen,
+      ranked.filter(field => holding.has(field) and not taken.has(field) and not barred.has(field)),
+    )
+    if offered.is_empty() { break }
+
+    // A field that gains nothing is taken too, since a ring may need two or more.
+    safe = fields_in(grow(sections, copy chosen + offered.map(toggle => toggle.field)))
+    added = pruning.toggle_in_turn(
+      sections,
+      chosen,
+      offered.filter(toggle => safe.has(toggle.field)),
+      toggle => toggle.gain >= 0,
+    )
+    if added.is_empty() { break }
+
+    // What a new field strands may only be freed by one that it makes needless. Both are then given
+    // back, so the new one is barred, and the other comes back in the next round.
+    pruned = prune(sections, copy chosen + added.map(toggle => toggle.field))
+    failed = pruned.turned_down.filter(field => not taken.has(field))
+    if pruned.kept == chosen and failed.is_empty() { break }
+    barred.extend(failed)
+    chosen = pruned.kept
+  }
+
+  chosen
+}
+
+// Only a field that's left holding some of what leaked with no changes can help to recover it.
+fn fields_holding_leak(sections: Sections, chosen: Proposal) -> Set<FieldId> {
+  shares = sections.split(chosen)
+  Set.of(
+    parallel
+      .filled_by(shares.size, index => {
+        excerpt = sections.excerpts[index]
+        (_, fates) = judge_with_fates(excerpt, shares[index..=index])
+        var is_holding = List.filled(first_candidate + excerpt.fields.size, false)
+        excerpt.each_final_reference((owner, link) => {
+          if owner is some(node) and fates[node].freed & 1 == 1 { return }
+          if excerpt.members[link.target].reachable_until != never_line {
+            is_holding[link.field] = true
+          }
+        })
+
+        excerpt.fields.filter(field => is_holding[excerpt.number_of(field)])
+      })
+      .flatten()
+  )
 }
 
 fn Share.contenders_on(self, rings: [List<FieldId>]) -> List<Contender> {

@@ -131,6 +131,43 @@ test "of two needed fields that could give way to a third, the one that ranks lo
   expect plain.answer(text.replace("; ", "\n")).contains("T.b can't be weak")
 }
 
+// Returns the lines that leak one object, which holds itself by these fields.
+fn leaked_ring(name: Str, bytes: Int, fields: [Str]) -> Text {
+  stores = fields.map(field => "store {name} {field} {name}; ").join("")
+  "new {name} T {bytes}; {stores}drop {name}; "
+}
+
+// This one holds itself, and is in reach by these fields of the root.
+fn cache(name: Str, bytes: Int, fields: [Str]) -> Text {
+  stores = fields.map(field => "store root {field} {name}; ").join("")
+  "new {name} T {bytes}; store {name} self {name}; {stores}drop {name}; "
+}
+
+const rooted = "type T 8 a b c d self:fixed; new root T; "
+
+test "of two fields that only strand a cache together, the one that recovers more is taken" {
+  (small, large) = each(("a", "b"), ("b", "a"))
+  rings = leaked_ring("x", 8, [small]) + leaked_ring("y", 90, [large])
+  expect chosen_titles(rooted + cache("k", 1000, ["a", "b"]) + rings) == ["T.{large}"]
+}
+
+test "two fields that strand the same cache are taken only if they recover more together" {
+  (bytes, expected) = each((15, ["T.a", "T.b", "T.c"].list()), (16, ["T.c"].list()))
+  chain = "new m T; store root a m; new k T {bytes}; store k self k; store m b k; drop k; drop m; "
+  rings = leaked_ring("x", 8, ["a"]) + leaked_ring("y", 8, ["b"])
+
+  // T.c recovers far more, and is in the same part.
+  other = "new z T 5000; store z c z; store z d k; drop z"
+  expect chosen_titles(rooted + chain + rings + other) == expected.map(title => "{title}")
+}
+
+test "a field isn't proposed just to free what another would strand" {
+  // T.b would make T.a needless, and then strand the cache that T.a frees.
+  held = "new k T 1000; store k a k; store root b k; drop k; "
+  shared = "new p T; new q T; store p a q; store q b p; drop p; drop q; "
+  expect chosen_titles(rooted + held + shared + leaked_ring("y", 8, ["b"])) == ["T.a"]
+}
+
 // Each field is on a ring of its own, which may hold one object that they all share. Other objects
 // are each kept alive by just a few of the fields, which therefore conflict.
 fn conflicting_fields(seed: u64, count: Int) -> Text {

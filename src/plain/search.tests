@@ -1,5 +1,5 @@
 // Chooses which fields to make weak, with one list for the whole trace.
-import ./pruning { prune }
+import ./pruning { all_links, leak_size, prune }
 import ./replay
 import ./rings { Leaks }
 import ./schema { FieldId }
@@ -10,7 +10,35 @@ pub fn choose(trials: Trials, leaks: Leaks) -> Proposal {
   ranked = rank_candidates(trials, leaks)
   first = recover_most(trials, leaks, ranked)
   if trials.stranded_between([], first).objects == 0 { return first }
-  prune(trials, first).kept
+  settled(trials, ranked, first)
+}
+
+// Prunes the fields, and then takes any others that don't make the leak larger, and so on.
+fn settled(trials: Trials, ranked: [FieldId], fields: Proposal) -> Proposal {
+  var chosen = prune(trials, fields).kept, barred = List<FieldId>()
+  for _ in 0..16 {
+    (first, now) = (trials.fates([]), trials.fates(chosen))
+    holding = all_links(trials)
+      .filter(link => now[link.owner] is not :freed and first[link.target] is :leaked)
+      .map(link => link.field)
+    offered = ranked
+      .filter(field => holding.has(field) and not chosen.has(field) and not barred.has(field))
+      .filter(field => trials.verdict(copy chosen + [field]) is :safe(_))
+      .sorted_by(field => leak_size(trials, copy chosen + [field]))
+
+    var more = copy chosen
+    for field in grow(trials, copy chosen + offered).fields[chosen.size..] {
+      if leak_size(trials, copy more + [field]) <= leak_size(trials, more) { more.push(field) }
+    }
+
+    pruned = prune(trials, more)
+    failed = pruned.turned_down.filter(field => not chosen.has(field))
+    if pruned.kept == chosen and failed.is_empty() { break }
+    barred.extend(failed)
+    chosen = pruned.kept
+  }
+
+  chosen
 }
 
 // Returns a safe proposal, which would recover fewer leaked bytes without any one of its fields.
