@@ -89,7 +89,7 @@ pub fn advise(trace: Trace, field_limit: Int = usual_field_limit) -> Advice {
       List.filled_by(is_unreached.size, id => unfixed.has_leaked[id] & (not is_unreached[id]))
     )
     if search.improve(parts, unfixed.leaks) { continue }
-    if newly_stranded.objects > 0 and search.settle(parts) { continue }
+    if search.settle(parts, newly_stranded.objects > 0) { continue }
 
     Review { changes, savings, additions } = take reviewed
     recovered = remaining_bytes - unfixed.bytes_left

@@ -5,8 +5,9 @@
 // and then gives back those that it can do without. It doesn't go by what each field recovers
 // alone, since a ring may only come apart when two or more are weak.
 //
-// That only counts what's recovered. If the choice strands anything, it's then settled by the size
-// of the leak.
+// That only counts what's recovered. If the choice strands anything, the search is run once more,
+// without the fields that didn't make the leak smaller. That choice is then settled by the size of
+// the leak, with all the fields.
 //
 // Whether a field is taken or given back only depends on its own part of the trace. So each part is
 // searched by itself.
@@ -35,8 +36,11 @@ pub type Search {
   // This is safe, and would recover fewer leaked bytes without any one of its fields.
   pub readonly chosen: Proposal,
   shares: List<Share>,
-  is_settled: Bool = false,
+  stage: Stage,
 }
+
+// The second search has fewer fields, so this keeps all of each part's.
+type Stage = first | second(ranked: List<List<FieldId>>) | settled
 
 pub fn Search.start(parts: Parts) -> Search {
   Search.of(parallel.filled_by(parts.fields.size, part => parts.with_sections(part, sections => {
@@ -45,8 +49,8 @@ pub fn Search.start(parts: Parts) -> Search {
   })))
 }
 
-fn Search.of(take shares: List<Share>) -> Search {
-  Search { chosen: shares.flat_map(share => copy share.needed), shares }
+fn Search.of(take shares: List<Share>, take stage: Stage = :first) -> Search {
+  Search { chosen: shares.flat_map(share => copy share.needed), shares, stage }
 }
 
 fn Share.of(sections: Sections, ranked: [FieldId], plans: [Plan]) -> Share {
@@ -60,7 +64,7 @@ data Contender { field: FieldId, on_ring: List<FieldId> }
 // place to each field that was refused and is still on a ring. It returns false if none does
 // better. `unfixed` is what leaks with the chosen fields.
 pub fn Search.improve(edit self, parts: Parts, unfixed: Leaks) -> Bool {
-  if @is_settled { return false }
+  if @stage is :settled { return false }
 
   // A ring's candidates can all affect its members, so they're in one part.
   var rings = List.filled(@shares.size, List<List<FieldId>>())
@@ -77,24 +81,39 @@ pub fn Search.improve(edit self, parts: Parts, unfixed: Leaks) -> Bool {
   })
 
   if improved.all(share => share is none) { return false }
-  self = Search.of(List.filled_by(improved.size, part => improved[part] else @shares[part]))
+  shares = List.filled_by(improved.size, part => improved[part] else @shares[part])
+  self = Search.of(shares, @stage)
   true
 }
 
-// This is for a choice that can't be improved, and strands something. It returns false if that's
-// been dealt with already.
-pub fn Search.settle(edit self, parts: Parts) -> Bool {
-  if @is_settled { return false }
-  @chosen = parallel
-    .filled_by(@shares.size, part => {
-      parts.with_sections(
-        part,
-        sections => settled(sections, @shares[part].ranked, @shares[part].needed),
-      )
-    })
-    .flatten()
-  @is_settled = true
+// Takes a choice that can't be improved to its next stage. Returns false if the choice is final.
+pub fn Search.settle(edit self, parts: Parts, strands_anything: Bool) -> Bool {
+  match copy @stage {
+    :first if strands_anything => {
+      shares = parallel.filled_by(@shares.size, part => {
+        parts.with_sections(part, sections => @shares[part].without_turned_down(sections))
+      })
+
+      self = Search.of(shares, :second(@shares.map(share => copy share.ranked)))
+    }
+    :second(ranked) => {
+      choices = parallel.filled_by(@shares.size, part => {
+        parts.with_sections(part, sections => settled(sections, ranked[part], @shares[part].needed))
+      })
+
+      (@chosen, @stage) = (choices.flatten(), :settled)
+    }
+    :first | :settled => return false
+  }
+
   true
+}
+
+fn Share.without_turned_down(self, sections: Sections) -> Share {
+  turned_down = Set.of(prune(sections, @needed).turned_down)
+  if turned_down.is_empty() { return self }
+  ranked = @ranked.filter(field => not turned_down.has(field))
+  Share.of(sections, ranked, grow(sections, ranked))
 }
 
 // It seldom takes more than three rounds, but nothing else says that they end.

@@ -102,6 +102,18 @@ test "of 5,000 small programs, a better choice exists for just three" {
   expect missed == [202, 3616, 4569]
 }
 
+// Returns whether there's a better choice, and whether there's one though none was made.
+fn misses_with_caches(seed: u64) -> (Bool, Bool) {
+  program = model.random_caches(seed)
+  (chosen, best) = chosen_and_best(program)
+  (chosen != best, chosen != best and choose_for(parse(program.text())).is_empty())
+}
+
+test "where most changes strand something, a better choice seldom exists" {
+  misses = List.filled_by(2000, seed => misses_with_caches(u64(seed)))
+  expect (misses.count(miss => miss.0), misses.count(miss => miss.1)) == (106, 0)
+}
+
 test "a field that recovers little gives way to a conflicting one that recovers more" {
   two_rings =
     "type S 8 a; type L 900 b; new s S; store s a s; drop s; new l L; store l b l; drop l; "
@@ -159,6 +171,12 @@ test "two fields that strand the same cache are taken only if they recover more 
   // T.c recovers far more, and is in the same part.
   other = "new z T 5000; store z c z; store z d k; drop z"
   expect chosen_titles(rooted + chain + rings + other) == expected.map(title => "{title}")
+}
+
+test "one that's turned down gives way to two that only pay together" {
+  caches = cache("j", 1000, ["a"]) + cache("k", 1, ["b"]) + cache("l", 1, ["c"])
+  ring = "new p T; new q T; store p a q; store q b p; store q c p; drop p; drop q"
+  expect chosen_titles(rooted + caches + ring) == ["T.b", "T.c"]
 }
 
 test "a field isn't proposed just to free what another would strand" {

@@ -10,7 +10,10 @@ pub fn choose(trials: Trials, leaks: Leaks) -> Proposal {
   ranked = rank_candidates(trials, leaks)
   first = recover_most(trials, leaks, ranked)
   if trials.stranded_between([], first).objects == 0 { return first }
-  settled(trials, ranked, first)
+
+  turned_down = prune(trials, first).turned_down
+  second = recover_most(trials, leaks, ranked.filter(field => not turned_down.has(field)))
+  settled(trials, ranked, second)
 }
 
 // Prunes the fields, and then takes any others that don't make the leak larger, and so on.
