@@ -17,12 +17,7 @@ data Cut { fields: List<FieldId> = [], gain: Int = 0 }
 
 // Returns the fields of a safe proposal whose cuts don't make the leak smaller.
 pub fn losing_fields(sections: Sections, chosen: Proposal) -> Set<FieldId> {
-  shares = sections.split(chosen)
-  cutting = Set.of(
-    parallel
-      .filled_by(shares.size, index => cutting_fields(sections.excerpts[index], shares[index]))
-      .flatten()
-  )
+  (shares, cutting) = (sections.split(chosen), cutting_fields(sections, chosen))
   if cutting.is_empty() { return Set() }
 
   cuts = parallel
@@ -49,8 +44,15 @@ pub fn losing_fields(sections: Sections, chosen: Proposal) -> Set<FieldId> {
 const before_lane: Lanes = 1
 const after_lane: Lanes = 2
 
-// Returns the fields that lead from what was in reach to an object that no longer is.
-fn cutting_fields(excerpt: Excerpt, chosen: Proposal) -> List<FieldId> {
+// Returns the chosen fields that lead from what was in reach to an object that no longer is.
+pub fn cutting_fields(sections: Sections, chosen: Proposal) -> Set<FieldId> {
+  shares = sections.split(chosen)
+  found =
+    parallel.filled_by(shares.size, at => cutting_fields_in(sections.excerpts[at], shares[at]))
+  Set.of(found.flatten())
+}
+
+fn cutting_fields_in(excerpt: Excerpt, chosen: Proposal) -> List<FieldId> {
   (_, fates) = judge_with_fates(excerpt, [[], copy chosen])
   var is_cutting = List.filled(first_candidate + excerpt.fields.size, false)
   var links = copy excerpt.roots

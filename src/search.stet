@@ -14,6 +14,7 @@
 import parallel
 import ./conflicts { Conflicts }
 import ./counters { lane_count }
+import ./cuts { cutting_fields }
 import ./excerpt { Excerpt, first_candidate }
 import ./parts { Parts }
 import ./pruning { prune }
@@ -123,12 +124,8 @@ const settling_rounds = 16
 fn settled(sections: Sections, ranked: [FieldId], fields: Proposal) -> Proposal {
   var chosen = prune(sections, fields).kept, barred = Set<FieldId>()
   for _ in 0..settling_rounds {
-    (taken, holding) = (Set.of(chosen), fields_holding_leak(sections, chosen))
-    offered = pruning.best_first(
-      sections,
-      chosen,
-      ranked.filter(field => holding.has(field) and not taken.has(field) and not barred.has(field)),
-    )
+    allowed = worth_offering(sections, chosen).difference(barred)
+    offered = pruning.best_first(sections, chosen, ranked.filter(field => allowed.has(field)))
     if offered.is_empty() { break }
 
     // A field that gains nothing is taken too, since a ring may need two or more.
@@ -144,7 +141,7 @@ fn settled(sections: Sections, ranked: [FieldId], fields: Proposal) -> Proposal 
     // What a new field strands may only be freed by one that it makes needless. Both are then given
     // back, so the new one is barred, and the other comes back in the next round.
     pruned = prune(sections, copy chosen + added.map(toggle => toggle.field))
-    failed = pruned.turned_down.filter(field => not taken.has(field))
+    failed = pruned.turned_down.filter(field => allowed.has(field))
     if pruned.kept == chosen and failed.is_empty() { break }
     barred.extend(failed)
     chosen = pruned.kept
@@ -153,26 +150,24 @@ fn settled(sections: Sections, ranked: [FieldId], fields: Proposal) -> Proposal 
   chosen
 }
 
-// Only a field that's left holding some of what leaked with no changes can help to recover it.
-fn fields_holding_leak(sections: Sections, chosen: Proposal) -> Set<FieldId> {
-  shares = sections.split(chosen)
-  Set.of(
-    parallel
-      .filled_by(shares.size, index => {
-        excerpt = sections.excerpts[index]
-        (_, fates) = judge_with_fates(excerpt, shares[index..=index])
-        var is_holding = List.filled(first_candidate + excerpt.fields.size, false)
-        excerpt.each_final_reference((owner, link) => {
-          if owner is some(node) and fates[node].freed & 1 == 1 { return }
-          if excerpt.members[link.target].reachable_until != never_line {
-            is_holding[link.field] = true
-          }
-        })
+// Returns the fields that could recover more, or stand in for one that cuts something off.
+fn worth_offering(sections: Sections, chosen: Proposal) -> Set<FieldId> {
+  cutting = cutting_fields(sections, chosen)
+  shares = sections.split(chosen.filter(field => not cutting.has(field)))
+  found = parallel.filled_by(shares.size, at => holding_leak(sections.excerpts[at], shares[at]))
+  Set.of(found.flatten()).difference(Set.of(chosen))
+}
 
-        excerpt.fields.filter(field => is_holding[excerpt.number_of(field)])
-      })
-      .flatten()
-  )
+// Returns the fields that are left holding some of what leaked with no changes.
+fn holding_leak(excerpt: Excerpt, weakened: Proposal) -> List<FieldId> {
+  (_, fates) = judge_with_fates(excerpt, [copy weakened])
+  var is_holding = List.filled(first_candidate + excerpt.fields.size, false)
+  excerpt.each_final_reference((owner, link) => {
+    if owner is some(node) and fates[node].freed & 1 == 1 { return }
+    if excerpt.members[link.target].reachable_until != never_line { is_holding[link.field] = true }
+  })
+
+  excerpt.fields.filter(field => is_holding[excerpt.number_of(field)])
 }
 
 fn Share.contenders_on(self, rings: [List<FieldId>]) -> List<Contender> {

@@ -111,7 +111,7 @@ fn misses_with_caches(seed: u64) -> (Bool, Bool) {
 
 test "where most changes strand something, a better choice seldom exists" {
   misses = List.filled_by(2000, seed => misses_with_caches(u64(seed)))
-  expect (misses.count(miss => miss.0), misses.count(miss => miss.1)) == (106, 0)
+  expect (misses.count(miss => miss.0), misses.count(miss => miss.1)) == (35, 0)
 }
 
 test "a field that recovers little gives way to a conflicting one that recovers more" {
@@ -171,6 +171,12 @@ test "two fields that strand the same cache are taken only if they recover more 
   // T.c recovers far more, and is in the same part.
   other = "new z T 5000; store z c z; store z d k; drop z"
   expect chosen_titles(rooted + chain + rings + other) == expected.map(title => "{title}")
+}
+
+test "a field that strands a little gives way to one that does as much and strands nothing" {
+  ring = "new p T; new q T; store p a q; store q b p; drop p; drop q; "
+  ranks_a_first = "new s T; store root b s; drop s"
+  expect chosen_titles(rooted + cache("k", 7, ["a"]) + ring + ranks_a_first) == ["T.b"]
 }
 
 test "one that's turned down gives way to two that only pay together" {

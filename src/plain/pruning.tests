@@ -51,12 +51,9 @@ fn is_spare(trials: Trials, fields: Proposal, field: FieldId) -> Bool {
 // Of the fields that put anything out of reach, those that change the same objects go together.
 // This returns the ones whose set doesn't make the leak smaller.
 fn losing_fields(trials: Trials, chosen: Proposal) -> List<FieldId> {
-  (first, after, links) = (trials.fates([]), trials.fates(chosen), all_links(trials))
-  cutting = chosen.filter(field => links.any(link => {
-    link.field == field and first[link.owner] is :in_reach and after[link.target] is not :in_reach
-  }))
-
-  others = chosen.filter(field => not cutting.has(field))
+  (after, links) = (trials.fates(chosen), all_links(trials))
+  others = without_cutting(trials, chosen)
+  cutting = chosen.filter(field => not others.has(field))
   before = trials.fates(others)
 
   var sets = UnionFind.new()
@@ -64,19 +61,27 @@ fn losing_fields(trials: Trials, chosen: Proposal) -> List<FieldId> {
     if others.has(link.field) or before[link.owner] is :freed { continue }
     if before[link.target] == after[link.target] { continue }
     if before[link.owner] != after[link.owner] { _ = sets.union(link.owner, link.target) }
-    if cutting.has(link.field) { _ = sets.union(first.size + Int(link.field), link.target) }
+    if cutting.has(link.field) { _ = sets.union(after.size + Int(link.field), link.target) }
   }
 
   cutting.filter(field => {
     var gain = 0
-    for id in 0..first.size {
-      if sets.find(id) != sets.find(first.size + Int(field)) { continue }
+    for id in 0..after.size {
+      if sets.find(id) != sets.find(after.size + Int(field)) { continue }
       if before[id] is :leaked { gain += trials.trace.objects[id].bytes }
       if after[id] is :leaked { gain -= trials.trace.objects[id].bytes }
     }
 
     gain <= 0
   })
+}
+
+// Leaves out the fields that lead from what was in reach to an object that no longer is.
+pub fn without_cutting(trials: Trials, chosen: Proposal) -> Proposal {
+  (first, after) = (trials.fates([]), trials.fates(chosen))
+  cut = all_links(trials)
+    .filter(link => first[link.owner] is :in_reach and after[link.target] is not :in_reach)
+  chosen.filter(field => not cut.any(link => link.field == field))
 }
 
 pub data FinalLink { owner: Int, field: FieldId, target: Int }

@@ -1,5 +1,5 @@
 // Chooses which fields to make weak, with one list for the whole trace.
-import ./pruning { all_links, leak_size, prune }
+import ./pruning { all_links, leak_size, prune, without_cutting }
 import ./replay
 import ./rings { Leaks }
 import ./schema { FieldId }
@@ -20,7 +20,7 @@ pub fn choose(trials: Trials, leaks: Leaks) -> Proposal {
 fn settled(trials: Trials, ranked: [FieldId], fields: Proposal) -> Proposal {
   var chosen = prune(trials, fields).kept, barred = List<FieldId>()
   for _ in 0..16 {
-    (first, now) = (trials.fates([]), trials.fates(chosen))
+    (first, now) = (trials.fates([]), trials.fates(without_cutting(trials, chosen)))
     holding = all_links(trials)
       .filter(link => now[link.owner] is not :freed and first[link.target] is :leaked)
       .map(link => link.field)
