@@ -61,10 +61,17 @@ fn Proofreader.read_changes(edit self, before: Memory) {
   expect bytes_leaked(@heap()) < bytes_leaked(before)
   for field in @weakened {
     expect @program.fields[field].modifier == "" and is_on_ring(before, field)
-    others = @weakened.filter(other => other != field)
-    expect @leak_recovered(others) < @leak_recovered(@weakened)
-    expect bytes_leaked(@program.run(others) else panic("it's safe")) > bytes_leaked(@heap())
+    expect @is_needed(field, @weakened)
   }
+}
+
+// Without this one of these safe fields, less of the leak is recovered, and more bytes leak.
+fn Proofreader.is_needed(self, field: Int, weakened: [Int]) -> Bool {
+  others = weakened.filter(other => other != field)
+  [some(with_it), some(without)] =
+    [@program.run(weakened), @program.run(others)] else panic("the fields are safe")
+  @leak_recovered(others) < @leak_recovered(weakened)
+    and bytes_leaked(without) > bytes_leaked(with_it)
 }
 
 // On top of the changes above it, a change recovers some of the leak, and no part of it does.
@@ -135,6 +142,9 @@ fn Proofreader.read_reason(edit self, before: Memory, field: Int) {
   } else if is_on_ring(before, field) {
     after = @program.run(with_field) else panic("it's safe")
     recovered = @leak_recovered(with_field) - @leak_recovered(@weakened)
+
+    // A safe field is only left if it, or another, would be needless.
+    expect not with_field.all(each => @is_needed(each, with_field))
 
     // Whatever a safe field would recover, the reason mustn't deny it.
     gain = bytes_left(@heap()) - bytes_left(after)

@@ -46,6 +46,9 @@ pub fn best_first(sections: Sections, base: Proposal, fields: [FieldId]) -> List
   toggles.sorted_by(toggle => -toggle.gain)
 }
 
+// This many toggles are weighed at once, where the first may settle the matter.
+const window_size = 4 * toggles_per_batch
+
 // Makes each toggle in turn, if it's accepted on top of those before it, and returns the ones that
 // were made. They all have to be safe together.
 //
@@ -58,7 +61,7 @@ pub fn toggle_in_turn(
   accepts: fn(Toggle) -> Bool,
 ) -> List<Toggle> {
   var proposal = copy base, made = List<Toggle>()
-  for window in toggles.chunks(4 * toggles_per_batch) {
+  for window in toggles.chunks(window_size) {
     var pending = copy window
     while not pending.is_empty() {
       runs = List.filled_by(pending.size, at => {
@@ -83,4 +86,11 @@ pub fn toggle_in_turn(
   }
 
   made
+}
+
+// Says if `prune` would find a single field to give back. The last fields are the likeliest.
+pub fn has_spare_field(sections: Sections, fields: Proposal) -> Bool {
+  fields.reversed()
+    .chunks(window_size)
+    .any(window => best_first(sections, fields, window).any(is_spare))
 }

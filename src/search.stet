@@ -15,6 +15,7 @@ import parallel
 import ./conflicts { Conflicts }
 import ./counters { lane_count }
 import ./cuts { cutting_fields }
+import ./effects { weigh }
 import ./excerpt { Excerpt, first_candidate }
 import ./parts { Parts }
 import ./pruning { prune }
@@ -147,7 +148,24 @@ fn settled(sections: Sections, ranked: [FieldId], fields: Proposal) -> Proposal 
     chosen = pruned.kept
   }
 
-  chosen
+  topped_up(sections, ranked, chosen)
+}
+
+// A field may have been barred for what it did along with others. So this takes, one at a time, any
+// that makes the leak smaller and leaves every field needed.
+fn topped_up(sections: Sections, ranked: [FieldId], take start: Proposal) -> Proposal {
+  var chosen = start
+  loop {
+    (size, allowed) = (chosen.size, worth_offering(sections, chosen))
+    for toggle in pruning.best_first(sections, chosen, ranked.filter(field => allowed.has(field))) {
+      if toggle.gain <= 0 or toggle.recovered == 0 { continue }
+      more = copy chosen + [toggle.field]
+      is_safe = weigh(sections, chosen, [[toggle.field]])[0] is not none
+      if is_safe and not pruning.has_spare_field(sections, more) { chosen = more }
+    }
+
+    if chosen.size == size { return chosen }
+  }
 }
 
 // Returns the fields that could recover more, or stand in for one that cuts something off.

@@ -192,6 +192,19 @@ test "a field isn't proposed just to free what another would strand" {
   expect chosen_titles(rooted + held + shared + leaked_ring("y", 8, ["b"])) == ["T.a"]
 }
 
+test "of two fields that only make a third needless together, one is still taken" {
+  // T.b and T.c each break one of T.a's rings, and strand a cache that it frees.
+  var text = "{rooted}new k T 1000; store k a k; store root b k; drop k; "
+  for field in ["b", "c"] {
+    (p, q) = ("p{field}", "q{field}")
+    text.add("new {p} T; new {q} T; store {p} a {q}; store {q} {field} {p}; drop {p}; drop {q}; ")
+  }
+
+  text.add("new l T 1000; store l a l; store root c l; drop l; ")
+  rings = leaked_ring("x", 9, ["b"]) + leaked_ring("y", 8, ["c"])
+  expect chosen_titles(text + rings) == ["T.a", "T.b"]
+}
+
 // Each field is on a ring of its own, which may hold one object that they all share. Other objects
 // are each kept alive by just a few of the fields, which therefore conflict.
 fn conflicting_fields(seed: u64, count: Int) -> Text {

@@ -43,7 +43,7 @@ fn recovers_less(trials: Trials, fields: Proposal, field: FieldId) -> Bool {
   rest.leaked_bytes < all.leaked_bytes
 }
 
-fn is_spare(trials: Trials, fields: Proposal, field: FieldId) -> Bool {
+pub fn is_spare(trials: Trials, fields: Proposal, field: FieldId) -> Bool {
   leak_size(trials, without(fields, field)) <= leak_size(trials, fields)
     or not recovers_less(trials, fields, field)
 }

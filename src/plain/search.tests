@@ -1,5 +1,5 @@
 // Chooses which fields to make weak, with one list for the whole trace.
-import ./pruning { all_links, leak_size, prune, without_cutting }
+import ./pruning { all_links, is_spare, leak_size, prune, without_cutting }
 import ./replay
 import ./rings { Leaks }
 import ./schema { FieldId }
@@ -41,7 +41,23 @@ fn settled(trials: Trials, ranked: [FieldId], fields: Proposal) -> Proposal {
     chosen = pruned.kept
   }
 
-  chosen
+  topped_up(trials, ranked, chosen)
+}
+
+// Takes any one more field that leaves none to spare, until there's no such field.
+fn topped_up(trials: Trials, ranked: [FieldId], start: Proposal) -> Proposal {
+  var chosen = copy start
+  gainful = ranked
+    .filter(field => not start.has(field) and trials.verdict(copy start + [field]) is :safe(_))
+    .filter(field => not is_spare(trials, copy start + [field], field))
+  for field in gainful.sorted_by(field => leak_size(trials, copy start + [field])) {
+    more = copy chosen + [field]
+    if trials.verdict(more) is :safe(_) and not more.any(each => is_spare(trials, more, each)) {
+      chosen = more
+    }
+  }
+
+  if chosen == start { chosen } else { topped_up(trials, ranked, chosen) }
 }
 
 // Returns a safe proposal, which would recover fewer leaked bytes without any one of its fields.
