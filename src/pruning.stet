@@ -33,7 +33,11 @@ pub fn prune(sections: Sections, fields: Proposal) -> Pruned {
 // The figures are those of an Effect, for adding this field or giving it back.
 pub data Toggle { field: FieldId, gain: Int, recovered: Int }
 
-fn is_spare(giving_back: Toggle) -> Bool { giving_back.gain >= 0 or giving_back.recovered == 0 }
+pub fn Toggle.between(field: FieldId, before: Effect, after: Effect) -> Toggle {
+  Toggle { field, gain: after.gain - before.gain, recovered: after.recovered - before.recovered }
+}
+
+pub fn is_spare(giving_back: Toggle) -> Bool { giving_back.gain >= 0 or giving_back.recovered == 0 }
 
 // Weighs each field by itself, and leaves out those that are unsafe. Ties keep their order.
 pub fn best_first(sections: Sections, base: Proposal, fields: [FieldId]) -> List<Toggle> {
@@ -47,7 +51,7 @@ pub fn best_first(sections: Sections, base: Proposal, fields: [FieldId]) -> List
 }
 
 // This many toggles are weighed at once, where the first may settle the matter.
-const window_size = 4 * toggles_per_batch
+pub const window_size = 4 * toggles_per_batch
 
 // Makes each toggle in turn, if it's accepted on top of those before it, and returns the ones that
 // were made. They all have to be safe together.
@@ -72,8 +76,7 @@ pub fn toggle_in_turn(
       for at, found in weigh(sections, proposal, runs) {
         after = found else panic("any part of a safe proposal is safe")
         was_expected = accepts(pending[at])
-        pending[at].gain = after.gain - before.gain
-        pending[at].recovered = after.recovered - before.recovered
+        pending[at] = Toggle.between(pending[at].field, before, after)
         if was_expected { before = after }
         if accepts(pending[at]) != was_expected { exact_count = min(exact_count, at + 1) }
       }
@@ -88,9 +91,7 @@ pub fn toggle_in_turn(
   made
 }
 
-// Says if `prune` would find a single field to give back. The last fields are the likeliest.
+// Says if `prune` would find a single field to give back.
 pub fn has_spare_field(sections: Sections, fields: Proposal) -> Bool {
-  fields.reversed()
-    .chunks(window_size)
-    .any(window => best_first(sections, fields, window).any(is_spare))
+  fields.chunks(window_size).any(window => best_first(sections, fields, window).any(is_spare))
 }

@@ -14,18 +14,14 @@
 import parallel
 import ./conflicts { Conflicts }
 import ./counters { lane_count }
-import ./cuts { cutting_fields }
-import ./effects { weigh }
-import ./excerpt { Excerpt, first_candidate }
+import ./excerpt { Excerpt }
+import ./offers { topped_up, worth_offering }
 import ./parts { Parts }
 import ./pruning { prune }
 import ./rings { Leaks }
 import ./schema { FieldId }
 import ./sections { Sections }
-import ./trace { never_line }
-import ./trials {
-  Proposal, Savings, Verdict, judge, judge_toggles, judge_whole, judge_with_fates, toggled,
-}
+import ./trials { Proposal, Savings, Verdict, judge, judge_toggles, judge_whole, toggled }
 
 // A safe proposal, and what it recovers.
 data Plan { fields: Proposal, leaked_bytes: Int }
@@ -148,44 +144,8 @@ fn settled(sections: Sections, ranked: [FieldId], fields: Proposal) -> Proposal 
     chosen = pruned.kept
   }
 
+  // A field may have been barred for what it only did along with others.
   topped_up(sections, ranked, chosen)
-}
-
-// A field may have been barred for what it did along with others. So this takes, one at a time, any
-// that makes the leak smaller and leaves every field needed.
-fn topped_up(sections: Sections, ranked: [FieldId], take start: Proposal) -> Proposal {
-  var chosen = start
-  loop {
-    (size, allowed) = (chosen.size, worth_offering(sections, chosen))
-    for toggle in pruning.best_first(sections, chosen, ranked.filter(field => allowed.has(field))) {
-      if toggle.gain <= 0 or toggle.recovered == 0 { continue }
-      more = copy chosen + [toggle.field]
-      is_safe = weigh(sections, chosen, [[toggle.field]])[0] is not none
-      if is_safe and not pruning.has_spare_field(sections, more) { chosen = more }
-    }
-
-    if chosen.size == size { return chosen }
-  }
-}
-
-// Returns the fields that could recover more, or stand in for one that cuts something off.
-fn worth_offering(sections: Sections, chosen: Proposal) -> Set<FieldId> {
-  cutting = cutting_fields(sections, chosen)
-  shares = sections.split(chosen.filter(field => not cutting.has(field)))
-  found = parallel.filled_by(shares.size, at => holding_leak(sections.excerpts[at], shares[at]))
-  Set.of(found.flatten()).difference(Set.of(chosen))
-}
-
-// Returns the fields that are left holding some of what leaked with no changes.
-fn holding_leak(excerpt: Excerpt, weakened: Proposal) -> List<FieldId> {
-  (_, fates) = judge_with_fates(excerpt, [copy weakened])
-  var is_holding = List.filled(first_candidate + excerpt.fields.size, false)
-  excerpt.each_final_reference((owner, link) => {
-    if owner is some(node) and fates[node].freed & 1 == 1 { return }
-    if excerpt.members[link.target].reachable_until != never_line { is_holding[link.field] = true }
-  })
-
-  excerpt.fields.filter(field => is_holding[excerpt.number_of(field)])
 }
 
 fn Share.contenders_on(self, rings: [List<FieldId>]) -> List<Contender> {
