@@ -4,12 +4,13 @@ import ./changes { Change }
 import ./components { Group }
 import ./counting { bytes_at_end, is_safe }
 import ./influence { Influence, find_influence }
+import ./leaking { leaked_bytes, leaked_flags, stranded_flags, unreached_flags }
 import ./outline { Outline }
 import ./parts { Parts }
 import ./reach
-import ./replay { History, UnsafeFree }
+import ./replay { History, UnsafeFree, is_timeline }
 import ./review { Addition, Review }
-import ./rings { Leaks, Unfixed, fields_of, shows_rings }
+import ./rings { Leaks, Unfixed, fields_of, find_leaked, shows_rings }
 import ./schema { FieldId, order_is_ignored }
 import ./search { Search }
 import ./sections { usual_field_limit }
@@ -59,6 +60,22 @@ pub fn advise(trace: Trace, field_limit: Int = usual_field_limit) -> Advice {
       and result.savings.bytes == result.remaining_bytes - bytes_at_end(trace, is_weak)
   }
 
+  // The leak's two sizes are exact, and any changes make it smaller.
+  claim if succeeds {
+    before = leaked_bytes(trace, trace.schema.flags_for([]))
+    after = leaked_bytes(trace, trace.schema.flags_for(all_fields(result.changes)))
+    result.leaks.stranded.bytes == before
+      and result.unfixed.leaks.stranded.bytes == after
+      and (result.changes.is_empty() or after < before)
+  }
+
+  // What they strand is counted exactly.
+  claim if succeeds {
+    flags = stranded_flags(trace, trace.schema.flags_for(all_fields(result.changes)))
+    result.newly_stranded.objects == flags.count(flag => flag)
+      and result.newly_stranded.bytes == trace.flagged_bytes(flags)
+  }
+
   // Every ring that still leaks after the changes has a real path around it.
   claim if succeeds {
     shows_rings(trace, trace.schema.flags_for(all_fields(result.changes)), result.unfixed)
@@ -72,9 +89,9 @@ pub fn advise(trace: Trace, field_limit: Int = usual_field_limit) -> Advice {
 
   (history, surveyed) =
     parallel.both_complete(() => replay.replay_as_declared(trace), () => survey(trace))
-  Survey { groups, reached, is_unreached, reachable_until, influence } = take surveyed
+  Survey { groups, is_unreached, reachable_until, influence } = take surveyed
   remaining_bytes = history.survivors.bytes
-  leaks = Leaks { stranded: history.survivors.minus(reached), groups }
+  leaks = Leaks { stranded: first_leak(trace, history, is_unreached), groups }
   parts = Parts.new(trace, history, reachable_until, influence, field_limit)
 
   var search = Search.start(parts)
@@ -85,9 +102,7 @@ pub fn advise(trace: Trace, field_limit: Int = usual_field_limit) -> Advice {
     // The search can seldom be improved on, so the review doesn't wait to find out.
     (unfixed, reviewed) =
       parallel.both_complete(() => confirm(trace, chosen), () => review.review(parts, chosen))
-    newly_stranded = trace.amount_of(
-      List.filled_by(is_unreached.size, id => unfixed.has_leaked[id] & (not is_unreached[id]))
-    )
+    newly_stranded = count_stranded(trace, chosen, is_unreached, unfixed)
     if search.improve(parts, unfixed.leaks) { continue }
     if search.settle(parts, newly_stranded.objects > 0) { continue }
 
@@ -96,6 +111,10 @@ pub fn advise(trace: Trace, field_limit: Int = usual_field_limit) -> Advice {
     is_same_choice = all_fields(changes).sorted() == chosen.sorted()
     if not is_same_choice or savings.bytes != recovered or promised_bytes(changes) != recovered {
       panic("the changes recover what they promise")
+    }
+
+    if not changes.is_empty() and unfixed.leaks.stranded.bytes >= leaks.stranded.bytes {
+      panic("the changes make the leak smaller")
     }
 
     if leaks.groups.is_empty() and not unfixed.leaks.groups.is_empty() {
@@ -116,13 +135,14 @@ pub fn advise(trace: Trace, field_limit: Int = usual_field_limit) -> Advice {
 // What can be learned from the final links, with no replay.
 data Survey {
   groups: List<Group>,
-  reached: Amount,
   is_unreached: List<Bool>,
   reachable_until: List<Line>,
   influence: Influence,
 }
 
 fn survey(trace: Trace) -> Survey {
+  claim result.is_unreached == unreached_flags(trace, trace.schema.flags_for([]))
+
   outline = Outline.of(trace)
   (reachable_until, influence) = parallel.both_complete(
     () => reach.reachable_until(trace, outline),
@@ -131,7 +151,6 @@ fn survey(trace: Trace) -> Survey {
 
   Survey {
     groups: take outline.groups,
-    reached: outline.reached,
     is_unreached: take outline.is_unreached,
     reachable_until,
     influence,
@@ -144,9 +163,38 @@ fn confirm(trace: Trace, chosen: Proposal) -> Unfixed {
   claim is_safe(trace, trace.schema.flags_for(chosen))
   claim shows_rings(trace, trace.schema.flags_for(chosen), result)
   claim result.bytes_left == bytes_at_end(trace, trace.schema.flags_for(chosen))
+  claim result.has_leaked == leaked_flags(trace, trace.schema.flags_for(chosen))
+  claim result.leaks.stranded.bytes == leaked_bytes(trace, trace.schema.flags_for(chosen))
 
   after = replay.replay(trace, chosen) catch _ { panic("the changes are safe") }
   rings.find_leaks(trace, after, chosen)
+}
+
+fn first_leak(trace: Trace, history: History, is_unreached: [Bool]) -> Amount {
+  proved require is_timeline(trace, trace.schema.flags_for([]), history.outcome.freed_at)
+  proved require is_unreached == unreached_flags(trace, trace.schema.flags_for([]))
+  claim result.bytes == leaked_bytes(trace, trace.schema.flags_for([]))
+
+  flags = find_leaked(trace, history.outcome, is_unreached)
+  prove flags == leaked_flags(trace, trace.schema.flags_for([]))
+  trace.amount_of(flags)
+}
+
+// `is_unreached` is for the heap with no changes, and `unfixed` for the one with the chosen fields.
+fn count_stranded(
+  trace: Trace,
+  chosen: Proposal,
+  is_unreached: [Bool],
+  unfixed: Unfixed,
+) -> Amount {
+  proved require is_unreached == unreached_flags(trace, trace.schema.flags_for([]))
+  proved require unfixed.has_leaked == leaked_flags(trace, trace.schema.flags_for(chosen))
+  claim result.objects == stranded_flags(trace, trace.schema.flags_for(chosen)).count(flag => flag)
+  claim result.bytes == trace.flagged_bytes(stranded_flags(trace, trace.schema.flags_for(chosen)))
+
+  flags = List.filled_by(is_unreached.size, id => unfixed.has_leaked[id] & (not is_unreached[id]))
+  prove flags == stranded_flags(trace, trace.schema.flags_for(chosen))
+  trace.amount_of(flags)
 }
 
 fn changeable(trace: Trace, fields: [FieldId]) -> List<FieldId> {

@@ -36,6 +36,25 @@ pub spec fn has_leaked(trace: Trace, is_weak: [Bool], id: Int) -> Bool {
     and not is_in_reach(trace, is_weak, id)
 }
 
+pub spec fn unreached_flags(trace: Trace, is_weak: [Bool]) -> [Bool] {
+  range_list(0, trace.objects.size).map(id => not is_in_reach(trace, is_weak, id))
+}
+
+pub spec fn leaked_flags(trace: Trace, is_weak: [Bool]) -> [Bool] {
+  range_list(0, trace.objects.size).map(id => has_leaked(trace, is_weak, id))
+}
+
+pub spec fn leaked_bytes(trace: Trace, is_weak: [Bool]) -> Int {
+  trace.flagged_bytes(leaked_flags(trace, is_weak))
+}
+
+// These objects are in reach with no changes, and have leaked with these fields weak.
+pub spec fn stranded_flags(trace: Trace, is_weak: [Bool]) -> [Bool] {
+  range_list(0, trace.objects.size).map(id => {
+    is_in_reach(trace, trace.schema.flags_for([]), id) and has_leaked(trace, is_weak, id)
+  })
+}
+
 // These three show that `leads_to` is true wherever there's a chain of links.
 pub proof fn leads_to_itself(trace: Trace, is_weak: [Bool], id: Int) {
   claim leads_to(trace, is_weak, id, id)

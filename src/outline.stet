@@ -2,14 +2,14 @@
 // Most links are inside a ring, so what spreads along links is quicker to follow this way.
 import parallel
 import ./components { Group, Mark, find_rings, is_on_ring }
+import ./leaking { unreached_flags }
 import ./reach
-import ./trace { Amount, Link, ObjectId, Trace }
+import ./trace { Link, ObjectId, Trace }
 
 // A final link that isn't inside a leaked ring.
 pub data Crossing { owner: ObjectId, link: Link }
 
 pub data Outline {
-  reached: Amount,  // This is what the program can still reach.
   is_unreached: List<Bool>,
   groups: List<Group>,
   marks: List<Mark>,
@@ -21,14 +21,16 @@ const stretch_size = 1 << 13
 // Nothing on a cycle is ever freed, so a cycle that's out of reach at the end has leaked, and it
 // takes no replay to find them.
 pub fn Outline.of(trace: Trace) -> Outline {
+  claim result.is_unreached == unreached_flags(trace, trace.schema.flags_for([]))
+
   nothing_weak = trace.schema.flags([])
-  (is_unreached, reached) = reach.unreachable_at_end(trace, nothing_weak)
+  is_unreached = reach.unreachable_at_end(trace, nothing_weak)
   (groups, marks) = find_rings(trace, nothing_weak, is_unreached)
   crossings = parallel.filled_by(marks.size.ceil_div(stretch_size), index => {
     find_crossings(trace, marks, index * stretch_size, min(marks.size, (index + 1) * stretch_size))
   })
 
-  Outline { reached, is_unreached, groups, marks, crossings }
+  Outline { is_unreached, groups, marks, crossings }
 }
 
 // Objects have a few links each, so a loop for each object would end at points that a processor

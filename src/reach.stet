@@ -3,16 +3,14 @@ import ./components { oldest_with }
 import ./counting { is_strong }
 import ./leaking { closed_covers_reach, is_in_reach }
 import ./outline { Outline }
-import ./trace { Amount, Line, ObjectId, Trace, never_line }
+import ./trace { Line, ObjectId, Trace, never_line }
 
-// Says which objects aren't held at the end, either directly or through strong fields, and
-// adds up those that are.
-pub fn unreachable_at_end(trace: Trace, is_weak: [Bool]) -> (List<Bool>, Amount) {
-  claim result.0.size == trace.objects.size
-  claim every id in 0..result.0.size { result.0[id] != is_in_reach(trace, is_weak, id) }
+// Says which objects aren't held at the end, either directly or through strong fields.
+pub fn unreachable_at_end(trace: Trace, is_weak: [Bool]) -> List<Bool> {
+  claim result.size == trace.objects.size
+  claim every id in 0..result.size { result[id] != is_in_reach(trace, is_weak, id) }
 
   var is_unreached = List.filled(trace.objects.size, true), pending = copy trace.held_at_end
-  var reached = Amount {}
   while pending.pop() is some(id) {
     invariant every each in pending { is_in_reach(trace, is_weak, Int(each)) }
     invariant every at in 0..is_unreached.size {
@@ -29,12 +27,11 @@ pub fn unreachable_at_end(trace: Trace, is_weak: [Bool]) -> (List<Bool>, Amount)
     }
 
     if not replace(edit is_unreached[Int(id)], false) { continue }
-    reached.add(Amount { objects: 1, bytes: trace.bytes_of(id) })
     push_targets(trace, is_weak, id, edit pending)
   }
 
   proof closed_covers_reach(trace, is_weak, is_unreached.map(flag => not flag))
-  (is_unreached, reached)
+  is_unreached
 }
 
 spec fn is_found(is_unreached: [Bool], pending: [ObjectId], id: ObjectId) -> Bool {

@@ -6,7 +6,7 @@ import parallel
 import ./components { Group, Mark, find_rings, usual_stretch_size }
 import ./coverage { is_covered, is_cycle, is_shortest, lists_every_ring }
 import ./evidence { gather }
-import ./leaking { has_leaked }
+import ./leaking { leaked_bytes, leaked_flags }
 import ./reach
 import ./replay { Outcome, bytes_never_freed, is_timeline }
 import ./schema { FieldId }
@@ -46,8 +46,9 @@ pub spec fn shows_rings(trace: Trace, is_weak: [Bool], unfixed: Unfixed) -> Bool
     }
 }
 
-spec fn leaked_flags(trace: Trace, is_weak: [Bool]) -> [Bool] {
-  range_list(0, trace.objects.size).map(id => has_leaked(trace, is_weak, id))
+// The outcome and the flags have to be for the same weak fields.
+pub fn find_leaked(trace: Trace, outcome: Outcome, is_unreached: [Bool]) -> List<Bool> {
+  List.filled_by(trace.objects.size, at => is_unreached[at] & outcome.survives(ObjectId(at)))
 }
 
 pub fn find_leaks(
@@ -59,14 +60,15 @@ pub fn find_leaks(
   proved require is_timeline(trace, trace.schema.flags_for(weakened), outcome.freed_at)
   claim shows_rings(trace, trace.schema.flags_for(weakened), result)
   claim result.bytes_left == bytes_never_freed(trace, outcome.freed_at)
+  claim result.has_leaked == leaked_flags(trace, trace.schema.flags_for(weakened))
+  claim result.leaks.stranded.bytes == leaked_bytes(trace, trace.schema.flags_for(weakened))
 
   is_weak = trace.schema.flags(weakened)
-  ((is_unreached, reached), survivors) = parallel.both_complete(
+  (is_unreached, survivors) = parallel.both_complete(
     () => reach.unreachable_at_end(trace, is_weak),
     () => outcome.survivors(trace),
   )
-  is_stranded =
-    List.filled_by(is_unreached.size, at => is_unreached[at] & outcome.survives(ObjectId(at)))
+  is_stranded = find_leaked(trace, outcome, is_unreached)
   prove is_stranded == leaked_flags(trace, is_weak)
 
   (groups, marks) = find_rings(trace, is_weak, is_stranded, stretch_size)
@@ -80,7 +82,7 @@ pub fn find_leaks(
   }
 
   Unfixed {
-    leaks: Leaks { stranded: survivors.minus(reached), groups },
+    leaks: Leaks { stranded: trace.amount_of(is_stranded), groups },
     paths,
     bytes_left: survivors.bytes,
     has_leaked: is_stranded,

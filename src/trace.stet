@@ -28,10 +28,6 @@ pub fn Amount.add(edit self, more: Amount) {
   @bytes += more.bytes
 }
 
-pub fn Amount.minus(self, less: Amount) -> Amount {
-  Amount { objects: @objects - less.objects, bytes: @bytes - less.bytes }
-}
-
 // A strong reference in a field. It's early if it was stored before the program first let go of its
 // target. The target can't be freed until then, so a replay counts an early link from the start.
 pub data Link { target: ObjectId, field_and_timing: u32 }
@@ -174,8 +170,14 @@ pub spec fn Trace.size_of(self, id: Int) -> Int {
   if size < large_size { Int(size) } else { @large_sizes.get(size - large_size) else 0 }
 }
 
+pub spec fn Trace.flagged_bytes(self, flags: [Bool]) -> Int {
+  range_list(0, flags.size).sum(id => if flags[id] { @size_of(id) } else { 0 })
+}
+
 // Adds up the objects whose flags are set.
 pub fn Trace.amount_of(self, flags: [Bool]) -> Amount {
+  claim result.objects == flags.count(flag => flag) and result.bytes == @flagged_bytes(flags)
+
   var amount = Amount {}
   for index, flag in flags {
     if flag {
