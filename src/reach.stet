@@ -12,6 +12,7 @@ pub fn unreachable_at_end(trace: Trace, is_weak: [Bool]) -> List<Bool> {
 
   var is_unreached = List.filled(trace.objects.size, true), pending = copy trace.held_at_end
   while pending.pop() is some(id) {
+    // Only what is in reach is ever found.
     invariant every each in pending { is_in_reach(trace, is_weak, Int(each)) }
     invariant every at in 0..is_unreached.size {
       is_unreached[at] or is_in_reach(trace, is_weak, at)

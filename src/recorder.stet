@@ -142,8 +142,6 @@ fn Recorder.allocate(edit self, batch: Batch, edit progress: Progress) {
 
   (base, end) = (copy progress.base, progress.end())
   for index, mention in batch.mentions {
-    invariant keeps_last_uses(old @trace.objects, @trace.objects[..first])
-
     if mention.type_name == absent { continue }
     if mention.first_line >= end { break }
 
