@@ -6,7 +6,6 @@ import ./excerpt {
   never_counted,
 }
 import ./influence { Influence }
-import ./outline { Crossing }
 import ./replay { History }
 import ./schema { FieldId }
 import ./sections { Sections, usual_field_limit }
@@ -25,10 +24,12 @@ pub type Parts {
   steps: Buckets,
   releases: Buckets,       // These are the history's, from an object outside the part.
   lasting_links: Buckets,  // These are links from objects outside it that are never freed.
-  lasting: List<Crossing>,
+  lasting: List<LastingLink>,
   held: Buckets,  // These are places in the trace's `held_at_end`.
   large_parts: Map<Int, Sections> = Map(),
 }
+
+data LastingLink { link: Link, is_in_reach: Bool }
 
 pub fn Parts.new(
   trace: Trace,
@@ -43,7 +44,7 @@ pub fn Parts.new(
     for index, field in candidates { field_numbers[Int(field)] = first_candidate + u32(index) }
   }
 
-  lasting = find_lasting_links(trace, history, object_parts)
+  lasting = find_lasting_links(trace, history, reachable_until, object_parts)
   count = fields.size
   objects = Buckets.of(object_parts.size, count, index => object_parts[index])
   steps =
@@ -83,17 +84,23 @@ pub fn Parts.new(
   parts
 }
 
-fn find_lasting_links(trace: Trace, history: History, object_parts: [u32]) -> List<Crossing> {
+fn find_lasting_links(
+  trace: Trace,
+  history: History,
+  reachable_until: [Line],
+  object_parts: [u32],
+) -> List<LastingLink> {
   size = 1 << 16
   parallel
     .filled_by(object_parts.size.ceil_div(size), stretch => {
-      var links = List<Crossing>()
+      var links = List<LastingLink>()
       for at, part in object_parts.chunk_up_to(stretch, size) {
         id = ObjectId(stretch * size + at)
         if (part != no_bucket) | (not history.outcome.survives(id)) { continue }
+        is_in_reach = reachable_until[Int(id)] == never_line
         for link in trace.final_links(id) {
           if object_parts[Int(link.target)] != no_bucket {
-            links.push(Crossing { owner: id, link })
+            links.push(LastingLink { link, is_in_reach })
           }
         }
       }
@@ -140,12 +147,12 @@ pub fn Parts.excerpt(self, part: Int) -> Excerpt {
 }
 
 fn Parts.add_lasting(self, edit excerpt: Excerpt, bucket: Int) {
-  for index in @lasting_links.list(bucket) {
-    Crossing { owner, link } = @lasting[index]
+  links = @lasting_links.list(bucket).map(index => @lasting[index])
+  for LastingLink { link, is_in_reach } in links {
     reference = @reference(link)
     excerpt.lasting.push(reference)
     if link.is_early() { excerpt.early.push(reference) }
-    if @reachable_until[Int(owner)] == never_line { excerpt.roots.push(reference) }
+    if is_in_reach { excerpt.roots.push(reference) }
   }
 
   for index in @held.list(bucket) {
