@@ -6,11 +6,14 @@
   search prefers changes that don't, and the report warns when the advice does.
 - **What's a use?** Every line that names the object, including a store into it, a store of it and
   the drop of a hold. The program must have had a valid pointer for each of those.
-- **What's one ring, where cycles overlap?** A largest set of stranded objects that all hold one
+- **What's one ring, where cycles overlap?** A largest set of leaked objects that all hold one
   another, directly or not. Listing every cycle through such a set could take forever.
 - **May a field be proposed just to free what another strands?** Not today, since rule 5 only counts
   what leaked with no changes. So two fields that would end the leak together may not both be
   proposed, and the one that's left may be said to strand less than it recovers, or 0 bytes.
+- **What does a field that's left strand, "on top of the proposed changes"?** All that's in reach
+  with the changes, and leaks with that field as well. If it also frees something that the changes
+  strand, that isn't taken off.
 
 ## Rules that must always hold
 1. If I make all the proposed changes, no object is freed before its last use in the trace.
@@ -41,9 +44,9 @@
   through its oldest object, so it may not visit every member, or use every field of its group.
 - The changes can strand a ring, if they recover more than that. The ring is listed as unfixed, and
   the caution comes after any others.
-- A safe field that's left, and was on a leaked ring at first, is given two figures if it would
-  recover some of that leak. Both are on top of the changes. What it recovers only counts what
-  leaked with no changes. What it strands is in reach with the changes, and leaks with it as well.
+- A safe field of a leaked ring is only left if adding it would break rule 5 or rule 9. If it would
+  recover some of what leaked with no changes, its reason gives those bytes, and those that it would
+  strand. Both are on top of the changes.
 - A field that's left is only said to recover no more if making it weak would free nothing.
 - A use after a free is reported at the object's last use, along with the line that freed it. A
   malformed line is reported first, even if it comes later.

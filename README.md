@@ -29,10 +29,15 @@ That prints:
         Closure.timer is declared fixed.
         blink -Timer.callback-> tick -Closure.timer-> blink
 
-A change's bytes are what it adds to the changes above it, so you can stop after any of them. The
-reasons for an unfixed ring assume that all the changes have been made. A change is only known to be
-safe for the run that was traced, so heed any `Caution:` line, which says that the changes free
-objects that the program could still reach.
+A change's bytes are what it adds to the changes above it, and it's safe to stop after any of them.
+The reasons for an unfixed ring assume that all the changes have been made. A change is only known
+to be safe for the run that was traced, so heed any `Caution:` line, which says that the changes
+free or strand objects that the program could still reach.
+
+Changes *strand* an object if it's in reach at the end without them, and leaked with them, as when
+they cut off a cache that holds itself. All the changes together always make the leak smaller, and
+leaving out any one field makes it larger. That's only promised of the whole list, since a later
+change may free what an earlier one strands.
 
 With no file, or with `-`, it reads standard input. If the types are in a file of their own, see
 that it ends in a line feed, and `cat` it before the trace. The exit code is 0 for a report, whether
@@ -78,7 +83,9 @@ so the advice may be unsafe for the rest.
    a different byte of a vector (src/trials.stet).
 4. **Searching.** The search takes as many of the rings' fields as are safe together, gives back
    those that it doesn't need, and reconsiders any that were crowded out (src/search.stet,
-   src/conflicts.stet). A plain replay of the whole trace then confirms its choice
+   src/conflicts.stet). If that choice strands anything, the fields that don't make the leak
+   smaller are turned down (src/effects.stet, src/pruning.stet, src/cuts.stet), and the others get
+   another chance (src/offers.stet). A plain replay of the whole trace then confirms the choice
    (src/replay.stet).
 5. **Listing.** The chosen fields are sorted into changes (src/changes.stet). The rings that are
    left each get a path (src/rings.stet), and a check confirms that none was missed
@@ -93,6 +100,8 @@ on rings. On four cores that takes 0.35 to 0.8 seconds, depending on how busy th
 | every module uses the same closure type | twice as long | 470 MB |
 | every screen holds one object, which the program lets go of | ten times as long | 470 MB |
 | as well as that, each module has two fields that can't both be weak | fifty times as long | 470 MB |
+| hundreds of fields would strand something | twice as long | 220 MB |
+| they would, and every screen holds that one object | thirty to sixty times as long | 520 MB |
 
 ## What's proved, and what isn't
 
@@ -113,6 +122,9 @@ answers are checked before anything is printed, and if a check failed, the progr
 give no advice. It's proved that all advice which gets past the checks is true in these ways:
 - The changes together free no object before its recorded last use.
 - The total that's promised is exactly what they recover, and their own figures add up to it.
+- Fewer bytes leak with all the changes than with none, if there are any changes. The bytes that are
+  said to leak, both before and after, are exact.
+- The bytes and the objects that the changes are said to strand are exact.
 - Every ring that still leaks after the changes has a path.
 - Each path has at least one hop, and goes by strong fields through leaked objects and back to its
   start. No such path from the same start is shorter.
@@ -126,10 +138,11 @@ These are proved of each chunk, but aren't joined into a proof that the steps ma
   drop from an earlier chunk is only tested.
 
 **Only tested.** The rest of the reading: splitting lines into words, telling which object a name
-means, keeping track of holds and fields, putting the steps in order, and rejecting a malformed
-line. Also that the checks pass, which fields go in one change, each change's own bytes, that no
-change is needless, the first list of rings, how rings are grouped and that none is listed twice,
-the amounts that are allocated and leaked, the reasons and cautions, and the printing.
+means, keeping track of holds and fields, putting the steps in order, byte-order marks and line
+ends, and rejecting a malformed line. Also that the checks pass, which fields go in one change, each
+change's own bytes, that no change is needless, that leaving out any one field makes the leak
+larger, the first list of rings, how rings are grouped and that none is listed twice, the amount
+that's allocated, how many objects leak, the reasons, the other two cautions, and the printing.
 - On random programs, some of which reuse names, a slow model of the heap (src/model.tests) checks
   each last use and each free, in chunks of many sizes. It also checks every line of the printed
   report (src/proofreader.tests).
@@ -137,8 +150,10 @@ the amounts that are allocated and leaked, the reasons and cautions, and the pri
   and damaged traces.
 - test/audit.sh runs the text of a 1.7-million-line session on a plain heap, with and without the
   changes, to check the report's totals and paths. The other scripts run the largest traces, and
-  ones whose fields conflict.
+  ones whose fields conflict, or would strand something.
 
-**Not promised.** The search is a heuristic, so another set of changes may be shorter, or recover
-more. In a test against every possible choice, it recovers the most on 4,997 of 5,000 small
-programs. It misses more often where many fields can't be weak together.
+**Not promised.** The search is a heuristic, so another set of changes may be shorter, or leave a
+smaller leak, and there may be one where none is proposed. In a test against every choice that has
+no needless field, it leaves the smallest leak on 4,997 of 5,000 small programs, and on 1,965 of
+2,000 in which most changes strand something. It misses more often where many fields can't be weak
+together.

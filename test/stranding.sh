@@ -1,7 +1,7 @@
 #!/bin/sh
-# Runs the built program, $PROGRAM, on a session that can't be divided, and in which hundreds of fields
-# would strand something. Each kind has to get the best advice, in a time that's in proportion to one
-# in which none would. For the full load, pass 50000.
+# Runs the built program, $PROGRAM, on a session that can't be divided, and in which hundreds of
+# fields would strand something. Each kind has to get the best advice, in a time that's in
+# proportion to one in which none would. For the full load, pass 50000.
 set -eu
 
 here=$(dirname "$0")
