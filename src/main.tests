@@ -185,7 +185,9 @@ test "that holds on fixed programs with caches, where most changes strand someth
     expect answers[seed] == plain.answer(program.text())
   }
 
-  expect answers.count(text => text.contains("Caution: this strands")) >= 100
+  for phrase in ["Caution: this strands", "of the leak and strands"] {
+    expect answers.count(text => text.contains(phrase)) >= 100
+  }
 }
 
 const ring_report = """
