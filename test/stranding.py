@@ -103,6 +103,15 @@ def chain():
     return 8 * len(modules)
 
 
+# The same, but the last field recovers more than any cache, so the chain as a whole isn't a loss.
+def anchored():
+    chain()
+    last = modules[-1]
+    new("big", f"A{last}", 2 * large)
+    emit("store big link big; drop big")
+    return 8 * last + large - 100 * last
+
+
 # Any field breaks one long ring, and all but the last strand a cache.
 def long():
     types = [f"A{m}" for m in modules]
@@ -123,7 +132,8 @@ def needless():
     return 8 * len(modules)
 
 
-kinds = {kind.__name__: kind for kind in [none, alone, crowded, series, chain, long, needless]}
+shapes = [none, alone, crowded, series, chain, anchored, long, needless]
+kinds = {kind.__name__: kind for kind in shapes}
 emit("type Cache 8 link:fixed theme")
 new("root", "Cache")
 best = kinds[sys.argv[1]]()

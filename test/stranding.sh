@@ -19,7 +19,7 @@ run none 60
 limit=$((20 * ($(date +%s) - start + 1)))
 base=$unfixed
 
-for kind in alone crowded series chain long needless; do
+for kind in alone crowded series chain anchored long needless; do
   run $kind $limit
   expected=$((base + $(tail -n 1 trace | tr -d '# ')))
   [ "$unfixed" = $expected ] || { echo "$kind: $unfixed bytes leak, not $expected"; exit 1; }
