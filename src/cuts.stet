@@ -15,8 +15,9 @@ import ./trials { Proposal, judge_with_fates }
 // The leak is this many bytes smaller with the fields than without them.
 data Cut { fields: List<FieldId> = [], gain: Int = 0 }
 
-// Returns the fields of a safe proposal whose cuts don't make the leak smaller.
-pub fn losing_fields(sections: Sections, chosen: Proposal) -> Set<FieldId> {
+// Returns the fields of a safe proposal whose cuts don't make the leak smaller, or have one of the
+// doomed fields in them.
+pub fn losing_fields(sections: Sections, chosen: Proposal, doomed: [FieldId]) -> Set<FieldId> {
   (shares, cutting) = (sections.split(chosen), cutting_fields(sections, chosen))
   if cutting.is_empty() { return Set() }
 
@@ -37,7 +38,11 @@ pub fn losing_fields(sections: Sections, chosen: Proposal) -> Set<FieldId> {
     gains.get_or_insert(sets.find(Int(cut.fields[0])), 0) += cut.gain
   }
 
-  Set.of(cutting.keys().filter(field => gains[sets.find(Int(field))] <= 0))
+  doomed_cuts = Set.of(doomed.map(field => sets.find(Int(field))))
+  Set.of(cutting.keys().filter(field => {
+    cut = sets.find(Int(field))
+    gains[cut] <= 0 or doomed_cuts.has(cut)
+  }))
 }
 
 // Two proposals are compared in these lanes.

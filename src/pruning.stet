@@ -14,20 +14,30 @@ pub data Pruned { kept: Proposal, turned_down: List<FieldId> = [] }
 // The fields have to be safe together, and the best first. If any are kept, they make the leak
 // smaller. Without any one of them it would be larger, and less of it would be recovered.
 pub fn prune(sections: Sections, fields: Proposal) -> Pruned {
-  var pruned = Pruned { kept: fields }
+  var pruned = Pruned { kept: fields }, passes = 0
   loop {
     size = pruned.kept.size
-    spare = best_first(sections, pruned.kept, pruned.kept.reversed()).filter(is_spare)
+    spare = spare_fields(sections, pruned.kept)
     for toggle in toggle_in_turn(sections, pruned.kept, spare, is_spare) {
       pruned.kept.retain(field => field != toggle.field)
       if toggle.recovered < 0 { pruned.turned_down.push(toggle.field) }
     }
 
-    losing = losing_fields(sections, pruned.kept)
+    passes += 1
+    doomed = if passes < patient_passes { [] } else { spare_fields(sections, pruned.kept) }
+    losing = losing_fields(sections, pruned.kept, doomed.map(toggle => toggle.field))
     pruned.kept.retain(field => not losing.has(field))
     pruned.turned_down.append(losing.keys())
     if pruned.kept.size == size { return pruned }
   }
+}
+
+// Giving back one field can make the next one spare, and so on down a chain of hundreds. So a cut
+// that still has a spare field after this many passes is given back whole.
+const patient_passes = 4
+
+fn spare_fields(sections: Sections, fields: Proposal) -> List<Toggle> {
+  best_first(sections, fields, fields.reversed()).filter(is_spare)
 }
 
 // The figures are those of an Effect, for adding this field or giving it back.

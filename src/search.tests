@@ -205,6 +205,20 @@ test "of two fields that only make a third needless together, one is still taken
   expect chosen_titles(text + rings) == ["T.a", "T.b"]
 }
 
+test "a chain in which each field frees what the next strands is cut back to the one that pays" {
+  count = each(1..10)
+  names = List.filled_by(count + 1, at => "f{at}")
+  var text = "type T 8 f0:fixed {names[1..].join(" ")}; new root T; "
+  for at in 1..=count {
+    text.add("new k{at} T {1000 - 20 * at}; store k{at} f{at - 1} k{at}; ")
+    text.add("store root f{at} k{at}; drop k{at}; ")
+    text.add(leaked_ring("x{at}", if at == count { 5000 } else { 8 }, [names[at]]))
+  }
+
+  expect chosen_titles(text) == ["T.f{count}"]
+  expect plain.answer(text.replace("; ", "\n")).contains("1. T.f{count}: recovers 5,000 bytes\nRec")
+}
+
 // Each field is on a ring of its own, which may hold one object that they all share. Other objects
 // are each kept alive by just a few of the fields, which therefore conflict.
 fn conflicting_fields(seed: u64, count: Int) -> Text {

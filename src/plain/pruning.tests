@@ -7,7 +7,7 @@ import ./trials { Proposal, Trials }
 pub data Pruned { kept: Proposal, turned_down: List<FieldId> = [] }
 
 pub fn prune(trials: Trials, fields: Proposal) -> Pruned {
-  var kept = copy fields, turned_down = List<FieldId>()
+  var kept = copy fields, turned_down = List<FieldId>(), passes = 0
   loop {
     before = copy kept
     spare = before.reversed().filter(field => is_spare(trials, before, field))
@@ -17,7 +17,9 @@ pub fn prune(trials: Trials, fields: Proposal) -> Pruned {
       kept = without(kept, field)
     }
 
-    for field in losing_fields(trials, kept) {
+    passes += 1
+    doomed = kept.filter(field => passes >= 4 and is_spare(trials, kept, field))
+    for field in losing_fields(trials, kept, doomed) {
       turned_down.push(field)
       kept = without(kept, field)
     }
@@ -49,8 +51,8 @@ pub fn is_spare(trials: Trials, fields: Proposal, field: FieldId) -> Bool {
 }
 
 // Of the fields that put anything out of reach, those that change the same objects go together.
-// This returns the ones whose set doesn't make the leak smaller.
-fn losing_fields(trials: Trials, chosen: Proposal) -> List<FieldId> {
+// This returns the ones whose set doesn't make the leak smaller, or has a doomed field.
+fn losing_fields(trials: Trials, chosen: Proposal, doomed: [FieldId]) -> List<FieldId> {
   (after, links) = (trials.fates(chosen), all_links(trials))
   others = without_cutting(trials, chosen)
   cutting = chosen.filter(field => not others.has(field))
@@ -66,13 +68,14 @@ fn losing_fields(trials: Trials, chosen: Proposal) -> List<FieldId> {
 
   cutting.filter(field => {
     var gain = 0
+    own = sets.find(after.size + Int(field))
     for id in 0..after.size {
-      if sets.find(id) != sets.find(after.size + Int(field)) { continue }
+      if sets.find(id) != own { continue }
       if before[id] is :leaked { gain += trials.trace.objects[id].bytes }
       if after[id] is :leaked { gain -= trials.trace.objects[id].bytes }
     }
 
-    gain <= 0
+    gain <= 0 or doomed.any(other => sets.find(after.size + Int(other)) == own)
   })
 }
 
