@@ -214,3 +214,16 @@ test "when a field is turned down, another of its ring takes its place" {
 
     """
 }
+
+test "two fields that each once held a member of a fixed ring are both proposed" {
+  types = "type F 8 next:fixed; type A 8 x; type B 8 y; "
+  objects = "new a A; new c B; new d B; new b B; new p F; new q F; "
+  fixed = "store p next q; store q next p; store a x p; store b y q; "
+  rings = "store a x a; store b y c; store c y d; store d y b; "
+  drops = "drop a; drop d; drop c; drop b; drop p; drop q"
+  expect report_on(types + objects + fixed + rings + drops).contains("""
+    Make these fields weak:
+      1. B.y: recovers 24 bytes
+      2. A.x: recovers 8 bytes
+    """)
+}
