@@ -1,3 +1,4 @@
+import ./model
 import ./parser { parse }
 
 // Returns the fields of each part, where x, y and z are candidates, and each object's part.
@@ -28,4 +29,21 @@ test "an object that can never be freed doesn't join the fields that lead to it"
 
   // Here c depends on x or y for a moment.
   expect parts_of("{links}drop c; store a other c; drop b") == ([[0, 1], [2]], [0, 0, 1])
+}
+
+test "a link never leads out of a part, except to a permanent object" (seed: u64, bits: u64) {
+  for program in [model.random_program(seed), model.random_tangle(seed)] {
+    trace = parse(program.text())
+    candidates = program.subset(bits).map(field => FieldId(field))
+    influence = find_influence(trace, Outline.of(trace), candidates)
+    labels = label_permanent_objects(trace, influence.field_parts)
+    for owner, part in influence.object_parts {
+      for link in trace.final_links(ObjectId(owner)) {
+        if labels[Int(link.target)] == permanent { continue }
+        for source in [part, influence.field_parts[Int(link.field())]] {
+          expect source == no_bucket or influence.object_parts[Int(link.target)] == source
+        }
+      }
+    }
+  }
 }
