@@ -4,7 +4,7 @@
 // they lead to. Fields that can affect the same object belong to the same part of the trace. No
 // part can affect another, so each can be replayed and searched by itself.
 import ./buckets { no_bucket }
-import ./components { oldest_with }
+import ./components { is_on_ring, oldest_with }
 import ./outline { Outline }
 import ./schema { FieldId }
 import ./trace { Link, ObjectId, Trace }
@@ -88,15 +88,23 @@ fn spread_labels(
   edit labels: [u32],
   edit sets: LabelSets,
 ) {
+  var revisit = List<ObjectId>()
   for unlink in trace.unlinks {
     label = field_labels[Int(unlink.link.field())]
     edit target = labels[Int(unlink.link.target)]
     if label == unlabeled or target == permanent { continue }
+
+    // The sweep doesn't follow the links inside a ring.
+    if target == unlabeled and is_on_ring(outline.marks[Int(unlink.link.target)]) {
+      revisit.push(unlink.link.target)
+    }
+
     if target == unlabeled { target = label } else { sets.join(target, label) }
   }
 
-  var revisit =
+  revisit.append(
     outline.sweep((owner, link) => pass_on(owner, link, field_labels, edit labels, edit sets))
+  )
   while revisit.pop() is some(owner) {
     for link in trace.final_links(owner) {
       if pass_on(owner, link, field_labels, edit labels, edit sets) { revisit.push(link.target) }
