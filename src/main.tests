@@ -105,6 +105,7 @@ test "answers as the plain adviser does, however the trace is cut up" (seed: u64
     copy app.bytes,
     apps.damaged(app, seed),
     model.random_program(seed).text().into_bytes(),
+    model.random_caches(seed).text().into_bytes(),
   ] {
     expect answer(input, Int(cut) + 1, cut % 8) == plain.answer(input)
   }
