@@ -8,18 +8,21 @@
   the drop of a hold. The program must have had a valid pointer for each of those.
 - **What's one ring, where cycles overlap?** A largest set of leaked objects that all hold one
   another, directly or not. Listing every cycle through such a set could take forever.
-- **May a field be proposed just to free what another strands?** Not today, since rule 5 only counts
-  what leaked with no changes. So two fields that would end the leak together may not both be
-  proposed, and the one that's left may be said to strand less than it recovers, or 0 bytes.
-- **What does a field that's left strand, "on top of the proposed changes"?** All that's in reach
-  with the changes, and leaks with that field as well. If it also frees something that the changes
-  strand, that isn't taken off.
+- **Is a word such as `typ` "any other command" in a types file?** It's taken not to be a command at
+  all, so it gets the usual `'typ' isn't a command`. A `new`, `store`, `use`, `hold` or `drop` gets
+  the new error, however the rest of its line looks.
+- **How is an unreadable file named, with `--types` or several traces?** As an invalid one is, with
+  no quotes: `cycle-adviser: b.trace: no such file or folder`. The exit code is still 2.
 
 ## Rules that must always hold
-1. If I make all the proposed changes, no object is freed before its last use in the trace.
+With several runs, every figure in these is the sum over the runs.
+
+1. If I make all the proposed changes, or stop after any of them, no object is freed before its last
+   use in any of the runs.
 2. The bytes that I'm promised are exactly what a replay with those changes recovers.
 3. Every ring that still leaks after the changes is listed, with a path that really goes around it.
-4. Rings are grouped together exactly when they're made of the same fields.
+4. Rings are grouped together exactly when they're made of the same fields, whichever runs they're
+   from.
 5. I'm never asked for a change that I could leave out and recover the same leaked bytes.
 6. A trace that's malformed, or already uses a freed object, gets an error with its line, and no
    advice.
@@ -28,13 +31,19 @@
    at the end without them, and leaked with them.
 9. If I make all the proposed changes, fewer bytes leak than before, and fewer than if I left out
    any one field.
+10. Each run's line is exactly what that run gives when replayed alone, without and with the
+    changes, and those lines add up to the report's two sizes of the leak.
+11. Nothing in one run can hold, free or name an object of another.
 
 ## Other rules
 - An object is freed as soon as nothing holds it, and a store retains its new target before it
   releases the old one. Being freed by the very line that last uses it is safe.
 - An object has leaked if it's left at the end, and no strong fields lead to it from one that the
   program still holds. A ring that the program can reach isn't reported.
-- Only fields that are on a leaked ring are proposed, and each is weak for every object of its type.
+- Only fields that are on a leaked ring in some run are proposed, and each is weak for every object
+  of its type, in every run.
+- No field is proposed just to free what another strands. So two fields that would end the leak
+  together may not both be proposed.
 - The search goes by the size of the leak, but the savings that it reports are all that a replay
   recovers.
 - A change has several fields only if it would recover none of the leak without any one of them.
@@ -42,15 +51,26 @@
   fields taken so far are enough for it.
 - Groups are listed by the bytes in their rings, largest first. A ring's path is a shortest cycle
   through its oldest object, so it may not visit every member, or use every field of its group.
+- Wherever age settles an order, an earlier run's objects are older. Fields are in the order of
+  their first declaration.
 - The changes can strand a ring, if they recover more than that. The ring is listed as unfixed, and
   the caution comes after any others.
 - A safe field of a leaked ring is only left if adding it would break rule 5 or rule 9. If it would
   recover some of what leaked with no changes, its reason gives those bytes, and those that it would
-  strand. Both are on top of the changes.
+  strand. Both are on top of the changes, and nothing is taken off for what it would free of the
+  changes' own stranding.
 - A field that's left is only said to recover no more if making it weak would free nothing.
 - A use after a free is reported at the object's last use, along with the line that freed it. A
-  malformed line is reported first, even if it comes later.
+  malformed line is reported first, even if it comes later in the same file. Any error in an earlier
+  file comes before either.
+- A trace knows the types in the types file from its first line, even those that it declares again.
+  It doesn't know a type that only another trace declares.
+- A declaration that's wrong by itself, or is the second in its file, gets that error, and isn't
+  compared with another file's.
+- `--types -` with no trace names standard input twice, so it's a bad option. So is a second
+  `--types`.
 - Line feeds alone number the lines. On one line, text that isn't UTF-8 is reported first, then a
   carriage return with no line feed after it, and then any other problem.
-- A size is at least 1 byte, and all the allocations add up to at most 2^63 - 1. A trace has at most
-  2^30 lines, so that everything in it can be numbered in 32 bits.
+- A size is at least 1 byte, and the allocations of all the runs add up to at most 2^63 - 1. All the
+  files together, with the types file, have at most 2^30 lines, so that everything in them can be
+  numbered in 32 bits. The error is at the line that goes over.
