@@ -15,6 +15,9 @@ pub type Collections {
 
 pub fn Collections.new() -> Collections { Collections {} }
 
+// No store can name an earlier run's elements, so they needn't be found again.
+pub fn Collections.start_run(edit self) { @indexes = IndexTable.new(3) }
+
 pub fn Collections.expect_growth(edit self, factor: F64) { @indexes.expected_growth = factor }
 
 // This leaves out the field, so that it's known before the field has been looked up.

@@ -8,7 +8,7 @@ import ./trace { Line }
 // Layouts.slot_fields say which those are.
 pub data Layout {
   id: TypeId,
-  declared_at: Line,
+  declared_at: Line,  // This is in the latest run that declares it.
   bytes: ByteCount,
   first_slot: u32,
   slot_count: u32,
@@ -37,7 +37,8 @@ type Shift = Int where 0 < it < 64
 pub type Layouts {
   pub readonly types: List<Layout> = [],
   pub readonly slot_fields: List<FieldId> = [],
-  types_by_name: Map<Name, Layout> = Map(),
+  types_by_name: Map<Name, TypeId> = Map(),
+  lines_before_run: Line = 0,
   fields: List<FieldEntry> = [],
   fields_by_name: IndexTable = IndexTable.new(4),
   recent_fields: List<FieldEntry> = [no_field, no_field],  // This is a cache of those.
@@ -46,9 +47,23 @@ pub type Layouts {
 
 pub fn Layouts.new() -> Layouts { Layouts {} }
 
-// The types have to come in the Schema's order, so that they and their fields get its ids.
-pub fn Layouts.add(edit self, line: Line, declaration: Declaration, edit spellings: Spellings) {
-  (owner, first_slot) = (TypeId(@types.size), u32(@slot_fields.size))
+// A run only knows the types that it declares.
+pub fn Layouts.start_run(edit self, lines_before: Line) { @lines_before_run = lines_before }
+
+// New types have to come in the Schema's order, so that their fields get its ids.
+pub fn Layouts.declare(
+  edit self,
+  owner: TypeId,
+  line: Line,
+  declaration: Declaration,
+  edit spellings: Spellings,
+) {
+  if edit @types.get(Int(owner)) is some(known) {
+    known.declared_at = line
+    return
+  }
+
+  first_slot = u32(@slot_fields.size)
   for field in declaration.fields {
     (id, name) = (FieldId(@fields.size), spellings.name_of(field.name))
     hash = hash_field(owner, name)
@@ -62,7 +77,7 @@ pub fn Layouts.add(edit self, line: Line, declaration: Declaration, edit spellin
   slot_count = u32(@slot_fields.size) - first_slot
   layout = Layout { id: owner, declared_at: line, bytes: declaration.bytes, first_slot, slot_count }
   @types.push(layout)
-  @types_by_name[spellings.name_of(declaration.name)] = layout
+  @types_by_name[spellings.name_of(declaration.name)] = owner
 
   if @recent_fields.size < 4 * @fields.size {
     bits = (4 * @fields.size).bit_width()
@@ -70,7 +85,10 @@ pub fn Layouts.add(edit self, line: Line, declaration: Declaration, edit spellin
   }
 }
 
-pub inline fn Layouts.find_type(self, name: Name) -> Layout? { copy @types_by_name.get(name) }
+pub inline fn Layouts.find_type(self, name: Name) -> Layout? {
+  layout = @types[Int(try @types_by_name.get(name))]
+  if layout.declared_at > @lines_before_run { layout } else { none }
+}
 
 // Does what `find_field` does, but is quicker for a field that has been seen before.
 pub inline fn Layouts.recall_field(edit self, owner: TypeId, name: Name) -> FieldEntry? {

@@ -4,11 +4,25 @@ import ./trace { ObjectId, Trace }
 // Reads a whole trace, in chunks of this many lines.
 pub fn parse(text: [u8], chunk_lines: Int = 1 << 20) -> Trace {
   var recorder = Recorder.new()
-  for lines in text.split_inclusive('\n').chunks(chunk_lines) {
-    recorder.add(parse_chunk(concat(lines)))
+  record_run(edit recorder, "trace", text, chunk_lines)
+  recorder.finish()
+}
+
+// The runs are named a, b and so on. Each "; " stands for a line break.
+pub fn parse_runs(texts: [Text], chunk_lines: Int = 1 << 20) -> Trace {
+  var recorder = Recorder.new()
+  for index, text in texts {
+    record_run(edit recorder, "{Char(u8('a' + index))}", text.replace("; ", "\n"), chunk_lines)
   }
 
   recorder.finish()
+}
+
+fn record_run(edit recorder: Recorder, name: Str, text: [u8], chunk_lines: Int) {
+  recorder.start_run(name)
+  for lines in text.split_inclusive('\n').chunks(chunk_lines) {
+    recorder.add(parse_chunk(concat(lines)))
+  }
 }
 
 fn error_in(text: Str) -> Text {

@@ -9,6 +9,7 @@ pub type Problem =
   | bad_size(Text)
   | bad_field(Text)
   | repeated_type(Text)
+  | different_type(name: Text, first_file: Text)
   | repeated_field(Text)
   | unknown_type(Text)
   | unknown_field(Text)
@@ -34,6 +35,7 @@ pub fn Problem.message(self) -> Text {
     :bad_size(word) => "'{word}' isn't a size from 1 to 2^63 - 1"
     :bad_field(word) => "'{word}' isn't a field, such as next, items[], owner:weak or base:fixed"
     :repeated_type(name) => "the type {name} is already declared"
+    :different_type(name, file) => "the type {name} is declared differently in {file}"
     :repeated_field(name) => "the field {name} is declared twice"
     :unknown_type(name) => "the type {name} hasn't been declared"
     :unknown_field(name) => "the field {name} hasn't been declared"

@@ -13,7 +13,8 @@ import ./problem { InvalidTrace, Problem }
 import ./schema { ByteCount, TypeId }
 import ./slots { Slots }
 import ./trace {
-  Line, Link, NameReuse, Object, ObjectId, Step, Trace, Unlink, UnlinkId, large_size, never_line,
+  Line, Link, NameReuse, Object, ObjectId, Run, Step, Trace, Unlink, UnlinkId, large_size,
+  never_line,
 }
 
 // This lets lines, objects and references all be numbered in 32 bits.
@@ -39,7 +40,21 @@ const one_hold: Holds = 2
 
 pub fn Recorder.new() -> Recorder { Recorder { trace: Trace {} } }
 
-// Says how many times as long as it is so far the trace will be, which lets its tables grow less
+// The batches from here on are a new run's, which can't name any of the objects so far.
+pub fn Recorder.start_run(edit self, name: Str) {
+  @trace.schema.start_file(name)
+  @layouts.start_run(@line_count)
+  @collections.start_run()
+  @objects_by_name = IndexTable.new(3)
+  @trace.runs.push(Run {
+    name,
+    lines_before: @line_count,
+    first_object: @trace.objects.size,
+    first_step: @trace.steps.size,
+  })
+}
+
+// Says how many times as long as it is so far the run will be, which lets its tables grow less
 // often.
 pub fn Recorder.expect_growth(edit self, factor: F64) {
   @objects_by_name.expected_growth = factor
@@ -107,8 +122,8 @@ pub fn Recorder.add(edit self, take parsed: SoundBatch) {
 fn Recorder.declare(edit self, batch: Batch, edit progress: Progress) {
   for (line, declaration) in batch.declarations {
     if line >= progress.end() { return }
-    @trace.schema.declare(declaration) catch problem { return progress.note(line, problem) }
-    @layouts.add(progress.base + line, declaration, edit @trace.spellings)
+    id = @trace.schema.declare(declaration) catch problem { return progress.note(line, problem) }
+    @layouts.declare(id, progress.base + line, declaration, edit @trace.spellings)
   }
 }
 

@@ -4,12 +4,15 @@
 // are resolved once, into steps that each add or remove one reference. An object can only be freed
 // safely after its last use, and by then its fields have their final values. So a replay keeps
 // nothing but reference counts, and finds what a freed object releases in its final links.
+//
+// Several runs make one trace, end to end. They share their types and nothing else, so whatever a
+// replay finds in the whole is the sum of what it would find in each.
 import ./names { Name, Spellings }
 import ./schema { ByteCount, FieldId, Schema, TypeId }
 
 pub type ObjectId = index of Trace.objects
 
-// Time is measured in lines of the input, which start at 1.
+// Time is measured in lines of the input, which start at 1 and go on from one file to the next.
 pub type Line = u32
 
 // This is later than every line.
@@ -111,8 +114,12 @@ pub inline fn Step.action(self) -> Action {
 // An allocation took the name of an earlier object, as one might take its address.
 pub data NameReuse { line: Line, previous: ObjectId }
 
+// Where one run starts. The name is its file's, as it was given.
+pub data Run { name: Text, lines_before: Line, first_object: Size, first_step: Size }
+
 pub data Trace {
   schema: Schema = Schema.new(),
+  runs: List<Run> = [],
   objects: List<Object> = [],  // These are in order of allocation.
   large_sizes: List<ByteCount> = [],
   allocated: Amount = Amount {},  // This includes any transient objects, which are left out above.
