@@ -19,6 +19,12 @@ pub fn read_trace(path: Path?, chunk_size: Size = usual_chunk_size) -> Trace {
   read_stream(reader, chunk_size)
 }
 
+fn recorder_for(name: Str) -> Recorder {
+  var recorder = Recorder.new()
+  recorder.start_run(name)
+  recorder
+}
+
 // Each core reads its own chunks.
 fn read_file(file: io.File, size: Size, chunk_size: Size) -> Trace {
   cores.use_huge_pages()
@@ -26,7 +32,7 @@ fn read_file(file: io.File, size: Size, chunk_size: Size) -> Trace {
   recorder = cores.fold(
     starts,
     :in_order,
-    Recorder.new(),
+    recorder_for(file.name),
     start => {
       end = min(size, start + chunk_size)
       (text, skipped) = read_lines_starting_in(file, size, start, end)
@@ -89,7 +95,7 @@ fn Stream.next(edit self) -> List<u8>? {
 }
 
 fn read_stream(take reader: io.Reader, chunk_size: Size) -> Trace {
-  var stream = Stream { reader, chunk_size }, recorder = Recorder.new()
+  var stream = Stream { reader, chunk_size }, recorder = recorder_for(stream.reader.name)
 
   // A short trace isn't worth starting threads for.
   first = stream.next() else []

@@ -2,9 +2,10 @@
 import printf
 import ./advice { Advice, Obstacle }
 import ./components { Group }
+import ./replay { UnsafeFree }
 import ./rings { Hop }
 import ./schema { FieldId }
-import ./trace { Amount, Trace }
+import ./trace { Amount, Run, Trace }
 
 pub fn write<E>(trace: Trace, advice: Advice, add: fn([u8]) fails E) {
   print(
@@ -69,10 +70,7 @@ fn write_unfixed<E>(trace: Trace, advice: Advice, add: fn([u8]) fails E) {
 fn reason(trace: Trace, obstacle: Obstacle) -> Text {
   match obstacle {
     :fixed => "is declared fixed"
-    :unsafe(free) => {
-      freed = "{trace.describe(free.object)} would be freed at line {free.line}"
-      "can't be weak: {freed}, but is used at line {trace.objects[free.object].last_use}"
-    }
+    :unsafe(free) => "can't be weak: {early_free(trace, free)}"
     :strands(recovered, stranded) => {
       effect = "recovers {bytes(recovered)} of the leak and strands {bytes(stranded)}"
       "could be weak, but that {effect}"
@@ -83,6 +81,16 @@ fn reason(trace: Trace, obstacle: Obstacle) -> Text {
     :new_ring => "is only on rings that the changes strand, so make them and run this again"
   }
 }
+
+fn early_free(trace: Trace, free: UnsafeFree) -> Text {
+  run = trace.run_of(free.object)
+  freed = "{trace.describe(free.object)} would be freed at line {free.line - run.lines_before}"
+  used = "is used at line {trace.objects[free.object].last_use - run.lines_before}"
+  if trace.runs.size > 1 { "{freed}, but {used} of {name_of(run)}" } else { "{freed}, but {used}" }
+}
+
+// A file's name may even have a line feed in it.
+fn name_of(run: Run) -> Text { printf.replace_control_chars(run.name) }
 
 // The names come from the trace, and so might have a terminal's control characters in them.
 fn print<E>(add: fn([u8]) fails E, lines: Str) {
@@ -97,7 +105,7 @@ fn heading(trace: Trace, group: Group) -> Text {
 }
 
 fn path(trace: Trace, hops: [Hop]) -> Text {
-  var text = ""
+  var text = if trace.runs.size > 1 { "{name_of(trace.run_of(hops[0].owner))}: " } else { "" }
   for hop in hops {
     text.add("{trace.name(hop.owner)} -{trace.schema.fields[hop.field].title}-> ")
   }

@@ -1,9 +1,11 @@
 import ./advice { advise }
-import ./parser { parse }
+import ./parser { parse_runs }
 
 // Each "; " stands for a line break.
-fn report_on(text: Str) -> Text {
-  trace = parse(text.replace("; ", "\n"))
+fn report_on(text: Str) -> Text { report_on_runs([text]) }
+
+fn report_on_runs(texts: [Text]) -> Text {
+  trace = parse_runs(texts)
   var output = List<u8>()
   write(trace, advise(trace), piece => output.extend(piece))
   output.into_text_lossy()
@@ -225,5 +227,17 @@ test "two fields that each once held a member of a fixed ring are both proposed"
     Make these fields weak:
       1. B.y: recovers 24 bytes
       2. A.x: recovers 8 bytes
+    """)
+}
+
+test "a reason names the first run that rules a field out, and a path names its own" {
+  ring = "type A 8 x; new a A; store a x a; drop a"
+  expect report_on_runs([ring, "", "# a comment; {ring}; use a", "{ring}; use a"]).contains("""
+      3 rings of A.x: 24 bytes in 3 objects
+        A.x can't be weak: A a would be freed at line 5, but is used at line 6 of c.
+        a: a -A.x-> a
+        c: a -A.x-> a
+        d: a -A.x-> a
+
     """)
 }

@@ -162,6 +162,15 @@ pub spec fn Trace.holds(self, owner: ObjectId, field: FieldId, target: ObjectId)
   any link in @links_of(Int(owner)) { link.field() == field and link.target == target }
 }
 
+// Returns the place of the run that has this line, or none if it comes before them all.
+pub fn Trace.find_run(self, line: Int) -> Size? {
+  Size.of(@runs.partition_point(run => run.lines_before < line) - 1)
+}
+
+pub fn Trace.run_of(self, id: ObjectId) -> read Run {
+  @runs[@find_run(@objects[id].last_use) else panic("every object is in a run")]
+}
+
 pub fn Trace.name(self, id: ObjectId) -> Text { @spellings.text(@names[Int(id)]) }
 
 // Returns an object's type and name, as in "View v1".
