@@ -11,6 +11,7 @@ import ./reach
 import ./replay { History, UnsafeFree, is_timeline }
 import ./review { Addition, Review }
 import ./rings { Leaks, Unfixed, fields_of, find_leaked, shows_rings }
+import ./runs { bytes_by_run, count_testing_runs }
 import ./schema { FieldId, order_is_ignored }
 import ./search { Search }
 import ./sections { usual_field_limit }
@@ -34,7 +35,11 @@ pub data Advice {
   newly_stranded: Amount,  // This is in reach with no changes, and leaks with them.
   unfixed: Unfixed,
   obstacles: Map<FieldId, Obstacle>,
+  by_run: ByRun?,  // This is none unless there are several runs.
 }
+
+// The first two have the size of each run's leak, and the last has a count for each change.
+pub data ByRun { leaked: List<Int>, unfixed: List<Int>, testing_runs: List<Int> }
 
 // The limit only changes how the work is divided.
 pub fn advise(trace: Trace, field_limit: Int = usual_field_limit) -> Advice {
@@ -91,7 +96,8 @@ pub fn advise(trace: Trace, field_limit: Int = usual_field_limit) -> Advice {
     parallel.both_complete(() => replay.replay_as_declared(trace), () => survey(trace))
   Survey { groups, is_unreached, reachable_until, influence } = take surveyed
   remaining_bytes = history.survivors.bytes
-  leaks = Leaks { stranded: first_leak(trace, history, is_unreached), groups }
+  had_leaked = first_leak(trace, history, is_unreached)
+  leaks = Leaks { stranded: trace.amount_of(had_leaked), groups }
   parts = Parts.new(trace, history, reachable_until, influence, field_limit)
 
   var search = Search.start(parts)
@@ -128,7 +134,26 @@ pub fn advise(trace: Trace, field_limit: Int = usual_field_limit) -> Advice {
     new_additions = judge_additions(trace, history, reachable_until, chosen, new_fields)
     obstacles =
       Map.of(fields, field => (field, obstacle(additions.get(field), new_additions.get(field))))
-    return Advice { remaining_bytes, leaks, changes, savings, newly_stranded, unfixed, obstacles }
+    by_run = split_by_run(trace, had_leaked, unfixed.has_leaked, changes)
+    return Advice {
+      remaining_bytes,
+      leaks,
+      changes,
+      savings,
+      newly_stranded,
+      unfixed,
+      obstacles,
+      by_run,
+    }
+  }
+}
+
+fn split_by_run(trace: Trace, had_leaked: [Bool], has_leaked: [Bool], changes: [Change]) -> ByRun? {
+  if trace.runs.size <= 1 { return none }
+  ByRun {
+    leaked: bytes_by_run(trace, had_leaked),
+    unfixed: bytes_by_run(trace, has_leaked),
+    testing_runs: count_testing_runs(trace, changes),
   }
 }
 
@@ -170,14 +195,12 @@ fn confirm(trace: Trace, chosen: Proposal) -> Unfixed {
   rings.find_leaks(trace, after, chosen)
 }
 
-fn first_leak(trace: Trace, history: History, is_unreached: [Bool]) -> Amount {
+fn first_leak(trace: Trace, history: History, is_unreached: [Bool]) -> List<Bool> {
   proved require is_timeline(trace, trace.schema.flags_for([]), history.outcome.freed_at)
   proved require is_unreached == unreached_flags(trace, trace.schema.flags_for([]))
-  claim result.bytes == leaked_bytes(trace, trace.schema.flags_for([]))
+  claim result == leaked_flags(trace, trace.schema.flags_for([]))
 
-  flags = find_leaked(trace, history.outcome, is_unreached)
-  prove flags == leaked_flags(trace, trace.schema.flags_for([]))
-  trace.amount_of(flags)
+  find_leaked(trace, history.outcome, is_unreached)
 }
 
 // `is_unreached` is for the heap with no changes, and `unfixed` for the one with the chosen fields.

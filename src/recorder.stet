@@ -51,6 +51,7 @@ pub fn Recorder.start_run(edit self, name: Str) {
     lines_before: @line_count,
     first_object: @trace.objects.size,
     first_step: @trace.steps.size,
+    first_unlink: @trace.unlinks.size,
   })
 }
 

@@ -1,6 +1,6 @@
 // Writes the findings as text.
 import printf
-import ./advice { Advice, Obstacle }
+import ./advice { Advice, ByRun, Obstacle }
 import ./components { Group }
 import ./replay { UnsafeFree }
 import ./rings { Hop }
@@ -8,6 +8,11 @@ import ./schema { FieldId }
 import ./trace { Amount, Run, Trace }
 
 pub fn write<E>(trace: Trace, advice: Advice, add: fn([u8]) fails E) {
+  write_totals(trace, advice, add)
+  if advice.by_run is some(by_run) { write_runs(trace, by_run, add) }
+}
+
+fn write_totals<E>(trace: Trace, advice: Advice, add: fn([u8]) fails E) {
   print(
     add,
     "Allocated {amount(trace.allocated)}. Left at the end: {bytes(advice.remaining_bytes)}.",
@@ -28,7 +33,13 @@ fn write_changes<E>(trace: Trace, advice: Advice, add: fn([u8]) fails E) {
 
   print(add, "\nMake these fields weak:")
   for index, change in advice.changes {
-    print(add, "  {index + 1}. {titles(trace, change.fields)}: recovers {bytes(change.bytes)}")
+    var line = "  {index + 1}. {titles(trace, change.fields)}: recovers {bytes(change.bytes)}"
+    if advice.by_run is some(by_run) {
+      count = by_run.testing_runs[index].with_commas()
+      line.add(", tested by {count} of {counted(trace.runs.size, "run")}")
+    }
+
+    print(add, line)
   }
 
   savings = advice.savings
@@ -64,6 +75,14 @@ fn write_unfixed<E>(trace: Trace, advice: Advice, add: fn([u8]) fails E) {
     }
 
     for hops in advice.unfixed.paths[index] { print(add, "    {path(trace, hops)}") }
+  }
+}
+
+fn write_runs<E>(trace: Trace, by_run: ByRun, add: fn([u8]) fails E) {
+  print(add, "\nBy run:")
+  for index, run in trace.runs {
+    (leaked, unfixed) = (bytes(by_run.leaked[index]), bytes(by_run.unfixed[index]))
+    print(add, "  {name_of(run)}: leaked {leaked}, left unfixed {unfixed}")
   }
 }
 

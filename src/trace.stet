@@ -115,7 +115,13 @@ pub inline fn Step.action(self) -> Action {
 pub data NameReuse { line: Line, previous: ObjectId }
 
 // Where one run starts. The name is its file's, as it was given.
-pub data Run { name: Text, lines_before: Line, first_object: Size, first_step: Size }
+pub data Run {
+  name: Text,
+  lines_before: Line,
+  first_object: Size,
+  first_step: Size,
+  first_unlink: Size,
+}
 
 pub data Trace {
   schema: Schema = Schema.new(),
@@ -169,6 +175,11 @@ pub fn Trace.find_run(self, line: Int) -> Size? {
 
 pub fn Trace.run_of(self, id: ObjectId) -> read Run {
   @runs[@find_run(@objects[id].last_use) else panic("every object is in a run")]
+}
+
+// Returns how many objects there are in the runs up to and including this one.
+pub fn Trace.objects_through(self, index: Size) -> Size {
+  @runs.get(index + 1)?.first_object else @objects.size
 }
 
 pub fn Trace.name(self, id: ObjectId) -> Text { @spellings.text(@names[Int(id)]) }
