@@ -1,10 +1,15 @@
 import random
-import system { FakeDisk }
+import system { FakeDisk, FakeStdin }
 import ./apps
 import ./parser { parse }
 import ./problem { InvalidTrace }
 
 with Fs, Disk, FileInfo, FileControl = FakeDisk.new()
+
+// Reads the same file from standard input.
+fn read_piped(chunk_size: Size) -> Trace {
+  with Stdin = FakeStdin.new(Fs.files["trace"]) { read_trace(none, chunk_size) }
+}
 
 test "a file gives the same trace, whatever the size of a chunk" (seed: u64, cut: u8) {
   app = apps.random_app(seed)
@@ -14,7 +19,7 @@ test "a file gives the same trace, whatever the size of a chunk" (seed: u64, cut
   chunk_size = Int(cut) + 1
   expected = summary(parse(text))
   expect summary(read_trace("trace", chunk_size)) == expected
-  expect summary(read_stream(io.reader("trace"), chunk_size)) == expected
+  expect summary(read_piped(chunk_size)) == expected
 }
 
 test "a line can be longer than many chunks" {
@@ -22,7 +27,7 @@ test "a line can be longer than many chunks" {
   text = "type A 8 x\nnew {name} A\nstore {name} x {name}\n\ndrop {name}"
   Fs.files["trace"] = copy text.bytes
   expect summary(read_trace("trace", 1000)) == summary(parse(text))
-  expect summary(read_stream(io.reader("trace"), 1000)) == summary(parse(text))
+  expect summary(read_piped(1000)) == summary(parse(text))
 }
 
 // This leaves out the objects that are in no link, since a chunk may find them to be transient.
@@ -46,13 +51,7 @@ fn readings(text: [u8], chunk_size: Size) -> List<Text> {
   Fs.files["trace"] = copy text
   [true, false].map(is_file => {
     {
-      summary(
-        if is_file {
-          read_trace("trace", chunk_size)
-        } else {
-          read_stream(io.reader("trace"), chunk_size)
-        }
-      )
+      summary(if is_file { read_trace("trace", chunk_size) } else { read_piped(chunk_size) })
     } catch InvalidTrace(invalid) {
       "{invalid.line}: {invalid.problem.message()}"
     }
