@@ -2,13 +2,18 @@ import random
 import system { FakeDisk, FakeStdin }
 import ./apps
 import ./parser { parse }
-import ./problem { InvalidTrace }
 
 with Fs, Disk, FileInfo, FileControl = FakeDisk.new()
 
+fn read_file(chunk_size: Size) -> Trace {
+  read_trace([Input { name: "trace", path: "trace" }], chunk_size)
+}
+
 // Reads the same file from standard input.
 fn read_piped(chunk_size: Size) -> Trace {
-  with Stdin = FakeStdin.new(Fs.files["trace"]) { read_trace(none, chunk_size) }
+  with Stdin = FakeStdin.new(Fs.files["trace"]) {
+    read_trace([Input { name: "-", path: none }], chunk_size)
+  }
 }
 
 test "a file gives the same trace, whatever the size of a chunk" (seed: u64, cut: u8) {
@@ -18,7 +23,7 @@ test "a file gives the same trace, whatever the size of a chunk" (seed: u64, cut
 
   chunk_size = Int(cut) + 1
   expected = summary(parse(text))
-  expect summary(read_trace("trace", chunk_size)) == expected
+  expect summary(read_file(chunk_size)) == expected
   expect summary(read_piped(chunk_size)) == expected
 }
 
@@ -26,7 +31,7 @@ test "a line can be longer than many chunks" {
   name = "a".repeat(20_000)
   text = "type A 8 x\nnew {name} A\nstore {name} x {name}\n\ndrop {name}"
   Fs.files["trace"] = copy text.bytes
-  expect summary(read_trace("trace", 1000)) == summary(parse(text))
+  expect summary(read_file(1000)) == summary(parse(text))
   expect summary(read_piped(1000)) == summary(parse(text))
 }
 
@@ -51,8 +56,8 @@ fn readings(text: [u8], chunk_size: Size) -> List<Text> {
   Fs.files["trace"] = copy text
   [true, false].map(is_file => {
     {
-      summary(if is_file { read_trace("trace", chunk_size) } else { read_piped(chunk_size) })
-    } catch InvalidTrace(invalid) {
+      summary(if is_file { read_file(chunk_size) } else { read_piped(chunk_size) })
+    } catch BadFile { fault: :invalid(invalid), .. } {
       "{invalid.line}: {invalid.problem.message()}"
     }
   })

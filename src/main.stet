@@ -1,29 +1,45 @@
-// cycle-adviser [TRACE]
+// cycle-adviser [TRACE...]
 //
 // Finds the cycles that leak from a reference-counted heap, and proposes fields to make weak.
 import cli
 import io
 import system
 import ./advice { advise }
-import ./input { read_trace }
-import ./problem { InvalidTrace }
+import ./bad_file { BadFile, first_bad_run }
+import ./input { Input, read_trace }
 import ./report
 
-// Finds the rings that leak in a trace, and proposes which fields to make weak.
+// Finds the rings that leak in traces, and proposes which fields to make weak in all of them.
 data Options {
-  trace: cli.FileOrDash?,  // type declarations and events (default: standard input)
+  traces: List<cli.FileOrDash>,  // one run's type declarations and events (default: standard input)
 }
 
-Options is cli.Cli { trace as "TRACE" }
+Options is cli.Cli { traces as "TRACE" }
 
-fn run(options: Options) -> u8 {
-  trace = read_trace(options.trace?.path())
-  advice = advise(trace)
+fn Options.inputs(self) -> List<Input> {
+  if @traces.is_empty() { return [Input { name: "-", path: none }] }
+  @traces.map(trace => Input { name: trace.text(), path: trace.path() })
+}
+
+fn run(take inputs: List<Input>) -> u8 {
+  trace = read_trace(inputs)
+  advice = advise(trace) catch invalid { fail first_bad_run(trace, invalid) }
   io.with_stdout(add => report.write(trace, advice, add)) catch e {
     return report_error(3, "the output is incomplete: {e.text()}")
   }
 
   0
+}
+
+fn report_bad_file(bad: BadFile, is_only_file: Bool) -> u8 {
+  match bad.fault {
+    :invalid(invalid) => {
+      file = if is_only_file { "" } else { "{bad.name}: " }
+      report_error(1, "{file}line {invalid.line}: {invalid.problem.message()}")
+    }
+    :unreadable(error) if is_only_file => report_error(2, "{error}")
+    :unreadable(error) => report_error(2, io.Error { ..error, path: bad.name }.unquoted())
+  }
 }
 
 // Any control characters in the message are escaped.
@@ -33,10 +49,11 @@ fn report_error(exit_code: u8, message: Str) -> u8 {
 
 fn main() -> u8 {
   options = cli.read<Options>("cycle-adviser") catch e { return cli.report(e) }
-  run(options) catch e {
-    match e {
-      InvalidTrace(invalid) => report_error(1, "line {invalid.line}: {invalid.problem.message()}")
-      io.Error(reason) => report_error(2, "{reason}")
-    }
+  inputs = options.inputs()
+  if inputs.count(input => input.path is none) > 1 {
+    return cli.report(cli.invalid("cycle-adviser", "standard input can only be read once"))
   }
+
+  is_only_file = inputs.size == 1
+  run(inputs) catch bad { report_bad_file(bad, is_only_file) }
 }

@@ -6,6 +6,7 @@ import ./model
 import ./parser { parse }
 import ./plain/adviser as plain
 import ./proofreader { expect_true_report }
+import ./problem { InvalidTrace }
 
 const sample = "type A 8 next\nnew a A\n"
 
@@ -221,5 +222,203 @@ test "a carriage return can't hide the lines after a comment" with scenarios {
   with_tool(() => {
     expect run_command("", input: input)
       == CommandResult { exit_code: 1, stderr: "cycle-adviser: line {line}: {problem}\n" }
+  })
+}
+
+fn failure(exit_code: u8, message: Str) -> CommandResult {
+  CommandResult { exit_code, stderr: "cycle-adviser: {message}\n" }
+}
+
+test "a field that one run rules out gives way to one that's safe in all" with scenarios {
+  with_tool(() => {
+    write_file(
+      "a.trace",
+      """
+        type Doc 64 history
+        type History 32 doc
+        new d Doc
+        new h History
+        store d history h
+        store h doc d
+        drop h
+        drop d
+
+        """,
+    )
+    write_file(
+      "b.trace",
+      """
+        type History 32 doc
+        type Doc 64 history
+        new h History
+        new d Doc
+        store h doc d
+        drop d
+        use d
+        drop h
+
+        """,
+    )
+    stdout = """
+      Allocated 192 bytes in 4 objects. Left at the end: 96 bytes.
+
+      Leaked 96 bytes in 2 objects, in or held by these rings:
+        1 ring of Doc.history + History.doc: 96 bytes in 2 objects
+
+      Make these fields weak:
+        1. Doc.history: recovers 96 bytes, tested by 1 of 2 runs
+      Recovered in all: 96 bytes. Left at the end: 0 bytes.
+      Caution: this frees 1 object that the program could still reach, but never uses again.
+
+      No rings are left.
+
+      By run:
+        a.trace: leaked 96 bytes, left unfixed 0 bytes
+        b.trace: leaked 0 bytes, left unfixed 0 bytes
+
+      """
+    expect run_command("a.trace b.trace") == CommandResult { stdout }
+  })
+}
+
+test "a reason and a path name their runs, one of which may be standard input" with scenarios {
+  with_tool(() => {
+    write_file(
+      "a.trace",
+      """
+        type Node 16 next owner:fixed
+        new x Node
+        store x next x
+        store x owner x
+        drop x
+        new y Node
+
+        """,
+    )
+    write_file(
+      "c.trace",
+      """
+        type Node 16 next owner:fixed
+        new x Node
+        new y Node
+        store x next y
+        drop y
+        use y
+        drop x
+
+        """,
+    )
+    input = """
+      # the fields are in the other order
+      type Node 16 owner:fixed next
+      new x Node
+      new z Node
+      store x next z
+      drop z
+      use z
+      drop x
+      new y Node 40
+      store y next y
+      store y owner y
+      drop y
+
+      """
+    stdout = """
+      Allocated 136 bytes in 7 objects. Left at the end: 72 bytes.
+
+      Leaked 56 bytes in 2 objects, in or held by these rings:
+        2 rings of Node.next + Node.owner: 56 bytes in 2 objects
+
+      Found no safe change that makes the leak smaller.
+
+      Left unfixed: 56 bytes in 2 objects, in or held by these rings:
+        2 rings of Node.next + Node.owner: 56 bytes in 2 objects
+          Node.next can't be weak: Node z would be freed at line 6, but is used at line 7 of -.
+          Node.owner is declared fixed.
+          a.trace: x -Node.next-> x
+          -: y -Node.next-> y
+
+      By run:
+        a.trace: leaked 16 bytes, left unfixed 16 bytes
+        -: leaked 40 bytes, left unfixed 40 bytes
+        c.trace: leaked 0 bytes, left unfixed 0 bytes
+
+      """
+    expect run_command("a.trace - c.trace", input: input) == CommandResult { stdout }
+  })
+}
+
+test "a file that's given twice is two runs, and an empty one is a run too" with scenarios {
+  with_tool(() => {
+    write_file("a.trace", "type Node 16 next\nnew x Node\nstore x next x\n")
+    write_file("empty.trace", "")
+    stdout = """
+      Allocated 32 bytes in 2 objects. Left at the end: 32 bytes.
+      No rings leak.
+
+      By run:
+        a.trace: leaked 0 bytes, left unfixed 0 bytes
+        empty.trace: leaked 0 bytes, left unfixed 0 bytes
+        a.trace: leaked 0 bytes, left unfixed 0 bytes
+
+      """
+    expect run_command("a.trace empty.trace a.trace") == CommandResult { stdout }
+  })
+}
+
+test "a type has to be the same in every file" with scenarios {
+  with_tool(() => {
+    write_file("a.trace", "type View 8 parent\n")
+    write_file("b.trace", "type View 8 parent\n")
+    write_file("c.trace", "type Other 1\ntype View 8 parent:weak\n")
+    expect run_command("a.trace b.trace c.trace")
+      == failure(1, "c.trace: line 2: the type View is declared differently in a.trace")
+  })
+}
+
+test "a run can't use another's object, and its error comes before a later file's" with scenarios {
+  with_tool(() => {
+    write_file("a.trace", "type Node 16 next\nnew x Node\n")
+    write_file("b.trace", "type Node 16 next\nuse x\n")
+    expect run_command("a.trace b.trace missing.trace")
+      == failure(1, "b.trace: line 2: the object x hasn't been allocated")
+  })
+}
+
+test "a use after a free comes before a later file's malformed line" with scenarios {
+  with_tool(() => {
+    write_file("a.trace", "type Node 16 next\nnew x Node\ndrop x\nuse x\n")
+    write_file("b.trace", "bogus\n")
+    expect run_command("a.trace b.trace")
+      == failure(1, "a.trace: line 4: the object x is used after it was freed at line 3")
+  })
+}
+
+test "the error is the first bad file's, whatever is wrong with the later ones" with scenarios {
+  bad_files: List<(Text, u8, Text)> = [
+    ("malformed", 1, "line 3: 'make' isn't a command"),
+    ("freed", 1, "line 4: the object a is used after it was freed at line 3"),
+    ("taken", 1, "line 3: the name a belongs to an object that hasn't been freed"),
+    ("missing", 2, "no such file or folder"),
+  ]
+
+  last = each("sample", "freed", "malformed")
+  with_tool(() => {
+    write_file("malformed", "{sample}make")
+    write_file("freed", "{sample}drop a\nuse a")
+    write_file("taken", "{sample}new a A")
+    for (first, exit_code, message) in bad_files {
+      for (second, _, _) in bad_files {
+        expect run_command("sample {first} {second} {last}")
+          == failure(exit_code, "{first}: {message}")
+      }
+    }
+  })
+}
+
+test "standard input can only be given once" with scenarios {
+  with_tool(() => {
+    expect run_command("- sample -", input: sample)
+      == failure(2, "standard input can only be read once (see --help)")
   })
 }

@@ -25,6 +25,17 @@ pub type Problem =
 
 pub data InvalidTrace { line: Int, problem: Problem }
 
+// The recorder and the replay number the lines of all the files as one. This gives a file's own.
+pub fn InvalidTrace.counted_after(self, lines_before: Int) -> InvalidTrace {
+  problem = if @problem is :used_after_free(name, freed_at) {
+    Problem.used_after_free(name, freed_at - lines_before)
+  } else {
+    copy @problem
+  }
+
+  InvalidTrace { line: @line - lines_before, problem }
+}
+
 pub fn Problem.message(self) -> Text {
   match self {
     :not_utf8 => "the line isn't UTF-8"

@@ -25,7 +25,7 @@ const prefetch_distance = 16
 
 pub type Recorder {
   trace: Trace,
-  line_count: Line = 0,
+  pub readonly line_count: Line = 0,
   layouts: Layouts = Layouts.new(),
   objects_by_name: IndexTable = IndexTable.new(3),
   holds: List<Holds> = [],
@@ -54,6 +54,8 @@ pub fn Recorder.start_run(edit self, name: Str) {
     first_unlink: @trace.unlinks.size,
   })
 }
+
+pub fn Recorder.run_count(self) -> Size { @trace.runs.size }
 
 // Says how many times as long as it is so far the run will be, which lets its tables grow less
 // often.
