@@ -9,12 +9,13 @@ import ./recorder { Recorder }
 import ./trace { Line, Trace }
 
 // The name is as it was given. There's no path for standard input.
-pub data Input { name: Text, path: Path? }
+pub data Input { name: Text, path: Path?, is_types_file: Bool = false }
 
 // A short trace isn't worth starting threads for. This allows for its start, and two chunks.
 const pieces_before_threads = 3
 
-// All the files go through one fold, so that short ones keep the cores as busy as a long one does.
+// A types file has to be first. All the files go through one fold, so that short ones keep the
+// cores as busy as a long one does.
 pub fn read_trace(take inputs: List<Input>, chunk_size: Size = usual_chunk_size) -> Trace {
   var source = Source { inputs, chunk_size }, reading = Reading { recorder: Recorder.new() }
   for _ in 0..pieces_before_threads {
@@ -36,13 +37,13 @@ pub fn read_trace(take inputs: List<Input>, chunk_size: Size = usual_chunk_size)
 }
 
 // A failure to read is a piece too, so that it takes its turn after the errors in earlier files.
-type Piece = start(name: Text) | chunk(Chunk) | unreadable(io.Error)
-type Parsed = start(name: Text) | batch(SoundBatch, growth: F64) | unreadable(io.Error)
+type Piece = start(Input) | chunk(Chunk, is_types_file: Bool) | unreadable(io.Error)
+type Parsed = start(Input) | batch(SoundBatch, growth: F64) | unreadable(io.Error)
 
 fn parse_piece(piece: Piece) -> Parsed {
   match piece {
-    :start(name) => :start(name)
-    :chunk(chunk) => :batch(parse_chunk(chunk.text()), chunk.growth)
+    :start(input) => :start(input)
+    :chunk(chunk, is_types_file) => :batch(parse_chunk(chunk.text(), is_types_file), chunk.growth)
     :unreadable(error) => :unreadable(error)
   }
 }
@@ -64,11 +65,11 @@ fn Source.read(edit self) -> Piece? {
   match edit @state {
     :between => {
       @state = :started
-      return :start(input.name)
+      return :start(input)
     }
     :started => @state = :open(Chunks.open(input.path, @chunk_size))
     :open(chunks) => {
-      if chunks.next() is some(chunk) { return :chunk(chunk) }
+      if chunks.next() is some(chunk) { return :chunk(chunk, input.is_types_file) }
       (@index, @state) = (@index + 1, :between)
     }
     :failed => return none
@@ -82,8 +83,8 @@ type Reading { recorder: Recorder, name: Text = "", lines_before: Line = 0 }
 
 fn Reading.add(edit self, take parsed: Parsed) {
   match take parsed {
-    :start(name) => {
-      @recorder.start_run(name)
+    :start(Input { name, is_types_file, .. }) => {
+      if is_types_file { @recorder.start_types_file(name) } else { @recorder.start_run(name) }
       (@name, @lines_before) = (name, @recorder.line_count)
     }
     :batch(batch, growth) => {

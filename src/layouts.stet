@@ -8,7 +8,7 @@ import ./trace { Line }
 // Layouts.slot_fields say which those are.
 pub data Layout {
   id: TypeId,
-  declared_at: Line,  // This is in the latest run that declares it.
+  declared_at: Line,  // This is in the types file, or else the latest run that declares it.
   bytes: ByteCount,
   first_slot: u32,
   slot_count: u32,
@@ -38,6 +38,7 @@ pub type Layouts {
   pub readonly types: List<Layout> = [],
   pub readonly slot_fields: List<FieldId> = [],
   types_by_name: Map<Name, TypeId> = Map(),
+  shared_count: Size? = none,  // The first run finds this many types, which are the types file's.
   lines_before_run: Line = 0,
   fields: List<FieldEntry> = [],
   fields_by_name: IndexTable = IndexTable.new(4),
@@ -47,8 +48,13 @@ pub type Layouts {
 
 pub fn Layouts.new() -> Layouts { Layouts {} }
 
-// A run only knows the types that it declares.
-pub fn Layouts.start_run(edit self, lines_before: Line) { @lines_before_run = lines_before }
+// A run only knows the types that it declares, and those that came before the first run.
+pub fn Layouts.start_run(edit self, lines_before: Line) {
+  if @shared_count is none { @shared_count = @types.size }
+  @lines_before_run = lines_before
+}
+
+inline fn Layouts.is_shared(self, id: TypeId) -> Bool { Int(id) < (@shared_count else 0) }
 
 // New types have to come in the Schema's order, so that their fields get its ids.
 pub fn Layouts.declare(
@@ -58,8 +64,8 @@ pub fn Layouts.declare(
   declaration: Declaration,
   edit spellings: Spellings,
 ) {
-  if edit @types.get(Int(owner)) is some(known) {
-    known.declared_at = line
+  if Int(owner) < @types.size {
+    if not @is_shared(owner) { @types[Int(owner)].declared_at = line }
     return
   }
 
@@ -87,7 +93,7 @@ pub fn Layouts.declare(
 
 pub inline fn Layouts.find_type(self, name: Name) -> Layout? {
   layout = @types[Int(try @types_by_name.get(name))]
-  if layout.declared_at > @lines_before_run { layout } else { none }
+  if layout.declared_at > @lines_before_run or @is_shared(layout.id) { layout } else { none }
 }
 
 // Does what `find_field` does, but is quicker for a field that has been seen before.

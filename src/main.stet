@@ -1,4 +1,4 @@
-// cycle-adviser [TRACE...]
+// cycle-adviser [--types FILE] [TRACE...]
 //
 // Finds the cycles that leak from a reference-counted heap, and proposes fields to make weak.
 import cli
@@ -11,14 +11,21 @@ import ./report
 
 // Finds the rings that leak in traces, and proposes which fields to make weak in all of them.
 data Options {
+  types: cli.FileOrDash?,        // type declarations that every run knows
   traces: List<cli.FileOrDash>,  // one run's type declarations and events (default: standard input)
 }
 
-Options is cli.Cli { traces as "TRACE" }
+Options is cli.Cli { types as "--types FILE", traces as "TRACE" }
 
 fn Options.inputs(self) -> List<Input> {
-  if @traces.is_empty() { return [Input { name: "-", path: none }] }
-  @traces.map(trace => Input { name: trace.text(), path: trace.path() })
+  var inputs = List<Input>()
+  if @types is some(file) {
+    inputs.push(Input { name: file.text(), path: file.path(), is_types_file: true })
+  }
+
+  for file in @traces { inputs.push(Input { name: file.text(), path: file.path() }) }
+  if @traces.is_empty() { inputs.push(Input { name: "-", path: none }) }
+  inputs
 }
 
 fn run(take inputs: List<Input>) -> u8 {
@@ -48,7 +55,10 @@ fn report_error(exit_code: u8, message: Str) -> u8 {
 }
 
 fn main() -> u8 {
-  options = cli.read<Options>("cycle-adviser") catch e { return cli.report(e) }
+  options = cli.read<Options>("cycle-adviser", reject_repeats: true) catch e {
+    return cli.report(e)
+  }
+
   inputs = options.inputs()
   if inputs.count(input => input.path is none) > 1 {
     return cli.report(cli.invalid("cycle-adviser", "standard input can only be read once"))

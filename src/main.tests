@@ -418,7 +418,146 @@ test "the error is the first bad file's, whatever is wrong with the later ones" 
 
 test "standard input can only be given once" with scenarios {
   with_tool(() => {
-    expect run_command("- sample -", input: sample)
+    expect run_command(each("- sample -", "--types - -", "--types -"), input: sample)
       == failure(2, "standard input can only be read once (see --help)")
+  })
+}
+
+test "one run's leak may grow, if the sum of them shrinks" with scenarios {
+  with_tool(() => {
+    write_file("app.types", "type Owner 100 item\ntype Pool 8 item\ntype Cache 7 me:fixed\n")
+    write_file(
+      "a.trace",
+      """
+        new o Owner
+        store o item o
+        drop o
+        new p Pool
+        store p item p
+        drop p
+
+        """,
+    )
+    write_file(
+      "b.trace",
+      """
+        new o Owner
+        new c Cache
+        store c me c
+        store o item c
+        drop c
+        new p Pool
+        new big Cache 1000000
+        store big me big
+        store p item big
+        drop big
+
+        """,
+    )
+    write_file("c.trace", "type Owner 100 item\nnew o Owner\nstore o item null\ndrop o\n")
+    stdout = """
+      Allocated 1,000,323 bytes in 7 objects. Left at the end: 1,000,223 bytes.
+
+      Leaked 108 bytes in 2 objects, in or held by these rings:
+        1 ring of Owner.item: 100 bytes in 1 object
+        1 ring of Pool.item: 8 bytes in 1 object
+
+      Make these fields weak:
+        1. Owner.item: recovers 100 bytes, tested by 2 of 3 runs
+      Recovered in all: 100 bytes. Left at the end: 1,000,123 bytes.
+      Caution: this strands 7 bytes in 1 object that the program could still reach.
+
+      Left unfixed: 15 bytes in 2 objects, in or held by these rings:
+        1 ring of Pool.item: 8 bytes in 1 object
+          Pool.item could be weak, but that recovers 8 bytes of the leak and strands 1,000,000 bytes.
+          a.trace: p -Pool.item-> p
+        1 ring of Cache.me: 7 bytes in 1 object
+          Cache.me is declared fixed.
+          b.trace: c -Cache.me-> c
+
+      By run:
+        a.trace: leaked 108 bytes, left unfixed 8 bytes
+        b.trace: leaked 0 bytes, left unfixed 7 bytes
+        c.trace: leaked 0 bytes, left unfixed 0 bytes
+
+      """
+    expect run_command("--types app.types a.trace b.trace c.trace") == CommandResult { stdout }
+  })
+}
+
+test "one trace's report has the usual form, even with a types file" with scenarios {
+  with_tool(() => {
+    write_file(
+      "app.types",
+      """
+        # from the compiler
+        type Timer 64 callback
+        type Closure 32 timer:fixed
+        """,
+    )
+    write_file(
+      "run.trace",
+      """
+        new t Timer
+        new c Closure
+        store t callback c
+        store c timer t
+        drop c
+        use c
+        drop t
+
+        """,
+    )
+    stdout = """
+      Allocated 96 bytes in 2 objects. Left at the end: 96 bytes.
+
+      Leaked 96 bytes in 2 objects, in or held by these rings:
+        1 ring of Timer.callback + Closure.timer: 96 bytes in 2 objects
+
+      Found no safe change that makes the leak smaller.
+
+      Left unfixed: 96 bytes in 2 objects, in or held by these rings:
+        1 ring of Timer.callback + Closure.timer: 96 bytes in 2 objects
+          Timer.callback can't be weak: Closure c would be freed at line 5, but is used at line 6.
+          Closure.timer is declared fixed.
+          t -Timer.callback-> c -Closure.timer-> t
+
+      """
+    expect run_command("--types app.types run.trace") == CommandResult { stdout }
+  })
+}
+
+test "the types or the trace may come from standard input" with scenarios {
+  (types, events) = ("type A 8 me", "new a A\nstore a me a\ndrop a\n")
+  with_tool(() => {
+    write_file("types", types)
+    write_file("events", events)
+    expect run_command("--types types", input: events) == CommandResult { stdout: ring_report }
+    expect run_command("events --types -", input: types) == CommandResult { stdout: ring_report }
+    expect run_command("--types types --types types events").exit_code == 2
+  })
+}
+
+test "a types file can only declare types" with scenarios {
+  event = each("new a A", "store a x a", "use a", "hold a", "drop a", "new", "\tstore a x[ a")
+  with_tool(() => {
+    write_file("types", "type A 8 x\n{event}\n# {"a long comment ".repeat(9)}\n")
+    expect run_command("--types types missing")
+      == failure(1, "types: line 2: a types file can only declare types")
+  })
+}
+
+test "with a types file, an error has its own file's name and lines" with scenarios {
+  (trace, message) = each(
+    ("new a A\ndrop a\nuse a", "line 3: the object a is used after it was freed at line 2"),
+    ("type A 9 next", "line 1: the type A is declared differently in types"),
+    ("new a A\ntype A 8 next\ntype A 8 next", "line 3: the type A is already declared"),
+  )
+  with_tool(() => {
+    write_file("types", "# from the compiler\ntype A 8 next\n")
+    expect run_command("--types types", input: trace) == failure(1, "-: {message}")
+    expect run_command("--types x", input: trace) == failure(2, "x: no such file or folder")
+    expect run_command("--types - x", input: "typ A 8")
+      == failure(1, "-: line 1: 'typ' isn't a command")
   })
 }

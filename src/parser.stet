@@ -14,6 +14,7 @@ type Parser {
   type_names: Words,
   field_names: Words,
   slots: Words,
+  is_types_file: Bool,
 }
   claim can_go_on(@batch)
 
@@ -35,7 +36,7 @@ spec fn can_go_on(batch: Batch) -> Bool {
 }
 
 // The text has to start at the start of a line, and end at the end of one.
-pub fn parse_chunk(text: [u8]) -> SoundBatch {
+pub fn parse_chunk(text: [u8], is_types_file: Bool = false) -> SoundBatch {
   // These are only guesses, from a typical trace, at how much room is needed.
   lines = min(text.size, 1 << 20) / 20
   var parser = Parser {
@@ -43,6 +44,7 @@ pub fn parse_chunk(text: [u8]) -> SoundBatch {
     type_names: Words.new(lines / 16),
     field_names: Words.new(lines / 128),
     slots: Words.new(lines / 32),
+    is_types_file,
   }
 
   parser.batch.mentions.reserve(lines / 4)
@@ -64,7 +66,7 @@ simd fn Parser.read_lines(edit self, text: [u8]) {
   var at: Size = 0
   while at < text.size {
     @start_line()
-    if at + lookahead <= text.size {
+    if at + lookahead <= text.size and not @is_types_file {
       // This finds the first tab, #, control character or byte that isn't ASCII, or nearly so.
       block = text[at..at + lookahead]
       spaces = masks.bitmask_x64(k => block[k] == ' ')
@@ -157,6 +159,7 @@ fn Parser.read_any_line(edit self, text: [u8], start: Size) -> Size {
 
 fn Parser.read_command(edit self, text: [u8], command: Span, edit words: Line) {
   match text[command.start..command.end] {
+    "use" | "drop" | "hold" | "store" | "new" if @is_types_file => fail Problem.event_among_types
     "use" => _ = @mention(text, only_word(edit words, "use OBJECT"))
     "drop" => @drop(text, only_word(edit words, "drop OBJECT"))
     "hold" => @hold(text, only_word(edit words, "hold OBJECT"))

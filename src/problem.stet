@@ -5,6 +5,7 @@ pub type Problem =
   | lone_return
   | too_many_lines
   | unknown_command(Text)
+  | event_among_types
   | expected(usage: Text)
   | bad_size(Text)
   | bad_field(Text)
@@ -42,6 +43,7 @@ pub fn Problem.message(self) -> Text {
     :lone_return => "the line has a carriage return with no line feed after it"
     :too_many_lines => "a trace can have at most 2^30 lines"
     :unknown_command(word) => "'{word}' isn't a command"
+    :event_among_types => "a types file can only declare types"
     :expected(usage) => "expected '{usage}'"
     :bad_size(word) => "'{word}' isn't a size from 1 to 2^63 - 1"
     :bad_field(word) => "'{word}' isn't a field, such as next, items[], owner:weak or base:fixed"

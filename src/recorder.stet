@@ -40,6 +40,13 @@ const one_hold: Holds = 2
 
 pub fn Recorder.new() -> Recorder { Recorder { trace: Trace {} } }
 
+// This has to come before any run, and its batches can have nothing but declarations.
+pub fn Recorder.start_types_file(edit self, name: Str) {
+  require @trace.runs.is_empty()
+
+  @trace.schema.start_file(name)
+}
+
 // The batches from here on are a new run's, which can't name any of the objects so far.
 pub fn Recorder.start_run(edit self, name: Str) {
   @trace.schema.start_file(name)
