@@ -18,8 +18,8 @@ pub data Field { title: Text, strength: Strength, is_keyed: Bool }
 
 pub data Type { name: Text, bytes: ByteCount }
 
-// A type's first declaration, and the places of the first and the latest files that have one.
-data Declared { id: TypeId, declaration: Declaration, first_file: Int, latest_file: Int }
+// Where a type's fields are, and the places of the first and the latest files that declare it.
+data Declared { id: TypeId, first_field: Size, end_field: Size, first_file: Int, latest_file: Int }
 
 // One name means one type in all the files.
 pub type Schema {
@@ -36,9 +36,10 @@ pub fn Schema.start_file(edit self, name: Str) { @file_names.push(name) }
 // Returns the type's id, which is the next one unless an earlier file has declared it too.
 pub fn Schema.declare(edit self, declaration: Declaration) -> TypeId {
   (name, file) = (declaration.name, @file_names.size - 1)
-  edit earlier = @declared.get(name) else return @add_type(declaration, file)
-  if replace(edit earlier.latest_file, file) == file { fail Problem.repeated_type(name) }
-  if not declaration.is_like(earlier.declaration) {
+  edit entry = @declared.get(name) else return @add_type(declaration, file)
+  earlier = replace(edit entry, Declared { ..entry, latest_file: file })
+  if earlier.latest_file == file { fail Problem.repeated_type(name) }
+  if not @is_declared_as(earlier, declaration) {
     reject_repeated_fields(declaration)
     fail Problem.different_type(name, @file_names[earlier.first_file])
   }
@@ -48,14 +49,21 @@ pub fn Schema.declare(edit self, declaration: Declaration) -> TypeId {
 
 fn Schema.add_type(edit self, declaration: Declaration, file: Int) -> TypeId {
   reject_repeated_fields(declaration)
-  (name, id) = (declaration.name, TypeId(@types.size))
+  (name, id, first_field) = (declaration.name, TypeId(@types.size), @fields.size)
   for field in declaration.fields {
     title = "{name}.{field.name}"
     @fields.push(Field { title, strength: field.strength, is_keyed: field.is_keyed })
   }
 
   @types.push(Type { name, bytes: declaration.bytes })
-  @declared[name] = Declared { id, declaration, first_file: file, latest_file: file }
+  @declared[name] = Declared {
+    id,
+    first_field,
+    end_field: @fields.size,
+    first_file: file,
+    latest_file: file,
+  }
+
   id
 }
 
@@ -70,14 +78,25 @@ fn reject_repeated_fields(declaration: Declaration) {
   }
 }
 
-// The fields may be in any order. They're usually in the same one, which is quicker to see.
-fn Declaration.is_like(self, other: Declaration) -> Bool {
-  @bytes == other.bytes and (@fields == other.fields or by_name(@fields) == by_name(other.fields))
+// The fields may be in any order. They're usually in the same one, which needs no sorting.
+fn Schema.is_declared_as(self, earlier: Declared, declaration: Declaration) -> Bool {
+  (first, again) = (@fields[earlier.first_field..earlier.end_field], declaration.fields)
+  if @types[earlier.id].bytes != declaration.bytes or first.size != again.size { return false }
+
+  name_start = declaration.name.size + 1
+  (every at in 0..first.size { first[at].wording(name_start) == again[at].wording() })
+    or first.map(field => field.wording(name_start)).sorted()
+      == again.map(field => field.wording()).sorted()
 }
 
-fn by_name(fields: [FieldDeclaration]) -> List<FieldDeclaration> {
-  fields.sorted_by(field => field.name[..])
+// A field's name and marks, in a form that can be sorted.
+type Wording = (Str, Int, Bool)
+
+fn Field.wording(self, name_start: Int) -> Wording {
+  (@title[name_start..], Int(@strength), @is_keyed)
 }
+
+fn FieldDeclaration.wording(self) -> Wording { (@name[..], Int(@strength), @is_keyed) }
 
 // Returns a flag for each field, which says if it's among these.
 pub fn Schema.flags(self, chosen: [FieldId]) -> List<Bool> {
