@@ -18,6 +18,7 @@ type App {
   is_tidy: Bool,   // Otherwise it has comments, tabs, long lines and the like.
   has_root: Bool,  // The first object is then held to the end.
   types: List<List<Field>> = [],
+  declarations: List<List<Text>> = [],  // These are a type's words, once they've been chosen.
   is_declared: List<Bool> = [],
   objects: List<Object> = [],
   free_names: List<Text> = [],
@@ -37,6 +38,32 @@ pub fn random_app(seed: u64) -> Text {
   take app.text
 }
 
+// Returns the declarations of one app's types, and some valid runs of it. Each run declares the
+// types that it uses, with their fields in any order, unless they're among the shared ones.
+pub fn random_runs(seed: u64, shares_types: Bool) -> (Text, List<Text>) {
+  var first = App { rng: random.new(seed), is_tidy: seed % 2 == 0, has_root: false }
+  module_count = 1 + first.rng.below(2)
+  for _ in 0..module_count * types_per_module { first.add_type() }
+
+  is_shared = first.is_declared.map(_ => shares_types and first.rng.chance(0.7))
+  for index in 0..first.types.size { first.word_declaration(index) }
+  for index, flag in is_shared {
+    if flag { first.declare(index) }
+  }
+
+  var rng = random.new(seed +% 1), runs = List<Text>()
+  for _ in 0..1 + rng.below(4) {
+    (own_rng, has_root) = (random.new(u64(rng.below(1 << 40))), rng.chance(0.5))
+    is_declared = is_shared.map(flag => flag and rng.chance(0.7))
+    var app = App { ..first, rng: own_rng, has_root, is_declared, text: "" }
+    for edit words in app.declarations { rng.shuffle(edit words[3..]) }
+    for _ in 0..rng.below(5) { app.write_round(rng.below(module_count)) }
+    runs.push(if rng.chance(0.3) { app.text.trim_end() } else { app.text[..] })
+  }
+
+  (take first.text, runs)
+}
+
 fn App.add_type(edit self) {
   var fields = List<Field>()
   for index in 0..1 + @rng.below(4) {
@@ -45,6 +72,7 @@ fn App.add_type(edit self) {
   }
 
   @types.push(fields)
+  @declarations.push([])
   @is_declared.push(false)
 }
 
@@ -52,14 +80,19 @@ fn type_name(index: Int) -> Text {
   if index % 5 == 4 { "AViewControllerOfKind{index}" } else { "T{index}" }
 }
 
-fn App.declare(edit self, index: Int) {
-  var words = "type {type_name(index)} {1 + @rng.below(99)}"
+fn App.word_declaration(edit self, index: Int) {
+  var words: List<Text> = ["type", type_name(index), "{1 + @rng.below(99)}"]
   for field in copy @types[index] {
     modifier = if not field.is_strong { ":weak" } else if @rng.chance(0.12) { ":fixed" } else { "" }
-    words.add(" {field.name}{if field.is_keyed { "[]" } else { "" }}{modifier}")
+    words.push("{field.name}{if field.is_keyed { "[]" } else { "" }}{modifier}")
   }
 
-  @write(words)
+  @declarations[index] = words
+}
+
+fn App.declare(edit self, index: Int) {
+  if @declarations[index].is_empty() { @word_declaration(index) }
+  @write(@declarations[index].join(" "))
 }
 
 // Allocates some objects, links them, and mostly lets go of them.

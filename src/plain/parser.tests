@@ -1,7 +1,7 @@
 // Reads the text of a trace, a line at a time. README.md describes the format.
 import ../problem { InvalidTrace, Problem }
 import ./recorder { Recorder }
-import ./schema { ByteCount, FieldDeclaration, Strength }
+import ./schema { ByteCount, FieldDeclaration, Schema, Strength }
 import ./trace { Trace }
 
 // This lets lines, objects and references all be numbered in 32 bits.
@@ -9,9 +9,12 @@ const max_lines = 1 << 30
 
 const field_punctuation = ascii_set("[]:")
 
-pub type Parser { recorder: Recorder }
+pub type Parser { recorder: Recorder, lines_before: Int }
 
-pub fn Parser.new() -> Parser { Parser { recorder: Recorder.new() } }
+// The lines and the bytes are those of the earlier files, which count toward the limits.
+pub fn Parser.new(take schema: Schema, lines_before: Int, bytes_before: Int) -> Parser {
+  Parser { recorder: Recorder.new(schema, bytes_before), lines_before }
+}
 
 // The bytes include the line feed, if there is one.
 pub fn Parser.read_line(edit self, bytes: [u8]) {
@@ -25,10 +28,14 @@ fn Parser.read_command(edit self, bytes: [u8]) {
   line = bytes.utf8() else fail Problem.not_utf8
   text = line.strip_suffix("\r\n") else line.trim_suffix("\n")
   if text.contains("\r") { fail Problem.lone_return }
-  if @recorder.line > max_lines { fail Problem.too_many_lines }
+  if @lines_before + @recorder.line > max_lines { fail Problem.too_many_lines }
 
   var words = Words { rest: text.trim_prefix("\u{feff}") }
   command = words.next() else return
+  if @recorder.schema.is_types_file and command is "new" | "store" | "use" | "hold" | "drop" {
+    fail Problem.event_among_types
+  }
+
   match command {
     "use" => _ = @recorder.use_object(only_word(edit words, "use OBJECT"))
     "store" => @read_store(edit words)

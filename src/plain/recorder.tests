@@ -20,10 +20,13 @@ pub type Recorder {
   slots: List<ObjectId?> = [],  // Each object has one for each of its fields.
   keyed_slots: Map<KeyedSlot, ObjectId> = Map(),
   steps: List<Step> = [],
-  allocated_bytes: Int = 0,
+  stored_fields: Set<FieldId> = Set(),
+  allocated_bytes: Int,  // This includes the earlier runs'.
 }
 
-pub fn Recorder.new() -> Recorder { Recorder { schema: Schema.new() } }
+pub fn Recorder.new(take schema: Schema, allocated_bytes: Int) -> Recorder {
+  Recorder { schema, allocated_bytes }
+}
 
 // The program starts with one hold on the new object.
 pub fn Recorder.allocate(edit self, name: Str, type_name: Str, size: ByteCount?) {
@@ -35,7 +38,7 @@ pub fn Recorder.allocate(edit self, name: Str, type_name: Str, size: ByteCount?)
   @allocated_bytes = @allocated_bytes.checked_add(bytes) else fail Problem.too_many_bytes
 
   id = ObjectId(@objects.size)
-  @objects.push(Object { type_id, bytes, last_use: @line })
+  @objects.push(Object { type_id, bytes, last_use: @line, run: @schema.file_name })
   @states.push(State { first_slot: @slots.size, holds: 1 })
   @slots.grow_by(declared.fields.size, none)
   @names.push(name)
@@ -75,6 +78,7 @@ pub fn Recorder.store(edit self, owner_name: Str, field_name: Str, key: Str?, ta
   if field.is_keyed and key is none { fail Problem.missing_key(field.title) }
   if not field.is_keyed and key is not none { fail Problem.unexpected_key(field.title) }
   if field.strength is :weak { return }
+  if target is not none { @stored_fields.add(field_id) }
 
   replaced = if key is some(text) {
     slot = KeyedSlot { owner, field: field_id, key: text }
@@ -123,5 +127,6 @@ pub fn Recorder.finish(take self) -> Trace {
     held_at_end,
     links,
     link_starts,
+    stored_fields: take @stored_fields,
   }
 }

@@ -1,11 +1,29 @@
 // Writes the findings as text.
 import printf
 import ./advice { Advice, Obstacle }
+import ./replay
 import ./rings { Amount, Group, Hop }
 import ./schema { FieldId }
-import ./trace { Trace }
+import ./trace { Run, Trace }
 
-pub fn write<E>(trace: Trace, advice: Advice, add: fn([u8]) fails E) {
+pub fn write<E>(trace: Trace, runs: [Run], advice: Advice, add: fn([u8]) fails E) {
+  write_totals(trace, runs, advice, add)
+  if runs.size == 1 { return }
+
+  print(add, "\nBy run:")
+  weakened = advice.changes.flat_map(change => copy change.fields)
+  for run in runs {
+    (before, after) = (leak_of(run.trace, []), leak_of(run.trace, weakened))
+    print(add, "  {run.name}: leaked {bytes(before)}, left unfixed {bytes(after)}")
+  }
+}
+
+fn leak_of(alone: Trace, weakened: [FieldId]) -> Int {
+  outcome = replay.replay(alone, weakened) catch _ { panic("the changes are safe in each run") }
+  rings.find_leaks(alone, outcome, weakened).stranded.bytes
+}
+
+fn write_totals<E>(trace: Trace, runs: [Run], advice: Advice, add: fn([u8]) fails E) {
   allocated = Amount { objects: trace.objects.size, bytes: trace.allocated_bytes() }
   print(add, "Allocated {amount(allocated)}. Left at the end: {bytes(advice.remaining_bytes)}.")
   if advice.leaks.groups.is_empty() { return print(add, "No rings leak.") }
@@ -13,18 +31,21 @@ pub fn write<E>(trace: Trace, advice: Advice, add: fn([u8]) fails E) {
   print(add, "\nLeaked {amount(advice.leaks.stranded)}, in or held by these rings:")
   for group in advice.leaks.groups { print(add, "  {heading(trace, group)}") }
 
-  write_changes(trace, advice, add)
-  write_unfixed(trace, advice, add)
+  write_changes(trace, runs, advice, add)
+  write_unfixed(trace, runs, advice, add)
 }
 
-fn write_changes<E>(trace: Trace, advice: Advice, add: fn([u8]) fails E) {
+fn write_changes<E>(trace: Trace, runs: [Run], advice: Advice, add: fn([u8]) fails E) {
   if advice.changes.is_empty() {
     return print(add, "\nFound no safe change that makes the leak smaller.")
   }
 
   print(add, "\nMake these fields weak:")
   for index, change in advice.changes {
-    print(add, "  {index + 1}. {titles(trace, change.fields)}: recovers {bytes(change.bytes)}")
+    count = runs.count(run => change.fields.all(field => run.trace.stored_fields.has(field)))
+    tested = if runs.size > 1 { ", tested by {count} of {runs.size} runs" } else { "" }
+    recovers = "recovers {bytes(change.bytes)}{tested}"
+    print(add, "  {index + 1}. {titles(trace, change.fields)}: {recovers}")
   }
 
   savings = advice.savings
@@ -49,26 +70,32 @@ fn write_changes<E>(trace: Trace, advice: Advice, add: fn([u8]) fails E) {
   }
 }
 
-fn write_unfixed<E>(trace: Trace, advice: Advice, add: fn([u8]) fails E) {
+fn write_unfixed<E>(trace: Trace, runs: [Run], advice: Advice, add: fn([u8]) fails E) {
   if advice.unfixed.groups.is_empty() { return print(add, "\nNo rings are left.") }
 
   print(add, "\nLeft unfixed: {amount(advice.unfixed.stranded)}, in or held by these rings:")
   for group in advice.unfixed.groups {
     print(add, "  {heading(trace, group)}")
     for field in group.fields {
-      print(add, "    {trace.schema.fields[field].title} {reason(trace, advice.obstacles[field])}.")
+      why = reason(trace, advice.obstacles[field], runs.size > 1)
+      print(add, "    {trace.schema.fields[field].title} {why}.")
     }
 
-    for hops in group.paths { print(add, "    {path(trace, hops)}") }
+    for hops in group.paths {
+      run = if runs.size > 1 { "{trace.objects[hops[0].owner].run}: " } else { "" }
+      print(add, "    {run}{path(trace, hops)}")
+    }
   }
 }
 
-fn reason(trace: Trace, obstacle: Obstacle) -> Text {
+fn reason(trace: Trace, obstacle: Obstacle, names_run: Bool) -> Text {
   match obstacle {
     :fixed => "is declared fixed"
     :unsafe(free) => {
       freed = "{trace.describe(free.object)} would be freed at line {free.line}"
-      "can't be weak: {freed}, but is used at line {trace.objects[free.object].last_use}"
+      object = trace.objects[free.object]
+      run = if names_run { " of {object.run}" } else { "" }
+      "can't be weak: {freed}, but is used at line {object.last_use}{run}"
     }
     :strands(recovered, stranded) => {
       effect = "recovers {bytes(recovered)} of the leak and strands {bytes(stranded)}"

@@ -3,13 +3,13 @@ import ./schema { ByteCount, FieldId, Schema, TypeId }
 
 pub type ObjectId = index of Trace.objects
 
-// Time is measured in lines of the input, which start at 1.
+// Time is measured in lines of an object's own run, which start at 1.
 pub type Line = u32
 
 // This is later than every line.
 pub const never_line: Line = 0xffff_ffff
 
-pub data Object { type_id: TypeId, bytes: ByteCount, last_use: Line }
+pub data Object { type_id: TypeId, bytes: ByteCount, last_use: Line, run: Text }
 
 // The program's own holds on an object count as one reference, from the first hold to the last
 // drop. A field that's declared weak takes no steps at all.
@@ -23,6 +23,8 @@ pub data Link { field: FieldId, target: ObjectId }
 // An allocation took the name of an earlier object, as one might take its address.
 pub data NameReuse { line: Line, previous: ObjectId }
 
+pub data Run { name: Text, trace: Trace }
+
 pub data Trace {
   schema: Schema,
   objects: List<Object>,  // These are in order of allocation.
@@ -32,6 +34,19 @@ pub data Trace {
   held_at_end: List<ObjectId>,
   links: List<Link>,  // These are the strong references that each object ends up with.
   link_starts: List<u32>,
+  stored_fields: Set<FieldId>,
+}
+
+// Adds a later run, which is known to be valid, and whose schema has all of this one's types.
+pub fn Trace.append(edit self, later: Trace) {
+  ids = List.filled_by(later.objects.size, index => ObjectId(@objects.size + index))
+  @schema = later.schema
+  @objects.extend(later.objects)
+  @names.extend(later.names)
+  @steps.append(later.steps.map(step => Step { ..step, object: ids[Int(step.object)] }))
+  @held_at_end.append(later.held_at_end.map(id => ids[Int(id)]))
+  for start in later.link_starts[1..] { @link_starts.push(u32(@links.size) + start) }
+  @links.append(later.links.map(link => Link { ..link, target: ids[Int(link.target)] }))
 }
 
 pub inline fn Trace.final_links(self, owner: ObjectId) -> [Link] {

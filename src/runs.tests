@@ -1,0 +1,94 @@
+// These tests take several files from a fake disk to the report or the error.
+import random
+import system { FakeDisk }
+import ./advice { advise }
+import ./apps
+import ./bad_file { BadFile, first_bad_run }
+import ./input { Input, read_trace }
+import ./plain/adviser as plain
+import ./report
+
+with Fs, Disk, FileInfo, FileControl = FakeDisk.new()
+
+fn answer(files: [plain.File], chunk_size: Size, field_limit: Int) -> Text {
+  for file in files { Fs.files[file.name] = copy file.bytes }
+  inputs = files.map(file => {
+    Input { name: file.name, path: "./{file.name}", is_types_file: file.is_types_file }
+  })
+
+  var output = List<u8>()
+  {
+    trace = read_trace(inputs, chunk_size)
+    advice = advise(trace, field_limit) catch invalid { fail first_bad_run(trace, invalid) }
+    report.write(trace, advice, piece => output.extend(piece))
+  } catch bad {
+    :invalid(invalid) = bad.fault else panic("the files can be read")
+    place = if files.size > 1 { "{bad.name}: " } else { "" }
+    return "{place}line {invalid.line}: {invalid.problem.message()}"
+  }
+
+  output.into_text_lossy()
+}
+
+fn app_files(seed: u64) -> List<plain.File> {
+  (types, runs) = apps.random_runs(seed, seed % 3 == 0)
+  var files = List.filled_by(runs.size, at => plain.File { name: "run{at}", bytes: runs[at].bytes })
+  if seed % 3 == 0 {
+    files.insert(0, plain.File { name: "types", bytes: types.bytes, is_types_file: true })
+  }
+
+  files
+}
+
+// Damages some of the files, or gives them the last line of another.
+fn damaged(take files: List<plain.File>, seed: u64) -> List<plain.File> {
+  var rng = random.new(seed), result = copy files
+  for edit file in result {
+    if file.bytes.is_empty() or rng.chance(0.4) { continue }
+    other = files[rng.below(files.size)].bytes.trim_end()
+    file.bytes = if rng.chance(0.8) {
+      apps.damaged(file.bytes.utf8_lossy(), u64(rng.below(1 << 40)))
+    } else {
+      concat([file.bytes, "\n", other.cut_last('\n').1 else other])
+    }
+  }
+
+  result
+}
+
+test "answers as the plain adviser does, on valid and damaged runs" (seed: u64, cut: u8) {
+  for files in [app_files(seed), damaged(app_files(seed), seed)] {
+    expect answer(files, 16 * Int(cut) + 1, cut % 8) == plain.answer_files(files)
+  }
+}
+
+test "does so on fixed runs, which reach every kind of answer" {
+  var answers = List<Text>()
+  for seed in 0..600 {
+    valid = app_files(u64(seed))
+    for files in [copy valid, damaged(valid, u64(seed))] {
+      answers.push(answer(files, 100 + 7 * seed, seed % 8))
+      expect answers.last() == plain.answer_files(files)
+    }
+
+    expect answers[2 * seed].starts_with("Allocated")
+  }
+
+  for phrase in [
+    "tested by 1 of 4",
+    "tested by 3 of 4",
+    "No rings leak.\n\nBy run",
+    " of run2.",
+    "    run1: ",
+    "can only declare types",
+    "differently in types",
+    "differently in run",
+    "already declared",
+    "hasn't been declared",
+    "hasn't been allocated",
+    "after it was freed",
+    "hasn't been freed",
+  ] {
+    expect answers.any(text => text.contains(phrase))
+  }
+}
