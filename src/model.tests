@@ -154,6 +154,10 @@ fn write_program(seed: u64, reuses_names: Bool) -> Program {
     }
   }
 
+  write_events(program, rng, reuses_names)
+}
+
+fn write_events(take program: Program, take rng: random.Rng, reuses_names: Bool) -> Program {
   var author = Author { rng, reuses_names, program }
   for _ in 0..1 + author.rng.below(3) { author.write_round() }
   if reuses_names and author.rng.chance(0.5) { author.write_root() }
@@ -232,6 +236,40 @@ pub fn random_caches(seed: u64) -> Program {
   for id in 1..author.memory.objects.size { author.add(:drop(id)) }
   for _ in 0..author.rng.below(3) { author.write_conflict() }
   take author.program
+}
+
+// Returns a few runs that have the same types, and whose objects have the same names.
+pub fn random_runs(seed: u64) -> List<Program> {
+  var rng = random.new(seed)
+  seeds = List.filled_by(2 + rng.below(2), _ => u64(rng.below(1 << 40)))
+  if rng.chance(0.5) {
+    types = Program { ..random_program(seed), events: [], names: [] }
+    return seeds.map(own => write_events(types, random.new(own), true))
+  }
+
+  // These only differ in how many of the same fields they have.
+  runs = seeds.map(own => random_caches(own))
+  widest = runs.max_by(run => run.fields.size) else panic("there are some runs")
+  runs.map(run => Program { ..run, fields: widest.fields })
+}
+
+// Returns one program that does what each of these does in turn, with objects of its own.
+pub fn joined(runs: [Program]) -> Program {
+  var whole = Program { ..runs[0], events: [], names: [] }
+  for run in runs {
+    first = whole.names.size
+    whole.names.extend(run.names)
+    whole.events.append(run.events.map(event => match event {
+      :new(_, _) => event
+      :store(slot, target) =>
+        Event.store(Slot { ..slot, owner: first + slot.owner }, target.map(id => first + id))
+      :use(id) => Event.use(first + id)
+      :hold(id) => Event.hold(first + id)
+      :drop(id) => Event.drop(first + id)
+    }))
+  }
+
+  whole
 }
 
 type Author {

@@ -3,13 +3,60 @@
 // of the shortest paths to show.
 import ./model { Memory, Program, Ring }
 
-// The lines that are left to read are last first, and the fields are those made weak so far.
-type Proofreader { program: Program, lines: List<Text>, weakened: List<Int> = [] }
+// The program is all the runs, joined. The lines that are left to read are last first, and the
+// fields are those made weak so far.
+type Proofreader {
+  runs: List<Program>,
+  program: Program,
+  lines: List<Text>,
+  weakened: List<Int> = [],
+}
 
-pub fn expect_true_report(report: Str, program: Program) {
-  var reader = Proofreader { program, lines: report.lines().map(line => "{line}").reversed() }
+pub fn expect_true_report(report: Str, program: Program) { expect_true_of_runs(report, [program]) }
+
+// The runs are named a, b and so on.
+pub fn expect_true_of_runs(report: Str, runs: [Program]) {
+  lines = report.lines().map(line => "{line}").reversed()
+  var reader = Proofreader { runs, program: model.joined(runs), lines }
   reader.read_report()
+  if runs.size > 1 { reader.read_runs() }
   expect reader.lines == []
+}
+
+fn run_name(index: Int) -> Text { "{Char(u8('a' + index))}" }
+
+// Returns the name of an object's run, and how many of the joined program's events come before it.
+fn Proofreader.run_of(self, id: Int) -> (Text, Int) {
+  var index = 0
+  while @runs[..=index].sum(run => run.names.size) <= id { index += 1 }
+  (run_name(index), @runs[..index].sum(run => run.events.size))
+}
+
+// Each run is replayed alone here.
+fn Proofreader.read_runs(edit self) {
+  expect @next() == ""
+  expect @next() == "By run:"
+  var total_before = 0, total_after = 0
+  for index, run in copy @runs {
+    (before, after) = (leak_with(run, []), leak_with(run, @weakened))
+    expect @next() == "  {run_name(index)}: leaked {bytes(before)}, left unfixed {bytes(after)}"
+    total_before += before
+    total_after += after
+  }
+
+  expect total_before == leak_with(@program, []) and total_after == leak_with(@program, @weakened)
+}
+
+fn leak_with(program: Program, weakened: [Int]) -> Int {
+  bytes_leaked(program.run(weakened) else panic("a change is unsafe"))
+}
+
+fn Proofreader.tested_by(self, fields: [Int]) -> Text {
+  count = @runs.count(run => fields.all(field => {
+    run.events.any(event => event is :store(slot, some(_)) and slot.field == field)
+  }))
+
+  if @runs.size > 1 { ", tested by {count} of {@runs.size} runs" } else { "" }
 }
 
 fn Proofreader.next(edit self) -> Text { @lines.pop() else "the report ends too soon" }
@@ -50,7 +97,9 @@ fn Proofreader.read_changes(edit self, before: Memory) {
     @expect_inseparable(fields)
     @weakened.extend(fields)
     number += 1
-    expect line == "  {number}. {@titles(fields)}: recovers {bytes(left - bytes_left(@heap()))}"
+    expect @runs.all(run => run.run(@weakened) is not none)
+    recovered = bytes(left - bytes_left(@heap()))
+    expect line == "  {number}. {@titles(fields)}: recovers {recovered}{@tested_by(fields)}"
     left = bytes_left(@heap())
   }
 
@@ -170,7 +219,10 @@ fn Proofreader.first_unsafe_frees(self, weakened: [Int]) -> List<Text> {
     for id, object in @program.run_to(weakened, line).objects {
       if object.freed_at != line or last_uses[id] <= line { continue }
       name = "T{object.type_index} {@program.names[id]}"
-      frees.push("{name} would be freed at line {line}, but is used at line {last_uses[id]}")
+      (run, before) = @run_of(id)
+      used =
+        "is used at line {last_uses[id] - before}{if @runs.size > 1 { " of {run}" } else { "" }}"
+      frees.push("{name} would be freed at line {line - before}, but {used}")
     }
 
     line += 1
@@ -182,7 +234,8 @@ fn Proofreader.first_unsafe_frees(self, weakened: [Int]) -> List<Text> {
 // A path goes from the ring's oldest object back to it, by strong references, in the fewest hops.
 fn Proofreader.read_path(edit self, heap: Memory, ring: Ring) {
   line = @next()
-  words = line.words().list()
+  var words = line.words().list()
+  if @runs.size > 1 { expect words.remove(0) == "{@run_of(ring.members[0]).0}:" }
   expect words.size == 2 * heap.shortest_cycle(ring.members[0]) + 1
   expect words[0] == @program.names[ring.members[0]] and words[words.size - 1] == words[0]
   for at in 0..words.size - 1 by 2 {

@@ -5,7 +5,9 @@ import ./advice { advise }
 import ./apps
 import ./bad_file { BadFile, first_bad_run }
 import ./input { Input, read_trace }
+import ./model { Program }
 import ./plain/adviser as plain
+import ./proofreader { expect_true_of_runs }
 import ./report
 
 with Fs, Disk, FileInfo, FileControl = FakeDisk.new()
@@ -90,5 +92,33 @@ test "does so on fixed runs, which reach every kind of answer" {
     "hasn't been freed",
   ] {
     expect answers.any(text => text.contains(phrase))
+  }
+}
+
+fn proofread(runs: [Program], chunk_size: Size, field_limit: Int) -> Text {
+  files = List.filled_by(runs.size, at => {
+    plain.File { name: ["a", "b", "c"][at], bytes: runs[at].text().into_bytes() }
+  })
+
+  text = answer(files, chunk_size, field_limit)
+  expect_true_of_runs(text, runs)
+  text
+}
+
+test "every line of the report is true in the model" (seed: u64, cut: u8) {
+  _ = proofread(model.random_runs(seed), 16 * Int(cut) + 1, cut % 8)
+}
+
+test "that holds on fixed runs, which often rule out or strand what another would mend" {
+  answers = List.filled_by(400, seed => proofread(model.random_runs(u64(seed)), 4096, seed % 8))
+  for phrase in [
+    "  2. ",
+    "tested by 1 of",
+    " of b.",
+    " of c.",
+    "Caution: this strands",
+    "of the leak and strands",
+  ] {
+    expect answers.count(text => text.contains(phrase)) >= 5
   }
 }
