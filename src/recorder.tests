@@ -11,6 +11,14 @@ test "rejects a line past the last that can be numbered" {
   }
 }
 
+test "that limit is for all the files together" {
+  var recorder = Recorder { ..Recorder.new(), line_count: max_lines - 1 }
+  recorder.start_run("a")
+  recorder.add(parse_chunk("\n"))
+  recorder.start_run("b")
+  expect recorder.add(parse_chunk("\n")) fails InvalidTrace { problem: :too_many_lines, .. }
+}
+
 test "on that line too, a lone carriage return comes before all but text that isn't UTF-8" {
   var recorder = Recorder { ..Recorder.new(), line_count: max_lines }
   expect recorder.add(parse_chunk("\r")) fails InvalidTrace { problem: :lone_return, .. }

@@ -122,3 +122,8 @@ test "that holds on fixed runs, which often rule out or strand what another woul
     expect answers.count(text => text.contains(phrase)) >= 5
   }
 }
+
+test "a file's name can't add a line to the report" {
+  files = ["a\nb", "c"].map(name => plain.File { name, bytes: [] })
+  expect answer(files, 100, 8).contains("By run:\n  a\u{fffd}b: leaked 0 bytes")
+}

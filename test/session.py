@@ -1,6 +1,6 @@
 """Prints the trace of a large app's long session, which is the load that TICKET.md describes.
 
-usage: python3 session.py [SCREENS [MODULES]]
+usage: python3 session.py [SCREENS [MODULES [SEED]]]
 """
 import random
 import sys
@@ -8,7 +8,7 @@ import sys
 screen_count = int(sys.argv[1]) if len(sys.argv) > 1 else 50_000
 module_count = int(sys.argv[2]) if len(sys.argv) > 2 else 200
 
-rng = random.Random(1)
+rng = random.Random(int(sys.argv[3]) if len(sys.argv) > 3 else 1)
 lines = []
 emit = lines.append
 free_addresses = []
