@@ -11,7 +11,7 @@ import ./reach
 import ./replay { History, UnsafeFree, is_timeline }
 import ./review { Addition, Review }
 import ./rings { Leaks, Unfixed, fields_of, find_leaked, shows_rings }
-import ./runs { bytes_by_run, count_testing_runs }
+import ./runs { bytes_by_run, count_testing_runs, splits_by_run }
 import ./schema { FieldId, order_is_ignored }
 import ./search { Search }
 import ./sections { usual_field_limit }
@@ -72,6 +72,14 @@ pub fn advise(trace: Trace, field_limit: Int = usual_field_limit) -> Advice {
     result.leaks.stranded.bytes == before
       and result.unfixed.leaks.stranded.bytes == after
       and (result.changes.is_empty() or after < before)
+  }
+
+  // With several runs, each one's two sizes are those of its own objects, and they add up to these.
+  claim if succeeds { (result.by_run is not none) == (trace.runs.size > 1) }
+  claim if succeeds and result.by_run is some(by_run) {
+    is_weak = trace.schema.flags_for(all_fields(result.changes))
+    splits_by_run(trace, leaked_flags(trace, trace.schema.flags_for([])), by_run.leaked)
+      and splits_by_run(trace, leaked_flags(trace, is_weak), by_run.unfixed)
   }
 
   // What they strand is counted exactly.

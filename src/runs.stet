@@ -3,16 +3,48 @@ import parallel
 import ./changes { Change }
 import ./trace { ObjectId, Trace }
 
-// Adds up the objects whose flags are set, for each run.
-pub fn bytes_by_run(trace: Trace, flags: [Bool]) -> List<Int> {
-  List.filled_by(trace.runs.size, index => {
-    var bytes = 0
-    for id in trace.runs[index].first_object..trace.objects_through(index) {
-      if flags[id] { bytes += trace.bytes_of(ObjectId(id)) }
-    }
+// There's a total for each run, of just its own flagged objects, and they add up to the whole.
+pub spec fn splits_by_run(trace: Trace, flags: [Bool], totals: [Int]) -> Bool {
+  totals.size == trace.runs.size
+    and totals.sum() == trace.flagged_bytes(flags)
+    and every index in 0..totals.size { totals[index] == bytes_in_run(trace, flags, index) }
+}
 
-    bytes
-  })
+spec fn bytes_in_run(trace: Trace, flags: [Bool], index: Int) -> Int {
+  start = trace.runs.get(index)?.first_object else 0
+  end = trace.runs.get(index + 1)?.first_object else flags.size
+  bytes_before(trace, flags, end) - bytes_before(trace, flags, start)
+}
+
+spec fn bytes_before(trace: Trace, flags: [Bool], end: Int) -> Int {
+  range_list(0, min(end, flags.size)).sum(id => if flags[id] { trace.size_of(id) } else { 0 })
+}
+
+pub fn bytes_by_run(trace: Trace, flags: [Bool]) -> List<Int> {
+  require trace.runs.first()?.first_object == 0, flags.size == trace.objects.size
+  claim splits_by_run(trace, flags, result)
+
+  var totals = List<Int>()
+  for index, run in trace.runs {
+    invariant totals.sum()
+      == bytes_before(trace, flags, trace.runs.get(index)?.first_object else flags.size)
+
+    totals.push(bytes_between(trace, flags, run.first_object, trace.objects_through(index)))
+  }
+
+  totals
+}
+
+fn bytes_between(trace: Trace, flags: [Bool], start: Size, end: Size) -> Int {
+  require start <= end <= flags.size
+  claim result == bytes_before(trace, flags, end) - bytes_before(trace, flags, start)
+
+  var bytes = 0
+  for id in start..end {
+    if flags[id] { bytes += trace.bytes_of(ObjectId(id)) }
+  }
+
+  bytes
 }
 
 // Returns how many runs test each change, by storing an object in every one of its fields.
