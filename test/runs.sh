@@ -1,6 +1,7 @@
 #!/bin/sh
 # Runs the built program, $PROGRAM, on 200 runs that each declare the same 1,604 types. They have to
-# get the advice that one trace of them all gets, in about the same time. For the full load, pass 250.
+# get the advice that one trace of them all gets, in about the same time. For the full load, pass
+# 250.
 set -eu
 
 here=$(dirname "$0")
@@ -9,7 +10,8 @@ seq 200 | xargs -P 4 -I N sh -c "python3 '$here/session.py' ${1:-25} 200 N > run
 set -- $(seq -f runs/%g 200)
 
 # The one trace has each run's addresses under a prefix, and comments for the repeated types.
-awk 'FNR == 1 { run++ } run > 1 && /^type/ { $0 = "# " $0 } { gsub(/0x/, "0x" run); print }' "$@" > joined
+awk 'FNR == 1 { run++ } run > 1 && /^type/ { $0 = "# " $0 } { gsub(/0x/, "0x" run); print }' \
+  "$@" > joined
 
 # Sets `best` to the least milliseconds of three tries.
 timed() {
@@ -35,7 +37,8 @@ figures | cmp - expected
 # A run's line has the leak that its own report has.
 for run in runs/1 runs/100 runs/200; do
   leaked=$("$PROGRAM" $run | sed -n 's/^Leaked \([0-9,]*\) bytes .*/\1/p')
-  grep -q "^  $run: leaked $leaked bytes, " out || { echo "$run leaks $leaked bytes alone"; exit 1; }
+  grep -q "^  $run: leaked $leaked bytes, " out \
+    || { echo "$run leaks $leaked bytes alone"; exit 1; }
 done
 
 # Only a few files are open at once, and an early run's use after a free outranks a missing file.
@@ -43,4 +46,5 @@ done
 printf 'new late Buffer\ndrop late\nuse late\n' >> runs/150
 line=$(wc -l < runs/150)
 ! "$PROGRAM" "$@" missing 2> err || exit 1
-grep -qF "runs/150: line $line: the object late is used after it was freed at line $((line - 1))" err
+problem="the object late is used after it was freed at line $((line - 1))"
+grep -qF "runs/150: line $line: $problem" err
