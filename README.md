@@ -31,7 +31,7 @@ That prints:
 
 A change's bytes are what it adds to the changes above it, and it's safe to stop after any of them.
 The reasons for an unfixed ring assume that all the changes have been made. A change is only known
-to be safe for the run that was traced, so heed any `Caution:` line, which says that the changes
+to be safe for the runs that were traced, so heed any `Caution:` line, which says that the changes
 free or strand objects that the program could still reach.
 
 Changes *strand* an object if it's in reach at the end without them, and leaked with them, as when
@@ -39,10 +39,36 @@ they cut off a cache that holds itself. All the changes together always make the
 leaving out any one field makes it larger. That's only promised of the whole list, since a later
 change may free what an earlier one strands.
 
-With no file, or with `-`, it reads standard input. If the types are in a file of their own, see
-that it ends in a line feed, and `cat` it before the trace. The exit code is 0 for a report, whether
-or not anything leaks, 1 for an invalid trace, 2 for a bad option or a file that can't be read, 3 if
-output was lost, and 141 if the reader of a pipe went away.
+The command is `cycle-adviser [--types FILE] [TRACE...]`. With no trace, or for `-`, it reads
+standard input, which it can only do once. The exit code is 0 for a report, whether or not anything
+leaks, 1 for an invalid file, 2 for a bad option or a file that can't be read, 3 if output was lost,
+and 141 if the reader of a pipe went away.
+
+## Several runs
+
+Give it a trace from each of your tests, and it proposes one list that's safe in all of them.
+
+    tmp/main --types app.types a.trace b.trace c.trace
+
+Each trace is one run, with its own objects and line numbers, and has to be valid by itself. The
+types in the `--types` file, which can have no other command, are known in every run. Any file may
+declare a type that another has, with the same size and the same fields, marked alike, in any order.
+An error names the first file that's invalid or unreadable, starting with the types.
+
+A field that's on a leaked ring in any run may be proposed, and is then weak in them all. Every
+figure is the sum over the runs, so one run's leak may grow while the whole shrinks. With more than
+one trace, a path or a reason names its run, and the report has two more things:
+
+      1. Owner.item: recovers 100 bytes, tested by 2 of 3 runs
+
+A run tests a change if it stores an object in each of the change's fields.
+
+    By run:
+      a.trace: leaked 108 bytes, left unfixed 8 bytes
+      b.trace: leaked 0 bytes, left unfixed 7 bytes
+      c.trace: leaked 0 bytes, left unfixed 0 bytes
+
+Those are the sizes of each run's leak, before and after the changes.
 
 ## The trace
 
@@ -74,8 +100,9 @@ so the advice may be unsafe for the rest.
 
 ## How it works
 
-1. **Reading.** The text is parsed in chunks on all cores (src/parser.stet), and compiled into steps
-   that each add or remove one reference (src/recorder.stet, src/trace.stet).
+1. **Reading.** The text is parsed in chunks on all cores (src/input.stet, src/parser.stet), and
+   compiled into steps that each add or remove one reference (src/recorder.stet, src/trace.stet).
+   Several runs are put end to end in one trace, where they share nothing but their types.
 2. **Dividing.** Once the rings are found (src/components.stet), the trace is cut into parts, so
    that no field on a ring can affect an object outside its own part (src/influence.stet). A part
    with many fields is cut again, into sections that may share a few (src/sections.stet).
@@ -89,11 +116,12 @@ so the advice may be unsafe for the rest.
    (src/replay.stet).
 5. **Listing.** The chosen fields are sorted into changes (src/changes.stet). The rings that are
    left each get a path (src/rings.stet), and a check confirms that none was missed
-   (src/evidence.stet, src/coverage.stet).
+   (src/evidence.stet, src/coverage.stet). Last, the figures are split by run (src/runs.stet).
 
 test/session.py writes the trace of a large app's session, with 10.7 million lines and 2,800 fields
 on rings. On four cores that takes 0.35 to 0.8 seconds, depending on how busy the machine is, and
-215 MB. It takes longer if the trace doesn't divide so well:
+220 MB. As 200 runs that each declare its 1,604 types, that many lines take about a tenth longer. It
+takes longer if the trace doesn't divide so well:
 
 | If | It takes about | And |
 |-|-|-|
@@ -107,7 +135,8 @@ on rings. On four cores that takes 0.35 to 0.8 seconds, depending on how busy th
 
 The proofs are about runs that finish. None shows that the program never panics. They start from the
 steps and links that the text is compiled into, and end at the advice, before it's printed.
-src/counting.stet and src/leaking.stet define their terms.
+With several runs, they're about the one trace that joins them all. src/counting.stet and
+src/leaking.stet define their terms.
 
 **Proved.**
 - The plain replay frees each object at the line where reference counting would, and leaves all the
@@ -124,6 +153,8 @@ give no advice. It's proved that all advice which gets past the checks is true i
 - The total that's promised is exactly what they recover, and their own figures add up to it.
 - Fewer bytes leak with all the changes than with none, if there are any changes. The bytes that are
   said to leak, both before and after, are exact.
+- Each run's line has exactly the leaked bytes among the objects that were recorded for that run,
+  before and after, and the lines add up to the report's two sizes of the leak.
 - The bytes and the objects that the changes are said to strand are exact.
 - Every ring that still leaks after the changes has a path.
 - Each path has at least one hop, and goes by strong fields through leaked objects and back to its
@@ -142,15 +173,18 @@ means, keeping track of holds and fields, putting the steps in order, byte-order
 ends, and rejecting a malformed line. Also that the checks pass, which fields go in one change, each
 change's own bytes, that no change is needless, that leaving out any one field makes the leak
 larger, the first list of rings, how rings are grouped and that none is listed twice, the amount
-that's allocated, how many objects leak, the reasons, the other two cautions, and the printing.
+that's allocated, how many objects leak, the reasons, the other two cautions, the printing, and that
+it's safe to stop partway down the list. With several runs: that none can hold, free or name
+another's object, and so that each behaves as it would alone, which types a run knows, which file
+gets the error, and how many runs test a change.
 - On random programs, some of which reuse names, a slow model of the heap (src/model.tests) checks
   each last use and each free, in chunks of many sizes. It also checks every line of the printed
-  report (src/proofreader.tests).
+  report (src/proofreader.tests), and replays each run alone after each change.
 - The whole report, or the error, is compared with that of an untuned adviser (src/plain) on random
-  and damaged traces.
+  and damaged traces, and sets of them. That one reads and checks each run by itself.
 - test/audit.sh runs the text of a 1.7-million-line session on a plain heap, with and without the
-  changes, to check the report's totals and paths. The other scripts run the largest traces, and
-  ones whose fields conflict, or would strand something.
+  changes, to check the report's totals and paths. The other scripts run the largest traces, 200
+  runs at once, and traces whose fields conflict, or would strand something.
 
 **Not promised.** The search is a heuristic, so another set of changes may be shorter, or leave a
 smaller leak, and there may be one where none is proposed. In a test against every choice that has
