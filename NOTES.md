@@ -1,6 +1,14 @@
 # Notes
 
 ## Open questions about the spec
+- **Should `--min-bytes` leave out a small change that a larger one needs?** The ticket leaves out
+  every small change, and has the others keep their figures. But a figure is what a change adds to
+  those above it. In test/session.py, one that recovers 3,840 bytes is needed by one that recovers
+  100 MB. Leaving it out would break rule 2, and often rules 5 and 9, and rule 12 keeps the large
+  one. So the small one stays, on its own line, and isn't counted as left out. The report doesn't
+  say why it's there.
+- **What if a change recovers more once a small one is left out?** That happens if either would
+  break the same ring. By rule 2, its line then has the larger figure.
 - **May a change free an object that's still reachable, if the trace never uses it again?** The spec
   only protects an object up to its last use, so it may. But a longer run might have used it, so the
   search prefers changes that don't, and the report warns when the advice does.
@@ -8,11 +16,6 @@
   the drop of a hold. The program must have had a valid pointer for each of those.
 - **What's one ring, where cycles overlap?** A largest set of leaked objects that all hold one
   another, directly or not. Listing every cycle through such a set could take forever.
-- **Is a word such as `typ` "any other command" in a types file?** It's taken not to be a command at
-  all, so it gets the usual `'typ' isn't a command`. A `new`, `store`, `use`, `hold` or `drop` gets
-  the new error, however the rest of its line looks.
-- **How is an unreadable file named, with `--types` or several traces?** As an invalid one is, with
-  no quotes: `cycle-adviser: b.trace: no such file or folder`. The exit code is still 2.
 
 ## Rules that must always hold
 With several runs, every figure in these is the sum over the runs.
@@ -34,6 +37,8 @@ With several runs, every figure in these is the sum over the runs.
 10. Each run's line is exactly what that run gives when replayed alone, without and with the
     changes, and those lines add up to the report's two sizes of the leak.
 11. Nothing in one run can hold, free or name an object of another.
+12. Every change that recovers N bytes or more without `--min-bytes N` is still proposed with it.
+13. With `--min-bytes`, I'm never asked for a field that I wouldn't be asked for without it.
 
 ## Other rules
 - An object is freed as soon as nothing holds it, and a store retains its new target before it
@@ -47,6 +52,13 @@ With several runs, every figure in these is the sum over the runs.
 - The search goes by the size of the leak, but the savings that it reports are all that a replay
   recovers.
 - A change has several fields only if it would recover none of the leak without any one of them.
+  That's in the list without `--min-bytes`, which keeps or leaves out a change whole.
+- `--min-bytes` leaves out every change whose figure is under N, unless a change that stays would
+  then recover less, or rule 5 or rule 9 would break. Then the small changes that are needed stay
+  too, along with those that they need.
+- A change's figure with `--min-bytes` is never lower than without it. Its figure without the option
+  is the one that's compared with N.
+- N may have leading zeros, but no sign or separator.
 - The fields that the rest could least do without are taken first. A change is listed as soon as the
   fields taken so far are enough for it.
 - Groups are listed by the bytes in their rings, largest first. A ring's path is a shortest cycle
@@ -55,10 +67,11 @@ With several runs, every figure in these is the sum over the runs.
   their first declaration.
 - The changes can strand a ring, if they recover more than that. The ring is listed as unfixed, and
   the caution comes after any others.
-- A safe field of a leaked ring is only left if adding it would break rule 5 or rule 9. If it would
-  recover some of what leaked with no changes, its reason gives those bytes, and those that it would
-  strand. Both are on top of the changes, and nothing is taken off for what it would free of the
-  changes' own stranding.
+- Unless `--min-bytes` leaves something out, a safe field of a leaked ring is only left if adding it
+  would break rule 5 or rule 9.
+- If a safe field that's in no change would recover some of what leaked with no changes, its reason
+  gives those bytes, and those that it would strand. Both are on top of the changes that stay, and
+  nothing is taken off for what it would free of their own stranding.
 - A field that's left is only said to recover no more if making it weak would free nothing.
 - A use after a free is reported at the object's last use, along with the line that freed it. A
   malformed line is reported first, even if it comes later in the same file. Any error in an earlier
@@ -67,6 +80,9 @@ With several runs, every figure in these is the sum over the runs.
   It doesn't know a type that only another trace declares.
 - A declaration that's wrong by itself, or is the second in its file, gets that error, and isn't
   compared with another file's.
+- In a types file, a word that's no command at all, such as `typ`, gets `'typ' isn't a command`. A
+  `new`, `store`, `use`, `hold` or `drop` gets the types file's own error, however its line goes on.
+- With `--types` or several traces, an unreadable file is named with no quotes, like an invalid one.
 - `--types -` with no trace names standard input twice, so it's a bad option. So is a second
   `--types`.
 - Line feeds alone number the lines. On one line, text that isn't UTF-8 is reported first, then a
