@@ -15,12 +15,14 @@ import ./runs { bytes_by_run, count_testing_runs, splits_by_run }
 import ./schema { FieldId, order_is_ignored }
 import ./search { Search }
 import ./sections { usual_field_limit }
+import ./shortlist { Shortlist, shortlist }
 import ./trace { Amount, Line, Trace }
 import ./trials { Proposal, Savings }
 
 // Why a field of a ring that's left wasn't made weak, on top of the changes.
 pub type Obstacle =
   | fixed
+  | left_out  // It's in a change that recovers too little.
   | unsafe(UnsafeFree)
   | strands(recovered: Int, stranded: Int)  // It would recover some of what leaked at first.
   | no_gain  // It would recover nothing more.
@@ -31,6 +33,8 @@ pub data Advice {
   remaining_bytes: Int,  // This is what's left at the end with no changes.
   leaks: Leaks,
   changes: List<Change>,
+  min_bytes: Int,
+  left_out: List<Change>,  // These recover fewer bytes than that, on the list that has them all.
   savings: Savings,        // This is for all the changes together.
   newly_stranded: Amount,  // This is in reach with no changes, and leaks with them.
   unfixed: Unfixed,
@@ -41,8 +45,8 @@ pub data Advice {
 // The first two have the size of each run's leak, and the last has a count for each change.
 pub data ByRun { leaked: List<Int>, unfixed: List<Int>, testing_runs: List<Int> }
 
-// The limit only changes how the work is divided.
-pub fn advise(trace: Trace, field_limit: Int = usual_field_limit) -> Advice {
+// The limit only changes how the work is divided. Every change recovers at least 1 byte.
+pub fn advise(trace: Trace, field_limit: Int = usual_field_limit, min_bytes: Int = 1) -> Advice {
   // The plain replay accepts the changes, and recovers just what they promise.
   claim if succeeds {
     if bytes_left(trace, []) returns left { left == result.remaining_bytes }
@@ -111,16 +115,22 @@ pub fn advise(trace: Trace, field_limit: Int = usual_field_limit) -> Advice {
   var search = Search.start(parts)
   loop {
     // `improve` may edit the search, so the changes are held to the choice that was confirmed.
-    chosen = copy search.chosen
+    var chosen = copy search.chosen
 
     // The search can seldom be improved on, so the review doesn't wait to find out.
-    (unfixed, reviewed) =
-      parallel.both_complete(() => confirm(trace, chosen), () => review.review(parts, chosen))
-    newly_stranded = count_stranded(trace, chosen, is_unreached, unfixed)
+    var (unfixed, reviewed) = confirm_and_review(trace, parts, chosen)
+    var newly_stranded = count_stranded(trace, chosen, is_unreached, unfixed)
     if search.improve(parts, unfixed.leaks) { continue }
     if search.settle(parts, newly_stranded.objects > 0) { continue }
 
-    Review { changes, savings, additions } = take reviewed
+    Shortlist { changes, left_out } = shortlist(parts, reviewed.changes, min_bytes)
+    if not left_out.is_empty() {
+      chosen = all_fields(changes)
+      (unfixed, reviewed) = confirm_and_review(trace, parts, chosen)
+      newly_stranded = count_stranded(trace, chosen, is_unreached, unfixed)
+    }
+
+    Review { savings, additions, .. } = take reviewed
     recovered = remaining_bytes - unfixed.bytes_left
     is_same_choice = all_fields(changes).sorted() == chosen.sorted()
     if not is_same_choice or savings.bytes != recovered or promised_bytes(changes) != recovered {
@@ -140,13 +150,19 @@ pub fn advise(trace: Trace, field_limit: Int = usual_field_limit) -> Advice {
     fields = fields_of(unfixed.leaks.groups)
     new_fields = changeable(trace, fields).filter(field => not additions.has(field))
     new_additions = judge_additions(trace, history, reachable_until, chosen, new_fields)
-    obstacles =
-      Map.of(fields, field => (field, obstacle(additions.get(field), new_additions.get(field))))
+    unasked = Set.of(all_fields(left_out))
+    obstacles = Map.of(fields, field => {
+      if unasked.has(field) { return (field, Obstacle.left_out) }
+      (field, obstacle(additions.get(field), new_additions.get(field)))
+    })
+
     by_run = split_by_run(trace, had_leaked, unfixed.has_leaked, changes)
     return Advice {
       remaining_bytes,
       leaks,
       changes,
+      min_bytes,
+      left_out,
       savings,
       newly_stranded,
       unfixed,
@@ -188,6 +204,10 @@ fn survey(trace: Trace) -> Survey {
     reachable_until,
     influence,
   }
+}
+
+fn confirm_and_review(trace: Trace, parts: Parts, chosen: Proposal) -> (Unfixed, Review) {
+  parallel.both_complete(() => confirm(trace, chosen), () => review.review(parts, chosen))
 }
 
 // The search is only trusted to propose, so this replays its choice against the whole trace in the

@@ -29,6 +29,7 @@ fn expect_true_in_model(advice: Advice, program: Program) {
     expect (obstacle is :fixed) == (program.fields[field].modifier == ":fixed")
     match obstacle {
       :fixed => {}
+      :left_out => expect all_fields(advice.left_out).has(id)
       :unsafe(_) => expect with_field is none
       :strands(recovered, stranded) => {
         expect recovered > 0 and with_field?.leaked_bytes == advice.savings.leaked_bytes + recovered

@@ -28,6 +28,7 @@ fn write_totals<E>(trace: Trace, advice: Advice, add: fn([u8]) fails E) {
 
 fn write_changes<E>(trace: Trace, advice: Advice, add: fn([u8]) fails E) {
   if advice.changes.is_empty() {
+    if not advice.left_out.is_empty() { return print(add, "\n{left_out(advice)}") }
     return print(add, "\nFound no safe change that makes the leak smaller.")
   }
 
@@ -62,6 +63,12 @@ fn write_changes<E>(trace: Trace, advice: Advice, add: fn([u8]) fails E) {
     stranded = amount(advice.newly_stranded)
     print(add, "Caution: this strands {stranded} that the program could still reach.")
   }
+
+  if not advice.left_out.is_empty() { print(add, left_out(advice)) }
+}
+
+fn left_out(advice: Advice) -> Text {
+  "Left out {counted(advice.left_out.size, "change")} under {bytes(advice.min_bytes)}."
 }
 
 fn write_unfixed<E>(trace: Trace, advice: Advice, add: fn([u8]) fails E) {
@@ -89,6 +96,7 @@ fn write_runs<E>(trace: Trace, by_run: ByRun, add: fn([u8]) fails E) {
 fn reason(trace: Trace, obstacle: Obstacle) -> Text {
   match obstacle {
     :fixed => "is declared fixed"
+    :left_out => "is in a change that was left out"
     :unsafe(free) => "can't be weak: {early_free(trace, free)}"
     :strands(recovered, stranded) => {
       effect = "recovers {bytes(recovered)} of the leak and strands {bytes(stranded)}"
