@@ -1,12 +1,14 @@
 // Leaves out the changes that recover little.
 //
 // Any part of the list is safe. But a figure is what a change adds to those above it, so a large
-// change may recover less, or nothing, without a small one. The small one then has to stay.
+// change may recover less, or nothing, without a small one. It may also be needless, or strand more
+// than it recovers. The small one then has to stay.
 import parallel
 import ./changes { Change }
 import ./credits { find_figures, find_helpers }
 import ./effects { Effect, weigh }
 import ./parts { Parts }
+import ./pruning { Toggle, best_first, is_spare }
 import ./schema { FieldId }
 import ./sections { Sections }
 import ./trials { Proposal }
@@ -34,13 +36,12 @@ fn new_figures(parts: Parts, changes: [Change], min_bytes: Int) -> List<Int?> {
     places[parts.part_of(change.fields[0]) else panic("a chosen field is on a ring")].push(place)
   }
 
-  found = parallel.filled_by(places.size, part => {
-    own = places[part].map(place => changes[place])
-    stays = own.map(change => change.bytes >= min_bytes)
-    if stays.all(flag => flag) { return own.map(change => some(change.bytes)) }
-    if not stays.has(true) { return List.filled<Int?>(own.size, none) }
-    parts.with_sections(part, sections => Sieve { sections, changes: own }.sift(stays))
-  })
+  // One part's leak may grow, so long as the whole shrinks.
+  shares = places.map(own => own.map(place => changes[place]))
+  var found = sift_parts(parts, shares, min_bytes, has_to_gain: false)
+  if found.any(own => own.has(none)) and total_gain(parts, shares, found) <= 0 {
+    found = sift_parts(parts, shares, min_bytes, has_to_gain: true)
+  }
 
   var figures: List<Int?> = List.filled(changes.size, none)
   for part, own in found {
@@ -50,10 +51,58 @@ fn new_figures(parts: Parts, changes: [Change], min_bytes: Int) -> List<Int?> {
   figures
 }
 
+fn sift_parts(
+  parts: Parts,
+  shares: [List<Change>],
+  min_bytes: Int,
+  has_to_gain: Bool,
+) -> List<List<Int?>> {
+  parallel.filled_by(shares.size, part => {
+    changes = shares[part]
+    large = changes.map(change => change.bytes >= min_bytes)
+    if not large.has(false) { return changes.map(change => some(change.bytes)) }
+    if not large.has(true) { return List.filled<Int?>(changes.size, none) }
+    parts.with_sections(part, sections => Sieve { sections, changes }.sift(large, has_to_gain))
+  })
+}
+
+// Returns how much smaller the changes that stay make the leak.
+fn total_gain(parts: Parts, shares: [List<Change>], figures: [List<Int?>]) -> Int {
+  gains = parallel.filled_by(shares.size, part => {
+    stays = figures[part].map(figure => figure is not none)
+    if not stays.has(true) { return 0 }
+    parts.with_sections(part, sections => Sieve { sections, changes: shares[part] }.gain(stays))
+  })
+
+  gains.sum()
+}
+
 // All of one part's changes. Its methods take a flag for each, which says if it stays.
 data Sieve { sections: read Sections, changes: [Change] }
 
-fn Sieve.sift(self, large: [Bool]) -> List<Int?> { @figures(@with_helpers(large)) }
+// A change that's taken back for another's sake may need a third, and so on down a chain of
+// hundreds. So a part that isn't settled after this many rounds keeps its whole list.
+const patient_rounds = 8
+
+fn Sieve.sift(self, large: [Bool], has_to_gain: Bool) -> List<Int?> {
+  var stays = copy large
+  for _ in 0..patient_rounds {
+    stays = @with_helpers(stays)
+    if not stays.has(false) { break }
+
+    fields = @fields(stays)
+    var faults = best_first(@sections, fields, fields)
+      .filter(is_spare)
+      .map(toggle => Fault.spare(toggle.field))
+    if faults.is_empty() and has_to_gain and @gain(stays) <= 0 { faults.push(:no_gain) }
+    if faults.is_empty() { return @figures(stays) }
+    for place in @find_cures(stays, faults) { stays[place] = true }
+  }
+
+  @changes.map(change => some(change.bytes))
+}
+
+fn Sieve.fields(self, stays: [Bool]) -> Proposal { @fields_at(@places_where(at => stays[at])) }
 
 fn Sieve.fields_at(self, places: [Int]) -> Proposal {
   places.flat_map(place => copy @changes[place].fields)
@@ -64,7 +113,7 @@ fn Sieve.places_where(self, test: fn(Int) -> Bool) -> List<Int> {
 }
 
 fn Sieve.figures(self, stays: [Bool]) -> List<Int?> {
-  if stays.all(flag => flag) { return @changes.map(change => some(change.bytes)) }
+  if not stays.has(false) { return @changes.map(change => some(change.bytes)) }
 
   places = @places_where(place => stays[place])
   var figures: List<Int?> = List.filled(stays.size, none)
@@ -127,8 +176,45 @@ fn Sieve.try_leaving_out(self, edit stays: List<Bool>, places: [Int]) {
   @try_leaving_out(edit stays, places[..places.size / 2])
 }
 
+// A field that could be given back, or a list that doesn't make the leak smaller.
+type Fault = spare(FieldId) | no_gain
+
+// The fault is still there if the first `low` of the changes that were left out are taken back, and
+// gone with the first `high`.
+data Range { low: Int, high: Int }
+
+// The whole list has none of these faults, so a binary search finds a change at which each one goes
+// away. They all share replays.
+fn Sieve.find_cures(self, stays: [Bool], faults: [Fault]) -> List<Int> {
+  (fields, left_out) = (@fields(stays), @places_where(place => not stays[place]))
+  var ranges = faults.map(_ => Range { low: 0, high: left_out.size })
+  while ranges.any(range => range.high - range.low > 1) {
+    middles = ranges.map(range => (range.low + range.high) / 2)
+    with_more = middles.map(middle => @fields_at(left_out[..middle]))
+    without = List.filled_by(faults.size, at => match faults[at] {
+      :spare(field) => copy with_more[at] + [field]
+      :no_gain => copy fields
+    })
+
+    effects = @effects(stays, copy with_more + without)
+    for at, edit range in ranges {
+      (before, after) = (effects[at], effects[faults.size + at])
+      is_left = match faults[at] {
+        :spare(field) => is_spare(Toggle.between(field, before, after))
+        :no_gain => after.gain >= before.gain
+      }
+
+      if is_left { range.low = middles[at] } else { range.high = middles[at] }
+    }
+  }
+
+  ranges.map(range => left_out[range.low])
+}
+
+fn Sieve.gain(self, stays: [Bool]) -> Int { -@effects(stays, [@fields(stays)])[0].gain }
+
 // Each toggle has fields to add to those of the changes that stay, or to take from them.
 fn Sieve.effects(self, stays: [Bool], toggles: [List<FieldId>]) -> List<Effect> {
-  weigh(@sections, @fields_at(@places_where(place => stays[place])), toggles)
+  weigh(@sections, @fields(stays), toggles)
     .map(effect => effect else panic("any part of a safe proposal is safe"))
 }

@@ -6,7 +6,9 @@ import ./parser { parse }
 fn listed(text: Str, min_bytes: Int) -> List<Text> {
   names = text.split_text("; ").filter_map(line => line.strip_prefix("new ")?.cut(' ').0)
   drops = names.map(name => "drop {name}; ").join("")
-  trace = parse("type T 8 a b c d keep[]:fixed; new root T; {text}{drops}".replace("; ", "\n"))
+  trace = parse(
+    "type T 8 a b c d e f g h i j k l keep[]:fixed; new root T; {text}{drops}".replace("; ", "\n")
+  )
   advise(trace, min_bytes: min_bytes).changes.map(change => {
     "{change.fields.map(field => trace.schema.fields[field].title).join(" + ")} {change.bytes}"
   })
@@ -55,4 +57,68 @@ test "a helper that isn't needed goes, though another one is" {
   text = led_by_a + shared + ring("y", 995, "b") + holds("p", "y") + needed
   expect listed(text, 1) == ["T.d 7", "T.a 24", "T.b 995", "T.c 990"]
   expect listed(text, 991) == ["T.d 7", "T.b 1011"]
+}
+
+test "a small change stays if a large one would be needless without it" {
+  // T.b frees p and q too. All that T.a has to itself is what T.c or T.d also holds.
+  shared = "new p T 100; new q T 100; store p a q; store q b p; "
+  own = ring("v", 60, "a") + "store v c v; " + ring("w", 60, "a") + "store w d w; "
+  text = shared + ring("y", 100, "b") + own
+  expect listed(text, 1) == ["T.a 200", "T.b 100", "T.c 60", "T.d 60"]
+  expect listed(text, 100) == ["T.a 200", "T.b 100", "T.c 60"]
+}
+
+// The root holds a cache by these fields, one after another, and the cache holds itself.
+fn cache(name: Str, bytes: Int, own_field: Str, path: [Str]) -> Text {
+  var text = ring(name, bytes, own_field), owner = "root"
+  for at, field in path {
+    next = if at + 1 == path.size { "{name}" } else { "{name}{at}" }
+    if next != name { text.add("new {next} T 1; ") }
+    text.add("store {owner} {field} {next}; ")
+    owner = next
+  }
+
+  text
+}
+
+test "it stays if a large one would strand more than it recovers" {
+  // Most of what T.a recovers was in reach.
+  in_reach = "new owner T; new blob T 5000; store owner a blob; " + holds("root", "owner")
+  rings = ring("x", 20, "a") + ring("y", 8, "b") + ring("z", 7, "c") + holds("x", "z")
+  text = in_reach + rings + cache("k", 50, "b", ["a"])
+  expect listed(text, 1) == ["T.a 5020", "T.b 58", "T.c 7"]
+  expect listed(text, 100) == ["T.a 5020", "T.b 58"]
+}
+
+test "it stays if a large one only pays for what it strands with the small one's help" {
+  (bytes, expected) = each((99, ["T.a 101"].list()), (100, ["T.a 101", "T.b 60"].list()))
+  text = ring("x", 100, "a") + ring("y", 60, "b") + cache("k", bytes, "keep[0]", ["a", "b"])
+  expect listed(text, 100) == expected.map(line => "{line}")
+}
+
+const series = ring("x", 100, "a")
+  + ring("y", 100, "b")
+  + ring("z", 60, "c")
+  + cache("k", 250, "keep[0]", ["a", "b", "c"])
+
+test "it stays if the leak would grow without it, though each large one is needed" {
+  expect listed(series + ring("w", 9, "d"), 100) == ["T.a 102", "T.b 100", "T.c 60"]
+}
+
+test "but it goes if other changes make up for that" {
+  expect listed(series + ring("w", 100, "d"), 100) == ["T.a 102", "T.b 100", "T.d 100"]
+}
+
+test "a chain in which each field frees what the one before it strands stays whole" {
+  count = each(2..12)
+  fields = "abcdefghijkl".chars.map(letter => "{letter}")
+  var text = "new owner T; new blob T 5000; store owner a blob; " + holds("root", "owner")
+  for at in 0..count {
+    text.add(ring("x{at}", 8, fields[at]))
+    if at > 0 {
+      text.add(cache("k{at}_", 100 + 20 * at, fields[at], [fields[at - 1]]))
+    }
+  }
+
+  expect listed(text, 1).size == count and listed(text, 1000) == listed(text, 1)
 }
