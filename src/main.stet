@@ -1,4 +1,4 @@
-// cycle-adviser [--types FILE] [TRACE...]
+// cycle-adviser [--types FILE] [--min-bytes N] [TRACE...]
 //
 // Finds the cycles that leak from a reference-counted heap, and proposes fields to make weak.
 import cli
@@ -12,10 +12,29 @@ import ./report
 // Finds the rings that leak in traces, and proposes which fields to make weak in all of them.
 data Options {
   types: cli.FileOrDash?,        // type declarations that every run knows
+  min_bytes: MinBytes?,          // leave out changes that recover less, unless others need them
   traces: List<cli.FileOrDash>,  // one run's type declarations and events (default: standard input)
 }
 
-Options is cli.Cli { types as "--types FILE", traces as "TRACE" }
+Options is cli.Cli {
+  types as "--types FILE", min_bytes as "--min-bytes N", traces as "TRACE"
+}
+
+// An Int would also take a sign.
+data MinBytes { count: Int }
+
+MinBytes is Shown {
+  fn text(self) -> Text { "{@count}" }
+}
+
+MinBytes is FromText {
+  misfit = "must be in digits, from 1 to 9223372036854775807"
+
+  fn read(text: Str) -> MinBytes? {
+    count = try text.parse_digits(10)
+    if count >= 1 { MinBytes { count } } else { none }
+  }
+}
 
 fn Options.inputs(self) -> List<Input> {
   var inputs = List<Input>()
@@ -28,9 +47,9 @@ fn Options.inputs(self) -> List<Input> {
   inputs
 }
 
-fn run(take inputs: List<Input>) -> u8 {
+fn run(take inputs: List<Input>, min_bytes: Int) -> u8 {
   trace = read_trace(inputs)
-  advice = advise(trace) catch invalid { fail first_bad_run(trace, invalid) }
+  advice = advise(trace, min_bytes: min_bytes) catch invalid { fail first_bad_run(trace, invalid) }
   io.with_stdout(add => report.write(trace, advice, add)) catch e {
     return report_error(3, "the output is incomplete: {e.text()}")
   }
@@ -65,5 +84,5 @@ fn main() -> u8 {
   }
 
   is_only_file = inputs.size == 1
-  run(inputs) catch bad { report_bad_file(bad, is_only_file) }
+  run(inputs, options.min_bytes?.count else 1) catch bad { report_bad_file(bad, is_only_file) }
 }
