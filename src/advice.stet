@@ -1,6 +1,6 @@
 // Turns a trace into advice: what leaks, what to change, and what that leaves.
 import parallel
-import ./changes { Change }
+import ./changes { Change, all_fields }
 import ./components { Group }
 import ./counting { bytes_at_end, is_safe }
 import ./influence { Influence, find_influence }
@@ -118,7 +118,8 @@ pub fn advise(trace: Trace, field_limit: Int = usual_field_limit, min_bytes: Int
     var chosen = copy search.chosen
 
     // The search can seldom be improved on, so the review doesn't wait to find out.
-    var (unfixed, reviewed) = confirm_and_review(trace, parts, chosen)
+    var (unfixed, reviewed) =
+      parallel.both_complete(() => confirm(trace, chosen), () => review.review(parts, chosen))
     var newly_stranded = count_stranded(trace, chosen, is_unreached, unfixed)
     if search.improve(parts, unfixed.leaks) { continue }
     if search.settle(parts, newly_stranded.objects > 0) { continue }
@@ -126,7 +127,10 @@ pub fn advise(trace: Trace, field_limit: Int = usual_field_limit, min_bytes: Int
     Shortlist { changes, left_out } = shortlist(parts, reviewed.changes, min_bytes)
     if not left_out.is_empty() {
       chosen = all_fields(changes)
-      (unfixed, reviewed) = confirm_and_review(trace, parts, chosen)
+      (unfixed, reviewed) = parallel.both_complete(
+        () => confirm(trace, chosen),
+        () => review.review_list(parts, changes, left_out),
+      )
       newly_stranded = count_stranded(trace, chosen, is_unreached, unfixed)
     }
 
@@ -148,9 +152,10 @@ pub fn advise(trace: Trace, field_limit: Int = usual_field_limit, min_bytes: Int
     proof order_is_ignored(trace.schema, all_fields(changes), chosen)
 
     fields = fields_of(unfixed.leaks.groups)
-    new_fields = changeable(trace, fields).filter(field => not additions.has(field))
-    new_additions = judge_additions(trace, history, reachable_until, chosen, new_fields)
     unasked = Set.of(all_fields(left_out))
+    new_fields =
+      changeable(trace, fields).filter(field => not additions.has(field) and not unasked.has(field))
+    new_additions = judge_additions(trace, history, reachable_until, chosen, new_fields)
     obstacles = Map.of(fields, field => {
       if unasked.has(field) { return (field, Obstacle.left_out) }
       (field, obstacle(additions.get(field), new_additions.get(field)))
@@ -206,10 +211,6 @@ fn survey(trace: Trace) -> Survey {
   }
 }
 
-fn confirm_and_review(trace: Trace, parts: Parts, chosen: Proposal) -> (Unfixed, Review) {
-  parallel.both_complete(() => confirm(trace, chosen), () => review.review(parts, chosen))
-}
-
 // The search is only trusted to propose, so this replays its choice against the whole trace in the
 // plain way.
 fn confirm(trace: Trace, chosen: Proposal) -> Unfixed {
@@ -251,8 +252,6 @@ fn count_stranded(
 fn changeable(trace: Trace, fields: [FieldId]) -> List<FieldId> {
   fields.filter(field => trace.schema.fields[field].strength is :strong)
 }
-
-fn all_fields(changes: [Change]) -> Proposal { changes.flat_map(change => copy change.fields) }
 
 fn promised_bytes(changes: [Change]) -> Int { changes.sum(change => change.bytes) }
 

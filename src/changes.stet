@@ -13,6 +13,10 @@ import ./trace { never_line }
 // Without any one of its fields, it would recover none of the leak.
 pub data Change { fields: List<FieldId>, bytes: Int }
 
+pub fn all_fields(changes: [Change]) -> List<FieldId> {
+  changes.flat_map(change => copy change.fields)
+}
+
 // Returns the changes in order, each with the place of the last field that was taken before it.
 pub fn list_changes(sections: Sections, order: [FieldId]) -> List<(Int, Change)> {
   shares = sections.split(order)

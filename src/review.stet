@@ -1,6 +1,6 @@
 // Works out what each chosen field recovers, and what would happen if another were weak as well.
 import parallel
-import ./changes { Change, list_changes }
+import ./changes { Change, all_fields, list_changes }
 import ./effects { Effect, weigh }
 import ./parts { Parts }
 import ./replay { UnsafeFree }
@@ -46,6 +46,20 @@ pub fn review(parts: Parts, chosen: Proposal) -> Review {
   }
 }
 
+// Reviews a list that's already made. There are no additions for the fields that were left out.
+pub fn review_list(parts: Parts, changes: [Change], left_out: [Change]) -> Review {
+  chosen = all_fields(changes)
+  (fields, skipped) = (parts.split(chosen), Set.of(all_fields(left_out) + chosen))
+  shares = parallel.filled_by(fields.size, part => parts.with_sections(part, sections => {
+    own = fields[part]
+    (savings_of(sections, own), additions(sections, own, judge_toggles(sections, own, skipped)))
+  }))
+
+  var savings = Savings {}
+  for (own, _) in shares { savings.add(own) }
+  Review { changes, savings, additions: Map.of_pairs(shares.flat_map(((_, own)) => copy own)) }
+}
+
 fn review_part(sections: Sections, chosen: Proposal) -> Share {
   var verdicts = judge_toggles(sections, chosen)
   items = chosen
@@ -58,9 +72,13 @@ fn review_part(sections: Sections, chosen: Proposal) -> Share {
   changes = list_changes(sections, items.map(item => item.field))
   Share {
     changes: changes.map(((place, change)) => (items[place], change)),
-    savings: judge_whole(sections, [chosen])[0] else panic("the chosen fields are safe"),
+    savings: savings_of(sections, chosen),
     additions: additions(sections, chosen, verdicts),
   }
+}
+
+fn savings_of(sections: Sections, chosen: Proposal) -> Savings {
+  judge_whole(sections, [chosen])[0] else panic("the chosen fields are safe")
 }
 
 fn additions(

@@ -53,10 +53,15 @@ pub fn judge(excerpt: Excerpt, count: Int, proposal_at: pure fn(Int) -> Proposal
 
 // Judges each of a part's fields as one change to a safe proposal, which either adds the field or
 // takes it away. A safe verdict has the difference that this makes.
-pub fn judge_toggles(sections: Sections, base: Proposal) -> Map<FieldId, Verdict> {
+pub fn judge_toggles(
+  sections: Sections,
+  base: Proposal,
+  skipped: Set<FieldId> = Set(),
+) -> Map<FieldId, Verdict> {
   bases = sections.split(base)
+  shares = sections.excerpts.map(excerpt => excerpt.fields.filter(field => not skipped.has(field)))
   results = parallel.filled_by(bases.size, index => {
-    fields = sections.excerpts[index].fields
+    fields = shares[index]
 
     // The last proposal is the base itself.
     judge(
@@ -68,7 +73,7 @@ pub fn judge_toggles(sections: Sections, base: Proposal) -> Map<FieldId, Verdict
 
   var totals = Map<FieldId, Verdict>()
   for index, verdicts in results {
-    for at, field in sections.excerpts[index].fields {
+    for at, field in shares[index] {
       verdict = match verdicts[at] {
         :safe(savings) => Verdict.safe(savings.minus(savings_in(verdicts[verdicts.size - 1])))
         :unsafe(free, event) => Verdict.unsafe(free, sections.place_of(index, event))
