@@ -6,13 +6,14 @@ import ./apps
 import ./bad_file { BadFile, first_bad_run }
 import ./input { Input, read_trace }
 import ./model { Program }
+import ./plain/advice as plain_advice
 import ./plain/adviser as plain
 import ./proofreader { expect_true_of_runs }
 import ./report
 
 with Fs, Disk, FileInfo, FileControl = FakeDisk.new()
 
-fn answer(files: [plain.File], chunk_size: Size, field_limit: Int) -> Text {
+fn answer(files: [plain.File], chunk_size: Size, field_limit: Int, min_bytes: Int = 1) -> Text {
   for file in files { Fs.files[file.name] = copy file.bytes }
   inputs = files.map(file => {
     Input { name: file.name, path: "./{file.name}", is_types_file: file.is_types_file }
@@ -21,7 +22,10 @@ fn answer(files: [plain.File], chunk_size: Size, field_limit: Int) -> Text {
   var output = List<u8>()
   {
     trace = read_trace(inputs, chunk_size)
-    advice = advise(trace, field_limit) catch invalid { fail first_bad_run(trace, invalid) }
+    advice = advise(trace, field_limit, min_bytes) catch invalid {
+      fail first_bad_run(trace, invalid)
+    }
+
     report.write(trace, advice, piece => output.extend(piece))
   } catch bad {
     :invalid(invalid) = bad.fault else panic("the files can be read")
@@ -93,6 +97,42 @@ test "does so on fixed runs, which reach every kind of answer" {
   ] {
     expect answers.any(text => text.contains(phrase))
   }
+}
+
+// Returns the titles of each change's fields, and its figure.
+fn changes_in(text: Str) -> List<(List<Text>, Int)> {
+  text.lines().filter_map(line => {
+    (titles, rest) = line.cut_text(": recovers ")
+    figure = try (try rest).cut(' ').0.replace(",", "").to_int()
+    (titles.words().map(word => "{word}")[1..].filter(word => word != "+"), figure)
+  })
+}
+
+// Every value of --min-bytes that's over 1 does the same as one of these, or leaves nothing out.
+fn thresholds_for(usual: Str) -> List<Int> {
+  Set.of(changes_in(usual).flat_map(((_, figure)) => [figure, figure + 1].list())).keys()
+}
+
+// Returns how many of the reports keep a small change.
+fn compare_thresholds(files: [plain.File], field_limit: Int) -> Int {
+  var count = 0
+  for min_bytes in thresholds_for(answer(files, 4096, field_limit)) {
+    text = answer(files, 4096, field_limit, min_bytes)
+    staying = changes_in(text).flat_map(((titles, _)) => copy titles)
+    expect text == plain.answer_files(files, plain_advice.Threshold { min_bytes, staying })
+    count += Int(changes_in(text).any(((_, figure)) => figure < min_bytes))
+  }
+
+  count
+}
+
+test "leaves out what the plain adviser does, at every threshold" (seed: u64, cut: u8) {
+  app = plain.File { name: "app", bytes: apps.random_app(seed).bytes }
+  for files in [[app].list(), app_files(seed)] { _ = compare_thresholds(files, cut % 8) }
+}
+
+test "does so on fixed runs, in which a large change often needs a small one" {
+  expect List.filled_by(300, seed => compare_thresholds(app_files(u64(seed)), seed % 8)).sum() >= 20
 }
 
 fn proofread(runs: [Program], chunk_size: Size, field_limit: Int) -> Text {

@@ -1,4 +1,5 @@
 // Turns a trace into advice: what leaks, what to change, and what that leaves.
+import ./pruning { is_spare, leak_size }
 import ./replay { UnsafeFree }
 import ./rings { Amount, Leaks }
 import ./schema { FieldId }
@@ -12,6 +13,7 @@ pub data Change { fields: List<FieldId>, bytes: Int }
 // Why a field of a ring that's left wasn't made weak, on top of the changes.
 pub type Obstacle =
   | fixed
+  | left_out
   | unsafe(UnsafeFree)
   | strands(recovered: Int, stranded: Int)
   | no_gain  // It would recover nothing more.
@@ -22,31 +24,78 @@ pub data Advice {
   remaining_bytes: Int,  // This is what's left at the end with no changes.
   leaks: Leaks,
   changes: List<Change>,
+  min_bytes: Int,
+  left_out: List<Change>,
   savings: Savings,  // This is for all the changes together.
   newly_stranded: Amount,
   unfixed: Leaks,
   obstacles: Map<FieldId, Obstacle>,
 }
 
-pub fn advise(trace: Trace) -> Advice {
+// If the large changes break a rule by themselves, there may be several ways to mend that. So this
+// is told the titles of the fields that then stay.
+pub data Threshold { min_bytes: Int = 1, staying: List<Text> = [] }
+
+pub fn advise(trace: Trace, threshold: Threshold) -> Advice {
   before = replay.replay_as_declared(trace)
   remaining_bytes = before.remaining_bytes(trace)
   leaks = rings.find_leaks(trace, before, [])
   trials = Trials.new(trace, before)
-  (changes, savings) = itemize(trials, search.choose(trials, leaks))
+  all = itemize(trials, search.choose(trials, leaks))
+  kept = shortlist(trials, all, threshold)
+  (changes, left_out) = (refigured(trials, kept), all.filter(change => not kept.has(change)))
 
   weakened = all_fields(changes)
+  savings = savings_with(trials, [], weakened)
   after = replay.replay(trace, weakened) catch _ { panic("the changes are safe") }
   unfixed = rings.find_leaks(trace, after, weakened)
-  obstacles = find_obstacles(trials, weakened, leaks, unfixed)
+  obstacles = find_obstacles(trials, weakened, all_fields(left_out), leaks, unfixed)
   newly_stranded = trials.stranded_between([], weakened)
-  Advice { remaining_bytes, leaks, changes, savings, newly_stranded, unfixed, obstacles }
+  Advice {
+    remaining_bytes,
+    leaks,
+    changes,
+    min_bytes: threshold.min_bytes,
+    left_out,
+    savings,
+    newly_stranded,
+    unfixed,
+    obstacles,
+  }
+}
+
+fn shortlist(trials: Trials, all: [Change], threshold: Threshold) -> List<Change> {
+  large = all.filter(change => change.bytes >= threshold.min_bytes)
+  if large.size == all.size or keeps_rules(trials, large) { return large }
+
+  kept = all.filter(change => {
+    large.has(change) or threshold.staying.has(trials.trace.schema.fields[change.fields[0]].title)
+  })
+
+  if not keeps_rules(trials, kept) { panic("the changes that stay keep the rules") }
+  kept
+}
+
+// No figure is lower, every field is needed, and the leak is smaller.
+fn keeps_rules(trials: Trials, changes: [Change]) -> Bool {
+  for at, change in refigured(trials, changes) {
+    if change.bytes < changes[at].bytes { return false }
+  }
+
+  fields = all_fields(changes)
+  not fields.any(field => is_spare(trials, fields, field))
+    and (fields.is_empty() or leak_size(trials, fields) < leak_size(trials, []))
+}
+
+fn refigured(trials: Trials, changes: [Change]) -> List<Change> {
+  totals = List.filled_by(changes.size + 1, at => savings_with(trials, changes[..at], []).bytes)
+  List.filled_by(changes.size, at => Change { ..changes[at], bytes: totals[at + 1] - totals[at] })
 }
 
 fn all_fields(changes: [Change]) -> Proposal { changes.flat_map(change => copy change.fields) }
 
 // Lists the fields with the most important first, and shares out the savings among them.
-fn itemize(trials: Trials, chosen: Proposal) -> (List<Change>, Savings) {
+fn itemize(trials: Trials, chosen: Proposal) -> List<Change> {
   without = savings_of(
     trials.judge_by(chosen.size, index => chosen.filter(other => other != chosen[index]))
   )
@@ -72,7 +121,7 @@ fn itemize(trials: Trials, chosen: Proposal) -> (List<Change>, Savings) {
     }
   }
 
-  (changes, total)
+  changes
 }
 
 fn savings_with(trials: Trials, changes: [Change], more: [FieldId]) -> Savings {
@@ -89,6 +138,7 @@ fn savings_of(verdicts: [Verdict]) -> List<Savings> {
 fn find_obstacles(
   trials: Trials,
   weakened: Proposal,
+  left_out: [FieldId],
   leaks: Leaks,
   unfixed: Leaks,
 ) -> Map<FieldId, Obstacle> {
@@ -102,6 +152,7 @@ fn find_obstacles(
     field = fields[index]
     obstacles[field] = match verdict {
       _ if trials.trace.schema.fields[field].strength is :fixed => :fixed
+      _ if left_out.has(field) => :left_out
       :unsafe(free) => :unsafe(free)
       :safe(_) if not was_on_ring[field] => :new_ring
       :safe(more) if more.leaked_bytes > leaked_bytes => :strands(

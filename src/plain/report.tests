@@ -36,6 +36,11 @@ fn write_totals<E>(trace: Trace, runs: [Run], advice: Advice, add: fn([u8]) fail
 }
 
 fn write_changes<E>(trace: Trace, runs: [Run], advice: Advice, add: fn([u8]) fails E) {
+  left_out = "Left out {counted(advice.left_out.size, "change")} under {bytes(advice.min_bytes)}."
+  if advice.changes.is_empty() and not advice.left_out.is_empty() {
+    return print(add, "\n{left_out}")
+  }
+
   if advice.changes.is_empty() {
     return print(add, "\nFound no safe change that makes the leak smaller.")
   }
@@ -68,6 +73,8 @@ fn write_changes<E>(trace: Trace, runs: [Run], advice: Advice, add: fn([u8]) fai
     stranded = amount(advice.newly_stranded)
     print(add, "Caution: this strands {stranded} that the program could still reach.")
   }
+
+  if not advice.left_out.is_empty() { print(add, left_out) }
 }
 
 fn write_unfixed<E>(trace: Trace, runs: [Run], advice: Advice, add: fn([u8]) fails E) {
@@ -91,6 +98,7 @@ fn write_unfixed<E>(trace: Trace, runs: [Run], advice: Advice, add: fn([u8]) fai
 fn reason(trace: Trace, obstacle: Obstacle, names_run: Bool) -> Text {
   match obstacle {
     :fixed => "is declared fixed"
+    :left_out => "is in a change that was left out"
     :unsafe(free) => {
       freed = "{trace.describe(free.object)} would be freed at line {free.line}"
       object = trace.objects[free.object]
