@@ -10,17 +10,74 @@ type Proofreader {
   program: Program,
   lines: List<Text>,
   weakened: List<Int> = [],
+  min_bytes: Int = 1,
+  changes: List<Change> = [],  // These have been read so far.
+  usual: List<Change> = [],    // With --min-bytes, these are the changes without it.
 }
+
+data Change { fields: List<Int>, bytes: Int }
 
 pub fn expect_true_report(report: Str, program: Program) { expect_true_of_runs(report, [program]) }
 
 // The runs are named a, b and so on.
-pub fn expect_true_of_runs(report: Str, runs: [Program]) {
+pub fn expect_true_of_runs(report: Str, runs: [Program]) { _ = proofread(report, runs, 1, []) }
+
+fn proofread(report: Str, runs: [Program], min_bytes: Int, usual: [Change]) -> Proofreader {
   lines = report.lines().map(line => "{line}").reversed()
-  var reader = Proofreader { runs, program: model.joined(runs), lines }
+  var reader = Proofreader { runs, program: model.joined(runs), lines, min_bytes, usual }
   reader.read_report()
   if runs.size > 1 { reader.read_runs() }
   expect reader.lines == []
+  reader
+}
+
+// What the large changes would get wrong by themselves.
+pub type Clash = lower_figure | needless_field | no_smaller_leak
+
+// The report has a spare change if it could have left out one more by itself.
+pub data Finding { clash: Clash?, has_spare_change: Bool }
+
+// Checks a report with --min-bytes, given the one without.
+pub fn expect_true_shortlist(
+  report: Str,
+  usual_report: Str,
+  runs: [Program],
+  min_bytes: Int,
+) -> Finding {
+  usual = proofread(usual_report, runs, 1, []).changes
+  reader = proofread(report, runs, min_bytes, usual)
+  kept = usual.filter(change => not reader.left_out().has(change))
+  large = usual.filter(change => change.bytes >= min_bytes)
+  if kept == usual { expect report == usual_report }
+
+  expect reader.changes.map(change => copy change.fields) == kept.map(change => copy change.fields)
+  expect large.all(change => kept.has(change)) and reader.clash_in(kept) is none
+  clash = reader.clash_in(large)
+  if clash is none { expect kept == large }
+
+  has_spare_change = kept.any(small => {
+    small.bytes < min_bytes and reader.clash_in(kept.filter(other => other != small)) is none
+  })
+
+  Finding { clash, has_spare_change }
+}
+
+fn Proofreader.left_out(self) -> List<Change> {
+  @usual.filter(change => not @changes.any(listed => listed.fields == change.fields))
+}
+
+fn Proofreader.clash_in(self, changes: [Change]) -> Clash? {
+  var fields = List<Int>()
+  for change in changes {
+    before = bytes_left(@program.run(fields) else panic("the changes are safe"))
+    fields.extend(change.fields)
+    after = bytes_left(@program.run(fields) else panic("the changes are safe"))
+    if before - after < change.bytes { return :lower_figure }
+  }
+
+  if not fields.all(field => @is_needed(field, fields)) { return :needless_field }
+  if fields.is_empty() or leak_with(@program, fields) < leak_with(@program, []) { return none }
+  :no_smaller_leak
 }
 
 fn run_name(index: Int) -> Text { "{Char(u8('a' + index))}" }
@@ -79,9 +136,15 @@ fn Proofreader.read_report(edit self) {
   expect @next() == ""
   if @lines.last() == "Found no safe change that makes the leak smaller." {
     _ = @next()
-  } else {
+    expect @usual.is_empty()
+  } else if @lines.last() == "Make these fields weak:" or @usual.is_empty() {
     @read_changes(heap)
     @read_cautions(heap)
+  }
+
+  if not @left_out().is_empty() {
+    count = @left_out().size.with_noun("change", "changes")
+    expect @next() == "Left out {count} under {bytes(@min_bytes)}."
   }
 
   expect @next() == ""
@@ -94,12 +157,13 @@ fn Proofreader.read_changes(edit self, before: Memory) {
   while @lines.last() is some(peeked) and peeked.starts_with("  ") {
     line = @next()
     fields = line.words().filter_map(word => @field_titled(word.trim_suffix(":")))
-    @expect_inseparable(fields)
+    if @usual.is_empty() { @expect_inseparable(fields) }
     @weakened.extend(fields)
     number += 1
     expect @runs.all(run => run.run(@weakened) is not none)
     recovered = bytes(left - bytes_left(@heap()))
     expect line == "  {number}. {@titles(fields)}: recovers {recovered}{@tested_by(fields)}"
+    @changes.push(Change { fields, bytes: left - bytes_left(@heap()) })
     left = bytes_left(@heap())
   }
 
@@ -186,14 +250,19 @@ fn Proofreader.read_reason(edit self, before: Memory, field: Int) {
   with_field = copy @weakened + [field]
   if @program.fields[field].modifier == ":fixed" {
     expect reason == "is declared fixed."
+  } else if @left_out().any(change => change.fields.has(field)) {
+    expect reason == "is in a change that was left out."
   } else if @program.run(with_field) is none {
     expect @first_unsafe_frees(with_field).any(free => reason == "can't be weak: {free}.")
   } else if is_on_ring(before, field) {
     after = @program.run(with_field) else panic("it's safe")
     recovered = @leak_recovered(with_field) - @leak_recovered(@weakened)
 
-    // A safe field is only left if it, or another, would be needless.
-    expect not with_field.all(each => @is_needed(each, with_field))
+    // A safe field is only left if it, or another, would be needless. But nothing is proposed in
+    // place of a change that's left out.
+    if @left_out().is_empty() {
+      expect not with_field.all(each => @is_needed(each, with_field))
+    }
 
     // Whatever a safe field would recover, the reason mustn't deny it.
     gain = bytes_left(@heap()) - bytes_left(after)

@@ -8,7 +8,7 @@ import ./input { Input, read_trace }
 import ./model { Program }
 import ./plain/advice as plain_advice
 import ./plain/adviser as plain
-import ./proofreader { expect_true_of_runs }
+import ./proofreader { Finding, expect_true_of_runs, expect_true_shortlist }
 import ./report
 
 with Fs, Disk, FileInfo, FileControl = FakeDisk.new()
@@ -135,12 +135,14 @@ test "does so on fixed runs, in which a large change often needs a small one" {
   expect List.filled_by(300, seed => compare_thresholds(app_files(u64(seed)), seed % 8)).sum() >= 20
 }
 
-fn proofread(runs: [Program], chunk_size: Size, field_limit: Int) -> Text {
-  files = List.filled_by(runs.size, at => {
+fn files_for(runs: [Program]) -> List<plain.File> {
+  List.filled_by(runs.size, at => {
     plain.File { name: ["a", "b", "c"][at], bytes: runs[at].text().into_bytes() }
   })
+}
 
-  text = answer(files, chunk_size, field_limit)
+fn proofread(runs: [Program], chunk_size: Size, field_limit: Int) -> Text {
+  text = answer(files_for(runs), chunk_size, field_limit)
   expect_true_of_runs(text, runs)
   text
 }
@@ -161,6 +163,36 @@ test "that holds on fixed runs, which often rule out or strand what another woul
   ] {
     expect answers.count(text => text.contains(phrase)) >= 5
   }
+}
+
+fn proofread_thresholds(runs: [Program], field_limit: Int) -> List<Finding> {
+  usual = answer(files_for(runs), 4096, field_limit)
+  thresholds_for(usual).map(min_bytes => {
+    text = answer(files_for(runs), 4096, field_limit, min_bytes)
+    expect_true_shortlist(text, usual, runs, min_bytes)
+  })
+}
+
+test "at every threshold, the report is true and keeps the rules" (seed: u64, cut: u8) {
+  _ = proofread_thresholds(model.random_runs(seed), cut % 8)
+  for program in [model.random_knots(seed), model.random_caches(seed), model.random_program(seed)] {
+    _ = proofread_thresholds([program], cut % 8)
+  }
+}
+
+// shortlist.tests has the rare case in which every large change is needed, and yet the leak grows.
+test "that holds on fixed programs, where a small change only stays if it has to" {
+  set_time_limit(120s)
+  var findings = List<Finding>()
+  for seed in 0..300 {
+    for program in [model.random_knots(u64(seed)), model.random_caches(u64(seed))] {
+      findings.append(proofread_thresholds([program], seed % 8))
+    }
+  }
+
+  expect findings.count(finding => finding.clash is some(:lower_figure)) >= 300
+  expect findings.any(finding => finding.clash is some(:needless_field))
+  expect not findings.any(finding => finding.has_spare_change)
 }
 
 test "a file's name can't add a line to the report" {
