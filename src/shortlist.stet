@@ -17,16 +17,31 @@ import ./trials { Proposal }
 pub data Shortlist { changes: List<Change>, left_out: List<Change> }
 
 pub fn shortlist(parts: Parts, changes: [Change], min_bytes: Int) -> Shortlist {
+  // A large change always stays, whole, and its figure is no lower.
+  claim every change in changes {
+    if change.bytes >= min_bytes { result.changes.any(kept => is_kept_as(change, kept)) }
+  }
+
+  // Nothing new is asked for, and only small changes are left out.
+  claim every kept in result.changes { changes.any(change => is_kept_as(change, kept)) }
+  claim every change in result.left_out { change.bytes < min_bytes and changes.has(change) }
+  claim result.changes.size + result.left_out.size == changes.size
+
   figures = new_figures(parts, changes, min_bytes)
   var list = Shortlist { changes: [], left_out: [] }
   for place, change in changes {
     match figures[place] {
-      some(bytes) => list.changes.push(Change { ..change, bytes })
-      none => list.left_out.push(change)
+      some(bytes) if bytes >= change.bytes => list.changes.push(Change { ..change, bytes })
+      none if change.bytes < min_bytes => list.left_out.push(change)
+      else => panic("every large change stays, and no figure is lower")
     }
   }
 
   list
+}
+
+spec fn is_kept_as(change: Change, kept: Change) -> Bool {
+  kept.fields == change.fields and kept.bytes >= change.bytes
 }
 
 // Returns each change's figure, or none if it's left out. No part can affect another's.
