@@ -7,3 +7,8 @@ here=$(dirname "$0")
 python3 "$here/session.py" "${1:-8000}" > session.trace
 "$PROGRAM" session.trace > out
 python3 "$here/audit.py" session.trace out
+
+# At this threshold, the large changes need some of the small ones, and not others.
+"$PROGRAM" --min-bytes 5000000 session.trace > out
+grep -q '^Left out ' out
+python3 "$here/audit.py" session.trace out

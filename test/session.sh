@@ -7,6 +7,13 @@ python3 "$(dirname "$0")/session.py" > session.trace
 "$PROGRAM" session.trace > out
 [ "$(cksum < out)" = '41588655 975533' ] || { echo 'the report has changed:'; head -n 20 out; exit 1; }
 
+# Each module has a change under 10,000 bytes that its largest ones need. Nothing needs Node.prev.
+"$PROGRAM" --min-bytes 10000 session.trace | cmp - out
+grep ': recovers ' out | grep -v 'Node\.prev' > expected
+"$PROGRAM" --min-bytes 100000 session.trace > out
+grep ': recovers ' out | cmp - expected
+grep -qxF 'Left out 200 changes under 100,000 bytes.' out
+
 # With one closure type for all the modules, they're all in one part. This one comes from a pipe.
 sed -E '/^type M[1-9][0-9]*Closure/d; s/M[0-9]+Closure/Closure/' session.trace | "$PROGRAM" > out
 [ "$(cksum < out)" = '3920675838 965951' ] || { echo 'the report has changed:'; head -n 20 out; exit 1; }
