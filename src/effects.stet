@@ -67,8 +67,14 @@ pub fn weigh(sections: Sections, base: Proposal, toggles: [List<FieldId>]) -> Li
 pub const toggles_per_batch = lane_count - 1
 
 fn weigh_batch(excerpt: Excerpt, base: Proposal, toggles: [List<FieldId>]) -> List<Effect?> {
-  (verdicts, fates) =
-    judge_with_fates(excerpt, [copy base] + toggles.map(fields => toggled(base, fields)))
+  // A toggle may add thousands of fields, so those aren't each looked for in the base.
+  in_base = Set.of(base)
+  proposals = toggles.map(fields => {
+    added = fields.filter(field => not in_base.has(field))
+    toggled(base, fields.filter(field => in_base.has(field))) + added
+  })
+
+  (verdicts, fates) = judge_with_fates(excerpt, [copy base] + proposals)
 
   // These are both of objects that are in reach with no changes.
   var leaked = [0; lane_count], stranded = [0; lane_count]

@@ -97,7 +97,7 @@ data Sieve { sections: read Sections, changes: [Change] }
 
 // A change that's taken back for another's sake may need a third, and so on down a chain of
 // hundreds. So a part that isn't settled after this many rounds keeps its whole list.
-const patient_rounds = 8
+const patient_rounds = 4
 
 fn Sieve.sift(self, large: [Bool], has_to_gain: Bool) -> List<Int?> {
   var stays = copy large
