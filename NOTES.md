@@ -55,7 +55,8 @@ With several runs, every figure in these is the sum over the runs.
   That's in the list without `--min-bytes`, which keeps or leaves out a change whole.
 - `--min-bytes` leaves out every change whose figure is under N, unless a change that stays would
   then recover less, or rule 5 or rule 9 would break. Then the small changes that are needed stay
-  too, along with those that they need.
+  too, along with those that they need. If four rounds of taking changes back for rules 5 and 9
+  don't settle it, every change stays in that part of the trace, which may be all of it.
 - A change's figure with `--min-bytes` is never lower than without it. Its figure without the option
   is the one that's compared with N.
 - N may have leading zeros, but no sign or separator.

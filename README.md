@@ -39,10 +39,26 @@ they cut off a cache that holds itself. All the changes together always make the
 leaving out any one field makes it larger. That's only promised of the whole list, since a later
 change may free what an earlier one strands.
 
-The command is `cycle-adviser [--types FILE] [TRACE...]`. With no trace, or for `-`, it reads
-standard input, which it can only do once. The exit code is 0 for a report, whether or not anything
-leaks, 1 for an invalid file, 2 for a bad option or a file that can't be read, 3 if output was lost,
-and 141 if the reader of a pipe went away.
+The command is `cycle-adviser [--types FILE] [--min-bytes N] [TRACE...]`. With no trace, or for `-`,
+it reads standard input, which it can only do once. The exit code is 0 for a report, whether or not
+anything leaks, 1 for an invalid file, 2 for a bad option or a file that can't be read, 3 if output
+was lost, and 141 if the reader of a pipe went away.
+
+## Leaving out small changes
+
+`--min-bytes N` starts from the usual list, and leaves out the changes whose figures are under N.
+N is in digits, from 1 to 2^63 - 1. A change stays or goes whole, and nothing is proposed in its
+place. The rest of the report is for the changes that stay, and has two more kinds of line:
+
+    Left out 1 change under 81 bytes.
+        Node.prev is in a change that was left out.
+
+**A small change stays if the others need it.** With `--min-bytes 1000`, the example above still
+lists View.window, which recovers 640 bytes, since View.parent's 4,352 depend on it. A small change
+stays if without it one that stays would recover less, be needless or not make the leak smaller.
+
+So no figure is ever lower than without the option. One is higher if that change also frees what a
+change that was left out would have.
 
 ## Several runs
 
@@ -114,7 +130,8 @@ so the advice may be unsafe for the rest.
    smaller are turned down (src/effects.stet, src/pruning.stet, src/cuts.stet), and the others get
    another chance (src/offers.stet). A plain replay of the whole trace then confirms the choice
    (src/replay.stet).
-5. **Listing.** The chosen fields are sorted into changes (src/changes.stet). The rings that are
+5. **Listing.** The chosen fields are sorted into changes (src/changes.stet). If any are left out
+   (src/shortlist.stet, src/credits.stet), the shorter list is confirmed afresh. The rings that are
    left each get a path (src/rings.stet), and a check confirms that none was missed
    (src/evidence.stet, src/coverage.stet). Last, the figures are split by run (src/runs.stet).
 
@@ -130,6 +147,10 @@ takes longer if the trace doesn't divide so well:
 | as well as that, each module has two fields that can't both be weak | fifty times as long | 470 MB |
 | hundreds of fields would strand something | twice as long | 220 MB |
 | they would, and every screen holds that one object | thirty to sixty times as long | 520 MB |
+
+`--min-bytes` makes these take up to about 1.6 times as long, or a tenth longer if every small
+change turns out to be needed. If a trace can't be divided, and hundreds of its changes would be
+needless or a loss without small ones, it can take 2.5 times as long, or four times for thousands.
 
 ## What's proved, and what isn't
 
@@ -160,6 +181,11 @@ give no advice. It's proved that all advice which gets past the checks is true i
 - Each path has at least one hop, and goes by strong fields through leaked objects and back to its
   start. No such path from the same start is shorter.
 
+With `--min-bytes`, all that is true of the changes that stay. The step that shortens the list is
+checked on every run too. Of the list that it's given, it's proved to keep every change of N bytes
+or more, to add no change or field, and to lower no figure. That it's given the usual list, and
+keeps its order, is only tested.
+
 **Proved of the reading, in part.** The checks above can't see a slip in how the text is compiled.
 These are proved of each chunk, but aren't joined into a proof that the steps match the text:
 - An object's last use is no earlier than any store or drop that the parser noted for it. The trace
@@ -176,18 +202,25 @@ larger, the first list of rings, how rings are grouped and that none is listed t
 that's allocated, how many objects leak, the reasons, the other two cautions, the printing, and that
 it's safe to stop partway down the list. With several runs: that none can hold, free or name
 another's object, and so that each behaves as it would alone, which types a run knows, which file
-gets the error, and how many runs test a change.
+gets the error, and how many runs test a change. With `--min-bytes`: reading N, and that no small
+change stays if the large ones keep the rules by themselves.
 - On random programs, some of which reuse names, a slow model of the heap (src/model.tests) checks
   each last use and each free, in chunks of many sizes. It also checks every line of the printed
   report (src/proofreader.tests), and replays each run alone after each change.
 - The whole report, or the error, is compared with that of an untuned adviser (src/plain) on random
   and damaged traces, and sets of them. That one reads and checks each run by itself.
+- Both try `--min-bytes` at every threshold that makes a difference. Where the large changes need
+  small ones, they take the adviser's choice of those, and check that it keeps the rules.
 - test/audit.sh runs the text of a 1.7-million-line session on a plain heap, with and without the
   changes, to check the report's totals and paths. The other scripts run the largest traces, 200
-  runs at once, and traces whose fields conflict, or would strand something.
+  runs at once, and traces whose fields conflict, would strand something, or need small changes.
 
 **Not promised.** The search is a heuristic, so another set of changes may be shorter, or leave a
 smaller leak, and there may be one where none is proposed. In a test against every choice that has
 no needless field, it leaves the smallest leak on 4,997 of 5,000 small programs, and on 1,965 of
 2,000 in which most changes strand something. It misses more often where many fields can't be weak
 together.
+
+Nor are the small changes that stay always the fewest. Of 3,917 random lists that needed some, one
+kept a change that could have gone. And if four or more are needed one after another, each just to
+keep the last from being needless or a loss, nothing is left out in that part of the trace.
