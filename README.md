@@ -154,56 +154,63 @@ needless or a loss without small ones, it can take 2.5 times as long, or four ti
 
 ## What's proved, and what isn't
 
-The proofs are about runs that finish. None shows that the program never panics. They start from the
-steps and links that the text is compiled into, and end at the advice, before it's printed.
-With several runs, they're about the one trace that joins them all. src/counting.stet and
-src/leaking.stet define their terms.
+All the proofs share three gaps:
+- They're about the trace as it was recorded: its objects, their sizes and last uses, and what holds
+  what. That this matches your text is mostly only tested. Several runs are recorded as one trace.
+- They stop at the advice. Printing it is only tested.
+- They don't show that the program finishes without a panic, or that it finds any change at all.
+
+src/counting.stet and src/leaking.stet define their terms.
 
 **Proved.**
-- The plain replay frees each object at the line where reference counting would, and leaves all the
-  others. It fails exactly when that frees an object before the last use that was recorded. The
-  bytes that it says are left are those of the objects that it leaves.
-- A trace whose steps already free an object before its recorded last use gets no advice. Which line
-  the error names is only tested.
+- The plain replay, which confirms the advice, frees each object at the line where reference
+  counting would, and leaves all the others. It fails exactly when that frees an object before its
+  last use. The bytes that it says are left are those of the objects that it leaves.
+- A trace that already frees an object before its last use gets no advice. Which line the error
+  names is only tested.
 - An object counts as in reach exactly when strong fields lead to it from one that's still held.
 
-**Checked on every run.** The search for changes and the search for rings aren't proved. Their
-answers are checked before anything is printed, and if a check failed, the program would panic and
-give no advice. It's proved that all advice which gets past the checks is true in these ways:
-- The changes together free no object before its recorded last use.
-- The total that's promised is exactly what they recover, and their own figures add up to it.
+**Checked every time.** The search for changes and the search for rings aren't proved. Their answers
+are checked before anything is printed, and if a check failed, the program would panic and give no
+advice. It's proved that all advice which gets past the checks is true in these ways:
+- The changes together free no object before its last use. That it's safe to stop partway down the
+  list is only tested.
+- The total that's promised is exactly what they recover, and their own figures add up to it. Each
+  figure by itself is only tested.
 - Fewer bytes leak with all the changes than with none, if there are any changes. The bytes that are
   said to leak, both before and after, are exact.
-- Each run's line has exactly the leaked bytes among the objects that were recorded for that run,
-  before and after, and the lines add up to the report's two sizes of the leak.
+- Each run's line has exactly the leaked bytes among that run's objects, before and after, and the
+  lines add up to the report's two sizes of the leak.
 - The bytes and the objects that the changes are said to strand are exact.
 - Every ring that still leaks after the changes has a path.
 - Each path has at least one hop, and goes by strong fields through leaked objects and back to its
   start. No such path from the same start is shorter.
 
 With `--min-bytes`, all that is true of the changes that stay. The step that shortens the list is
-checked on every run too. Of the list that it's given, it's proved to keep every change of N bytes
-or more, to add no change or field, and to lower no figure. That it's given the usual list, and
-keeps its order, is only tested.
+also checked every time: it keeps every change of N bytes or more, adds no change or field, and
+lowers no figure. It's only tested that this step is given your N and the usual list, that its list
+is the one in the report, and that it leaves out the small changes that it should.
 
-**Proved of the reading, in part.** The checks above can't see a slip in how the text is compiled.
-These are proved of each chunk, but aren't joined into a proof that the steps match the text:
-- An object's last use is no earlier than any store or drop that the parser noted for it. The trace
-  gets a last use at least that late, and no later chunk moves it back.
-- An object is only left out if it's in no store, and the program lets go of it at its last use.
-- A link is only counted from the start if it's stored before its target's first drop. Remembering a
-  drop from an earlier chunk is only tested.
+**Proved of the reading, in part.** The checks above can't see a slip in reading the text. These are
+proved of each chunk of it, but don't add up to a proof that the reading is right:
+- An object's last use is no earlier than any `store` or `drop` that the parser noted for it, and no
+  later chunk moves it back. That a `use` or a `hold` line counts as a use is only tested.
+- The replay only skips an object if it's in no `store`, and the program lets go of it at its last
+  use.
+- A reference is only marked to be counted from the start of a replay if it's stored before the
+  program first lets go of its target. Remembering that from an earlier chunk is only tested.
 
-**Only tested.** The rest of the reading: splitting lines into words, telling which object a name
-means, keeping track of holds and fields, putting the steps in order, byte-order marks and line
-ends, and rejecting a malformed line. Also that the checks pass, which fields go in one change, each
-change's own bytes, that no change is needless, that leaving out any one field makes the leak
-larger, the first list of rings, how rings are grouped and that none is listed twice, the amount
-that's allocated, how many objects leak, the reasons, the other two cautions, the printing, and that
-it's safe to stop partway down the list. With several runs: that none can hold, free or name
-another's object, and so that each behaves as it would alone, which types a run knows, which file
-gets the error, and how many runs test a change. With `--min-bytes`: reading N, and that no small
-change stays if the large ones keep the rules by themselves.
+**Only tested.** Everything else, including:
+- Reading: words, line ends and byte-order marks, which object a name means, sizes, holds and
+  fields, the order of events, and rejecting a malformed line.
+- The changes: that a fixed field is never proposed, that no change is needless, that leaving out
+  any one field makes the leak larger, which fields go in one change, and their order.
+- The report: the amount that's allocated, how many objects leak, the first list of rings, how rings
+  are grouped and that none is listed twice, the reasons, and the cautions other than for stranding.
+- Several runs: that none can hold, free or name another's object, so that each behaves as it would
+  alone. Also which types a run knows, which file gets the error, and how many runs test a change.
+
+These are the main tests:
 - On random programs, some of which reuse names, a slow model of the heap (src/model.tests) checks
   each last use and each free, in chunks of many sizes. It also checks every line of the printed
   report (src/proofreader.tests), and replays each run alone after each change.
@@ -221,6 +228,7 @@ no needless field, it leaves the smallest leak on 4,997 of 5,000 small programs,
 2,000 in which most changes strand something. It misses more often where many fields can't be weak
 together.
 
-Nor are the small changes that stay always the fewest. Of 3,917 random lists that needed some, one
-kept a change that could have gone. And if four or more are needed one after another, each just to
-keep the last from being needless or a loss, nothing is left out in that part of the trace.
+Nor are the small changes that stay always the fewest. Of the random lists that needed some, one in
+3,917 kept a change that could have gone in one trial, and 138 in 16,859 did in another. And if four
+or more are needed one after another, each just to keep the last from being needless or a loss,
+nothing is left out in that part of the trace.
