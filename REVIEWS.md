@@ -77,3 +77,68 @@ README.md or NOTES.md names each of these gaps. I tried them, and each could hur
   that isn't UTF-8, a full disk, closed input and output, and the report piped back in were all
   handled well. So was a large file that was replaced, or cut short, while it was being read.
 - I didn't try the limit of 2^30 lines.
+
+## 2027-01-07, a second look
+
+I found one more bug, also of speed, and no wrong answer or panic. The bug above is still open.
+
+### Bug: minutes of work on a million lines, with only 41 types
+
+**Input.** `python3 docs.py 16000 40 2 > docs.trace`, with the script below, and then
+`tmp/main docs.trace`. That's 1.1 million lines. Each document has a tree of up to 20 nodes, and an
+index of them all. A node points back to its document by a fixed field, so every document leaks, and
+no change can help. No link joins two documents, and nothing is stranded.
+
+```python
+import random, sys
+docs, types, seed = map(int, sys.argv[1:])
+rng, n = random.Random(seed), 0
+print("type Doc 64 root index[]")
+for t in range(types): print(f"type T{t} 64 kids[] doc:fixed")
+for d in range(docs):
+    print(f"new d{d} Doc"); tree = []
+    for _ in range(rng.randint(2, 20)):
+        n += 1; slot = f"o{rng.choice(tree)} kids[{n}]" if tree else f"d{d} root"
+        print(f"new o{n} T{rng.randrange(types)}\nstore o{n} doc d{d}\nstore d{d} index[{n}] o{n}")
+        print(f"store {slot} o{n}\ndrop o{n}"); tree.append(n)
+    for o in tree: print(f"use o{o}")
+    print(f"drop d{d}")
+```
+
+**Right answer.** The same report, `Found no safe change...`, in about a second. SPEC.md says that
+it "quickly replays the trace". README.md's worst shape takes under a minute for ten times as many
+lines. With `index[]:fixed` in the first line, the program takes 0.4 seconds, and its report differs
+only in the reason for Doc.index.
+
+**What it did.** It took 244 seconds, with all four cores busy. Twice the trace takes four times as
+long: 4000 documents take 13 seconds, and 8000 take 59. Unlike the bug above, it needs few types.
+`8000 20 2` takes 6 seconds, and `8000 10 1` takes 5. It needs no fixed field either: `8000 20 2` is
+as slow if each `doc` is an ordinary field that one later use makes unsafe.
+
+The time is erratic, so try a cure on several inputs. `8000 20 S` takes 5 to 6 seconds for each seed
+from 2 to 6, but 0.2 for seed 1. `32000 20 2` takes just 1 second, though `16000 20 2` takes 23.
+
+### For the owner to decide
+
+6. **`--min-bytes` can take more than the ticket's "about twice as long".** README.md names this
+   gap. With `modules = range(3000)` in test/small_changes.py, `needless 30` writes 2 million lines.
+   Those take 7.6 seconds and 181 MB, or 21.6 seconds and 466 MB with `--min-bytes 3000`.
+
+### What I tried
+
+- A new heap in Python checked the reports on 25,000 random traces of one run, with up to 40 types
+  and with reused names. It included what the last review left out: the count in the first caution,
+  the order of the groups, and that each path is a shortest one from its ring's oldest object.
+- Each of those was run again with one bad line put in, and got the right error and line. Half the
+  inputs had long comments, so that they were read in several chunks, from a file or a pipe. The
+  names were addresses, near misses of addresses, long words and words that aren't ASCII.
+- About 800 random traces were copied many times, either interleaved into up to 300,000 objects or
+  as up to 2,000 runs. The advice stayed the same, and its bytes and counts grew in proportion.
+- Exactly 2^30 lines, mostly blank, get a report. One more gets the error at the right line, whether
+  the extra line is in the same file, the types file or a second trace.
+- UTF-16, gzip, a tail of zero bytes, and a non-blocking pipe fed a byte at a time gave no trouble.
+- Trees with sibling links, records with optional relations, long lists of mixed types and 40,000
+  types in pairs each took under a second. Two extreme shapes cost more, and I don't count them as
+  bugs. One object with 20,000 closures of different types takes 5.5 seconds for 120,000 lines. A
+  million objects of a type with 1,000 fields take 3.9 GB, though each uses only one.
+- I didn't check the `tested by` counts, or try `--min-bytes` on random traces.
