@@ -809,3 +809,63 @@ test "--min-bytes takes one number in digits, from 1 to 2^63 - 1" with scenarios
       .contains("\nLeft out 2 changes under 9,223,372,036,854,775,807 bytes.\n")
   })
 }
+
+test "two types' fields can't have one name in the report" with scenarios {
+  input = """
+    type Tree.Node 8 up
+    type Tree 8 Node.up
+    new x Tree.Node
+    store x up x
+    drop x
+    new y Tree
+    store y Node.up y
+    drop y
+    use y
+
+    """
+  with_tool(() => {
+    expect run_command("", input: input)
+      == failure(1, "line 2: two fields would be called Tree.Node.up")
+  })
+}
+
+test "nor can they if they're marked differently, and are in different files" with scenarios {
+  with_tool(() => {
+    write_file("a.trace", "type Tree 8 Node.up[]:fixed\nnew t Tree\ndrop t\n")
+    write_file("b.trace", "# a second run\ntype Tree.Node 8 left up\nnew n Tree.Node\ndrop n\n")
+    expect run_command("a.trace b.trace")
+      == failure(1, "b.trace: line 2: two fields would be called Tree.Node.up")
+  })
+}
+
+test "dots are otherwise allowed in a type's name and a field's" with scenarios {
+  input = """
+    type Tree.Node 8 up
+    type Tree 16 Node.down
+    new x Tree.Node
+    store x up x
+    drop x
+    new y Tree
+    store y Node.down y
+    drop y
+
+    """
+  stdout = """
+    Allocated 24 bytes in 2 objects. Left at the end: 24 bytes.
+
+    Leaked 24 bytes in 2 objects, in or held by these rings:
+      1 ring of Tree.Node.down: 16 bytes in 1 object
+      1 ring of Tree.Node.up: 8 bytes in 1 object
+
+    Make these fields weak:
+      1. Tree.Node.down: recovers 16 bytes
+      2. Tree.Node.up: recovers 8 bytes
+    Recovered in all: 24 bytes. Left at the end: 0 bytes.
+
+    No rings are left.
+
+    """
+  with_tool(() => {
+    expect run_command("", input: input) == CommandResult { stdout }
+  })
+}
