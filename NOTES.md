@@ -9,6 +9,9 @@
   say why it's there.
 - **What if a change recovers more once a small one is left out?** That happens if either would
   break the same ring. By rule 2, its line then has the larger figure.
+- **Do names that only differ in control characters clash?** The ticket's example is of dots, in two
+  types. But a report prints any control character or direction mark as U+FFFD, so those can give
+  two fields one name too, even in one type. By rule 14, that's refused in the same way.
 - **May a change free an object that's still reachable, if the trace never uses it again?** The spec
   only protects an object up to its last use, so it may. But a longer run might have used it, so the
   search prefers changes that don't, and the report warns when the advice does.
@@ -39,6 +42,7 @@ With several runs, every figure in these is the sum over the runs.
 11. Nothing in one run can hold, free or name an object of another.
 12. Every change that recovers N bytes or more without `--min-bytes N` is still proposed with it.
 13. With `--min-bytes`, I'm never asked for a field that I wouldn't be asked for without it.
+14. A field's name in a report means only one declared field.
 
 ## Other rules
 - An object is freed as soon as nothing holds it, and a store retains its new target before it
@@ -81,6 +85,8 @@ With several runs, every figure in these is the sum over the runs.
   It doesn't know a type that only another trace declares.
 - A declaration that's wrong by itself, or is the second in its file, gets that error, and isn't
   compared with another file's.
+- A declaration that would repeat a field's printed name is refused at its first such field, however
+  either is marked. Any other error in that line comes first.
 - In a types file, a word that's no command at all, such as `typ`, gets `'typ' isn't a command`. A
   `new`, `store`, `use`, `hold` or `drop` gets the types file's own error, however its line goes on.
 - With `--types` or several traces, an unreadable file is named with no quotes, like an invalid one.

@@ -108,6 +108,9 @@ end in LF or CR LF, and a carriage return anywhere else, even in a comment, is a
 | `base:fixed` | strong, and never proposed, as for a field in a library |
 | `items[]` | a collection, whose elements are stored by any key, as in `store list items[3] x`. It can be `:weak` or `:fixed` too. |
 
+A report calls a field `TYPE.FIELD`. Either name may have dots in it, but a declaration is malformed
+if two fields would then be printed alike, as Tree.Node's `up` and Tree's `Node.up` would.
+
 An object's name is any word but `null`. It can be reused once its object is freed, so addresses
 make good names.
 

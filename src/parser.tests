@@ -44,6 +44,19 @@ test "rejects a bad declaration" {
   expect error_in("type A 8 x x[]") == "1: the field A.x is declared twice"
 }
 
+test "a declaration's first field that would share a name is blamed, after any other error" {
+  first = "type A.b 8 x y\n"
+  expect error_in("{first}type A 8 z b.y b.x") == "2: two fields would be called A.b.y"
+  expect error_in("{first}type A 8 b.x z z") == "2: the field A.z is declared twice"
+  expect error_in("{first}type A 8 b.x z:soft").starts_with("2: 'z:soft' isn't a field")
+  expect error_in("{first}type A 8\ntype A 8 b.x") == "3: the type A is already declared"
+  expect parse_runs([first, "type A 8 b.z", first]).schema.fields.size == 3
+  expect parse_runs(["type A 8", first, "type A 8 b.x"]) fails InvalidTrace {
+    line: 3,
+    problem: :different_type(_, _),
+  }
+}
+
 test "rejects a bad size" {
   size = each("0", "-1", "+1", "8k", "9223372036854775808")
   expect parse("type A {size}") fails InvalidTrace { line: 1, problem: :bad_size(_) }

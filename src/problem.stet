@@ -12,6 +12,7 @@ pub type Problem =
   | repeated_type(Text)
   | different_type(name: Text, first_file: Text)
   | repeated_field(Text)
+  | shared_title(Text)
   | unknown_type(Text)
   | unknown_field(Text)
   | unknown_object(Text)
@@ -50,6 +51,7 @@ pub fn Problem.message(self) -> Text {
     :repeated_type(name) => "the type {name} is already declared"
     :different_type(name, file) => "the type {name} is declared differently in {file}"
     :repeated_field(name) => "the field {name} is declared twice"
+    :shared_title(title) => "two fields would be called {title}"
     :unknown_type(name) => "the type {name} hasn't been declared"
     :unknown_field(name) => "the field {name} hasn't been declared"
     :unknown_object(name) => "the object {name} hasn't been allocated"

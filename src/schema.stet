@@ -1,4 +1,5 @@
 // The declared types and their fields.
+import printf
 import ./problem { Problem }
 
 pub type TypeId = index of Schema.types
@@ -13,7 +14,7 @@ pub data FieldDeclaration { name: Text, strength: Strength, is_keyed: Bool }
 
 pub data Declaration { name: Text, bytes: ByteCount, fields: List<FieldDeclaration> }
 
-// The title includes the type's name, as in View.parent.
+// The title includes the type's name, as in View.parent. No two are printed alike.
 pub data Field { title: Text, strength: Strength, is_keyed: Bool }
 
 pub data Type { name: Text, bytes: ByteCount }
@@ -27,6 +28,7 @@ pub type Schema {
   pub readonly fields: List<Field> = [],
   file_names: List<Text> = [],
   declared: Map<Text, Declared> = Map(),
+  odd_titles: Set<Text> = Set(),  // These are as they're printed, and have a name that isn't plain.
 }
 
 pub fn Schema.new() -> Schema { Schema {} }
@@ -52,6 +54,11 @@ fn Schema.add_type(edit self, declaration: Declaration, file: Int) -> TypeId {
   (name, id, first_field) = (declaration.name, TypeId(@types.size), @fields.size)
   for field in declaration.fields {
     title = "{name}.{field.name}"
+    if not is_plain(name) or not is_plain(field.name) {
+      printed = printf.replace_control_chars(title)
+      if not @odd_titles.add(printed) { fail Problem.shared_title(printed) }
+    }
+
     @fields.push(Field { title, strength: field.strength, is_keyed: field.is_keyed })
   }
 
@@ -66,6 +73,9 @@ fn Schema.add_type(edit self, declaration: Declaration, file: Int) -> TypeId {
 
   id
 }
+
+// A title of two plain names is printed as it is, and can only be read in one way.
+fn is_plain(name: Str) -> Bool { name.bytes.all(byte => byte is '!'..='~' and byte != '.') }
 
 fn reject_repeated_fields(declaration: Declaration) {
   var names = Set<Text>()

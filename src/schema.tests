@@ -89,7 +89,7 @@ test "a name in a report means one field, and only a second use of one is refuse
 }
 
 test "that holds on fixed names, which clash by their dots or their control characters" {
-  answers = List.filled_by(2000, seed => expect_own_names(u64(seed)))
+  answers = List.filled_by(3000, seed => expect_own_names(u64(seed)))
   errors = answers.filter(text => text.contains("two fields would be called"))
   expect errors.count(text => not text.contains("\u{fffd}")) >= 20
   expect errors.count(text => text.contains("\u{fffd}") and text.count(".") == 1) >= 20

@@ -1,4 +1,5 @@
 // The declared types and their fields.
+import printf
 import ../problem { Problem }
 
 pub type TypeId = index of Schema.types
@@ -52,6 +53,11 @@ pub fn Schema.declare(edit self, name: Str, bytes: ByteCount, declarations: [Fie
   var fields = Map<Text, FieldId>()
   for position, field in declarations {
     title = "{name}.{field.name}"
+    printed = printf.replace_control_chars(title)
+    if @fields.any(other => printf.replace_control_chars(other.title) == printed) {
+      fail Problem.shared_title(printed)
+    }
+
     fields[field.name] = FieldId(@fields.size)
     @fields.push(Field { title, position, strength: field.strength, is_keyed: field.is_keyed })
   }
