@@ -869,3 +869,88 @@ test "dots are otherwise allowed in a type's name and a field's" with scenarios 
     expect run_command("", input: input) == CommandResult { stdout }
   })
 }
+
+test "a small change that stays says why" with scenarios {
+  input = """
+    type Tag 8 self keep:fixed
+    type Blob 5000 self
+    new a Tag
+    new b Blob
+    store a self a
+    store b self b
+    store a keep b
+    drop a
+    drop b
+
+    """
+  stdout = """
+    Allocated 5,008 bytes in 2 objects. Left at the end: 5,008 bytes.
+
+    Leaked 5,008 bytes in 2 objects, in or held by these rings:
+      1 ring of Blob.self: 5,000 bytes in 1 object
+      1 ring of Tag.self: 8 bytes in 1 object
+
+    Make these fields weak:
+      1. Tag.self: recovers 8 bytes, kept for the larger changes
+      2. Blob.self: recovers 5,000 bytes
+    Recovered in all: 5,008 bytes. Left at the end: 0 bytes.
+
+    No rings are left.
+
+    """
+  with_tool(() => {
+    expect run_command("--min-bytes 100", input: input) == CommandResult { stdout }
+  })
+}
+
+test "it says so after the runs that test it, and one of exactly that many bytes doesn't"
+    with scenarios {
+  first = """
+    type Tag 8 self keep:fixed
+    type Pin 100 self keep:fixed
+    type Blob 5000 self
+    new t Tag
+    new p Pin
+    new b Blob
+    store t self t
+    store p self p
+    store b self b
+    store t keep b
+    store p keep b
+    drop t
+    drop p
+    drop b
+
+    """
+  stdout = """
+    Allocated 5,117 bytes in 4 objects. Left at the end: 5,117 bytes.
+
+    Leaked 5,117 bytes in 4 objects, in or held by these rings:
+      1 ring of Blob.self: 5,000 bytes in 1 object
+      1 ring of Pin.self: 100 bytes in 1 object
+      1 ring of Tip.self: 9 bytes in 1 object
+      1 ring of Tag.self: 8 bytes in 1 object
+
+    Make these fields weak:
+      1. Pin.self: recovers 100 bytes, tested by 1 of 2 runs
+      2. Tag.self: recovers 8 bytes, tested by 1 of 2 runs, kept for the larger changes
+      3. Blob.self: recovers 5,000 bytes, tested by 1 of 2 runs
+    Recovered in all: 5,108 bytes. Left at the end: 9 bytes.
+    Left out 1 change under 100 bytes.
+
+    Left unfixed: 9 bytes in 1 object, in or held by these rings:
+      1 ring of Tip.self: 9 bytes in 1 object
+        Tip.self is in a change that was left out.
+        b.trace: t -Tip.self-> t
+
+    By run:
+      a.trace: leaked 5,108 bytes, left unfixed 0 bytes
+      b.trace: leaked 9 bytes, left unfixed 9 bytes
+
+    """
+  with_tool(() => {
+    write_file("a.trace", first)
+    write_file("b.trace", "type Tip 9 self\nnew t Tip\nstore t self t\ndrop t\n")
+    expect run_command("--min-bytes 100 a.trace b.trace") == CommandResult { stdout }
+  })
+}
