@@ -17,6 +17,8 @@ type Proofreader {
 
 data Change { fields: List<Int>, bytes: Int }
 
+const kept_mark = ", kept for the larger changes"
+
 pub fn expect_true_report(report: Str, program: Program) { expect_true_of_runs(report, [program]) }
 
 // The runs are named a, b and so on.
@@ -48,7 +50,7 @@ pub fn expect_true_shortlist(
   reader = proofread(report, runs, min_bytes, usual)
   kept = usual.filter(change => not reader.left_out().has(change))
   large = usual.filter(change => change.bytes >= min_bytes)
-  if kept == usual { expect report == usual_report }
+  if kept == usual { expect report.replace(kept_mark, "") == usual_report }
 
   expect reader.changes.map(change => copy change.fields) == kept.map(change => copy change.fields)
   expect large.all(change => kept.has(change)) and reader.clash_in(kept) is none
@@ -161,9 +163,10 @@ fn Proofreader.read_changes(edit self, before: Memory) {
     @weakened.extend(fields)
     number += 1
     expect @runs.all(run => run.run(@weakened) is not none)
-    recovered = bytes(left - bytes_left(@heap()))
-    expect line == "  {number}. {@titles(fields)}: recovers {recovered}{@tested_by(fields)}"
-    @changes.push(Change { fields, bytes: left - bytes_left(@heap()) })
+    figure = left - bytes_left(@heap())
+    ending = "{@tested_by(fields)}{if figure < @min_bytes { kept_mark } else { "" }}"
+    expect line == "  {number}. {@titles(fields)}: recovers {bytes(figure)}{ending}"
+    @changes.push(Change { fields, bytes: figure })
     left = bytes_left(@heap())
   }
 

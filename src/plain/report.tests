@@ -49,7 +49,8 @@ fn write_changes<E>(trace: Trace, runs: [Run], advice: Advice, add: fn([u8]) fai
   for index, change in advice.changes {
     count = runs.count(run => change.fields.all(field => run.trace.stored_fields.has(field)))
     tested = if runs.size > 1 { ", tested by {count} of {runs.size} runs" } else { "" }
-    recovers = "recovers {bytes(change.bytes)}{tested}"
+    kept = if change.bytes < advice.min_bytes { ", kept for the larger changes" } else { "" }
+    recovers = "recovers {bytes(change.bytes)}{tested}{kept}"
     print(add, "  {index + 1}. {titles(trace, change.fields)}: {recovers}")
   }
 
