@@ -1,17 +1,9 @@
 # Notes
 
 ## Open questions about the spec
-- **Should `--min-bytes` leave out a small change that a larger one needs?** The ticket leaves out
-  every small change, and has the others keep their figures. But a figure is what a change adds to
-  those above it. In test/session.py, one that recovers 3,840 bytes is needed by one that recovers
-  100 MB. Leaving it out would break rule 2, and often rules 5 and 9, and rule 12 keeps the large
-  one. So the small one stays, on its own line, and isn't counted as left out. The report doesn't
-  say why it's there.
-- **What if a change recovers more once a small one is left out?** That happens if either would
-  break the same ring. By rule 2, its line then has the larger figure.
 - **Do names that only differ in control characters clash?** The ticket's example is of dots, in two
   types. But a report prints any control character or direction mark as U+FFFD, so those can give
-  two fields one name too, even in one type. By rule 14, that's refused in the same way.
+  two fields one name too, even in one type. By rule 15, that's refused in the same way.
 - **May a change free an object that's still reachable, if the trace never uses it again?** The spec
   only protects an object up to its last use, so it may. But a longer run might have used it, so the
   search prefers changes that don't, and the report warns when the advice does.
@@ -42,7 +34,8 @@ With several runs, every figure in these is the sum over the runs.
 11. Nothing in one run can hold, free or name an object of another.
 12. Every change that recovers N bytes or more without `--min-bytes N` is still proposed with it.
 13. With `--min-bytes`, I'm never asked for a field that I wouldn't be asked for without it.
-14. A field's name in a report means only one declared field.
+14. With `--min-bytes N`, a change is marked as kept exactly when its printed figure is under N.
+15. A field's name in a report means only one declared field.
 
 ## Other rules
 - An object is freed as soon as nothing holds it, and a store retains its new target before it
@@ -62,7 +55,7 @@ With several runs, every figure in these is the sum over the runs.
   too, along with those that they need. If four rounds of taking changes back for rules 5 and 9
   don't settle it, every change stays in that part of the trace, which may be all of it.
 - A change's figure with `--min-bytes` is never lower than without it. Its figure without the option
-  is the one that's compared with N.
+  is the one that decides if it's small, and its printed figure decides if it's marked as kept.
 - N may have leading zeros, but no sign or separator.
 - The fields that the rest could least do without are taken first. A change is listed as soon as the
   fields taken so far are enough for it.

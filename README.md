@@ -56,8 +56,11 @@ place. The rest of the report is for the changes that stay, and has two more kin
 **A small change stays if the others need it.** With `--min-bytes 1000`, the example above still
 lists View.window, which recovers 640 bytes, since View.parent's 4,352 depend on it. A small change
 stays if without it one that stays would recover less, be needless or not make the leak smaller.
+Each change whose printed figure is under N says so, even if nothing is left out:
 
-So no figure is ever lower than without the option. One is higher if that change also frees what a
+      1. View.window: recovers 640 bytes, kept for the larger changes
+
+No figure is ever lower than without the option. One is higher if that change also frees what a
 change that was left out would have.
 
 ## Several runs

@@ -40,6 +40,7 @@ fn write_changes<E>(trace: Trace, advice: Advice, add: fn([u8]) fails E) {
       line.add(", tested by {count} of {counted(trace.runs.size, "run")}")
     }
 
+    if change.bytes < advice.min_bytes { line.add(", kept for the larger changes") }
     print(add, line)
   }
 

@@ -84,7 +84,8 @@ trace_path, report_path = sys.argv[1:]
 with open(report_path) as report:
     lines = report.read().splitlines()
 
-changes = [re.fullmatch(r"  \d+\. (.*): recovers ([\d,]+) bytes", line) for line in lines]
+change_line = r"  \d+\. (.*): recovers ([\d,]+) bytes(, kept for the larger changes)?"
+changes = [re.fullmatch(change_line, line) for line in lines]
 changes = [change for change in changes if change]
 paths = [line for line in lines if "-> " in line]
 check(changes and paths, "the report should have changes and paths")

@@ -8,10 +8,13 @@ python3 "$(dirname "$0")/session.py" > session.trace
 [ "$(cksum < out)" = '41588655 975533' ] || { echo 'the report has changed:'; head -n 20 out; exit 1; }
 
 # Each module has a change under 10,000 bytes that its largest ones need. Nothing needs Node.prev.
-"$PROGRAM" --min-bytes 10000 session.trace | cmp - out
+mark=', kept for the larger changes'
+"$PROGRAM" --min-bytes 10000 session.trace > marked
+sed -E "/: recovers ([0-9],)?[0-9]+ bytes$/s/$/$mark/" out | cmp - marked
 grep ': recovers ' out | grep -v 'Node\.prev' > expected
 "$PROGRAM" --min-bytes 100000 session.trace > out
-grep ': recovers ' out | cmp - expected
+sed -E "/: recovers ([0-9]{1,2},)?[0-9]+ bytes$/s/$/$mark/" expected > marked
+grep ': recovers ' out | cmp - marked
 grep -qxF 'Left out 200 changes under 100,000 bytes.' out
 
 # With one closure type for all the modules, they're all in one part. This one comes from a pipe.
