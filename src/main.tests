@@ -954,3 +954,148 @@ test "it says so after the runs that test it, and one of exactly that many bytes
     expect run_command("--min-bytes 100 a.trace b.trace") == CommandResult { stdout }
   })
 }
+
+test "a change that raises the leak gets a caution, before any other" with scenarios {
+  input = """
+    type Owner 8 item
+    type Cache 1000 self
+    new root Owner
+    new c Cache
+    store c self c
+    store root item c
+    drop c
+    new x Owner
+    store x item x
+    drop x
+    new y Cache 1
+    store y self y
+    drop y
+
+    """
+  stdout = """
+    Allocated 1,017 bytes in 4 objects. Left at the end: 1,017 bytes.
+
+    Leaked 9 bytes in 2 objects, in or held by these rings:
+      1 ring of Owner.item: 8 bytes in 1 object
+      1 ring of Cache.self: 1 byte in 1 object
+
+    Make these fields weak:
+      1. Owner.item: recovers 8 bytes
+      2. Cache.self: recovers 1,001 bytes
+    Recovered in all: 1,009 bytes. Left at the end: 8 bytes.
+    Caution: change 1 raises the leak from 9 bytes to 1,001 bytes.
+    Caution: this frees 1 object that the program could still reach, but never uses again.
+    Caution: the total includes 1,000 bytes still in reach at the end, and not leaked.
+
+    No rings are left.
+
+    """
+  with_tool(() => {
+    expect run_command("", input: input) == CommandResult { stdout }
+  })
+}
+
+test "one that leaves the sum over the runs as it was gets none" with scenarios {
+  first = """
+    new root Owner
+    new c Cache
+    store c self c
+    store root item c
+    drop c
+    new y Cache 1
+    store y self y
+    drop y
+
+    """
+  stdout = """
+    Allocated 2,009 bytes in 4 objects. Left at the end: 2,009 bytes.
+
+    Leaked 1,001 bytes in 2 objects, in or held by these rings:
+      1 ring of Owner.item: 1,000 bytes in 1 object
+      1 ring of Cache.self: 1 byte in 1 object
+
+    Make these fields weak:
+      1. Owner.item: recovers 1,000 bytes, tested by 2 of 2 runs
+      2. Cache.self: recovers 1,001 bytes, tested by 1 of 2 runs
+    Recovered in all: 2,001 bytes. Left at the end: 8 bytes.
+    Caution: this frees 1 object that the program could still reach, but never uses again.
+    Caution: the total includes 1,000 bytes still in reach at the end, and not leaked.
+
+    No rings are left.
+
+    By run:
+      a.trace: leaked 1 byte, left unfixed 0 bytes
+      b.trace: leaked 1,000 bytes, left unfixed 0 bytes
+
+    """
+  with_tool(() => {
+    write_file("app.types", "type Owner 8 item\ntype Cache 1000 self\n")
+    write_file("a.trace", first)
+    write_file("b.trace", "new x Owner 1000\nstore x item x\ndrop x\n")
+    expect run_command("--types app.types a.trace b.trace") == CommandResult { stdout }
+  })
+}
+
+test "with --min-bytes, those cautions are for the list as it's printed" with scenarios {
+  input = """
+    type T 8 a b c keep[]:fixed
+    new root T
+    new owner T
+    new blob T 5000
+    store owner a blob
+    store root keep[0] owner
+    drop owner
+    drop blob
+    new x T
+    store x a x
+    drop x
+    new y T
+    store y b y
+    drop y
+    new z T
+    store z c z
+    drop z
+    new j T 120
+    store j b j
+    store root a j
+    drop j
+    new k T 140
+    store k c k
+    store root b k
+    drop k
+    new m T 3
+    store m keep[0] m
+    new holder T
+    store holder c m
+    drop m
+
+    """
+  stdout = """
+    Allocated 5,311 bytes in 10 objects. Left at the end: 5,311 bytes.
+
+    Leaked 24 bytes in 3 objects, in or held by these rings:
+      1 ring of T.a: 8 bytes in 1 object
+      1 ring of T.b: 8 bytes in 1 object
+      1 ring of T.c: 8 bytes in 1 object
+
+    Make these fields weak:
+      1. T.a: recovers 5,008 bytes
+      2. T.b: recovers 128 bytes, kept for the larger changes
+      3. T.c: recovers 148 bytes, kept for the larger changes
+    Recovered in all: 5,284 bytes. Left at the end: 27 bytes.
+    Caution: change 1 raises the leak from 24 bytes to 136 bytes.
+    Caution: change 2 raises the leak from 136 bytes to 148 bytes.
+    Caution: this frees 3 objects that the program could still reach, but never uses again.
+    Caution: the total includes 5,260 bytes still in reach at the end, and not leaked.
+    Caution: this strands 3 bytes in 1 object that the program could still reach.
+
+    Left unfixed: 3 bytes in 1 object, in or held by these rings:
+      1 ring of T.keep: 3 bytes in 1 object
+        T.keep is declared fixed.
+        m -T.keep-> m
+
+    """
+  with_tool(() => {
+    expect run_command("--min-bytes 1000", input: input) == CommandResult { stdout }
+  })
+}
