@@ -238,6 +238,31 @@ pub fn random_caches(seed: u64) -> Program {
   take author.program
 }
 
+// Returns a program in which every field leaks a ring. The same fields lead from a root to small
+// and large rings of one another, so that a change often strands what a later one frees.
+pub fn random_relay(seed: u64) -> Program {
+  var rng = random.new(seed)
+  fields = List.filled_by(2 + rng.below(5), _ => Field { owner: 0, modifier: "", is_keyed: true })
+  var author = Author { rng, reuses_names: false, program: Program { type_count: 1, fields } }
+  author.largest_size = [2, 99][author.rng.below(2)]
+  author.write_new()
+  for id in 1..2 + author.rng.below(6) {
+    author.write_new()
+    for _ in 0..1 + author.rng.below(2) { author.write_store(author.rng.below(id), id) }
+    author.write_store(id, id)
+  }
+
+  author.largest_size = [1, 9, 60][author.rng.below(3)]
+  for field in 0..fields.size {
+    id = author.memory.objects.size
+    author.write_new()
+    author.add(:store(Slot { owner: id, field, key: 0 }, id))
+  }
+
+  for id in 1..author.memory.objects.size { author.add(:drop(id)) }
+  take author.program
+}
+
 // Returns a few runs that have the same types, and whose objects have the same names.
 pub fn random_runs(seed: u64) -> List<Program> {
   var rng = random.new(seed)

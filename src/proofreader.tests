@@ -141,6 +141,7 @@ fn Proofreader.read_report(edit self) {
     expect @usual.is_empty()
   } else if @lines.last() == "Make these fields weak:" or @usual.is_empty() {
     @read_changes(heap)
+    @read_rises()
     @read_cautions(heap)
   }
 
@@ -203,6 +204,21 @@ fn Proofreader.leak_recovered(self, weakened: [Int]) -> Int {
   before = @program.run([]) else panic("the program is valid")
   after = @program.run(weakened) else panic("the fields are safe")
   before.bytes_of(before.stranded().filter(id => not after.survivors().has(id)))
+}
+
+// Whoever stops after a change that made the leak larger has been told. Each run is replayed alone.
+fn Proofreader.read_rises(edit self) {
+  sizes = List.filled_by(@changes.size + 1, count => {
+    made = @changes[..count].flat_map(change => copy change.fields)
+    @runs.sum(run => leak_with(run, made))
+  })
+
+  for number in 1..sizes.size {
+    (before, after) = (sizes[number - 1], sizes[number])
+    if after <= before { continue }
+    expect @next()
+      == "Caution: change {number} raises the leak from {bytes(before)} to {bytes(after)}."
+  }
 }
 
 fn Proofreader.read_cautions(edit self, before: Memory) {

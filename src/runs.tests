@@ -195,6 +195,40 @@ test "that holds on fixed programs, where a small change only stays if it has to
   expect not findings.any(finding => finding.has_spare_change)
 }
 
+// Returns the reports on one run and on two, at every threshold.
+fn proofread_relays(seed: u64, field_limit: Int) -> List<Text> {
+  var runs = [seed, seed +% 1].map(own => model.random_relay(own))
+  widest = copy (runs.max_by(run => run.fields.size) else panic("there are some runs")).fields
+  for edit run in runs { run.fields = copy widest }
+
+  var texts = List<Text>()
+  for count in 1..=2 {
+    files = files_for(runs[..count])
+    usual = proofread(runs[..count], 4096, field_limit)
+    expect usual == plain.answer_files(files)
+    for min_bytes in thresholds_for(usual) {
+      text = answer(files, 4096, field_limit, min_bytes)
+      _ = expect_true_shortlist(text, usual, runs[..count], min_bytes)
+      texts.push(text)
+    }
+  }
+
+  texts
+}
+
+test "each change that raises the leak has a caution with both sizes" (seed: u64, cut: u8) {
+  _ = proofread_relays(seed, cut % 8)
+}
+
+test "that holds on fixed programs, in which the leak often rises on the way down" {
+  answers = List.filled_by(150, seed => proofread_relays(u64(seed), seed % 8)).flatten()
+  for phrase in ["change 1 raises", "change 3 raises", "tested by", "Left out"] {
+    expect answers.count(text => text.contains(" raises ") and text.contains(phrase)) >= 3
+  }
+
+  expect answers.any(text => text.count(" raises ") >= 2)
+}
+
 test "a file's name can't add a line to the report" {
   files = ["a\nb", "c"].map(name => plain.File { name, bytes: [] })
   expect answer(files, 100, 8).contains("By run:\n  a\u{fffd}b: leaked 0 bytes")

@@ -57,6 +57,15 @@ fn write_changes<E>(trace: Trace, runs: [Run], advice: Advice, add: fn([u8]) fai
   savings = advice.savings
   left = advice.remaining_bytes - savings.bytes
   print(add, "Recovered in all: {bytes(savings.bytes)}. Left at the end: {bytes(left)}.")
+  var made = List<FieldId>()
+  for index, change in advice.changes {
+    before = runs.sum(run => leak_of(run.trace, made))
+    made.extend(change.fields)
+    after = runs.sum(run => leak_of(run.trace, made))
+    sizes = "from {bytes(before)} to {bytes(after)}"
+    if after > before { print(add, "Caution: change {index + 1} raises the leak {sizes}.") }
+  }
+
   if savings.early_frees > 0 {
     objects = counted(savings.early_frees, "object")
     print(
