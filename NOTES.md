@@ -3,7 +3,7 @@
 ## Open questions about the spec
 - **Do names that only differ in control characters clash?** The ticket's example is of dots, in two
   types. But a report prints any control character or direction mark as U+FFFD, so those can give
-  two fields one name too, even in one type. By rule 15, that's refused in the same way.
+  two fields one name too, even in one type. By rule 16, that's refused in the same way.
 - **May a change free an object that's still reachable, if the trace never uses it again?** The spec
   only protects an object up to its last use, so it may. But a longer run might have used it, so the
   search prefers changes that don't, and the report warns when the advice does.
@@ -34,8 +34,10 @@ With several runs, every figure in these is the sum over the runs.
 11. Nothing in one run can hold, free or name an object of another.
 12. Every change that recovers N bytes or more without `--min-bytes N` is still proposed with it.
 13. With `--min-bytes`, I'm never asked for a field that I wouldn't be asked for without it.
-14. With `--min-bytes N`, a change is marked as kept exactly when its printed figure is under N.
-15. A field's name in a report means only one declared field.
+14. If a change on the list makes the leak larger than it was just before, I'm told both sizes
+    exactly.
+15. With `--min-bytes N`, a change is marked as kept exactly when its printed figure is under N.
+16. A field's name in a report means only one declared field.
 
 ## Other rules
 - An object is freed as soon as nothing holds it, and a store retains its new target before it

@@ -37,7 +37,12 @@ free or strand objects that the program could still reach.
 Changes *strand* an object if it's in reach at the end without them, and leaked with them, as when
 they cut off a cache that holds itself. All the changes together always make the leak smaller, and
 leaving out any one field makes it larger. That's only promised of the whole list, since a later
-change may free what an earlier one strands.
+change may free what an earlier one strands. So each change that makes the leak larger, on top of
+those above it, gets a line with the size of the whole leak before and after it:
+
+    Caution: change 1 raises the leak from 9 bytes to 1,001 bytes.
+
+These follow the total, in the order of the list, and come before any other caution.
 
 The command is `cycle-adviser [--types FILE] [--min-bytes N] [TRACE...]`. With no trace, or for `-`,
 it reads standard input, which it can only do once. The exit code is 0 for a report, whether or not

@@ -11,6 +11,7 @@ import ./reach
 import ./replay { History, UnsafeFree, is_timeline }
 import ./review { Addition, Review }
 import ./rings { Leaks, Unfixed, fields_of, find_leaked, shows_rings }
+import ./rises { Rise, find_rises, leak_sizes }
 import ./runs { bytes_by_run, count_testing_runs, splits_by_run }
 import ./schema { FieldId, order_is_ignored }
 import ./search { Search }
@@ -36,6 +37,7 @@ pub data Advice {
   min_bytes: Int,
   left_out: List<Change>,  // These recover fewer bytes than that, on the list that has them all.
   savings: Savings,        // This is for all the changes together.
+  rises: List<Rise>,
   newly_stranded: Amount,  // This is in reach with no changes, and leaks with them.
   unfixed: Unfixed,
   obstacles: Map<FieldId, Obstacle>,
@@ -149,6 +151,17 @@ pub fn advise(trace: Trace, field_limit: Int = usual_field_limit, min_bytes: Int
       panic("a ring is only left if one leaked")
     }
 
+    // Only a change that puts something out of reach can raise the leak.
+    var rises = List<Rise>()
+    if newly_stranded.objects > 0 or savings.bytes > savings.leaked_bytes {
+      sizes = leak_sizes(trace, remaining_bytes, changes)
+      if sizes.first() != leaks.stranded.bytes or sizes.last() != unfixed.leaks.stranded.bytes {
+        panic("the leak starts and ends at the sizes that were confirmed")
+      }
+
+      rises = find_rises(sizes)
+    }
+
     proof order_is_ignored(trace.schema, all_fields(changes), chosen)
 
     fields = fields_of(unfixed.leaks.groups)
@@ -169,6 +182,7 @@ pub fn advise(trace: Trace, field_limit: Int = usual_field_limit, min_bytes: Int
       min_bytes,
       left_out,
       savings,
+      rises,
       newly_stranded,
       unfixed,
       obstacles,

@@ -47,6 +47,11 @@ fn write_changes<E>(trace: Trace, advice: Advice, add: fn([u8]) fails E) {
   savings = advice.savings
   left = advice.remaining_bytes - savings.bytes
   print(add, "Recovered in all: {bytes(savings.bytes)}. Left at the end: {bytes(left)}.")
+  for rise in advice.rises {
+    sizes = "from {bytes(rise.before)} to {bytes(rise.after)}"
+    print(add, "Caution: change {rise.place + 1} raises the leak {sizes}.")
+  }
+
   if savings.early_frees > 0 {
     objects = counted(savings.early_frees, "object")
     print(

@@ -63,7 +63,9 @@ fn write_changes<E>(trace: Trace, runs: [Run], advice: Advice, add: fn([u8]) fai
     made.extend(change.fields)
     after = runs.sum(run => leak_of(run.trace, made))
     sizes = "from {bytes(before)} to {bytes(after)}"
-    if after > before { print(add, "Caution: change {index + 1} raises the leak {sizes}.") }
+    if after > before {
+      print(add, "Caution: change {index + 1} raises the leak {sizes}.")
+    }
   }
 
   if savings.early_frees > 0 {
