@@ -51,31 +51,76 @@ pub fn judge(excerpt: Excerpt, count: Int, proposal_at: pure fn(Int) -> Proposal
     .flatten()
 }
 
-// Judges each of a part's fields as one change to a safe proposal, which either adds the field or
-// takes it away. A safe verdict has the difference that this makes.
+// Judges each field as one change to a safe proposal, which either adds the field or takes it away.
+// A safe verdict has the difference that this makes.
+pub fn judge_each(excerpt: Excerpt, base: Proposal, fields: [FieldId]) -> List<Verdict> {
+  judge_flips(excerpt, base, fields.size, (first, end) => {
+    List.filled_by(end - first, lane => (fields[first + lane], u32(1) << lane))
+  })
+}
+
+// The same, but each field is toggled along with all those before it.
+pub fn judge_runs(excerpt: Excerpt, base: Proposal, fields: [FieldId]) -> List<Verdict> {
+  judge_flips(excerpt, base, fields.size, (first, end) => {
+    lanes = first_lanes(end - first)
+    List.filled_by(end, at => (fields[at], lanes & ~first_lanes(max(at - first, 0))))
+  })
+}
+
+// A field, and the lanes in which it's toggled.
+type Flip = (FieldId, Lanes)
+
+// `flips_for` says how a range of the proposals differ from the base, which takes the last lane.
+fn judge_flips(
+  excerpt: Excerpt,
+  base: Proposal,
+  count: Int,
+  flips_for: pure fn(Int, Int) -> List<Flip>,
+) -> List<Verdict> {
+  if count == 0 { return [] }
+
+  var in_base = List.filled(first_candidate + excerpt.fields.size, u32.max_value())
+  for field in base { in_base[excerpt.number_of(field)] = 0 }
+  var verdicts = parallel
+    .filled_by((count + 1).ceil_div(lane_count), batch => {
+      (first, end) = (batch * lane_count, (batch + 1) * lane_count)
+      var strong_in = copy in_base
+      for (field, lanes) in flips_for(first, min(end, count)) {
+        strong_in[excerpt.number_of(field)] ^= lanes
+      }
+
+      replay_lanes(excerpt, strong_in, min(end, count + 1) - first).verdicts()
+    })
+    .flatten()
+
+  before = savings_in(verdicts.remove(count))
+  for edit verdict in verdicts {
+    if edit verdict is :safe(savings) { savings = savings.minus(before) }
+  }
+
+  verdicts
+}
+
+// Does what `judge_each` does, for each of a part's fields.
 pub fn judge_toggles(
   sections: Sections,
   base: Proposal,
   skipped: Set<FieldId> = Set(),
 ) -> Map<FieldId, Verdict> {
   bases = sections.split(base)
-  shares = sections.excerpts.map(excerpt => excerpt.fields.filter(field => not skipped.has(field)))
+  shares = parallel.map(
+    sections.excerpts,
+    excerpt => excerpt.fields.filter(field => not skipped.has(field)),
+  )
   results = parallel.filled_by(bases.size, index => {
-    fields = shares[index]
-
-    // The last proposal is the base itself.
-    judge(
-      sections.excerpts[index],
-      fields.size + 1,
-      at => toggled(bases[index], fields[at..].first_items(1)),
-    )
+    judge_each(sections.excerpts[index], bases[index], shares[index])
   })
 
   var totals = Map<FieldId, Verdict>()
   for index, verdicts in results {
     for at, field in shares[index] {
       verdict = match verdicts[at] {
-        :safe(savings) => Verdict.safe(savings.minus(savings_in(verdicts[verdicts.size - 1])))
+        :safe(savings) => Verdict.safe(savings)
         :unsafe(free, event) => Verdict.unsafe(free, sections.place_of(index, event))
       }
 
@@ -128,12 +173,12 @@ pub fn savings_in(verdict: Verdict) -> Savings {
 }
 
 pub fn toggled(proposal: [FieldId], fields: [FieldId]) -> Proposal {
-  var result = copy proposal
+  var result = Set.of(proposal)
   for field in fields {
-    if result.find(field) is some(at) { result.swap_remove(at) } else { result.push(field) }
+    if not result.swap_remove(field) { result.add(field) }
   }
 
-  result
+  result.into_list()
 }
 
 // How an object ends up in each lane that's safe.
@@ -159,26 +204,31 @@ type Batch {
 }
 
 fn replay_batch(excerpt: Excerpt, proposals: [Proposal]) -> Batch {
-  require 1 <= proposals.size <= lane_count
-
-  all_lanes = u32.max_value() >> (lane_count - proposals.size)
-  var batch = Batch {
-    strong_in: List.filled(first_candidate + excerpt.fields.size, all_lanes),
-    running: all_lanes,
-    counts: Counters.new(excerpt.members.size),
-    tally: Tally.new(proposals.size),
-  }
-
-  batch.strong_in[never_counted] = 0
+  var strong_in = List.filled(first_candidate + excerpt.fields.size, u32.max_value())
   for lane, proposal in proposals {
-    for field in proposal {
-      batch.strong_in[excerpt.number_of(field)] &= ~(u32(1) << lane)
-    }
+    for field in proposal { strong_in[excerpt.number_of(field)] &= ~(u32(1) << lane) }
   }
 
+  replay_lanes(excerpt, strong_in, proposals.size)
+}
+
+fn replay_lanes(excerpt: Excerpt, take strong_in: List<Lanes>, count: Int) -> Batch {
+  require 1 <= count <= lane_count
+
+  var batch = Batch {
+    strong_in,
+    running: first_lanes(count),
+    counts: Counters.new(excerpt.members.size),
+    tally: Tally.new(count),
+  }
+
+  for edit lanes in batch.strong_in { lanes &= first_lanes(count) }
+  batch.strong_in[never_counted] = 0
   batch.run(excerpt)
   batch
 }
+
+inline fn first_lanes(count: Int) -> Lanes { Lanes((1 << count) - 1) }
 
 fn Batch.verdicts(take self) -> List<Verdict> {
   var verdicts = (take @tally).finish().map(total => Verdict.safe(total))
@@ -207,9 +257,9 @@ simd fn Batch.run(edit self, excerpt: Excerpt) {
 }
 
 // Frees an event's object in these lanes, and then whatever only it held.
-simd fn Batch.free(edit self, excerpt: Excerpt, event: Int, first_lanes: Lanes) {
+simd fn Batch.free(edit self, excerpt: Excerpt, event: Int, freed_in: Lanes) {
   line = excerpt.events[event].line
-  var node = excerpt.events[event].reference.target, lanes = first_lanes
+  var node = excerpt.events[event].reference.target, lanes = freed_in
   loop {
     member = excerpt.members[node]
     if line < member.last_use {

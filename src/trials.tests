@@ -95,3 +95,46 @@ test "a count that a byte cannot hold is kept exactly" {
     Verdict.unsafe(UnsafeFree { object: ObjectId(0), line: 2052 }, 0),
   ]
 }
+
+test "toggles that share replays get the verdicts that their proposals get alone" (seed: u64) {
+  var rng = random.new(seed), text = "type T 8"
+  count = 1 + rng.below(80)
+  for field in 0..count { text.add(" f{field}") }
+
+  // Each field leaks a ring, and a few pairs of them can't both be weak.
+  for field in 0..count {
+    text.add("; new o{field} T {field + 1}; store o{field} f{field} o{field}")
+  }
+
+  for field in 0..count {
+    text.add("; store o{field} f{rng.below(count)} o0; drop o{field}")
+  }
+
+  for _ in 0..rng.below(3) {
+    stores = "store a f{rng.below(count)} b; store a f{rng.below(count)} b"
+    text.add("; new a T; new b T; {stores}; drop b; use b; drop a")
+  }
+
+  trace = parse(text.replace("; ", "\n"))
+  (history, outline) = (replay.replay_as_declared(trace), Outline.of(trace))
+  influence = find_influence(trace, outline, List.filled_by(count, field => FieldId(field)))
+  until = reach.reachable_until(trace, outline)
+  excerpt = Parts.new(trace, history, until, influence).excerpt(0)
+
+  var fields = copy excerpt.fields
+  base = fields.filter(_ => rng.chance(0.3))
+  :safe(before) = judge(excerpt, 1, _ => copy base)[0] else return
+  rng.shuffle(edit fields)
+  alone = judge(excerpt, fields.size, at => toggled(base, [fields[at]]))
+  in_runs = judge(excerpt, fields.size, at => toggled(base, fields[..=at]))
+  expect judge_each(excerpt, base, fields) == differences(alone, before)
+  expect judge_runs(excerpt, base, fields) == differences(in_runs, before)
+}
+
+fn differences(verdicts: [Verdict], before: Savings) -> List<Verdict> {
+  verdicts.map(verdict => if verdict is :safe(savings) {
+    :safe(savings.minus(before))
+  } else {
+    verdict
+  })
+}
