@@ -52,7 +52,8 @@ pub fn review_list(parts: Parts, changes: [Change], left_out: [Change]) -> Revie
   (fields, skipped) = (parts.split(chosen), Set.of(all_fields(left_out) + chosen))
   shares = parallel.filled_by(fields.size, part => parts.with_sections(part, sections => {
     own = fields[part]
-    (savings_of(sections, own), additions(sections, own, judge_toggles(sections, own, skipped)))
+    verdicts = judge_toggles(sections, own, field => not skipped.has(field))
+    (savings_of(sections, own), additions(sections, own, verdicts))
   }))
 
   var savings = Savings {}
@@ -61,7 +62,7 @@ pub fn review_list(parts: Parts, changes: [Change], left_out: [Change]) -> Revie
 }
 
 fn review_part(sections: Sections, chosen: Proposal) -> Share {
-  var verdicts = judge_toggles(sections, chosen)
+  var verdicts = judge_toggles(sections, chosen, _ => true)
   items = chosen
     .map(field => {
       without = verdicts.swap_remove(field) else panic("a chosen field is on a ring")

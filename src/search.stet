@@ -21,14 +21,15 @@ import ./pruning { prune }
 import ./rings { Leaks }
 import ./schema { FieldId }
 import ./sections { Sections }
-import ./trials { Proposal, Savings, Verdict, judge, judge_toggles, judge_whole, toggled }
+import ./trials { Proposal, Savings, judge_toggles, judge_whole }
+import ./turns { grow, shrink }
 
 // A safe proposal, and what it recovers.
 data Plan { fields: Proposal, leaked_bytes: Int }
 
 // A part's fields that are safe alone, best first. Its plan is what `grow` makes of the fields that
 // the plan needs, and then the rest. Both are in the order of their ranks.
-data Share { ranked: List<FieldId>, plan: Plan, needed: Proposal }
+data Share { ranked: List<FieldId>, plan: Proposal, needed: Proposal }
 
 pub type Search {
   // This is safe, and would recover fewer leaked bytes without any one of its fields.
@@ -51,8 +52,10 @@ fn Search.of(take shares: List<Share>, take stage: Stage = :first) -> Search {
   Search { chosen: shares.flat_map(share => copy share.needed), shares, stage }
 }
 
-fn Share.of(sections: Sections, ranked: [FieldId], plans: [Plan]) -> Share {
-  Share { ranked, plan: merge(plans, ranked), needed: shrink(sections, plans, ranked) }
+fn Share.of(sections: Sections, ranked: [FieldId], fields: Proposal) -> Share {
+  taken = Set.of(fields)
+  plan = ranked.filter(field => taken.has(field))
+  Share { ranked, needed: shrink(sections, plan), plan }
 }
 
 // A field that was refused, and the ranked fields of a ring that it's still on.
@@ -126,7 +129,7 @@ fn settled(sections: Sections, ranked: [FieldId], fields: Proposal) -> Proposal 
     if offered.is_empty() { break }
 
     // A field that gains nothing is taken too, since a ring may need two or more.
-    safe = fields_in(grow(sections, copy chosen + offered.map(toggle => toggle.field)))
+    safe = Set.of(grow(sections, copy chosen + offered.map(toggle => toggle.field)))
     added = pruning.toggle_in_turn(
       sections,
       chosen,
@@ -149,7 +152,7 @@ fn settled(sections: Sections, ranked: [FieldId], fields: Proposal) -> Proposal 
 }
 
 fn Share.contenders_on(self, rings: [List<FieldId>]) -> List<Contender> {
-  taken = Set.of(@plan.fields)
+  taken = Set.of(@plan)
   ranks = Map.of_pairs(List.filled_by(@ranked.size, index => (@ranked[index], index)))
   rings.flat_map(fields => {
     on_ring = fields.filter(field => ranks.has(field)).sorted_by(field => ranks[field])
@@ -163,11 +166,12 @@ data Swap { added: Proposal, removed: Proposal }
 // The contenders are all tried side by side against the same plan. The swaps that do better are
 // then made in turn, if they still do.
 fn Share.improved(self, sections: Sections, contenders: [Contender]) -> Share? {
-  taken = Set.of(@plan.fields)
+  taken = Set.of(@plan)
+  current = Plan.of(sections, @plan)
   var conflicts = Conflicts.new()
   if is_worth_learning(contenders.size, @ranked.size) {
     for refused in @ranked.filter(field => not taken.has(field)).chunks(batch_size) {
-      conflicts.learn(sections, refused.map(field => [field] + @plan.fields), learning_steps)
+      conflicts.learn(sections, refused.map(field => [field] + @plan), learning_steps)
     }
   }
 
@@ -175,7 +179,7 @@ fn Share.improved(self, sections: Sections, contenders: [Contender]) -> Share? {
   for batch in contenders.chunks(batch_size) {
     orders = batch.flat_map(contender => @orders_for(contender))
     for plan in grow_each(sections, edit conflicts, orders) {
-      if plan.leaked_bytes <= @plan.leaked_bytes { continue }
+      if plan.leaked_bytes <= current.leaked_bytes { continue }
       own = Set.of(plan.fields)
       swaps.push_unique(Swap {
         added: own.difference(taken).keys(),
@@ -186,7 +190,7 @@ fn Share.improved(self, sections: Sections, contenders: [Contender]) -> Share? {
 
   if swaps.is_empty() { return none }
 
-  var best = copy @plan
+  var best = current
   for swap in swaps {
     fields = Set.of(copy best.fields + swap.added).difference(Set.of(swap.removed)).keys()
     savings = judge_whole(sections, [fields])[0] else continue
@@ -212,11 +216,11 @@ fn Share.orders_for(self, contender: Contender) -> List<List<FieldId>> {
 
 // Returns a share that recovers at least as much as these fields.
 fn Share.around(sections: Sections, ranked: [FieldId], fields: Proposal) -> Share {
-  var share = Share.of(sections, ranked, grow(sections, fields))
+  var share = Share.of(sections, ranked, fields)
   loop {
-    plans = grow(sections, Set.of(copy share.needed + ranked).keys())
-    if merge(plans, ranked) == share.plan { return share }
-    share = Share.of(sections, ranked, plans)
+    plan = grow(sections, Set.of(copy share.needed + ranked).keys())
+    if Set.of(plan) == Set.of(share.plan) { return share }
+    share = Share.of(sections, ranked, plan)
   }
 }
 
@@ -264,23 +268,17 @@ fn grow_each(
 
   parallel.filled_by(
     orders.size,
-    at => plans[at] else merge(grow(sections, orders[at]), orders[at]),
+    at => plans[at] else Plan.of(sections, grow(sections, orders[at])),
   )
 }
 
-fn fields_in(plans: [Plan]) -> Set<FieldId> { Set.of(plans.flat_map(plan => copy plan.fields)) }
-
-// Puts the sections' plans together, with their fields in this order.
-fn merge(plans: [Plan], order: [FieldId]) -> Plan {
-  taken = fields_in(plans)
-  Plan {
-    fields: order.filter(field => taken.has(field)),
-    leaked_bytes: plans.sum(plan => plan.leaked_bytes),
-  }
+fn Plan.of(sections: Sections, take fields: Proposal) -> Plan {
+  savings = judge_whole(sections, [fields])[0] else panic("a plan is safe")
+  Plan { fields, leaked_bytes: savings.leaked_bytes }
 }
 
 fn safe_alone(sections: Sections) -> List<(FieldId, Savings)> {
-  judge_toggles(sections, []).filter_map((field, verdict) => {
+  judge_toggles(sections, [], _ => true).filter_map((field, verdict) => {
     if verdict is :safe(savings) { (field, savings) } else { none }
   })
 }
@@ -291,87 +289,4 @@ fn rank(take candidates: List<(FieldId, Savings)>) -> List<FieldId> {
   candidates
     .sorted_by(((field, savings)) => (savings.early_frees, -savings.leaked_bytes, field))
     .map(((field, _)) => field)
-}
-
-// Takes each field in turn, if it's safe along with those already taken.
-fn grow(sections: Sections, order: [FieldId]) -> List<Plan> {
-  toggle_everywhere(
-    sections,
-    sections.excerpts.map(_ => Plan { fields: [], leaked_bytes: 0 }),
-    order,
-  )
-}
-
-// Gives back each field in turn, worst first, if that loses nothing.
-fn shrink(sections: Sections, plans: [Plan], ranked: [FieldId]) -> Proposal {
-  taken = fields_in(plans)
-  worst_first = ranked.filter(field => taken.has(field)).reversed()
-  merge(toggle_everywhere(sections, copy plans, worst_first), ranked).fields
-}
-
-// Each section toggles its own fields, up to the next one that's shared. All that share it have to
-// accept that one.
-fn toggle_everywhere(sections: Sections, take start: List<Plan>, fields: [FieldId]) -> List<Plan> {
-  var plans = start, rest = fields
-  loop {
-    count = rest.find_where(field => sections.homes_of(field).size > 1) else rest.size
-    own = sections.split(rest[..count])
-    plans.parallel_each(
-      (index, edit plan) => toggle_in_turn(sections.excerpts[index], edit plan, own[index])
-    )
-
-    field = rest.get(count) else return plans
-    rest = rest[count + 1..]
-    homes = sections.homes_of(field)
-    accepted = parallel
-      .map(homes, home => {
-        proposal = toggled(plans[home].fields, [field])
-        verdict = judge(sections.excerpts[home], 1, _ => copy proposal)[0]
-        plans[home].at_least_as_good(verdict)
-          .map(leaked_bytes => Plan { fields: proposal, leaked_bytes })
-      })
-      .filter_map(plan => copy plan)
-
-    if accepted.size < homes.size { continue }
-    for at, home in homes { plans[home] = accepted[at] }
-  }
-}
-
-// Adds or removes each field in turn, unless that's unsafe or recovers less. Either all the fields
-// have to be in the plan, or none, so that a toggle that's refused now would be refused later too.
-fn toggle_in_turn(excerpt: Excerpt, edit plan: Plan, fields: [FieldId]) {
-  // Most of a plan's fields are needed, so it's quicker to rule those out first.
-  is_giving_back = plan.fields.has(fields.first() else return)
-  likely = if is_giving_back { hopeful(excerpt, plan, fields) } else { copy fields }
-  for window in likely.chunks(4 * lane_count) {
-    var pending = copy window
-    while not pending.is_empty() {
-      // One round of replays finds how long a run of toggles is accepted.
-      var accepted = 0
-      for verdict in judge(excerpt, pending.size, last => toggled(plan.fields, pending[..=last])) {
-        plan.leaked_bytes = plan.at_least_as_good(verdict) else break
-        accepted += 1
-      }
-
-      plan.fields = toggled(plan.fields, pending[..accepted])
-      if accepted == pending.size { break }
-      pending = hopeful(excerpt, plan, pending[accepted + 1..])
-    }
-  }
-}
-
-// Leaves out the toggles that are already sure to be refused.
-fn hopeful(excerpt: Excerpt, plan: Plan, fields: [FieldId]) -> List<FieldId> {
-  var remaining = List<FieldId>()
-  for index, verdict in judge(excerpt, fields.size, at => toggled(plan.fields, [fields[at]])) {
-    if plan.at_least_as_good(verdict) is not none { remaining.push(fields[index]) }
-  }
-
-  remaining
-}
-
-// Returns the leaked bytes that a verdict recovers, if it's safe and no worse than this plan.
-fn Plan.at_least_as_good(self, verdict: Verdict) -> Int? {
-  :safe(savings) = verdict else return none
-  if savings.leaked_bytes >= @leaked_bytes { savings.leaked_bytes } else { none }
 }

@@ -38,6 +38,6 @@ test "of two sections that are unsafe at the same line, the one that's freed fir
     + "store box x[1] {first}; store box x[2] {second}; drop a; drop b; drop box; use a; use b"
   sections = sections_in(text, 1)
   expect sections.excerpts.size == 2
-  expect judge_toggles(sections, [])[FieldId(1)] is :unsafe(free, _)
+  expect judge_toggles(sections, [], _ => true)[FieldId(1)] is :unsafe(free, _)
     and Int(free.object) == if second == "a" { 1 } else { 2 }
 }

@@ -101,17 +101,14 @@ fn judge_flips(
   verdicts
 }
 
-// Does what `judge_each` does, for each of a part's fields.
+// Does what `judge_each` does, for each of a part's fields that's wanted.
 pub fn judge_toggles(
   sections: Sections,
   base: Proposal,
-  skipped: Set<FieldId> = Set(),
+  is_wanted: pure fn(FieldId) -> Bool,
 ) -> Map<FieldId, Verdict> {
   bases = sections.split(base)
-  shares = parallel.map(
-    sections.excerpts,
-    excerpt => excerpt.fields.filter(field => not skipped.has(field)),
-  )
+  shares = parallel.map(sections.excerpts, excerpt => excerpt.fields.filter(is_wanted))
   results = parallel.filled_by(bases.size, index => {
     judge_each(sections.excerpts[index], bases[index], shares[index])
   })

@@ -1,0 +1,109 @@
+// Takes fields into a plan, or gives them back, with the result of trying one after another.
+//
+// A toggle that passes along with some others also passes with fewer of them, and one that fails
+// also fails with more. So a section needn't wait to hear about the fields that it shares. It
+// approves a toggle that passes even if all the undecided ones before it are made, and refuses one
+// that fails even if none are. A toggle is made once all of its sections have approved it.
+import parallel
+import ./counters { lane_count }
+import ./schema { FieldId }
+import ./sections { Sections }
+import ./trials { Proposal, Verdict, judge_each, judge_runs, judge_toggles, toggled }
+
+// Takes each field in turn, if it's safe along with those already taken.
+pub fn grow(sections: Sections, order: [FieldId]) -> Proposal {
+  toggle_in_turn(sections, [], order)
+}
+
+// Gives back each of a safe plan's fields in turn, last first, if that loses nothing.
+pub fn shrink(sections: Sections, plan: Proposal) -> Proposal {
+  // Most of a plan's fields are needed, so it's quicker to rule those out first.
+  taken = Set.of(plan)
+  verdicts = judge_toggles(sections, plan, field => taken.has(field))
+  likely = plan.reversed().filter(field => passes(verdicts[field]))
+  given_back = Set.of(toggle_in_turn(sections, plan, likely))
+  plan.filter(field => not given_back.has(field))
+}
+
+fn passes(verdict: Verdict) -> Bool { verdict is :safe(more) and more.leaked_bytes >= 0 }
+
+// For each toggle that's decided, this says if it's made.
+type Decisions = Map<FieldId, Bool>
+
+// Returns the toggles that are made. Either all the fields have to be in the base, or none.
+fn toggle_in_turn(sections: Sections, base: Proposal, fields: [FieldId]) -> List<FieldId> {
+  (bases, shares) = (sections.split(base), sections.split(fields))
+  var queues = List.filled_by(shares.size, at => Queue { sure: bases[at], rest: shares[at] })
+  var decisions = Decisions(), approvals = Map<FieldId, Int>()
+  var ready = List.filled_by(queues.size, at => at).filter(at => not queues[at].rest.is_empty())
+  while not ready.is_empty() {
+    turns = parallel.map(ready, at => take_turn(sections, at, queues[at], decisions))
+    known = decisions.size
+    for index, turn in take turns {
+      for field in turn.refused { decisions[field] = false }
+      for field in turn.approved {
+        approvals.increment(field)
+        if approvals[field] == sections.homes_of(field).size { decisions[field] = true }
+      }
+
+      queues[ready[index]] = take turn.queue
+    }
+
+    var told = Set<Int>()
+    for at in known..decisions.size { told.extend(sections.homes_of(decisions.key_at(at))) }
+    ready = told.keys().filter(at => queues[at].can_go_on(decisions))
+  }
+
+  fields.filter(field => decisions[field])
+}
+
+// How far a section has got with its own fields. `sure` is the base, with the toggles that it knows
+// are made. It has approved the hoped ones, and the first of the rest fails if those are made too.
+data Queue { sure: Proposal, hoped: List<FieldId> = [], rest: List<FieldId> }
+
+fn Queue.can_go_on(self, decisions: Decisions) -> Bool {
+  decisions.has(@rest.first() else return false) or @hoped.all(field => decisions.has(field))
+}
+
+data Turn { queue: Queue, approved: List<FieldId> = [], refused: List<FieldId> = [] }
+
+// With the base, this fills four replays.
+const window_size = 4 * lane_count - 1
+
+// Goes down a section's queue, as far as a toggle that depends on what the others decide.
+fn take_turn(sections: Sections, section: Int, queue: Queue, decisions: Decisions) -> Turn {
+  excerpt = sections.excerpts[section]
+  var sure = toggled(queue.sure, queue.hoped.filter(field => decisions.get(field) == true))
+  var hoped = queue.hoped.filter(field => not decisions.has(field))
+  var approved = List<FieldId>(), refused = List<FieldId>()
+  rest = queue.rest.filter(field => not decisions.has(field))
+  for start in 0..rest.size by window_size {
+    window = rest[start..].first_items(window_size)
+    var pending = copy window
+    while not pending.is_empty() {
+      // One round of replays finds how long a run of toggles passes.
+      verdicts = judge_runs(excerpt, toggled(sure, hoped), pending)
+      run = copy pending[..verdicts.find_where(verdict => not passes(verdict)) else pending.size]
+      approved.extend(run)
+      sure = toggled(sure, run.filter(field => sections.homes_of(field).size == 1))
+      hoped.append(run.filter(field => sections.homes_of(field).size > 1))
+      pending.remove_range(0, run.size)
+
+      // Another finds those that are sure to be refused.
+      blocked = copy (pending.first() else break)
+      if hoped.is_empty() { refused.push(pending.remove(0)) }
+      var hopeful = List<FieldId>()
+      for at, verdict in judge_each(excerpt, sure, pending) {
+        if passes(verdict) { hopeful.push(pending[at]) } else { refused.push(pending[at]) }
+      }
+
+      pending = hopeful
+      if pending.first() == blocked {
+        left = pending + rest[start + window.size..]
+        return Turn { queue: Queue { sure, hoped, rest: left }, approved, refused }
+      }
+    }
+  }
+
+  Turn { queue: Queue { sure: [], rest: [] }, approved, refused }
+}

@@ -1,0 +1,80 @@
+import random
+import ./influence { find_influence }
+import ./outline { Outline }
+import ./parser { parse }
+import ./parts { Parts }
+import ./reach
+import ./replay
+import ./rings
+import ./trace { Trace }
+
+// Returns separate pieces, which all draw on one type's fields. Some leak a ring that any one of
+// its fields would break, and some use an object that just a few fields hold.
+pub fn shared_fields(seed: u64, count: Int) -> Text {
+  var rng = random.new(seed)
+  var text = "type T 8 {List.filled_by(count, at => "f{at}").join(" ")}; "
+  for piece in 0..2 * count {
+    size = 1 + rng.below(3)
+    names = List.filled_by(size, at => "o{piece}_{at}")
+    for name in names { text.add("new {name} T {1 + rng.below(9)}; ") }
+    for at, name in names {
+      text.add("store {name} f{rng.below(count)} {names[(at + 1) % size]}; ")
+    }
+
+    for name in names { text.add("drop {name}; ") }
+  }
+
+  for _ in 0..rng.below(count) {
+    owners = 2 + rng.below(2)
+    text.add("new x T; ")
+    for at in 0..owners { text.add("new o{at} T; store o{at} f{rng.below(count)} x; ") }
+    text.add("drop x; use x; ")
+    for at in 0..owners { text.add("drop o{at}; ") }
+  }
+
+  text.replace("; ", "\n")
+}
+
+// Returns the bytes that are left with these fields weak, or none if that's unsafe.
+fn bytes_left(trace: Trace, weakened: [FieldId]) -> Int? {
+  outcome = replay.replay(trace, weakened) catch _ { return none }
+  outcome.survivors(trace).bytes
+}
+
+fn expect_plain_turns(seed: u64, count: Int, field_limit: Int) {
+  trace = parse(shared_fields(seed, count))
+  (history, outline) = (replay.replay_as_declared(trace), Outline.of(trace))
+  influence = find_influence(trace, outline, rings.fields_of(outline.groups))
+  until = reach.reachable_until(trace, outline)
+  parts = Parts.new(trace, history, until, influence, field_limit)
+
+  var rng = random.new(seed)
+  for part, fields in parts.fields {
+    var order = copy fields, plan = List<FieldId>()
+    rng.shuffle(edit order)
+    for field in order {
+      if bytes_left(trace, copy plan + [field]) is not none { plan.push(field) }
+    }
+
+    var needed = copy plan
+    for field in reverse plan {
+      others = needed.filter(other => other != field)
+      if bytes_left(trace, others) == bytes_left(trace, plan) { needed = others }
+    }
+
+    expect parts.with_sections(part, sections => (grow(sections, order), shrink(sections, plan)))
+      == (plan, needed)
+  }
+}
+
+test "the result is that of one plain replay for each field, however the part is cut up" (
+  seed: u64,
+  count: u8,
+  cut: u8,
+) {
+  expect_plain_turns(seed, 1 + count % 30, cut % 8)
+}
+
+test "that holds where a section has more fields than a window" {
+  expect_plain_turns(u64(each(0..3)), 300, each(32, 100, 300))
+}
