@@ -3,9 +3,12 @@
 // One field that all of an app's modules use, such as a closure's, puts them all in one part. But
 // no links join their objects, so most proposals only have to be replayed against one module. A
 // section is a set of objects that no link leads into or out of, and sections can share a field.
+// Where all the screens draw on the same types, a section is just a few screens.
 import graph { UnionFind }
 import ./counters { lane_count }
-import ./excerpt { Event, Excerpt, FieldNumber, Member, Reference, first_candidate, never_counted }
+import ./excerpt {
+  Event, Excerpt, FieldNumber, Member, Reference, always_strong, first_candidate, never_counted,
+}
 import ./schema { FieldId }
 
 pub type Sections {
@@ -57,6 +60,59 @@ pub fn Sections.place_of(self, section: Int, event: Int) -> Int {
 
 // Returns each member's section. They're numbered from 0, with no gaps.
 fn assign_sections(whole: Excerpt, field_limit: Int) -> List<u32> {
+  (piece_of, count) = find_pieces(whole)
+  var pieces_with = List.filled(first_candidate + whole.fields.size, List<u32>())
+  whole.each_reference(reference => {
+    (piece, field) = (piece_of[reference.target], reference.field)
+    if field >= first_candidate and pieces_with[field].last() != piece {
+      pieces_with[field].push(piece)
+    }
+  })
+
+  var clusters = List.filled(count, Cluster {})
+  for field, pieces in pieces_with {
+    for piece in pieces {
+      edit fields = clusters[piece].fields
+      if fields.last() != FieldNumber(field) { fields.push(FieldNumber(field)) }
+    }
+  }
+
+  // The rarest fields first, each joins all the pieces that have it, unless that's too many fields.
+  var sets = UnionFind.new()
+  pieces_with.sort_by(users => users.size)
+  for users in pieces_with {
+    (roots, joined) = join_users(users, clusters, edit sets, field_limit) else continue
+    for root in roots {
+      _ = sets.union(roots[0], root)
+      clusters[root] = Cluster {}
+    }
+
+    clusters[sets.find(roots[0])] = joined
+  }
+
+  // The pieces that have no field to themselves fill one section after another.
+  var numbers = Map<Int, u32>(), filling = count, fields = Set<FieldNumber>()
+  section_of = List.filled_by(count, piece => {
+    var key = sets.find(piece)
+    if clusters[key].own_count == 0 {
+      fields.extend(clusters[key].fields)
+      if has_too_many(fields, field_limit) {
+        (filling, fields) = (filling + 1, Set.of(clusters[key].fields))
+      }
+
+      key = filling
+    }
+
+    next = u32(numbers.size)
+    copy numbers.get_or_insert(key, next)
+  })
+
+  piece_of.map(piece => section_of[piece])
+}
+
+// A piece is a least set of members that no link leads into or out of. Returns each member's, and
+// how many there are.
+fn find_pieces(whole: Excerpt) -> (List<u32>, Int) {
   var sets = UnionFind.new()
   for node, member in whole.members {
     for link in whole.links[member.first_link..member.end_link] {
@@ -64,33 +120,42 @@ fn assign_sections(whole: Excerpt, field_limit: Int) -> List<u32> {
     }
   }
 
-  pieces = List.filled_by(whole.members.size, node => u32(sets.find(node)))
-  var pieces_with = List.filled(first_candidate + whole.fields.size, List<u32>())
-  whole.each_reference(reference => {
-    (piece, field) = (pieces[reference.target], reference.field)
-    if field >= first_candidate and pieces_with[field].last() != piece {
-      pieces_with[field].push(piece)
-    }
-  })
-
-  // The rarest fields first, each joins all the pieces that have it, unless that's too many fields.
-  var own_fields = List.filled(pieces.size, u32(0))
-  pieces_with.sort_by(users => users.size)
-  for users in pieces_with {
-    roots = Set.of(users.map(piece => sets.find(piece))).keys()
-    total = 1 + roots.sum(root => Int(own_fields[root]))
-    if roots.is_empty() or total > field_limit { continue }
-    for root in roots { _ = sets.union(roots[0], root) }
-    own_fields[sets.find(roots[0])] = u32(total)
+  // A set's root is its lowest member.
+  var piece_of = List<u32>(), count: u32 = 0
+  for node in 0..whole.members.size {
+    root = sets.find(node)
+    piece_of.push(if root == node { replace(edit count, count + 1) } else { copy piece_of[root] })
   }
 
-  // The pieces that have no field to themselves all go in one section.
-  var numbers = Map<Int, u32>()
-  pieces.map(piece => {
+  (piece_of, count)
+}
+
+// Pieces that will be in one section, all the fields that they have, and how many are theirs alone.
+data Cluster { fields: List<FieldNumber> = [], own_count: Int = 0 }
+
+// Each field takes a lane in a replay of the whole section, whether or not it's shared.
+fn has_too_many(fields: Set<FieldNumber>, field_limit: Int) -> Bool {
+  fields.size >= 4 * field_limit
+}
+
+// Returns the clusters of the pieces that have some field, and the one that they'd make together.
+fn join_users(
+  users: [u32],
+  clusters: [Cluster],
+  edit sets: UnionFind,
+  field_limit: Int,
+) -> (List<Int>, Cluster)? {
+  var roots = Set<Int>(), fields = Set<FieldNumber>(), own_count = 1
+  for piece in users {
     root = sets.find(piece)
-    next = u32(numbers.size)
-    copy numbers.get_or_insert(if own_fields[root] == 0 { -1 } else { root }, next)
-  })
+    if not roots.add(root) { continue }
+    own_count += clusters[root].own_count
+    fields.extend(clusters[root].fields.first_items(4 * field_limit))
+    if own_count > field_limit or has_too_many(fields, field_limit) { return none }
+  }
+
+  if roots.is_empty() { return none }
+  (roots.into_list(), Cluster { fields: fields.into_list(), own_count })
 }
 
 fn distribute(take whole: Excerpt, section_of: [u32]) -> (List<Excerpt>, List<List<u32>>) {
@@ -129,7 +194,12 @@ fn distribute(take whole: Excerpt, section_of: [u32]) -> (List<Excerpt>, List<Li
   }
 
   fields = take whole.fields
-  sections.parallel_each((_, edit section) => renumber_fields(edit section, fields))
+  sections.parallel_chunks(count.ceil_div(64), (_, edit chunk) => {
+    var numbers = List.filled(first_candidate + fields.size, always_strong)
+    numbers[never_counted] = never_counted
+    for edit section in chunk { renumber_fields(edit section, fields, edit numbers) }
+  })
+
   (sections, event_places)
 }
 
@@ -137,20 +207,25 @@ inline fn moved(reference: Reference, nodes: [u32]) -> Reference {
   Reference { ..reference, target: nodes[reference.target] }
 }
 
-// Gives a section just those of the part's fields that it refers to.
-fn renumber_fields(edit section: Excerpt, fields: [FieldId]) {
-  var is_used = List.filled(first_candidate + fields.size, false)
-  section.each_reference(reference => { is_used[reference.field] = true })
+// Gives a section just those of the part's fields that it refers to. The part may have far more, so
+// sections reuse one table of new numbers. Each candidate's is always_strong before and after.
+fn renumber_fields(edit section: Excerpt, fields: [FieldId], edit numbers: [FieldNumber]) {
+  var used = List<FieldNumber>()
+  section.each_reference(reference => {
+    if numbers[reference.field] == always_strong and reference.field >= first_candidate {
+      numbers[reference.field] = first_candidate
+      used.push(reference.field)
+    }
+  })
 
-  var numbers = List.filled_by(is_used.size, number => FieldNumber(number))
-  for index, field in fields {
-    numbers[first_candidate + index] = first_candidate + u32(section.fields.size)
-    if is_used[first_candidate + index] { section.fields.push(field) }
-  }
+  used.sort()
+  section.fields = used.map(number => fields[number - first_candidate])
+  for index, number in used { numbers[number] = first_candidate + u32(index) }
 
   for edit reference in section.links { reference.field = numbers[reference.field] }
   for edit reference in section.early { reference.field = numbers[reference.field] }
   for edit reference in section.lasting { reference.field = numbers[reference.field] }
   for edit reference in section.roots { reference.field = numbers[reference.field] }
   for edit event in section.events { event.reference.field = numbers[event.reference.field] }
+  for number in used { numbers[number] = always_strong }
 }

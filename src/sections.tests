@@ -31,6 +31,18 @@ test "modules that only share a field get a section each" {
     == [([FieldId(0), FieldId(1)].list(), 4), ([FieldId(0), FieldId(2)].list(), 2)]
 }
 
+test "screens that share all their types are cut into sections that have only a few fields" {
+  var text = "type T 8 {List.filled_by(40, at => "f{at}").join(" ")}; "
+  for id in 0..400 {
+    text.add("new o{id} T; store o{id} f{id % 40} o{id}; store o{id} f{(id + 1) % 40} o{id}; ")
+    text.add("drop o{id}; ")
+  }
+
+  excerpts = sections_in(text, 2).excerpts
+  expect excerpts.all(each => each.fields.size < 8) and excerpts.size < 100
+  expect excerpts.sum(each => each.members.size) == 400
+}
+
 test "of two sections that are unsafe at the same line, the one that's freed first is blamed" {
   (first, second) = each(("a", "b"), ("b", "a"))
   text = "type Box 8 x[]; type T 8 me y z; new box Box; new a T; new b T; "
