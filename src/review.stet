@@ -32,7 +32,7 @@ data Share { changes: List<(Item, Change)>, savings: Savings, additions: List<(F
 pub fn review(parts: Parts, chosen: Proposal) -> Review {
   fields = parts.split(chosen)
   shares = parallel.filled_by(fields.size, part => {
-    parts.with_sections(part, sections => review_part(sections, fields[part]))
+    parts.with_sections(part, sections => review_part(parts, part, sections, fields[part]))
   })
 
   var savings = Savings {}
@@ -61,7 +61,7 @@ pub fn review_list(parts: Parts, changes: [Change], left_out: [Change]) -> Revie
   Review { changes, savings, additions: Map.of_pairs(shares.flat_map(((_, own)) => copy own)) }
 }
 
-fn review_part(sections: Sections, chosen: Proposal) -> Share {
+fn review_part(parts: Parts, part: Int, sections: Sections, chosen: Proposal) -> Share {
   var verdicts = judge_toggles(sections, chosen, _ => true)
   items = chosen
     .map(field => {
@@ -70,7 +70,14 @@ fn review_part(sections: Sections, chosen: Proposal) -> Share {
     })
     .sorted_by(item => item.rank())
 
-  changes = list_changes(sections, items.map(item => item.field))
+  // A field may be in thousands of sections, so it's quicker to list the changes on the whole part.
+  order = items.map(item => item.field)
+  changes = match sections.excerpts {
+    _ if order.is_empty() => []
+    [whole] => list_changes(whole, order)
+    else => list_changes(parts.excerpt(part), order)
+  }
+
   Share {
     changes: changes.map(((place, change)) => (items[place], change)),
     savings: savings_of(sections, chosen),
