@@ -29,3 +29,13 @@ try() {
 for types in 10 40 300 3000 50000; do
   try screens 10000 $types
 done
+
+for types in 3 10 20 20 40 200 5000 100000; do
+  try documents 5000 $types
+done
+
+for kind in two_indexes unfixed_documents mixed_documents; do
+  for types in 20 2000; do
+    try $kind 4000 $types
+  done
+done
