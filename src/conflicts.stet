@@ -41,8 +41,8 @@ pub fn Conflicts.learn(edit self, sections: Sections, unsafe: [Proposal], step_l
 
     suspects.retain(suspect => not suspect.rest.is_empty())
     if suspects.is_empty() { return }
-    for at, savings in judge_whole(sections, suspects.map(suspect => suspect.probe())) {
-      suspects[at].narrow(savings is not none)
+    for at, outcome in judge_whole(sections, Set(), suspects.map(suspect => suspect.probe())) {
+      suspects[at].narrow(outcome is :safe(_))
     }
   }
 

@@ -5,7 +5,7 @@ import ./excerpt { Excerpt }
 import ./schema { FieldId }
 import ./sections { Sections }
 import ./trace { never_line }
-import ./trials { Proposal, judge_with_fates, savings_in, toggled }
+import ./trials { Proposal, each_verdict, judge_with_fates, savings_in }
 
 // These are all bytes, on top of some proposal.
 pub data Effect {
@@ -23,58 +23,33 @@ fn Effect.plus(self, more: Effect) -> Effect {
 }
 
 // Each toggle has fields to add to a safe proposal, or to take from it. Returns the effect of each,
-// or none if it's unsafe. A toggle is only replayed in the sections that have its fields.
+// or none if it's unsafe.
 pub fn weigh(sections: Sections, base: Proposal, toggles: [List<FieldId>]) -> List<Effect?> {
-  // For each section, this has its different shares, and the toggles that each one comes from.
-  var users = List.filled(sections.excerpts.size, Map<List<FieldId>, List<Int>>())
-  for at, fields in toggles {
-    var shares = Map<Int, List<FieldId>>()
-    for field in fields {
-      for home in sections.homes_of(field) { shares.get_or_insert(home, []).push(field) }
+  var totals: List<Effect?> = List.filled(toggles.size, Effect {})
+  each_verdict(sections, Set.of(base), toggles, weigh_shares, (at, _, effect) => {
+    totals[at] = if (totals[at], effect) is (some(total), some(more)) {
+      total.plus(more)
+    } else {
+      none
     }
-
-    for home, share in shares { users[home].get_or_insert(share, []).push(at) }
-  }
-
-  bases = sections.split(base)
-  results = parallel.filled_by(users.size, index => {
-    shares = users[index].keys()
-    parallel
-      .filled_by(shares.size.ceil_div(toggles_per_batch), batch => {
-        own = shares.chunk_up_to(batch, toggles_per_batch)
-        weigh_batch(sections.excerpts[index], bases[index], own)
-      })
-      .flatten()
   })
 
-  var totals: List<Effect?> = List.filled(toggles.size, Effect {})
-  for index, effects in results {
-    for lane, places in users[index].values() {
-      for at in places {
-        totals[at] = if (totals[at], effects[lane]) is (some(total), some(more)) {
-          total.plus(more)
-        } else {
-          none
-        }
-      }
-    }
-  }
-
   totals
+}
+
+fn weigh_shares(excerpt: Excerpt, base: Proposal, shares: [List<FieldId>]) -> List<Effect?> {
+  parallel
+    .filled_by(shares.size.ceil_div(toggles_per_batch), batch => {
+      weigh_batch(excerpt, base, shares.chunk_up_to(batch, toggles_per_batch))
+    })
+    .flatten()
 }
 
 // The first lane is for the base.
 pub const toggles_per_batch = lane_count - 1
 
 fn weigh_batch(excerpt: Excerpt, base: Proposal, toggles: [List<FieldId>]) -> List<Effect?> {
-  // A toggle may add thousands of fields, so those aren't each looked for in the base.
-  in_base = Set.of(base)
-  proposals = toggles.map(fields => {
-    added = fields.filter(field => not in_base.has(field))
-    toggled(base, fields.filter(field => in_base.has(field))) + added
-  })
-
-  (verdicts, fates) = judge_with_fates(excerpt, [copy base] + proposals)
+  (verdicts, fates) = judge_with_fates(excerpt, [List<FieldId>()] + toggles, base)
 
   // These are both of objects that are in reach with no changes.
   var leaked = [0; lane_count], stranded = [0; lane_count]

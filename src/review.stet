@@ -86,7 +86,9 @@ fn review_part(parts: Parts, part: Int, sections: Sections, chosen: Proposal) ->
 }
 
 fn savings_of(sections: Sections, chosen: Proposal) -> Savings {
-  judge_whole(sections, [chosen])[0] else panic("the chosen fields are safe")
+  :safe(savings) =
+    judge_whole(sections, Set(), [chosen])[0] else panic("the chosen fields are safe")
+  savings
 }
 
 fn additions(

@@ -193,7 +193,7 @@ fn Share.improved(self, sections: Sections, contenders: [Contender]) -> Share? {
   var best = current
   for swap in swaps {
     fields = Set.of(copy best.fields + swap.added).difference(Set.of(swap.removed)).keys()
-    savings = judge_whole(sections, [fields])[0] else continue
+    :safe(savings) = judge_whole(sections, Set(), [fields])[0] else continue
     if savings.leaked_bytes > best.leaked_bytes {
       best = Plan { fields, leaked_bytes: savings.leaked_bytes }
     }
@@ -248,13 +248,13 @@ fn grow_each(
   for rounds_left in reverse 0..4 {
     guesses = pending.map(at => conflicts.admit(orders[at]))
     var unsafe = List<Proposal>()
-    for index, verdict in judge_whole(sections, guesses) {
+    for index, verdict in judge_whole(sections, Set(), guesses) {
       match verdict {
-        some(savings) => plans[pending[index]] = Plan {
+        :safe(savings) => plans[pending[index]] = Plan {
           fields: guesses[index],
           leaked_bytes: savings.leaked_bytes,
         }
-        none => unsafe.push(guesses[index])
+        :unsafe(_) => unsafe.push(guesses[index])
       }
     }
 
@@ -273,7 +273,7 @@ fn grow_each(
 }
 
 fn Plan.of(sections: Sections, take fields: Proposal) -> Plan {
-  savings = judge_whole(sections, [fields])[0] else panic("a plan is safe")
+  :safe(savings) = judge_whole(sections, Set(), [fields])[0] else panic("a plan is safe")
   Plan { fields, leaked_bytes: savings.leaked_bytes }
 }
 

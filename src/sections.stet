@@ -53,6 +53,16 @@ pub fn Sections.split(self, fields: [FieldId]) -> List<List<FieldId>> {
   shares
 }
 
+// The same, but it leaves out the sections that get none, and so is quick for a few fields.
+pub fn Sections.shares_of(self, fields: [FieldId]) -> Map<Int, List<FieldId>> {
+  var shares = Map<Int, List<FieldId>>()
+  for field in fields {
+    for home in @homes_of(field) { shares.get_or_insert(home, []).push(field) }
+  }
+
+  shares
+}
+
 // Returns a number that puts one of a section's events in order with those of the others.
 pub fn Sections.place_of(self, section: Int, event: Int) -> Int {
   if @event_places.is_empty() { event } else { Int(@event_places[section][event]) }

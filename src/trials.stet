@@ -46,7 +46,8 @@ pub fn judge(excerpt: Excerpt, count: Int, proposal_at: pure fn(Int) -> Proposal
     .filled_by(count.ceil_div(lane_count), batch => {
       first = batch * lane_count
       size = min(count - first, lane_count)
-      replay_batch(excerpt, List.filled_by(size, lane => proposal_at(first + lane))).verdicts()
+      flips = flips_of(List.filled_by(size, lane => proposal_at(first + lane)))
+      replay_batch(excerpt, strengths(excerpt, []), flips, size).verdicts()
     })
     .flatten()
 }
@@ -70,6 +71,15 @@ pub fn judge_runs(excerpt: Excerpt, base: Proposal, fields: [FieldId]) -> List<V
 // A field, and the lanes in which it's toggled.
 type Flip = (FieldId, Lanes)
 
+fn flips_of(toggles: [List<FieldId>]) -> List<Flip> {
+  var flips = List<Flip>()
+  for lane, fields in toggles {
+    for field in fields { flips.push((field, u32(1) << lane)) }
+  }
+
+  flips
+}
+
 // `flips_for` says how a range of the proposals differ from the base, which takes the last lane.
 fn judge_flips(
   excerpt: Excerpt,
@@ -79,17 +89,12 @@ fn judge_flips(
 ) -> List<Verdict> {
   if count == 0 { return [] }
 
-  var in_base = List.filled(first_candidate + excerpt.fields.size, u32.max_value())
-  for field in base { in_base[excerpt.number_of(field)] = 0 }
+  in_base = strengths(excerpt, base)
   var verdicts = parallel
     .filled_by((count + 1).ceil_div(lane_count), batch => {
       (first, end) = (batch * lane_count, (batch + 1) * lane_count)
-      var strong_in = copy in_base
-      for (field, lanes) in flips_for(first, min(end, count)) {
-        strong_in[excerpt.number_of(field)] ^= lanes
-      }
-
-      replay_lanes(excerpt, strong_in, min(end, count + 1) - first).verdicts()
+      flips = flips_for(first, min(end, count))
+      replay_batch(excerpt, in_base, flips, min(end, count + 1) - first).verdicts()
     })
     .flatten()
 
@@ -137,31 +142,61 @@ fn combined(first: Verdict, second: Verdict) -> Verdict {
   }
 }
 
-// Returns what each proposal saves in the whole part, or none if it's unsafe. Proposals that are
-// the same in a section share a lane there.
-pub fn judge_whole(sections: Sections, proposals: [Proposal]) -> List<Savings?> {
-  shares = parallel.map(proposals, proposal => sections.split(proposal.sorted()))
-  results = parallel.filled_by(sections.excerpts.size, index => {
-    var lanes = Map<Proposal, Int>()
-    lane_of = shares.map(share => {
-      next = lanes.size
-      copy lanes.get_or_insert(share[index], next)
-    })
+// What some toggles do in the whole part: how much more they save, or a section that's unsafe.
+pub type Outcome = safe(Savings) | unsafe(section: Int)
 
-    distinct = lanes.keys()
-    verdicts = judge(sections.excerpts[index], distinct.size, lane => copy distinct[lane])
-    lane_of.map(lane => verdicts[lane])
-  })
+// Each toggle has fields to add to a safe proposal, or to take from it.
+pub fn judge_whole(
+  sections: Sections,
+  base: Set<FieldId>,
+  toggles: [List<FieldId>],
+) -> List<Outcome> {
+  var totals = List.filled(toggles.size, Outcome.safe(Savings {}))
+  each_verdict(
+    sections,
+    base,
+    toggles,
+    (excerpt, own, shares) => {
+      judge_flips(excerpt, own, shares.size, (first, end) => flips_of(shares[first..end]))
+    },
+    (at, section, verdict) => match verdict {
+      :safe(more) => if edit totals[at] is :safe(total) { total.add(more) }
+      :unsafe(_, _) => totals[at] = :unsafe(section)
+    },
+  )
 
-  List.filled_by(proposals.size, at => {
-    var total = Savings {}
-    for verdicts in results {
-      :safe(savings) = verdicts[at] else return none
-      total.add(savings)
+  totals
+}
+
+// Has each section judge its shares of some toggles, against its share of the base. A toggle is
+// only replayed in the sections that have its fields, and those that are the same there share a
+// lane. `note` gets a toggle's place, a section, and what was found there.
+pub fn each_verdict<V: Owned>(
+  sections: Sections,
+  base: Set<FieldId>,
+  toggles: [List<FieldId>],
+  judge_shares: pure fn(Excerpt, Proposal, [List<FieldId>]) -> List<V>,
+  note: fn(Int, Int, V),
+) {
+  // For each section, this has its different shares, and the toggles that each one comes from.
+  var users = Map<Int, Map<List<FieldId>, List<Int>>>()
+  for at, shares in parallel.map(toggles, fields => sections.shares_of(fields)) {
+    for home, share in shares {
+      users.get_or_insert(home, Map()).get_or_insert(share, []).push(at)
     }
+  }
 
-    some(total)
+  results = parallel.filled_by(users.size, index => {
+    excerpt = sections.excerpts[users.key_at(index)]
+    own = excerpt.fields.filter(field => base.has(field))
+    judge_shares(excerpt, own, users.value_at(index).keys())
   })
+
+  for index, verdicts in results {
+    for lane, verdict in verdicts {
+      for at in users.value_at(index).value_at(lane) { note(at, users.key_at(index), verdict) }
+    }
+  }
 }
 
 pub fn savings_in(verdict: Verdict) -> Savings {
@@ -183,9 +218,14 @@ pub data Fate { in_reach: Lanes = 0, freed: Lanes }
 
 pub inline fn Fate.leaked(self) -> Lanes { ~(@in_reach | @freed) }
 
-// Judges one batch of proposals, and also returns each member's fate.
-pub fn judge_with_fates(excerpt: Excerpt, proposals: [Proposal]) -> (List<Verdict>, List<Fate>) {
-  batch = replay_batch(excerpt, proposals)
+// Judges one batch of proposals, which each toggle some fields of the base. It also returns each
+// member's fate.
+pub fn judge_with_fates(
+  excerpt: Excerpt,
+  toggles: [List<FieldId>],
+  base: Proposal = [],
+) -> (List<Verdict>, List<Fate>) {
+  batch = replay_batch(excerpt, strengths(excerpt, base), flips_of(toggles), toggles.size)
   fates = batch.fates(excerpt)
   (batch.verdicts(), fates)
 }
@@ -200,27 +240,25 @@ type Batch {
   tally: Tally,
 }
 
-fn replay_batch(excerpt: Excerpt, proposals: [Proposal]) -> Batch {
-  var strong_in = List.filled(first_candidate + excerpt.fields.size, u32.max_value())
-  for lane, proposal in proposals {
-    for field in proposal { strong_in[excerpt.number_of(field)] &= ~(u32(1) << lane) }
-  }
-
-  replay_lanes(excerpt, strong_in, proposals.size)
+// Returns the lanes in which each field is strong, if they all have this proposal.
+fn strengths(excerpt: Excerpt, proposal: Proposal) -> List<Lanes> {
+  var strong_in = List.filled(first_candidate + excerpt.fields.size, first_lanes(lane_count))
+  strong_in[never_counted] = 0
+  for field in proposal { strong_in[excerpt.number_of(field)] = 0 }
+  strong_in
 }
 
-fn replay_lanes(excerpt: Excerpt, take strong_in: List<Lanes>, count: Int) -> Batch {
+fn replay_batch(excerpt: Excerpt, in_base: [Lanes], flips: [Flip], count: Int) -> Batch {
   require 1 <= count <= lane_count
 
   var batch = Batch {
-    strong_in,
+    strong_in: in_base.map(lanes => lanes & first_lanes(count)),
     running: first_lanes(count),
     counts: Counters.new(excerpt.members.size),
     tally: Tally.new(count),
   }
 
-  for edit lanes in batch.strong_in { lanes &= first_lanes(count) }
-  batch.strong_in[never_counted] = 0
+  for (field, lanes) in flips { batch.strong_in[excerpt.number_of(field)] ^= lanes }
   batch.run(excerpt)
   batch
 }
