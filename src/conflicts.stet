@@ -2,9 +2,13 @@
 //
 // Adding to an unsafe proposal never makes it safe. So one that has all of such a set is unsafe
 // too, and the smaller the set is, the more proposals it rules out.
+import parallel
+import ./counters { lane_count }
+import ./excerpt { Excerpt }
 import ./schema { FieldId }
 import ./sections { Sections }
-import ./trials { Proposal, judge_whole }
+import ./trials { Proposal, judge }
+import ./turns { Growth }
 
 pub type Conflicts {
   sets: Set<Proposal> = Set(),
@@ -30,23 +34,62 @@ pub fn Conflicts.admit(self, order: [FieldId]) -> Proposal {
   taken
 }
 
-// Narrows each unsafe proposal down to the first conflict in it. They're all searched side by side,
-// so that they share replays. One that isn't done after this many is kept as it stands.
-pub fn Conflicts.learn(edit self, sections: Sections, unsafe: [Proposal], step_limit: Int) {
-  var suspects = unsafe.map(fields => Suspect { rest: fields })
-  for _ in 0..step_limit {
-    for suspect in suspects {
-      if suspect.rest.is_empty() { @add(suspect) }
-    }
+// Some of a section's fields, which are unsafe together there.
+pub data Unsafe { section: Int, fields: Proposal }
 
-    suspects.retain(suspect => not suspect.rest.is_empty())
-    if suspects.is_empty() { return }
-    for at, outcome in judge_whole(sections, Set(), suspects.map(suspect => suspect.probe())) {
-      suspects[at].narrow(outcome is :safe(_))
+// This many long proposals are kept at once.
+pub const batch_size = 8 * lane_count
+
+// Learns a conflict for each field that was refused, unless one that's known is reason enough.
+pub fn Conflicts.explain(edit self, sections: Sections, growth: Growth, step_limit: Int) {
+  (places, shares) = (Set.of(growth.taken), sections.split(growth.taken))
+  for batch in growth.refusals.chunks(batch_size) {
+    unsafe = batch.filter_map(refusal => {
+      if @refuses(refusal.field, other => is_among(places, refusal.taken_before, other)) {
+        return none
+      }
+
+      earlier =
+        shares[refusal.section].filter(other => is_among(places, refusal.taken_before, other))
+      Unsafe { section: refusal.section, fields: [refusal.field] + earlier }
+    })
+
+    @learn(sections, unsafe, step_limit)
+  }
+}
+
+fn is_among(fields: Set<FieldId>, first_count: Int, field: FieldId) -> Bool {
+  fields.position(field) is some(place) and place < first_count
+}
+
+fn Conflicts.refuses(self, field: FieldId, is_taken: fn(FieldId) -> Bool) -> Bool {
+  (@sets_with.get(field) else return false).any(
+    index => @sets.key_at(index).all(other => other == field or is_taken(other))
+  )
+}
+
+// Narrows each unsafe proposal down to the first conflict in it. One that isn't done after this
+// many replays is kept as it stands.
+pub fn Conflicts.learn(edit self, sections: Sections, unsafe: [Unsafe], step_limit: Int) {
+  groups = unsafe.group_by(each => each.section).into_list()
+  found = parallel.map(groups, ((section, own)) => {
+    narrowed(sections.excerpts[section], own.map(each => Suspect { rest: each.fields }), step_limit)
+  })
+
+  for suspect in found.flatten() { @add(suspect) }
+}
+
+// They're all searched side by side, so that they share replays.
+fn narrowed(excerpt: Excerpt, take suspects: List<Suspect>, step_limit: Int) -> List<Suspect> {
+  for _ in 0..step_limit {
+    open = List.filled_by(suspects.size, at => at).filter(at => not suspects[at].rest.is_empty())
+    if open.is_empty() { break }
+    for lane, verdict in judge(excerpt, open.size, lane => suspects[open[lane]].probe()) {
+      suspects[open[lane]].narrow(verdict is :safe(_))
     }
   }
 
-  for suspect in suspects { @add(suspect) }
+  suspects
 }
 
 fn Conflicts.add(edit self, suspect: Suspect) {

@@ -20,7 +20,7 @@ fn learn_in(steps: Int) -> Conflicts {
   Parts.new(trace, history, until, find_influence(trace, outline, all))
     .with_sections(0, sections => {
       var conflicts = Conflicts.new()
-      conflicts.learn(sections, [all], steps)
+      conflicts.learn(sections, [Unsafe { section: 0, fields: all }], steps)
       conflicts
     })
 }

@@ -12,7 +12,7 @@
 // Whether a field is taken or given back only depends on its own part of the trace. So each part is
 // searched by itself.
 import parallel
-import ./conflicts { Conflicts }
+import ./conflicts { Conflicts, Unsafe, batch_size }
 import ./counters { lane_count }
 import ./excerpt { Excerpt }
 import ./offers { topped_up, worth_offering }
@@ -22,14 +22,14 @@ import ./rings { Leaks }
 import ./schema { FieldId }
 import ./sections { Sections }
 import ./trials { Proposal, Savings, judge_toggles, judge_whole }
-import ./turns { grow, shrink }
+import ./turns { Growth, grow, shrink }
 
 // A safe proposal, and what it recovers.
 data Plan { fields: Proposal, leaked_bytes: Int }
 
 // A part's fields that are safe alone, best first. Its plan is what `grow` makes of the fields that
-// the plan needs, and then the rest. Both are in the order of their ranks.
-data Share { ranked: List<FieldId>, plan: Proposal, needed: Proposal }
+// the plan needs, and then the rest. The needed ones are in the order of their ranks.
+data Share { ranked: List<FieldId>, plan: Growth, needed: Proposal }
 
 pub type Search {
   // This is safe, and would recover fewer leaked bytes without any one of its fields.
@@ -43,8 +43,7 @@ type Stage = first | second(ranked: List<List<FieldId>>) | settled
 
 pub fn Search.start(parts: Parts) -> Search {
   Search.of(parallel.filled_by(parts.fields.size, part => parts.with_sections(part, sections => {
-    ranked = rank(safe_alone(sections))
-    Share.of(sections, ranked, grow(sections, ranked))
+    Share.of(sections, rank(safe_alone(sections)))
   })))
 }
 
@@ -52,10 +51,9 @@ fn Search.of(take shares: List<Share>, take stage: Stage = :first) -> Search {
   Search { chosen: shares.flat_map(share => copy share.needed), shares, stage }
 }
 
-fn Share.of(sections: Sections, ranked: [FieldId], fields: Proposal) -> Share {
-  taken = Set.of(fields)
-  plan = ranked.filter(field => taken.has(field))
-  Share { ranked, needed: shrink(sections, plan), plan }
+fn Share.of(sections: Sections, ranked: [FieldId]) -> Share {
+  plan = grow(sections, ranked)
+  Share { ranked, needed: shrink(sections, plan.taken), plan }
 }
 
 // A field that was refused, and the ranked fields of a ring that it's still on.
@@ -113,8 +111,7 @@ pub fn Search.settle(edit self, parts: Parts, strands_anything: Bool) -> Bool {
 fn Share.without_turned_down(self, sections: Sections) -> Share {
   turned_down = Set.of(prune(sections, @needed).turned_down)
   if turned_down.is_empty() { return self }
-  ranked = @ranked.filter(field => not turned_down.has(field))
-  Share.of(sections, ranked, grow(sections, ranked))
+  Share.of(sections, @ranked.filter(field => not turned_down.has(field)))
 }
 
 // It seldom takes more than three rounds, but nothing else says that they end.
@@ -129,7 +126,7 @@ fn settled(sections: Sections, ranked: [FieldId], fields: Proposal) -> Proposal 
     if offered.is_empty() { break }
 
     // A field that gains nothing is taken too, since a ring may need two or more.
-    safe = Set.of(grow(sections, copy chosen + offered.map(toggle => toggle.field)))
+    safe = Set.of(grow(sections, copy chosen + offered.map(toggle => toggle.field)).taken)
     added = pruning.toggle_in_turn(
       sections,
       chosen,
@@ -152,7 +149,7 @@ fn settled(sections: Sections, ranked: [FieldId], fields: Proposal) -> Proposal 
 }
 
 fn Share.contenders_on(self, rings: [List<FieldId>]) -> List<Contender> {
-  taken = Set.of(@plan)
+  taken = Set.of(@plan.taken)
   ranks = Map.of_pairs(List.filled_by(@ranked.size, index => (@ranked[index], index)))
   rings.flat_map(fields => {
     on_ring = fields.filter(field => ranks.has(field)).sorted_by(field => ranks[field])
@@ -166,13 +163,11 @@ data Swap { added: Proposal, removed: Proposal }
 // The contenders are all tried side by side against the same plan. The swaps that do better are
 // then made in turn, if they still do.
 fn Share.improved(self, sections: Sections, contenders: [Contender]) -> Share? {
-  taken = Set.of(@plan)
-  current = Plan.of(sections, @plan)
+  taken = Set.of(@plan.taken)
+  current = Plan.of(sections, @plan.taken)
   var conflicts = Conflicts.new()
   if is_worth_learning(contenders.size, @ranked.size) {
-    for refused in @ranked.filter(field => not taken.has(field)).chunks(batch_size) {
-      conflicts.learn(sections, refused.map(field => [field] + @plan), learning_steps)
-    }
+    conflicts.explain(sections, @plan, learning_steps)
   }
 
   var swaps = List<Swap>()
@@ -216,16 +211,14 @@ fn Share.orders_for(self, contender: Contender) -> List<List<FieldId>> {
 
 // Returns a share that recovers at least as much as these fields.
 fn Share.around(sections: Sections, ranked: [FieldId], fields: Proposal) -> Share {
-  var share = Share.of(sections, ranked, fields)
+  var taken = Set.of(fields)
   loop {
-    plan = grow(sections, Set.of(copy share.needed + ranked).keys())
-    if Set.of(plan) == Set.of(share.plan) { return share }
-    share = Share.of(sections, ranked, plan)
+    needed = shrink(sections, ranked.filter(field => taken.has(field)))
+    plan = grow(sections, Set.of(copy needed + ranked).keys())
+    if Set.of(plan.taken) == taken { return Share { ranked, plan, needed } }
+    taken = Set.of(plan.taken)
   }
 }
-
-// This many long proposals are kept at once.
-const batch_size = 8 * lane_count
 
 // This is enough replays to find a conflict of ten fields among thousands.
 const learning_steps = 128
@@ -247,19 +240,21 @@ fn grow_each(
   var pending = List.filled_by(orders.size, at => at)
   for rounds_left in reverse 0..4 {
     guesses = pending.map(at => conflicts.admit(orders[at]))
-    var unsafe = List<Proposal>()
+    var unsafe = List<Unsafe>()
     for index, verdict in judge_whole(sections, Set(), guesses) {
       match verdict {
         :safe(savings) => plans[pending[index]] = Plan {
           fields: guesses[index],
           leaked_bytes: savings.leaked_bytes,
         }
-        :unsafe(_) => unsafe.push(guesses[index])
+        :unsafe(section) =>
+          unsafe.push(Unsafe { section, fields: sections.shares_of(guesses[index])[section] })
       }
     }
 
     pending.retain(at => plans[at] is none)
-    if rounds_left == 0 or not is_worth_learning(pending.size, unsafe.first()?.size else 0, steps) {
+    if rounds_left == 0
+        or not is_worth_learning(pending.size, guesses.first()?.size else 0, steps) {
       break
     }
 
@@ -268,7 +263,7 @@ fn grow_each(
 
   parallel.filled_by(
     orders.size,
-    at => plans[at] else Plan.of(sections, grow(sections, orders[at])),
+    at => plans[at] else Plan.of(sections, grow(sections, orders[at]).taken),
   )
 }
 

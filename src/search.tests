@@ -260,7 +260,7 @@ test "what's been learned of the conflicts never changes a plan" (seed: u64, ste
   parts.with_sections(0, sections => {
     var conflicts = Conflicts.new()
     expect grow_each(sections, edit conflicts, orders, steps % 20)
-      == orders.map(order => Plan.of(sections, grow(sections, order)))
+      == orders.map(order => Plan.of(sections, grow(sections, order).taken))
   })
 }
 

@@ -10,9 +10,25 @@ import ./schema { FieldId }
 import ./sections { Sections }
 import ./trials { Proposal, Verdict, judge_each, judge_runs, judge_toggles, toggled }
 
+// The fields that were taken are in order.
+pub data Growth { taken: Proposal, refusals: List<Refusal> }
+
+// The field is unsafe in this section, along with this many of the first that were taken.
+pub data Refusal { field: FieldId, section: Int, taken_before: Int }
+
 // Takes each field in turn, if it's safe along with those already taken.
-pub fn grow(sections: Sections, order: [FieldId]) -> Proposal {
-  toggle_in_turn(sections, [], order)
+pub fn grow(sections: Sections, order: [FieldId]) -> Growth {
+  decisions = toggle_in_turn(sections, [], order)
+  var growth = Growth { taken: [], refusals: [] }
+  for field in order {
+    match decisions[field] {
+      :made => growth.taken.push(field)
+      :refused(section) =>
+        growth.refusals.push(Refusal { field, section, taken_before: growth.taken.size })
+    }
+  }
+
+  growth
 }
 
 // Gives back each of a safe plan's fields in turn, last first, if that loses nothing.
@@ -21,17 +37,17 @@ pub fn shrink(sections: Sections, plan: Proposal) -> Proposal {
   taken = Set.of(plan)
   verdicts = judge_toggles(sections, plan, field => taken.has(field))
   likely = plan.reversed().filter(field => passes(verdicts[field]))
-  given_back = Set.of(toggle_in_turn(sections, plan, likely))
-  plan.filter(field => not given_back.has(field))
+  decisions = toggle_in_turn(sections, plan, likely)
+  plan.filter(field => decisions.get(field) is not some(:made))
 }
 
 fn passes(verdict: Verdict) -> Bool { verdict is :safe(more) and more.leaked_bytes >= 0 }
 
-// For each toggle that's decided, this says if it's made.
-type Decisions = Map<FieldId, Bool>
+type Decision = made | refused(section: Int)
+type Decisions = Map<FieldId, Decision>
 
-// Returns the toggles that are made. Either all the fields have to be in the base, or none.
-fn toggle_in_turn(sections: Sections, base: Proposal, fields: [FieldId]) -> List<FieldId> {
+// Either all the fields have to be in the base, or none.
+fn toggle_in_turn(sections: Sections, base: Proposal, fields: [FieldId]) -> Decisions {
   (bases, shares) = (sections.split(base), sections.split(fields))
   var queues = List.filled_by(shares.size, at => Queue { sure: bases[at], rest: shares[at] })
   var decisions = Decisions(), approvals = Map<FieldId, Int>()
@@ -40,10 +56,10 @@ fn toggle_in_turn(sections: Sections, base: Proposal, fields: [FieldId]) -> List
     turns = parallel.map(ready, at => take_turn(sections, at, queues[at], decisions))
     known = decisions.size
     for index, turn in take turns {
-      for field in turn.refused { decisions[field] = false }
+      for field in turn.refused { decisions[field] = :refused(ready[index]) }
       for field in turn.approved {
         approvals.increment(field)
-        if approvals[field] == sections.homes_of(field).size { decisions[field] = true }
+        if approvals[field] == sections.homes_of(field).size { decisions[field] = :made }
       }
 
       queues[ready[index]] = take turn.queue
@@ -54,7 +70,7 @@ fn toggle_in_turn(sections: Sections, base: Proposal, fields: [FieldId]) -> List
     ready = told.keys().filter(at => queues[at].can_go_on(decisions))
   }
 
-  fields.filter(field => decisions[field])
+  decisions
 }
 
 // How far a section has got with its own fields. `sure` is the base, with the toggles that it knows
@@ -73,7 +89,7 @@ const window_size = 4 * lane_count - 1
 // Goes down a section's queue, as far as a toggle that depends on what the others decide.
 fn take_turn(sections: Sections, section: Int, queue: Queue, decisions: Decisions) -> Turn {
   excerpt = sections.excerpts[section]
-  var sure = toggled(queue.sure, queue.hoped.filter(field => decisions.get(field) == true))
+  var sure = toggled(queue.sure, queue.hoped.filter(field => decisions.get(field) is some(:made)))
   var hoped = queue.hoped.filter(field => not decisions.has(field))
   var approved = List<FieldId>(), refused = List<FieldId>()
   rest = queue.rest.filter(field => not decisions.has(field))

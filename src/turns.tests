@@ -7,6 +7,7 @@ import ./reach
 import ./replay
 import ./rings
 import ./trace { Trace }
+import ./trials { judge }
 
 // Returns separate pieces, which all draw on one type's fields. Some leak a ring that any one of
 // its fields would break, and some use an object that just a few fields hold.
@@ -62,8 +63,17 @@ fn expect_plain_turns(seed: u64, count: Int, field_limit: Int) {
       if bytes_left(trace, others) == bytes_left(trace, plan) { needed = others }
     }
 
-    expect parts.with_sections(part, sections => (grow(sections, order), shrink(sections, plan)))
-      == (plan, needed)
+    parts.with_sections(part, sections => {
+      growth = grow(sections, order)
+      expect growth.taken == plan and shrink(sections, plan) == needed
+      expect growth.refusals.map(each => each.field) == order.filter(field => not plan.has(field))
+      for Refusal { field, section, taken_before } in growth.refusals {
+        expect plan[..taken_before]
+          == order.split_where(each => each == field)[0].filter(each => plan.has(each))
+        own = sections.split([field] + plan[..taken_before])[section]
+        expect judge(sections.excerpts[section], 1, _ => copy own)[0] is :unsafe(_, _)
+      }
+    })
   }
 }
 
