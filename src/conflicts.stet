@@ -11,27 +11,15 @@ import ./trials { Proposal, judge }
 import ./turns { Growth }
 
 pub type Conflicts {
-  sets: Set<Proposal> = Set(),
-  sizes: List<Int> = [],
-  sets_with: Map<FieldId, List<Int>> = Map(),  // These are indexes in `sizes`.
+  pub readonly sets: Set<Proposal> = Set(),
+  sets_with: Map<FieldId, List<Int>> = Map(),
 }
 
 pub fn Conflicts.new() -> Conflicts { Conflicts {} }
 
-// Takes each field in turn, unless it would complete a conflict that's known. If the result is
-// safe, it's just what trying each field would have given.
-pub fn Conflicts.admit(self, order: [FieldId]) -> Proposal {
-  var missing = copy @sizes, taken = List<FieldId>()
-  for field in order {
-    if @sets_with.get(field) is some(indexes) {
-      if indexes.any(index => missing[index] == 1) { continue }
-      for index in indexes { missing[index] -= 1 }
-    }
-
-    taken.push(field)
-  }
-
-  taken
+// Returns the places of the sets that have this field.
+pub fn Conflicts.having(self, field: FieldId) -> [Int] {
+  if @sets_with.get(field) is some(found) { found[..] } else { [] }
 }
 
 // Some of a section's fields, which are unsafe together there.
@@ -63,9 +51,7 @@ fn is_among(fields: Set<FieldId>, first_count: Int, field: FieldId) -> Bool {
 }
 
 fn Conflicts.refuses(self, field: FieldId, is_taken: fn(FieldId) -> Bool) -> Bool {
-  (@sets_with.get(field) else return false).any(
-    index => @sets.key_at(index).all(other => other == field or is_taken(other))
-  )
+  @having(field).any(index => @sets.key_at(index).all(other => other == field or is_taken(other)))
 }
 
 // Narrows each unsafe proposal down to the first conflict in it. One that isn't done after this
@@ -95,8 +81,7 @@ fn narrowed(excerpt: Excerpt, take suspects: List<Suspect>, step_limit: Int) -> 
 fn Conflicts.add(edit self, suspect: Suspect) {
   fields = (copy suspect.core + suspect.rest).sorted()
   if @sets.has(fields) { return }
-  for field in fields { @sets_with.get_or_insert(field, []).push(@sizes.size) }
-  @sizes.push(fields.size)
+  for field in fields { @sets_with.get_or_insert(field, []).push(@sets.size) }
   @sets.add(fields)
 }
 

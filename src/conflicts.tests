@@ -1,3 +1,4 @@
+import ./classes { Classes }
 import ./influence { find_influence }
 import ./outline { Outline }
 import ./parser { parse }
@@ -28,7 +29,20 @@ fn learn_in(steps: Int) -> Conflicts {
 test "a conflict is narrowed to its own fields, and then refuses the last of them in any order" {
   conflicts = learn_in(20)
   expect conflicts.sets.keys() == [fields([1, 3, 4])]
-  expect conflicts.admit(fields([4, 5, 3, 2, 1, 0])) == fields([4, 5, 3, 2, 0])
+  order = fields([4, 5, 3, 2, 1, 0])
+  classes = Classes.new(conflicts, order, Set.of(order))
+  expect classes.fields_in(classes.guess(classes.in_order(order))) == fields([1])
+}
+
+test "fields are in one class if they have the same conflicts, and none with each other" {
+  var conflicts = Conflicts.new()
+  for set in [[0, 1], [0, 2], [3, 4], [3, 5], [4, 5]] {
+    conflicts.add(Suspect { rest: fields(set) })
+  }
+
+  all = fields([0, 1, 2, 3, 4, 5, 6, 7])
+  classes = Classes.new(conflicts, all, Set())
+  expect classes.in_order(all).map(class => classes.fields_in([class]).size) == [1, 2, 1, 1, 1, 2]
 }
 
 test "one that's cut short still has all of its own fields" {

@@ -12,8 +12,6 @@
 // Whether a field is taken or given back only depends on its own part of the trace. So each part is
 // searched by itself.
 import parallel
-import ./conflicts { Conflicts, Unsafe, batch_size }
-import ./counters { lane_count }
 import ./excerpt { Excerpt }
 import ./offers { topped_up, worth_offering }
 import ./parts { Parts }
@@ -21,15 +19,9 @@ import ./pruning { prune }
 import ./rings { Leaks }
 import ./schema { FieldId }
 import ./sections { Sections }
+import ./swaps { Attempt, Share, find_swaps }
 import ./trials { Proposal, Savings, judge_toggles, judge_whole }
-import ./turns { Growth, grow, shrink }
-
-// A safe proposal, and what it recovers.
-data Plan { fields: Proposal, leaked_bytes: Int }
-
-// A part's fields that are safe alone, best first. Its plan is what `grow` makes of the fields that
-// the plan needs, and then the rest. The needed ones are in the order of their ranks.
-data Share { ranked: List<FieldId>, plan: Growth, needed: Proposal }
+import ./turns { grow, shrink }
 
 pub type Search {
   // This is safe, and would recover fewer leaked bytes without any one of its fields.
@@ -43,7 +35,7 @@ type Stage = first | second(ranked: List<List<FieldId>>) | settled
 
 pub fn Search.start(parts: Parts) -> Search {
   Search.of(parallel.filled_by(parts.fields.size, part => parts.with_sections(part, sections => {
-    Share.of(sections, rank(safe_alone(sections)))
+    share_of(sections, rank(safe_alone(sections)))
   })))
 }
 
@@ -51,13 +43,10 @@ fn Search.of(take shares: List<Share>, take stage: Stage = :first) -> Search {
   Search { chosen: shares.flat_map(share => copy share.needed), shares, stage }
 }
 
-fn Share.of(sections: Sections, ranked: [FieldId]) -> Share {
+fn share_of(sections: Sections, ranked: [FieldId]) -> Share {
   plan = grow(sections, ranked)
   Share { ranked, needed: shrink(sections, plan.taken), plan }
 }
-
-// A field that was refused, and the ranked fields of a ring that it's still on.
-data Contender { field: FieldId, on_ring: List<FieldId> }
 
 // A field that was taken early may have crowded out one that's worth more. So this gives first
 // place to each field that was refused and is still on a ring. It returns false if none does
@@ -74,9 +63,10 @@ pub fn Search.improve(edit self, parts: Parts, unfixed: Leaks) -> Bool {
   }
 
   improved = parallel.filled_by(@shares.size, part => {
-    contenders = @shares[part].contenders_on(rings[part])
-    if contenders.is_empty() { return none }
-    parts.with_sections(part, sections => @shares[part].improved(sections, contenders))
+    on_rings = ranked_on(@shares[part], rings[part])
+    attempts = attempts_on(@shares[part], on_rings)
+    if attempts.is_empty() { return none }
+    parts.with_sections(part, sections => improved_share(sections, @shares[part], attempts))
   })
 
   if improved.all(share => share is none) { return false }
@@ -90,7 +80,7 @@ pub fn Search.settle(edit self, parts: Parts, strands_anything: Bool) -> Bool {
   match copy @stage {
     :first if strands_anything => {
       shares = parallel.filled_by(@shares.size, part => {
-        parts.with_sections(part, sections => @shares[part].without_turned_down(sections))
+        parts.with_sections(part, sections => without_turned_down(sections, @shares[part]))
       })
 
       self = Search.of(shares, :second(@shares.map(share => copy share.ranked)))
@@ -108,10 +98,10 @@ pub fn Search.settle(edit self, parts: Parts, strands_anything: Bool) -> Bool {
   true
 }
 
-fn Share.without_turned_down(self, sections: Sections) -> Share {
-  turned_down = Set.of(prune(sections, @needed).turned_down)
-  if turned_down.is_empty() { return self }
-  Share.of(sections, @ranked.filter(field => not turned_down.has(field)))
+fn without_turned_down(sections: Sections, share: Share) -> Share {
+  turned_down = Set.of(prune(sections, share.needed).turned_down)
+  if turned_down.is_empty() { return share }
+  share_of(sections, share.ranked.filter(field => not turned_down.has(field)))
 }
 
 // It seldom takes more than three rounds, but nothing else says that they end.
@@ -148,128 +138,72 @@ fn settled(sections: Sections, ranked: [FieldId], fields: Proposal) -> Proposal 
   topped_up(sections, ranked, chosen)
 }
 
-fn Share.contenders_on(self, rings: [List<FieldId>]) -> List<Contender> {
-  taken = Set.of(@plan.taken)
-  ranks = Map.of_pairs(List.filled_by(@ranked.size, index => (@ranked[index], index)))
-  rings.flat_map(fields => {
-    on_ring = fields.filter(field => ranks.has(field)).sorted_by(field => ranks[field])
-    on_ring.filter(field => not taken.has(field)).map(field => Contender { field, on_ring })
+// Returns each ring's ranked fields, best first.
+fn ranked_on(share: Share, rings: [List<FieldId>]) -> List<List<FieldId>> {
+  ranks = Set.of(share.ranked)
+  rings.map(fields => {
+    fields.filter_map(field => ranks.position(field)).sorted().map(rank => share.ranked[rank])
   })
 }
 
-// What a contender's plan has that the part's own doesn't, and the other way round.
-data Swap { added: Proposal, removed: Proposal }
-
-// The contenders are all tried side by side against the same plan. The swaps that do better are
-// then made in turn, if they still do.
-fn Share.improved(self, sections: Sections, contenders: [Contender]) -> Share? {
-  taken = Set.of(@plan.taken)
-  current = Plan.of(sections, @plan.taken)
-  var conflicts = Conflicts.new()
-  if is_worth_learning(contenders.size, @ranked.size) {
-    conflicts.explain(sections, @plan, learning_steps)
-  }
-
-  var swaps = List<Swap>()
-  for batch in contenders.chunks(batch_size) {
-    orders = batch.flat_map(contender => @orders_for(contender))
-    for plan in grow_each(sections, edit conflicts, orders) {
-      if plan.leaked_bytes <= current.leaked_bytes { continue }
-      own = Set.of(plan.fields)
-      swaps.push_unique(Swap {
-        added: own.difference(taken).keys(),
-        removed: taken.difference(own).keys(),
-      })
+fn attempts_on(share: Share, on_rings: [List<FieldId>]) -> List<Attempt> {
+  taken = Set.of(share.plan.taken)
+  var attempts = List<Attempt>()
+  for on_ring in on_rings {
+    for field in on_ring {
+      if taken.has(field) { continue }
+      for is_reversed in [false, true] { attempts.push(Attempt { field, is_reversed, on_ring }) }
     }
   }
 
-  if swaps.is_empty() { return none }
-
-  var best = current
-  for swap in swaps {
-    fields = Set.of(copy best.fields + swap.added).difference(Set.of(swap.removed)).keys()
-    :safe(savings) = judge_whole(sections, Set(), [fields])[0] else continue
-    if savings.leaked_bytes > best.leaked_bytes {
-      best = Plan { fields, leaked_bytes: savings.leaked_bytes }
-    }
-  }
-
-  Share.around(sections, @ranked, best.fields)
+  attempts
 }
 
-// What was needed comes second, so that it's all kept if none of it conflicts. If some has to give
-// way, that's the worst ranked in one order, and the best in the other.
-fn Share.orders_for(self, contender: Contender) -> List<List<FieldId>> {
-  [copy @needed, @needed.reversed()].map(needed => {
-    var order = Set.of([contender.field])
-    order.extend(needed)
-    order.extend(contender.on_ring)
-    order.extend(@ranked)
-    order.keys()
-  })
+// The attempts are all tried side by side against the same plan. The swaps that do better are then
+// made in turn, if they still do.
+fn improved_share(sections: Sections, share: Share, attempts: [Attempt]) -> Share? {
+  swaps = find_swaps(sections, share, attempts)
+  if swaps.found.is_empty() { return none }
+
+  plan = Set.of(share.plan.taken)
+  added = swaps.found.map(swap => Set.of(swap.filter(field => not plan.has(field))))
+  var best = copy plan, had_turn = Set<(Int, List<FieldId>)>(), tried_on_best = Set<Int>()
+  for at, found in swaps.by_attempt {
+    swap = found else continue
+    if not had_turn.add((swap, added_first(attempts[at], added[swap]))) { continue }
+    if not tried_on_best.add(swap) { continue }
+
+    toggles = swaps.found.key_at(swap).filter(field => best.has(field) == plan.has(field))
+    :safe(more) = judge_whole(sections, best, [toggles])[0] else continue
+    if more.leaked_bytes <= 0 { continue }
+    for field in toggles {
+      if not best.swap_remove(field) { best.add(field) }
+    }
+
+    tried_on_best = Set.of([swap])
+  }
+
+  share_around(sections, share.ranked, best)
+}
+
+// A swap gets one turn for each order in which the attempts add its fields. Such an order is these
+// fields, and then the rest by their ranks, which is how `added` has them.
+fn added_first(attempt: Attempt, added: Set<FieldId>) -> List<FieldId> {
+  next = attempt.on_ring.filter(field => field != attempt.field and added.has(field))
+  by_rank =
+    List.filled_by(next.size + 1, at => added.key_at(at)).filter(field => field != attempt.field)
+  if by_rank.starts_with(next) { [attempt.field] } else { [attempt.field] + next }
 }
 
 // Returns a share that recovers at least as much as these fields.
-fn Share.around(sections: Sections, ranked: [FieldId], fields: Proposal) -> Share {
-  var taken = Set.of(fields)
+fn share_around(sections: Sections, ranked: [FieldId], take fields: Set<FieldId>) -> Share {
+  var taken = fields
   loop {
     needed = shrink(sections, ranked.filter(field => taken.has(field)))
     plan = grow(sections, Set.of(copy needed + ranked).keys())
     if Set.of(plan.taken) == taken { return Share { ranked, plan, needed } }
     taken = Set.of(plan.taken)
   }
-}
-
-// This is enough replays to find a conflict of ten fields among thousands.
-const learning_steps = 128
-
-// Growing a plan takes a lane for each field.
-fn is_worth_learning(order_count: Int, field_count: Int, steps: Int = learning_steps) -> Bool {
-  order_count * field_count > steps * lane_count
-}
-
-// Returns the plan that `grow` makes of each order. Once the conflicts that it meets are known, an
-// order takes just one lane.
-fn grow_each(
-  sections: Sections,
-  edit conflicts: Conflicts,
-  orders: [List<FieldId>],
-  steps: Int = learning_steps,
-) -> List<Plan> {
-  var plans: List<Plan?> = List.filled(orders.size, none)
-  var pending = List.filled_by(orders.size, at => at)
-  for rounds_left in reverse 0..4 {
-    guesses = pending.map(at => conflicts.admit(orders[at]))
-    var unsafe = List<Unsafe>()
-    for index, verdict in judge_whole(sections, Set(), guesses) {
-      match verdict {
-        :safe(savings) => plans[pending[index]] = Plan {
-          fields: guesses[index],
-          leaked_bytes: savings.leaked_bytes,
-        }
-        :unsafe(section) =>
-          unsafe.push(Unsafe { section, fields: sections.shares_of(guesses[index])[section] })
-      }
-    }
-
-    pending.retain(at => plans[at] is none)
-    if rounds_left == 0
-        or not is_worth_learning(pending.size, guesses.first()?.size else 0, steps) {
-      break
-    }
-
-    conflicts.learn(sections, unsafe, steps)
-  }
-
-  parallel.filled_by(
-    orders.size,
-    at => plans[at] else Plan.of(sections, grow(sections, orders[at]).taken),
-  )
-}
-
-fn Plan.of(sections: Sections, take fields: Proposal) -> Plan {
-  :safe(savings) = judge_whole(sections, Set(), [fields])[0] else panic("a plan is safe")
-  Plan { fields, leaked_bytes: savings.leaked_bytes }
 }
 
 fn safe_alone(sections: Sections) -> List<(FieldId, Savings)> {

@@ -1,0 +1,204 @@
+// Gives first place to fields that a part's plan refused, and finds the plans that then do better.
+//
+// There's an attempt for each such field on each group of rings, and each is an order of all the
+// fields. But most come to the same few plans. So each order's plan is guessed from the conflicts
+// that are known, and each different guess is replayed once.
+import parallel
+import ./classes { Class, Classes }
+import ./conflicts { Conflicts, Unsafe, batch_size }
+import ./counters { lane_count }
+import ./schema { FieldId }
+import ./sections { Sections }
+import ./trials { Outcome, Proposal, judge_whole }
+import ./turns { Growth, grow }
+
+// A part's fields that are safe alone, best first. Its plan is what `grow` makes of the fields that
+// the plan needs, and then the rest. The needed ones are in the order of their ranks.
+pub data Share { ranked: List<FieldId>, plan: Growth, needed: Proposal }
+
+// A field that was refused, and the ranked fields of a ring that it's still on. What was needed
+// comes second, so that it's all kept if none of it conflicts. If some has to give way, that's the
+// worst ranked in one attempt, and the best in the one that's reversed.
+pub data Attempt { field: FieldId, is_reversed: Bool, on_ring: [FieldId] }
+
+fn Share.order_for(self, attempt: Attempt) -> List<FieldId> {
+  var order = Set.of([attempt.field])
+  order.extend(if attempt.is_reversed { @needed.reversed() } else { copy @needed })
+  order.extend(attempt.on_ring)
+  order.extend(@ranked)
+  order.into_list()
+}
+
+// A swap has the fields that are in just one of the part's plan and a better one, in the order of
+// their ranks. Each attempt has its own swap's place in the list, unless it does no better.
+pub data Swaps { found: Set<List<FieldId>> = Set(), by_attempt: List<Int?> = [] }
+
+// This is enough replays to find a conflict of ten fields among thousands.
+const learning_steps = 128
+
+// Growing a plan takes a lane for each field, and a few replays even if there are few fields.
+pub fn is_worth_learning(attempts: Int, fields: Int, steps: Int = learning_steps) -> Bool {
+  attempts * (fields + 2 * lane_count) > 2 * min(steps, fields) * lane_count
+}
+
+// The limit on steps only changes how the work is done.
+pub fn find_swaps(
+  sections: Sections,
+  share: Share,
+  attempts: [Attempt],
+  steps: Int = learning_steps,
+) -> Swaps {
+  var finder = Finder {
+    sections,
+    share,
+    steps,
+    plan: Set.of(share.plan.taken),
+    ranks: Set.of(share.ranked),
+    swaps: Swaps { by_attempt: List.filled(attempts.size, none) },
+  }
+
+  all = List.filled_by(attempts.size, at => at)
+  if not is_worth_learning(attempts.size, share.ranked.size, steps) {
+    _ = finder.grow_each(attempts, all)
+    return take finder.swaps
+  }
+
+  finder.conflicts.explain(sections, share.plan, steps)
+  var guesses = finder.start_guessing()
+  for batch in all.chunks(2 * batch_size) { finder.settle(edit guesses, attempts, batch) }
+  take finder.swaps
+}
+
+type Finder {
+  sections: read Sections,
+  share: read Share,
+  steps: Int,
+  plan: Set<FieldId>,
+  ranks: Set<FieldId>,
+  conflicts: Conflicts = Conflicts.new(),
+  swaps: Swaps,
+}
+
+// All that an attempt's guess depends on: whether it's reversed, and then its own field's class and
+// its ring's.
+type Lead = (Bool, List<Class>)
+
+type Finding = better(swap: Int) | no_better | unsafe(section: Int)
+
+// What has been guessed since the last conflict was learned.
+type Guesses {
+  classes: Classes,
+  needed: [List<Class>; 2],  // The second is reversed.
+  ranked: List<Class>,
+  findings: Map<List<Class>, Finding> = Map(),
+  by_lead: Map<Lead, Int> = Map(),  // These are places in `findings`.
+}
+
+fn Finder.start_guessing(self) -> Guesses {
+  classes = Classes.new(@conflicts, @share.ranked, @plan)
+  Guesses {
+    needed: [classes.in_order(@share.needed), classes.in_order(@share.needed.reversed())],
+    ranked: classes.in_order(@share.ranked),
+    classes,
+  }
+}
+
+// One conflict from each unsafe guess is usually enough, in this many rounds.
+const quick_rounds = 3
+
+// Guesses for some of the attempts, and learns more conflicts until each guess is safe.
+fn Finder.settle(edit self, edit guesses: Guesses, attempts: [Attempt], batch: [Int]) {
+  var pending = copy batch, round = 0
+  loop {
+    // This has the first attempt that made each unsafe guess.
+    var unsafe = Map<Int, Int>(), left = List<Int>()
+    for index, place in @guess_each(edit guesses, pending.map(at => attempts[at])) {
+      match guesses.findings.value_at(place) {
+        :better(swap) => @swaps.by_attempt[pending[index]] = swap
+        :no_better => {}
+        :unsafe(_) => {
+          _ = unsafe.get_or_insert(place, pending[index])
+          left.push(pending[index])
+        }
+      }
+    }
+
+    if left.is_empty() { return }
+    if round < quick_rounds and is_worth_learning(left.size, @share.ranked.size, @steps) {
+      @conflicts.learn(@sections, unsafe.keys().map(place => @fault_in(guesses, place)), @steps)
+    } else {
+      // A guess may have thousands of conflicts in it. Growing its plan meets them all at once.
+      grown = copy unsafe.values().first_items(4 << round)
+      for growth in @grow_each(attempts, grown) { @conflicts.explain(@sections, growth, @steps) }
+      left.retain(at => not grown.has(at))
+    }
+
+    (guesses, pending) = (@start_guessing(), left)
+    round = min(round + 1, 16)
+  }
+}
+
+// Returns the place of each attempt's guess in the findings.
+fn Finder.guess_each(edit self, edit guesses: Guesses, attempts: [Attempt]) -> List<Int> {
+  leads = parallel.map(attempts, attempt => {
+    (attempt.is_reversed, guesses.classes.in_order([attempt.field] + attempt.on_ring))
+  })
+
+  new_leads = Set.of(leads.filter(lead => not guesses.by_lead.has(lead))).into_list()
+  made = parallel.map(new_leads, ((is_reversed, own)) => {
+    needed = guesses.needed[Int(is_reversed)]
+    guesses.classes.guess([own[0]] + needed + own + guesses.ranked)
+  })
+
+  fresh = Set.of(made.filter(guess => not guesses.findings.has(guess))).into_list()
+  for at, finding in @judge(fresh.map(guess => guesses.classes.fields_in(guess))) {
+    guesses.findings[fresh[at]] = finding
+  }
+
+  for at, lead in new_leads {
+    guesses.by_lead[lead] = guesses.findings.position(made[at]) else panic("it has been judged")
+  }
+
+  leads.map(lead => guesses.by_lead[lead])
+}
+
+// Returns an unsafe guess's fields in the section that it's unsafe in.
+fn Finder.fault_in(self, guesses: Guesses, place: Int) -> Unsafe {
+  :unsafe(section) = guesses.findings.value_at(place) else panic("the guess is unsafe")
+  changed = Set.of(guesses.classes.fields_in(guesses.findings.key_at(place)))
+  fields =
+    @sections.excerpts[section].fields.filter(field => @plan.has(field) != changed.has(field))
+  Unsafe { section, fields }
+}
+
+// Settles the attempts at these places with no guessing.
+fn Finder.grow_each(edit self, attempts: [Attempt], places: [Int]) -> List<Growth> {
+  orders = places.map(at => @share.order_for(attempts[at]))
+  distinct = Set.of(orders)
+  grown = parallel.map(distinct.keys(), order => grow(@sections, order))
+  findings = @judge(grown.map(growth => {
+    taken = Set.of(growth.taken)
+    @share.ranked.filter(field => taken.has(field) != @plan.has(field))
+  }))
+
+  for index, at in places {
+    own = distinct.position(orders[index]) else panic("it's one of them")
+    if findings[own] is :better(swap) { @swaps.by_attempt[at] = swap }
+  }
+
+  grown
+}
+
+// Judges some changes to the plan, and notes those that do better.
+fn Finder.judge(edit self, toggles: [List<FieldId>]) -> List<Finding> {
+  outcomes = judge_whole(@sections, @plan, toggles)
+  List.filled_by(toggles.size, at => match outcomes[at] {
+    :unsafe(section) => Finding.unsafe(section)
+    :safe(more) if more.leaked_bytes <= 0 => Finding.no_better
+    :safe(_) => {
+      swap = toggles[at].sorted_by(field => @ranks.position(field) else panic("it's ranked"))
+      @swaps.found.add(swap)
+      Finding.better(@swaps.found.position(swap) else panic("it has been added"))
+    }
+  })
+}
