@@ -3,8 +3,10 @@
 // The fields are safe, so that only depends on what's left at the end. They're taken in turn, and
 // each waits until it's needed. Once only waiting fields hold a leaked object, that object is
 // loose, and they can be the next change.
+import parallel
 import ./excerpt { Excerpt, Node, Reference, first_candidate, never_counted }
 import ./schema { FieldId }
+import ./sections { Sections }
 import ./trace { never_line }
 
 // Fields to make weak, and the bytes that they recover once the earlier changes have been made.
@@ -16,15 +18,24 @@ pub fn all_fields(changes: [Change]) -> List<FieldId> {
 }
 
 // Returns the changes in order, each with the place of the last field that was taken before it.
-pub fn list_changes(whole: Excerpt, order: [FieldId]) -> List<(Int, Change)> {
-  var remains = Remains.new(whole, order), changes = List<(Int, Change)>()
+pub fn list_changes(sections: Sections, order: [FieldId]) -> List<(Int, Change)> {
+  shares = sections.split(order)
+  var remains =
+    parallel.filled_by(shares.size, index => Remains.new(sections.excerpts[index], shares[index]))
+  var changes = List<(Int, Change)>()
   for place, field in order {
-    remains.start_waiting(whole, field, place)
+    for home in sections.homes_of(field) {
+      remains[home].start_waiting(sections.excerpts[home], field, place)
+    }
 
     // The least list of places can't include all of another, so it has no field to spare.
-    while remains.least_places() is some(places) {
-      fields = places.reversed().map(at => order[at])
-      changes.push((place, Change { bytes: remains.weaken(whole, fields), fields }))
+    while remains.filter_map(own => own.least_places()).min() is some(places) {
+      var change = Change { fields: places.reversed().map(at => order[at]), bytes: 0 }
+      for index, share in sections.split(change.fields) {
+        change.bytes += remains[index].weaken(sections.excerpts[index], share)
+      }
+
+      changes.push((place, change))
     }
   }
 

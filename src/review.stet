@@ -61,6 +61,10 @@ pub fn review_list(parts: Parts, changes: [Change], left_out: [Change]) -> Revie
   Review { changes, savings, additions: Map.of_pairs(shares.flat_map(((_, own)) => copy own)) }
 }
 
+// Listing looks at every section for each change. With more than this many, it's quicker to copy
+// the whole part out of the trace again.
+const most_listed_sections = 512
+
 fn review_part(parts: Parts, part: Int, sections: Sections, chosen: Proposal) -> Share {
   var verdicts = judge_toggles(sections, chosen, _ => true)
   items = chosen
@@ -70,12 +74,11 @@ fn review_part(parts: Parts, part: Int, sections: Sections, chosen: Proposal) ->
     })
     .sorted_by(item => item.rank())
 
-  // A field may be in thousands of sections, so it's quicker to list the changes on the whole part.
   order = items.map(item => item.field)
-  changes = match sections.excerpts {
-    _ if order.is_empty() => []
-    [whole] => list_changes(whole, order)
-    else => list_changes(parts.excerpt(part), order)
+  changes = if sections.excerpts.size <= most_listed_sections {
+    list_changes(sections, order)
+  } else {
+    list_changes(Sections.whole(parts.excerpt(part)), order)
   }
 
   Share {
