@@ -28,7 +28,7 @@ pub type Schema {
   pub readonly fields: List<Field> = [],
   file_names: List<Text> = [],
   declared: Map<Text, Declared> = Map(),
-  odd_titles: Set<Text> = Set(),  // These are as they're printed, and have a name that isn't plain.
+  printed_titles: Set<Text>? = none,  // This is none for as long as no two could be alike.
 }
 
 pub fn Schema.new() -> Schema { Schema {} }
@@ -54,11 +54,7 @@ fn Schema.add_type(edit self, declaration: Declaration, file: Int) -> TypeId {
   (name, id, first_field) = (declaration.name, TypeId(@types.size), @fields.size)
   for field in declaration.fields {
     title = "{name}.{field.name}"
-    if not is_plain(name) or not is_plain(field.name) {
-      printed = printf.replace_control_chars(title)
-      if not @odd_titles.add(printed) { fail Problem.shared_title(printed) }
-    }
-
+    @reject_shared_title(title, field.name)
     @fields.push(Field { title, strength: field.strength, is_keyed: field.is_keyed })
   }
 
@@ -74,8 +70,19 @@ fn Schema.add_type(edit self, declaration: Declaration, file: Int) -> TypeId {
   id
 }
 
-// A title of two plain names is printed as it is, and can only be read in one way.
-fn is_plain(name: Str) -> Bool { name.bytes.all(byte => byte is '!'..='~' and byte != '.') }
+// Two titles can only be printed alike if one has a dot in its field's name, or a character that's
+// replaced. Few traces have either, so the titles aren't collected until then.
+fn Schema.reject_shared_title(edit self, title: Str, field_name: Str) {
+  if @printed_titles is none {
+    if not field_name.has('.') and not title.chars.any(each => each.is_unsafe_to_print()) { return }
+    @printed_titles = Set.of(@fields.map(field => copy field.title))
+  }
+
+  printed = printf.replace_control_chars(title)
+  if edit @printed_titles is some(titles) and not titles.add(printed) {
+    fail Problem.shared_title(printed)
+  }
+}
 
 fn reject_repeated_fields(declaration: Declaration) {
   var names = Set<Text>()
