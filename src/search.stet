@@ -12,7 +12,6 @@
 // Whether a field is taken or given back only depends on its own part of the trace. So each part is
 // searched by itself.
 import parallel
-import ./excerpt { Excerpt }
 import ./offers { topped_up, worth_offering }
 import ./parts { Parts }
 import ./pruning { prune }

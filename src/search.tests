@@ -312,6 +312,18 @@ test "nor does it where many fields have the same conflicts" (seed: u64, steps: 
   expect_swaps_as_grown(conflicting_kinds(seed), seed, steps % 20, cut % 16)
 }
 
+test "two attempts share a turn for a swap just if they add its fields in the same order" {
+  ranked = List.filled_by(5, at => FieldId(at))
+  added = Set.of(ranked[..4])
+  field = ranked[each(0..4)]
+  subsets = List.filled_by(32, bits => ranked.filter(each => (bits >> Int(each)) & 1 == 1))
+  turns = subsets.map(on_ring => added_first(Attempt { field, is_reversed: false, on_ring }, added))
+  orders = subsets.map(
+    on_ring => Set.of([field] + on_ring + ranked).keys().filter(each => added.has(each))
+  )
+  expect turns.map(turn => turns.find(turn)) == orders.map(order => orders.find(order))
+}
+
 test "with enough conflicts to be worth learning, the advice is still the plain adviser's" {
   set_time_limit(120s)
   text = conflicting_fields(0, 120)

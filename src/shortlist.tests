@@ -1,14 +1,20 @@
 import ./advice { advise }
 import ./parser { parse }
+import ./report
+import ./trace { Trace }
 
-// Returns the changes that stay, each with its figure. Each "; " stands for a line break, and the
-// program ends by dropping every object but the root.
-fn listed(text: Str, min_bytes: Int) -> List<Text> {
+// Each "; " stands for a line break, and the program ends by dropping every object but the root.
+fn trace_of(text: Str) -> Trace {
   names = text.split_text("; ").filter_map(line => line.strip_prefix("new ")?.cut(' ').0)
   drops = names.map(name => "drop {name}; ").join("")
-  trace = parse(
+  parse(
     "type T 8 a b c d e f g h i j k l keep[]:fixed; new root T; {text}{drops}".replace("; ", "\n")
   )
+}
+
+// Returns the changes that stay, each with its figure.
+fn listed(text: Str, min_bytes: Int) -> List<Text> {
+  trace = trace_of(text)
   advise(trace, min_bytes: min_bytes).changes.map(change => {
     "{change.fields.map(field => trace.schema.fields[field].title).join(" + ")} {change.bytes}"
   })
@@ -49,6 +55,20 @@ test "it goes if a large one can do its work, which then has a larger figure" {
   text = led_by_a + shared + ring("y", 995, "b") + holds("p", "y")
   expect listed(text, 1) == ["T.a 24", "T.b 995", "T.c 990"]
   expect listed(text, 991) == ["T.b 1011"]
+}
+
+test "a small change that stays isn't marked as kept if its figure rises to the threshold" {
+  first = ring("x", 8, "a") + ring("z", 995, "c") + ring("v", 995, "e") + holds("x", "z")
+  shared = holds("x", "v") + "new p T; new q T; store p a q; store q b p; "
+  text =
+    first + shared + ring("y", 984, "b") + holds("p", "y") + ring("w", 1001, "d") + holds("y", "w")
+  expect listed(text, 1).has("T.b 984")
+
+  (min_bytes, ending) = each((1000, ""), (1001, ", kept for the larger changes"))
+  var output = List<u8>()
+  trace = trace_of(text)
+  report.write(trace, advise(trace, min_bytes: min_bytes), piece => output.extend(piece))
+  expect output.into_text_lossy().contains("  1. T.b: recovers 1,000 bytes{ending}\n")
 }
 
 test "a helper that isn't needed goes, though another one is" {
