@@ -65,6 +65,8 @@ With several runs, every figure in these is the sum over the runs.
   through its oldest object, so it may not visit every member, or use every field of its group.
 - Wherever age settles an order, an earlier run's objects are older. Fields are in the order of
   their first declaration.
+- A change that leaves the leak the same size gets no caution, and nor does one that only raises
+  some run's leak, and not the sum.
 - The changes can strand a ring, if they recover more than that. The ring is listed as unfixed, and
   the caution comes after any others.
 - Unless `--min-bytes` leaves something out, a safe field of a leaked ring is only left if adding it

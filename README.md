@@ -29,10 +29,11 @@ That prints:
         Closure.timer is declared fixed.
         blink -Timer.callback-> tick -Closure.timer-> blink
 
-A change's bytes are what it adds to the changes above it, and it's safe to stop after any of them.
-The reasons for an unfixed ring assume that all the changes have been made. A change is only known
-to be safe for the runs that were traced, so heed any `Caution:` line, which says that the changes
-free or strand objects that the program could still reach.
+A change's bytes are what it adds to the changes above it. It's safe to stop after any of them, in
+that no object is freed too soon, but the leak may then be larger (see below). The reasons for an
+unfixed ring assume that all the changes have been made. A change is only known to be safe for the
+runs that were traced, so heed any `Caution:` line, which says that the changes free or strand
+objects that the program could still reach.
 
 Changes *strand* an object if it's in reach at the end without them, and leaked with them, as when
 they cut off a cache that holds itself. All the changes together always make the leak smaller, and
@@ -132,19 +133,24 @@ so the advice may be unsafe for the rest.
    Several runs are put end to end in one trace, where they share nothing but their types.
 2. **Dividing.** Once the rings are found (src/components.stet), the trace is cut into parts, so
    that no field on a ring can affect an object outside its own part (src/influence.stet). A part
-   with many fields is cut again, into sections that may share a few (src/sections.stet).
+   with many fields is cut again, into sections that each have a few, and may share them
+   (src/sections.stet).
 3. **Trying.** One replay of a part tries 32 proposals at once, with each one's reference counts in
    a different byte of a vector (src/trials.stet).
-4. **Searching.** The search takes as many of the rings' fields as are safe together, gives back
-   those that it doesn't need, and reconsiders any that were crowded out (src/search.stet,
-   src/conflicts.stet). If that choice strands anything, the fields that don't make the leak
-   smaller are turned down (src/effects.stet, src/pruning.stet, src/cuts.stet), and the others get
-   another chance (src/offers.stet). A plain replay of the whole trace then confirms the choice
+4. **Searching.** The search takes as many of the rings' fields as are safe together, and gives back
+   those that it doesn't need (src/search.stet, src/turns.stet). It reconsiders any that were
+   crowded out, going by the conflicts that it has learned (src/swaps.stet, src/conflicts.stet,
+   src/classes.stet). If that choice strands anything, the fields that don't make the leak smaller
+   are turned down (src/effects.stet, src/pruning.stet, src/cuts.stet), and the others get another
+   chance (src/offers.stet). A plain replay of the whole trace then confirms the choice
    (src/replay.stet).
 5. **Listing.** The chosen fields are sorted into changes (src/changes.stet). If any are left out
-   (src/shortlist.stet, src/credits.stet), the shorter list is confirmed afresh. The rings that are
-   left each get a path (src/rings.stet), and a check confirms that none was missed
-   (src/evidence.stet, src/coverage.stet). Last, the figures are split by run (src/runs.stet).
+   (src/shortlist.stet, src/credits.stet), the shorter list is confirmed afresh. The leak is
+   measured after each change (src/rises.stet). The rings that are left each get a path
+   (src/rings.stet), and a check confirms that none was missed (src/evidence.stet,
+   src/coverage.stet). Last, the figures are split by run (src/runs.stet).
+
+## How long it takes
 
 test/session.py writes the trace of a large app's session, with 10.7 million lines and 2,800 fields
 on rings. On four cores that takes 0.35 to 0.8 seconds, depending on how busy the machine is, and
@@ -162,6 +168,27 @@ takes longer if the trace doesn't divide so well:
 `--min-bytes` makes these take up to about 1.6 times as long, or a tenth longer if every small
 change turns out to be needed. If a trace can't be divided, and hundreds of its changes would be
 needless or a loss without small ones, it can take 2.5 times as long, or four times for thousands.
+
+test/shapes.py writes traces of many separate screens or documents, which all draw on the same
+types. Twice as many take about twice as long, whatever the seed:
+
+| Trace | Lines | Types | Seconds | Memory |
+|-|-|-|-|-|
+| 120,000 screens, each a tree of up to 20 objects | 10.9 million | 1,000 | 4 to 6 | 780 MB |
+| the same | 11 million | 100,000 | about 16 | 950 MB |
+| the same | 12 million | 1,000,000 | about 35 | 1.9 GB |
+| 16,000 documents that no change helps | 1.1 million | 1 to 20,000 | under 1 | 90 MB |
+| 160,000 of them | 11 million | 40 to 30,000 | 3 to 8 | 700 MB |
+
+`--min-bytes` makes the screens take up to 2.5 times as long.
+
+**Still slow.** These can take from half a minute to several minutes at ten million lines:
+- A trace that can't be divided, as in the first table, if hundreds of its fields conflict or would
+  strand something. The time grows with both the lines and the fields.
+- Screens that share their types, if hundreds of different pairs of their fields can't both be weak.
+  With 300 pairs, 30,000 screens take about 10 seconds, and with 600, 60,000 take 45.
+- Screens that share their types, if hundreds of their fields would strand something. 120,000 take
+  about 25 seconds.
 
 ## What's proved, and what isn't
 
@@ -213,11 +240,12 @@ proved of each chunk of it, but don't add up to a proof that the reading is righ
 
 **Only tested.** Everything else, including:
 - Reading: words, line ends and byte-order marks, which object a name means, sizes, holds and
-  fields, the order of events, and rejecting a malformed line.
+  fields, the order of events, rejecting a malformed line, and that no two fields get one name.
 - The changes: that a fixed field is never proposed, that no change is needless, that leaving out
   any one field makes the leak larger, which fields go in one change, and their order.
 - The report: the amount that's allocated, how many objects leak, the first list of rings, how rings
-  are grouped and that none is listed twice, the reasons, and the cautions other than for stranding.
+  are grouped and that none is listed twice, the reasons, which changes are marked as kept, and the
+  cautions other than for stranding. Those include which changes raise the leak, and by how much.
 - Several runs: that none can hold, free or name another's object, so that each behaves as it would
   alone. Also which types a run knows, which file gets the error, and how many runs test a change.
 
@@ -232,6 +260,8 @@ These are the main tests:
 - test/audit.sh runs the text of a 1.7-million-line session on a plain heap, with and without the
   changes, to check the report's totals and paths. The other scripts run the largest traces, 200
   runs at once, and traces whose fields conflict, would strand something, or need small changes.
+  test/shared_types.sh times screens and documents of 3 to 100,000 types against a report that needs
+  no search.
 
 **Not promised.** The search is a heuristic, so another set of changes may be shorter, or leave a
 smaller leak, and there may be one where none is proposed. In a test against every choice that has
