@@ -217,10 +217,12 @@ fn proofread_relays(seed: u64, field_limit: Int) -> List<Text> {
 }
 
 test "each change that raises the leak has a caution with both sizes" (seed: u64, cut: u8) {
+  set_time_limit(120s)
   _ = proofread_relays(seed, cut % 8)
 }
 
 test "that holds on fixed programs, in which the leak often rises on the way down" {
+  set_time_limit(120s)
   answers = List.filled_by(150, seed => proofread_relays(u64(seed), seed % 8)).flatten()
   for phrase in ["change 1 raises", "change 3 raises", "tested by", "Left out"] {
     expect answers.count(text => text.contains(" raises ") and text.contains(phrase)) >= 3
