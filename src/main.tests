@@ -10,7 +10,7 @@ import ./problem { InvalidTrace }
 
 const sample = "type A 8 next\nnew a A\n"
 
-fn with_tool(scene: fn()) {
+pub fn with_tool(scene: fn()) {
   scenarios.run(main, autostart: false, files: [("sample", sample)], scene)
 }
 
@@ -225,7 +225,7 @@ test "a carriage return can't hide the lines after a comment" with scenarios {
   })
 }
 
-fn failure(exit_code: u8, message: Str) -> CommandResult {
+pub fn failure(exit_code: u8, message: Str) -> CommandResult {
   CommandResult { exit_code, stderr: "cycle-adviser: {message}\n" }
 }
 
