@@ -1,7 +1,8 @@
 // Writes the findings as text.
 import printf
-import ./advice { Advice, ByRun, Obstacle }
+import ./advice { Advice, ByRun }
 import ./components { Group }
+import ./obstacles { Obstacle }
 import ./replay { UnsafeFree }
 import ./rings { Hop }
 import ./schema { FieldId }

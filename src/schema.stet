@@ -33,6 +33,11 @@ pub type Schema {
 
 pub fn Schema.new() -> Schema { Schema {} }
 
+// Returns those of these fields that may be proposed.
+pub fn Schema.changeable(self, fields: [FieldId]) -> List<FieldId> {
+  fields.filter(field => @fields[field].strength is :strong)
+}
+
 pub fn Schema.start_file(edit self, name: Str) { @file_names.push(name) }
 
 // Returns the type's id, which is the next one unless an earlier file has declared it too.
