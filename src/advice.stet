@@ -29,7 +29,7 @@ pub data Advice {
   left_out: List<Change>,  // These recover fewer bytes than that, on the list that has them all.
   savings: Savings,        // This is for all the changes together.
   rises: List<Rise>,
-  newly_stranded: Amount,  // This is in reach with no changes, and leaks with them.
+  stranded: Amount,  // This is in reach with no changes, and leaks with them.
   unfixed: Unfixed,
   obstacles: Map<FieldId, Obstacle>,
   by_run: ByRun?,  // This is none unless there are several runs.
@@ -56,8 +56,8 @@ pub fn advise(trace: Trace, field_limit: Int = usual_field_limit, min_bytes: Int
   claim if succeeds {
     before = leaked_bytes(trace, trace.schema.flags_for([]))
     after = leaked_bytes(trace, trace.schema.flags_for(all_fields(result.changes)))
-    result.leaks.stranded.bytes == before
-      and result.unfixed.leaks.stranded.bytes == after
+    result.leaks.total.bytes == before
+      and result.unfixed.leaks.total.bytes == after
       and (result.changes.is_empty() or after < before)
   }
 
@@ -72,8 +72,8 @@ pub fn advise(trace: Trace, field_limit: Int = usual_field_limit, min_bytes: Int
   // What they strand is counted exactly.
   claim if succeeds {
     flags = stranded_flags(trace, trace.schema.flags_for(all_fields(result.changes)))
-    result.newly_stranded.objects == flags.count(flag => flag)
-      and result.newly_stranded.bytes == trace.flagged_bytes(flags)
+    result.stranded.objects == flags.count(flag => flag)
+      and result.stranded.bytes == trace.flagged_bytes(flags)
   }
 
   // Every ring that still leaks after the changes has a real path around it.
@@ -92,7 +92,7 @@ pub fn advise(trace: Trace, field_limit: Int = usual_field_limit, min_bytes: Int
   Survey { groups, is_unreached, reachable_until, influence } = take surveyed
   remaining_bytes = history.survivors.bytes
   had_leaked = first_leak(trace, history, is_unreached)
-  leaks = Leaks { stranded: trace.amount_of(had_leaked), groups }
+  leaks = Leaks { total: trace.amount_of(had_leaked), groups }
   parts = Parts.new(trace, history, reachable_until, influence, field_limit)
 
   usual = choose(trace, parts, is_unreached)
@@ -117,7 +117,7 @@ pub fn advise(trace: Trace, field_limit: Int = usual_field_limit, min_bytes: Int
     left_out,
     savings: choice.review.savings,
     rises,
-    newly_stranded: choice.stranded,
+    stranded: choice.stranded,
     unfixed: take choice.unfixed,
     obstacles,
     by_run,
@@ -133,7 +133,7 @@ fn check_promises(remaining_bytes: Int, leaks: Leaks, changes: [Change], choice:
     panic("the changes recover what they promise")
   }
 
-  if not changes.is_empty() and choice.unfixed.leaks.stranded.bytes >= leaks.stranded.bytes {
+  if not changes.is_empty() and choice.unfixed.leaks.total.bytes >= leaks.total.bytes {
     panic("the changes make the leak smaller")
   }
 
@@ -154,7 +154,7 @@ fn checked_rises(
   if choice.stranded.objects == 0 and savings.bytes <= savings.leaked_bytes { return [] }
 
   sizes = leak_sizes(trace, remaining_bytes, changes)
-  if sizes.first() != leaks.stranded.bytes or sizes.last() != choice.unfixed.leaks.stranded.bytes {
+  if sizes.first() != leaks.total.bytes or sizes.last() != choice.unfixed.leaks.total.bytes {
     panic("the leak starts and ends at the sizes that were confirmed")
   }
 

@@ -20,7 +20,7 @@ spec fn is_confirmed(trace: Trace, choice: Choice) -> Bool {
     and shows_rings(trace, is_weak, choice.unfixed)
     and choice.unfixed.bytes_left == bytes_at_end(trace, is_weak)
     and choice.unfixed.has_leaked == leaked_flags(trace, is_weak)
-    and choice.unfixed.leaks.stranded.bytes == leaked_bytes(trace, is_weak)
+    and choice.unfixed.leaks.total.bytes == leaked_bytes(trace, is_weak)
     and choice.stranded.objects == stranded_flags(trace, is_weak).count(flag => flag)
     and choice.stranded.bytes == trace.flagged_bytes(stranded_flags(trace, is_weak))
 }
@@ -61,7 +61,7 @@ fn confirm(trace: Trace, chosen: Proposal) -> Unfixed {
   claim shows_rings(trace, trace.schema.flags_for(chosen), result)
   claim result.bytes_left == bytes_at_end(trace, trace.schema.flags_for(chosen))
   claim result.has_leaked == leaked_flags(trace, trace.schema.flags_for(chosen))
-  claim result.leaks.stranded.bytes == leaked_bytes(trace, trace.schema.flags_for(chosen))
+  claim result.leaks.total.bytes == leaked_bytes(trace, trace.schema.flags_for(chosen))
 
   after = replay.replay(trace, chosen) catch _ { panic("the changes are safe") }
   rings.find_leaks(trace, after, chosen)

@@ -1,4 +1,4 @@
-// Checks that every ring among the stranded objects has a path, and that no path could be shorter.
+// Checks that every ring among the leaked objects has a path, and that no path could be shorter.
 //
 // It's proved that the check only passes if that's so. So the search for rings needs no proof.
 part proofs/coverage
@@ -10,13 +10,13 @@ import ./leaking { holds, leads_to }
 import ./rings { Hop, Paths }
 import ./trace { Link, ObjectId, Trace }
 
-// There's at least one hop, each is a strong reference from a stranded object to the next one, and
+// There's at least one hop, each is a strong reference from a leaked object to the next one, and
 // the last closes the ring.
-pub spec fn is_cycle(trace: Trace, is_weak: [Bool], is_stranded: [Bool], hops: [Hop]) -> Bool {
+pub spec fn is_cycle(trace: Trace, is_weak: [Bool], has_leaked: [Bool], hops: [Hop]) -> Bool {
   opaque
   hops.size > 0 and every at, hop in hops {
     next = hops[if at + 1 == hops.size { 0 } else { at + 1 }].owner
-    is_stranded.get(Int(hop.owner)) == true
+    has_leaked.get(Int(hop.owner)) == true
       and is_strong(is_weak, hop.field)
       and trace.holds(hop.owner, hop.field, next)
   }
@@ -37,24 +37,24 @@ pub spec fn is_listed(trace: Trace, is_weak: [Bool], paths: Paths, id: Int) -> B
 pub spec fn lists_every_ring(
   trace: Trace,
   is_weak: [Bool],
-  is_stranded: [Bool],
+  has_leaked: [Bool],
   paths: Paths,
 ) -> Bool {
   opaque
   every cycle: List<Hop> {
-    if cycle.size > 0 and is_cycle(trace, is_weak, is_stranded, cycle) {
+    if cycle.size > 0 and is_cycle(trace, is_weak, has_leaked, cycle) {
       is_listed(trace, is_weak, paths, Int(cycle[0].owner))
     }
   }
 }
 
 // No cycle that starts at the same object has fewer hops.
-pub spec fn is_shortest(trace: Trace, is_weak: [Bool], is_stranded: [Bool], path: [Hop]) -> Bool {
+pub spec fn is_shortest(trace: Trace, is_weak: [Bool], has_leaked: [Bool], path: [Hop]) -> Bool {
   opaque
   every cycle: List<Hop> {
     if path.size > 0
         and cycle.size > 0
-        and is_cycle(trace, is_weak, is_stranded, cycle)
+        and is_cycle(trace, is_weak, has_leaked, cycle)
         and cycle[0].owner == path[0].owner {
       path.size <= cycle.size
     }
@@ -64,31 +64,31 @@ pub spec fn is_shortest(trace: Trace, is_weak: [Bool], is_stranded: [Bool], path
 pub fn is_covered(
   trace: Trace,
   is_weak: [Bool],
-  is_stranded: [Bool],
+  has_leaked: [Bool],
   paths: Paths,
   evidence: Evidence,
 ) -> Bool {
-  claim if result { lists_every_ring(trace, is_weak, is_stranded, paths) }
+  claim if result { lists_every_ring(trace, is_weak, has_leaked, paths) }
   claim if result {
     every group in paths {
-      every path in group { is_shortest(trace, is_weak, is_stranded, path) }
+      every path in group { is_shortest(trace, is_weak, has_leaked, path) }
     }
   }
 
   if not starts_are_noted(paths, evidence) { return false }
-  verdicts = parallel.filled_by(is_stranded.size.ceil_div(stretch_size), stretch => {
-    notes_are_right(trace, is_weak, is_stranded, paths, evidence, stretch)
+  verdicts = parallel.filled_by(has_leaked.size.ceil_div(stretch_size), stretch => {
+    notes_are_right(trace, is_weak, has_leaked, paths, evidence, stretch)
   })
 
   if verdicts.has(false) { return false }
-  prove every id in 0..is_stranded.size {
-    if is_stranded[id] { is_noted(trace, is_weak, is_stranded, paths, evidence, id) }
+  prove every id in 0..has_leaked.size {
+    if has_leaked[id] { is_noted(trace, is_weak, has_leaked, paths, evidence, id) }
   } by {
     prove verdicts[id / stretch_size]
   }
 
-  proof every_ring_is_listed(trace, is_weak, is_stranded, paths, evidence)
-  proof every_path_is_shortest(trace, is_weak, is_stranded, paths, evidence)
+  proof every_ring_is_listed(trace, is_weak, has_leaked, paths, evidence)
+  proof every_path_is_shortest(trace, is_weak, has_leaked, paths, evidence)
   true
 }
 
@@ -98,20 +98,20 @@ const stretch_size = 1 << 15
 fn notes_are_right(
   trace: Trace,
   is_weak: [Bool],
-  is_stranded: [Bool],
+  has_leaked: [Bool],
   paths: Paths,
   evidence: Evidence,
   stretch: Size,
 ) -> Bool {
   claim if result {
-    every id in stretch * stretch_size..min(is_stranded.size, (stretch + 1) * stretch_size) {
-      if is_stranded[id] { is_noted(trace, is_weak, is_stranded, paths, evidence, id) }
+    every id in stretch * stretch_size..min(has_leaked.size, (stretch + 1) * stretch_size) {
+      if has_leaked[id] { is_noted(trace, is_weak, has_leaked, paths, evidence, id) }
     }
   }
 
-  for id in stretch * stretch_size..min(is_stranded.size, (stretch + 1) * stretch_size) {
-    if is_stranded[id]
-        and not note_is_right(trace, is_weak, is_stranded, paths, evidence, ObjectId(id)) {
+  for id in stretch * stretch_size..min(has_leaked.size, (stretch + 1) * stretch_size) {
+    if has_leaked[id]
+        and not note_is_right(trace, is_weak, has_leaked, paths, evidence, ObjectId(id)) {
       return false
     }
   }
@@ -151,13 +151,13 @@ fn starts_are_noted(paths: Paths, evidence: Evidence) -> Bool {
 fn note_is_right(
   trace: Trace,
   is_weak: [Bool],
-  is_stranded: [Bool],
+  has_leaked: [Bool],
   paths: Paths,
   evidence: Evidence,
   id: ObjectId,
 ) -> Bool {
   claim if result {
-    is_noted(trace, is_weak, is_stranded, paths, evidence, Int(id))
+    is_noted(trace, is_weak, has_leaked, paths, evidence, Int(id))
   }
 
   note = note_on(evidence, id)
@@ -165,14 +165,14 @@ fn note_is_right(
   links = trace.final_links(id)
   for at, link in links {
     invariant every each in links[..at] {
-      is_orderly(is_weak, is_stranded, paths, evidence, note, each)
+      is_orderly(is_weak, has_leaked, paths, evidence, note, each)
     }
 
     invariant if has_way_back {
-      any each in links { is_way_back(is_weak, is_stranded, evidence, note, each) }
+      any each in links { is_way_back(is_weak, has_leaked, evidence, note, each) }
     }
 
-    if is_weak[Int(link.field())] or not is_stranded[Int(link.target)] { continue }
+    if is_weak[Int(link.field())] or not has_leaked[Int(link.target)] { continue }
     next = note_on(evidence, link.target)
     if next.level < note.level { continue }
     if next.level > note.level or not share_ring(note, next) { return false }
@@ -188,7 +188,7 @@ fn note_is_right(
   parent = note_on(evidence, note.parent)
   link = trace.final_links(note.parent).get(note.parent_link) else return false
   has_way_back
-    and is_stranded[Int(note.parent)]
+    and has_leaked[Int(note.parent)]
     and share_ring(note, parent)
     and parent.from_start < note.from_start
     and link.target == id

@@ -9,14 +9,14 @@ const two_rings = "type A 8 x y; new a A; new b A; new c A; new d A; "
 
 // Checks these paths against a trace, with the evidence that another trace's rings would have.
 fn passes(actual: Str, believed: Str, cycles: [List<Int>]) -> Bool {
-  (trace, is_weak, is_stranded) = (parse(actual.replace("; ", "\n")), [false; 2], [true; 4])
-  (groups, marks) = find_rings(parse(believed.replace("; ", "\n")), is_weak, is_stranded)
+  (trace, is_weak, has_leaked) = (parse(actual.replace("; ", "\n")), [false; 2], [true; 4])
+  (groups, marks) = find_rings(parse(believed.replace("; ", "\n")), is_weak, has_leaked)
   paths: Paths = groups.map(group => group.rings.map(oldest => {
     cycle = cycles.first_where(each => each[0] == Int(oldest)) else panic("the test has its path")
     cycle.map(id => Hop { owner: ObjectId(id), field: FieldId(0) })
   }))
 
-  is_covered(trace, is_weak, is_stranded, paths, gather(trace, is_weak, is_stranded, groups, marks))
+  is_covered(trace, is_weak, has_leaked, paths, gather(trace, is_weak, has_leaked, groups, marks))
 }
 
 test "accepts a shortest path for each ring" {

@@ -16,14 +16,14 @@ fn model_effect(program: Program, base: Proposal, fields: [FieldId]) -> Effect? 
   (first, before) = (try model_heap(program, []), try model_heap(program, base))
   after = try model_heap(program, toggled(base, fields))
   Effect {
-    gain: before.bytes_of(before.stranded()) - after.bytes_of(after.stranded()),
+    gain: before.bytes_of(before.leaked()) - after.bytes_of(after.leaked()),
     recovered: still_leaked(first, before) - still_leaked(first, after),
     stranded: after.bytes_of(after.stranded_since(before)),
   }
 }
 
 fn still_leaked(first: Memory, later: Memory) -> Int {
-  first.bytes_of(first.stranded().filter(id => later.survivors().has(id)))
+  first.bytes_of(first.leaked().filter(id => later.survivors().has(id)))
 }
 
 test "each toggle has the model's effect, however its part is cut up" (seed: u64, cut: u8) {

@@ -3,7 +3,7 @@
 import ./components { Group, Mark, is_on_ring, oldest_with }
 import ./trace { Link, ObjectId, Trace }
 
-// What's said of a stranded object. The fields from `group` on are only for a ring's members, and
+// What's said of a leaked object. The fields from `group` on are only for a ring's members, and
 // the start is where that ring's path begins.
 pub data Note {
   level: u32 = 0,  // A link never leads to a higher level, and only stays level inside a ring.
@@ -17,7 +17,7 @@ pub data Note {
 
 pub const no_group: u32 = 0xffff_ffff
 
-// Few objects are stranded as a rule, so they have numbers of their own, which are their places.
+// Few objects leak as a rule, so they have numbers of their own, which are their places.
 pub data Evidence { places: List<u32>, notes: List<Note> }
 
 // A link inside a ring, in a list of those that have the same target.
@@ -29,7 +29,7 @@ const end_of_list: u32 = 0xffff_ffff
 type Gatherer {
   trace: read Trace,
   is_weak: [Bool],
-  is_stranded: [Bool],
+  has_leaked: [Bool],
   marks: [Mark],
   places: List<u32>,
   notes: List<Note>,
@@ -39,30 +39,30 @@ type Gatherer {
   ready: List<ObjectId> = [],
 }
 
-// The groups and the marks are what `find_rings` made of the stranded objects.
+// The groups and the marks are what `find_rings` made of the leaked objects.
 pub fn gather(
   trace: Trace,
   is_weak: [Bool],
-  is_stranded: [Bool],
+  has_leaked: [Bool],
   groups: [Group],
   marks: [Mark],
 ) -> Evidence {
-  var places = List.filled(is_stranded.size, u32(0)), stranded = List<ObjectId>()
-  for index, flag in is_stranded {
+  var places = List.filled(has_leaked.size, u32(0)), leaked = List<ObjectId>()
+  for index, flag in has_leaked {
     if not flag { continue }
-    places[index] = u32(stranded.size)
-    stranded.push(ObjectId(index))
+    places[index] = u32(leaked.size)
+    leaked.push(ObjectId(index))
   }
 
   var gatherer = Gatherer {
     trace,
     is_weak,
-    is_stranded,
+    has_leaked,
     marks,
     places,
-    notes: List.filled(stranded.size, Note {}),
-    links_into: List.filled(stranded.size, u32(0)),
-    first_inward: List.filled(stranded.size, end_of_list),
+    notes: List.filled(leaked.size, Note {}),
+    links_into: List.filled(leaked.size, u32(0)),
+    first_inward: List.filled(leaked.size, end_of_list),
   }
 
   for index, group in groups {
@@ -71,8 +71,8 @@ pub fn gather(
     }
   }
 
-  for id in stranded { gatherer.index_links(id) }
-  gatherer.add_levels(stranded)
+  for id in leaked { gatherer.index_links(id) }
+  gatherer.add_levels(leaked)
   Evidence { places: take gatherer.places, notes: take gatherer.notes }
 }
 
@@ -83,7 +83,7 @@ inline fn Gatherer.component(self, id: ObjectId) -> ObjectId {
 }
 
 inline fn Gatherer.counts(self, link: Link) -> Bool {
-  @is_stranded[Int(link.target)] and not @is_weak[Int(link.field())]
+  @has_leaked[Int(link.target)] and not @is_weak[Int(link.field())]
 }
 
 inline fn Gatherer.share_ring(self, first: ObjectId, second: ObjectId) -> Bool {
@@ -104,9 +104,9 @@ fn Gatherer.index_links(edit self, owner: ObjectId) {
 }
 
 // A component gets the next level down once all those that have links to it have theirs.
-fn Gatherer.add_levels(edit self, stranded: [ObjectId]) {
-  @ready = stranded.filter(id => @component(id) == id and @links_into[@place(id)] == 0)
-  var level = u32(stranded.size), members = List<ObjectId>(), places = List<u32>()
+fn Gatherer.add_levels(edit self, leaked: [ObjectId]) {
+  @ready = leaked.filter(id => @component(id) == id and @links_into[@place(id)] == 0)
+  var level = u32(leaked.size), members = List<ObjectId>(), places = List<u32>()
   while @ready.pop() is some(start) {
     @notes[@place(start)].level = level
     @search_forward(start, edit members)

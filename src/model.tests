@@ -404,7 +404,7 @@ pub fn Memory.led_to(self, starts: [Int]) -> Set<Int> {
   }
 }
 
-pub fn Memory.stranded(self) -> List<Int> {
+pub fn Memory.leaked(self) -> List<Int> {
   held = @survivors().filter(id => @objects[id].holds > 0)
   reached = @led_to(held)
   @survivors().filter(id => not held.has(id) and not reached.has(id))
@@ -412,8 +412,8 @@ pub fn Memory.stranded(self) -> List<Int> {
 
 // Returns the objects that have leaked here, and are in reach in the other heap.
 pub fn Memory.stranded_since(self, other: Memory) -> List<Int> {
-  had_leaked = other.stranded()
-  @stranded().filter(id => other.objects[id].freed_at is none and not had_leaked.has(id))
+  had_leaked = other.leaked()
+  @leaked().filter(id => other.objects[id].freed_at is none and not had_leaked.has(id))
 }
 
 // The members and the fields are both in ascending order.
@@ -421,7 +421,7 @@ pub data Ring { members: List<Int>, fields: List<Int> }
 
 pub fn Memory.rings(self) -> List<Ring> {
   var rings = List<Ring>()
-  for id in @stranded() {
+  for id in @leaked() {
     members = @led_to([id]).keys().filter(other => @led_to([other]).has(id)).sorted()
     if members.is_empty() { continue }
 

@@ -132,7 +132,7 @@ fn Proofreader.read_report(edit self) {
   }
 
   expect @next() == ""
-  expect @next() == "Leaked {amount(heap, heap.stranded())}, in or held by these rings:"
+  expect @next() == "Leaked {amount(heap, heap.leaked())}, in or held by these rings:"
   for group in groups(heap) { expect @next() == "  {@heading(heap, group)}" }
 
   expect @next() == ""
@@ -203,7 +203,7 @@ fn Proofreader.expect_inseparable(self, fields: [Int]) {
 fn Proofreader.leak_recovered(self, weakened: [Int]) -> Int {
   before = @program.run([]) else panic("the program is valid")
   after = @program.run(weakened) else panic("the fields are safe")
-  before.bytes_of(before.stranded().filter(id => not after.survivors().has(id)))
+  before.bytes_of(before.leaked().filter(id => not after.survivors().has(id)))
 }
 
 // Whoever stops after a change that made the leak larger has been told. Each run is replayed alone.
@@ -255,7 +255,7 @@ fn Proofreader.read_unfixed(edit self, before: Memory) {
     return
   }
 
-  expect @next() == "Left unfixed: {amount(heap, heap.stranded())}, in or held by these rings:"
+  expect @next() == "Left unfixed: {amount(heap, heap.leaked())}, in or held by these rings:"
   for group in groups(heap) {
     expect @next() == "  {@heading(heap, group)}"
     for field in group[0].fields { @read_reason(before, field) }
@@ -364,7 +364,7 @@ fn Proofreader.field_titled(self, word: Str) -> Int? {
 
 fn bytes_left(heap: Memory) -> Int { heap.bytes_of(heap.survivors()) }
 
-fn bytes_leaked(heap: Memory) -> Int { heap.bytes_of(heap.stranded()) }
+fn bytes_leaked(heap: Memory) -> Int { heap.bytes_of(heap.leaked()) }
 
 fn amount(heap: Memory, ids: [Int]) -> Text {
   "{bytes(heap.bytes_of(ids))} in {ids.size.with_noun("object", "objects")}"

@@ -20,7 +20,7 @@ fn write_totals<E>(trace: Trace, advice: Advice, add: fn([u8]) fails E) {
   )
   if advice.leaks.groups.is_empty() { return print(add, "No rings leak.") }
 
-  print(add, "\nLeaked {amount(advice.leaks.stranded)}, in or held by these rings:")
+  print(add, "\nLeaked {amount(advice.leaks.total)}, in or held by these rings:")
   for group in advice.leaks.groups { print(add, "  {heading(trace, group)}") }
 
   write_changes(trace, advice, add)
@@ -66,8 +66,8 @@ fn write_changes<E>(trace: Trace, advice: Advice, add: fn([u8]) fails E) {
     print(add, "Caution: the total includes {reachable} still in reach at the end, and not leaked.")
   }
 
-  if advice.newly_stranded.objects > 0 {
-    stranded = amount(advice.newly_stranded)
+  if advice.stranded.objects > 0 {
+    stranded = amount(advice.stranded)
     print(add, "Caution: this strands {stranded} that the program could still reach.")
   }
 
@@ -81,7 +81,7 @@ fn left_out(advice: Advice) -> Text {
 fn write_unfixed<E>(trace: Trace, advice: Advice, add: fn([u8]) fails E) {
   if advice.unfixed.leaks.groups.is_empty() { return print(add, "\nNo rings are left.") }
 
-  print(add, "\nLeft unfixed: {amount(advice.unfixed.leaks.stranded)}, in or held by these rings:")
+  print(add, "\nLeft unfixed: {amount(advice.unfixed.leaks.total)}, in or held by these rings:")
   for index, group in advice.unfixed.leaks.groups {
     print(add, "  {heading(trace, group)}")
     for field in group.fields {

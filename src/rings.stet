@@ -1,6 +1,6 @@
-// Finds the stranded objects at the end of a replay, and the rings that keep them there.
+// Finds the leaked objects at the end of a replay, and the rings that keep them there.
 //
-// A ring is a largest set of stranded objects that all hold one another: a strongly connected
+// A ring is a largest set of leaked objects that all hold one another: a strongly connected
 // component that has a cycle.
 import parallel
 import ./components { Group, Mark, find_rings, usual_stretch_size }
@@ -15,9 +15,9 @@ import ./trace { Amount, ObjectId, Trace }
 // The owner's field refers to the next hop's owner, and the last hop leads back to the first.
 pub data Hop { owner: ObjectId, field: FieldId }
 
-// What's stranded includes both the rings and all that only they hold. The groups are in order of
-// size, largest first.
-pub data Leaks { stranded: Amount, groups: List<Group> }
+// The total includes both the rings and all that only they hold. The groups are in order of size,
+// largest first.
+pub data Leaks { total: Amount, groups: List<Group> }
 
 // Returns the fields of all the rings, in the order that they were declared.
 pub fn fields_of(groups: [Group]) -> List<FieldId> {
@@ -61,51 +61,51 @@ pub fn find_leaks(
   claim shows_rings(trace, trace.schema.flags_for(weakened), result)
   claim result.bytes_left == bytes_never_freed(trace, outcome.freed_at)
   claim result.has_leaked == leaked_flags(trace, trace.schema.flags_for(weakened))
-  claim result.leaks.stranded.bytes == leaked_bytes(trace, trace.schema.flags_for(weakened))
+  claim result.leaks.total.bytes == leaked_bytes(trace, trace.schema.flags_for(weakened))
 
   is_weak = trace.schema.flags(weakened)
   (is_unreached, survivors) = parallel.both_complete(
     () => reach.unreachable_at_end(trace, is_weak),
     () => outcome.survivors(trace),
   )
-  is_stranded = find_leaked(trace, outcome, is_unreached)
-  prove is_stranded == leaked_flags(trace, is_weak)
+  has_leaked = find_leaked(trace, outcome, is_unreached)
+  prove has_leaked == leaked_flags(trace, is_weak)
 
-  (groups, marks) = find_rings(trace, is_weak, is_stranded, stretch_size)
+  (groups, marks) = find_rings(trace, is_weak, has_leaked, stretch_size)
   (paths, evidence) = parallel.both_complete(
-    () => find_paths(trace, is_weak, is_stranded, groups, marks),
-    () => gather(trace, is_weak, is_stranded, groups, marks),
+    () => find_paths(trace, is_weak, has_leaked, groups, marks),
+    () => gather(trace, is_weak, has_leaked, groups, marks),
   )
 
-  if not is_covered(trace, is_weak, is_stranded, paths, evidence) {
+  if not is_covered(trace, is_weak, has_leaked, paths, evidence) {
     panic("every ring has a shortest path")
   }
 
   Unfixed {
-    leaks: Leaks { stranded: trace.amount_of(is_stranded), groups },
+    leaks: Leaks { total: trace.amount_of(has_leaked), groups },
     paths,
     bytes_left: survivors.bytes,
-    has_leaked: is_stranded,
+    has_leaked,
   }
 }
 
 fn find_paths(
   trace: Trace,
   is_weak: [Bool],
-  is_stranded: [Bool],
+  has_leaked: [Bool],
   groups: [Group],
   take marks: List<Mark>,
 ) -> Paths {
   claim result.size == groups.size
   claim every index, paths in result {
     paths.size == groups[index].rings.size
-      and every path in paths { is_cycle(trace, is_weak, is_stranded, path) }
+      and every path in paths { is_cycle(trace, is_weak, has_leaked, path) }
   }
 
   var queue = List<ObjectId>()
   groups.map(group => group.rings.map(oldest => {
     cycle = shortest_cycle(trace, is_weak, oldest, edit marks, edit queue)
-    path_through(trace, is_weak, is_stranded, cycle)
+    path_through(trace, is_weak, has_leaked, cycle)
   }))
 }
 
@@ -145,14 +145,9 @@ fn shortest_cycle(
 }
 
 // Names the field that leads from each object to the next.
-fn path_through(
-  trace: Trace,
-  is_weak: [Bool],
-  is_stranded: [Bool],
-  cycle: [ObjectId],
-) -> List<Hop> {
+fn path_through(trace: Trace, is_weak: [Bool], has_leaked: [Bool], cycle: [ObjectId]) -> List<Hop> {
   require not cycle.is_empty()
-  claim is_cycle(trace, is_weak, is_stranded, result)
+  claim is_cycle(trace, is_weak, has_leaked, result)
 
   // Every hop is a strong reference in the final heap, and the last one closes the ring.
   claim result.size == cycle.size
@@ -166,12 +161,12 @@ fn path_through(
     invariant path.size == i
     invariant every at, hop in path {
       hop.owner == cycle[at]
-        and is_stranded[Int(hop.owner)]
+        and has_leaked[Int(hop.owner)]
         and not is_weak[Int(hop.field)]
         and trace.holds(hop.owner, hop.field, cycle[if at + 1 == cycle.size { 0 } else { at + 1 }])
     }
 
-    if not is_stranded[Int(owner)] { panic("each object on a ring has leaked") }
+    if not has_leaked[Int(owner)] { panic("each object on a ring has leaked") }
     next = cycle[if i + 1 == cycle.size { 0 } else { i + 1 }]
     link = trace.final_links(owner)
         .first_where(each => each.target == next and not is_weak[Int(each.field())])

@@ -4,8 +4,8 @@ import ./replay
 
 // Expects exactly the model's rings, each in the group for its fields.
 pub fn expect_same_leaks(leaks: Leaks, memory: Memory) {
-  stranded = memory.stranded()
-  expect leaks.stranded == Amount { objects: stranded.size, bytes: memory.bytes_of(stranded) }
+  leaked = memory.leaked()
+  expect leaks.total == Amount { objects: leaked.size, bytes: memory.bytes_of(leaked) }
   expect leaks.groups.sum(group => group.rings.size) == memory.rings().size
   expect leaks.groups.map(group => -group.members.bytes).is_sorted()
 
@@ -64,12 +64,12 @@ fn leaks_in(events: Str) -> Unfixed {
 
 test "a ring that the program can still reach isn't a leak" {
   expect leaks_in("store a x b\nstore b x c\nstore c x b\ndrop b\ndrop c").leaks
-    == Leaks { stranded: Amount {}, groups: [] }
+    == Leaks { total: Amount {}, groups: [] }
 }
 
-test "what a ring holds is stranded, but isn't a part of it" {
+test "what a ring holds has leaked, but isn't a part of it" {
   leaks = leaks_in("store a x a\nstore a y b\ndrop a\ndrop b").leaks
-  expect leaks.stranded == Amount { objects: 2, bytes: 16 }
+  expect leaks.total == Amount { objects: 2, bytes: 16 }
   expect leaks.groups.map(group => (group.fields, group.members.objects)) == [([FieldId(0)], 1)]
 }
 

@@ -88,7 +88,7 @@ fn chosen_and_best(program: Program) -> (Int, Int) {
   })
 
   leaked = ([choose_for(trace)] + allowed).map(
-    choice => rings.find_leaks(trace, replay.replay(trace, choice), choice).leaks.stranded.bytes
+    choice => rings.find_leaks(trace, replay.replay(trace, choice), choice).leaks.total.bytes
   )
   (leaked[0], leaked.min() else panic("there's a choice"))
 }

@@ -12,7 +12,7 @@ pub type Proposal = List<FieldId>
 
 pub data Savings {
   bytes: Int = 0,         // This is how much less is left at the end.
-  leaked_bytes: Int = 0,  // This is the part of that which was stranded.
+  leaked_bytes: Int = 0,  // This is the part of that which leaked with no changes.
   early_frees: Int = 0,   // These objects are freed while still in reach, but never used again.
 }
 

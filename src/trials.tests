@@ -13,7 +13,7 @@ pub fn model_savings(program: Program, weakened: [Int]) -> Savings? {
   after = try program.run(weakened)
   before = program.run([]) else panic("the program is valid")
   freed = before.survivors().filter(id => not after.survivors().has(id))
-  stranded = before.stranded()
+  leaked = before.leaked()
 
   var early_frees = 0
   for id, out_of_reach_at in program.out_of_reach_at() {
@@ -23,7 +23,7 @@ pub fn model_savings(program: Program, weakened: [Int]) -> Savings? {
 
   Savings {
     bytes: before.bytes_of(freed),
-    leaked_bytes: before.bytes_of(freed.filter(id => stranded.has(id))),
+    leaked_bytes: before.bytes_of(freed.filter(id => leaked.has(id))),
     early_frees,
   }
 }

@@ -27,7 +27,7 @@ pub data Advice {
   min_bytes: Int,
   left_out: List<Change>,
   savings: Savings,  // This is for all the changes together.
-  newly_stranded: Amount,
+  stranded: Amount,
   unfixed: Leaks,
   obstacles: Map<FieldId, Obstacle>,
 }
@@ -50,7 +50,7 @@ pub fn advise(trace: Trace, threshold: Threshold) -> Advice {
   after = replay.replay(trace, weakened) catch _ { panic("the changes are safe") }
   unfixed = rings.find_leaks(trace, after, weakened)
   obstacles = find_obstacles(trials, weakened, all_fields(left_out), leaks, unfixed)
-  newly_stranded = trials.stranded_between([], weakened)
+  stranded = trials.stranded_between([], weakened)
   Advice {
     remaining_bytes,
     leaks,
@@ -58,7 +58,7 @@ pub fn advise(trace: Trace, threshold: Threshold) -> Advice {
     min_bytes: threshold.min_bytes,
     left_out,
     savings,
-    newly_stranded,
+    stranded,
     unfixed,
     obstacles,
   }

@@ -20,7 +20,7 @@ pub fn write<E>(trace: Trace, runs: [Run], advice: Advice, add: fn([u8]) fails E
 
 fn leak_of(alone: Trace, weakened: [FieldId]) -> Int {
   outcome = replay.replay(alone, weakened) catch _ { panic("the changes are safe in each run") }
-  rings.find_leaks(alone, outcome, weakened).stranded.bytes
+  rings.find_leaks(alone, outcome, weakened).total.bytes
 }
 
 fn write_totals<E>(trace: Trace, runs: [Run], advice: Advice, add: fn([u8]) fails E) {
@@ -28,7 +28,7 @@ fn write_totals<E>(trace: Trace, runs: [Run], advice: Advice, add: fn([u8]) fail
   print(add, "Allocated {amount(allocated)}. Left at the end: {bytes(advice.remaining_bytes)}.")
   if advice.leaks.groups.is_empty() { return print(add, "No rings leak.") }
 
-  print(add, "\nLeaked {amount(advice.leaks.stranded)}, in or held by these rings:")
+  print(add, "\nLeaked {amount(advice.leaks.total)}, in or held by these rings:")
   for group in advice.leaks.groups { print(add, "  {heading(trace, group)}") }
 
   write_changes(trace, runs, advice, add)
@@ -81,8 +81,8 @@ fn write_changes<E>(trace: Trace, runs: [Run], advice: Advice, add: fn([u8]) fai
     print(add, "Caution: the total includes {reachable} still in reach at the end, and not leaked.")
   }
 
-  if advice.newly_stranded.objects > 0 {
-    stranded = amount(advice.newly_stranded)
+  if advice.stranded.objects > 0 {
+    stranded = amount(advice.stranded)
     print(add, "Caution: this strands {stranded} that the program could still reach.")
   }
 
@@ -92,7 +92,7 @@ fn write_changes<E>(trace: Trace, runs: [Run], advice: Advice, add: fn([u8]) fai
 fn write_unfixed<E>(trace: Trace, runs: [Run], advice: Advice, add: fn([u8]) fails E) {
   if advice.unfixed.groups.is_empty() { return print(add, "\nNo rings are left.") }
 
-  print(add, "\nLeft unfixed: {amount(advice.unfixed.stranded)}, in or held by these rings:")
+  print(add, "\nLeft unfixed: {amount(advice.unfixed.total)}, in or held by these rings:")
   for group in advice.unfixed.groups {
     print(add, "  {heading(trace, group)}")
     for field in group.fields {

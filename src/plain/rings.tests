@@ -1,6 +1,6 @@
-// Finds the stranded objects at the end of a replay, and the rings that keep them there.
+// Finds the leaked objects at the end of a replay, and the rings that keep them there.
 //
-// A ring is a largest set of stranded objects that all hold one another: a strongly connected
+// A ring is a largest set of leaked objects that all hold one another: a strongly connected
 // component that has a cycle.
 import graph { Graph }
 import ./reach
@@ -21,9 +21,9 @@ pub fn Amount.add(edit self, bytes: Int) {
 // The rings whose members hold one another by the same set of fields, with a path around each.
 pub data Group { fields: List<FieldId>, members: Amount = Amount {}, paths: List<List<Hop>> = [] }
 
-// What's stranded includes both the rings and all that only they hold. The groups are in order of
-// size, largest first.
-pub data Leaks { stranded: Amount, groups: List<Group> }
+// The total includes both the rings and all that only they hold. The groups are in order of size,
+// largest first.
+pub data Leaks { total: Amount, groups: List<Group> }
 
 // Returns the fields of all the rings, in the order that they were declared.
 pub fn Leaks.fields(self) -> List<FieldId> {
@@ -37,10 +37,10 @@ pub fn find_leaks(trace: Trace, outcome: Outcome, weakened: [FieldId]) -> Leaks 
   is_weak = trace.schema.flags(weakened)
   is_reachable = reach.reachable_at_end(trace, weakened)
 
-  var stranded = Amount {}, heap = Graph.new()
+  var total = Amount {}, heap = Graph.new()
   for id: ObjectId, object in trace.objects {
     if outcome.survives(id) and not is_reachable[Int(id)] {
-      stranded.add(object.bytes)
+      total.add(object.bytes)
       for link in trace.final_links(id) {
         if not is_weak[link.field] { heap.add(Int(link.target)) }
       }
@@ -49,7 +49,7 @@ pub fn find_leaks(trace: Trace, outcome: Outcome, weakened: [FieldId]) -> Leaks 
     heap.end_node()
   }
 
-  Leaks { stranded, groups: group_rings(trace, is_weak, heap) }
+  Leaks { total, groups: group_rings(trace, is_weak, heap) }
 }
 
 fn group_rings(trace: Trace, is_weak: SideTable<FieldId, Bool>, heap: Graph) -> List<Group> {

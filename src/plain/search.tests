@@ -66,9 +66,7 @@ fn recover_most(trials: Trials, leaks: Leaks, ranked: [FieldId]) -> Proposal {
   loop {
     needed = shrink(trials, plan, ranked)
     chosen = ranked.filter(field => needed.has(field))
-    if plan.fields.size == ranked.size or plan.leaked_bytes == leaks.stranded.bytes {
-      return chosen
-    }
+    if plan.fields.size == ranked.size or plan.leaked_bytes == leaks.total.bytes { return chosen }
 
     plan = improve(trials, plan, chosen, ranked) else return chosen
   }

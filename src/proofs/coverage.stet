@@ -30,14 +30,14 @@ spec fn is_start_noted(paths: Paths, evidence: Evidence, group: Int, ring: Int) 
   note.group != no_group and note.group == group and note.ring == ring and note.from_start == 0
 }
 
-spec fn is_among_stranded(is_weak: [Bool], is_stranded: [Bool], link: Link) -> Bool {
-  is_strong(is_weak, link.field()) and is_stranded.get(Int(link.target)) == true
+spec fn is_among_leaked(is_weak: [Bool], has_leaked: [Bool], link: Link) -> Bool {
+  is_strong(is_weak, link.field()) and has_leaked.get(Int(link.target)) == true
 }
 
 // The link leads down a level, or else stays in its owner's ring and isn't a shortcut.
 spec fn is_orderly(
   is_weak: [Bool],
-  is_stranded: [Bool],
+  has_leaked: [Bool],
   paths: Paths,
   evidence: Evidence,
   owner: Note,
@@ -50,20 +50,20 @@ spec fn is_orderly(
     Int(next.from_start)
   }
 
-  not is_among_stranded(is_weak, is_stranded, link)
+  not is_among_leaked(is_weak, has_leaked, link)
     or next.level < owner.level
     or (next.level == owner.level and share_ring(owner, next) and hops <= owner.from_start + 1)
 }
 
 spec fn is_way_back(
   is_weak: [Bool],
-  is_stranded: [Bool],
+  has_leaked: [Bool],
   evidence: Evidence,
   owner: Note,
   link: Link,
 ) -> Bool {
   next = note_of(evidence, Int(link.target))
-  is_among_stranded(is_weak, is_stranded, link)
+  is_among_leaked(is_weak, has_leaked, link)
     and share_ring(owner, next)
     and next.to_start < owner.to_start
 }
@@ -71,14 +71,14 @@ spec fn is_way_back(
 spec fn is_tied_to_start(
   trace: Trace,
   is_weak: [Bool],
-  is_stranded: [Bool],
+  has_leaked: [Bool],
   evidence: Evidence,
   id: Int,
 ) -> Bool {
   note = note_of(evidence, id)
   parent = note_of(evidence, Int(note.parent))
-  (any link in trace.links_of(id) { is_way_back(is_weak, is_stranded, evidence, note, link) })
-    and is_stranded.get(Int(note.parent)) == true
+  (any link in trace.links_of(id) { is_way_back(is_weak, has_leaked, evidence, note, link) })
+    and has_leaked.get(Int(note.parent)) == true
     and share_ring(note, parent)
     and parent.from_start < note.from_start
     and holds(trace, is_weak, Int(note.parent), id)
@@ -87,7 +87,7 @@ spec fn is_tied_to_start(
 spec fn is_noted(
   trace: Trace,
   is_weak: [Bool],
-  is_stranded: [Bool],
+  has_leaked: [Bool],
   paths: Paths,
   evidence: Evidence,
   id: Int,
@@ -95,64 +95,64 @@ spec fn is_noted(
   opaque
   note = note_of(evidence, id)
   (every link in trace.links_of(id) {
-    is_orderly(is_weak, is_stranded, paths, evidence, note, link)
+    is_orderly(is_weak, has_leaked, paths, evidence, note, link)
   })
     and (note.group == no_group
       or (path_of(paths, note).size > 0
         and (id == start_of(paths, note)
-          or is_tied_to_start(trace, is_weak, is_stranded, evidence, id))))
+          or is_tied_to_start(trace, is_weak, has_leaked, evidence, id))))
 }
 
 spec fn all_noted(
   trace: Trace,
   is_weak: [Bool],
-  is_stranded: [Bool],
+  has_leaked: [Bool],
   paths: Paths,
   evidence: Evidence,
 ) -> Bool {
-  every id in 0..is_stranded.size {
-    if is_stranded[id] { is_noted(trace, is_weak, is_stranded, paths, evidence, id) }
+  every id in 0..has_leaked.size {
+    if has_leaked[id] { is_noted(trace, is_weak, has_leaked, paths, evidence, id) }
   }
 }
 
 proof fn start_leads_to_member(
   trace: Trace,
   is_weak: [Bool],
-  is_stranded: [Bool],
+  has_leaked: [Bool],
   paths: Paths,
   evidence: Evidence,
   id: Int,
 ) {
-  require all_noted(trace, is_weak, is_stranded, paths, evidence)
-  require is_stranded.get(id) == true, note_of(evidence, id).group != no_group
+  require all_noted(trace, is_weak, has_leaked, paths, evidence)
+  require has_leaked.get(id) == true, note_of(evidence, id).group != no_group
   decreases note_of(evidence, id).from_start
   claim leads_to(trace, is_weak, start_of(paths, note_of(evidence, id)), id)
 
   note = note_of(evidence, id)
   if id != start_of(paths, note) {
-    start_leads_to_member(trace, is_weak, is_stranded, paths, evidence, Int(note.parent))
+    start_leads_to_member(trace, is_weak, has_leaked, paths, evidence, Int(note.parent))
   }
 }
 
 proof fn member_leads_to_start(
   trace: Trace,
   is_weak: [Bool],
-  is_stranded: [Bool],
+  has_leaked: [Bool],
   paths: Paths,
   evidence: Evidence,
   id: Int,
 ) {
-  require all_noted(trace, is_weak, is_stranded, paths, evidence)
-  require is_stranded.get(id) == true, note_of(evidence, id).group != no_group
+  require all_noted(trace, is_weak, has_leaked, paths, evidence)
+  require has_leaked.get(id) == true, note_of(evidence, id).group != no_group
   decreases note_of(evidence, id).to_start
   claim leads_to(trace, is_weak, id, start_of(paths, note_of(evidence, id)))
 
   note = note_of(evidence, id)
   if id != start_of(paths, note)
       and trace.links_of(id)
-          .first_where(each => is_way_back(is_weak, is_stranded, evidence, note, each))
+          .first_where(each => is_way_back(is_weak, has_leaked, evidence, note, each))
         is some(link) {
-    member_leads_to_start(trace, is_weak, is_stranded, paths, evidence, Int(link.target))
+    member_leads_to_start(trace, is_weak, has_leaked, paths, evidence, Int(link.target))
   }
 }
 
@@ -181,105 +181,105 @@ spec fn is_on_track(paths: Paths, evidence: Evidence, cycle: [Hop], hops: Int) -
 proof fn stays_on_track(
   trace: Trace,
   is_weak: [Bool],
-  is_stranded: [Bool],
+  has_leaked: [Bool],
   paths: Paths,
   evidence: Evidence,
   cycle: [Hop],
   hops: Int,
 ) {
-  require all_noted(trace, is_weak, is_stranded, paths, evidence)
-  require is_cycle(trace, is_weak, is_stranded, cycle), 1 <= hops <= cycle.size
+  require all_noted(trace, is_weak, has_leaked, paths, evidence)
+  require is_cycle(trace, is_weak, has_leaked, cycle), 1 <= hops <= cycle.size
   decreases hops
   claim is_on_track(paths, evidence, cycle, hops)
 
   if hops > 1 {
-    stays_on_track(trace, is_weak, is_stranded, paths, evidence, cycle, hops - 1)
+    stays_on_track(trace, is_weak, has_leaked, paths, evidence, cycle, hops - 1)
   }
 }
 
 proof fn cycle_is_listed(
   trace: Trace,
   is_weak: [Bool],
-  is_stranded: [Bool],
+  has_leaked: [Bool],
   paths: Paths,
   evidence: Evidence,
   cycle: [Hop],
 ) {
-  require all_noted(trace, is_weak, is_stranded, paths, evidence)
-  require cycle.size > 0, is_cycle(trace, is_weak, is_stranded, cycle)
+  require all_noted(trace, is_weak, has_leaked, paths, evidence)
+  require cycle.size > 0, is_cycle(trace, is_weak, has_leaked, cycle)
   claim is_listed(trace, is_weak, paths, Int(cycle[0].owner))
 
   id = Int(cycle[0].owner)
-  stays_on_track(trace, is_weak, is_stranded, paths, evidence, cycle, cycle.size)
-  start_leads_to_member(trace, is_weak, is_stranded, paths, evidence, id)
-  member_leads_to_start(trace, is_weak, is_stranded, paths, evidence, id)
+  stays_on_track(trace, is_weak, has_leaked, paths, evidence, cycle, cycle.size)
+  start_leads_to_member(trace, is_weak, has_leaked, paths, evidence, id)
+  member_leads_to_start(trace, is_weak, has_leaked, paths, evidence, id)
 }
 
 proof fn every_ring_is_listed(
   trace: Trace,
   is_weak: [Bool],
-  is_stranded: [Bool],
+  has_leaked: [Bool],
   paths: Paths,
   evidence: Evidence,
 ) {
-  require all_noted(trace, is_weak, is_stranded, paths, evidence)
-  claim lists_every_ring(trace, is_weak, is_stranded, paths)
+  require all_noted(trace, is_weak, has_leaked, paths, evidence)
+  claim lists_every_ring(trace, is_weak, has_leaked, paths)
 
   prove every cycle: List<Hop> {
-    if cycle.size > 0 and is_cycle(trace, is_weak, is_stranded, cycle) {
+    if cycle.size > 0 and is_cycle(trace, is_weak, has_leaked, cycle) {
       is_listed(trace, is_weak, paths, Int(cycle[0].owner))
     }
   } by {
-    cycle_is_listed(trace, is_weak, is_stranded, paths, evidence, cycle)
+    cycle_is_listed(trace, is_weak, has_leaked, paths, evidence, cycle)
   }
 }
 
 proof fn path_is_shortest(
   trace: Trace,
   is_weak: [Bool],
-  is_stranded: [Bool],
+  has_leaked: [Bool],
   paths: Paths,
   evidence: Evidence,
   group: Int,
   ring: Int,
 ) {
-  require all_noted(trace, is_weak, is_stranded, paths, evidence)
+  require all_noted(trace, is_weak, has_leaked, paths, evidence)
   require is_start_noted(paths, evidence, group, ring)
-  claim is_shortest(trace, is_weak, is_stranded, paths[group][ring])
+  claim is_shortest(trace, is_weak, has_leaked, paths[group][ring])
 
   path = paths[group][ring]
   prove every cycle: List<Hop> {
     if cycle.size > 0
-        and is_cycle(trace, is_weak, is_stranded, cycle)
+        and is_cycle(trace, is_weak, has_leaked, cycle)
         and cycle[0].owner == path[0].owner {
       path.size <= cycle.size
     }
   } by {
-    stays_on_track(trace, is_weak, is_stranded, paths, evidence, cycle, cycle.size)
+    stays_on_track(trace, is_weak, has_leaked, paths, evidence, cycle, cycle.size)
   }
 }
 
 proof fn every_path_is_shortest(
   trace: Trace,
   is_weak: [Bool],
-  is_stranded: [Bool],
+  has_leaked: [Bool],
   paths: Paths,
   evidence: Evidence,
 ) {
-  require all_noted(trace, is_weak, is_stranded, paths, evidence)
+  require all_noted(trace, is_weak, has_leaked, paths, evidence)
   require every group in 0..paths.size {
     every ring in 0..paths[group].size { is_start_noted(paths, evidence, group, ring) }
   }
 
   claim every group in paths {
-    every path in group { is_shortest(trace, is_weak, is_stranded, path) }
+    every path in group { is_shortest(trace, is_weak, has_leaked, path) }
   }
 
   prove every group in 0..paths.size {
     every ring in 0..paths[group].size {
-      is_shortest(trace, is_weak, is_stranded, paths[group][ring])
+      is_shortest(trace, is_weak, has_leaked, paths[group][ring])
     }
   } by {
-    path_is_shortest(trace, is_weak, is_stranded, paths, evidence, group, ring)
+    path_is_shortest(trace, is_weak, has_leaked, paths, evidence, group, ring)
   }
 }
