@@ -223,16 +223,16 @@ fn Proofreader.read_rises(edit self) {
 
 fn Proofreader.read_cautions(edit self, before: Memory) {
   after = @heap()
-  var early = 0
+  var freed_in_reach = 0
   for id, out_of_reach_at in @program.out_of_reach_at() {
     freed_at = after.objects[id].freed_at else continue
-    if freed_at < (out_of_reach_at else Int.max_value()) { early += 1 }
+    if freed_at < (out_of_reach_at else Int.max_value()) { freed_in_reach += 1 }
   }
 
-  if early > 0 {
+  if freed_in_reach > 0 {
+    objects = freed_in_reach.with_noun("object", "objects")
     expect @next()
-      == "Caution: this frees {early.with_noun("object", "objects")} that the program could "
-        + "still reach, but never uses again."
+      == "Caution: this frees {objects} that the program could still reach, but never uses again."
   }
 
   in_reach = bytes_left(before) - bytes_left(after) - @leak_recovered(@weakened)

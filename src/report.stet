@@ -53,8 +53,8 @@ fn write_changes<E>(trace: Trace, advice: Advice, add: fn([u8]) fails E) {
     print(add, "Caution: change {rise.place + 1} raises the leak {sizes}.")
   }
 
-  if savings.early_frees > 0 {
-    objects = counted(savings.early_frees, "object")
+  if savings.freed_in_reach > 0 {
+    objects = counted(savings.freed_in_reach, "object")
     print(
       add,
       "Caution: this frees {objects} that the program could still reach, but never uses again.",
@@ -104,7 +104,7 @@ fn reason(trace: Trace, obstacle: Obstacle) -> Text {
   match obstacle {
     :fixed => "is declared fixed"
     :left_out => "is in a change that was left out"
-    :unsafe(free) => "can't be weak: {early_free(trace, free)}"
+    :unsafe(free) => "can't be weak: {unsafe_free(trace, free)}"
     :strands(recovered, stranded) => {
       effect = "recovers {bytes(recovered)} of the leak and strands {bytes(stranded)}"
       "could be weak, but that {effect}"
@@ -116,7 +116,7 @@ fn reason(trace: Trace, obstacle: Obstacle) -> Text {
   }
 }
 
-fn early_free(trace: Trace, free: UnsafeFree) -> Text {
+fn unsafe_free(trace: Trace, free: UnsafeFree) -> Text {
   run = trace.run_of(free.object)
   freed = "{trace.describe(free.object)} would be freed at line {free.line - run.lines_before}"
   used = "is used at line {trace.objects[free.object].last_use - run.lines_before}"

@@ -215,6 +215,6 @@ fn safe_alone(sections: Sections) -> List<(FieldId, Savings)> {
 // pointer back to an owner over one from it.
 fn rank(take candidates: List<(FieldId, Savings)>) -> List<FieldId> {
   candidates
-    .sorted_by(((field, savings)) => (savings.early_frees, -savings.leaked_bytes, field))
+    .sorted_by(((field, savings)) => (savings.freed_in_reach, -savings.leaked_bytes, field))
     .map(((field, _)) => field)
 }

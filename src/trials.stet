@@ -11,15 +11,15 @@ import ./trace { never_line }
 pub type Proposal = List<FieldId>
 
 pub data Savings {
-  bytes: Int = 0,         // This is how much less is left at the end.
-  leaked_bytes: Int = 0,  // This is the part of that which leaked with no changes.
-  early_frees: Int = 0,   // These objects are freed while still in reach, but never used again.
+  bytes: Int = 0,           // This is how much less is left at the end.
+  leaked_bytes: Int = 0,    // This is the part of that which leaked with no changes.
+  freed_in_reach: Int = 0,  // This many objects are freed while in reach, but never used again.
 }
 
 pub inline fn Savings.add(edit self, more: Savings) {
   @bytes += more.bytes
   @leaked_bytes += more.leaked_bytes
-  @early_frees += more.early_frees
+  @freed_in_reach += more.freed_in_reach
 }
 
 fn Savings.plus(self, more: Savings) -> Savings {
@@ -32,7 +32,7 @@ fn Savings.minus(self, less: Savings) -> Savings {
   Savings {
     bytes: @bytes - less.bytes,
     leaked_bytes: @leaked_bytes - less.leaked_bytes,
-    early_frees: @early_frees - less.early_frees,
+    freed_in_reach: @freed_in_reach - less.freed_in_reach,
   }
 }
 
@@ -306,7 +306,7 @@ simd fn Batch.free(edit self, excerpt: Excerpt, event: Int, freed_in: Lanes) {
       @tally.add(lanes, Savings {
         bytes: member.bytes_left,
         leaked_bytes: if member.reachable_until == never_line { 0 } else { member.bytes_left },
-        early_frees: Int(line < member.reachable_until),
+        freed_in_reach: Int(line < member.reachable_until),
       })
 
       for link in excerpt.links[member.first_link..member.end_link] {

@@ -15,16 +15,16 @@ pub fn model_savings(program: Program, weakened: [Int]) -> Savings? {
   freed = before.survivors().filter(id => not after.survivors().has(id))
   leaked = before.leaked()
 
-  var early_frees = 0
+  var freed_in_reach = 0
   for id, out_of_reach_at in program.out_of_reach_at() {
     line = after.objects[id].freed_at else continue
-    if line < (out_of_reach_at else never_line) { early_frees += 1 }
+    if line < (out_of_reach_at else never_line) { freed_in_reach += 1 }
   }
 
   Savings {
     bytes: before.bytes_of(freed),
     leaked_bytes: before.bytes_of(freed.filter(id => leaked.has(id))),
-    early_frees,
+    freed_in_reach,
   }
 }
 

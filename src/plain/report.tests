@@ -68,8 +68,8 @@ fn write_changes<E>(trace: Trace, runs: [Run], advice: Advice, add: fn([u8]) fai
     }
   }
 
-  if savings.early_frees > 0 {
-    objects = counted(savings.early_frees, "object")
+  if savings.freed_in_reach > 0 {
+    objects = counted(savings.freed_in_reach, "object")
     print(
       add,
       "Caution: this frees {objects} that the program could still reach, but never uses again.",

@@ -127,7 +127,7 @@ fn rank_candidates(trials: Trials, leaks: Leaks) -> List<FieldId> {
     if verdict is :safe(savings) { candidates.push((fields[index], savings)) }
   }
 
-  candidates.sort_by(((_, savings)) => (savings.early_frees, -savings.leaked_bytes))
+  candidates.sort_by(((_, savings)) => (savings.freed_in_reach, -savings.leaked_bytes))
   candidates.map(((field, _)) => field)
 }
 

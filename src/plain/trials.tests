@@ -6,7 +6,7 @@ import ./schema { FieldId }
 import ./trace { Line, ObjectId, Trace, never_line }
 
 pub type Proposal = List<FieldId>
-pub data Savings { bytes: Int = 0, leaked_bytes: Int = 0, early_frees: Int = 0 }
+pub data Savings { bytes: Int = 0, leaked_bytes: Int = 0, freed_in_reach: Int = 0 }
 pub type Verdict = safe(Savings) | unsafe(UnsafeFree)
 
 pub type Trials {
@@ -25,7 +25,7 @@ pub fn Trials.verdict(self, proposal: Proposal) -> Verdict {
   var savings = Savings {}
   for id: ObjectId, object in @trace.objects {
     until = @reachable_until[Int(id)]
-    if outcome.freed_at[Int(id)] < until { savings.early_frees += 1 }
+    if outcome.freed_at[Int(id)] < until { savings.freed_in_reach += 1 }
     if outcome.survives(id) or not @as_declared.survives(id) { continue }
     savings.bytes += object.bytes
     if until != never_line { savings.leaked_bytes += object.bytes }
