@@ -1,4 +1,4 @@
-// Gives first place to fields that a part's plan refused, and finds the plans that then do better.
+// Gives first place to fields that a part's plan refused, and makes the swaps that then do better.
 //
 // There's an attempt for each such field on each group of rings, and each is an order of all the
 // fields. But most come to the same few plans. So each order's plan is guessed from the conflicts
@@ -9,40 +9,100 @@ import ./conflicts { Conflicts, Unsafe, batch_size }
 import ./counters { lane_count }
 import ./schema { FieldId }
 import ./sections { Sections }
+import ./share { Share }
 import ./trials { Outcome, Proposal, judge_whole }
 import ./turns { Growth, grow }
-
-// A part's fields that are safe alone, best first. Its plan is what `grow` makes of the fields that
-// the plan needs, and then the rest. The needed ones are in the order of their ranks.
-pub data Share { ranked: List<FieldId>, plan: Growth, needed: Proposal }
 
 // A field that was refused, and the ranked fields of a ring that it's still on. What was needed
 // comes second, so that it's all kept if none of it conflicts. If some has to give way, that's the
 // worst ranked in one attempt, and the best in the one that's reversed.
 pub data Attempt { field: FieldId, is_reversed: Bool, on_ring: [FieldId] }
 
-fn Share.order_for(self, attempt: Attempt) -> List<FieldId> {
-  var order = Set.of([attempt.field])
-  order.extend(if attempt.is_reversed { @needed.reversed() } else { copy @needed })
-  order.extend(attempt.on_ring)
-  order.extend(@ranked)
+pub fn attempts_on(share: Share, on_rings: [List<FieldId>]) -> List<Attempt> {
+  taken = Set.of(share.plan.taken)
+  var attempts = List<Attempt>()
+  for on_ring in on_rings {
+    for field in on_ring {
+      if taken.has(field) { continue }
+      for is_reversed in [false, true] { attempts.push(Attempt { field, is_reversed, on_ring }) }
+    }
+  }
+
+  attempts
+}
+
+fn Attempt.order(self, share: Share) -> List<FieldId> {
+  var order = Set.of([@field])
+  order.extend(if @is_reversed { share.needed.reversed() } else { copy share.needed })
+  order.extend(@on_ring)
+  order.extend(share.ranked)
   order.into_list()
 }
 
 // A swap has the fields that are in just one of the part's plan and a better one, in the order of
 // their ranks. Each attempt has its own swap's place in the list, unless it does no better.
-pub data Swaps { found: Set<List<FieldId>> = Set(), by_attempt: List<Int?> = [] }
+data Swaps { found: Set<List<FieldId>> = Set(), by_attempt: List<Int?> = [] }
+
+// The attempts are all tried side by side against the same plan. The swaps that do better are then
+// made in turn, if they still do. Returns none if there are no such swaps.
+//
+// Each turn is a replay that has to wait for the last, and thousands of attempts may come to one
+// swap. So two kinds of turn are skipped. The plain adviser takes them all (`improve` in
+// plain/search.tests).
+pub fn improved_share(sections: Sections, share: Share, attempts: [Attempt]) -> Share? {
+  swaps = find_swaps(sections, share, attempts)
+  if swaps.found.is_empty() { return none }
+
+  plan = Set.of(share.plan.taken)
+  added = swaps.found.map(swap => Set.of(swap.filter(field => not plan.has(field))))
+  var best = copy plan, had_turn = Set<(Int, List<FieldId>)>(), tried_on_best = Set<Int>()
+  for at, found in swaps.by_attempt {
+    swap = found else continue
+
+    // A swap that repeats an earlier one, adding its fields in the same order, is skipped even if
+    // `best` has changed since. One that failed then might do better now, and the plain adviser
+    // would make it. So the two could choose differently, though no test has shown that.
+    if not had_turn.add((swap, added_first(attempts[at], added[swap]))) { continue }
+
+    // This skip loses nothing. Until `best` changes, a swap that failed would fail again, and the
+    // one that was just made has nothing left to do.
+    if not tried_on_best.add(swap) { continue }
+
+    toggles = swaps.found.key_at(swap).filter(field => best.has(field) == plan.has(field))
+    :safe(more) = judge_whole(sections, best, [toggles])[0] else continue
+    if more.leaked_bytes <= 0 { continue }
+    for field in toggles {
+      if not best.swap_remove(field) { best.add(field) }
+    }
+
+    tried_on_best = Set.of([swap])
+  }
+
+  Share.around(sections, share.ranked, best)
+}
+
+// Returns a short key for the order in which an attempt adds its swap's fields. That order is these
+// fields, and then the rest by their ranks, which is how `added` has them.
+//
+// The order makes no difference to what a swap does. But each new order earns it another turn,
+// after other swaps may have been made, so leaving it out of the key could change a report.
+fn added_first(attempt: Attempt, added: Set<FieldId>) -> List<FieldId> {
+  next = attempt.on_ring.filter(field => field != attempt.field and added.has(field))
+  by_rank =
+    List.filled_by(next.size + 1, at => added.key_at(at)).filter(field => field != attempt.field)
+  if by_rank.starts_with(next) { [attempt.field] } else { [attempt.field] + next }
+}
 
 // This is enough replays to find a conflict of ten fields among thousands.
 const learning_steps = 128
 
 // Growing a plan takes a lane for each field, and a few replays even if there are few fields.
-pub fn is_worth_learning(attempts: Int, fields: Int, steps: Int = learning_steps) -> Bool {
+fn is_worth_learning(attempts: Int, fields: Int, steps: Int = learning_steps) -> Bool {
   attempts * (fields + 2 * lane_count) > 2 * min(steps, fields) * lane_count
 }
 
 // The limit on steps only changes how the work is done.
-pub fn find_swaps(
+fn find_swaps(
   sections: Sections,
   share: Share,
   attempts: [Attempt],
@@ -173,7 +233,7 @@ fn Finder.fault_in(self, guesses: Guesses, place: Int) -> Unsafe {
 
 // Settles the attempts at these places with no guessing.
 fn Finder.grow_each(edit self, attempts: [Attempt], places: [Int]) -> List<Growth> {
-  orders = places.map(at => @share.order_for(attempts[at]))
+  orders = places.map(at => attempts[at].order(@share))
   distinct = Set.of(orders)
   grown = parallel.map(distinct.keys(), order => grow(@sections, order))
   findings = @judge(grown.map(growth => {
