@@ -142,7 +142,7 @@ so the advice may be unsafe for the rest.
    crowded out, going by the conflicts that it has learned (src/swaps.stet, src/conflicts.stet,
    src/classes.stet). If that choice strands anything, the fields that don't make the leak smaller
    are turned down (src/effects.stet, src/pruning.stet, src/cuts.stet), and the others get another
-   chance (src/offers.stet). A plain replay of the whole trace then confirms the choice
+   chance (src/settling.stet). A plain replay of the whole trace then confirms the choice
    (src/replay.stet).
 5. **Listing.** The chosen fields are sorted into changes (src/changes.stet). If any are left out
    (src/shortlist.stet, src/credits.stet), the shorter list is confirmed afresh. The leak is

@@ -10,18 +10,16 @@
 // the leak, with all the fields.
 //
 // Whether a field is taken or given back only depends on its own part of the trace. So each part is
-// searched by itself.
+// searched by itself. This file has the stages, and what each does to a part is in share.stet,
+// swaps.stet and settling.stet.
 import parallel
-import ./offers { topped_up, worth_offering }
 import ./parts { Parts }
-import ./pruning { prune }
 import ./rings { Leaks }
 import ./schema { FieldId }
-import ./sections { Sections }
+import ./settling { settled, without_turned_down }
 import ./share { Share, ranked_fields }
 import ./swaps { attempts_on, improved_share }
 import ./trials { Proposal }
-import ./turns { grow }
 
 pub type Search {
   // This is safe, and would recover fewer leaked bytes without any one of its fields.
@@ -91,44 +89,4 @@ pub fn Search.settle(edit self, parts: Parts, strands_anything: Bool) -> Bool {
   }
 
   true
-}
-
-fn without_turned_down(sections: Sections, share: Share) -> Share {
-  turned_down = Set.of(prune(sections, share.needed).turned_down)
-  if turned_down.is_empty() { return share }
-  Share.of(sections, share.ranked.filter(field => not turned_down.has(field)))
-}
-
-// It seldom takes more than three rounds, but nothing else says that they end.
-const settling_rounds = 16
-
-// Prunes the fields, and then gives the others a chance to make the leak smaller still.
-fn settled(sections: Sections, ranked: [FieldId], fields: Proposal) -> Proposal {
-  var chosen = prune(sections, fields).kept, barred = Set<FieldId>()
-  for _ in 0..settling_rounds {
-    allowed = worth_offering(sections, chosen).difference(barred)
-    offered = pruning.best_first(sections, chosen, ranked.filter(field => allowed.has(field)))
-    if offered.is_empty() { break }
-
-    // A field that gains nothing is taken too, since a ring may need two or more.
-    safe = Set.of(grow(sections, copy chosen + offered.map(toggle => toggle.field)).taken)
-    added = pruning.toggle_in_turn(
-      sections,
-      chosen,
-      offered.filter(toggle => safe.has(toggle.field)),
-      toggle => toggle.gain >= 0,
-    )
-    if added.is_empty() { break }
-
-    // What a new field strands may only be freed by one that it makes needless. Both are then given
-    // back, so the new one is barred, and the other comes back in the next round.
-    pruned = prune(sections, copy chosen + added.map(toggle => toggle.field))
-    failed = pruned.turned_down.filter(field => allowed.has(field))
-    if pruned.kept == chosen and failed.is_empty() { break }
-    barred.extend(failed)
-    chosen = pruned.kept
-  }
-
-  // A field may have been barred for what it only did along with others.
-  topped_up(sections, ranked, chosen)
 }

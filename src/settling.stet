@@ -1,16 +1,60 @@
-// Finds the fields that could still make the leak smaller, on top of a pruned choice.
+// Settles a part's choice by the size of the leak. It prunes the choice, and offers a place to the
+// fields that could still make the leak smaller.
 import parallel
 import ./cuts { cutting_fields }
 import ./effects { weigh }
 import ./excerpt { Excerpt, first_candidate }
-import ./pruning { Toggle, best_first, has_spare_field, is_spare, window_size }
+import ./pruning { Toggle, best_first, has_spare_field, is_spare, prune, window_size }
 import ./schema { FieldId }
 import ./sections { Sections }
+import ./share { Share }
 import ./trace { never_line }
 import ./trials { Proposal, judge_with_fates }
+import ./turns { grow }
+
+// Starts the part's search again, without the fields that pruning turns down.
+pub fn without_turned_down(sections: Sections, share: Share) -> Share {
+  turned_down = Set.of(prune(sections, share.needed).turned_down)
+  if turned_down.is_empty() { return share }
+  Share.of(sections, share.ranked.filter(field => not turned_down.has(field)))
+}
+
+// It seldom takes more than three rounds, but nothing else says that they end.
+const settling_rounds = 16
+
+// Prunes the fields, and then gives the others a chance to make the leak smaller still.
+pub fn settled(sections: Sections, ranked: [FieldId], fields: Proposal) -> Proposal {
+  var chosen = prune(sections, fields).kept, barred = Set<FieldId>()
+  for _ in 0..settling_rounds {
+    allowed = worth_offering(sections, chosen).difference(barred)
+    offered = best_first(sections, chosen, ranked.filter(field => allowed.has(field)))
+    if offered.is_empty() { break }
+
+    // A field that gains nothing is taken too, since a ring may need two or more.
+    safe = Set.of(grow(sections, copy chosen + offered.map(toggle => toggle.field)).taken)
+    added = pruning.toggle_in_turn(
+      sections,
+      chosen,
+      offered.filter(toggle => safe.has(toggle.field)),
+      toggle => toggle.gain >= 0,
+    )
+    if added.is_empty() { break }
+
+    // What a new field strands may only be freed by one that it makes needless. Both are then given
+    // back, so the new one is barred, and the other comes back in the next round.
+    pruned = prune(sections, copy chosen + added.map(toggle => toggle.field))
+    failed = pruned.turned_down.filter(field => allowed.has(field))
+    if pruned.kept == chosen and failed.is_empty() { break }
+    barred.extend(failed)
+    chosen = pruned.kept
+  }
+
+  // A field may have been barred for what it only did along with others.
+  topped_up(sections, ranked, chosen)
+}
 
 // Returns the fields that could recover more, or stand in for one that cuts something off.
-pub fn worth_offering(sections: Sections, chosen: Proposal) -> Set<FieldId> {
+fn worth_offering(sections: Sections, chosen: Proposal) -> Set<FieldId> {
   cutting = cutting_fields(sections, chosen)
   shares = sections.split(chosen.filter(field => not cutting.has(field)))
   found = parallel.filled_by(shares.size, at => holding_leak(sections.excerpts[at], shares[at]))
@@ -30,7 +74,7 @@ fn holding_leak(excerpt: Excerpt, weakened: Proposal) -> List<FieldId> {
 }
 
 // Takes, one at a time, any field that makes the leak smaller and leaves every field needed.
-pub fn topped_up(sections: Sections, ranked: [FieldId], take start: Proposal) -> Proposal {
+fn topped_up(sections: Sections, ranked: [FieldId], take start: Proposal) -> Proposal {
   var chosen = start
   loop {
     (size, allowed) = (chosen.size, worth_offering(sections, chosen))
