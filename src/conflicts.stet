@@ -7,7 +7,7 @@ import ./counters { lane_count }
 import ./excerpt { Excerpt }
 import ./schema { FieldId }
 import ./sections { Sections }
-import ./trials { Proposal, judge }
+import ./trials { Proposal, excerpt_totals }
 import ./turns { Growth }
 
 pub type Conflicts {
@@ -70,7 +70,7 @@ fn narrowed(excerpt: Excerpt, take suspects: List<Suspect>, step_limit: Int) -> 
   for _ in 0..step_limit {
     open = List.filled_by(suspects.size, at => at).filter(at => not suspects[at].rest.is_empty())
     if open.is_empty() { break }
-    for lane, verdict in judge(excerpt, open.size, lane => suspects[open[lane]].probe()) {
+    for lane, verdict in excerpt_totals(excerpt, open.size, lane => suspects[open[lane]].probe()) {
       suspects[open[lane]].narrow(verdict is :safe(_))
     }
   }

@@ -10,7 +10,7 @@ import ./counters { Lanes }
 import ./excerpt { Excerpt, first_candidate }
 import ./schema { FieldId }
 import ./sections { Sections }
-import ./trials { Proposal, judge_with_fates }
+import ./trials { Proposal, excerpt_totals_and_fates }
 
 // The leak is this many bytes smaller with the fields than without them.
 data Cut { fields: List<FieldId> = [], gain: Int = 0 }
@@ -58,7 +58,7 @@ pub fn cutting_fields(sections: Sections, chosen: Proposal) -> Set<FieldId> {
 }
 
 fn cutting_fields_in(excerpt: Excerpt, chosen: Proposal) -> List<FieldId> {
-  (_, fates) = judge_with_fates(excerpt, [[], copy chosen])
+  (_, fates) = excerpt_totals_and_fates(excerpt, [[], copy chosen])
   var is_cutting = List.filled(first_candidate + excerpt.fields.size, false)
   var links = copy excerpt.roots
   for node, fate in fates {
@@ -75,7 +75,7 @@ fn cutting_fields_in(excerpt: Excerpt, chosen: Proposal) -> List<FieldId> {
 // Sorts the fields that the larger proposal adds into cuts.
 fn find_cuts(excerpt: Excerpt, smaller: Proposal, larger: Proposal) -> List<Cut> {
   if smaller.size == larger.size { return [] }
-  (_, fates) = judge_with_fates(excerpt, [copy smaller, copy larger])
+  (_, fates) = excerpt_totals_and_fates(excerpt, [copy smaller, copy larger])
   is_changed = fates.map(fate => differs(fate.in_reach) or differs(fate.freed))
   var is_counted = List.filled(first_candidate + excerpt.fields.size, true)
   var is_added = is_counted.map(_ => false)

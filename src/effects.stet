@@ -5,7 +5,7 @@ import ./excerpt { Excerpt }
 import ./schema { FieldId }
 import ./sections { Sections }
 import ./trace { never_line }
-import ./trials { Proposal, each_verdict, judge_with_fates, savings_in }
+import ./trials { Proposal, each_verdict, excerpt_totals_and_fates, savings_in }
 
 // These are all bytes, on top of some proposal.
 pub data Effect {
@@ -49,7 +49,7 @@ fn weigh_shares(excerpt: Excerpt, base: Proposal, shares: [List<FieldId>]) -> Li
 pub const toggles_per_batch = lane_count - 1
 
 fn weigh_batch(excerpt: Excerpt, base: Proposal, toggles: [List<FieldId>]) -> List<Effect?> {
-  (verdicts, fates) = judge_with_fates(excerpt, [List<FieldId>()] + toggles, base)
+  (verdicts, fates) = excerpt_totals_and_fates(excerpt, [List<FieldId>()] + toggles, base)
 
   // These are both of objects that are in reach with no changes.
   var leaked = [0; lane_count], stranded = [0; lane_count]

@@ -6,7 +6,7 @@ import ./parser { parse }
 import ./parts { Parts }
 import ./reach
 import ./replay
-import ./trials { judge_whole, toggled }
+import ./trials { part_differences_by_variation, toggled }
 
 fn model_heap(program: Program, proposal: Proposal) -> Memory? {
   program.run(proposal.map(field => Int(field)))
@@ -42,7 +42,10 @@ test "each toggle has the model's effect, however its part is cut up" (seed: u64
       toggles = List.filled_by(8 * fields.size, _ => fields.filter(_ => rng.chance(0.4)))
       expect parts.with_sections(part, sections => weigh(sections, base, toggles))
         == toggles.map(toggle => model_effect(program, base, toggle))
-      outcomes = parts.with_sections(part, sections => judge_whole(sections, Set.of(base), toggles))
+      outcomes = parts.with_sections(
+        part,
+        sections => part_differences_by_variation(sections, Set.of(base), toggles),
+      )
       expect outcomes.map(outcome => if outcome is :safe(more) { more.leaked_bytes } else { none })
         == toggles.map(toggle => model_effect(program, base, toggle)?.recovered)
     }

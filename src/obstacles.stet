@@ -32,7 +32,7 @@ pub fn find_obstacles(
   unasked = Set.of(all_fields(left_out))
   new_fields = trace.schema.changeable(fields)
     .filter(field => not additions.has(field) and not unasked.has(field))
-  new_additions = judge_additions(trace, history, reachable_until, choice.fields, new_fields)
+  new_additions = review_new_fields(trace, history, reachable_until, choice.fields, new_fields)
   Map.of(fields, field => {
     if unasked.has(field) { return (field, Obstacle.left_out) }
     (field, obstacle(additions.get(field), new_additions.get(field)))
@@ -41,7 +41,7 @@ pub fn find_obstacles(
 
 // Judges fields that weren't candidates, each on top of the chosen ones. They may join parts that
 // were separate, so the trace is cut up afresh.
-fn judge_additions(
+fn review_new_fields(
   trace: Trace,
   history: History,
   reachable_until: [Line],

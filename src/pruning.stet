@@ -78,12 +78,12 @@ pub fn toggle_in_turn(
   for window in toggles.chunks(window_size) {
     var pending = copy window
     while not pending.is_empty() {
-      runs = List.filled_by(pending.size, at => {
+      prefixes = List.filled_by(pending.size, at => {
         pending[..at].filter(accepts).map(toggle => toggle.field) + [pending[at].field]
       })
 
       var before = Effect {}, exact_count = pending.size
-      for at, found in weigh(sections, proposal, runs) {
+      for at, found in weigh(sections, proposal, prefixes) {
         after = found else panic("any part of a safe proposal is safe")
         was_expected = accepts(pending[at])
         pending[at] = Toggle.between(pending[at].field, before, after)

@@ -6,7 +6,9 @@ import ./parts { Parts }
 import ./replay { UnsafeFree }
 import ./schema { FieldId }
 import ./sections { Sections }
-import ./trials { Proposal, Savings, Verdict, judge_toggles, judge_whole, savings_in }
+import ./trials {
+  Proposal, Savings, Verdict, part_differences_by_field, part_differences_by_variation, savings_in,
+}
 
 pub data Review {
   changes: List<Change>,
@@ -52,7 +54,7 @@ pub fn review_list(parts: Parts, changes: [Change], left_out: [Change]) -> Revie
   (fields, skipped) = (parts.split(chosen), Set.of(all_fields(left_out) + chosen))
   shares = parallel.filled_by(fields.size, part => parts.with_sections(part, sections => {
     own = fields[part]
-    verdicts = judge_toggles(sections, own, field => not skipped.has(field))
+    verdicts = part_differences_by_field(sections, own, field => not skipped.has(field))
     (savings_of(sections, own), additions(sections, own, verdicts))
   }))
 
@@ -66,7 +68,7 @@ pub fn review_list(parts: Parts, changes: [Change], left_out: [Change]) -> Revie
 const most_listed_sections = 512
 
 fn review_part(parts: Parts, part: Int, sections: Sections, chosen: Proposal) -> Share {
-  var verdicts = judge_toggles(sections, chosen, _ => true)
+  var verdicts = part_differences_by_field(sections, chosen, _ => true)
   items = chosen
     .map(field => {
       without = verdicts.swap_remove(field) else panic("a chosen field is on a ring")
@@ -89,8 +91,8 @@ fn review_part(parts: Parts, part: Int, sections: Sections, chosen: Proposal) ->
 }
 
 fn savings_of(sections: Sections, chosen: Proposal) -> Savings {
-  :safe(savings) =
-    judge_whole(sections, Set(), [chosen])[0] else panic("the chosen fields are safe")
+  :safe(savings) = part_differences_by_variation(sections, Set(), [chosen])[0]
+    else panic("the chosen fields are safe")
   savings
 }
 

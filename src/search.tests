@@ -2,7 +2,7 @@ import ./advice { advise }
 import ./model { Program }
 import ./plain/adviser as plain
 import ./parser { parse }
-import ./trials { judge_in_parts, model_savings }
+import ./trials { trace_totals, model_savings }
 import ./replay
 import ./trace { Trace }
 
@@ -73,7 +73,7 @@ fn chosen_and_best(program: Program) -> (Int, Int) {
     )
 
   var recovered = Map<Proposal, Int>()
-  for at, verdict in judge_in_parts(trace, every_choice) {
+  for at, verdict in trace_totals(trace, every_choice) {
     if verdict is :safe(savings) { recovered[every_choice[at]] = savings.leaked_bytes }
   }
 

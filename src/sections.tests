@@ -4,7 +4,7 @@ import ./parser { parse }
 import ./parts { Parts }
 import ./reach
 import ./replay
-import ./trials { judge_toggles }
+import ./trials { part_differences_by_field }
 
 // Makes the sections of a trace that has one part, in which every field is a candidate.
 fn sections_in(text: Str, field_limit: Int) -> Sections {
@@ -50,6 +50,6 @@ test "of two sections that are unsafe at the same line, the one that's freed fir
     + "store box x[1] {first}; store box x[2] {second}; drop a; drop b; drop box; use a; use b"
   sections = sections_in(text, 1)
   expect sections.excerpts.size == 2
-  expect judge_toggles(sections, [], _ => true)[FieldId(1)] is :unsafe(free, _)
+  expect part_differences_by_field(sections, [], _ => true)[FieldId(1)] is :unsafe(free, _)
     and Int(free.object) == if second == "a" { 1 } else { 2 }
 }

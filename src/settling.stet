@@ -9,7 +9,7 @@ import ./schema { FieldId }
 import ./sections { Sections }
 import ./share { Share }
 import ./trace { never_line }
-import ./trials { Proposal, judge_with_fates }
+import ./trials { Proposal, excerpt_totals_and_fates }
 import ./turns { grow }
 
 // Starts the part's search again, without the fields that pruning turns down.
@@ -63,7 +63,7 @@ fn worth_offering(sections: Sections, chosen: Proposal) -> Set<FieldId> {
 
 // Returns the fields that are left holding some of what leaked with no changes.
 fn holding_leak(excerpt: Excerpt, weakened: Proposal) -> List<FieldId> {
-  (_, fates) = judge_with_fates(excerpt, [copy weakened])
+  (_, fates) = excerpt_totals_and_fates(excerpt, [copy weakened])
   var is_holding = List.filled(first_candidate + excerpt.fields.size, false)
   excerpt.each_final_reference((owner, link) => {
     if owner is some(node) and fates[node].freed & 1 == 1 { return }

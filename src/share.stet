@@ -1,7 +1,7 @@
 // What the search keeps for one part of the trace.
 import ./schema { FieldId }
 import ./sections { Sections }
-import ./trials { Proposal, Savings, judge_toggles }
+import ./trials { Proposal, Savings, part_differences_by_field }
 import ./turns { Growth, grow, shrink }
 
 // A part's fields that are safe alone, best first. Its plan is what `grow` makes of the fields that
@@ -33,7 +33,7 @@ pub fn Share.ranked_on(self, rings: [List<FieldId>]) -> List<List<FieldId>> {
 }
 
 fn safe_alone(sections: Sections) -> List<(FieldId, Savings)> {
-  judge_toggles(sections, [], _ => true).filter_map((field, verdict) => {
+  part_differences_by_field(sections, [], _ => true).filter_map((field, verdict) => {
     if verdict is :safe(savings) { (field, savings) } else { none }
   })
 }

@@ -10,7 +10,7 @@ import ./counters { lane_count }
 import ./schema { FieldId }
 import ./sections { Sections }
 import ./share { Share }
-import ./trials { Outcome, Proposal, judge_whole }
+import ./trials { Outcome, Proposal, part_differences_by_variation }
 import ./turns { Growth, grow }
 
 // A field that was refused, and the ranked fields of a ring that it's still on. What was needed
@@ -69,7 +69,7 @@ pub fn improved_share(sections: Sections, share: Share, attempts: [Attempt]) -> 
     if not tried_on_best.add(swap) { continue }
 
     toggles = swaps.found.key_at(swap).filter(field => best.has(field) == plan.has(field))
-    :safe(more) = judge_whole(sections, best, [toggles])[0] else continue
+    :safe(more) = part_differences_by_variation(sections, best, [toggles])[0] else continue
     if more.leaked_bytes <= 0 { continue }
     for field in toggles {
       if not best.swap_remove(field) { best.add(field) }
@@ -211,7 +211,7 @@ fn Finder.guess_each(edit self, edit guesses: Guesses, attempts: [Attempt]) -> L
   })
 
   fresh = Set.of(made.filter(guess => not guesses.findings.has(guess))).into_list()
-  for at, finding in @judge(fresh.map(guess => guesses.classes.fields_in(guess))) {
+  for at, finding in @note_swaps(fresh.map(guess => guesses.classes.fields_in(guess))) {
     guesses.findings[fresh[at]] = finding
   }
 
@@ -236,7 +236,7 @@ fn Finder.grow_each(edit self, attempts: [Attempt], places: [Int]) -> List<Growt
   orders = places.map(at => attempts[at].order(@share))
   distinct = Set.of(orders)
   grown = parallel.map(distinct.keys(), order => grow(@sections, order))
-  findings = @judge(grown.map(growth => {
+  findings = @note_swaps(grown.map(growth => {
     taken = Set.of(growth.taken)
     @share.ranked.filter(field => taken.has(field) != @plan.has(field))
   }))
@@ -250,8 +250,8 @@ fn Finder.grow_each(edit self, attempts: [Attempt], places: [Int]) -> List<Growt
 }
 
 // Judges some changes to the plan, and notes those that do better.
-fn Finder.judge(edit self, toggles: [List<FieldId>]) -> List<Finding> {
-  outcomes = judge_whole(@sections, @plan, toggles)
+fn Finder.note_swaps(edit self, toggles: [List<FieldId>]) -> List<Finding> {
+  outcomes = part_differences_by_variation(@sections, @plan, toggles)
   List.filled_by(toggles.size, at => match outcomes[at] {
     :unsafe(section) => Finding.unsafe(section)
     :safe(more) if more.leaked_bytes <= 0 => Finding.no_better

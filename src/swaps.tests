@@ -64,7 +64,8 @@ fn expect_swaps_as_grown(text: Str, seed: u64, steps: Int, field_limit: Int) {
 }
 
 fn recovered(sections: Sections, fields: Proposal) -> Int {
-  :safe(savings) = judge_whole(sections, Set(), [fields])[0] else panic("the plan is safe")
+  :safe(savings) =
+    part_differences_by_variation(sections, Set(), [fields])[0] else panic("the plan is safe")
   savings.leaked_bytes
 }
 

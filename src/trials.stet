@@ -1,4 +1,8 @@
 // Tries proposals against all that happens to an excerpt's objects, 32 in each replay.
+//
+// The functions that return verdicts are named for what they replay, which is one `excerpt` or all
+// the sections of a `part`, and for the savings in a safe verdict. `totals` are all that a proposal
+// saves, and `differences` are how much more it saves than a safe base.
 import parallel
 import ./counters { Change, Counters, Lanes, lane_count }
 import ./excerpt { Excerpt, Node, first_candidate, never_counted }
@@ -41,7 +45,11 @@ pub type Verdict = safe(Savings) | unsafe(UnsafeFree, event: Int)
 
 // Returns a verdict on each of `count` proposals, whose fields all have to be the excerpt's. Each
 // is only made when its batch is replayed, since there may be many long ones.
-pub fn judge(excerpt: Excerpt, count: Int, proposal_at: pure fn(Int) -> Proposal) -> List<Verdict> {
+pub fn excerpt_totals(
+  excerpt: Excerpt,
+  count: Int,
+  proposal_at: pure fn(Int) -> Proposal,
+) -> List<Verdict> {
   parallel
     .filled_by(count.ceil_div(lane_count), batch => {
       first = batch * lane_count
@@ -52,17 +60,24 @@ pub fn judge(excerpt: Excerpt, count: Int, proposal_at: pure fn(Int) -> Proposal
     .flatten()
 }
 
-// Judges each field as one change to a safe proposal, which either adds the field or takes it away.
-// A safe verdict has the difference that this makes.
-pub fn judge_each(excerpt: Excerpt, base: Proposal, fields: [FieldId]) -> List<Verdict> {
-  judge_flips(excerpt, base, fields.size, (first, end) => {
+// Toggles each field by itself.
+pub fn excerpt_differences_by_field(
+  excerpt: Excerpt,
+  base: Proposal,
+  fields: [FieldId],
+) -> List<Verdict> {
+  excerpt_differences(excerpt, base, fields.size, (first, end) => {
     List.filled_by(end - first, lane => (fields[first + lane], u32(1) << lane))
   })
 }
 
-// The same, but each field is toggled along with all those before it.
-pub fn judge_runs(excerpt: Excerpt, base: Proposal, fields: [FieldId]) -> List<Verdict> {
-  judge_flips(excerpt, base, fields.size, (first, end) => {
+// Toggles each field along with all those before it.
+pub fn excerpt_differences_by_prefix(
+  excerpt: Excerpt,
+  base: Proposal,
+  fields: [FieldId],
+) -> List<Verdict> {
+  excerpt_differences(excerpt, base, fields.size, (first, end) => {
     lanes = first_lanes(end - first)
     List.filled_by(end, at => (fields[at], lanes & ~first_lanes(max(at - first, 0))))
   })
@@ -81,7 +96,7 @@ fn flips_of(toggles: [List<FieldId>]) -> List<Flip> {
 }
 
 // `flips_for` says how a range of the proposals differ from the base, which takes the last lane.
-fn judge_flips(
+fn excerpt_differences(
   excerpt: Excerpt,
   base: Proposal,
   count: Int,
@@ -106,8 +121,8 @@ fn judge_flips(
   verdicts
 }
 
-// Does what `judge_each` does, for each of a part's fields that's wanted.
-pub fn judge_toggles(
+// Toggles each of a part's fields that's wanted, by itself.
+pub fn part_differences_by_field(
   sections: Sections,
   base: Proposal,
   is_wanted: pure fn(FieldId) -> Bool,
@@ -115,7 +130,7 @@ pub fn judge_toggles(
   bases = sections.split(base)
   shares = parallel.map(sections.excerpts, excerpt => excerpt.fields.filter(is_wanted))
   results = parallel.filled_by(bases.size, index => {
-    judge_each(sections.excerpts[index], bases[index], shares[index])
+    excerpt_differences_by_field(sections.excerpts[index], bases[index], shares[index])
   })
 
   var totals = Map<FieldId, Verdict>()
@@ -146,7 +161,7 @@ fn combined(first: Verdict, second: Verdict) -> Verdict {
 pub type Outcome = safe(Savings) | unsafe(section: Int)
 
 // Each toggle has fields to add to a safe proposal, or to take from it.
-pub fn judge_whole(
+pub fn part_differences_by_variation(
   sections: Sections,
   base: Set<FieldId>,
   toggles: [List<FieldId>],
@@ -157,7 +172,7 @@ pub fn judge_whole(
     base,
     toggles,
     (excerpt, own, shares) => {
-      judge_flips(excerpt, own, shares.size, (first, end) => flips_of(shares[first..end]))
+      excerpt_differences(excerpt, own, shares.size, (first, end) => flips_of(shares[first..end]))
     },
     (at, section, verdict) => match verdict {
       :safe(more) => if edit totals[at] is :safe(total) { total.add(more) }
@@ -220,7 +235,7 @@ pub inline fn Fate.leaked(self) -> Lanes { ~(@in_reach | @freed) }
 
 // Judges one batch of proposals, which each toggle some fields of the base. It also returns each
 // member's fate.
-pub fn judge_with_fates(
+pub fn excerpt_totals_and_fates(
   excerpt: Excerpt,
   toggles: [List<FieldId>],
   base: Proposal = [],

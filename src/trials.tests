@@ -30,7 +30,7 @@ pub fn model_savings(program: Program, weakened: [Int]) -> Savings? {
 
 // Judges each proposal in every part, and adds up the verdicts. An unsafe one has to be just what a
 // plain replay makes of that part's fields.
-pub fn judge_in_parts(trace: Trace, proposals: [Proposal]) -> List<Verdict> {
+pub fn trace_totals(trace: Trace, proposals: [Proposal]) -> List<Verdict> {
   (history, reachable_until) =
     (replay.replay_as_declared(trace), reach.reachable_until(trace, Outline.of(trace)))
   candidates = Set.of(proposals.flatten()).keys().sorted()
@@ -40,7 +40,7 @@ pub fn judge_in_parts(trace: Trace, proposals: [Proposal]) -> List<Verdict> {
 
   var totals = List.filled(proposals.size, Verdict.safe(Savings {}))
   for part in 0..parts.fields.size {
-    for lane, verdict in judge(
+    for lane, verdict in excerpt_totals(
       parts.excerpt(part),
       shares.size,
       index => copy shares[index][part],
@@ -72,7 +72,7 @@ test "every lane gets the model's verdict, whatever is in the other lanes" (seed
   // This fills from none to a little over two batches.
   choices = List.filled_by(rng.below(140), _ => rng.below(subsets.size))
   proposals = choices.map(choice => subsets[choice].map(field => FieldId(field)))
-  verdicts = judge_in_parts(trace, proposals)
+  verdicts = trace_totals(trace, proposals)
 
   expect verdicts.size == proposals.size
   for lane, verdict in verdicts {
@@ -90,7 +90,7 @@ test "a count that a byte cannot hold is kept exactly" {
   for i in 0..1024 { text.add("use hub\ndrop o{i}\n") }
 
   trace = parse(text)
-  expect judge_in_parts(trace, [[FieldId(1)], [FieldId(0), FieldId(1)]]) == [
+  expect trace_totals(trace, [[FieldId(1)], [FieldId(0), FieldId(1)]]) == [
     Verdict.safe(Savings { bytes: 8, leaked_bytes: 8 }),
     Verdict.unsafe(UnsafeFree { object: ObjectId(0), line: 2052 }, 0),
   ]
@@ -123,12 +123,12 @@ test "toggles that share replays get the verdicts that their proposals get alone
 
   var fields = copy excerpt.fields
   base = fields.filter(_ => rng.chance(0.3))
-  :safe(before) = judge(excerpt, 1, _ => copy base)[0] else return
+  :safe(before) = excerpt_totals(excerpt, 1, _ => copy base)[0] else return
   rng.shuffle(edit fields)
-  alone = judge(excerpt, fields.size, at => toggled(base, [fields[at]]))
-  in_runs = judge(excerpt, fields.size, at => toggled(base, fields[..=at]))
-  expect judge_each(excerpt, base, fields) == differences(alone, before)
-  expect judge_runs(excerpt, base, fields) == differences(in_runs, before)
+  alone = excerpt_totals(excerpt, fields.size, at => toggled(base, [fields[at]]))
+  in_prefixes = excerpt_totals(excerpt, fields.size, at => toggled(base, fields[..=at]))
+  expect excerpt_differences_by_field(excerpt, base, fields) == differences(alone, before)
+  expect excerpt_differences_by_prefix(excerpt, base, fields) == differences(in_prefixes, before)
 }
 
 fn differences(verdicts: [Verdict], before: Savings) -> List<Verdict> {

@@ -8,7 +8,10 @@ import parallel
 import ./counters { lane_count }
 import ./schema { FieldId }
 import ./sections { Sections }
-import ./trials { Proposal, Verdict, judge_each, judge_runs, judge_toggles, toggled }
+import ./trials {
+  Proposal, Verdict, excerpt_differences_by_field, excerpt_differences_by_prefix,
+  part_differences_by_field, toggled,
+}
 
 // The fields that were taken are in order.
 pub data Growth { taken: Proposal, refusals: List<Refusal> }
@@ -35,7 +38,7 @@ pub fn grow(sections: Sections, order: [FieldId]) -> Growth {
 pub fn shrink(sections: Sections, plan: Proposal) -> Proposal {
   // Most of a plan's fields are needed, so it's quicker to rule those out first.
   taken = Set.of(plan)
-  verdicts = judge_toggles(sections, plan, field => taken.has(field))
+  verdicts = part_differences_by_field(sections, plan, field => taken.has(field))
   likely = plan.reversed().filter(field => passes(verdicts[field]))
   decisions = toggle_in_turn(sections, plan, likely)
   plan.filter(field => decisions.get(field) is not some(:made))
@@ -97,19 +100,19 @@ fn take_turn(sections: Sections, section: Int, queue: Queue, decisions: Decision
     window = rest[start..].first_items(window_size)
     var pending = copy window
     while not pending.is_empty() {
-      // One round of replays finds how long a run of toggles passes.
-      verdicts = judge_runs(excerpt, toggled(sure, hoped), pending)
-      run = copy pending[..verdicts.find_where(verdict => not passes(verdict)) else pending.size]
-      approved.extend(run)
-      sure = toggled(sure, run.filter(field => sections.homes_of(field).size == 1))
-      hoped.append(run.filter(field => sections.homes_of(field).size > 1))
-      pending.remove_range(0, run.size)
+      // One round of replays finds how long a prefix of toggles passes.
+      verdicts = excerpt_differences_by_prefix(excerpt, toggled(sure, hoped), pending)
+      prefix = copy pending[..verdicts.find_where(verdict => not passes(verdict)) else pending.size]
+      approved.extend(prefix)
+      sure = toggled(sure, prefix.filter(field => sections.homes_of(field).size == 1))
+      hoped.append(prefix.filter(field => sections.homes_of(field).size > 1))
+      pending.remove_range(0, prefix.size)
 
       // Another finds those that are sure to be refused.
       blocked = copy (pending.first() else break)
       if hoped.is_empty() { refused.push(pending.remove(0)) }
       var hopeful = List<FieldId>()
-      for at, verdict in judge_each(excerpt, sure, pending) {
+      for at, verdict in excerpt_differences_by_field(excerpt, sure, pending) {
         if passes(verdict) { hopeful.push(pending[at]) } else { refused.push(pending[at]) }
       }
 

@@ -7,7 +7,7 @@ import ./reach
 import ./replay
 import ./rings
 import ./trace { Trace }
-import ./trials { judge }
+import ./trials { excerpt_totals }
 
 // Returns separate pieces, which all draw on one type's fields. Some leak a ring that any one of
 // its fields would break, and some use an object that just a few fields hold.
@@ -71,7 +71,7 @@ fn expect_plain_turns(seed: u64, count: Int, field_limit: Int) {
         expect plan[..taken_before]
           == order.split_where(each => each == field)[0].filter(each => plan.has(each))
         own = sections.split([field] + plan[..taken_before])[section]
-        expect judge(sections.excerpts[section], 1, _ => copy own)[0] is :unsafe(_, _)
+        expect excerpt_totals(sections.excerpts[section], 1, _ => copy own)[0] is :unsafe(_, _)
       }
     })
   }
