@@ -1,11 +1,11 @@
-// Finds what changes to a proposal would do to the size of the leak.
+// Finds what variations of a proposal would do to the size of the leak.
 import parallel
 import ./counters { each_lane, lane_count }
 import ./excerpt { Excerpt }
 import ./schema { FieldId }
 import ./sections { Sections }
 import ./trace { never_line }
-import ./trials { Proposal, each_verdict, excerpt_totals_and_fates, savings_in }
+import ./trials { Proposal, Variation, each_section_result, excerpt_totals_and_fates, savings_in }
 
 // These are all bytes, on top of some proposal.
 pub data Effect {
@@ -22,11 +22,10 @@ fn Effect.plus(self, more: Effect) -> Effect {
   }
 }
 
-// Each toggle has fields to add to a safe proposal, or to take from it. Returns the effect of each,
-// or none if it's unsafe.
-pub fn weigh(sections: Sections, base: Proposal, toggles: [List<FieldId>]) -> List<Effect?> {
-  var totals: List<Effect?> = List.filled(toggles.size, Effect {})
-  each_verdict(sections, Set.of(base), toggles, weigh_shares, (at, _, effect) => {
+// Returns the effect of each variation of a safe proposal, or none if it's unsafe.
+pub fn weigh(sections: Sections, base: Proposal, variations: [Variation]) -> List<Effect?> {
+  var totals: List<Effect?> = List.filled(variations.size, Effect {})
+  each_section_result(sections, Set.of(base), variations, weigh_shares, (at, _, effect) => {
     totals[at] = if (totals[at], effect) is (some(total), some(more)) {
       total.plus(more)
     } else {
@@ -37,19 +36,19 @@ pub fn weigh(sections: Sections, base: Proposal, toggles: [List<FieldId>]) -> Li
   totals
 }
 
-fn weigh_shares(excerpt: Excerpt, base: Proposal, shares: [List<FieldId>]) -> List<Effect?> {
+fn weigh_shares(excerpt: Excerpt, base: Proposal, shares: [Variation]) -> List<Effect?> {
   parallel
-    .filled_by(shares.size.ceil_div(toggles_per_batch), batch => {
-      weigh_batch(excerpt, base, shares.chunk_up_to(batch, toggles_per_batch))
+    .filled_by(shares.size.ceil_div(variations_per_replay), batch => {
+      weigh_batch(excerpt, base, shares.chunk_up_to(batch, variations_per_replay))
     })
     .flatten()
 }
 
 // The first lane is for the base.
-pub const toggles_per_batch = lane_count - 1
+pub const variations_per_replay = lane_count - 1
 
-fn weigh_batch(excerpt: Excerpt, base: Proposal, toggles: [List<FieldId>]) -> List<Effect?> {
-  (verdicts, fates) = excerpt_totals_and_fates(excerpt, [List<FieldId>()] + toggles, base)
+fn weigh_batch(excerpt: Excerpt, base: Proposal, variations: [Variation]) -> List<Effect?> {
+  (verdicts, fates) = excerpt_totals_and_fates(excerpt, [List<FieldId>()] + variations, base)
 
   // These are both of objects that are in reach with no changes.
   var leaked = [0; lane_count], stranded = [0; lane_count]
@@ -62,7 +61,7 @@ fn weigh_batch(excerpt: Excerpt, base: Proposal, toggles: [List<FieldId>]) -> Li
     })
   }
 
-  List.filled_by(toggles.size, at => {
+  List.filled_by(variations.size, at => {
     lane = at + 1
     :safe(savings) = verdicts[lane] else return none
     recovered = savings.leaked_bytes - savings_in(verdicts[0]).leaked_bytes

@@ -26,7 +26,7 @@ fn still_leaked(first: Memory, later: Memory) -> Int {
   first.bytes_of(first.leaked().filter(id => later.survivors().has(id)))
 }
 
-test "each toggle has the model's effect, however its part is cut up" (seed: u64, cut: u8) {
+test "each variation has the model's effect, however its part is cut up" (seed: u64, cut: u8) {
   var rng = random.new(seed)
   for program in [model.random_caches(seed), model.random_program(seed)] {
     trace = parse(program.text())
@@ -39,15 +39,15 @@ test "each toggle has the model's effect, however its part is cut up" (seed: u64
       if model_heap(program, base) is none { continue }
 
       // The larger parts take more than one batch.
-      toggles = List.filled_by(8 * fields.size, _ => fields.filter(_ => rng.chance(0.4)))
-      expect parts.with_sections(part, sections => weigh(sections, base, toggles))
-        == toggles.map(toggle => model_effect(program, base, toggle))
+      variations = List.filled_by(8 * fields.size, _ => fields.filter(_ => rng.chance(0.4)))
+      expect parts.with_sections(part, sections => weigh(sections, base, variations))
+        == variations.map(variation => model_effect(program, base, variation))
       outcomes = parts.with_sections(
         part,
-        sections => part_differences_by_variation(sections, Set.of(base), toggles),
+        sections => part_differences_by_variation(sections, Set.of(base), variations),
       )
       expect outcomes.map(outcome => if outcome is :safe(more) { more.leaked_bytes } else { none })
-        == toggles.map(toggle => model_effect(program, base, toggle)?.recovered)
+        == variations.map(variation => model_effect(program, base, variation)?.recovered)
     }
   }
 }

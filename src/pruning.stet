@@ -3,7 +3,7 @@
 // A weak field can strand what was in reach, and another can then free that. So unlike the bytes
 // that are recovered, the size of the leak can go either way as a proposal grows.
 import ./cuts { losing_fields }
-import ./effects { Effect, toggles_per_batch, weigh }
+import ./effects { Effect, variations_per_replay, weigh }
 import ./schema { FieldId }
 import ./sections { Sections }
 import ./trials { Proposal, toggled }
@@ -18,14 +18,14 @@ pub fn prune(sections: Sections, fields: Proposal) -> Pruned {
   loop {
     size = pruned.kept.size
     spare = spare_fields(sections, pruned.kept)
-    for toggle in toggle_in_turn(sections, pruned.kept, spare, is_spare) {
-      pruned.kept.retain(field => field != toggle.field)
-      if toggle.recovered < 0 { pruned.turned_down.push(toggle.field) }
+    for effect in accept_in_turn(sections, pruned.kept, spare, is_spare) {
+      pruned.kept.retain(field => field != effect.field)
+      if effect.recovered < 0 { pruned.turned_down.push(effect.field) }
     }
 
     passes += 1
     doomed = if passes < patient_passes { [] } else { spare_fields(sections, pruned.kept) }
-    losing = losing_fields(sections, pruned.kept, doomed.map(toggle => toggle.field))
+    losing = losing_fields(sections, pruned.kept, doomed.map(effect => effect.field))
     pruned.kept.retain(field => not losing.has(field))
     pruned.turned_down.append(losing.keys())
     if pruned.kept.size == size { return pruned }
@@ -36,63 +36,69 @@ pub fn prune(sections: Sections, fields: Proposal) -> Pruned {
 // that still has a spare field after this many passes is given back whole.
 const patient_passes = 4
 
-fn spare_fields(sections: Sections, fields: Proposal) -> List<Toggle> {
+fn spare_fields(sections: Sections, fields: Proposal) -> List<FieldEffect> {
   best_first(sections, fields, fields.reversed()).filter(is_spare)
 }
 
 // The figures are those of an Effect, for adding this field or giving it back.
-pub data Toggle { field: FieldId, gain: Int, recovered: Int }
+pub data FieldEffect { field: FieldId, gain: Int, recovered: Int }
 
-pub fn Toggle.between(field: FieldId, before: Effect, after: Effect) -> Toggle {
-  Toggle { field, gain: after.gain - before.gain, recovered: after.recovered - before.recovered }
+pub fn FieldEffect.between(field: FieldId, before: Effect, after: Effect) -> FieldEffect {
+  FieldEffect {
+    field,
+    gain: after.gain - before.gain,
+    recovered: after.recovered - before.recovered,
+  }
 }
 
-pub fn is_spare(giving_back: Toggle) -> Bool { giving_back.gain >= 0 or giving_back.recovered == 0 }
+pub fn is_spare(giving_back: FieldEffect) -> Bool {
+  giving_back.gain >= 0 or giving_back.recovered == 0
+}
 
 // Weighs each field by itself, and leaves out those that are unsafe. Ties keep their order.
-pub fn best_first(sections: Sections, base: Proposal, fields: [FieldId]) -> List<Toggle> {
-  var toggles = List<Toggle>()
+pub fn best_first(sections: Sections, base: Proposal, fields: [FieldId]) -> List<FieldEffect> {
+  var effects = List<FieldEffect>()
   for at, found in weigh(sections, base, fields.map(field => [field].list())) {
     effect = found else continue
-    toggles.push(Toggle { field: fields[at], gain: effect.gain, recovered: effect.recovered })
+    effects.push(FieldEffect.between(fields[at], Effect {}, effect))
   }
 
-  toggles.sorted_by(toggle => -toggle.gain)
+  effects.sorted_by(effect => -effect.gain)
 }
 
-// This many toggles are weighed at once, where the first may settle the matter.
-pub const window_size = 4 * toggles_per_batch
+// This many variations are weighed at once, where the first may settle the matter.
+pub const variations_per_window = 4 * variations_per_replay
 
-// Makes each toggle in turn, if it's accepted on top of those before it, and returns the ones that
-// were made. They all have to be safe together.
+// Toggles each field in turn, if its effect is accepted on top of those before it, and returns the
+// effects that were. The fields all have to be safe together.
 //
 // Each lane guesses from the last figures which of the earlier toggles will be made. The lanes are
 // exact as far as the first wrong guess, and the rest give better figures for the next round.
-pub fn toggle_in_turn(
+pub fn accept_in_turn(
   sections: Sections,
   base: Proposal,
-  toggles: [Toggle],
-  accepts: fn(Toggle) -> Bool,
-) -> List<Toggle> {
-  var proposal = copy base, made = List<Toggle>()
-  for window in toggles.chunks(window_size) {
+  effects: [FieldEffect],
+  accepts: fn(FieldEffect) -> Bool,
+) -> List<FieldEffect> {
+  var proposal = copy base, made = List<FieldEffect>()
+  for window in effects.chunks(variations_per_window) {
     var pending = copy window
     while not pending.is_empty() {
       prefixes = List.filled_by(pending.size, at => {
-        pending[..at].filter(accepts).map(toggle => toggle.field) + [pending[at].field]
+        pending[..at].filter(accepts).map(effect => effect.field) + [pending[at].field]
       })
 
       var before = Effect {}, exact_count = pending.size
       for at, found in weigh(sections, proposal, prefixes) {
         after = found else panic("any part of a safe proposal is safe")
         was_expected = accepts(pending[at])
-        pending[at] = Toggle.between(pending[at].field, before, after)
+        pending[at] = FieldEffect.between(pending[at].field, before, after)
         if was_expected { before = after }
         if accepts(pending[at]) != was_expected { exact_count = min(exact_count, at + 1) }
       }
 
       accepted = pending[..exact_count].filter(accepts)
-      proposal = toggled(proposal, accepted.map(toggle => toggle.field))
+      proposal = toggled(proposal, accepted.map(effect => effect.field))
       made.append(accepted)
       pending.remove_range(0, exact_count)
     }
@@ -103,5 +109,6 @@ pub fn toggle_in_turn(
 
 // Says if `prune` would find a single field to give back.
 pub fn has_spare_field(sections: Sections, fields: Proposal) -> Bool {
-  fields.chunks(window_size).any(window => best_first(sections, fields, window).any(is_spare))
+  fields.chunks(variations_per_window)
+    .any(window => best_first(sections, fields, window).any(is_spare))
 }

@@ -4,7 +4,9 @@ import parallel
 import ./cuts { cutting_fields }
 import ./effects { weigh }
 import ./excerpt { Excerpt, first_candidate }
-import ./pruning { Toggle, best_first, has_spare_field, is_spare, prune, window_size }
+import ./pruning {
+  FieldEffect, best_first, has_spare_field, is_spare, prune, variations_per_window,
+}
 import ./schema { FieldId }
 import ./sections { Sections }
 import ./share { Share }
@@ -31,18 +33,18 @@ pub fn settled(sections: Sections, ranked: [FieldId], fields: Proposal) -> Propo
     if offered.is_empty() { break }
 
     // A field that gains nothing is taken too, since a ring may need two or more.
-    safe = Set.of(grow(sections, copy chosen + offered.map(toggle => toggle.field)).taken)
-    added = pruning.toggle_in_turn(
+    safe = Set.of(grow(sections, copy chosen + offered.map(effect => effect.field)).taken)
+    added = pruning.accept_in_turn(
       sections,
       chosen,
-      offered.filter(toggle => safe.has(toggle.field)),
-      toggle => toggle.gain >= 0,
+      offered.filter(effect => safe.has(effect.field)),
+      effect => effect.gain >= 0,
     )
     if added.is_empty() { break }
 
     // What a new field strands may only be freed by one that it makes needless. Both are then given
     // back, so the new one is barred, and the other comes back in the next round.
-    pruned = prune(sections, copy chosen + added.map(toggle => toggle.field))
+    pruned = prune(sections, copy chosen + added.map(effect => effect.field))
     failed = pruned.turned_down.filter(field => allowed.has(field))
     if pruned.kept == chosen and failed.is_empty() { break }
     barred.extend(failed)
@@ -79,11 +81,11 @@ fn topped_up(sections: Sections, ranked: [FieldId], take start: Proposal) -> Pro
   loop {
     (size, allowed) = (chosen.size, worth_offering(sections, chosen))
     gainful = best_first(sections, chosen, ranked.filter(field => allowed.has(field)))
-      .filter(toggle => toggle.gain > 0 and toggle.recovered > 0)
+      .filter(effect => effect.gain > 0 and effect.recovered > 0)
 
     var pending = with_rivals(sections, chosen, gainful)
     while not pending.is_empty() {
-      window = pending.first_items(window_size / 2)
+      window = pending.first_items(variations_per_window / 2)
       found = first_hopeful(sections, chosen, window)
       if found is some(at) {
         more = copy chosen + [window[at].field]
@@ -102,15 +104,15 @@ fn topped_up(sections: Sections, ranked: [FieldId], take start: Proposal) -> Pro
 data Offer { field: FieldId, rival: List<FieldId> }
 
 // A field recovers more without its rival, so a binary search finds that. They all share replays.
-fn with_rivals(sections: Sections, chosen: Proposal, toggles: [Toggle]) -> List<Offer> {
-  var offers = toggles.map(toggle => Offer { field: toggle.field, rival: chosen })
+fn with_rivals(sections: Sections, chosen: Proposal, gainful: [FieldEffect]) -> List<Offer> {
+  var offers = gainful.map(effect => Offer { field: effect.field, rival: chosen })
   while offers.any(offer => offer.rival.size > 1) {
     halves = offers.map(offer => copy offer.rival[..offer.rival.size / 2])
     with_field = List.filled_by(offers.size, at => copy halves[at] + [offers[at].field])
     recovered = weigh(sections, chosen, copy halves + with_field)
       .map(effect => (effect else panic("any part of a safe proposal is safe")).recovered)
     for at, edit offer in offers {
-      if recovered[halves.size + at] - recovered[at] > toggles[at].recovered {
+      if recovered[halves.size + at] - recovered[at] > gainful[at].recovered {
         offer.rival = halves[at]
       } else {
         offer.rival.remove_range(0, halves[at].size)
@@ -123,12 +125,12 @@ fn with_rivals(sections: Sections, chosen: Proposal, toggles: [Toggle]) -> List<
 
 // Returns the place of the first offer that's safe, and leaves its rival needed.
 fn first_hopeful(sections: Sections, chosen: Proposal, offers: [Offer]) -> Int? {
-  toggles = offers.flat_map(offer => [[offer.field].list(), [offer.field] + offer.rival].list())
-  effects = weigh(sections, chosen, toggles)
+  variations = offers.flat_map(offer => [[offer.field].list(), [offer.field] + offer.rival].list())
+  effects = weigh(sections, chosen, variations)
   for at, offer in offers {
     (some(added), some(swapped)) = (effects[2 * at], effects[2 * at + 1]) else continue
     field = offer.rival.first() else return at
-    if not is_spare(Toggle.between(field, added, swapped)) { return at }
+    if not is_spare(FieldEffect.between(field, added, swapped)) { return at }
   }
 
   none

@@ -8,10 +8,10 @@ import ./changes { Change }
 import ./credits { find_figures, find_helpers }
 import ./effects { Effect, weigh }
 import ./parts { Parts }
-import ./pruning { Toggle, best_first, is_spare }
+import ./pruning { FieldEffect, best_first, is_spare }
 import ./schema { FieldId }
 import ./sections { Sections }
-import ./trials { Proposal }
+import ./trials { Proposal, Variation }
 
 // The changes that stay have the figures for their own list.
 pub data Shortlist { changes: List<Change>, left_out: List<Change> }
@@ -108,7 +108,7 @@ fn Sieve.sift(self, large: [Bool], has_to_gain: Bool) -> List<Int?> {
     fields = @fields(stays)
     var faults = best_first(@sections, fields, fields)
       .filter(is_spare)
-      .map(toggle => Fault.spare(toggle.field))
+      .map(effect => Fault.spare(effect.field))
     if faults.is_empty() and has_to_gain and @gain(stays) <= 0 { faults.push(:no_gain) }
     if faults.is_empty() { return @figures(stays) }
     for place in @find_cures(stays, faults) { stays[place] = true }
@@ -215,7 +215,7 @@ fn Sieve.find_cures(self, stays: [Bool], faults: [Fault]) -> List<Int> {
     for at, edit range in ranges {
       (before, after) = (effects[at], effects[faults.size + at])
       is_left = match faults[at] {
-        :spare(field) => is_spare(Toggle.between(field, before, after))
+        :spare(field) => is_spare(FieldEffect.between(field, before, after))
         :no_gain => after.gain >= before.gain
       }
 
@@ -228,8 +228,8 @@ fn Sieve.find_cures(self, stays: [Bool], faults: [Fault]) -> List<Int> {
 
 fn Sieve.gain(self, stays: [Bool]) -> Int { -@effects(stays, [@fields(stays)])[0].gain }
 
-// Each toggle has fields to add to those of the changes that stay, or to take from them.
-fn Sieve.effects(self, stays: [Bool], toggles: [List<FieldId>]) -> List<Effect> {
-  weigh(@sections, @fields(stays), toggles)
+// Weighs some variations on the fields of the changes that stay.
+fn Sieve.effects(self, stays: [Bool], variations: [Variation]) -> List<Effect> {
+  weigh(@sections, @fields(stays), variations)
     .map(effect => effect else panic("any part of a safe proposal is safe"))
 }

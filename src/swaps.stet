@@ -10,7 +10,7 @@ import ./counters { lane_count }
 import ./schema { FieldId }
 import ./sections { Sections }
 import ./share { Share }
-import ./trials { Outcome, Proposal, part_differences_by_variation }
+import ./trials { Proposal, Variation, part_differences_by_variation }
 import ./turns { Growth, grow }
 
 // A field that was refused, and the ranked fields of a ring that it's still on. What was needed
@@ -41,7 +41,7 @@ fn Attempt.order(self, share: Share) -> List<FieldId> {
 
 // A swap has the fields that are in just one of the part's plan and a better one, in the order of
 // their ranks. Each attempt has its own swap's place in the list, unless it does no better.
-data Swaps { found: Set<List<FieldId>> = Set(), by_attempt: List<Int?> = [] }
+data Swaps { found: Set<Variation> = Set(), by_attempt: List<Int?> = [] }
 
 // The attempts are all tried side by side against the same plan. The swaps that do better are then
 // made in turn, if they still do. Returns none if there are no such swaps.
@@ -68,10 +68,10 @@ pub fn improved_share(sections: Sections, share: Share, attempts: [Attempt]) -> 
     // one that was just made has nothing left to do.
     if not tried_on_best.add(swap) { continue }
 
-    toggles = swaps.found.key_at(swap).filter(field => best.has(field) == plan.has(field))
-    :safe(more) = part_differences_by_variation(sections, best, [toggles])[0] else continue
+    variation = swaps.found.key_at(swap).filter(field => best.has(field) == plan.has(field))
+    :safe(more) = part_differences_by_variation(sections, best, [variation])[0] else continue
     if more.leaked_bytes <= 0 { continue }
-    for field in toggles {
+    for field in variation {
       if not best.swap_remove(field) { best.add(field) }
     }
 
@@ -249,14 +249,14 @@ fn Finder.grow_each(edit self, attempts: [Attempt], places: [Int]) -> List<Growt
   grown
 }
 
-// Judges some changes to the plan, and notes those that do better.
-fn Finder.note_swaps(edit self, toggles: [List<FieldId>]) -> List<Finding> {
-  outcomes = part_differences_by_variation(@sections, @plan, toggles)
-  List.filled_by(toggles.size, at => match outcomes[at] {
+// Judges some variations of the plan, and notes those that do better.
+fn Finder.note_swaps(edit self, variations: [Variation]) -> List<Finding> {
+  outcomes = part_differences_by_variation(@sections, @plan, variations)
+  List.filled_by(variations.size, at => match outcomes[at] {
     :unsafe(section) => Finding.unsafe(section)
     :safe(more) if more.leaked_bytes <= 0 => Finding.no_better
     :safe(_) => {
-      swap = toggles[at].sorted_by(field => @ranks.position(field) else panic("it's ranked"))
+      swap = variations[at].sorted_by(field => @ranks.position(field) else panic("it's ranked"))
       @swaps.found.add(swap)
       Finding.better(@swaps.found.position(swap) else panic("it has been added"))
     }

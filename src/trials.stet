@@ -14,6 +14,10 @@ import ./trace { never_line }
 // The fields to make weak.
 pub type Proposal = List<FieldId>
 
+// A toggle adds one field to a proposal, or takes it out. A variation has the fields that are
+// toggled together.
+pub type Variation = List<FieldId>
+
 pub data Savings {
   bytes: Int = 0,           // This is how much less is left at the end.
   leaked_bytes: Int = 0,    // This is the part of that which leaked with no changes.
@@ -86,9 +90,9 @@ pub fn excerpt_differences_by_prefix(
 // A field, and the lanes in which it's toggled.
 type Flip = (FieldId, Lanes)
 
-fn flips_of(toggles: [List<FieldId>]) -> List<Flip> {
+fn flips_of(variations: [Variation]) -> List<Flip> {
   var flips = List<Flip>()
-  for lane, fields in toggles {
+  for lane, fields in variations {
     for field in fields { flips.push((field, u32(1) << lane)) }
   }
 
@@ -157,20 +161,19 @@ fn combined(first: Verdict, second: Verdict) -> Verdict {
   }
 }
 
-// What some toggles do in the whole part: how much more they save, or a section that's unsafe.
+// What a variation does in the whole part: how much more it saves, or a section that's unsafe.
 pub type Outcome = safe(Savings) | unsafe(section: Int)
 
-// Each toggle has fields to add to a safe proposal, or to take from it.
 pub fn part_differences_by_variation(
   sections: Sections,
   base: Set<FieldId>,
-  toggles: [List<FieldId>],
+  variations: [Variation],
 ) -> List<Outcome> {
-  var totals = List.filled(toggles.size, Outcome.safe(Savings {}))
-  each_verdict(
+  var totals = List.filled(variations.size, Outcome.safe(Savings {}))
+  each_section_result(
     sections,
     base,
-    toggles,
+    variations,
     (excerpt, own, shares) => {
       excerpt_differences(excerpt, own, shares.size, (first, end) => flips_of(shares[first..end]))
     },
@@ -183,19 +186,19 @@ pub fn part_differences_by_variation(
   totals
 }
 
-// Has each section judge its shares of some toggles, against its share of the base. A toggle is
-// only replayed in the sections that have its fields, and those that are the same there share a
-// lane. `note` gets a toggle's place, a section, and what was found there.
-pub fn each_verdict<V: Owned>(
+// Has each section judge its shares of some variations, against its share of the base. A variation
+// is only replayed in the sections that have its fields, and those that are the same there share a
+// lane. `note` gets a variation's place, a section, and what was found there.
+pub fn each_section_result<V: Owned>(
   sections: Sections,
   base: Set<FieldId>,
-  toggles: [List<FieldId>],
-  judge_shares: pure fn(Excerpt, Proposal, [List<FieldId>]) -> List<V>,
+  variations: [Variation],
+  judge_shares: pure fn(Excerpt, Proposal, [Variation]) -> List<V>,
   note: fn(Int, Int, V),
 ) {
   // For each section, this has its different shares, and the toggles that each one comes from.
   var users = Map<Int, Map<List<FieldId>, List<Int>>>()
-  for at, shares in parallel.map(toggles, fields => sections.shares_of(fields)) {
+  for at, shares in parallel.map(variations, fields => sections.shares_of(fields)) {
     for home, share in shares {
       users.get_or_insert(home, Map()).get_or_insert(share, []).push(at)
     }
@@ -233,14 +236,13 @@ pub data Fate { in_reach: Lanes = 0, freed: Lanes }
 
 pub inline fn Fate.leaked(self) -> Lanes { ~(@in_reach | @freed) }
 
-// Judges one batch of proposals, which each toggle some fields of the base. It also returns each
-// member's fate.
+// Judges up to 32 variations of the base in one replay, and also returns each member's fate.
 pub fn excerpt_totals_and_fates(
   excerpt: Excerpt,
-  toggles: [List<FieldId>],
+  variations: [Variation],
   base: Proposal = [],
 ) -> (List<Verdict>, List<Fate>) {
-  batch = replay_batch(excerpt, strengths(excerpt, base), flips_of(toggles), toggles.size)
+  batch = replay_batch(excerpt, strengths(excerpt, base), flips_of(variations), variations.size)
   fates = batch.fates(excerpt)
   (batch.verdicts(), fates)
 }

@@ -21,7 +21,7 @@ pub data Refusal { field: FieldId, section: Int, taken_before: Int }
 
 // Takes each field in turn, if it's safe along with those already taken.
 pub fn grow(sections: Sections, order: [FieldId]) -> Growth {
-  decisions = toggle_in_turn(sections, [], order)
+  decisions = decide_toggles(sections, [], order)
   var growth = Growth { taken: [], refusals: [] }
   for field in order {
     match decisions[field] {
@@ -40,7 +40,7 @@ pub fn shrink(sections: Sections, plan: Proposal) -> Proposal {
   taken = Set.of(plan)
   verdicts = part_differences_by_field(sections, plan, field => taken.has(field))
   likely = plan.reversed().filter(field => passes(verdicts[field]))
-  decisions = toggle_in_turn(sections, plan, likely)
+  decisions = decide_toggles(sections, plan, likely)
   plan.filter(field => decisions.get(field) is not some(:made))
 }
 
@@ -50,7 +50,7 @@ type Decision = made | refused(section: Int)
 type Decisions = Map<FieldId, Decision>
 
 // Either all the fields have to be in the base, or none.
-fn toggle_in_turn(sections: Sections, base: Proposal, fields: [FieldId]) -> Decisions {
+fn decide_toggles(sections: Sections, base: Proposal, fields: [FieldId]) -> Decisions {
   (bases, shares) = (sections.split(base), sections.split(fields))
   var queues = List.filled_by(shares.size, at => Queue { sure: bases[at], rest: shares[at] })
   var decisions = Decisions(), approvals = Map<FieldId, Int>()
@@ -87,7 +87,7 @@ fn Queue.can_go_on(self, decisions: Decisions) -> Bool {
 data Turn { queue: Queue, approved: List<FieldId> = [], refused: List<FieldId> = [] }
 
 // With the base, this fills four replays.
-const window_size = 4 * lane_count - 1
+const prefixes_per_window = 4 * lane_count - 1
 
 // Goes down a section's queue, as far as a toggle that depends on what the others decide.
 fn take_turn(sections: Sections, section: Int, queue: Queue, decisions: Decisions) -> Turn {
@@ -96,8 +96,8 @@ fn take_turn(sections: Sections, section: Int, queue: Queue, decisions: Decision
   var hoped = queue.hoped.filter(field => not decisions.has(field))
   var approved = List<FieldId>(), refused = List<FieldId>()
   rest = queue.rest.filter(field => not decisions.has(field))
-  for start in 0..rest.size by window_size {
-    window = rest[start..].first_items(window_size)
+  for start in 0..rest.size by prefixes_per_window {
+    window = rest[start..].first_items(prefixes_per_window)
     var pending = copy window
     while not pending.is_empty() {
       // One round of replays finds how long a prefix of toggles passes.
