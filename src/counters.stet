@@ -24,27 +24,32 @@ pub fn Counters.new(size: Size) -> Counters {
 }
 
 // What adding a reference or releasing one does to a row, in some of its lanes.
-pub data Change { row: Row, lanes: Lanes, is_release: Bool }
+pub data Adjustment { row: Row, lanes: Lanes, is_release: Bool }
 
-pub inline fn Change.new(lanes: Lanes, is_release: Bool) -> Change {
+pub inline fn Adjustment.new(lanes: Lanes, is_release: Bool) -> Adjustment {
   step: u8 = if is_release { 255 } else { 1 }
   var row = [u8(0); lane_count]
   for k in 0..lane_count {
     row[k] = if (lanes >> k) & 1 == 1 { step } else { 0 }
   }
 
-  Change { row, lanes, is_release }
+  Adjustment { row, lanes, is_release }
 }
 
 // Returns the lanes whose counts reach 0. Lanes that aren't `running` may be left with any count.
-pub inline fn Counters.apply(edit self, index: Int, change: Change, running: Lanes) -> Lanes {
+pub inline fn Counters.apply(
+  edit self,
+  index: Int,
+  adjustment: Adjustment,
+  running: Lanes,
+) -> Lanes {
   var row = @rows[index]
-  for k in 0..lane_count { row[k] = row[k] +% change.row[k] }
+  for k in 0..lane_count { row[k] = row[k] +% adjustment.row[k] }
   @rows[index] = row
 
-  zero = masks.bitmask_x32(k => row[k] == 0) & change.lanes & running
-  if zero == 0 or (change.is_release & (not @has_spilled[index])) { return zero }
-  @rebalance(index, zero, change.is_release)
+  zero = masks.bitmask_x32(k => row[k] == 0) & adjustment.lanes & running
+  if zero == 0 or (adjustment.is_release & (not @has_spilled[index])) { return zero }
+  @rebalance(index, zero, adjustment.is_release)
 }
 
 // Returns those of these lanes, whose bytes are 0, that really have run out.

@@ -24,7 +24,7 @@ test "each lane counts as a plain number does" (seed: u64) {
       plain[lane] += if is_release { -1 } else { 1 }
     })
 
-    expect counters.apply(index, Change.new(lanes, is_release), u32.max_value())
+    expect counters.apply(index, Adjustment.new(lanes, is_release), u32.max_value())
       == lanes & lanes_where(plain, count => count == 0)
 
     spilled = counters.spilled.get(index) else [u32(0); lane_count]

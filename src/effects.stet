@@ -38,8 +38,8 @@ pub fn weigh(sections: Sections, base: Proposal, variations: [Variation]) -> Lis
 
 fn weigh_shares(excerpt: Excerpt, base: Proposal, shares: [Variation]) -> List<Effect?> {
   parallel
-    .filled_by(shares.size.ceil_div(variations_per_replay), batch => {
-      weigh_batch(excerpt, base, shares.chunk_up_to(batch, variations_per_replay))
+    .filled_by(shares.size.ceil_div(variations_per_replay), at => {
+      weigh_in_one_replay(excerpt, base, shares.chunk_up_to(at, variations_per_replay))
     })
     .flatten()
 }
@@ -47,7 +47,7 @@ fn weigh_shares(excerpt: Excerpt, base: Proposal, shares: [Variation]) -> List<E
 // The first lane is for the base.
 pub const variations_per_replay = lane_count - 1
 
-fn weigh_batch(excerpt: Excerpt, base: Proposal, variations: [Variation]) -> List<Effect?> {
+fn weigh_in_one_replay(excerpt: Excerpt, base: Proposal, variations: [Variation]) -> List<Effect?> {
   (verdicts, fates) = excerpt_totals_and_fates(excerpt, [List<FieldId>()] + variations, base)
 
   // These are both of objects that are in reach with no changes.

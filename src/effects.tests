@@ -38,15 +38,15 @@ test "each variation has the model's effect, however its part is cut up" (seed: 
       base = fields.filter(_ => rng.chance(0.4))
       if model_heap(program, base) is none { continue }
 
-      // The larger parts take more than one batch.
+      // The larger parts take more than one replay.
       variations = List.filled_by(8 * fields.size, _ => fields.filter(_ => rng.chance(0.4)))
       expect parts.with_sections(part, sections => weigh(sections, base, variations))
         == variations.map(variation => model_effect(program, base, variation))
-      outcomes = parts.with_sections(
+      verdicts = parts.with_sections(
         part,
         sections => part_differences_by_variation(sections, Set.of(base), variations),
       )
-      expect outcomes.map(outcome => if outcome is :safe(more) { more.leaked_bytes } else { none })
+      expect verdicts.map(verdict => if verdict is :safe(more) { more.leaked_bytes } else { none })
         == variations.map(variation => model_effect(program, base, variation)?.recovered)
     }
   }

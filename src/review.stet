@@ -27,8 +27,12 @@ data Item { field: FieldId, loss: Int }
 
 fn Item.rank(self) -> (Int, FieldId) { (-@loss, @field) }
 
-// A part's review. Each change has the item that was taken last before it.
-data Share { changes: List<(Item, Change)>, savings: Savings, additions: List<(FieldId, Addition)> }
+// Each change has the item that was taken last before it.
+data PartReview {
+  changes: List<(Item, Change)>,
+  savings: Savings,
+  additions: List<(FieldId, Addition)>,
+}
 
 // Takes the fields with the most important first, and shares out the savings among them.
 pub fn review(parts: Parts, chosen: Proposal) -> Review {
@@ -67,7 +71,7 @@ pub fn review_list(parts: Parts, changes: [Change], left_out: [Change]) -> Revie
 // the whole part out of the trace again.
 const most_listed_sections = 512
 
-fn review_part(parts: Parts, part: Int, sections: Sections, chosen: Proposal) -> Share {
+fn review_part(parts: Parts, part: Int, sections: Sections, chosen: Proposal) -> PartReview {
   var verdicts = part_differences_by_field(sections, chosen, _ => true)
   items = chosen
     .map(field => {
@@ -83,7 +87,7 @@ fn review_part(parts: Parts, part: Int, sections: Sections, chosen: Proposal) ->
     list_changes(Sections.whole(parts.excerpt(part)), order)
   }
 
-  Share {
+  PartReview {
     changes: changes.map(((place, change)) => (items[place], change)),
     savings: savings_of(sections, chosen),
     additions: additions(sections, chosen, verdicts),

@@ -251,8 +251,8 @@ fn Finder.grow_each(edit self, attempts: [Attempt], places: [Int]) -> List<Growt
 
 // Judges some variations of the plan, and notes those that do better.
 fn Finder.note_swaps(edit self, variations: [Variation]) -> List<Finding> {
-  outcomes = part_differences_by_variation(@sections, @plan, variations)
-  List.filled_by(variations.size, at => match outcomes[at] {
+  verdicts = part_differences_by_variation(@sections, @plan, variations)
+  List.filled_by(variations.size, at => match verdicts[at] {
     :unsafe(section) => Finding.unsafe(section)
     :safe(more) if more.leaked_bytes <= 0 => Finding.no_better
     :safe(_) => {

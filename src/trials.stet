@@ -4,7 +4,7 @@
 // the sections of a `part`, and for the savings in a safe verdict. `totals` are all that a proposal
 // saves, and `differences` are how much more it saves than a safe base.
 import parallel
-import ./counters { Change, Counters, Lanes, lane_count }
+import ./counters { Adjustment, Counters, Lanes, lane_count }
 import ./excerpt { Excerpt, Node, first_candidate, never_counted }
 import ./replay { UnsafeFree }
 import ./schema { FieldId }
@@ -48,18 +48,18 @@ fn Savings.minus(self, less: Savings) -> Savings {
 pub type Verdict = safe(Savings) | unsafe(UnsafeFree, event: Int)
 
 // Returns a verdict on each of `count` proposals, whose fields all have to be the excerpt's. Each
-// is only made when its batch is replayed, since there may be many long ones.
+// is only made when its replay starts, since there may be many long ones.
 pub fn excerpt_totals(
   excerpt: Excerpt,
   count: Int,
   proposal_at: pure fn(Int) -> Proposal,
 ) -> List<Verdict> {
   parallel
-    .filled_by(count.ceil_div(lane_count), batch => {
-      first = batch * lane_count
+    .filled_by(count.ceil_div(lane_count), at => {
+      first = at * lane_count
       size = min(count - first, lane_count)
       flips = flips_of(List.filled_by(size, lane => proposal_at(first + lane)))
-      replay_batch(excerpt, strengths(excerpt, []), flips, size).verdicts()
+      replay_in_lanes(excerpt, strengths(excerpt, []), flips, size).verdicts()
     })
     .flatten()
 }
@@ -110,10 +110,10 @@ fn excerpt_differences(
 
   in_base = strengths(excerpt, base)
   var verdicts = parallel
-    .filled_by((count + 1).ceil_div(lane_count), batch => {
-      (first, end) = (batch * lane_count, (batch + 1) * lane_count)
+    .filled_by((count + 1).ceil_div(lane_count), at => {
+      (first, end) = (at * lane_count, (at + 1) * lane_count)
       flips = flips_for(first, min(end, count))
-      replay_batch(excerpt, in_base, flips, min(end, count + 1) - first).verdicts()
+      replay_in_lanes(excerpt, in_base, flips, min(end, count + 1) - first).verdicts()
     })
     .flatten()
 
@@ -137,7 +137,7 @@ pub fn part_differences_by_field(
     excerpt_differences_by_field(sections.excerpts[index], bases[index], shares[index])
   })
 
-  var totals = Map<FieldId, Verdict>()
+  var sums = Map<FieldId, Verdict>()
   for index, verdicts in results {
     for at, field in shares[index] {
       verdict = match verdicts[at] {
@@ -145,11 +145,11 @@ pub fn part_differences_by_field(
         :unsafe(free, event) => Verdict.unsafe(free, sections.place_of(index, event))
       }
 
-      totals[field] = combined(totals.get(field) else Verdict.safe(Savings {}), verdict)
+      sums[field] = combined(sums.get(field) else Verdict.safe(Savings {}), verdict)
     }
   }
 
-  totals
+  sums
 }
 
 fn combined(first: Verdict, second: Verdict) -> Verdict {
@@ -162,14 +162,14 @@ fn combined(first: Verdict, second: Verdict) -> Verdict {
 }
 
 // What a variation does in the whole part: how much more it saves, or a section that's unsafe.
-pub type Outcome = safe(Savings) | unsafe(section: Int)
+pub type VariationVerdict = safe(Savings) | unsafe(section: Int)
 
 pub fn part_differences_by_variation(
   sections: Sections,
   base: Set<FieldId>,
   variations: [Variation],
-) -> List<Outcome> {
-  var totals = List.filled(variations.size, Outcome.safe(Savings {}))
+) -> List<VariationVerdict> {
+  var sums = List.filled(variations.size, VariationVerdict.safe(Savings {}))
   each_section_result(
     sections,
     base,
@@ -178,12 +178,12 @@ pub fn part_differences_by_variation(
       excerpt_differences(excerpt, own, shares.size, (first, end) => flips_of(shares[first..end]))
     },
     (at, section, verdict) => match verdict {
-      :safe(more) => if edit totals[at] is :safe(total) { total.add(more) }
-      :unsafe(_, _) => totals[at] = :unsafe(section)
+      :safe(more) => if edit sums[at] is :safe(sum) { sum.add(more) }
+      :unsafe(_, _) => sums[at] = :unsafe(section)
     },
   )
 
-  totals
+  sums
 }
 
 // Has each section judge its shares of some variations, against its share of the base. A variation
@@ -242,13 +242,13 @@ pub fn excerpt_totals_and_fates(
   variations: [Variation],
   base: Proposal = [],
 ) -> (List<Verdict>, List<Fate>) {
-  batch = replay_batch(excerpt, strengths(excerpt, base), flips_of(variations), variations.size)
-  fates = batch.fates(excerpt)
-  (batch.verdicts(), fates)
+  replay = replay_in_lanes(excerpt, strengths(excerpt, base), flips_of(variations), variations.size)
+  fates = replay.fates(excerpt)
+  (replay.verdicts(), fates)
 }
 
 // The state of one replay, in which each lane has its own proposal.
-type Batch {
+type LaneReplay {
   strong_in: List<Lanes>,  // This is indexed by FieldNumber.
   running: Lanes,          // A lane stops at its first unsafe free.
   counts: Counters,
@@ -265,24 +265,24 @@ fn strengths(excerpt: Excerpt, proposal: Proposal) -> List<Lanes> {
   strong_in
 }
 
-fn replay_batch(excerpt: Excerpt, in_base: [Lanes], flips: [Flip], count: Int) -> Batch {
+fn replay_in_lanes(excerpt: Excerpt, in_base: [Lanes], flips: [Flip], count: Int) -> LaneReplay {
   require 1 <= count <= lane_count
 
-  var batch = Batch {
+  var replay = LaneReplay {
     strong_in: in_base.map(lanes => lanes & first_lanes(count)),
     running: first_lanes(count),
     counts: Counters.new(excerpt.members.size),
     tally: Tally.new(count),
   }
 
-  for (field, lanes) in flips { batch.strong_in[excerpt.number_of(field)] ^= lanes }
-  batch.run(excerpt)
-  batch
+  for (field, lanes) in flips { replay.strong_in[excerpt.number_of(field)] ^= lanes }
+  replay.play(excerpt)
+  replay
 }
 
 inline fn first_lanes(count: Int) -> Lanes { Lanes((1 << count) - 1) }
 
-fn Batch.verdicts(take self) -> List<Verdict> {
+fn LaneReplay.verdicts(take self) -> List<Verdict> {
   var verdicts = (take @tally).finish().map(total => Verdict.safe(total))
   for (lanes, verdict) in @unsafe_frees {
     counters.each_lane(lanes, lane => { verdicts[lane] = verdict })
@@ -291,17 +291,18 @@ fn Batch.verdicts(take self) -> List<Verdict> {
   verdicts
 }
 
-simd fn Batch.run(edit self, excerpt: Excerpt) {
-  // Each field has the change for adding a reference, and then the one for releasing it.
-  changes = List.filled_by(2 * @strong_in.size, at => Change.new(@strong_in[at / 2], at % 2 == 1))
+simd fn LaneReplay.play(edit self, excerpt: Excerpt) {
+  // Each field has the adjustment for adding a reference, and then the one for releasing it.
+  adjustments =
+    List.filled_by(2 * @strong_in.size, at => Adjustment.new(@strong_in[at / 2], at % 2 == 1))
   running = copy @running
   for reference in excerpt.early {
-    _ = @counts.apply(reference.target, changes[2 * Int(reference.field)], running)
+    _ = @counts.apply(reference.target, adjustments[2 * Int(reference.field)], running)
   }
 
   for index, event in excerpt.events {
-    change = changes[2 * Int(event.reference.field) + Int(event.line != 0)]
-    freed_in = @counts.apply(event.reference.target, change, @running)
+    adjustment = adjustments[2 * Int(event.reference.field) + Int(event.line != 0)]
+    freed_in = @counts.apply(event.reference.target, adjustment, @running)
     if freed_in == 0 { continue }
     @free(excerpt, index, freed_in)
     if @running == 0 { return }
@@ -309,7 +310,7 @@ simd fn Batch.run(edit self, excerpt: Excerpt) {
 }
 
 // Frees an event's object in these lanes, and then whatever only it held.
-simd fn Batch.free(edit self, excerpt: Excerpt, event: Int, freed_in: Lanes) {
+simd fn LaneReplay.free(edit self, excerpt: Excerpt, event: Int, freed_in: Lanes) {
   line = excerpt.events[event].line
   var node = excerpt.events[event].reference.target, lanes = freed_in
   loop {
@@ -335,13 +336,13 @@ simd fn Batch.free(edit self, excerpt: Excerpt, event: Int, freed_in: Lanes) {
 
     loop {
       (target, released_in) = @released.pop() else return
-      (node, lanes) = (target, @counts.apply(target, Change.new(released_in, true), @running))
+      (node, lanes) = (target, @counts.apply(target, Adjustment.new(released_in, true), @running))
       if lanes != 0 { break }
     }
   }
 }
 
-simd fn Batch.fates(self, excerpt: Excerpt) -> List<Fate> {
+simd fn LaneReplay.fates(self, excerpt: Excerpt) -> List<Fate> {
   var fates =
     List.filled_by(excerpt.members.size, node => Fate { freed: @counts.empty_lanes(node) })
   var pending = excerpt.roots.map(root => (root.target, @strong_in[root.field]))

@@ -69,7 +69,7 @@ test "every lane gets the model's verdict, whatever is in the other lanes" (seed
   subsets = List.filled_by(6, _ => program.subset(rng.next() & rng.next()))
   expected = subsets.map(subset => model_savings(program, subset))
 
-  // This fills from none to a little over two batches.
+  // This fills from none to a little over two replays.
   choices = List.filled_by(rng.below(140), _ => rng.below(subsets.size))
   proposals = choices.map(choice => subsets[choice].map(field => FieldId(field)))
   verdicts = trace_totals(trace, proposals)
