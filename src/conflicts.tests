@@ -1,10 +1,6 @@
 import ./classes { Classes }
-import ./influence { find_influence }
-import ./outline { Outline }
 import ./parser { parse }
-import ./parts { Parts }
-import ./reach
-import ./replay
+import ./parts { list_parts }
 
 fn fields(numbers: [Int]) -> Proposal { numbers.map(number => FieldId(number)) }
 
@@ -14,16 +10,11 @@ fn learn_in(steps: Int) -> Conflicts {
   for i in 0..6 { text.add("store root f{i} x\n") }
   for i in [0, 2, 5] { text.add("store root f{i} null\n") }
 
-  trace = parse("{text}drop x\nuse x")
-  (history, outline) = (replay.replay_as_declared(trace), Outline.of(trace))
   all = fields([0, 1, 2, 3, 4, 5])
-  until = reach.reachable_until(trace, outline)
-  Parts.new(trace, history, until, find_influence(trace, outline, all))
-    .with_sections(0, sections => {
-      var conflicts = Conflicts.new()
-      conflicts.learn(sections, [Unsafe { section: 0, fields: all }], steps)
-      conflicts
-    })
+  parts = list_parts(parse("{text}drop x\nuse x"), all)
+  var conflicts = Conflicts.new()
+  conflicts.learn(parts[0].sections, [Unsafe { section: 0, fields: all }], steps)
+  conflicts
 }
 
 test "a conflict is narrowed to its own fields, and then refuses the last of them in any order" {

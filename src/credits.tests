@@ -1,11 +1,7 @@
 import random
-import ./influence { find_influence }
 import ./model { Program }
-import ./outline { Outline }
 import ./parser { parse }
-import ./parts { Parts }
-import ./reach
-import ./replay
+import ./parts { Part, declared_fields, list_parts }
 
 // Returns the objects that each change frees. They all have to be safe.
 fn model_credits(program: Program, changes: [Change]) -> List<List<Int>> {
@@ -21,18 +17,13 @@ fn model_credits(program: Program, changes: [Change]) -> List<List<Int>> {
 fn each_random_list(seed: u64, field_limit: Int, check: fn(Program, Sections, [Change])) {
   var rng = random.new(seed)
   for program in [model.random_knots(seed), model.random_caches(seed), model.random_program(seed)] {
-    trace = parse(program.text())
-    (history, outline) = (replay.replay_as_declared(trace), Outline.of(trace))
     candidates = program.subset(rng.next() | rng.next()).map(field => FieldId(field))
-    influence = find_influence(trace, outline, candidates)
-    until = reach.reachable_until(trace, outline)
-    parts = Parts.new(trace, history, until, influence, field_limit)
-    for part, fields in parts.fields {
+    for Part { fields, sections } in list_parts(parse(program.text()), candidates, field_limit) {
       var order = fields.filter(_ => rng.chance(0.9))
       if program.run(order.map(field => Int(field))) is none { continue }
       rng.shuffle(edit order)
       changes = order.chunks(1 + rng.below(2)).map(own => Change { fields: own, bytes: 0 })
-      parts.with_sections(part, sections => check(program, sections, changes))
+      check(program, sections, changes)
     }
   }
 }
@@ -64,11 +55,6 @@ test "a change is helped by one that frees a holder, or cuts a ring that it goes
   holder = "new e T; store e w e; store e keep d; drop e"
   trace = parse("type T 8 x y z w keep:fixed; {held}{ring}{holder}".replace("; ", "\n"))
   changes = [0, 1, 3, 2].map(field => Change { fields: [FieldId(field)], bytes: 0 })
-
-  (history, outline) = (replay.replay_as_declared(trace), Outline.of(trace))
-  influence = find_influence(trace, outline, [0, 1, 2, 3].map(field => FieldId(field)))
-  until = reach.reachable_until(trace, outline)
-  helpers = Parts.new(trace, history, until, influence)
-    .with_sections(0, sections => find_helpers(sections, changes))
+  helpers = find_helpers(list_parts(trace, declared_fields(trace))[0].sections, changes)
   expect helpers.map(own => own.sorted()) == [[], [0], [], [1, 2]]
 }

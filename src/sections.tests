@@ -1,21 +1,13 @@
-import ./influence { find_influence }
-import ./outline { Outline }
 import ./parser { parse }
-import ./parts { Parts }
-import ./reach
-import ./replay
+import ./parts { declared_fields, list_parts }
 import ./trials { part_differences_by_field }
 
 // Makes the sections of a trace that has one part, in which every field is a candidate.
 fn sections_in(text: Str, field_limit: Int) -> Sections {
   trace = parse(text.replace("; ", "\n"))
-  (history, outline) = (replay.replay_as_declared(trace), Outline.of(trace))
-  influence =
-    find_influence(trace, outline, List.filled_by(trace.schema.fields.size, at => FieldId(at)))
-  expect influence.fields.size == 1
-  until = reach.reachable_until(trace, outline)
-  Parts.new(trace, history, until, influence, field_limit)
-    .with_sections(0, sections => copy sections)
+  parts = list_parts(trace, declared_fields(trace), field_limit)
+  expect parts.size == 1
+  parts[0].sections
 }
 
 test "modules that only share a field get a section each" {

@@ -1,14 +1,9 @@
 import random
 import ./advice { advise }
-import ./influence { find_influence }
-import ./outline { Outline }
 import ./parser { parse }
-import ./parts { Parts }
+import ./parts { fields_on_rings, list_parts }
 import ./plain/adviser as plain
-import ./reach
-import ./replay
 import ./report
-import ./rings
 import ./share { ranked_fields }
 
 // Each field is on a ring of its own, which may hold one object that they all share. Other objects
@@ -38,29 +33,24 @@ fn conflicting_fields(seed: u64, count: Int) -> Text {
 // Each attempt has any refused field, and any others for its ring.
 fn expect_swaps_as_grown(text: Str, seed: u64, steps: Int, field_limit: Int) {
   trace = parse(text)
-  (history, outline) = (replay.replay_as_declared(trace), Outline.of(trace))
-  influence = find_influence(trace, outline, rings.fields_of(outline.groups))
-  until = reach.reachable_until(trace, outline)
-  parts = Parts.new(trace, history, until, influence, field_limit)
+  parts = list_parts(trace, fields_on_rings(trace), field_limit)
+  sections = parts[0].sections
 
   var rng = random.new(seed)
-  parts.with_sections(0, sections => {
-    var ranked = ranked_fields(sections)
-    rng.shuffle(edit ranked)
-    share = Share.of(sections, ranked)
-    on_rings = List.filled_by(12, _ => ranked.filter(_ => rng.chance(0.4)))
-    attempts = attempts_on(share, on_rings)
-    swaps = find_swaps(sections, share, attempts, steps)
-    for at, attempt in attempts {
-      needed = if attempt.is_reversed { share.needed.reversed() } else { copy share.needed }
-      taken =
-        grow(sections, Set.of([attempt.field] + needed + attempt.on_ring + ranked).keys()).taken
-      swap = ranked.filter(field => taken.has(field) != share.plan.taken.has(field))
-      is_better = recovered(sections, taken) > recovered(sections, share.plan.taken)
-      expect swaps.by_attempt[at].map(place => copy swaps.found.key_at(place))
-        == if is_better { some(swap) } else { none }
-    }
-  })
+  var ranked = ranked_fields(sections)
+  rng.shuffle(edit ranked)
+  share = Share.of(sections, ranked)
+  on_rings = List.filled_by(12, _ => ranked.filter(_ => rng.chance(0.4)))
+  attempts = attempts_on(share, on_rings)
+  swaps = find_swaps(sections, share, attempts, steps)
+  for at, attempt in attempts {
+    needed = if attempt.is_reversed { share.needed.reversed() } else { copy share.needed }
+    taken = grow(sections, Set.of([attempt.field] + needed + attempt.on_ring + ranked).keys()).taken
+    swap = ranked.filter(field => taken.has(field) != share.plan.taken.has(field))
+    is_better = recovered(sections, taken) > recovered(sections, share.plan.taken)
+    expect swaps.by_attempt[at].map(place => copy swaps.found.key_at(place))
+      == if is_better { some(swap) } else { none }
+  }
 }
 
 fn recovered(sections: Sections, fields: Proposal) -> Int {

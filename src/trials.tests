@@ -1,11 +1,9 @@
 import random
 import ./model { Program }
 import ./parser { parse }
-import ./outline { Outline }
-import ./parts { Parts }
-import ./influence { find_influence }
-import ./reach
+import ./parts { Parts, declared_fields, with_parts }
 import ./replay
+import ./sections { usual_field_limit }
 import ./trace { ObjectId, Trace }
 
 // Returns what the model saves with these fields weak, or none if that's unsafe.
@@ -31,11 +29,11 @@ pub fn model_savings(program: Program, weakened: [Int]) -> Savings? {
 // Judges each proposal in every part, and adds up the verdicts. An unsafe one has to be just what a
 // plain replay makes of that part's fields.
 pub fn trace_totals(trace: Trace, proposals: [Proposal]) -> List<Verdict> {
-  (history, reachable_until) =
-    (replay.replay_as_declared(trace), reach.reachable_until(trace, Outline.of(trace)))
   candidates = Set.of(proposals.flatten()).keys().sorted()
-  parts =
-    Parts.new(trace, history, reachable_until, find_influence(trace, Outline.of(trace), candidates))
+  with_parts(trace, candidates, usual_field_limit, parts => add_up_parts(trace, parts, proposals))
+}
+
+fn add_up_parts(trace: Trace, parts: Parts, proposals: [Proposal]) -> List<Verdict> {
   shares = proposals.map(proposal => parts.split(proposal))
 
   var totals = List.filled(proposals.size, Verdict.safe(Savings {}))
@@ -116,10 +114,7 @@ test "toggles that share replays get the verdicts that their proposals get alone
   }
 
   trace = parse(text.replace("; ", "\n"))
-  (history, outline) = (replay.replay_as_declared(trace), Outline.of(trace))
-  influence = find_influence(trace, outline, List.filled_by(count, field => FieldId(field)))
-  until = reach.reachable_until(trace, outline)
-  excerpt = Parts.new(trace, history, until, influence).excerpt(0)
+  excerpt = with_parts(trace, declared_fields(trace), usual_field_limit, parts => parts.excerpt(0))
 
   var fields = copy excerpt.fields
   base = fields.filter(_ => rng.chance(0.3))

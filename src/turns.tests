@@ -1,11 +1,7 @@
 import random
-import ./influence { find_influence }
-import ./outline { Outline }
 import ./parser { parse }
-import ./parts { Parts }
-import ./reach
+import ./parts { Part, fields_on_rings, list_parts }
 import ./replay
-import ./rings
 import ./trace { Trace }
 import ./trials { excerpt_totals }
 
@@ -44,13 +40,8 @@ fn bytes_left(trace: Trace, weakened: [FieldId]) -> Int? {
 
 fn expect_plain_turns(seed: u64, count: Int, field_limit: Int) {
   trace = parse(shared_fields(seed, count))
-  (history, outline) = (replay.replay_as_declared(trace), Outline.of(trace))
-  influence = find_influence(trace, outline, rings.fields_of(outline.groups))
-  until = reach.reachable_until(trace, outline)
-  parts = Parts.new(trace, history, until, influence, field_limit)
-
   var rng = random.new(seed)
-  for part, fields in parts.fields {
+  for Part { fields, sections } in list_parts(trace, fields_on_rings(trace), field_limit) {
     var order = copy fields, plan = List<FieldId>()
     rng.shuffle(edit order)
     for field in order {
@@ -63,17 +54,15 @@ fn expect_plain_turns(seed: u64, count: Int, field_limit: Int) {
       if bytes_left(trace, others) == bytes_left(trace, plan) { needed = others }
     }
 
-    parts.with_sections(part, sections => {
-      growth = grow(sections, order)
-      expect growth.taken == plan and shrink(sections, plan) == needed
-      expect growth.refusals.map(each => each.field) == order.filter(field => not plan.has(field))
-      for Refusal { field, section, taken_before } in growth.refusals {
-        expect plan[..taken_before]
-          == order.split_where(each => each == field)[0].filter(each => plan.has(each))
-        own = sections.split([field] + plan[..taken_before])[section]
-        expect excerpt_totals(sections.excerpts[section], 1, _ => copy own)[0] is :unsafe(_, _)
-      }
-    })
+    growth = grow(sections, order)
+    expect growth.taken == plan and shrink(sections, plan) == needed
+    expect growth.refusals.map(each => each.field) == order.filter(field => not plan.has(field))
+    for Refusal { field, section, taken_before } in growth.refusals {
+      expect plan[..taken_before]
+        == order.split_where(each => each == field)[0].filter(each => plan.has(each))
+      own = sections.split([field] + plan[..taken_before])[section]
+      expect excerpt_totals(sections.excerpts[section], 1, _ => copy own)[0] is :unsafe(_, _)
+    }
   }
 }
 
