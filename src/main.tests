@@ -7,6 +7,7 @@ import ./parser { parse }
 import ./plain/adviser as plain
 import ./proofreader { expect_true_report }
 import ./problem { InvalidTrace }
+import ./report { report_text }
 
 const sample = "type A 8 next\nnew a A\n"
 
@@ -89,15 +90,9 @@ test "a damaged trace gets advice or an error, and never a panic" (position: u16
 
 // Returns the report on a trace, or its error.
 fn answer(input: [u8], chunk_lines: Int, field_limit: Int) -> Text {
-  var output = List<u8>()
-  {
-    trace = parse(input, chunk_lines)
-    report.write(trace, advise(trace, field_limit), piece => output.extend(piece))
-  } catch invalid {
-    return "line {invalid.line}: {invalid.problem.message()}"
+  report_text(parse(input, chunk_lines), field_limit) catch invalid {
+    "line {invalid.line}: {invalid.problem.message()}"
   }
-
-  output.into_text_lossy()
 }
 
 test "answers as the plain adviser does, however the trace is cut up" (seed: u64, cut: u8) {

@@ -1,15 +1,17 @@
 import ./advice { advise }
 import ./parser { parse_runs }
+import ./sections { usual_field_limit }
+
+pub fn report_text(trace: Trace, field_limit: Int = usual_field_limit, min_bytes: Int = 1) -> Text {
+  var output = List<u8>()
+  write(trace, advise(trace, field_limit, min_bytes), piece => output.extend(piece))
+  output.into_text_lossy()
+}
 
 // Each "; " stands for a line break.
 fn report_on(text: Str) -> Text { report_on_runs([text]) }
 
-fn report_on_runs(texts: [Text]) -> Text {
-  trace = parse_runs(texts)
-  var output = List<u8>()
-  write(trace, advise(trace), piece => output.extend(piece))
-  output.into_text_lossy()
-}
+pub fn report_on_runs(texts: [Text]) -> Text { report_text(parse_runs(texts)) }
 
 test "an empty trace" {
   expect report_on("")

@@ -1,7 +1,6 @@
 // These tests take several files from a fake disk to the report or the error.
 import random
 import system { FakeDisk }
-import ./advice { advise }
 import ./apps
 import ./bad_file { BadFile, first_bad_run }
 import ./input { Input, read_trace }
@@ -9,7 +8,7 @@ import ./model { Program }
 import ./plain/advice as plain_advice
 import ./plain/adviser as plain
 import ./proofreader { Finding, expect_true_of_runs, expect_true_shortlist }
-import ./report
+import ./report { report_text }
 
 with Fs, Disk, FileInfo, FileControl = FakeDisk.new()
 
@@ -19,21 +18,14 @@ fn answer(files: [plain.File], chunk_size: Size, field_limit: Int, min_bytes: In
     Input { name: file.name, path: "./{file.name}", is_types_file: file.is_types_file }
   })
 
-  var output = List<u8>()
   {
     trace = read_trace(inputs, chunk_size)
-    advice = advise(trace, field_limit, min_bytes) catch invalid {
-      fail first_bad_run(trace, invalid)
-    }
-
-    report.write(trace, advice, piece => output.extend(piece))
+    report_text(trace, field_limit, min_bytes) catch invalid { fail first_bad_run(trace, invalid) }
   } catch bad {
     :invalid(invalid) = bad.fault else panic("the files can be read")
     place = if files.size > 1 { "{bad.name}: " } else { "" }
-    return "{place}line {invalid.line}: {invalid.problem.message()}"
+    "{place}line {invalid.line}: {invalid.problem.message()}"
   }
-
-  output.into_text_lossy()
 }
 
 fn app_files(seed: u64) -> List<plain.File> {

@@ -1,8 +1,6 @@
 import random
-import ./advice { advise }
-import ./parser { parse_runs }
 import ./plain/adviser as plain
-import ./report
+import ./report { report_on_runs }
 
 // A report prints a control character, or a direction mark, as U+FFFD.
 const letters = ["a", "a", ".", ".", ".", "é", "\u{1}", "\u{202e}", "\u{fffd}"]
@@ -49,11 +47,7 @@ fn random_files(seed: u64) -> (List<Text>, Text?) {
 
 // Returns the report on two runs, or their error.
 fn answer(files: [Text]) -> Text {
-  var output = List<u8>()
-  {
-    trace = parse_runs(files)
-    report.write(trace, advise(trace), piece => output.extend(piece))
-  } catch invalid {
+  report_on_runs(files) catch invalid {
     in_first = files[0].count("\n")
     place = if invalid.line > in_first {
       "b: line {invalid.line - in_first}"
@@ -61,10 +55,8 @@ fn answer(files: [Text]) -> Text {
       "a: line {invalid.line}"
     }
 
-    return "{place}: {invalid.problem.message()}"
+    "{place}: {invalid.problem.message()}"
   }
-
-  output.into_text_lossy()
 }
 
 // Each field is on a ring of its own, so each ring has to have a different name.

@@ -1,6 +1,6 @@
 import ./advice { advise }
 import ./parser { parse }
-import ./report
+import ./report { report_text }
 import ./trace { Trace }
 
 // Each "; " stands for a line break, and the program ends by dropping every object but the root.
@@ -65,10 +65,8 @@ test "a small change that stays isn't marked as kept if its figure rises to the 
   expect listed(text, 1).has("T.b 984")
 
   (min_bytes, ending) = each((1000, ""), (1001, ", kept for the larger changes"))
-  var output = List<u8>()
-  trace = trace_of(text)
-  report.write(trace, advise(trace, min_bytes: min_bytes), piece => output.extend(piece))
-  expect output.into_text_lossy().contains("  1. T.b: recovers 1,000 bytes{ending}\n")
+  expect report_text(trace_of(text), min_bytes: min_bytes)
+    .contains("  1. T.b: recovers 1,000 bytes{ending}\n")
 }
 
 test "a helper that isn't needed goes, though another one is" {

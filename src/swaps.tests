@@ -1,9 +1,8 @@
 import random
-import ./advice { advise }
 import ./parser { parse }
 import ./parts { fields_on_rings, list_parts }
 import ./plain/adviser as plain
-import ./report
+import ./report { report_text }
 import ./share { ranked_fields }
 
 // Each field is on a ring of its own, which may hold one object that they all share. Other objects
@@ -109,10 +108,7 @@ test "two attempts share a turn for a swap just if they add its fields in the sa
 test "with enough conflicts to be worth learning, the advice is still the plain adviser's" {
   set_time_limit(120s)
   text = conflicting_fields(0, 120)
-  trace = parse(text)
-  var output = List<u8>()
-  report.write(trace, advise(trace), piece => output.extend(piece))
-  answer = output.into_text_lossy()
+  answer = report_text(parse(text))
   expect answer == plain.answer(text)
   expect is_worth_learning(2 * answer.count("can't be weak"), 120)
 }
