@@ -3,8 +3,8 @@
 # get the advice that one trace of them all gets, in about the same time. For the full load, pass
 # 250.
 set -eu
+. "$(dirname "$0")/helpers.sh"
 
-here=$(dirname "$0")
 mkdir runs
 seq 200 | xargs -P 4 -I N sh -c "python3 '$here/session.py' ${1:-25} 200 N > runs/N"
 set -- $(seq -f runs/%g 200)
@@ -13,24 +13,13 @@ set -- $(seq -f runs/%g 200)
 awk 'FNR == 1 { run++ } run > 1 && /^type/ { $0 = "# " $0 } { gsub(/0x/, "0x" run); print }' \
   "$@" > joined
 
-# Sets `best` to the least milliseconds of three tries.
-timed() {
-  best=999999
-  for _ in 1 2 3; do
-    start=$(date +%s%N)
-    "$PROGRAM" "$@" > out
-    took=$((($(date +%s%N) - start) / 1000000))
-    [ $took -ge $best ] || best=$took
-  done
-}
-
 # Leaves out all that names a run, an object or a line.
 figures() { sed -E '/^$|->|^By run|^  runs\//d; s/, tested by .*//; s/(be weak):.*/\1/' out; }
 
-timed joined
+best_of_three joined
 figures > expected
 limit=$((4 * best + 500))
-timed "$@"
+best_of_three "$@"
 figures | cmp - expected
 [ $best -le $limit ] || { echo "the runs took $best ms, which is over $limit"; exit 1; }
 

@@ -1,4 +1,4 @@
-"""Prints the trace of a large app's long session, which is the load that TICKET.md describes.
+"""Prints the trace of a large app's long session. With no arguments, it has 10.7 million lines.
 
 usage: python3 session.py [SCREENS [MODULES [SEED]]]
 """

@@ -3,26 +3,19 @@
 # has to be in proportion to that of a report on the same rings with every field fixed, which needs
 # no search. For a larger load, pass how many times larger, and then any first seed.
 set -eu
+. "$(dirname "$0")/helpers.sh"
 
-here=$(dirname "$0")
 scale=${1:-1}
 seed=${2:-1}
-
-# Sets `took` to the milliseconds for one trace, given a limit in seconds.
-timed() {
-  start=$(date +%s%N)
-  timeout "$2" "$PROGRAM" "$1" > out || { echo "$shape: it failed, or took over $2 s"; exit 1; }
-  took=$((($(date +%s%N) - start) / 1000000))
-}
 
 try() {
   shape="$1 $(($2 * scale)) $3 $seed"
   seed=$((seed + 1))
   python3 "$here/shapes.py" $shape > trace
   sed -E '/^type/ { s/:fixed//g; s/ ([a-z][^ ]*)/ \1:fixed/g }' trace > fixed
-  timed fixed 600
+  timed run_within 600 fixed "$shape"
   plain=$took
-  timed trace $((20 * plain / 1000 + 5))
+  timed run_within $((20 * plain / 1000 + 5)) trace "$shape"
   echo "$shape: $took ms, or $plain ms with no search"
 }
 
