@@ -1,7 +1,8 @@
-import ./advice { advise }
-import ./parser { parse }
-import ./report { report_text }
-import ./trace { Trace }
+// These tests are of which small changes stay with --min-bytes, for the sake of the large ones.
+import /src/advice { advise }
+import /src/parser { parse }
+import /src/report { report_text }
+import /src/trace { Trace }
 
 // Each "; " stands for a line break, and the program ends by dropping every object but the root.
 fn trace_of(text: Str) -> Trace {
