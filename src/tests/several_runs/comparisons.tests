@@ -1,13 +1,14 @@
-// These tests take several files from a fake disk to the report or the error.
+// These tests take several files from a fake disk to the report or the error. They compare
+// that with the plain adviser's, or check it against the slow model.
 import random
 import system { FakeDisk }
-import ./apps
-import ./bad_file { BadFile, first_bad_run }
-import ./input { Input, read_trace }
-import ./model { Program }
-import ./plain/adviser as plain
-import ./proofreader { expect_true_of_runs }
-import ./report { report_text }
+import /src/apps
+import /src/bad_file { BadFile, first_bad_run }
+import /src/input { Input, read_trace }
+import /src/model { Program }
+import /src/plain/adviser as plain
+import /src/proofreader { expect_true_of_runs }
+import /src/report { report_text }
 
 with Fs, Disk, FileInfo, FileControl = FakeDisk.new()
 
