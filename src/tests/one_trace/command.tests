@@ -215,3 +215,94 @@ test "two fields of one type can't differ only in their control characters" with
       == failure(1, "line 1: two fields would be called Node.up\u{fffd}")
   })
 }
+
+test "two types' fields can't have one name in the report" with scenarios {
+  input = """
+    type Tree.Node 8 up
+    type Tree 8 Node.up
+    new x Tree.Node
+    store x up x
+    drop x
+    new y Tree
+    store y Node.up y
+    drop y
+    use y
+
+    """
+  with_tool(() => {
+    expect run_command("", input: input)
+      == failure(1, "line 2: two fields would be called Tree.Node.up")
+  })
+}
+
+test "dots are otherwise allowed in a type's name and a field's" with scenarios {
+  input = """
+    type Tree.Node 8 up
+    type Tree 16 Node.down
+    new x Tree.Node
+    store x up x
+    drop x
+    new y Tree
+    store y Node.down y
+    drop y
+
+    """
+  stdout = """
+    Allocated 24 bytes in 2 objects. Left at the end: 24 bytes.
+
+    Leaked 24 bytes in 2 objects, in or held by these rings:
+      1 ring of Tree.Node.down: 16 bytes in 1 object
+      1 ring of Tree.Node.up: 8 bytes in 1 object
+
+    Make these fields weak:
+      1. Tree.Node.down: recovers 16 bytes
+      2. Tree.Node.up: recovers 8 bytes
+    Recovered in all: 24 bytes. Left at the end: 0 bytes.
+
+    No rings are left.
+
+    """
+  with_tool(() => {
+    expect run_command("", input: input) == CommandResult { stdout }
+  })
+}
+
+test "a change that raises the leak gets a caution, before any other" with scenarios {
+  input = """
+    type Owner 8 item
+    type Cache 1000 self
+    new root Owner
+    new c Cache
+    store c self c
+    store root item c
+    drop c
+    new x Owner
+    store x item x
+    drop x
+    new y Cache 1
+    store y self y
+    drop y
+
+    """
+  stdout = """
+    Allocated 1,017 bytes in 4 objects. Left at the end: 1,017 bytes.
+
+    Leaked 9 bytes in 2 objects, in or held by these rings:
+      1 ring of Owner.item: 8 bytes in 1 object
+      1 ring of Cache.self: 1 byte in 1 object
+
+    Make these fields weak:
+      1. Owner.item: recovers 8 bytes
+      2. Cache.self: recovers 1,001 bytes
+    Recovered in all: 1,009 bytes. Left at the end: 8 bytes.
+    Caution: change 1 raises the leak from 9 bytes to 1,001 bytes.
+    Caution: this frees 1 object that the program could still reach, but never uses again.
+    Caution: the total includes 1,000 bytes still in reach at the end, and not leaked.
+
+    No rings are left.
+
+    """
+  with_tool(() => {
+    expect run_command("", input: input) == CommandResult { stdout }
+  })
+}
