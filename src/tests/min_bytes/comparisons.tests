@@ -6,7 +6,7 @@ import /src/model { Program }
 import /src/plain/advice as plain_advice
 import /src/plain/adviser as plain
 import /src/proofreader { Finding, expect_true_shortlist }
-import /src/tests/several_runs/comparisons { answer, app_files, files_for, proofread }
+import /src/tests/run_files { answer, app_files, files_for, proofread }
 
 with Fs, Disk, FileInfo, FileControl = FakeDisk.new()
 
