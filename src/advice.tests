@@ -53,7 +53,7 @@ test "all of the advice is true in the model" (seed: u64) {
   expect_true_in_model(advise(parse(program.text())), program)
 }
 
-test "the same holds on fixed programs, which reach every kind of advice" {
+test "the advice is true in the model on fixed programs, which reach every kind of it" {
   var all = List<Advice>()
   for seed in 0..400 {
     program = model.random_program(u64(seed))

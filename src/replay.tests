@@ -34,14 +34,14 @@ fn expect_model_frees(program: Program, chunk_lines: Int, weakened: [Int]) -> In
   last_uses.size - kept.size
 }
 
-test "does so with reused names, however the trace is cut up" (seed: u64, bits: u64, cut: u8) {
+test "frees as the model does with reused names, in any chunks" (seed: u64, bits: u64, cut: u8) {
   program = model.program_reusing_names(seed)
   for weakened in [program.subset(0), program.subset(bits)] {
     _ = expect_model_frees(program, Int(cut) + 1, weakened)
   }
 }
 
-test "does so for each single field of fixed programs, many of whose objects are left out" {
+test "frees as the model does for each field of fixed programs, with many objects left out" {
   var left_out = 0
   for seed in 0..300 {
     program = model.program_reusing_names(u64(seed))

@@ -154,7 +154,7 @@ test "a field that strands more than it recovers isn't proposed" {
     """
 }
 
-test "nor is one that strands just as much, though another ring's field is" {
+test "a field that strands just what it recovers isn't proposed, though another ring's is" {
   big = "type Big 5000 me; new big Big; store big me big; drop big"
   expect report_on(with_cache(8) + leaked_owner + big) == """
     Allocated 5,024 bytes in 4 objects. Left at the end: 5,024 bytes.
@@ -175,7 +175,7 @@ test "nor is one that strands just as much, though another ring's field is" {
     """
 }
 
-test "nor are two that strand the same cache, though leaving out either would be worse" {
+test "two fields that strand one cache aren't proposed, though leaving out either would be worse" {
   types = "type A 16 next; type B 8 next; type Cache 900 self:fixed; "
   chain = "new root A; new middle B; new cache Cache; store cache self cache; "
     + "store middle next cache; store root next middle; drop cache; drop middle; "

@@ -50,7 +50,7 @@ test "finds and groups the model's rings" (seed: u64, bits: u64) {
   }
 }
 
-test "does so in a tangle, with a shortest path around each" (seed: u64, cut: u8) {
+test "finds the model's rings in a tangle, with a shortest path around each" (seed: u64, cut: u8) {
   program = model.random_tangle(seed)
   trace = parse(program.text())
   unfixed = find_leaks(trace, replay.replay(trace, []), [], 1 + cut % 32)

@@ -80,7 +80,7 @@ test "a name in a report means one field, and only a second use of one is refuse
   _ = expect_own_names(seed)
 }
 
-test "that holds on fixed names, which clash by their dots or their control characters" {
+test "a name means one field on fixed names, which clash by dots or control characters" {
   answers = List.filled_by(3000, seed => expect_own_names(u64(seed)))
   errors = answers.filter(text => text.contains("two fields would be called"))
   expect errors.count(text => not text.contains("\u{fffd}")) >= 20

@@ -174,7 +174,7 @@ test "a field that strands a little gives way to one that does as much and stran
   expect chosen_titles(rooted + cache("k", 7, ["a"]) + ring + ranks_a_first) == ["T.b"]
 }
 
-test "one that's turned down gives way to two that only pay together" {
+test "a field that's turned down gives way to two that only pay together" {
   caches = cache("j", 1000, ["a"]) + cache("k", 1, ["b"]) + cache("l", 1, ["c"])
   ring = "new p T; new q T; store p a q; store q b p; store q c p; drop p; drop q"
   expect chosen_titles(rooted + caches + ring) == ["T.b", "T.c"]

@@ -89,7 +89,7 @@ fn conflicting_kinds(seed: u64) -> Text {
   "{text}drop theme".replace("; ", "\n")
 }
 
-test "nor does it where many fields have the same conflicts" (seed: u64, steps: u8, cut: u8) {
+test "learning never changes a plan where fields share conflicts" (seed: u64, steps: u8, cut: u8) {
   expect_swaps_as_grown(conflicting_kinds(seed), seed, steps % 20, cut % 16)
 }
 

@@ -74,6 +74,6 @@ test "the result is that of one plain replay for each field, however the part is
   expect_plain_turns(seed, 1 + count % 30, cut % 8)
 }
 
-test "that holds where a section has more fields than a window" {
+test "the result is that of plain replays where a section has more fields than a window" {
   expect_plain_turns(u64(each(0..3)), 300, each(32, 100, 300))
 }

@@ -48,7 +48,7 @@ test "--min-bytes leaves out a change that recovers less" with scenarios {
   })
 }
 
-test "exactly that many bytes are enough" with scenarios {
+test "--min-bytes keeps a change that recovers exactly that many bytes" with scenarios {
   stdout = """
     Allocated 5,080 bytes in 4 objects. Left at the end: 5,080 bytes.
 
@@ -95,7 +95,7 @@ test "if no change stays, the report only says how many were left out" with scen
   })
 }
 
-test "a change goes whole, and its figure includes what was in reach" with scenarios {
+test "a change is left out whole, by a figure that includes what was in reach" with scenarios {
   input = """
     type Tab 300 left right
     type Pool 10 spare
@@ -187,7 +187,7 @@ test "nothing is proposed in place of a change that's left out" with scenarios {
   })
 }
 
-test "a change is judged by its sum over the runs" with scenarios {
+test "--min-bytes judges a change by its sum over the runs" with scenarios {
   stdout = """
     Allocated 210 bytes in 3 objects. Left at the end: 210 bytes.
 
@@ -333,8 +333,7 @@ test "a small change that stays says why" with scenarios {
   })
 }
 
-test "it says so after the runs that test it, and one of exactly that many bytes doesn't"
-    with scenarios {
+test "the kept mark follows the count of runs, and isn't on a change of exactly N" with scenarios {
   first = """
     type Tag 8 self keep:fixed
     type Pin 100 self keep:fixed
@@ -385,7 +384,7 @@ test "it says so after the runs that test it, and one of exactly that many bytes
   })
 }
 
-test "with --min-bytes, those cautions are for the list as it's printed" with scenarios {
+test "with --min-bytes, the cautions for a rising leak are for the printed list" with scenarios {
   input = """
     type T 8 a b c keep[]:fixed
     new root T

@@ -42,7 +42,7 @@ test "leaves out what the plain adviser does, at every threshold" (seed: u64, cu
   for files in [[app].list(), app_files(seed)] { _ = compare_thresholds(files, cut % 8) }
 }
 
-test "does so on fixed runs, in which a large change often needs a small one" {
+test "leaves out what the plain adviser does on fixed runs, which often need a small change" {
   expect List.filled_by(300, seed => compare_thresholds(app_files(u64(seed)), seed % 8)).sum() >= 20
 }
 
@@ -62,7 +62,7 @@ test "at every threshold, the report is true and keeps the rules" (seed: u64, cu
 }
 
 // small_changes.tests has the rare case in which each large change is needed, yet the leak grows.
-test "that holds on fixed programs, where a small change only stays if it has to" {
+test "on fixed programs, each threshold's report is true, and has no small change to spare" {
   set_time_limit(120s)
   var findings = List<Finding>()
   for seed in 0..300 {
@@ -102,7 +102,7 @@ test "each change that raises the leak has a caution with both sizes" (seed: u64
   _ = proofread_relays(seed, cut % 8)
 }
 
-test "that holds on fixed programs, in which the leak often rises on the way down" {
+test "each rise has its caution on fixed programs, in which the leak often rises on the way down" {
   set_time_limit(120s)
   answers = List.filled_by(150, seed => proofread_relays(u64(seed), seed % 8)).flatten()
   for phrase in ["change 1 raises", "change 3 raises", "tested by", "Left out"] {

@@ -36,7 +36,7 @@ test "a small change stays if a large one would recover nothing without it" {
   expect listed(text, 5001) == []
 }
 
-test "so does one that the small one needs in turn" {
+test "a small change stays if another small one that stays needs it" {
   rings = ring("x", 8, "a") + ring("y", 9, "b") + ring("z", 5000, "c") + ring("w", 7, "d")
   expect listed(rings + holds("x", "y") + holds("y", "z"), 100) == ["T.a 8", "T.b 9", "T.c 5000"]
 }
@@ -44,13 +44,13 @@ test "so does one that the small one needs in turn" {
 // T.a recovers little, but comes early in the list, since T.c needs it.
 const led_by_a = ring("x", 8, "a") + ring("z", 990, "c") + holds("x", "z")
 
-test "it stays if a large one would only recover less" {
+test "a small change stays if a large one would only recover less without it" {
   text = led_by_a + ring("y", 995, "b") + ring("w", 1, "b") + holds("x", "w")
   expect listed(text, 1) == ["T.a 8", "T.b 996", "T.c 990"]
   expect listed(text, 991) == ["T.a 8", "T.b 996"]
 }
 
-test "it goes if a large one can do its work, which then has a larger figure" {
+test "a small change goes if a large one can do its work, which then has a larger figure" {
   // Either T.a or T.b frees p and q, and so lets go of y.
   shared = "new p T; new q T; store p a q; store q b p; "
   text = led_by_a + shared + ring("y", 995, "b") + holds("p", "y")
@@ -100,7 +100,7 @@ fn cache(name: Str, bytes: Int, own_field: Str, path: [Str]) -> Text {
   text
 }
 
-test "it stays if a large one would strand more than it recovers" {
+test "a small change stays if a large one would otherwise strand more than it recovers" {
   // Most of what T.a recovers was in reach.
   in_reach = "new owner T; new blob T 5000; store owner a blob; " + holds("root", "owner")
   rings = ring("x", 20, "a") + ring("y", 8, "b") + ring("z", 7, "c") + holds("x", "z")
@@ -109,7 +109,7 @@ test "it stays if a large one would strand more than it recovers" {
   expect listed(text, 100) == ["T.a 5020", "T.b 58"]
 }
 
-test "it stays if a large one only pays for what it strands with the small one's help" {
+test "a small change stays if a large one needs its help to pay for what it strands" {
   (bytes, expected) = each((99, ["T.a 101"].list()), (100, ["T.a 101", "T.b 60"].list()))
   text = ring("x", 100, "a") + ring("y", 60, "b") + cache("k", bytes, "keep[0]", ["a", "b"])
   expect listed(text, 100) == expected.map(line => "{line}")
@@ -120,11 +120,11 @@ const series = ring("x", 100, "a")
   + ring("z", 60, "c")
   + cache("k", 250, "keep[0]", ["a", "b", "c"])
 
-test "it stays if the leak would grow without it, though each large one is needed" {
+test "a small change stays if the leak would grow without it, though each large one is needed" {
   expect listed(series + ring("w", 9, "d"), 100) == ["T.a 102", "T.b 100", "T.c 60"]
 }
 
-test "but it goes if other changes make up for that" {
+test "a small change goes if other changes make up for how the leak grows without it" {
   expect listed(series + ring("w", 100, "d"), 100) == ["T.a 102", "T.b 100", "T.d 100"]
 }
 

@@ -45,7 +45,7 @@ test "answers as the plain adviser does on fixed apps, which reach every kind of
   }
 }
 
-test "every line of the report is true in the model" (seed: u64, cut: u8) {
+test "every line of one trace's report is true in the model" (seed: u64, cut: u8) {
   for program in [
     model.random_program(seed),
     model.program_reusing_names(seed),
@@ -56,7 +56,7 @@ test "every line of the report is true in the model" (seed: u64, cut: u8) {
   }
 }
 
-test "that holds on fixed knots, whose changes often need several fields" {
+test "the report is true on fixed knots, whose changes often need several fields" {
   var joined = 0
   for seed in 0..300 {
     program = model.random_knots(u64(seed))
@@ -69,7 +69,7 @@ test "that holds on fixed knots, whose changes often need several fields" {
   expect joined >= 200
 }
 
-test "that holds on fixed programs that reuse names, and reach every kind of line" {
+test "the report is true on fixed programs that reuse names, and reach every kind of line" {
   var answers = List<Text>()
   for seed in 0..1500 {
     program = model.program_reusing_names(u64(seed))
@@ -95,7 +95,7 @@ test "that holds on fixed programs that reuse names, and reach every kind of lin
   }
 }
 
-test "that holds on fixed programs with caches, where most changes strand something" {
+test "the report is true on fixed programs with caches, where most changes strand something" {
   var answers = List<Text>()
   for seed in 0..1000 {
     program = model.random_caches(u64(seed))

@@ -335,7 +335,7 @@ test "with a types file, an error has its own file's name and lines" with scenar
   })
 }
 
-test "nor can they if they're marked differently, and are in different files" with scenarios {
+test "fields in different files can't share a name, even if they're marked apart" with scenarios {
   with_tool(() => {
     write_file("a.trace", "type Tree 8 Node.up[]:fixed\nnew t Tree\ndrop t\n")
     write_file("b.trace", "# a second run\ntype Tree.Node 8 left up\nnew n Tree.Node\ndrop n\n")
@@ -344,7 +344,7 @@ test "nor can they if they're marked differently, and are in different files" wi
   })
 }
 
-test "one that leaves the sum over the runs as it was gets none" with scenarios {
+test "a change that raises one run's leak, but not the sum, gets no caution for it" with scenarios {
   first = """
     new root Owner
     new c Cache

@@ -31,7 +31,7 @@ test "answers as the plain adviser does, on valid and damaged runs" (seed: u64, 
   }
 }
 
-test "does so on fixed runs, which reach every kind of answer" {
+test "answers as the plain adviser does on fixed runs, which reach every kind of answer" {
   var answers = List<Text>()
   for seed in 0..600 {
     valid = app_files(u64(seed))
@@ -62,11 +62,11 @@ test "does so on fixed runs, which reach every kind of answer" {
   }
 }
 
-test "every line of the report is true in the model" (seed: u64, cut: u8) {
+test "every line of a report on several runs is true in the model" (seed: u64, cut: u8) {
   _ = proofread(model.random_runs(seed), 16 * Int(cut) + 1, cut % 8)
 }
 
-test "that holds on fixed runs, which often rule out or strand what another would mend" {
+test "the report is true on fixed runs, which often rule out or strand what another would mend" {
   answers = List.filled_by(400, seed => proofread(model.random_runs(u64(seed)), 4096, seed % 8))
   for phrase in [
     "  2. ",
