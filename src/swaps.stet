@@ -10,7 +10,7 @@ import ./counters { lane_count }
 import ./schema { FieldId }
 import ./sections { Sections }
 import ./share { Share }
-import ./trials { Proposal, Variation, part_differences_by_variation }
+import ./trials { Variation, part_differences_by_variation }
 import ./turns { Growth, grow }
 
 // A field that was refused, and the ranked fields of a ring that it's still on. What was needed

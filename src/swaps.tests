@@ -4,6 +4,7 @@ import ./parts { fields_on_rings, list_parts }
 import ./plain/adviser as plain
 import ./report { report_text }
 import ./share { ranked_fields }
+import ./trials { Proposal }
 
 // Each field is on a ring of its own, which may hold one object that they all share. Other objects
 // are each kept alive by just a few of the fields, which therefore conflict.

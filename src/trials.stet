@@ -196,7 +196,7 @@ pub fn each_section_result<V: Owned>(
   judge_shares: pure fn(Excerpt, Proposal, [Variation]) -> List<V>,
   note: fn(Int, Int, V),
 ) {
-  // For each section, this has its different shares, and the toggles that each one comes from.
+  // For each section, this has its different shares, and the variations that each one comes from.
   var users = Map<Int, Map<List<FieldId>, List<Int>>>()
   for at, shares in parallel.map(variations, fields => sections.shares_of(fields)) {
     for home, share in shares {

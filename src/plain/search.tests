@@ -74,6 +74,9 @@ fn recover_most(trials: Trials, leaks: Leaks, ranked: [FieldId]) -> Proposal {
 
 // A field that was taken early may have crowded out one that's worth more. So this gives first
 // place to each field that was refused and is still on a ring. It returns none if none does better.
+//
+// Every attempt gets its turn here. `improved_share` in ../swaps.stet skips some that repeat an
+// earlier one, so look there first if the two advisers ever choose differently.
 fn improve(trials: Trials, plan: Plan, chosen: Proposal, ranked: [FieldId]) -> Plan? {
   outcome = replay.replay(trials.trace, chosen) catch _ { panic("the chosen fields are safe") }
   var best = copy plan
